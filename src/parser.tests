@@ -1,0 +1,74 @@
+fn parse(text: [u8]) -> Batch? {
+  var parser = Parser()
+  for line in text.split('\n') { parser.add_line(line) }
+  parser.end_file()
+  parser.finish()
+}
+
+fn refusal(text: [u8]) -> Text {
+  _ = parse(text) catch e { return "{e.line_number}: {e.message}" }
+  "accepted"
+}
+
+const sample = """
+  # Two wafers, out of order.
+  wafer B
+  machines 蝕刻-1 CMP-2
+  machines PROBE
+    -X-
+    ..X
+
+  wafer A
+  ...
+  XX-
+  machines CMP-1
+  """
+
+test "reads wafers, and sorts them by name" {
+  a = Wafer {
+    name: "A",
+    machines: ["CMP-1"],
+    dies: [:passed, :passed, :passed, :failed, :failed, :untested],
+  }
+
+  b = Wafer {
+    name: "B",
+    machines: ["蝕刻-1", "CMP-2", "PROBE"],
+    dies: [:untested, :failed, :untested, :passed, :passed, :failed],
+  }
+
+  expect parse(sample) == Batch { grid: Grid { width: 3, height: 2 }, wafers: [a, b] }
+}
+
+expect parse("# Nothing here.\n") is none
+
+test "a mistake is refused with its line" {
+  expect refusal([0xff]) == "1: the line isn't UTF-8"
+  expect refusal("..X") == "1: expected 'wafer NAME' first"
+  expect refusal("machines M") == "1: expected 'wafer NAME' first"
+  expect refusal("wafer") == "1: expected one name after 'wafer'"
+  expect refusal("wafer A B") == "1: expected one name after 'wafer'"
+  expect refusal("wafer A\u{1b}") == "1: a name has a control character"
+  expect refusal("wafer A\nmachines M\u{1b}") == "2: a name has a control character"
+  expect refusal("wafer A\nmachines M") == "1: wafer A has no map"
+  expect refusal("wafer A\nmachines\n.X") == "1: wafer A has no machines"
+
+  start = "wafer A\nmachines M\n.X\n"
+  expect refusal("{start}wafer A") == "4: there's already a wafer named A"
+  expect refusal("{start}.X.") == "4: the row is 3 wide, but earlier rows are 2"
+  expect refusal("{start}.1").starts_with("4: a row may hold only")
+  expect refusal("{start}. X").starts_with("4: expected 'wafer NAME', 'machines NAME...' or a row")
+  expect refusal("{start}wafer B\nmachines M\n..\n..")
+    == "4: wafer B is 2 high, but earlier wafers are 1"
+}
+
+test "damaged input is refused, or gives whole maps" (position: u16, new_byte: u8?) {
+  var input = copy sample.bytes
+  at = Int(position) % input.size
+  if new_byte is some(byte) { input[at] = byte } else { input.truncate(at) }
+
+  parsed = parse(input) catch _ { return }
+  if parsed is some(batch) {
+    expect batch.wafers.all(wafer => wafer.dies.size == batch.grid.size())
+  }
+}
