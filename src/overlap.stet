@@ -1,0 +1,55 @@
+// How much two sets overlap, beyond what their sizes predict. The sets are the failed dies of two
+// wafers, or else the wafers of a family and those that visited a machine.
+
+// Of `total` items, `first` are in one set, `second` are in the other, and `shared` are in both.
+pub data Overlap { total: Size, first: Size, second: Size, shared: Size }
+
+// The number of items that unrelated sets of these sizes share, on average.
+pub fn Overlap.expected(self) -> F64 {
+  require @total > 0
+
+  F64(@first) * F64(@second) / F64(@total)
+}
+
+pub fn Overlap.is_above_expected(self) -> Bool { i128(@shared) * @total > i128(@first) * @second }
+
+// The correlation of the sets (the phi coefficient): 1 if they're equal, and 0 if they share just
+// what's expected. An empty or a full set always shares just that.
+pub fn Overlap.score(self) -> F64 {
+  (total, first, second) = (F64(@total), F64(@first), F64(@second))
+  spread = (first * (total - first)) * (second * (total - second))
+  if spread == 0.0 { 0.0 } else { (F64(@shared) * total - first * second) / spread.sqrt() }
+}
+
+// Fisher's exact test, one-sided. It works in logarithms, since a clear match has a chance that's
+// far too small for a float.
+pub type ExactTest { ln_factorials: List<F64> }
+
+pub fn ExactTest.new(max_total: Size) -> ExactTest {
+  ExactTest { ln_factorials: List.filled_by(max_total + 1, n => F64(n + 1).ln_gamma()) }
+}
+
+// The logarithm of the chance that unrelated sets of these sizes share at least this much.
+pub fn ExactTest.ln_chance(self, overlap: Overlap) -> F64 {
+  require overlap.is_above_expected()
+
+  Overlap { total, first, second, shared } = overlap
+  ln_exactly = @ln_choose(first, shared)
+    + @ln_choose(total - first, second - shared)
+    - @ln_choose(total, second)
+
+  // Each larger overlap is less likely than the last, so the sum soon stops changing.
+  var sum = 1.0, term = 1.0
+  for count in shared..min(first, second) {
+    in_neither = total - first - second + count
+    term *= F64(first - count) * F64(second - count) / (F64(count + 1) * F64(in_neither + 1))
+    if term < F64.epsilon() { break }
+    sum += term
+  }
+
+  ln_exactly + sum.ln()
+}
+
+fn ExactTest.ln_choose(self, n: Size, k: Size) -> F64 {
+  @ln_factorials[n] - @ln_factorials[k] - @ln_factorials[n - k]
+}
