@@ -1,0 +1,44 @@
+// Helpers for the tests of several modules.
+import random
+import ./overlap { Overlap }
+import ./wafer { Batch, Die, Grid, Wafer }
+
+// Reads a map such as "X.- ..X", where spaces are only for the reader.
+pub fn dies_of(symbols: Str) -> List<Die> {
+  symbols.bytes.filter_map(symbol => Die.all.first_where(die => die.symbol == symbol))
+}
+
+pub fn batch_of(grid: Grid, maps: [List<Die>]) -> Batch {
+  wafers = List.filled_by(maps.size, at => Wafer { name: "W{at}", machines: ["M"], dies: maps[at] })
+  Batch { grid, wafers }
+}
+
+// The map may be clean, dead or wholly untested, or anything between.
+pub fn random_map(edit rng: random.Rng, size: Size) -> List<Die> {
+  rates = [0.0, 0.02, 0.02, 0.3, 0.3, 0.9, 1.0]
+  hole_rate = rates[rng.below(rates.size)]
+  failure_rate = rates[rng.below(rates.size)]
+  List.filled_by(size, _ => {
+    if rng.chance(hole_rate) {
+      :untested
+    } else if rng.chance(failure_rate) {
+      :failed
+    } else {
+      :passed
+    }
+  })
+}
+
+// The plain version of the vector code.
+pub fn plain_overlap(a: [Die], b: [Die]) -> Overlap {
+  var overlap = Overlap { total: 0, first: 0, second: 0, shared: 0 }
+  for at in 0..a.size {
+    if a[at] is :untested or b[at] is :untested { continue }
+    overlap.total += 1
+    if a[at] is :failed { overlap.first += 1 }
+    if b[at] is :failed { overlap.second += 1 }
+    if a[at] is :failed and b[at] is :failed { overlap.shared += 1 }
+  }
+
+  overlap
+}
