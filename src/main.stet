@@ -2,14 +2,26 @@
 import cli
 import io
 import system
+import ./invent { invent_wafer }
 import ./parser { InvalidInput, Parser }
-import ./wafer { Batch }
+import ./wafer { Batch, Grid }
 
 // Groups wafers with the same pattern of failed dies, and ranks the machines that they share.
 type Command =
   | find(files: List<cli.File>)  // report on the wafers in the files, or on standard input
+  | invent(Invent)               // print wafers from an invented plant
+
+data Invent {
+  wafers: Count = 200,  // how many wafers
+  across: Side = 27,    // how many dies from edge to edge
+  seed: Int = 1,        // the same seed gives the same wafers
+}
+
+type Count = Size where it > 0
+type Side = Int where 1 <= it <= 65_535  // The positions of a grid are numbered in 32 bits.
 
 Command is cli.Cli
+Invent is cli.Cli
 
 type Failure = invalid_input(Text) | read_failed(Text) | write_failed(Text)
 
@@ -34,9 +46,17 @@ fn read_batch(files: [cli.File]) -> Batch {
   parser.finish() else fail Failure.invalid_input("the input has no wafers")
 }
 
+fn print_invented(options: Invent, write: fn([u8]) fails io.Error) {
+  grid = Grid { width: options.across, height: options.across }
+  for index in 0..options.wafers {
+    write("{invent_wafer(grid, options.seed, index).to_text(grid)}\n")
+  }
+}
+
 fn run(command: Command) {
   io.with_stdout(write => match command {
     :find(files) => write("{read_batch(files).wafers.size.with_noun("wafer", "wafers")}\n")
+    :invent(options) => print_invented(options, write)
   }) catch io.Error(e) {
     fail Failure.write_failed("the output is incomplete: {e}")
   }

@@ -21,6 +21,13 @@ test "reads several files, or standard input" with scenarios {
   })
 }
 
+test "reads what it invents" with scenarios {
+  with_tool(() => {
+    input = run_command("invent --wafers 5 --across 9").stdout
+    expect run_command("find", input: input).stdout.starts_with("5 wafers")
+  })
+}
+
 test "says what's wrong with the input" with scenarios {
   with_tool(() => {
     expect run_command("find") == refused(1, "the input has no wafers")
