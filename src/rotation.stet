@@ -58,6 +58,13 @@ pub fn Rotation.apply(self, dies: [Die]) -> List<Die> {
   turned
 }
 
+// Turns a map back, so that the dies that `apply` would line up are lined up again.
+pub fn Rotation.undo(self, dies: [Die]) -> List<Die> {
+  require dies.size == @targets.size
+
+  @targets.map(landing => if landing is some(target) { dies[target] } else { Die.untested })
+}
+
 // How far a shear moves the line at `offset`. Both are in half dies.
 fn slide(shear: F64, offset: Int) -> Int { 2 * nearest(shear * F64(offset) / 2.0) }
 

@@ -1,4 +1,5 @@
-import ./helpers { dies_of }
+import random
+import ./helpers { dies_of, plain_overlap, random_map }
 
 fn turned(width: Size, map: Str, degrees: F64) -> List<Die> {
   dies = dies_of(map)
@@ -42,4 +43,13 @@ test "no two dies land together, and each lands near its true place" (
     true_y = x * radians.sin() + y * radians.cos()
     expect (to_x - true_x).hypot(to_y - true_y) < two_dies
   }
+}
+
+test "turning one map forward is the same as turning the other back" (seed: u64, angle: u16) {
+  var rng = random.new(seed)
+  grid = Grid { width: rng.between(1, 12), height: rng.between(1, 12) }
+  rotation = Rotation(grid, F64(angle % 360))
+  a = random_map(edit rng, grid.size())
+  b = random_map(edit rng, grid.size())
+  expect plain_overlap(rotation.apply(a), b) == plain_overlap(a, rotation.undo(b))
 }

@@ -1,0 +1,77 @@
+// Several maps, stacked on each other.
+import ./wafer { Die, Grid }
+
+// How many of the maps tested a position, and how many failed there.
+data Tally { tested: Size = 0, failed: Size = 0 }
+
+pub type Composite { grid: Grid, tallies: List<Tally> }
+
+pub fn Composite.new(grid: Grid) -> Composite {
+  Composite { grid, tallies: List.filled(grid.size(), Tally {}) }
+}
+
+pub fn Composite.add(edit self, dies: [Die]) {
+  require dies.size == @tallies.size
+
+  for position, edit tally in @tallies {
+    tally.tested += Int(dies[position] is not :untested)
+    tally.failed += Int(dies[position] is :failed)
+  }
+}
+
+// The scar without the noise: a map on which just the positions that often fail have failed.
+pub fn Composite.scar(self) -> List<Die> {
+  threshold = @scar_threshold()
+  @tallies.map(tally => {
+    if tally.tested == 0 { return Die.untested }
+    if tally.rate() >= threshold { Die.failed } else { Die.passed }
+  })
+}
+
+// The failure rate that best splits the tested positions in two, by Otsu's method. A fixed rate
+// would erase a faint ring. Each position weighs as much as the number of maps that tested it.
+fn Composite.scar_threshold(self) -> F64 {
+  worst_first = @tallies.filter(tally => tally.tested > 0).sorted_by(tally => -tally.rate())
+  all_tested = F64(worst_first.sum(tally => tally.tested))
+  all_failed = F64(worst_first.sum(tally => tally.failed))
+
+  var threshold = 1.0, best_separation = 0.0, tested = 0.0, failed = 0.0
+  for tally in worst_first {
+    tested += F64(tally.tested)
+    failed += F64(tally.failed)
+    if tested == all_tested { break }
+    excess = failed * all_tested - all_failed * tested
+    separation = excess * excess / (tested * (all_tested - tested))
+    if separation > best_separation { (threshold, best_separation) = (tally.rate(), separation) }
+  }
+
+  threshold
+}
+
+fn Tally.rate(self) -> F64 {
+  require @tested > 0
+
+  F64(@failed) / F64(@tested)
+}
+
+// Returns the picture's lines. A die is two characters wide, so that the wafer looks round.
+pub fn Composite.picture(self) -> List<Text> {
+  @tallies.chunks(@grid.width).map(row => {
+    cells = row.map(tally => if tally.tested == 0 {
+      "  "
+    } else {
+      shade(100 * tally.failed / tally.tested)
+    })
+
+    copy cells.join("").trim_end()
+  })
+}
+
+pub const legend = "Failure rate in the pictures:  . under 15%  :: 15%+  xx 35%+  ## 60%+"
+
+table shade(percent_failed: Size) -> Str {
+  0..=14  => " ."
+  15..=34 => "::"
+  35..=59 => "xx"
+  else    => "##"
+}
