@@ -1,0 +1,51 @@
+import ./helpers { batch_of }
+import ./wafer { Die, Grid }
+
+const grid = Grid { width: 11, height: 11 }
+
+fn map_where(has_failed: fn(Int, Int) -> Bool) -> List<Die> {
+  List.filled_by(grid.size(), at => {
+    if has_failed(at % grid.width, at / grid.width) { Die.failed } else { Die.passed }
+  })
+}
+
+const clean = map_where((_, _) => false)
+const spot = map_where((x, y) => 4 <= x <= 6 and 4 <= y <= 6)
+const top_scratch = map_where((_, y) => y == 1)
+const right_scratch = map_where((x, _) => x == 9)
+const spot_and_scratch = map_where((x, y) => y == 1 or (4 <= x <= 6 and 4 <= y <= 6))
+
+fn families_of(maps: [List<Die>], rotations: Size = 1, min_size: Size = 3) -> List<Family> {
+  batch = batch_of(grid, maps)
+  find_families(batch, Matcher(batch, rotations, 0.3), min_size)
+}
+
+fn wafers_in(families: [Family]) -> List<List<Size>> {
+  families.map(family => family.members.map(member => member.wafer))
+}
+
+test "groups the same scars, with the largest family first" {
+  maps = [spot, top_scratch, clean, spot, top_scratch, top_scratch, spot, top_scratch, clean]
+  expect wafers_in(families_of(maps)) == [[1, 4, 5, 7], [0, 3, 6]]
+  expect wafers_in(families_of(maps, min_size: 4)) == [[1, 4, 5, 7]]
+}
+
+test "clean wafers aren't a family, and nor is a lone wafer" {
+  expect families_of([clean, clean, clean]).is_empty()
+  expect families_of([spot]).is_empty()
+}
+
+test "a wafer with two scars joins both families, and doesn't merge them" {
+  maps = [spot_and_scratch, spot, spot, spot, spot, top_scratch, top_scratch, top_scratch]
+  expect wafers_in(families_of(maps)) == [[0, 1, 2, 3, 4], [0, 5, 6, 7]]
+}
+
+test "a turned scratch is found only with rotations, and is turned back in the composite" {
+  maps = [top_scratch, right_scratch, top_scratch, right_scratch]
+  expect families_of(maps).is_empty()
+
+  families = families_of(maps, rotations: 4)
+  expect wafers_in(families) == [[0, 1, 2, 3]]
+  expect families[0].members.map(member => member.rotation) == [0, 1, 0, 1]
+  expect families[0].composite.scar() == top_scratch
+}
