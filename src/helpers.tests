@@ -42,3 +42,8 @@ pub fn plain_overlap(a: [Die], b: [Die]) -> Overlap {
 
   overlap
 }
+
+// Each route is the names of a wafer's machines, with spaces between them.
+pub fn wafers_with_routes(routes: [Text]) -> List<Wafer> {
+  routes.map(route => Wafer { name: "W", machines: route.words().map(word => copy word), dies: [] })
+}
