@@ -11,7 +11,7 @@ pub data Family { members: List<Match>, composite: Composite }
 
 // Returns the families, largest first. Each has at least `min_size` wafers that weren't in a family
 // when it was found, so that one scar isn't reported over and over.
-pub fn find_families(batch: Batch, matcher: Matcher, min_size: Size) -> List<Family> {
+pub fn find_families(batch: Batch, matcher: Matcher, min_size: Int) -> List<Family> {
   var families = List<Family>(), is_placed = List.filled(batch.wafers.size, false)
   for seed in most_typical_first(batch, matcher) {
     if is_placed[seed] { continue }

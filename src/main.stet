@@ -4,12 +4,14 @@ import io
 import system
 import ./invent { invent_wafer }
 import ./parser { InvalidInput, Parser }
+import ./report
 import ./wafer { Batch, Grid }
 
 // Groups wafers with the same pattern of failed dies, and ranks the machines that they share.
 type Command =
-  | find(files: List<cli.File>)  // report on the wafers in the files, or on standard input
-  | invent(Invent)               // print wafers from an invented plant
+  // report on the wafers in the files, or on standard input
+  | find(files: List<cli.File>, report.Options)
+  | invent(Invent)  // print wafers from an invented plant
 
 data Invent {
   wafers: Count = 200,  // how many wafers
@@ -17,7 +19,7 @@ data Invent {
   seed: Int = 1,        // the same seed gives the same wafers
 }
 
-type Count = Size where it > 0
+type Count = Int where it >= 1
 type Side = Int where 1 <= it <= 65_535  // The positions of a grid are numbered in 32 bits.
 
 Command is cli.Cli
@@ -55,7 +57,7 @@ fn print_invented(options: Invent, write: fn([u8]) fails io.Error) {
 
 fn run(command: Command) {
   io.with_stdout(write => match command {
-    :find(files) => write("{read_batch(files).wafers.size.with_noun("wafer", "wafers")}\n")
+    :find(files, options) => write(report.report(read_batch(files), options))
     :invent(options) => print_invented(options, write)
   }) catch io.Error(e) {
     fail Failure.write_failed("the output is incomplete: {e}")

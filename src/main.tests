@@ -45,3 +45,8 @@ test "a reader that goes away ends the tool with 141" with scenarios {
     expect process.wait_for_exit(1m) == 141
   })
 }
+
+test "refuses an option that's out of range" with scenarios {
+  option = each("--rotations 0", "--min-score 0", "--min-score 1.1", "--min-size 1", "--top 0")
+  with_tool(() => { expect run_command("find a {option}").exit_code == 2 })
+}

@@ -18,9 +18,21 @@ expect_text() {
   grep -qF -- "$2" "$1" || { echo "expected '$2' in $1, but got: $(cat "$1")"; exit 1; }
 }
 
-printf 'wafer A\nmachines M\n.X\n' > in
+# Checks the first suspect of each family in the last report.
+expect_culprits() {
+  found=$(awk '$1 == "Suspect" { getline; print $1 }' out | sort | tr '\n' ' ')
+  [ "$found" = "$1 " ] || { echo "expected the culprits $1, but got $found"; exit 1; }
+}
+
+"$PROGRAM" invent > in
+
 expect_exit 0 "$PROGRAM" find in
-expect_text out '1 wafer'
+expect_culprits 'CMP-2 CVD-1 ETCH-3'
+expect_text out 'CMP-2 = SCRUB-2'
+
+# The robot's scratch lies at any angle.
+expect_exit 0 "$PROGRAM" find in --rotations 72
+expect_culprits 'CMP-2 CVD-1 ETCH-3 ROBOT-4'
 
 expect_exit 2 "$PROGRAM" find missing
 expect_text err 'no such file or folder'

@@ -1,0 +1,136 @@
+// Studies a batch, and writes up its families and their suspects.
+import cli
+import unicode
+import unicode/wrapping
+import ./composite
+import ./families { Family, find_families }
+import ./matching { Match, Matcher, MinScore }
+import ./rotation { Rotation }
+import ./suspects { Suspect, rank_suspects }
+import ./wafer { Batch, Wafer }
+
+const line_width = 78.0
+
+pub data Options {
+  rotations: RotationCount = 1,  // try each map at N evenly spaced angles
+  min_score: MinScore = 0.3,     // how alike maps must be, where 1 is identical
+  min_size: FamilySize = 3,      // the fewest wafers that make a family
+  top: SuspectCount = 5,         // the most suspects to list for a family
+  details: Bool,                 // list each wafer's counts, score and angle
+}
+
+pub Options is cli.Cli
+
+pub type RotationCount = Int where 1 <= it <= 3600  // Angles are printed to a tenth of a degree.
+pub type FamilySize = Int where it >= 2
+pub type SuspectCount = Int where it >= 1
+
+pub fn report(batch: Batch, options: Options) -> Text {
+  matcher = Matcher(batch, options.rotations, options.min_score)
+  found = find_families(batch, matcher, options.min_size)
+  memberships = found.map(family => family.members.map(member => member.wafer))
+  rankings = rank_suspects(batch.wafers, memberships)
+
+  var paragraphs: List<Text> = [summary(batch, options, memberships)]
+  for index, family in found {
+    paragraphs.push(
+      "Family {index + 1}: {count_wafers(family.members.size)}, mean score {mean_score(family).to_fixed(2)}\n"
+    )
+    paragraphs.push(indented(family.composite.picture().join("\n")))
+    paragraphs.push(indented(suspect_table(rankings[index], options.top)))
+    paragraphs.push(
+      indented(
+        if options.details {
+          member_table(family.members, batch.wafers, matcher.rotations)
+        } else {
+          member_names(family.members, batch.wafers)
+        }
+      )
+    )
+  }
+
+  paragraphs.join("\n")
+}
+
+fn summary(batch: Batch, options: Options, memberships: [List<Size>]) -> Text {
+  var placed = Set<Size>()
+  for members in memberships { placed.extend(members) }
+
+  var text = "{count_wafers(batch.wafers.size)} on a {batch.grid.width} x {batch.grid.height} grid"
+  if options.rotations > 1 { text.add(", compared in {options.rotations} rotations") }
+  text.add(".\n{memberships.size.with_noun("family", "families")}, ")
+  text.add("and {count_wafers(batch.wafers.size - placed.size)} in no family.\n")
+  if not memberships.is_empty() { text.add("{composite.legend}\n") }
+  text
+}
+
+fn mean_score(family: Family) -> F64 {
+  family.members.sum(member => member.overlap.score()) / F64(family.members.size)
+}
+
+// Machines with one history share a row, so `top` can't separate them.
+fn suspect_table(ranking: [Suspect], top: SuspectCount) -> Text {
+  if ranking.is_empty() {
+    return "No machine is unusually common in this family's history."
+  }
+
+  var rows: List<List<Text>> = [["Suspect", "This family", "Other wafers", "Chance", "Evidence"]]
+  for suspect in ranking.first_items(top) {
+    overlap = suspect.overlap
+    rows.push([
+      suspect.machines.join(" = "),
+      share(overlap.shared, overlap.first),
+      share(overlap.second - overlap.shared, overlap.total - overlap.first),
+      scientific(suspect.ln_chance),
+      suspect.evidence.name,
+    ])
+  }
+
+  table = unicode.format_table(rows, [:left, :right, :right, :right])
+  if ranking.size > top { "{table}and {ranking.size - top} more, past --top {top}" } else { table }
+}
+
+fn member_names(members: [Match], wafers: [Wafer]) -> Text {
+  names = members.map(member => wafers[member.wafer].name).join(" ")
+  wrapping
+    .at_spaces("Wafers: {names}", line_width, word => F64(unicode.display_width(word)))
+    .join("\n")
+}
+
+// Each row compares one wafer with the family's pattern.
+fn member_table(members: [Match], wafers: [Wafer], rotations: [Rotation]) -> Text {
+  var rows: List<List<Text>> = [
+    ["Wafer", "Compared", "Failed", "Shared", "Expected", "Score", "Angle"],
+  ]
+  for member in members {
+    overlap = member.overlap
+    rows.push([
+      wafers[member.wafer].name,
+      "{overlap.total}",
+      "{overlap.second}",
+      "{overlap.shared}",
+      overlap.expected().to_fixed(1),
+      overlap.score().to_fixed(2),
+      rotations[member.rotation].degrees.to_fixed(1),
+    ])
+  }
+
+  unicode.format_table(rows, [:left, :right, :right, :right, :right, :right, :right])
+}
+
+fn count_wafers(count: Size) -> Text { count.with_noun("wafer", "wafers") }
+
+fn share(part: Size, whole: Size) -> Text {
+  "{part}/{whole} {(100.0 * F64(part) / F64(whole)).to_fixed(0).pad_start(3)}%"
+}
+
+// Takes the number's logarithm, since the number itself may be too small for a float.
+fn scientific(ln_number: F64) -> Text {
+  log = ln_number / 10.0.ln()
+  digits = 10.0.pow(log - log.floor()).to_fixed(1)
+  if digits == "10.0" { "1.0e{log.floor() + 1.0}" } else { "{digits}e{log.floor()}" }
+}
+
+fn indented(text: Str) -> Text {
+  text.lines().map(line => if line.is_empty() { "\n" } else { "  {line}\n" }).join("")
+}
