@@ -4,31 +4,85 @@
 // wafer that has both a ring and a scratch merge the two families. Here it just belongs to both.
 import ./composite { Composite }
 import ./matching { Match, Matcher }
-import ./wafer { Batch }
+import ./wafer { Batch, Die }
 
 // In the composite, each member is turned back to line up with the family's pattern.
 pub data Family { members: List<Match>, composite: Composite }
 
-// Returns the families, largest first. Each has at least `min_size` wafers that weren't in a family
-// when it was found, so that one scar isn't reported over and over.
+// A pattern, and all the wafers that match it.
+data Candidate { pattern: List<Die>, matches: List<Match> }
+
+// Returns the families that have at least `min_size` wafers, largest first.
 pub fn find_families(batch: Batch, matcher: Matcher, min_size: Int) -> List<Family> {
-  var families = List<Family>(), is_placed = List.filled(batch.wafers.size, false)
+  var candidates = find_candidates(batch, matcher, min_size)
+  var memberships = settle_members(candidates, matcher)
+
+  // The wafers of a candidate that ends up too small go back to the others that they match.
+  while memberships.find_last_where(members => members.size < min_size) is some(too_small) {
+    _ = candidates.remove(too_small)
+    memberships = settle_members(candidates, matcher)
+  }
+
+  memberships.sort_by(members => -members.size)
+  memberships.map(members => Family { members, composite: stack(batch, matcher, members) })
+}
+
+// Each candidate has at least `min_size` wafers that no earlier one has, so that one scar isn't
+// found over and over.
+fn find_candidates(batch: Batch, matcher: Matcher, min_size: Int) -> List<Candidate> {
+  var candidates = List<Candidate>(), is_placed = List.filled(batch.wafers.size, false)
   for seed in most_typical_first(batch, matcher) {
     if is_placed[seed] { continue }
-    like_seed = matcher.matches(batch.wafers[seed].dies)
-    new_count = count_unplaced(like_seed, is_placed)
+    rough = Candidate(matcher, batch.wafers[seed].dies)
+    new_count = rough.count_unplaced(is_placed)
     if new_count < min_size { continue }
 
     // The stacked scar is cleaner than any one wafer, so it usually finds fainter members too.
-    like_scar = matcher.matches(stack(batch, matcher, like_seed).scar())
-    members = if count_unplaced(like_scar, is_placed) >= new_count { like_scar } else { like_seed }
+    refined = Candidate(matcher, stack(batch, matcher, rough.matches).scar())
+    best = if refined.count_unplaced(is_placed) >= new_count { refined } else { rough }
 
-    for member in members { is_placed[member.wafer] = true }
-    families.push(Family { composite: stack(batch, matcher, members), members })
+    for found in best.matches { is_placed[found.wafer] = true }
+    candidates.push(best)
   }
 
-  families.sort_by(family => -family.members.size)
-  families
+  candidates
+}
+
+fn Candidate.new(matcher: Matcher, pattern: [Die]) -> Candidate {
+  Candidate { pattern, matches: matcher.matches(pattern) }
+}
+
+fn Candidate.count_unplaced(self, is_placed: [Bool]) -> Size {
+  @matches.count(found => not is_placed[found.wafer])
+}
+
+// Returns the members of each candidate. A wafer belongs to the one that it matches best. It
+// belongs to another only if it also matches that away from the scars that it's known to have.
+// Otherwise two scratches that partly coincide would trade wafers, and then suspects.
+fn settle_members(candidates: [Candidate], matcher: Matcher) -> List<List<Match>> {
+  var offers = List<(Size, Match)>()
+  for index, candidate in candidates {
+    for found in candidate.matches { offers.push((index, found)) }
+  }
+
+  offers.sort_by(((_, found)) => (found.wafer, -found.overlap.score()))
+
+  var memberships = List.filled(candidates.size, List<Match>())
+  for offers_to_one_wafer in offers.chunks_by(((_, found)) => found.wafer) {
+    var explained = List<Size>()
+    for (index, found) in offers_to_one_wafer {
+      var pattern = matcher.rotations[found.rotation].apply(candidates[index].pattern)
+      for position in explained { pattern[position] = :untested }
+      if not matcher.matches_wafer(pattern, found.wafer) { continue }
+
+      memberships[index].push(found)
+      for position, die in pattern {
+        if die is :failed { explained.push(position) }
+      }
+    }
+  }
+
+  memberships
 }
 
 // Leaves out the wafers that match no other.
@@ -38,10 +92,6 @@ fn most_typical_first(batch: Batch, matcher: Matcher) -> List<Int> {
     .filled_by(typicality.size, wafer => wafer)
     .filter(wafer => typicality[wafer] > 0.0)
     .sorted_by(wafer => -typicality[wafer])
-}
-
-fn count_unplaced(members: [Match], is_placed: [Bool]) -> Size {
-  members.count(member => not is_placed[member.wafer])
 }
 
 fn stack(batch: Batch, matcher: Matcher, members: [Match]) -> Composite {

@@ -49,3 +49,21 @@ test "a turned scratch is found only with rotations, and is turned back in the c
   expect families[0].members.map(member => member.rotation) == [0, 1, 0, 1]
   expect families[0].composite.scar() == top_scratch
 }
+
+// A band across rows 3 to 6, from one column to another.
+fn band(from: Int, to: Int) -> List<Die> { map_where((x, y) => from <= x <= to and 3 <= y <= 6) }
+
+test "scars that partly coincide don't trade wafers" {
+  // Wafers 8 and 9 match both bands. The left one explains all of 8, but not 9's last column.
+  maps = List.filled(4, band(0, 5)) + List.filled(4, band(4, 9)) + [band(3, 5), band(1, 6)]
+  expect Matcher(batch_of(grid, maps), 1, 0.3).matches_wafer(band(4, 9), 8)
+  expect wafers_in(families_of(maps)) == [[0, 1, 2, 3, 8, 9], [4, 5, 6, 7, 9]]
+}
+
+test "whatever the scars, no family is too small or lists a wafer twice" (ends: [(u8, u8); 12]) {
+  maps = ends.map(((start, length)) => band(start % 11, start % 11 + length % 6))
+  for members in wafers_in(families_of(maps, rotations: 2)) {
+    expect members.size >= 3
+    expect Set.of(members).size == members.size
+  }
+}

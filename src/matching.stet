@@ -48,6 +48,11 @@ pub fn Matcher.matches(self, pattern: [Die]) -> List<Match> {
   matches.sorted_by(each => each.wafer)
 }
 
+// Tries the pattern on one wafer, without turning it.
+pub fn Matcher.matches_wafer(self, pattern: [Die], wafer: Size) -> Bool {
+  @is_match(@bit_maps.overlaps(@bit_maps.probe(pattern), wafer / lanes).at(wafer % lanes))
+}
+
 // Compares every pair of the batch's wafers, and returns how typical each is of those that it
 // matches, or 0 if there are none. That's the sum of its scores, each to the fourth power, so that
 // a wafer with two scars doesn't outrank the purer wafers of both families.
