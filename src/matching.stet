@@ -9,6 +9,10 @@ import ./wafer { Batch, Die, Wafer }
 // The risk that's accepted of any match at all in a batch whose dies fail at random.
 const false_match_risk = 0.05
 
+// A turned match has to beat an unturned one by this much. A ring fits at any angle, and would
+// otherwise be reported at whichever one its noise favors.
+const unturned_advantage = 0.1
+
 // The pairs are split into this many jobs, which is enough to keep every core busy to the end.
 const job_count = 64
 
@@ -133,12 +137,16 @@ inline fn promising_lanes(overlaps: Overlaps, min_score: F64) -> u16 {
   })
 }
 
-// Of two rotations with equal scores, the earlier is kept.
+// Of two rotations with equal merit, the earlier is kept.
 fn keep_best(edit found: List<Match>, new: Match) {
   at = found.find_where(kept => kept.wafer == new.wafer) else {
     found.push(new)
     return
   }
 
-  if new.overlap.score() > found[at].overlap.score() { found[at] = new }
+  if new.merit() > found[at].merit() { found[at] = new }
+}
+
+fn Match.merit(self) -> F64 {
+  @overlap.score() + (if @rotation == 0 { unturned_advantage } else { 0.0 })
 }

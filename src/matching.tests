@@ -14,7 +14,7 @@ fn Matcher.plain_match(self, pattern: [Die], maps: [List<Die>], wafer: Size) -> 
     }
   })
 
-  tries.filter(one => @is_match(one.overlap)).min_by(one => (-one.overlap.score(), one.rotation))
+  tries.filter(one => @is_match(one.overlap)).min_by(one => (-one.merit(), one.rotation))
 }
 
 // Turned and noisy copies of two maps.
@@ -74,4 +74,13 @@ test "wafers that fail at random match nothing, at any rate" {
   })
 
   expect typicality_of(maps, 0.01) == List.filled(50, 0.0)
+}
+
+test "a turn that fits only a little better isn't reported" {
+  ring =
+    List.filled_by(grid.size(), at => if grid.radius(at) > 0.9 { Die.failed } else { Die.passed })
+  var a = copy ring, b = copy ring
+  a[39] = :failed  // These are the dies on either side of the center.
+  b[41] = :failed
+  expect Matcher(batch_of(grid, [a, b]), 2, 0.3).matches(a).map(one => one.rotation) == [0, 0]
 }
