@@ -25,13 +25,18 @@ pub type RotationCount = Int where 1 <= it <= 3600  // Angles are printed to a t
 pub type FamilySize = Int where it >= 2
 pub type SuspectCount = Int where it >= 1
 
-pub fn report(batch: Batch, options: Options) -> Text {
+pub fn report(take batch: Batch, options: Options) -> Text {
+  untested = batch.remove_untested()
   matcher = Matcher(batch, options.rotations, options.min_score)
   found = find_families(batch, matcher, options.min_size)
   memberships = found.map(family => family.members.map(member => member.wafer))
   rankings = rank_suspects(batch.wafers, memberships)
 
   var paragraphs: List<Text> = [summary(batch, options, memberships)]
+  if not untested.is_empty() {
+    paragraphs.push(name_list("Left out, with no tested die", untested))
+  }
+
   for index, family in found {
     paragraphs.push(
       "Family {index + 1}: {count_wafers(family.members.size)}, mean score {mean_score(family).to_fixed(2)}\n"
@@ -43,7 +48,7 @@ pub fn report(batch: Batch, options: Options) -> Text {
         if options.details {
           member_table(family.members, batch.wafers, matcher.rotations)
         } else {
-          member_names(family.members, batch.wafers)
+          name_list("Wafers", family.members.map(member => batch.wafers[member.wafer].name))
         }
       )
     )
@@ -90,11 +95,9 @@ fn suspect_table(ranking: [Suspect], top: SuspectCount) -> Text {
   if ranking.size > top { "{table}and {ranking.size - top} more, past --top {top}" } else { table }
 }
 
-fn member_names(members: [Match], wafers: [Wafer]) -> Text {
-  names = members.map(member => wafers[member.wafer].name).join(" ")
-  wrapping
-    .at_spaces("Wafers: {names}", line_width, word => F64(unicode.display_width(word)))
-    .join("\n")
+fn name_list(label: Str, names: [Text]) -> Text {
+  text = "{label}: {names.join(" ")}"
+  wrapping.at_spaces(text, line_width, word => F64(unicode.display_width(word))).join("\n") + "\n"
 }
 
 // Each row compares one wafer with the family's pattern.

@@ -71,5 +71,19 @@ test "says so when there's no family" {
     == "9 wafers on a 5 x 5 grid.\n0 families, and 9 wafers in no family.\n"
 }
 
+test "a wafer with no tested die is named, and changes nothing else" {
+  var batch = sample()
+  batch.wafers.insert(0, wafer("SCRAP", "ETCH", "-".repeat(25)))
+  text = report(batch, Options { details: false })
+  note = "Left out, with no tested die: SCRAP\n\n"
+  expect text.contains(note)
+  expect text.replace(note, "") == report(sample(), Options { details: false })
+}
+
+test "every wafer may be untested" {
+  batch = Batch { grid: Grid { width: 1, height: 1 }, wafers: [wafer("A", "M", "-")] }
+  expect report(batch, Options { details: false }).contains("0 families")
+}
+
 expect scientific(0.0999.ln()) == "1.0e-1"
 expect scientific(-2000.0) == "2.6e-869"
