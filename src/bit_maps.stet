@@ -113,11 +113,7 @@ fn pack_word(dies: [Die], positions: [u32], word_index: Size) -> (u32, u32) {
 // The positions that were tested on any wafer, from the center outward. That order packs a ring of
 // failures, or a ragged edge, into a few words.
 fn positions_in_use(batch: Batch) -> List<u32> {
-  var is_used = List.filled(batch.grid.size(), false)
-  for wafer in batch.wafers {
-    for position, die in wafer.dies { is_used[position] |= die is not :untested }
-  }
-
+  is_used = batch.outline()
   var positions = List.filled_by(is_used.size, at => u32(at)).filter(at => is_used[at])
   positions.sort_by(position => batch.grid.radius(position))
   positions

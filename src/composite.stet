@@ -19,6 +19,13 @@ pub fn Composite.add(edit self, dies: [Die]) {
   }
 }
 
+// Turning a map pushes a few dies past the wafer's edge. This clears that ragged fringe.
+pub fn Composite.crop(edit self, outline: [Bool]) {
+  for position, edit tally in @tallies {
+    if not outline[position] { tally = Tally {} }
+  }
+}
+
 // The scar without the noise: a map on which just the positions that often fail have failed.
 pub fn Composite.scar(self) -> List<Die> {
   threshold = @scar_threshold()

@@ -28,3 +28,9 @@ test "a blank stack has no scar" {
   expect stacked(2, [".."]).scar() == dies_of("..")
   expect stacked(2, ["--"]).scar() == dies_of("--")
 }
+
+test "cropping clears what's outside the outline" {
+  var composite = stacked(3, ["X.X"])
+  composite.crop([false, true, true])
+  expect composite.picture() == ["   .##"]
+}

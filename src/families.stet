@@ -24,7 +24,12 @@ pub fn find_families(batch: Batch, matcher: Matcher, min_size: Int) -> List<Fami
   }
 
   memberships.sort_by(members => -members.size)
-  memberships.map(members => Family { members, composite: stack(batch, matcher, members) })
+  outline = batch.outline()
+  memberships.map(members => {
+    var composite = stack(batch, matcher, members)
+    composite.crop(outline)
+    Family { members, composite }
+  })
 }
 
 // Each candidate has at least `min_size` wafers that no earlier one has, so that one scar isn't
