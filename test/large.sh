@@ -1,0 +1,15 @@
+#!/bin/sh
+# Studies 20,000 wafers of about 2,000 dies, which make 200 million pairs.
+set -eu
+
+"$PROGRAM" invent --wafers 20000 --across 51 > in
+"$PROGRAM" find in > out
+
+# Each fixed scar makes one family. Without rotations, the robot's scratch makes one for each angle.
+awk '$1 == "Suspect" { getline; print $1 }' out | sort > culprits
+grep -q ROBOT-4 culprits
+grep -v ROBOT-4 culprits > others
+printf 'CMP-2\nCVD-1\nETCH-3\n' | diff - others
+
+if grep CLEAN-1 out; then echo "named a machine that every wafer visited"; exit 1; fi
+if grep -E 'CMP|SCRUB' out | grep -v 'CMP-\(.\) = SCRUB-\1'; then echo "parted twins"; exit 1; fi
