@@ -14,3 +14,24 @@
 4. Turning a map never makes up a die, or counts one twice.
 5. A machine that every wafer visited is never named as a suspect.
 6. Machines that saw exactly the same wafers are always reported together.
+
+## Other rules
+
+- Two maps match if they reach `--min-score`, and luck would give so large an overlap at most 5% of the
+  time across all the pairs and rotations tried. So tiny or nearly clean maps may match nothing.
+- A family's pattern is the scar common to its most typical wafer's matches, or that wafer's own map if
+  that gathers more wafers. Every member matches the pattern.
+- A new family needs `--min-size` wafers that match no earlier family's pattern. A scar that only ever
+  appears together with a commoner one isn't reported by itself, unless `--min-score` parts them.
+- A wafer is in a second family only if it matches that pattern away from the first one's scar.
+- A match is reported unturned unless a turn scores more than 0.1 better.
+- Half turns are exact, and so are quarter turns of a square grid. Other angles may misplace a die by
+  one or two positions, and a die that's turned off the grid isn't compared.
+- A picture shades each position by its failure rate among the members that tested it.
+- A machine's history is the set of wafers that it saw. Order and repeat visits don't matter, and a
+  wafer may have several `machines` lines.
+- A machine is a suspect if its chance is at most 5%. Machines with one history count once, both toward
+  `--top` and in judging whether evidence is strong.
+- A wafer with no tested die is named in the report, and left out of everything else.
+- Wafers are listed by name, and their order in the input makes no difference.
+- A name is any UTF-8 text with no spaces or control characters, and case matters.
