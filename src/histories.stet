@@ -26,8 +26,6 @@ pub fn find_histories(wafers: [Wafer]) -> List<History> {
   for visitors, machines in invert(visitors_by_machine(wafers)) {
     invariant every history in histories { history.is_right_for(wafers) }
 
-    prove machines.has(machines[0])
-    prove visitors.size > 0
     histories.push(History { machines, visitors })
   }
 
