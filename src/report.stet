@@ -38,20 +38,16 @@ pub fn report(take batch: Batch, options: Options) -> Text {
   }
 
   for index, family in found {
-    paragraphs.push(
-      "Family {index + 1}: {count_wafers(family.members.size)}, mean score {mean_score(family).to_fixed(2)}\n"
-    )
+    members = if options.details {
+      member_table(family.members, batch.wafers, matcher.rotations)
+    } else {
+      name_list("Wafers", memberships[index].map(wafer => batch.wafers[wafer].name))
+    }
+
+    paragraphs.push(heading(index + 1, family))
     paragraphs.push(indented(family.composite.picture().join("\n")))
     paragraphs.push(indented(suspect_table(rankings[index], options.top)))
-    paragraphs.push(
-      indented(
-        if options.details {
-          member_table(family.members, batch.wafers, matcher.rotations)
-        } else {
-          name_list("Wafers", family.members.map(member => batch.wafers[member.wafer].name))
-        }
-      )
-    )
+    paragraphs.push(indented(members))
   }
 
   paragraphs.join("\n")
@@ -69,8 +65,9 @@ fn summary(batch: Batch, options: Options, memberships: [List<Size>]) -> Text {
   text
 }
 
-fn mean_score(family: Family) -> F64 {
-  family.members.sum(member => member.overlap.score()) / F64(family.members.size)
+fn heading(number: Size, family: Family) -> Text {
+  mean_score = family.members.sum(member => member.overlap.score()) / F64(family.members.size)
+  "Family {number}: {count_wafers(family.members.size)}, mean score {mean_score.to_fixed(2)}\n"
 }
 
 // Machines with one history share a row, so `top` can't separate them.
