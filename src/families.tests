@@ -1,4 +1,6 @@
-import ./helpers { batch_of }
+import random
+import ./helpers { batch_of, related_maps }
+import ./plain { PlainStudy }
 import ./wafer { Die, Grid }
 
 const grid = Grid { width: 11, height: 11 }
@@ -65,5 +67,25 @@ test "whatever the scars, no family is too small or lists a wafer twice" (ends: 
   for members in wafers_in(families_of(maps, rotations: 2)) {
     expect members.size >= 3
     expect Set.of(members).size == members.size
+  }
+}
+
+test "finds the plain version's families, and their composites" (seed: u64) {
+  var rng = random.new(seed)
+  width = rng.between(4, 12)
+  shape = Grid { width, height: if rng.chance(0.7) { width } else { rng.between(4, 12) } }
+  count = rng.between(2, 40)
+  maps = related_maps(edit rng, shape, count)
+  (rotation_count, min_size) = ([1, 1, 2, 3, 4, 8][rng.below(6)], rng.between(2, 4))
+  min_score = [0.01, 0.3, 0.3, 0.5, 0.8, 1.0][rng.below(6)]
+
+  batch = batch_of(shape, maps)
+  families = find_families(batch, Matcher(batch, rotation_count, min_score), min_size)
+  plain = PlainStudy(shape, maps, rotation_count, min_score)
+  expect families.map(family => family.members) == plain.families(min_size)
+  for family in families {
+    var composite = plain.stack(family.members)
+    composite.crop(batch.outline())
+    expect family.composite == composite
   }
 }

@@ -1,6 +1,7 @@
 // Helpers for the tests of several modules.
 import random
 import ./overlap { Overlap }
+import ./rotation
 import ./wafer { Batch, Die, Grid, Wafer }
 
 // Reads a map such as "X.- ..X", where spaces are only for the reader.
@@ -26,6 +27,24 @@ pub fn random_map(edit rng: random.Rng, size: Size) -> List<Die> {
     } else {
       :passed
     }
+  })
+}
+
+// Turned and noisy copies of a few maps, some of them mixed. With little noise, many of them tie.
+pub fn related_maps(edit rng: random.Rng, grid: Grid, count: Size) -> List<List<Die>> {
+  originals = List.filled_by(rng.between(1, 4), _ => random_map(edit rng, grid.size()))
+  turns = rotation.evenly_spaced(grid, [1, 2, 4, 8][rng.below(4)])
+  max_changes = [0, 1, grid.size() / 8, grid.size() / 2][rng.below(4)]
+  List.filled_by(count, _ => {
+    var dies = turns[rng.below(turns.size)].apply(originals[rng.below(originals.size)])
+    if rng.chance(0.2) {
+      for at, die in originals[rng.below(originals.size)] {
+        if die is :failed { dies[at] = die }
+      }
+    }
+
+    for _ in 0..rng.below(max_changes + 1) { dies[rng.below(dies.size)] = Die.all[rng.below(3)] }
+    dies
   })
 }
 

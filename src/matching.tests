@@ -1,52 +1,21 @@
 import random
-import ./helpers { batch_of, plain_overlap, random_map }
+import ./helpers { batch_of, related_maps }
+import ./plain { PlainStudy }
 import ./wafer { Grid }
 
 const grid = Grid { width: 9, height: 9 }
 
-// This has no bits, panels or shortcuts.
-fn Matcher.plain_match(self, pattern: [Die], maps: [List<Die>], wafer: Size) -> Match? {
-  tries = List.filled_by(@rotations.size, at => {
-    Match {
-      wafer,
-      rotation: at,
-      overlap: plain_overlap(@rotations[at].apply(pattern), maps[wafer]),
-    }
-  })
-
-  tries.filter(one => @is_match(one.overlap)).min_by(one => (-one.merit(), one.rotation))
-}
-
-// Turned and noisy copies of two maps.
-fn related_maps(edit rng: random.Rng, count: Size) -> List<List<Die>> {
-  originals = [random_map(edit rng, grid.size()), random_map(edit rng, grid.size())]
-  turns = rotation.evenly_spaced(grid, 4)
-  List.filled_by(count, _ => {
-    var dies = turns[rng.below(4)].apply(originals[rng.below(2)])
-    for _ in 0..rng.below(40) { dies[rng.below(dies.size)] = Die.all[rng.below(3)] }
-    dies
-  })
-}
-
 test "finds what a plain comparison of every pair finds" (seed: u64) {
   var rng = random.new(seed)
   count = rng.between(1, 36)
-  maps = related_maps(edit rng, count)
+  maps = related_maps(edit rng, grid, count)
   batch = batch_of(grid, maps)
-  matcher = Matcher(batch, rng.between(1, 4), F64(rng.between(1, 10)) / 10.0)
+  (rotation_count, min_score) = (rng.between(1, 8), F64(rng.between(1, 10)) / 10.0)
+  matcher = Matcher(batch, rotation_count, min_score)
+  plain = PlainStudy(grid, maps, rotation_count, min_score)
 
-  var sums = List.filled(count, 0.0)
-  for at, map in maps {
-    expected =
-      List.filled_by(count, other => matcher.plain_match(map, maps, other)).filter_map(one => one)
-    expect matcher.matches(map) == expected
-    for earlier in expected.filter(one => one.wafer < at) {
-      sums[at] += earlier.overlap.score().powi(4)
-      sums[earlier.wafer] += earlier.overlap.score().powi(4)
-    }
-  }
-
-  for at, sum in matcher.typicality(batch.wafers) { expect (sum - sums[at]).abs() < 1e-9 }
+  for map in maps { expect matcher.matches(map) == plain.matches(map) }
+  expect matcher.typicality(batch.wafers) == plain.typicality()
 }
 
 fn first_dies_failed(count: Size) -> List<Die> {

@@ -1,0 +1,139 @@
+// The plain version of the search for families: die by die, with no bits, bounds or estimates.
+// The tuned code has to give exactly its answers.
+import parallel
+import ./composite { Composite }
+import ./helpers { plain_overlap }
+import ./matching { Match }
+import ./overlap { ExactTest, Overlap }
+import ./rotation { Rotation }
+import ./wafer { Die, Grid }
+
+pub type PlainStudy {
+  grid: Grid,
+  maps: List<List<Die>>,
+  rotations: List<Rotation>,
+  exact_test: ExactTest,
+  min_score: F64,
+}
+
+data Candidate { pattern: List<Die>, matches: List<Match> }
+
+pub fn PlainStudy.new(
+  grid: Grid,
+  maps: [List<Die>],
+  rotation_count: Size,
+  min_score: F64,
+) -> PlainStudy {
+  rotations = rotation.evenly_spaced(grid, rotation_count)
+  PlainStudy { grid, maps, rotations, exact_test: ExactTest(grid.size()), min_score }
+}
+
+pub fn PlainStudy.is_match(self, overlap: Overlap) -> Bool {
+  try_count = @maps.size * (@maps.size - 1) / 2 * @rotations.size
+  overlap.is_above_expected()
+    and overlap.score() >= @min_score
+    and @exact_test.ln_chance(overlap) <= (0.05 / F64(try_count)).ln()
+}
+
+// For each of the first `count` wafers, the rotations in which it matches the pattern.
+fn PlainStudy.tries(self, pattern: [Die], count: Size) -> List<List<Match>> {
+  turned = @rotations.map(turn => turn.apply(pattern))
+  List.filled_by(count, wafer => {
+    List
+      .filled_by(turned.size, at => {
+        Match { wafer, rotation: at, overlap: plain_overlap(turned[at], @maps[wafer]) }
+      })
+      .filter(one => @is_match(one.overlap))
+  })
+}
+
+fn best_of(tries: [Match]) -> Match? {
+  tries.min_by(one => -(one.overlap.score() + (if one.rotation == 0 { 0.1 } else { 0.0 })))
+}
+
+pub fn PlainStudy.matches(self, pattern: [Die]) -> List<Match> {
+  @tries(pattern, @maps.size).filter_map(tries => best_of(tries))
+}
+
+// The order of the additions decides the last bits, and those settle ties between seeds.
+pub fn PlainStudy.typicality(self) -> List<F64> {
+  parallel.fold(
+    @maps.size.ceil_div(16),
+    64,
+    List.filled(@maps.size, 0.0),
+    (edit sums, block) => {
+      for later in 16 * block..min(16 * block + 16, @maps.size) {
+        matched = @tries(@maps[later], later).filter(tries => not tries.is_empty())
+        for tries in matched.sorted_by(tries => (tries[0].wafer / 16, tries[0].rotation)) {
+          best = best_of(tries) else panic("it isn't empty")
+          sums[later] += best.overlap.score().powi(4)
+          sums[best.wafer] += best.overlap.score().powi(4)
+        }
+      }
+    },
+    (edit sums, take part) => {
+      for at, edit sum in sums { sum += part[at] }
+    },
+  )
+}
+
+// The members of each family, with the largest first.
+pub fn PlainStudy.families(self, min_size: Size) -> List<List<Match>> {
+  var candidates = @candidates(min_size)
+  while @settle(candidates).find_last_where(members => members.size < min_size) is some(at) {
+    _ = candidates.remove(at)
+  }
+
+  @settle(candidates).sorted_by(members => -members.size)
+}
+
+fn PlainStudy.candidates(self, min_size: Size) -> List<Candidate> {
+  typicality = @typicality()
+  var candidates = List<Candidate>(), is_placed = List.filled(@maps.size, false)
+  for seed in List.filled_by(@maps.size, at => at).sorted_by(at => -typicality[at]) {
+    if is_placed[seed] or typicality[seed] == 0.0 { continue }
+    rough = Candidate { pattern: @maps[seed], matches: @matches(@maps[seed]) }
+    new_count = rough.matches.count(one => not is_placed[one.wafer])
+    if new_count < min_size { continue }
+
+    scar = @stack(rough.matches).scar()
+    refined = Candidate { pattern: scar, matches: @matches(scar) }
+    is_better = refined.matches.count(one => not is_placed[one.wafer]) >= new_count
+    best = if is_better { refined } else { rough }
+    for one in best.matches { is_placed[one.wafer] = true }
+    candidates.push(best)
+  }
+
+  candidates
+}
+
+fn PlainStudy.settle(self, candidates: [Candidate]) -> List<List<Match>> {
+  var memberships = List.filled(candidates.size, List<Match>())
+  for wafer, map in @maps {
+    var offers = List<(Size, Match)>(), explained = List<Size>()
+    for index, candidate in candidates {
+      for one in candidate.matches.filter(one => one.wafer == wafer) { offers.push((index, one)) }
+    }
+
+    for (index, one) in offers.sorted_by(((_, one)) => -one.overlap.score()) {
+      var pattern = @rotations[one.rotation].apply(candidates[index].pattern)
+      for position in explained { pattern[position] = :untested }
+      if not @is_match(plain_overlap(pattern, map)) { continue }
+      memberships[index].push(one)
+      for position, die in pattern {
+        if die is :failed { explained.push(position) }
+      }
+    }
+  }
+
+  memberships
+}
+
+pub fn PlainStudy.stack(self, members: [Match]) -> Composite {
+  var composite = Composite(@grid)
+  for member in members {
+    composite.add(@rotations[member.rotation].undo(@maps[member.wafer]))
+  }
+
+  composite
+}

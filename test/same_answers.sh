@@ -1,0 +1,25 @@
+#!/bin/sh
+# The plain version in src/plain.tests is too slow for a large batch. These are the checksums of
+# the reports that the program printed before it was tuned, with every count and angle in them.
+set -eu
+
+expect_report() {
+  expected=$1
+  shift
+  found=$("$PROGRAM" find "$@" --details | cksum | cut -d ' ' -f 1)
+  [ "$found" = "$expected" ] || { echo "find $*: the report has changed"; exit 1; }
+}
+
+"$PROGRAM" invent --wafers 3000 --across 33 > usual
+expect_report 1785950878 usual
+expect_report 739498479 usual --rotations 24
+expect_report 4175798758 usual --rotations 7 --min-score 0.1 --min-size 2
+
+# Small maps often tie.
+"$PROGRAM" invent --wafers 1500 --across 11 --seed 2 > small
+expect_report 1376948008 small --min-size 2
+expect_report 3726449024 small --rotations 12
+
+# These have more dies than 16 bits can count.
+"$PROGRAM" invent --wafers 60 --across 300 --seed 3 > large
+expect_report 769019712 large --rotations 4
