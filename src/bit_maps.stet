@@ -6,7 +6,8 @@
 // are usually few, and all four counts of an Overlap follow from them.
 import parallel
 import ./overlap { Overlap }
-import ./wafer { Batch, Die }
+import ./batch { Batch }
+import ./wafer { Die }
 
 pub const lanes = 16
 const word_bits = 32

@@ -4,7 +4,8 @@
 // wafer that has both a ring and a scratch merge the two families. Here it just belongs to both.
 import ./composite { Composite }
 import ./matching { Match, Matcher }
-import ./wafer { Batch, Die }
+import ./batch { Batch }
+import ./wafer { Die }
 
 // In the composite, each member is turned back to line up with the family's pattern.
 pub data Family { members: List<Match>, composite: Composite }

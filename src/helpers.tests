@@ -2,16 +2,47 @@
 import random
 import ./overlap { Overlap }
 import ./rotation
-import ./wafer { Batch, Die, Grid, Wafer }
+import ./batch { Batch, Entry }
+import ./routes { Machine, RouteBook }
+import ./wafer { Die, Grid, Wafer }
 
 // Reads a map such as "X.- ..X", where spaces are only for the reader.
 pub fn dies_of(symbols: Str) -> List<Die> {
   symbols.bytes.filter_map(symbol => Die.all.first_where(die => die.symbol == symbol))
 }
 
+// Keeps the wafers in their order.
+pub fn batch_with(grid: Grid, wafers: [Wafer]) -> Batch {
+  var book = RouteBook()
+  entries = wafers.map(wafer => {
+    visits = wafer.machines.map(name => book.add_machine(name))
+    Entry { name: wafer.name, route: book.add_route(visits), dies: wafer.dies }
+  })
+
+  Batch(grid, entries, book)
+}
+
 pub fn batch_of(grid: Grid, maps: [List<Die>]) -> Batch {
   wafers = List.filled_by(maps.size, at => Wafer { name: "W{at}", machines: ["M"], dies: maps[at] })
-  Batch { grid, wafers }
+  batch_with(grid, wafers)
+}
+
+pub fn wafers_of(batch: Batch) -> List<Wafer> {
+  batch.wafers.map(wafer => Wafer {
+    name: wafer.name,
+    machines: names_of(batch, batch.routes[wafer.route].machines),
+    dies: wafer.dies,
+  })
+}
+
+pub fn names_of(batch: Batch, machines: [Machine]) -> List<Text> {
+  machines.map(machine => batch.machine_names[machine])
+}
+
+// A batch leaves out a map on which nothing was tested, so this tests one die of such a map.
+pub fn with_a_tested_die(take dies: List<Die>) -> List<Die> {
+  if dies.all(die => die is :untested) { dies[0] = :passed }
+  dies
 }
 
 // The map may be clean, dead or wholly untested, or anything between.
@@ -44,7 +75,7 @@ pub fn related_maps(edit rng: random.Rng, grid: Grid, count: Size) -> List<List<
     }
 
     for _ in 0..rng.below(max_changes + 1) { dies[rng.below(dies.size)] = Die.all[rng.below(3)] }
-    dies
+    with_a_tested_die(dies)
   })
 }
 
@@ -63,6 +94,10 @@ pub fn plain_overlap(a: [Die], b: [Die]) -> Overlap {
 }
 
 // Each route is the names of a wafer's machines, with spaces between them.
-pub fn wafers_with_routes(routes: [Text]) -> List<Wafer> {
-  routes.map(route => Wafer { name: "W", machines: route.words().map(word => copy word), dies: [] })
+pub fn batch_with_routes(routes: [Text]) -> Batch {
+  wafers = routes.map(route => {
+    Wafer { name: "W", machines: route.words().map(word => copy word), dies: [:passed] }
+  })
+
+  batch_with(Grid { width: 1, height: 1 }, wafers)
 }

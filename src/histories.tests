@@ -1,24 +1,26 @@
-import ./helpers { wafers_with_routes }
+import ./helpers { batch_with_routes, names_of }
 
 test "machines that saw the same wafers share a history, however often and in whatever order" {
-  expect find_histories(wafers_with_routes(["A B C", "C", "B C A B"])) == [
-    History { machines: ["A", "B"], visitors: [0, 2] },
-    History { machines: ["C"], visitors: [0, 1, 2] },
-  ]
+  batch = batch_with_routes(["A B C", "C", "B C A B"])
+  histories = find_histories(batch.routes)
+  expect histories.map(history => names_of(batch, history.machines)) == [["A", "B"], ["C"]]
+  expect histories.map(history => history.visitors) == [[0, 2], [0, 1, 2]]
 }
 
-type Machine = a | b | c | d
+type Tool = a | b | c | d
 
 test "each machine that was visited is in one history, which saw just its wafers" (
-  routes: List<List<Machine>>,
+  routes: List<List<Tool>>,
 ) {
-  wafers = wafers_with_routes(routes.map(route => route.map(machine => machine.name).join(" ")))
-  histories = find_histories(wafers)
-  for machine in Machine.all {
-    own = histories.filter(history => history.machines.has(machine.name))
+  batch = batch_with_routes(routes.map(route => route.map(machine => machine.name).join(" ")))
+  histories = find_histories(batch.routes)
+  for machine in Tool.all {
+    own = histories.filter(history => names_of(batch, history.machines).has(machine.name))
     expect own.size == Int(routes.any(route => route.has(machine)))
     for index, route in routes {
-      expect own.all(history => history.saw(index) == route.has(machine))
+      expect own.all(
+        history => history.visitors.has(batch.wafers[index].route) == route.has(machine)
+      )
     }
   }
 }

@@ -5,7 +5,8 @@ import system
 import ./invent { invent_wafer }
 import ./parser { InvalidInput, Parser }
 import ./report
-import ./wafer { Batch, Grid }
+import ./batch { Batch }
+import ./wafer { Grid }
 
 // Groups wafers with the same pattern of failed dies, and ranks the machines that they share.
 type Command =

@@ -1,14 +1,23 @@
 // Reads wafers from text, a line at a time. README.md describes the format.
 import unicode
-import ./wafer { Batch, Die, Grid, Wafer }
+import ./batch { Batch, Entry }
+import ./routes { Machine, RouteBook }
+import ./wafer { Die, Grid }
 
 pub data InvalidInput { line_number: Int, message: Text }
 
 // A wafer whose lines are still being read.
-data Draft { wafer: Wafer, line_number: Int, row_count: Size = 0 }
+data Draft {
+  name: Text,
+  line_number: Int,
+  visits: List<Machine> = [],
+  dies: List<Die> = [],
+  row_count: Size = 0,
+}
 
 pub type Parser {
-  wafers: List<Wafer> = [],
+  wafers: List<Entry> = [],
+  book: RouteBook = RouteBook(),
   names: Set<Text> = Set(),
   draft: Draft? = none,
   width: Size? = none,  // The first row sets the width, and the first wafer sets the height.
@@ -46,20 +55,20 @@ pub fn Parser.finish(take self) -> Batch? {
 
   grid = Grid { width: try @width, height: try @height }
   @wafers.sort_by(wafer => wafer.name[..])
-  Batch { grid, wafers: take @wafers }
+  Batch(grid, take @wafers, take @book)
 }
 
 fn Parser.start_wafer(edit self, name: Str) {
   @end_wafer()
   @check_name(name)
   if not @names.add(name) { fail @invalid("there's already a wafer named {name}") }
-  @draft = Draft { wafer: Wafer { name, machines: [], dies: [] }, line_number: @line_number }
+  @draft = Draft { name, line_number: @line_number }
 }
 
 fn Parser.add_machines(edit self, names: [Str]) {
   for name in names { @check_name(name) }
   edit draft = @draft else fail @invalid("expected 'wafer NAME' first")
-  for name in names { draft.wafer.machines.push(name) }
+  for name in names { draft.visits.push(@book.add_machine(name)) }
 }
 
 fn Parser.add_row(edit self, row: [u8]) {
@@ -75,29 +84,29 @@ fn Parser.add_row(edit self, row: [u8]) {
   @width = width
 
   edit draft = @draft else fail @invalid("expected 'wafer NAME' first")
-  for symbol in row { draft.wafer.dies.push(die_for(symbol)) }
+  for symbol in row { draft.dies.push(die_for(symbol)) }
   draft.row_count += 1
 }
 
 fn Parser.end_wafer(edit self) {
-  Draft { wafer, line_number, row_count } = @draft.take() else return
+  Draft { name, line_number, visits, dies, row_count } = @draft.take() else return
   height = @height else row_count
-  if flaw(wafer, row_count, height) is some(message) {
-    fail InvalidInput { line_number, message: "wafer {wafer.name} {message}" }
+  if flaw(visits, row_count, height) is some(message) {
+    fail InvalidInput { line_number, message: "wafer {name} {message}" }
   }
 
   @height = height
-  @wafers.push(wafer)
+  @wafers.push(Entry { name, route: @book.add_route(visits), dies })
 }
 
-fn flaw(wafer: Wafer, row_count: Size, height: Size) -> Text? {
+fn flaw(visits: [Machine], row_count: Size, height: Size) -> Text? {
   if row_count == 0 { return "has no map" }
   if row_count != height {
     return "is {row_count} high, but earlier wafers are {height}"
   }
 
   // A missing history would read as "visited nothing", and make innocent machines look selective.
-  if wafer.machines.is_empty() { return "has no machines" }
+  if visits.is_empty() { return "has no machines" }
 
   none
 }

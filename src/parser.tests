@@ -1,3 +1,6 @@
+import ./helpers { wafers_of }
+import ./wafer { Wafer }
+
 fn parse(text: [u8]) -> Batch? {
   var parser = Parser()
   for line in text.split('\n') { parser.add_line(line) }
@@ -37,7 +40,9 @@ test "reads wafers, and sorts them by name" {
     dies: [:untested, :failed, :untested, :passed, :passed, :failed],
   }
 
-  expect parse(sample) == Batch { grid: Grid { width: 3, height: 2 }, wafers: [a, b] }
+  batch = parse(sample) else panic("there are wafers")
+  expect batch.grid == Grid { width: 3, height: 2 }
+  expect wafers_of(batch) == [a, b]
 }
 
 expect parse("# Nothing here.\n") is none
@@ -69,6 +74,6 @@ test "damaged input is refused, or gives whole maps" (position: u16, new_byte: u
 
   parsed = parse(input) catch _ { return }
   if parsed is some(batch) {
-    expect batch.wafers.all(wafer => wafer.dies.size == batch.grid.size())
+    expect wafers_of(batch).all(wafer => wafer.dies.size == batch.grid.size())
   }
 }

@@ -7,7 +7,7 @@ import ./families { Family, find_families }
 import ./matching { Match, Matcher, MinScore }
 import ./rotation { Rotation }
 import ./suspects { Suspect, rank_suspects }
-import ./wafer { Batch, Wafer }
+import ./batch { Batch, Entry }
 
 const line_width = 78.0
 
@@ -25,16 +25,16 @@ pub type RotationCount = Int where 1 <= it <= 3600  // Angles are printed to a t
 pub type FamilySize = Int where it >= 2
 pub type SuspectCount = Int where it >= 1
 
-pub fn report(take batch: Batch, options: Options) -> Text {
-  untested = batch.remove_untested()
+pub fn report(batch: Batch, options: Options) -> Text {
   matcher = Matcher(batch, options.rotations, options.min_score)
   found = find_families(batch, matcher, options.min_size)
   memberships = found.map(family => family.members.map(member => member.wafer))
-  rankings = rank_suspects(batch.wafers, memberships)
+  family_routes = memberships.map(members => members.map(wafer => batch.wafers[wafer].route))
+  rankings = rank_suspects(batch.routes, batch.machine_names.size, family_routes)
 
   var paragraphs: List<Text> = [summary(batch, options, memberships)]
-  if not untested.is_empty() {
-    paragraphs.push(name_list("Left out, with no tested die", untested))
+  if not batch.untested.is_empty() {
+    paragraphs.push(name_list("Left out, with no tested die", batch.untested))
   }
 
   for index, family in found {
@@ -46,7 +46,7 @@ pub fn report(take batch: Batch, options: Options) -> Text {
 
     paragraphs.push(heading(index + 1, family))
     paragraphs.push(indented(family.composite.picture().join("\n")))
-    paragraphs.push(indented(suspect_table(rankings[index], options.top)))
+    paragraphs.push(indented(suspect_table(rankings[index], batch.machine_names, options.top)))
     paragraphs.push(indented(members))
   }
 
@@ -71,7 +71,7 @@ fn heading(number: Size, family: Family) -> Text {
 }
 
 // Machines with one history share a row, so `top` can't separate them.
-fn suspect_table(ranking: [Suspect], top: SuspectCount) -> Text {
+fn suspect_table(ranking: [Suspect], machine_names: [Text], top: SuspectCount) -> Text {
   if ranking.is_empty() {
     return "No machine is unusually common in this family's history."
   }
@@ -80,7 +80,7 @@ fn suspect_table(ranking: [Suspect], top: SuspectCount) -> Text {
   for suspect in ranking.first_items(top) {
     overlap = suspect.overlap
     rows.push([
-      suspect.machines.join(" = "),
+      suspect.machines.map(machine => machine_names[machine]).join(" = "),
       share(overlap.shared, overlap.first),
       share(overlap.second - overlap.shared, overlap.total - overlap.first),
       scientific(suspect.ln_chance),
@@ -98,7 +98,7 @@ fn name_list(label: Str, names: [Text]) -> Text {
 }
 
 // Each row compares one wafer with the family's pattern.
-fn member_table(members: [Match], wafers: [Wafer], rotations: [Rotation]) -> Text {
+fn member_table(members: [Match], wafers: [Entry], rotations: [Rotation]) -> Text {
   var rows: List<List<Text>> = [
     ["Wafer", "Compared", "Failed", "Shared", "Expected", "Score", "Angle"],
   ]

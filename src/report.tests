@@ -1,12 +1,14 @@
-import ./helpers { dies_of }
-import ./wafer { Grid }
+import ./helpers { batch_with, dies_of }
+import ./wafer { Grid, Wafer }
+
+const grid = Grid { width: 5, height: 5 }
 
 fn wafer(name: Str, route: Str, map: Str) -> Wafer {
   Wafer { name, machines: route.words().map(word => copy word), dies: dies_of(map) }
 }
 
 // Three wafers have an edge ring. All nine were washed, and only those three saw the twins.
-fn sample() -> Batch {
+fn sample_wafers() -> List<Wafer> {
   var wafers: List<Wafer> = [
     wafer("A", "WASH ETCH STRIP OVEN", "-XXX- X...X X...X X...X -XXX-"),
     wafer("B", "WASH ETCH STRIP OVEN", "-XXX- X...X X.X.X X...X -XXX-"),
@@ -17,8 +19,10 @@ fn sample() -> Batch {
     wafers.push(wafer(name, "WASH", "-...- ..... ..... ..... -...-"))
   }
 
-  Batch { grid: Grid { width: 5, height: 5 }, wafers }
+  wafers
 }
+
+fn sample() -> Batch { batch_with(grid, sample_wafers()) }
 
 test "a whole report" {
   // The chances are 1 and 4 of the 84 ways to choose three wafers.
@@ -60,9 +64,9 @@ test "--details gives each wafer's counts" {
 }
 
 test "says so when a family has no suspect" {
-  var batch = sample()
-  for edit one in batch.wafers { one.machines = ["WASH"] }
-  text = report(batch, Options { details: false })
+  var wafers = sample_wafers()
+  for edit one in wafers { one.machines = ["WASH"] }
+  text = report(batch_with(grid, wafers), Options { details: false })
   expect text.contains("No machine is unusually common") and not text.contains("WASH")
 }
 
@@ -72,16 +76,16 @@ test "says so when there's no family" {
 }
 
 test "a wafer with no tested die is named, and changes nothing else" {
-  var batch = sample()
-  batch.wafers.insert(0, wafer("SCRAP", "ETCH", "-".repeat(25)))
-  text = report(batch, Options { details: false })
+  var wafers = sample_wafers()
+  wafers.insert(0, wafer("SCRAP", "ETCH", "-".repeat(25)))
+  text = report(batch_with(grid, wafers), Options { details: false })
   note = "Left out, with no tested die: SCRAP\n\n"
   expect text.contains(note)
   expect text.replace(note, "") == report(sample(), Options { details: false })
 }
 
 test "every wafer may be untested" {
-  batch = Batch { grid: Grid { width: 1, height: 1 }, wafers: [wafer("A", "M", "-")] }
+  batch = batch_with(Grid { width: 1, height: 1 }, [wafer("A", "M", "-")])
   expect report(batch, Options { details: false }).contains("0 families")
 }
 

@@ -1,7 +1,8 @@
 // Ranks the machines that are unusually common in a family's history.
+import parallel
 import ./histories { History, visitors_of }
 import ./overlap { ExactTest, Overlap }
-import ./wafer { Wafer }
+import ./routes { Machine, Route }
 
 // Machines are unusually common if luck would give them so many of a family at most this often.
 const max_chance = 0.05
@@ -10,76 +11,89 @@ const max_chance = 0.05
 pub type Evidence = strong | weak
 
 pub data Suspect {
-  machines: List<Text>,
+  machines: List<Machine>,
   overlap: Overlap,  // The first set is the family, and the second is the machines' visitors.
   ln_chance: F64,
   evidence: Evidence,
 }
 
-pub spec fn Suspect.names_no_universal_machine(self, wafers: [Wafer]) -> Bool {
+pub spec fn Suspect.names_no_universal_machine(self, routes: [Route]) -> Bool {
   every machine in @machines {
-    any wafer in wafers { not wafer.machines.has(machine) }
+    any route in routes { not route.machines.has(machine) }
   }
 }
 
-pub spec fn Suspect.keeps_twins_together(self, wafers: [Wafer]) -> Bool {
-  every a: Text, b: Text {
-    if saw_the_same(wafers, a, b) { @machines.has(a) == @machines.has(b) }
+pub spec fn Suspect.keeps_twins_together(self, routes: [Route]) -> Bool {
+  every a: Machine, b: Machine {
+    if saw_the_same(routes, a, b) { @machines.has(a) == @machines.has(b) }
   }
 }
 
-pub spec fn saw_the_same(wafers: [Wafer], a: Text, b: Text) -> Bool {
-  every wafer in wafers { wafer.machines.has(a) == wafer.machines.has(b) }
+pub spec fn saw_the_same(routes: [Route], a: Machine, b: Machine) -> Bool {
+  every route in routes { route.machines.has(a) == route.machines.has(b) }
 }
 
-// Returns the suspects of each family, with the least likely to be innocent first. A family is a
-// list of different indexes into `wafers`.
-pub fn rank_suspects(wafers: [Wafer], families: [List<Size>]) -> List<List<Suspect>> {
-  claim every ranking in result {
+// Returns the suspects of each family, with the least likely to be innocent first. A family lists
+// the route of each of its wafers, as an index into `routes`.
+pub fn rank_suspects(
+  routes: [Route],
+  machine_count: Size,
+  families: [List<Size>],
+) -> List<List<Suspect>> {
+  tested claim every ranking in result {
     every suspect in ranking {
-      suspect.names_no_universal_machine(wafers) and suspect.keeps_twins_together(wafers)
+      suspect.names_no_universal_machine(routes) and suspect.keeps_twins_together(routes)
     }
   }
 
-  all_histories = histories.find_histories(wafers)
-  exact_test = ExactTest(wafers.size)
-  var rankings = List<List<Suspect>>()
-  for family in families {
+  all_histories = histories.find_histories(routes)
+  wafer_count = routes.sum(route => route.wafer_count)
+  seen_counts = all_histories.map(history => history.visitors.sum(at => routes[at].wafer_count))
+  exact_test = ExactTest(wafer_count)
+  parallel.map(families, family => {
+    visit_counts = count_visits(routes, machine_count, family)
     var ranking = List<Suspect>()
-    for history in all_histories {
-      if judge(history, family, wafers, all_histories.size, exact_test) is some(suspect) {
+    for index, history in all_histories {
+      overlap = Overlap {
+        total: wafer_count,
+        first: family.size,
+        second: seen_counts[index],
+        shared: visit_counts[history.machines[0]],
+      }
+
+      if judge(history, overlap, routes, all_histories.size, exact_test) is some(suspect) {
         ranking.push(suspect)
       }
     }
 
     ranking.sort_by(suspect => suspect.ln_chance)
-    rankings.push(ranking)
+    ranking
+  })
+}
+
+// Returns how many of the family's wafers each machine saw.
+fn count_visits(routes: [Route], machine_count: Size, family: [Size]) -> List<Size> {
+  var counts = List<Size>.filled(machine_count, 0)
+  for lot in family.chunks_by(route => route) {
+    for machine in routes[lot[0]].machines { counts[machine] += lot.size }
   }
 
-  rankings
+  counts
 }
 
 fn judge(
   history: History,
-  family: [Size],
-  wafers: [Wafer],
+  overlap: Overlap,
+  routes: [Route],
   history_count: Size,
   exact_test: ExactTest,
 ) -> Suspect? {
-  proved require history.is_right_for(wafers)
-  claim if result is some(suspect) { suspect.names_no_universal_machine(wafers) }
-  claim if result is some(suspect) { suspect.keeps_twins_together(wafers) }
+  proved require history.is_right_for(routes)
+  claim if result is some(suspect) { suspect.names_no_universal_machine(routes) }
+  claim if result is some(suspect) { suspect.keeps_twins_together(routes) }
 
-  overlap = Overlap {
-    total: wafers.size,
-    first: family.size,
-    second: history.visitors.size,
-    shared: family.count(wafer => history.saw(wafer)),
-  }
-
-  // A machine that saw every wafer is expected to have seen the whole family, so it stops here.
-  if not overlap.is_above_expected() { return none }
-  prove history.visitors.size < wafers.size
+  // A machine that saw every wafer is expected to have seen the whole family.
+  if history.visitors.size == routes.size or not overlap.is_above_expected() { return none }
 
   ln_chance = exact_test.ln_chance(overlap)
   if ln_chance > max_chance.ln() { return none }
@@ -90,30 +104,30 @@ fn judge(
   }
 
   prove every machine in history.machines {
-    any wafer in wafers { not wafer.machines.has(machine) }
+    any route in routes { not route.machines.has(machine) }
   } by {
-    universal_sees_all(wafers, machine)
+    universal_sees_all(routes, machine)
   }
 
-  prove every a: Text, b: Text {
-    if saw_the_same(wafers, a, b) { visitors_of(wafers, a) == visitors_of(wafers, b) }
+  prove every a: Machine, b: Machine {
+    if saw_the_same(routes, a, b) { visitors_of(routes, a) == visitors_of(routes, b) }
   } by {
-    twins_have_equal_visitors(wafers, a, b)
+    twins_have_equal_visitors(routes, a, b)
   }
 
   Suspect { machines: history.machines, overlap, ln_chance, evidence }
 }
 
-proof fn universal_sees_all(wafers: [Wafer], machine: Text) {
-  claim if every wafer in wafers { wafer.machines.has(machine) } {
-    visitors_of(wafers, machine).size == wafers.size
+proof fn universal_sees_all(routes: [Route], machine: Machine) {
+  claim if every route in routes { route.machines.has(machine) } {
+    visitors_of(routes, machine).size == routes.size
   }
 
-  if wafers.size > 0 { universal_sees_all(wafers[..wafers.size - 1], machine) }
+  if routes.size > 0 { universal_sees_all(routes[..routes.size - 1], machine) }
 }
 
-proof fn twins_have_equal_visitors(wafers: [Wafer], a: Text, b: Text) {
-  claim if saw_the_same(wafers, a, b) { visitors_of(wafers, a) == visitors_of(wafers, b) }
+proof fn twins_have_equal_visitors(routes: [Route], a: Machine, b: Machine) {
+  claim if saw_the_same(routes, a, b) { visitors_of(routes, a) == visitors_of(routes, b) }
 
-  if wafers.size > 0 { twins_have_equal_visitors(wafers[..wafers.size - 1], a, b) }
+  if routes.size > 0 { twins_have_equal_visitors(routes[..routes.size - 1], a, b) }
 }

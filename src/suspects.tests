@@ -1,12 +1,24 @@
-import ./helpers { wafers_with_routes }
+import random
+import ./helpers { batch_with_routes, names_of }
+
+data Named { machines: List<Text>, overlap: Overlap, ln_chance: F64, evidence: Evidence }
+
+fn rank_named(routes: [Text], family: [Size]) -> List<Named> {
+  batch = batch_with_routes(routes)
+  family_routes = family.map(wafer => batch.wafers[wafer].route)
+  rank_suspects(batch.routes, batch.machine_names.size, [family_routes])[0].map(suspect => {
+    Suspect { machines, overlap, ln_chance, evidence } = suspect
+    Named { machines: names_of(batch, machines), overlap, ln_chance, evidence }
+  })
+}
 
 // `visits` gives each machine with the number of wafers that it saw, counted from the first.
-fn ranking(visits: [(Text, Size)], family: List<Size>) -> List<Suspect> {
+fn ranking(visits: [(Text, Size)], family: List<Size>) -> List<Named> {
   routes = List.filled_by(20, wafer => {
     visits.filter(((_, count)) => wafer < count).map(((name, _)) => name).join(" ")
   })
 
-  rank_suspects(wafers_with_routes(routes), [family])[0]
+  rank_named(routes, family)
 }
 
 test "ranks machines by how hard their share of the family is to put down to luck" {
@@ -32,4 +44,40 @@ test "a machine that the family avoided isn't named" {
 
 test "a family of all the wafers has no suspects" {
   expect ranking([("ALL", 20), ("HALF", 10)], List.filled_by(20, wafer => wafer)).is_empty()
+}
+
+// This goes wafer by wafer, with no routes or numbers.
+fn plain_ranking(routes: [Text], family: [Size]) -> List<Named> {
+  var by_visitors = Map<List<Int>, List<Text>>()
+  for name in routes.join(" ").words() {
+    visitors = List.filled_by(routes.size, at => at).filter(at => routes[at].words().has(name))
+    _ = by_visitors.get_or_insert(visitors, []).push_unique(name)
+  }
+
+  ranking = by_visitors.filter_map((visitors, machines) => {
+    shared = family.count(wafer => visitors.has(wafer))
+    overlap = Overlap { total: routes.size, first: family.size, second: visitors.size, shared }
+    if not overlap.is_above_expected() { return none }
+    ln_chance = ExactTest(routes.size).ln_chance(overlap)
+    if ln_chance > 0.05.ln() { return none }
+    is_strong = ln_chance <= (0.05 / F64(by_visitors.size)).ln()
+    some(Named { machines, overlap, ln_chance, evidence: if is_strong { :strong } else { :weak } })
+  })
+
+  ranking.sorted_by(suspect => suspect.ln_chance)
+}
+
+test "ranks as the plain version does, whether or not lots stay together" (seed: u64) {
+  var rng = random.new(seed)
+  lots = List.filled_by(rng.between(1, 8), _ => {
+    List.filled_by(rng.between(1, 7), _ => "M{rng.below(9)}").join(" ")
+  })
+
+  var routes = List.filled_by(rng.between(1, 40), _ => lots[rng.below(lots.size)])
+  if rng.chance(0.5) { routes.sort() }
+  family = List.filled_by(routes.size, at => Size(at)).filter(at => {
+    rng.chance(if routes[at] == lots[0] { 0.9 } else { 0.1 })
+  })
+
+  expect rank_named(routes, family) == plain_ranking(routes, family)
 }

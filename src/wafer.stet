@@ -35,26 +35,3 @@ pub fn Wafer.to_text(self, grid: Grid) -> Text {
 
   text
 }
-
-// Wafers that are studied together.
-pub data Batch { grid: Grid, wafers: List<Wafer> }
-
-// For each position, whether it was tested on any wafer.
-pub fn Batch.outline(self) -> List<Bool> {
-  var outline = List.filled(@grid.size(), false)
-  for wafer in @wafers {
-    for position, die in wafer.dies { outline[position] |= die is not :untested }
-  }
-
-  outline
-}
-
-// Removes the wafers on which no die was tested, and returns their names. They say nothing about
-// scars, and would otherwise count as clean wafers in favor of the machines that they visited.
-pub fn Batch.remove_untested(edit self) -> List<Text> {
-  names = @wafers.filter(wafer => not wafer.was_tested()).map(wafer => wafer.name)
-  @wafers.retain(wafer => wafer.was_tested())
-  names
-}
-
-fn Wafer.was_tested(self) -> Bool { @dies.any(die => die is not :untested) }
