@@ -41,8 +41,9 @@ pub fn BitMaps.new(batch: Batch) -> BitMaps {
   panels = parallel.filled_by(batch.wafers.size.ceil_div(lanes), index => {
     var words = List.filled(positions.size.ceil_div(word_bits), Planes {}), totals = Planes {}
     for lane, wafer in batch.wafers[index * lanes..].first_items(lanes) {
+      dies = wafer.map.dies(batch.outline)
       for at, edit word in words {
-        (tested, failed) = pack_word(wafer.dies, positions, at)
+        (tested, failed) = pack_word(dies, positions, at)
         word.tested[lane] = tested
         word.failed[lane] = failed
         totals.tested[lane] += u32(tested.count_ones())
@@ -114,7 +115,7 @@ fn pack_word(dies: [Die], positions: [u32], word_index: Size) -> (u32, u32) {
 // The positions that were tested on any wafer, from the center outward. That order packs a ring of
 // failures, or a ragged edge, into a few words.
 fn positions_in_use(batch: Batch) -> List<u32> {
-  is_used = batch.outline()
+  is_used = batch.outline
   var positions = List.filled_by(is_used.size, at => u32(at)).filter(at => is_used[at])
   positions.sort_by(position => batch.grid.radius(position))
   positions

@@ -25,10 +25,9 @@ pub fn find_families(batch: Batch, matcher: Matcher, min_size: Int) -> List<Fami
   }
 
   memberships.sort_by(members => -members.size)
-  outline = batch.outline()
   memberships.map(members => {
     var composite = stack(batch, matcher, members)
-    composite.crop(outline)
+    composite.crop(batch.outline)
     Family { members, composite }
   })
 }
@@ -39,7 +38,7 @@ fn find_candidates(batch: Batch, matcher: Matcher, min_size: Int) -> List<Candid
   var candidates = List<Candidate>(), is_placed = List.filled(batch.wafers.size, false)
   for seed in most_typical_first(batch, matcher) {
     if is_placed[seed] { continue }
-    rough = Candidate(matcher, batch.wafers[seed].dies)
+    rough = Candidate(matcher, batch.dies(seed))
     new_count = rough.count_unplaced(is_placed)
     if new_count < min_size { continue }
 
@@ -93,7 +92,7 @@ fn settle_members(candidates: [Candidate], matcher: Matcher) -> List<List<Match>
 
 // Leaves out the wafers that match no other.
 fn most_typical_first(batch: Batch, matcher: Matcher) -> List<Int> {
-  typicality = matcher.typicality(batch.wafers)
+  typicality = matcher.typicality(batch)
   List
     .filled_by(typicality.size, wafer => wafer)
     .filter(wafer => typicality[wafer] > 0.0)
@@ -103,7 +102,7 @@ fn most_typical_first(batch: Batch, matcher: Matcher) -> List<Int> {
 fn stack(batch: Batch, matcher: Matcher, members: [Match]) -> Composite {
   var composite = Composite(batch.grid)
   for member in members {
-    composite.add(matcher.rotations[member.rotation].undo(batch.wafers[member.wafer].dies))
+    composite.add(matcher.rotations[member.rotation].undo(batch.dies(member.wafer)))
   }
 
   composite

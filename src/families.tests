@@ -85,7 +85,7 @@ test "finds the plain version's families, and their composites" (seed: u64) {
   expect families.map(family => family.members) == plain.families(min_size)
   for family in families {
     var composite = plain.stack(family.members)
-    composite.crop(batch.outline())
+    composite.crop(batch.outline)
     expect family.composite == composite
   }
 }

@@ -2,8 +2,9 @@
 import random
 import ./overlap { Overlap }
 import ./rotation
-import ./batch { Batch, Entry }
-import ./routes { Machine, RouteBook }
+import ./batch { Batch, BatchBuilder }
+import ./routes { Machine }
+import ./row_bits { RowBits }
 import ./wafer { Die, Grid, Wafer }
 
 // Reads a map such as "X.- ..X", where spaces are only for the reader.
@@ -11,19 +12,25 @@ pub fn dies_of(symbols: Str) -> List<Die> {
   symbols.bytes.filter_map(symbol => Die.all.first_where(die => die.symbol == symbol))
 }
 
-// Keeps the wafers in their order.
 pub fn batch_with(grid: Grid, wafers: [Wafer]) -> Batch {
-  var book = RouteBook()
-  entries = wafers.map(wafer => {
-    visits = wafer.machines.map(name => book.add_machine(name))
-    Entry { name: wafer.name, route: book.add_route(visits), dies: wafer.dies }
-  })
+  var builder = BatchBuilder()
+  for wafer in wafers {
+    var rows = RowBits(grid.width)
+    for row in wafer.dies.chunks(grid.width) { rows.add_row(row.map(die => die.symbol)) }
+    visits = wafer.machines.map(name => builder.book.add_machine(name))
+    builder.add(wafer.name, visits, rows)
+  }
 
-  Batch(grid, entries, book)
+  builder.finish(grid)
 }
 
 pub fn batch_of(grid: Grid, maps: [List<Die>]) -> Batch {
-  wafers = List.filled_by(maps.size, at => Wafer { name: "W{at}", machines: ["M"], dies: maps[at] })
+  wafers = List.filled_by(maps.size, at => Wafer {
+    name: "W{at.zero_pad(5)}",
+    machines: ["M"],
+    dies: maps[at],
+  })
+
   batch_with(grid, wafers)
 }
 
@@ -31,7 +38,7 @@ pub fn wafers_of(batch: Batch) -> List<Wafer> {
   batch.wafers.map(wafer => Wafer {
     name: wafer.name,
     machines: names_of(batch, batch.routes[wafer.route].machines),
-    dies: wafer.dies,
+    dies: wafer.map.dies(batch.outline),
   })
 }
 
@@ -100,4 +107,35 @@ pub fn batch_with_routes(routes: [Text]) -> Batch {
   })
 
   batch_with(Grid { width: 1, height: 1 }, wafers)
+}
+
+// Wafers as text, in any of the allowed layouts. About half of the texts are damaged.
+pub fn any_input(edit rng: random.Rng) -> List<u8> {
+  grid = Grid { width: [1, 7, 51, 63, 64, 65, 130][rng.below(7)], height: rng.between(1, 6) }
+  ending = if rng.chance(0.3) { "\r\n" } else { "\n" }
+  var lines = List<Text>(), route = "machines M"
+  for _ in 0..rng.below(12) {
+    lines.push("wafer {["W", "晶圓"][rng.below(2)]}{rng.below(300)}")
+    if rng.chance(0.4) {
+      route = "machines " + List.filled_by(rng.between(1, 4), _ => "M{rng.below(5)}").join(" ")
+    }
+
+    lines.push(route)
+    for row in random_map(edit rng, grid.size()).chunks(grid.width) {
+      symbols = row.map(die => die.symbol).utf8_lossy()
+      lines.push(if rng.chance(0.05) { "\t{symbols}\u{a0}" } else { symbols })
+      if rng.chance(0.05) {
+        lines.push(["", "# X.", "machines 蝕刻\u{b}M1", route][rng.below(4)])
+      }
+    }
+  }
+
+  if lines.size > 0 and rng.chance(0.2) { _ = lines.remove(rng.below(lines.size)) }
+  var text = (lines.join(ending) + (if rng.chance(0.5) { ending } else { "" })).into_bytes()
+  if text.size > 0 and rng.chance(0.3) {
+    strays: List<u8> = [' ', '\n', '\r', '#', 'X', 'x', 0, 0x7f, 0xff]
+    text[rng.below(text.size)] = strays[rng.below(strays.size)]
+  }
+
+  text
 }

@@ -21,6 +21,13 @@ test "reads several files, or standard input" with scenarios {
   })
 }
 
+test "skips a byte-order mark, but only at the start" with scenarios {
+  with_tool(() => {
+    expect run_command("find", input: "\u{feff}wafer C\nmachines M\nX").exit_code == 0
+    expect run_command("find", input: "\n\u{feff}wafer C\nmachines M\nX").exit_code == 1
+  })
+}
+
 test "reads what it invents" with scenarios {
   with_tool(() => {
     input = run_command("invent --wafers 5 --across 9").stdout

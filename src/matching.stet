@@ -4,7 +4,7 @@ import parallel
 import ./bit_maps { BitMaps, Overlaps, Probe, lanes }
 import ./overlap { ExactTest, Overlap }
 import ./rotation { Rotation }
-import ./batch { Batch, Entry }
+import ./batch { Batch }
 import ./wafer { Die }
 
 // The risk that's accepted of any match at all in a batch whose dies fail at random.
@@ -61,12 +61,12 @@ pub fn Matcher.matches_wafer(self, pattern: [Die], wafer: Size) -> Bool {
 // Compares every pair of the batch's wafers, and returns how typical each is of those that it
 // matches, or 0 if there are none. That's the sum of its scores, each to the fourth power, so that
 // a wafer with two scars doesn't outrank the purer wafers of both families.
-pub fn Matcher.typicality(self, wafers: [Entry]) -> List<F64> {
+pub fn Matcher.typicality(self, batch: Batch) -> List<F64> {
   parallel.fold(
     @bit_maps.panel_count(),
     job_count,
-    List.filled(wafers.size, 0.0),
-    (edit sums, panel) => @add_earlier_pairs(wafers, panel, edit sums),
+    List.filled(batch.wafers.size, 0.0),
+    (edit sums, panel) => @add_earlier_pairs(batch, panel, edit sums),
     (edit sums, take part) => {
       for at, edit sum in sums { sum += part[at] }
     },
@@ -75,9 +75,10 @@ pub fn Matcher.typicality(self, wafers: [Entry]) -> List<F64> {
 
 // Compares each wafer of one panel with all the wafers before it. Each earlier panel is used by all
 // of this one's probes while it's in the cache.
-fn Matcher.add_earlier_pairs(self, wafers: [Entry], panel: Size, edit sums: [F64]) {
+fn Matcher.add_earlier_pairs(self, batch: Batch, panel: Size, edit sums: [F64]) {
   start = panel * lanes
-  probes_by_lane = wafers[start..].first_items(lanes).map(wafer => @probes(wafer.dies))
+  probes_by_lane =
+    batch.wafers[start..].first_items(lanes).map(wafer => @probes(wafer.map.dies(batch.outline)))
   var found = List<Match>()
   for other_panel in 0..=panel {
     for lane, probes in probes_by_lane {

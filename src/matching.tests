@@ -15,7 +15,7 @@ test "finds what a plain comparison of every pair finds" (seed: u64) {
   plain = PlainStudy(grid, maps, rotation_count, min_score)
 
   for map in maps { expect matcher.matches(map) == plain.matches(map) }
-  expect matcher.typicality(batch.wafers) == plain.typicality()
+  expect matcher.typicality(batch) == plain.typicality()
 }
 
 fn first_dies_failed(count: Size) -> List<Die> {
@@ -24,7 +24,7 @@ fn first_dies_failed(count: Size) -> List<Die> {
 
 fn typicality_of(maps: [List<Die>], min_score: MinScore) -> List<F64> {
   batch = batch_of(grid, maps)
-  Matcher(batch, 1, min_score).typicality(batch.wafers)
+  Matcher(batch, 1, min_score).typicality(batch)
 }
 
 test "equal maps reach the highest minimum score" {

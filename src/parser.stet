@@ -1,42 +1,70 @@
-// Reads wafers from text, a line at a time. README.md describes the format.
+// Reads wafers from text. README.md describes the format.
+import siphash
 import unicode
-import ./batch { Batch, Entry }
-import ./routes { Machine, RouteBook }
+import ./batch { Batch, BatchBuilder }
+import ./routes { Machine }
+import ./row_bits { RowBits }
 import ./wafer { Die, Grid }
 
 pub data InvalidInput { line_number: Int, message: Text }
 
-// A wafer whose lines are still being read.
-data Draft {
-  name: Text,
-  line_number: Int,
-  visits: List<Machine> = [],
-  dies: List<Die> = [],
-  row_count: Size = 0,
-}
+// A wafer whose lines are still being read. Its rows and visits are in the parser's own lists.
+data Draft { name: Text, line_number: Int }
+
+// A whole `machines` line, with its line feed, and the machines that it names.
+data KnownLine { text: List<u8>, machines: List<Machine> }
 
 pub type Parser {
-  wafers: List<Entry> = [],
-  book: RouteBook = RouteBook(),
-  names: Set<Text> = Set(),
+  builder: BatchBuilder = BatchBuilder(),
+  name_hashes: Set<u64> = Set(),
   draft: Draft? = none,
-  width: Size? = none,  // The first row sets the width, and the first wafer sets the height.
+  visits: List<Machine> = [],
+  rows: RowBits? = none,  // The first row sets the width, and the first wafer sets the height.
   height: Size? = none,
+  last_machines: KnownLine? = none,  // The next wafer of a lot repeats this line.
   line_number: Int = 0,
 }
 
 pub fn Parser.new() -> Parser { Parser {} }
 
+// Reads the whole lines of `text`, and returns how many bytes they take.
+pub fn Parser.add_lines(edit self, text: [u8]) -> Size {
+  var at: Size = 0
+  loop {
+    if @draft is not none { at += @add_familiar_lines(text[at..]) }
+    end = at + (text[at..].find('\n') else return at) + 1
+    @add_line(text[at..end])
+    at = end
+  }
+}
+
+// Reads the lines that need no splitting into words, and returns how many bytes they take.
+fn Parser.add_familiar_lines(edit self, text: [u8]) -> Size {
+  var at: Size = 0
+  if @last_machines is some(line) and text.starts_with(line.text) {
+    @visits.extend(line.machines)
+    @line_number += 1
+    at = line.text.size
+  }
+
+  edit rows = @rows else return at
+  (row_count, size) = rows.add_rows(text[at..])
+  @line_number += row_count
+  at + size
+}
+
+// Reads any one line, with or without its ending.
 pub fn Parser.add_line(edit self, bytes: [u8]) {
   @line_number += 1
   line = bytes.utf8() else fail @invalid("the line isn't UTF-8")
-  words = unicode.words(line)
+  is_plain = bytes.skip(0, plain_text) == bytes.size
+  words = if is_plain { line.words().list() } else { unicode.words(line) }
   if words.is_empty() or words[0].starts_with("#") { return }
 
   match words {
-    ["wafer", name] => @start_wafer(name)
+    ["wafer", name] => @start_wafer(name, is_plain)
     ["wafer", ..] => fail @invalid("expected one name after 'wafer'")
-    ["machines", ..] => @add_machines(words[1..])
+    ["machines", ..] => @add_machines(bytes, words[1..], is_plain)
     [row] => @add_row(row)
     else => fail @invalid("expected 'wafer NAME', 'machines NAME...' or a row with no spaces")
   }
@@ -48,27 +76,36 @@ pub fn Parser.end_file(edit self) {
   @line_number = 0
 }
 
-// Returns none if there were no wafers. They're sorted by name, so that no tie is ever settled by
-// the order of the input.
+// Returns none if there were no wafers.
 pub fn Parser.finish(take self) -> Batch? {
   require @draft is none
 
-  grid = Grid { width: try @width, height: try @height }
-  @wafers.sort_by(wafer => wafer.name[..])
-  Batch(grid, take @wafers, take @book)
+  grid = Grid { width: try @rows?.width, height: try @height }
+  (take @builder).finish(grid)
 }
 
-fn Parser.start_wafer(edit self, name: Str) {
+fn Parser.start_wafer(edit self, name: Str, is_plain: Bool) {
   @end_wafer()
-  @check_name(name)
-  if not @names.add(name) { fail @invalid("there's already a wafer named {name}") }
+  if not is_plain { @check_name(name) }
+  if not @name_hashes.add(hash(name)) and @builder.wafers.any(wafer => wafer.name == name) {
+    fail @invalid("there's already a wafer named {name}")
+  }
+
   @draft = Draft { name, line_number: @line_number }
 }
 
-fn Parser.add_machines(edit self, names: [Str]) {
-  for name in names { @check_name(name) }
-  edit draft = @draft else fail @invalid("expected 'wafer NAME' first")
-  for name in names { draft.visits.push(@book.add_machine(name)) }
+// The key needn't be secret, since names that collide only cost a search.
+fn hash(name: Str) -> u64 { siphash.siphash13([0; 16], 0, name) }
+
+fn Parser.add_machines(edit self, line: [u8], names: [Str], is_plain: Bool) {
+  if not is_plain {
+    for name in names { @check_name(name) }
+  }
+
+  if @draft is none { fail @invalid("expected 'wafer NAME' first") }
+  machines = names.map(name => @builder.book.add_machine(name))
+  @visits.extend(machines)
+  if line.ends_with("\n") { @last_machines = KnownLine { text: line, machines } }
 }
 
 fn Parser.add_row(edit self, row: [u8]) {
@@ -76,27 +113,29 @@ fn Parser.add_row(edit self, row: [u8]) {
     fail @invalid("a row may hold only '.' (passed), 'X' (failed) and '-' (untested)")
   }
 
-  width = @width else row.size
+  width = @rows?.width else row.size
   if row.size != width {
     fail @invalid("the row is {row.size} wide, but earlier rows are {width}")
   }
 
-  @width = width
-
-  edit draft = @draft else fail @invalid("expected 'wafer NAME' first")
-  for symbol in row { draft.dies.push(die_for(symbol)) }
-  draft.row_count += 1
+  if @draft is none { fail @invalid("expected 'wafer NAME' first") }
+  if @rows is none { @rows = RowBits(width) }
+  if edit @rows is some(rows) { rows.add_row(row) }
 }
 
 fn Parser.end_wafer(edit self) {
-  Draft { name, line_number, visits, dies, row_count } = @draft.take() else return
+  Draft { name, line_number } = @draft.take() else return
+  row_count = @rows?.row_count() else 0
   height = @height else row_count
-  if flaw(visits, row_count, height) is some(message) {
+  if flaw(@visits, row_count, height) is some(message) {
     fail InvalidInput { line_number, message: "wafer {name} {message}" }
   }
 
   @height = height
-  @wafers.push(Entry { name, route: @book.add_route(visits), dies })
+  edit rows = @rows else panic("the wafer has a map")
+  @builder.add(name, @visits, rows)
+  rows.clear()
+  @visits.clear()
 }
 
 fn flaw(visits: [Machine], row_count: Size, height: Size) -> Text? {
@@ -122,6 +161,5 @@ fn Parser.invalid(self, message: Str) -> InvalidInput {
 
 const die_symbols = ascii_set_where(symbol => Die.all.any(die => die.symbol == symbol))
 
-fn die_for(symbol: u8) -> Die {
-  Die.all.first_where(die => die.symbol == symbol) else panic("the row's symbols were checked")
-}
+// A line of just these has no control character in a name, and no unusual space.
+const plain_text = ascii_set_where(c => c is ' '..='~' | '\t' | '\r' | '\n')

@@ -1,9 +1,11 @@
-import ./helpers { wafers_of }
+import random
+import ./helpers { any_input, wafers_of }
+import ./plain_parser { plain_parse }
 import ./wafer { Wafer }
 
 fn parse(text: [u8]) -> Batch? {
   var parser = Parser()
-  for line in text.split('\n') { parser.add_line(line) }
+  parser.add_line(text[parser.add_lines(text)..])
   parser.end_file()
   parser.finish()
 }
@@ -76,4 +78,26 @@ test "damaged input is refused, or gives whole maps" (position: u16, new_byte: u
   if parsed is some(batch) {
     expect wafers_of(batch).all(wafer => wafer.dies.size == batch.grid.size())
   }
+}
+
+test "reads or refuses what the plain version does, wherever the text is cut" (seed: u64) {
+  var rng = random.new(seed)
+  text = any_input(edit rng)
+  var parser = Parser(), at = 0, end = 0
+  {
+    while end < text.size {
+      end = min(end + rng.below(2000), text.size)
+      at += parser.add_lines(text[at..end])
+    }
+
+    parser.add_line(text[at..])
+    parser.end_file()
+  } catch e {
+    expect plain_parse(text) == :refused(e.line_number, e.message)
+    return
+  }
+
+  batch = parser.finish()
+  expect plain_parse(text)
+    == :accepted(batch.map(one => wafers_of(one)) else [], batch?.untested else [])
 }

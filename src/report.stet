@@ -29,7 +29,7 @@ pub fn report(batch: Batch, options: Options) -> Text {
   matcher = Matcher(batch, options.rotations, options.min_score)
   found = find_families(batch, matcher, options.min_size)
   memberships = found.map(family => family.members.map(member => member.wafer))
-  family_routes = memberships.map(members => members.map(wafer => batch.wafers[wafer].route))
+  family_routes = memberships.map(members => members.map(wafer => Size(batch.wafers[wafer].route)))
   rankings = rank_suspects(batch.routes, batch.machine_names.size, family_routes)
 
   var paragraphs: List<Text> = [summary(batch, options, memberships)]

@@ -9,7 +9,8 @@ pub data Route { machines: List<Machine>, wafer_count: Size where it > 0 }
 // Numbers the machines and the routes as they're met.
 pub type RouteBook {
   machines: Map<Text, Machine> = Map(),
-  routes: Map<List<Machine>, Size> = Map(),
+  routes: Map<List<Machine>, u32> = Map(),
+  last: (List<Machine>, u32)? = none,  // The last wafer's visits, and its route.
   is_visited: List<Bool> = [],  // Scratch space for each machine, which is false between calls.
 }
 
@@ -20,11 +21,15 @@ pub fn RouteBook.add_machine(edit self, name: Str) -> Machine {
 }
 
 // Returns the number of the route that makes these visits.
-pub fn RouteBook.add_route(edit self, visits: [Machine]) -> Size {
+pub fn RouteBook.add_route(edit self, visits: [Machine]) -> u32 {
+  if @last is some((same, number)) and visits == same { return number }
+
   @is_visited.grow_to(@machines.size, false)
   route = visits.filter(machine => not replace(edit @is_visited[machine], true))
   for machine in route { @is_visited[machine] = false }
-  @routes.get_or_insert(route, @routes.size)
+  number = @routes.get_or_insert(route, u32(@routes.size))
+  @last = (copy visits, number)
+  number
 }
 
 // Returns the machines' names, and the machines of each route.
