@@ -47,6 +47,18 @@ pub fn BatchBuilder.add(edit self, take name: Text, visits: [Machine], rows: Row
   @wafers.push(Entry { name, route: @book.add_route(visits), map })
 }
 
+pub fn BatchBuilder.append(edit self, take later: BatchBuilder) {
+  BatchBuilder { book, wafers, outlines, .. } = take later
+  new_numbers = @book.add_all(book)
+  for outline in take outlines {
+    @outlines.push(Outline { ..outline, first_wafer: @wafers.size + outline.first_wafer })
+  }
+
+  for wafer in take wafers {
+    @wafers.push(Entry { ..wafer, route: new_numbers[wafer.route] })
+  }
+}
+
 fn covers(outline: [u64], rows: RowBits) -> Bool {
   require outline.size == rows.words.size
 

@@ -1,9 +1,10 @@
-// The command line of `scars`. Only this module reads or writes anything.
+// The command line of `scars`. Only this module and reading.stet read or write anything.
 import cli
 import io
 import system
 import ./invent { invent_wafer }
 import ./parser { InvalidInput, Parser }
+import ./reading { read_file }
 import ./report
 import ./batch { Batch }
 import ./wafer { Grid }
@@ -28,28 +29,9 @@ Invent is cli.Cli
 
 type Failure = invalid_input(Text) | read_failed(Text) | write_failed(Text)
 
-const byte_order_mark = "\u{feff}"
-
-fn parse_all(edit parser: Parser, take reader: io.Reader) {
-  _ = reader.fill(byte_order_mark.size)
-  if reader.buffered().starts_with(byte_order_mark) { reader.skip(byte_order_mark.size) }
-  loop {
-    // Asking for twice what's left over keeps a very long line from being searched too often.
-    wanted = 2 * reader.buffered().size + 1
-    is_last = reader.fill(wanted) < wanted
-    reader.skip(parser.add_lines(reader.buffered()))
-    if is_last { break }
-  }
-
-  parser.add_line(reader.buffered())
-  parser.end_file()
-}
-
 // Reads standard input if there's no file.
 fn parse_file(edit parser: Parser, file: cli.File?) {
-  {
-    parse_all(edit parser, io.reader_or_stdin(file?.path()))
-  } catch e {
+  read_file(edit parser, file?.path()) catch e {
     name = file?.text() else "standard input"
     fail match e {
       InvalidInput(at) => Failure.invalid_input("{name}, line {at.line_number}: {at.message}")

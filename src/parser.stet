@@ -76,6 +76,27 @@ pub fn Parser.end_file(edit self) {
   @line_number = 0
 }
 
+// Whether the two parsers' texts would have been accepted one after the other.
+pub fn Parser.can_append(self, later: Parser) -> Bool {
+  if @height is none or later.height is none { return true }
+  @rows?.width == later.rows?.width
+    and @height == later.height
+    and not later.name_hashes.any(name => @name_hashes.has(name))
+}
+
+// Both parsers are at the end of a file, and `can_append` is true.
+pub fn Parser.append(edit self, take later: Parser) {
+  require @draft is none, later.draft is none
+
+  if later.height is none { return }
+  if @height is none {
+    self = later
+  } else {
+    @name_hashes.add_all(later.name_hashes)
+    @builder.append(take later.builder)
+  }
+}
+
 // Returns none if there were no wafers.
 pub fn Parser.finish(take self) -> Batch? {
   require @draft is none

@@ -32,6 +32,14 @@ pub fn RouteBook.add_route(edit self, visits: [Machine]) -> u32 {
   number
 }
 
+// Returns this book's number for each of the other's routes.
+pub fn RouteBook.add_all(edit self, other: RouteBook) -> List<u32> {
+  machines = other.machines.map((name, _) => @add_machine(name))
+  other.routes.map((route, _) => {
+    @routes.get_or_insert(route.map(machine => machines[machine]), u32(@routes.size))
+  })
+}
+
 // Returns the machines' names, and the machines of each route.
 pub fn RouteBook.finish(take self) -> (List<Text>, List<List<Machine>>) {
   RouteBook { machines, routes, .. } = take self
