@@ -1,0 +1,67 @@
+import random
+
+fn random_column(edit rng: random.Rng) -> Column {
+  if rng.chance(0.5) { all_lanes } else { arrays.map(no_lanes, _ => u32(rng.below(1 << 32))) }
+}
+
+fn numbers_of(counter: Counter) -> List<Row> {
+  var counts = Counts()
+  counts.read_from(counter)
+  List.filled_by(group_count, group => counts.row(group))
+}
+
+test "each lane counts its own bits" (seed: u64) {
+  var rng = random.new(seed)
+  columns = List.filled_by(3, _ => random_column(edit rng))
+  indexes = List.filled_by(stride * rng.below(40), _ => u32(rng.below(3)))
+  cut = stride * rng.below(indexes.size / stride + 1)
+  var counter = Counter()
+  counter.count(columns, indexes[..cut], u32(indexes.size))
+  counter.add(columns, indexes[cut..])
+
+  times = [0, 1, 2].map(index => indexes.count(one => one == index))
+  for group, row in numbers_of(counter) {
+    for k, count in row {
+      expect count == [0, 1, 2].sum(index => times[index] * Int(has_lane(columns[index], group, k)))
+    }
+  }
+}
+
+test "a count carries into each level" {
+  start = each(0xf0, 0xfff0, 0xff_fff0)
+  var counter = Counter()
+  counter.set([[u32(start); group_size]; group_count], u32(start + stride))
+  counter.add([all_lanes], List.filled(stride, u32(0)))
+  expect numbers_of(counter).all(row => row.all(count => count == start + stride))
+}
+
+test "numbers read back as they were set, and compare as numbers do" (seed: u64) {
+  var rng = random.new(seed)
+  max_count = u32((1 << rng.between(1, 32)) - 1)
+  var a: Rows = [no_lanes; group_count], b: Rows = [no_lanes; group_count]
+  for group in 0..group_count {
+    for k in 0..group_size {
+      a[group][k] = u32(rng.below(Int(max_count) + 1))
+      b[group][k] = a[group][k] ^ ((max_count >> rng.below(32)) & u32(rng.below(1 << 32)))
+    }
+  }
+
+  var first = Counter(), second = Counter()
+  first.set(a, max_count)
+  second.set(b, max_count)
+  expect numbers_of(first) == a.list()
+  reached = first.at_least(second)
+  for group in 0..group_count {
+    for k in 0..group_size {
+      expect has_lane(reached, group, k) == (a[group][k] >= b[group][k])
+    }
+  }
+}
+
+test "a lane that's set is found in its group" {
+  lane = each(0, 1, 15, 16, 511)
+  var column = no_lanes
+  set_lane(edit column, lane)
+  expect has_lane(column, lane / group_size, lane % group_size)
+  expect groups_of(column) == u32(1) << (lane / group_size)
+}
