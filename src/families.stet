@@ -2,8 +2,10 @@
 //
 // Every member of a family matches one pattern. Following chains of matches instead would let one
 // wafer that has both a ring and a scratch merge the two families. Here it just belongs to both.
+import parallel
 import ./composite { Composite }
 import ./matching { Match, Matcher }
+import ./typicality { exact_typicality }
 import ./batch { Batch }
 import ./wafer { Die }
 
@@ -16,12 +18,12 @@ data Candidate { pattern: List<Die>, matches: List<Match> }
 // Returns the families that have at least `min_size` wafers, largest first.
 pub fn find_families(batch: Batch, matcher: Matcher, min_size: Int) -> List<Family> {
   var candidates = find_candidates(batch, matcher, min_size)
-  var memberships = settle_members(candidates, matcher)
+  var memberships = settle_members(candidates, batch, matcher)
 
   // The wafers of a candidate that ends up too small go back to the others that they match.
   while memberships.find_last_where(members => members.size < min_size) is some(too_small) {
     _ = candidates.remove(too_small)
-    memberships = settle_members(candidates, matcher)
+    memberships = settle_members(candidates, batch, matcher)
   }
 
   memberships.sort_by(members => -members.size)
@@ -64,7 +66,7 @@ fn Candidate.count_unplaced(self, is_placed: [Bool]) -> Size {
 // Returns the members of each candidate. A wafer belongs to the one that it matches best. It
 // belongs to another only if it also matches that away from the scars that it's known to have.
 // Otherwise two scratches that partly coincide would trade wafers, and then suspects.
-fn settle_members(candidates: [Candidate], matcher: Matcher) -> List<List<Match>> {
+fn settle_members(candidates: [Candidate], batch: Batch, matcher: Matcher) -> List<List<Match>> {
   var offers = List<(Size, Match)>()
   for index, candidate in candidates {
     for found in candidate.matches { offers.push((index, found)) }
@@ -78,7 +80,8 @@ fn settle_members(candidates: [Candidate], matcher: Matcher) -> List<List<Match>
     for (index, found) in offers_to_one_wafer {
       var pattern = matcher.rotations[found.rotation].apply(candidates[index].pattern)
       for position in explained { pattern[position] = :untested }
-      if not matcher.matches_wafer(pattern, found.wafer) { continue }
+      overlap = batch.wafers[found.wafer].map.overlap_with(pattern, batch.outline)
+      if not matcher.rule.is_match(overlap) { continue }
 
       memberships[index].push(found)
       for position, die in pattern {
@@ -92,7 +95,7 @@ fn settle_members(candidates: [Candidate], matcher: Matcher) -> List<List<Match>
 
 // Leaves out the wafers that match no other.
 fn most_typical_first(batch: Batch, matcher: Matcher) -> List<Int> {
-  typicality = matcher.typicality(batch)
+  typicality = parallel.filled_by(batch.wafers.size, at => exact_typicality(batch, matcher, at))
   List
     .filled_by(typicality.size, wafer => wafer)
     .filter(wafer => typicality[wafer] > 0.0)

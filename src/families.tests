@@ -58,7 +58,7 @@ fn band(from: Int, to: Int) -> List<Die> { map_where((x, y) => from <= x <= to a
 test "scars that partly coincide don't trade wafers" {
   // Wafers 8 and 9 match both bands. The left one explains all of 8, but not 9's last column.
   maps = List.filled(4, band(0, 5)) + List.filled(4, band(4, 9)) + [band(3, 5), band(1, 6)]
-  expect Matcher(batch_of(grid, maps), 1, 0.3).matches_wafer(band(4, 9), 8)
+  expect Matcher(batch_of(grid, maps), 1, 0.3).matches(band(4, 9)).any(one => one.wafer == 8)
   expect wafers_in(families_of(maps)) == [[0, 1, 2, 3, 8, 9], [4, 5, 6, 7, 9]]
 }
 

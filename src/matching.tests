@@ -1,5 +1,6 @@
 import random
 import ./helpers { batch_of, related_maps }
+import ./typicality { exact_typicality }
 import ./plain { PlainStudy }
 import ./wafer { Grid }
 
@@ -15,7 +16,7 @@ test "finds what a plain comparison of every pair finds" (seed: u64) {
   plain = PlainStudy(grid, maps, rotation_count, min_score)
 
   for map in maps { expect matcher.matches(map) == plain.matches(map) }
-  expect matcher.typicality(batch) == plain.typicality()
+  expect List.filled_by(count, at => exact_typicality(batch, matcher, at)) == plain.typicality()
 }
 
 fn first_dies_failed(count: Size) -> List<Die> {
@@ -24,7 +25,8 @@ fn first_dies_failed(count: Size) -> List<Die> {
 
 fn typicality_of(maps: [List<Die>], min_score: MinScore) -> List<F64> {
   batch = batch_of(grid, maps)
-  Matcher(batch, 1, min_score).typicality(batch)
+  matcher = Matcher(batch, 1, min_score)
+  List.filled_by(maps.size, at => exact_typicality(batch, matcher, at))
 }
 
 test "equal maps reach the highest minimum score" {

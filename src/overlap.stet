@@ -4,6 +4,8 @@
 // Of `total` items, `first` are in one set, `second` are in the other, and `shared` are in both.
 pub data Overlap { total: Size, first: Size, second: Size, shared: Size }
 
+pub fn Overlap.swapped(self) -> Overlap { Overlap { ..self, first: @second, second: @first } }
+
 // The number of items that unrelated sets of these sizes share, on average.
 pub fn Overlap.expected(self) -> F64 {
   require @total > 0
@@ -50,6 +52,6 @@ pub fn ExactTest.ln_chance(self, overlap: Overlap) -> F64 {
   ln_exactly + sum.ln()
 }
 
-fn ExactTest.ln_choose(self, n: Size, k: Size) -> F64 {
+pub fn ExactTest.ln_choose(self, n: Size, k: Size) -> F64 {
   @ln_factorials[n] - @ln_factorials[k] - @ln_factorials[n - k]
 }

@@ -4,7 +4,8 @@ import unicode
 import unicode/wrapping
 import ./composite
 import ./families { Family, find_families }
-import ./matching { Match, Matcher, MinScore }
+import ./match_rule { MinScore }
+import ./matching { Match, Matcher }
 import ./rotation { Rotation }
 import ./suspects { Suspect, rank_suspects }
 import ./batch { Batch, Entry }

@@ -7,7 +7,9 @@ import ./wafer { Die, Grid }
 
 pub type Rotation {
   pub readonly degrees: F64,  // Clockwise.
-  targets: List<u32?>,        // Where the die at each position goes, or none if it leaves the grid.
+
+  // Where the die at each position goes, or none if it leaves the grid.
+  pub readonly targets: List<u32?>,
 }
 
 // Returns `count` evenly spaced rotations. The first leaves a map as it is.

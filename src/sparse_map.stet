@@ -2,6 +2,7 @@
 //
 // A *hole* is an untested position inside the batch's *outline*, which is the positions that were
 // tested on any wafer.
+import ./overlap { Overlap }
 import ./row_bits { RowBits, each_position }
 import ./wafer { Die }
 
@@ -95,4 +96,27 @@ pub fn SparseMap.dies(self, outline: [Bool]) -> List<Die> {
   @each_failure(position => { dies[position] = :failed })
   @each_hole(position => { dies[position] = :untested })
   dies
+}
+
+// Compares a pattern, which is the first set, with this map.
+pub fn SparseMap.overlap_with(self, pattern: [Die], outline: [Bool]) -> Overlap {
+  require pattern.size == outline.size
+
+  var total = 0, first = 0, second = 0, shared = 0
+  for position, die in pattern {
+    total += Int(outline[position] & (die is not :untested))
+    first += Int(outline[position] & (die is :failed))
+  }
+
+  @each_hole(position => {
+    total -= Int(pattern[position] is not :untested)
+    first -= Int(pattern[position] is :failed)
+  })
+
+  @each_failure(position => {
+    second += Int(pattern[position] is not :untested)
+    shared += Int(pattern[position] is :failed)
+  })
+
+  Overlap { total, first, second, shared }
 }

@@ -1,4 +1,5 @@
-import ./helpers { batch_of }
+import random
+import ./helpers { batch_of, plain_overlap, random_map, with_a_tested_die }
 import ./wafer { Grid }
 
 test "a map is kept whole, however far apart its failures and holes are" {
@@ -13,4 +14,12 @@ test "a map is kept whole, however far apart its failures and holes are" {
   expect batch.wafers[0].map == batch.wafers[2].map
   expect batch.wafers[0].map.failure_count == dies.count(die => die is :failed)
   expect batch.wafers[0].map.hole_count == dies.count(die => die is :untested)
+}
+
+test "a pattern's overlap with a map is the plain one" (seed: u64) {
+  var rng = random.new(seed)
+  maps = List.filled_by(2, _ => with_a_tested_die(random_map(edit rng, 300)))
+  batch = batch_of(Grid { width: 100, height: 3 }, maps)
+  pattern = random_map(edit rng, 300)
+  expect batch.wafers[0].map.overlap_with(pattern, batch.outline) == plain_overlap(pattern, maps[0])
 }

@@ -1,0 +1,69 @@
+// Compares a probe with the 512 maps of a panel, over the positions that were tested on both.
+//
+// The failures that every pair shares are counted, by adding up the panel's columns at the probe's
+// failures. The other three counts of an Overlap are only made if a lane passes the screen.
+import ./counters { Column, Counter, Counts, Group, Row, group_size, groups_of, no_lanes }
+import ./overlap { Overlap }
+import ./panel { Panel }
+import ./probes { Probe }
+import ./screen { Screen }
+
+// It's large, so one is reused for many comparisons.
+pub type Comparison {
+  pub readonly passed: Column = no_lanes,  // The lanes that passed the last screening.
+  counter: Counter = Counter(),
+  shared: Counts = Counts(),
+  under_lane_holes: Counts = Counts(),   // The probe's failures that each lane didn't test.
+  under_probe_holes: Counts = Counts(),  // Each lane's failures that the probe didn't test.
+  shared_holes: Counts = Counts(),
+}
+
+// The fields of an Overlap for each lane of a group, with the probe as its first set.
+pub data Overlaps { total: Row, first: Row, second: Row, shared: Row }
+
+pub fn Overlaps.at(self, k: Int) -> Overlap {
+  Overlap { total: @total[k], first: @first[k], second: @second[k], shared: @shared[k] }
+}
+
+pub fn Comparison.new() -> Comparison { Comparison {} }
+
+// Finds which of the `wanted` lanes share enough with the probe, and returns a bit for each group
+// that has one.
+pub inline fn Comparison.screen(
+  edit self,
+  panel: Panel,
+  probe: Probe,
+  screen: Screen,
+  wanted: Column,
+) -> u32 {
+  @counter.count(panel.failed, probe.failures, screen.max_count)
+  reached = @counter.at_least(screen.min_shared)
+  for k in 0..group_size { @passed[k] = reached[k] & wanted[k] }
+  groups_of(@passed)
+}
+
+// Follows `screen`, with the same panel and probe.
+pub simd fn Comparison.count_the_rest(edit self, panel: Panel, probe: Probe) {
+  @shared.read_from(@counter)
+  @counter.count(panel.holes, probe.failures, panel.max_holes)
+  @under_lane_holes.read_from(@counter)
+  @counter.count(panel.failed, probe.holes, probe.hole_count)
+  @under_probe_holes.read_from(@counter)
+  @counter.count(panel.holes, probe.holes, probe.hole_count)
+  @shared_holes.read_from(@counter)
+}
+
+// Follows `count_the_rest`. Nothing here can wrap, since each count is taken from a set that
+// contains it.
+pub inline fn Comparison.overlaps(self, panel: Panel, probe: Probe, group: Group) -> Overlaps {
+  var total = @shared_holes.row(group)
+  var first = @under_lane_holes.row(group), second = @under_probe_holes.row(group)
+  probe_tested = panel.die_count -% probe.hole_count
+  for k in 0..group_size {
+    total[k] = probe_tested -% (panel.hole_counts[group][k] -% total[k])
+    first[k] = probe.failure_count -% first[k]
+    second[k] = panel.failure_counts[group][k] -% second[k]
+  }
+
+  Overlaps { total, first, second, shared: @shared.row(group) }
+}
