@@ -178,3 +178,14 @@ pub inline fn groups_of(column: Column) -> u32 {
   for k in 0..group_size { groups |= column[k] }
   groups
 }
+
+pub inline fn lanes_where(is_wanted: fn(Group, Int) -> Bool) -> Column {
+  var column = no_lanes
+  for group in 0..group_count {
+    for k in 0..group_size {
+      column[k] |= if is_wanted(group, k) { u32(1) << group } else { 0 }
+    }
+  }
+
+  column
+}

@@ -2,10 +2,9 @@
 //
 // Every member of a family matches one pattern. Following chains of matches instead would let one
 // wafer that has both a ring and a scratch merge the two families. Here it just belongs to both.
-import parallel
 import ./composite { Composite }
 import ./matching { Match, Matcher }
-import ./typicality { exact_typicality }
+import ./seeds { Seeds }
 import ./batch { Batch }
 import ./wafer { Die }
 
@@ -38,17 +37,26 @@ pub fn find_families(batch: Batch, matcher: Matcher, min_size: Int) -> List<Fami
 // found over and over.
 fn find_candidates(batch: Batch, matcher: Matcher, min_size: Int) -> List<Candidate> {
   var candidates = List<Candidate>(), is_placed = List.filled(batch.wafers.size, false)
-  for seed in most_typical_first(batch, matcher) {
-    if is_placed[seed] { continue }
+  var seeds = Seeds(batch, matcher)
+  while seeds.first() is some(seed) {
     rough = Candidate(matcher, batch.dies(seed))
     new_count = rough.count_unplaced(is_placed)
-    if new_count < min_size { continue }
+
+    // Its count could only fall if it came later, so its exact place doesn't matter.
+    if new_count < min_size {
+      seeds.drop_first()
+      continue
+    }
+
+    if not seeds.confirm_first(batch, matcher) { continue }
+    seeds.drop_first()
 
     // The stacked scar is cleaner than any one wafer, so it usually finds fainter members too.
     refined = Candidate(matcher, stack(batch, matcher, rough.matches).scar())
     best = if refined.count_unplaced(is_placed) >= new_count { refined } else { rough }
 
     for found in best.matches { is_placed[found.wafer] = true }
+    seeds.drop_placed(is_placed)
     candidates.push(best)
   }
 
@@ -91,15 +99,6 @@ fn settle_members(candidates: [Candidate], batch: Batch, matcher: Matcher) -> Li
   }
 
   memberships
-}
-
-// Leaves out the wafers that match no other.
-fn most_typical_first(batch: Batch, matcher: Matcher) -> List<Int> {
-  typicality = parallel.filled_by(batch.wafers.size, at => exact_typicality(batch, matcher, at))
-  List
-    .filled_by(typicality.size, wafer => wafer)
-    .filter(wafer => typicality[wafer] > 0.0)
-    .sorted_by(wafer => -typicality[wafer])
 }
 
 fn stack(batch: Batch, matcher: Matcher, members: [Match]) -> Composite {

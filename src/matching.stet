@@ -26,6 +26,7 @@ pub type Matcher {
   pub readonly rotations: List<Rotation>,
   pub readonly rule: MatchRule,
   pub readonly layout: Layout,
+  pub readonly order: List<u32>,  // The wafer in each lane, one panel after another.
   pub readonly panels: List<Panel>,
 }
 
@@ -34,12 +35,13 @@ pub fn Matcher.new(batch: Batch, rotation_count: Size, min_score: MinScore) -> M
   layout = Layout(batch.outline, rotations)
   pair_count = batch.wafers.size * (batch.wafers.size - 1) / 2
   rule = MatchRule(layout.die_count(), pair_count * rotation_count, min_score)
-  order = List.filled_by(batch.wafers.size, wafer => u32(wafer))
+  var order = List.filled_by(batch.wafers.size, wafer => u32(wafer))
+  order.sort_by_int(wafer => batch.wafers[wafer].map.failure_count)  // The probe has the fewer.
   panels = parallel.map(order.chunks(lane_count).list(), members => {
     Panel(layout, batch.wafers, members)
   })
 
-  Matcher { rotations, rule, layout, panels }
+  Matcher { rotations, rule, layout, order, panels }
 }
 
 // Returns the wafers that match the pattern, in order, each with its best rotation.

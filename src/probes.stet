@@ -1,5 +1,7 @@
 // A *probe* is a map that's ready to be compared with panels. It lists the slots of its failures
 // and of its holes, each padded with the spare slot.
+import ./batch { Entry }
+import ./turns { Turn }
 import ./counters { stride }
 import ./layout { Layout }
 import ./wafer { Die }
@@ -26,7 +28,14 @@ pub fn Limits.with_those(self, other: Limits) -> Limits {
 // Where a probe's failures begin among the slots. Its holes follow them.
 data Place { start: Size, failure_count: u32, hole_count: u32 }
 
-pub type Probes { slots: List<u32> = [], places: List<Place> = [] }
+// Neighboring wafers whose failures are so close in number that one screen suits them all.
+pub data Run { start: Size, end: Size, limits: Limits }
+
+pub type Probes {
+  slots: List<u32> = [],
+  places: List<Place> = [],
+  pub readonly runs: List<Run> = [],  // Of the wafers that were loaded.
+}
 
 pub fn Probes.new() -> Probes { Probes {} }
 
@@ -40,6 +49,69 @@ pub inline fn Probes.at(self, index: Size) -> Probe {
 }
 
 inline fn padded(count: Size) -> Size { (count + stride - 1) / stride * stride }
+
+// Replaces the probes with one for each turn of each member, which is an index into `wafers`.
+pub fn Probes.load(edit self, layout: Layout, turns: [Turn], wafers: [Entry], members: [u32]) {
+  @slots.clear()
+  @places.clear()
+  @runs.clear()
+  var failures = List<u32>(), holes = List<u32>()
+  for index, member in members {
+    map = wafers[member].map
+    failures.clear()
+    holes.clear()
+    map.each_failure(position => failures.push(u32(position)))
+    map.each_hole(position => holes.push(u32(position)))
+
+    var limits = Limits { max_inner_holes: map.hole_count }
+    for turn in turns {
+      start = @slots.size
+      failure_count = @add_turned(layout.spare_slot(), turn.slots, failures, [])
+      hole_count = @add_turned(layout.spare_slot(), turn.slots, holes, turn.uncovered)
+      @places.push(Place { start, failure_count, hole_count })
+      limits.min_failures = min(limits.min_failures, failure_count)
+      limits.max_failures = max(limits.max_failures, failure_count)
+      limits.max_holes = max(limits.max_holes, hole_count)
+    }
+
+    @add_to_runs(index, limits)
+  }
+}
+
+// Lists `others`, and then the slots of those positions that stay inside the outline.
+inline fn Probes.add_turned(
+  edit self,
+  spare: u32,
+  slots: [u32],
+  positions: [u32],
+  others: [u32],
+) -> u32 {
+  start = @slots.size
+  @slots.extend(others)
+  @slots.grow_to(start + padded(others.size + positions.size), spare)
+  edit list = @slots[start..]
+  var count = others.size
+  for position in positions {
+    slot = slots[position]
+    list[count] = slot
+    count += Int(slot != spare)
+  }
+
+  @slots.truncate(start + padded(count))
+  u32(count)
+}
+
+fn Probes.add_to_runs(edit self, index: Size, limits: Limits) {
+  if edit @runs.last() is some(run) {
+    both = run.limits.with_those(limits)
+    if both.max_failures - both.min_failures <= both.min_failures / 6 + 2 {
+      (run.end, run.limits) = (index + 1, both)
+      return
+    }
+  }
+
+  @runs.push(Run { start: index, end: index + 1, limits })
+}
 
 // `dies` is any map on the batch's grid.
 pub fn Probes.add_dies(edit self, layout: Layout, dies: [Die]) -> Limits {

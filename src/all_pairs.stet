@@ -1,0 +1,121 @@
+// Compares every pair of wafers, on all cores, to estimate how typical each wafer is.
+//
+// Each wafer is the probe for all those after it in the panels. Whether a pair matches is decided
+// exactly, but its score is worked out in F32.
+import parallel
+import ./batch { Batch }
+import ./comparison { Comparison }
+import ./counters { Column, all_lanes, group_count, group_size, groups_of, lane_count, lanes_where }
+import ./matching { Matcher }
+import ./panel { Panel }
+import ./probes { Probes }
+import ./scores { Scores, Weights }
+import ./screen { Screen }
+import ./turns { Turn, find_turns }
+
+// A job makes about this many probes, which all use each panel while it's in the cache.
+const probes_per_job = 640
+
+// The jobs are dealt into this many parts, which is enough to keep every core busy to the end.
+const part_count = 64
+
+// For each panel, its lanes' sums. The list is empty until one of them has a match.
+type Sums = List<List<Weights>>
+
+// Each estimate is within `scores.tolerance` of the truth, and is 0 only if that is.
+pub fn estimate_typicality(batch: Batch, matcher: Matcher) -> List<F64> {
+  turns = find_turns(matcher.layout, matcher.rotations)
+  job_size = probes_per_job.ceil_div(turns.size)
+  job_count = matcher.order.size.ceil_div(job_size)
+  parts = parallel.filled_by(min(job_count, part_count), part => {
+    var sums: Sums = List.filled(matcher.panels.size, []), probes = Probes()
+    for job in part..job_count by part_count {
+      probes.load(matcher.layout, turns, batch.wafers, matcher.order.chunk_up_to(job, job_size))
+      first = job * job_size
+      for panel in first / lane_count..matcher.panels.size {
+        add_pairs(batch, matcher, turns, probes, first, panel, edit sums)
+      }
+    }
+
+    sums
+  })
+
+  var estimates = List.filled(batch.wafers.size, 0.0)
+  for sums in parts {
+    for panel, rows in sums {
+      for lane, wafer in matcher.order.chunk_up_to(panel, lane_count)
+          .first_items(rows.size * group_size) {
+        estimates[wafer] += rows[lane / group_size][lane % group_size]
+      }
+    }
+  }
+
+  estimates
+}
+
+// Compares a job's wafers with one panel. `first` is the place of the job's first wafer in the
+// order.
+simd fn add_pairs(
+  batch: Batch,
+  matcher: Matcher,
+  turns: [Turn],
+  probes: Probes,
+  first: Size,
+  panel_index: Size,
+  edit sums: Sums,
+) {
+  panel = matcher.panels[panel_index]
+  var screen = Screen(), comparison = Comparison(), scores = Scores(matcher.rule)
+  for run in probes.runs {
+    screen.set(matcher.rule, panel, run.limits)
+    for index in run.start..run.end {
+      place = first + index
+      wafer = matcher.order[place]
+      own_lane = place - panel_index * lane_count
+      if own_lane >= lane_count { return }
+
+      after = if own_lane < 0 { all_lanes } else { lanes_after(own_lane) }
+      (forward, back) = if turns.size == 1 { (after, after) } else { split(after, panel, wafer) }
+      for number, turn in turns {
+        if not (turn.is_forward and turn.is_back)
+            and groups_of(if turn.is_forward { forward } else { back }) == 0 {
+          continue
+        }
+
+        wanted = if not turn.is_back { forward } else if not turn.is_forward { back } else { after }
+        probe = probes.at(index * turns.size + number)
+        if comparison.screen(panel, probe, screen, wanted) != 0 {
+          comparison.count_the_rest(panel, probe)
+          scores.record(matcher.rule, comparison, panel, probe, wafer, is_turned: number > 0)
+        }
+      }
+
+      if scores.is_empty() { continue }
+      own_sum =
+        scores.add_weights(batch, matcher, panel, wafer, edit rows_of(edit sums, panel_index))
+      own = place % lane_count
+      rows_of(edit sums, place / lane_count)[own / group_size][own % group_size] += own_sum
+    }
+  }
+}
+
+inline fn lanes_after(lane: Int) -> Column {
+  last = u32(lane)
+  lanes_where((group, k) => u32(group * group_size + k) > last)
+}
+
+// Parts the lanes into those whose wafers are earlier in the batch than this one, and the others.
+inline fn split(lanes: Column, panel: Panel, wafer: u32) -> (Column, Column) {
+  var earlier = lanes_where((group, k) => panel.wafers[group][k] < wafer), later = copy lanes
+  for k in 0..group_size {
+    earlier[k] &= lanes[k]
+    later[k] &= ~earlier[k]
+  }
+
+  (earlier, later)
+}
+
+fn rows_of(edit sums: Sums, panel: Size) -> edit [Weights] {
+  sums[panel].grow_to(group_count, [0.0; group_size])
+  sums[panel][..]
+}
