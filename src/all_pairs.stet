@@ -11,7 +11,6 @@ import ./panel { Panel }
 import ./probes { Probes }
 import ./scores { Scores, Weights }
 import ./screen { Screen }
-import ./turns { Turn, find_turns }
 
 // A job makes about this many probes, which all use each panel while it's in the cache.
 const probes_per_job = 640
@@ -24,7 +23,7 @@ type Sums = List<List<Weights>>
 
 // Each estimate is within `scores.tolerance` of the truth, and is 0 only if that is.
 pub fn estimate_typicality(batch: Batch, matcher: Matcher) -> List<F64> {
-  turns = find_turns(matcher.layout, matcher.rotations)
+  turns = matcher.turns
   job_size = probes_per_job.ceil_div(turns.size)
   job_count = matcher.order.size.ceil_div(job_size)
   parts = parallel.filled_by(min(job_count, part_count), part => {
@@ -33,7 +32,7 @@ pub fn estimate_typicality(batch: Batch, matcher: Matcher) -> List<F64> {
       probes.load(matcher.layout, turns, batch.wafers, matcher.order.chunk_up_to(job, job_size))
       first = job * job_size
       for panel in first / lane_count..matcher.panels.size {
-        add_pairs(batch, matcher, turns, probes, first, panel, edit sums)
+        add_pairs(batch, matcher, probes, first, panel, edit sums)
       }
     }
 
@@ -58,13 +57,13 @@ pub fn estimate_typicality(batch: Batch, matcher: Matcher) -> List<F64> {
 simd fn add_pairs(
   batch: Batch,
   matcher: Matcher,
-  turns: [Turn],
   probes: Probes,
   first: Size,
   panel_index: Size,
   edit sums: Sums,
 ) {
   panel = matcher.panels[panel_index]
+  turns = matcher.turns
   var screen = Screen(), comparison = Comparison(), scores = Scores(matcher.rule)
   for run in probes.runs {
     screen.set(matcher.rule, panel, run.limits)

@@ -1,6 +1,7 @@
 // Finds the wafers that a pattern matches, with their exact counts.
 import masks
 import parallel
+import ./arrangement { arrange }
 import ./batch { Batch }
 import ./comparison { Comparison }
 import ./counters { all_lanes, group_size, has_lane, lane_count }
@@ -11,6 +12,7 @@ import ./panel { Panel }
 import ./probes { Limits, Probes }
 import ./rotation { Rotation }
 import ./screen { Screen }
+import ./turns { Turn, find_turns }
 import ./wafer { Die }
 
 // A pattern matches the wafer at this index, once it's turned by the rotation at this one.
@@ -26,6 +28,7 @@ pub type Matcher {
   pub readonly rotations: List<Rotation>,
   pub readonly rule: MatchRule,
   pub readonly layout: Layout,
+  pub readonly turns: List<Turn>,
   pub readonly order: List<u32>,  // The wafer in each lane, one panel after another.
   pub readonly panels: List<Panel>,
 }
@@ -35,13 +38,13 @@ pub fn Matcher.new(batch: Batch, rotation_count: Size, min_score: MinScore) -> M
   layout = Layout(batch.outline, rotations)
   pair_count = batch.wafers.size * (batch.wafers.size - 1) / 2
   rule = MatchRule(layout.die_count(), pair_count * rotation_count, min_score)
-  var order = List.filled_by(batch.wafers.size, wafer => u32(wafer))
-  order.sort_by_int(wafer => batch.wafers[wafer].map.failure_count)  // The probe has the fewer.
+  turns = find_turns(layout, rotations)
+  order = arrange(batch.wafers, layout, turns, rule)
   panels = parallel.map(order.chunks(lane_count).list(), members => {
     Panel(layout, batch.wafers, members)
   })
 
-  Matcher { rotations, rule, layout, order, panels }
+  Matcher { rotations, rule, layout, turns, order, panels }
 }
 
 // Returns the wafers that match the pattern, in order, each with its best rotation.

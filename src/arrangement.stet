@@ -1,0 +1,103 @@
+// Orders the wafers so that comparing every pair is quick. No answer depends on the order.
+//
+// A panel costs several times as much if any of its lanes passes the screen, so wafers with the
+// same scar should share panels. They're told apart by which *leaders* they resemble, out of a
+// sample. Wafers with few failures go first, since they're then the probes, which cost a step per
+// failure.
+import parallel
+import ./batch { Entry }
+import ./comparison { Comparison }
+import ./counters { Column, all_lanes, group_size, has_lane, lane_count, no_lanes, set_lane }
+import ./layout { Layout }
+import ./match_rule { MatchRule }
+import ./panel { Panel }
+import ./probes { Probes }
+import ./screen { Screen }
+import ./turns { Turn }
+
+// Each leader has a bit of a wafer's key.
+const max_leaders = 62
+
+// A scratch at any angle is likely to line up with one of the sample's in one of this many turns.
+const max_turns = 6
+
+const wafers_per_job = 256
+
+// Returns the wafers' indexes.
+pub fn arrange(wafers: [Entry], layout: Layout, turns: [Turn], rule: MatchRule) -> List<u32> {
+  var order = List.filled_by(wafers.size, wafer => u32(wafer))
+  var by_failures = copy order
+  by_failures.sort_by_int(wafer => wafers[wafer].map.failure_count)
+
+  // In the batch's own order, a pair never needs the turns in both directions.
+  if turns.size == 1 { order = by_failures }
+  if wafers.size <= 2 * lane_count { return order }
+
+  sample = List.filled_by(lane_count, lane => by_failures[lane * wafers.size / lane_count])
+  panel = Panel(layout, wafers, sample)
+  few_turns = turns.chunks(turns.size.ceil_div(max_turns)).map(some_turns => copy some_turns[0])
+  leaders = Leaders(resemblances(wafers, sample, layout, few_turns, rule, panel))
+  found = parallel.map(by_failures.chunks(wafers_per_job).list(), members => {
+    resemblances(wafers, members, layout, few_turns, rule, panel).map(lanes => leaders.key(lanes))
+  })
+
+  var keys = List.filled(wafers.size, 0)
+  for at, key in found.flatten() { keys[by_failures[at]] = key }
+  order.sort_by_int(wafer => keys[wafer])
+  order
+}
+
+// For each member, the lanes that pass the screen in any turn.
+simd fn resemblances(
+  wafers: [Entry],
+  members: [u32],
+  layout: Layout,
+  turns: [Turn],
+  rule: MatchRule,
+  panel: Panel,
+) -> List<Column> {
+  var probes = Probes(), screen = Screen(), comparison = Comparison()
+  probes.load(layout, turns, wafers, members)
+  var found = List.filled(members.size, no_lanes)
+  for run in probes.runs {
+    screen.set(rule, panel, run.limits)
+    for index in run.start * turns.size..run.end * turns.size {
+      _ = comparison.screen(panel, probes.at(index), screen, all_lanes)
+      for k, edit word in found[index / turns.size] { word |= comparison.passed[k] }
+    }
+  }
+
+  found
+}
+
+// Lanes of the sample. Those that are `scarred` resemble another.
+type Leaders { lanes: List<Size>, scarred: Column }
+
+// The sample has the fewest failures first, so a leader tends to have one scar and little noise.
+fn Leaders.new(resembled: [Column]) -> Leaders {
+  var lanes = List<Size>(), scarred = no_lanes
+  for lane, others in resembled {
+    if others.sum(word => word.count_ones()) < 2 { continue }
+    set_lane(edit scarred, lane)
+    if lanes.size < max_leaders and not lanes.any(leader => includes(others, leader)) {
+      lanes.push(lane)
+    }
+  }
+
+  Leaders { lanes, scarred }
+}
+
+// A clean wafer's key is 0.
+fn Leaders.key(self, resembled: Column) -> Int {
+  var scarred: u32 = 0
+  for k in 0..group_size { scarred |= resembled[k] & @scarred[k] }
+  if scarred == 0 { return 0 }
+
+  var key = 1
+  for bit, leader in @lanes { key |= Int(includes(resembled, leader)) << (bit + 1) }
+  key
+}
+
+fn includes(column: Column, lane: Size) -> Bool {
+  has_lane(column, lane / group_size, lane % group_size)
+}
