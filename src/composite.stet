@@ -1,21 +1,38 @@
 // Several maps, stacked on each other.
+import ./batch { Batch }
+import ./rotation { Rotation }
 import ./wafer { Die, Grid }
 
 // How many of the maps tested a position, and how many failed there.
-data Tally { tested: Size = 0, failed: Size = 0 }
+pub data Tally { tested: Size = 0, failed: Size = 0 }
 
-pub type Composite { grid: Grid, tallies: List<Tally> }
+pub data Composite { grid: Grid, tallies: List<Tally> }
 
 pub fn Composite.new(grid: Grid) -> Composite {
   Composite { grid, tallies: List.filled(grid.size(), Tally {}) }
 }
 
-pub fn Composite.add(edit self, dies: [Die]) {
-  require dies.size == @tallies.size
+// Adds the wafers at these indexes, each turned back by `turn`.
+pub fn Composite.add_wafers(edit self, batch: Batch, wafers: [Size], turn: Rotation) {
+  var failures = List.filled(@tallies.size, u32(0)), holes = List.filled(@tallies.size, u32(0))
+  for wafer in wafers {
+    map = batch.wafers[wafer].map
+    map.each_failure(position => { failures[position] += 1 })
+    map.each_hole(position => { holes[position] += 1 })
+  }
 
   for position, edit tally in @tallies {
-    tally.tested += Int(dies[position] is not :untested)
-    tally.failed += Int(dies[position] is :failed)
+    if turn.targets[position] is some(target) and batch.outline[target] {
+      tally.tested += wafers.size - holes[target]
+      tally.failed += failures[target]
+    }
+  }
+}
+
+pub fn Composite.add_all(edit self, other: Composite) {
+  for position, edit tally in @tallies {
+    tally.tested += other.tallies[position].tested
+    tally.failed += other.tallies[position].failed
   }
 }
 
@@ -38,7 +55,8 @@ pub fn Composite.scar(self) -> List<Die> {
 // The failure rate that best splits the tested positions in two, by Otsu's method. A fixed rate
 // would erase a faint ring. Each position weighs as much as the number of maps that tested it.
 fn Composite.scar_threshold(self) -> F64 {
-  worst_first = @tallies.filter(tally => tally.tested > 0).sorted_by(tally => -tally.rate())
+  var worst_first = @tallies.filter(tally => tally.tested > 0)
+  worst_first.sort_by_int(tally => -Int(tally.rate().bits()))  // Rates sort as their bits do.
   all_tested = F64(worst_first.sum(tally => tally.tested))
   all_failed = F64(worst_first.sum(tally => tally.failed))
 

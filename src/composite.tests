@@ -1,8 +1,14 @@
-import ./helpers { dies_of }
+import ./helpers { batch_of, dies_of }
 
 fn stacked(width: Size, maps: [Str]) -> Composite {
-  var composite = Composite(Grid { width, height: dies_of(maps[0]).size / width })
-  for map in maps { composite.add(dies_of(map)) }
+  grid = Grid { width, height: dies_of(maps[0]).size / width }
+  batch = batch_of(grid, maps.map(map => dies_of(map)))
+  var composite = Composite(grid)
+  composite.add_wafers(
+    batch,
+    List.filled_by(batch.wafers.size, at => Size(at)),
+    Rotation(grid, 0.0),
+  )
   composite
 }
 

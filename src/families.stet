@@ -2,6 +2,7 @@
 //
 // Every member of a family matches one pattern. Following chains of matches instead would let one
 // wafer that has both a ring and a scratch merge the two families. Here it just belongs to both.
+import parallel
 import ./composite { Composite }
 import ./matching { Match, Matcher }
 import ./seeds { Seeds }
@@ -11,8 +12,15 @@ import ./wafer { Die }
 // In the composite, each member is turned back to line up with the family's pattern.
 pub data Family { members: List<Match>, composite: Composite }
 
-// A pattern, and all the wafers that match it.
-data Candidate { pattern: List<Die>, matches: List<Match> }
+// A pattern, the positions of its failures, and all the wafers that match it.
+data Candidate { pattern: List<Die>, failures: List<u32>, matches: List<Match> }
+
+// A candidate's match with a wafer, by its index among the candidate's matches.
+data Offer { wafer: u32, candidate: u32, at: u32, is_taken: Bool = false }
+
+fn Offer.found(self, candidates: [Candidate]) -> Match { candidates[@candidate].matches[@at] }
+
+const wafers_per_stack = 256
 
 // Returns the families that have at least `min_size` wafers, largest first.
 pub fn find_families(batch: Batch, matcher: Matcher, min_size: Int) -> List<Family> {
@@ -26,7 +34,7 @@ pub fn find_families(batch: Batch, matcher: Matcher, min_size: Int) -> List<Fami
   }
 
   memberships.sort_by(members => -members.size)
-  memberships.map(members => {
+  parallel.map(memberships, members => {
     var composite = stack(batch, matcher, members)
     composite.crop(batch.outline)
     Family { members, composite }
@@ -64,48 +72,81 @@ fn find_candidates(batch: Batch, matcher: Matcher, min_size: Int) -> List<Candid
 }
 
 fn Candidate.new(matcher: Matcher, pattern: [Die]) -> Candidate {
-  Candidate { pattern, matches: matcher.matches(pattern) }
+  failures = List.filled_by(pattern.size, at => u32(at)).filter(at => pattern[at] is :failed)
+  Candidate { pattern, failures, matches: matcher.matches(pattern) }
 }
 
 fn Candidate.count_unplaced(self, is_placed: [Bool]) -> Size {
   @matches.count(found => not is_placed[found.wafer])
 }
 
-// Returns the members of each candidate. A wafer belongs to the one that it matches best. It
-// belongs to another only if it also matches that away from the scars that it's known to have.
-// Otherwise two scratches that partly coincide would trade wafers, and then suspects.
+// Returns the members of each candidate, in the wafers' order.
 fn settle_members(candidates: [Candidate], batch: Batch, matcher: Matcher) -> List<List<Match>> {
-  var offers = List<(Size, Match)>()
-  for index, candidate in candidates {
-    for found in candidate.matches { offers.push((index, found)) }
+  var offers = List<Offer>()
+  for candidate, one in candidates {
+    for at, found in one.matches {
+      offers.push(Offer { wafer: u32(found.wafer), candidate: u32(candidate), at: u32(at) })
+    }
   }
 
-  offers.sort_by(((_, found)) => (found.wafer, -found.overlap.score()))
+  offers.sort_by_int(offer => offer.wafer)
+  var bounds: List<Int> = [0]
+  for to_one_wafer in offers.chunks_by(offer => offer.wafer) {
+    bounds.push(bounds[bounds.size - 1] + to_one_wafer.size)
+  }
 
-  var memberships = List.filled(candidates.size, List<Match>())
-  for offers_to_one_wafer in offers.chunks_by(((_, found)) => found.wafer) {
-    var explained = List<Size>()
-    for (index, found) in offers_to_one_wafer {
-      var pattern = matcher.rotations[found.rotation].apply(candidates[index].pattern)
-      for position in explained { pattern[position] = :untested }
-      overlap = batch.wafers[found.wafer].map.overlap_with(pattern, batch.outline)
-      if not matcher.rule.is_match(overlap) { continue }
+  parallel.parts(edit offers, bounds, (_, edit to_one_wafer) => {
+    settle_wafer(edit to_one_wafer, candidates, batch, matcher)
+  })
 
-      memberships[index].push(found)
-      for position, die in pattern {
-        if die is :failed { explained.push(position) }
-      }
-    }
+  var memberships = candidates.map(_ => List<Match>())
+  for offer in offers {
+    if offer.is_taken { memberships[offer.candidate].push(offer.found(candidates)) }
   }
 
   memberships
 }
 
+// A wafer belongs to the candidate that it matches best. It belongs to another only if it also
+// matches that away from the scars that it's known to have. Otherwise two scratches that partly
+// coincide would trade wafers, and then suspects.
+fn settle_wafer(edit offers: [Offer], candidates: [Candidate], batch: Batch, matcher: Matcher) {
+  offers.sort_by(offer => -offer.found(candidates).overlap.score())
+  offers[0].is_taken = true
+  for next in 1..offers.size {
+    offer = offers[next]
+    turn = matcher.rotations[offer.found(candidates).rotation]
+    var pattern = turn.apply(candidates[offer.candidate].pattern)
+    for known in offers[..next] {
+      if not known.is_taken { continue }
+      targets = matcher.rotations[known.found(candidates).rotation].targets
+      for position in candidates[known.candidate].failures {
+        if targets[position] is some(target) { pattern[target] = :untested }
+      }
+    }
+
+    overlap = batch.wafers[offer.wafer].map.overlap_with(pattern, batch.outline)
+    offers[next].is_taken = matcher.rule.is_match(overlap)
+  }
+}
+
 fn stack(batch: Batch, matcher: Matcher, members: [Match]) -> Composite {
-  var composite = Composite(batch.grid)
-  for member in members {
-    composite.add(matcher.rotations[member.rotation].undo(batch.dies(member.wafer)))
+  var by_rotation = List.filled(matcher.rotations.size, List<Size>())
+  for member in members { by_rotation[member.rotation].push(member.wafer) }
+  var jobs = List<(Size, [Size])>()
+  for turn, wafers in by_rotation {
+    for few in wafers.chunks(wafers_per_stack) { jobs.push((turn, few)) }
   }
 
-  composite
+  parallel.fold(
+    jobs.size,
+    8,
+    Composite(batch.grid),
+    (edit composite, job) => composite.add_wafers(
+      batch,
+      jobs[job].1,
+      matcher.rotations[jobs[job].0],
+    ),
+    (edit composite, take part) => composite.add_all(part),
+  )
 }

@@ -47,14 +47,12 @@ pub fn Matcher.new(batch: Batch, rotation_count: Size, min_score: MinScore) -> M
   Matcher { rotations, rule, layout, turns, order, panels }
 }
 
-// Returns the wafers that match the pattern, in order, each with its best rotation.
+// Returns the wafers that match the pattern, each with its best rotation, in no useful order.
 pub fn Matcher.matches(self, pattern: [Die]) -> List<Match> {
-  var matches = @search(pattern, :the_map).map(found => found.best)
-  matches.sort_by_int(each => each.wafer)
-  matches
+  @search(pattern, :the_map).map(found => found.best)
 }
 
-// Compares the map with every wafer, in every rotation. The results are in no useful order.
+// Compares the map with every wafer, in every rotation.
 pub fn Matcher.search(self, map: [Die], turned: Turned) -> List<Found> {
   var probes = Probes(), limits = Limits {}
   for turn in @rotations {

@@ -15,7 +15,10 @@ test "finds what a plain comparison of every pair finds" (seed: u64) {
   matcher = Matcher(batch, rotation_count, min_score)
   plain = PlainStudy(grid, maps, rotation_count, min_score)
 
-  for map in maps { expect matcher.matches(map) == plain.matches(map) }
+  for map in maps {
+    expect matcher.matches(map).sorted_by(one => one.wafer) == plain.matches(map)
+  }
+
   expect List.filled_by(count, at => exact_typicality(batch, matcher, at)) == plain.typicality()
 }
 

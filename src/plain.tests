@@ -132,7 +132,10 @@ fn PlainStudy.settle(self, candidates: [Candidate]) -> List<List<Match>> {
 pub fn PlainStudy.stack(self, members: [Match]) -> Composite {
   var composite = Composite(@grid)
   for member in members {
-    composite.add(@rotations[member.rotation].undo(@maps[member.wafer]))
+    for position, die in @rotations[member.rotation].undo(@maps[member.wafer]) {
+      composite.tallies[position].tested += Int(die is not :untested)
+      composite.tallies[position].failed += Int(die is :failed)
+    }
   }
 
   composite

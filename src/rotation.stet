@@ -52,6 +52,7 @@ pub fn Rotation.new(grid: Grid, degrees: F64) -> Rotation {
 pub fn Rotation.apply(self, dies: [Die]) -> List<Die> {
   require dies.size == @targets.size
 
+  if @degrees == 0.0 { return dies }
   var turned = List.filled(dies.size, Die.untested)
   for position, die in dies {
     if @targets[position] is some(target) { turned[target] = die }

@@ -99,7 +99,7 @@ pub fn SparseMap.dies(self, outline: [Bool]) -> List<Die> {
 }
 
 // Compares a pattern, which is the first set, with this map.
-pub fn SparseMap.overlap_with(self, pattern: [Die], outline: [Bool]) -> Overlap {
+pub simd fn SparseMap.overlap_with(self, pattern: [Die], outline: [Bool]) -> Overlap {
   require pattern.size == outline.size
 
   var total = 0, first = 0, second = 0, shared = 0
