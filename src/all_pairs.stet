@@ -11,6 +11,7 @@ import ./panel { Panel }
 import ./probes { Probes }
 import ./scores { Scores, Weights }
 import ./screen { Screen }
+import ./turns { Turns }
 
 // A job makes about this many probes, which all use each panel while it's in the cache.
 const probes_per_job = 640
@@ -23,16 +24,16 @@ type Sums = List<List<Weights>>
 
 // Each estimate is within `scores.tolerance` of the truth, and is 0 only if that is.
 pub fn estimate_typicality(batch: Batch, matcher: Matcher) -> List<F64> {
-  turns = matcher.turns
-  job_size = probes_per_job.ceil_div(turns.size)
+  turns = Turns(matcher.layout, matcher.rotations)
+  job_size = probes_per_job.ceil_div(max(turns.sets.size * group_size, 1))
   job_count = matcher.order.size.ceil_div(job_size)
   parts = parallel.filled_by(min(job_count, part_count), part => {
-    var sums: Sums = List.filled(matcher.panels.size, []), probes = Probes()
+    var sums: Sums = List.filled(matcher.panels.size, []), probes = Probes {}
     for job in part..job_count by part_count {
       probes.load(matcher.layout, turns, batch.wafers, matcher.order.chunk_up_to(job, job_size))
       first = job * job_size
       for panel in first / lane_count..matcher.panels.size {
-        add_pairs(batch, matcher, probes, first, panel, edit sums)
+        add_pairs(batch, matcher, turns, probes, first, panel, edit sums)
       }
     }
 
@@ -57,13 +58,15 @@ pub fn estimate_typicality(batch: Batch, matcher: Matcher) -> List<F64> {
 simd fn add_pairs(
   batch: Batch,
   matcher: Matcher,
+  turns: Turns,
   probes: Probes,
   first: Size,
   panel_index: Size,
   edit sums: Sums,
 ) {
   panel = matcher.panels[panel_index]
-  turns = matcher.turns
+  next_panel = matcher.panels[min(panel_index + 1, matcher.panels.size - 1)]
+  var fetched = 0
   var screen = Screen(), comparison = Comparison(), scores = Scores(matcher.rule)
   for run in probes.runs {
     screen.set(matcher.rule, panel, run.limits)
@@ -74,19 +77,24 @@ simd fn add_pairs(
       if own_lane >= lane_count { return }
 
       after = if own_lane < 0 { all_lanes } else { lanes_after(own_lane) }
-      (forward, back) = if turns.size == 1 { (after, after) } else { split(after, panel, wafer) }
-      for number, turn in turns {
-        if not (turn.is_forward and turn.is_back)
-            and groups_of(if turn.is_forward { forward } else { back }) == 0 {
-          continue
+      (forward, back) = if turns.count == 1 { (after, after) } else { split(after, panel, wafer) }
+      first_turn = if groups_of(forward) == 0 { turns.unturned } else { 0 }
+      end_turn = if groups_of(back) == 0 { turns.forward_end } else { turns.count }
+      for turn in first_turn..end_turn {
+        next_panel.prefetch_columns(edit fetched)
+        probe = index * probes.spacing + turn
+        if not comparison.screen(panel, probes, probe, screen) { continue }
+        wanted = if turn < turns.unturned {
+          forward
+        } else if turn < turns.forward_end {
+          after
+        } else {
+          back
         }
 
-        wanted = if not turn.is_back { forward } else if not turn.is_forward { back } else { after }
-        probe = probes.at(index * turns.size + number)
-        if comparison.screen(panel, probe, screen, wanted) != 0 {
-          comparison.count_the_rest(panel, probe)
-          scores.record(matcher.rule, comparison, panel, probe, wafer, is_turned: number > 0)
-        }
+        if not comparison.keep_only(wanted) { continue }
+        comparison.count_the_rest(panel, probes, probe)
+        scores.record(matcher.rule, comparison, panel, wafer, is_turned: turn != turns.unturned)
       }
 
       if scores.is_empty() { continue }

@@ -7,35 +7,38 @@
 import parallel
 import ./batch { Entry }
 import ./comparison { Comparison }
-import ./counters { Column, all_lanes, group_size, has_lane, lane_count, no_lanes, set_lane }
+import ./counters { Column, group_size, has_lane, lane_count, no_lanes, set_lane }
 import ./layout { Layout }
 import ./match_rule { MatchRule }
 import ./panel { Panel }
 import ./probes { Probes }
 import ./screen { Screen }
-import ./turns { Turn }
+import ./turns { Turns }
+import ./rotation { Rotation }
 
 // Each leader has a bit of a wafer's key.
-const max_leaders = 62
-
-// A scratch at any angle is likely to line up with one of the sample's in one of this many turns.
-const max_turns = 6
+const max_leaders = 61
 
 const wafers_per_job = 256
 
 // Returns the wafers' indexes.
-pub fn arrange(wafers: [Entry], layout: Layout, turns: [Turn], rule: MatchRule) -> List<u32> {
+pub fn arrange(
+  wafers: [Entry],
+  layout: Layout,
+  rotations: [Rotation],
+  rule: MatchRule,
+) -> List<u32> {
   var order = List.filled_by(wafers.size, wafer => u32(wafer))
   var by_failures = copy order
   by_failures.sort_by_int(wafer => wafers[wafer].map.failure_count)
 
   // In the batch's own order, a pair never needs the turns in both directions.
-  if turns.size == 1 { order = by_failures }
+  if rotations.size == 1 { order = by_failures }
   if wafers.size <= 2 * lane_count { return order }
 
   sample = List.filled_by(lane_count, lane => by_failures[lane * wafers.size / lane_count])
   panel = Panel(layout, wafers, sample)
-  few_turns = turns.chunks(turns.size.ceil_div(max_turns)).map(some_turns => copy some_turns[0])
+  few_turns = Turns(layout, few_of(rotations))
   leaders = Leaders(resemblances(wafers, sample, layout, few_turns, rule, panel))
   found = parallel.map(by_failures.chunks(wafers_per_job).list(), members => {
     resemblances(wafers, members, layout, few_turns, rule, panel).map(lanes => leaders.key(lanes))
@@ -47,23 +50,31 @@ pub fn arrange(wafers: [Entry], layout: Layout, turns: [Turn], rule: MatchRule) 
   order
 }
 
+// A scratch at any angle is likely to line up with one of the sample's in one of eight turns. These
+// are the first four, and the others are their turns back.
+fn few_of(rotations: [Rotation]) -> List<Rotation> {
+  rotations.chunks(rotations.size.ceil_div(8)).list().first_items(4).map(next => copy next[0])
+}
+
 // For each member, the lanes that pass the screen in any turn.
 simd fn resemblances(
   wafers: [Entry],
   members: [u32],
   layout: Layout,
-  turns: [Turn],
+  turns: Turns,
   rule: MatchRule,
   panel: Panel,
 ) -> List<Column> {
-  var probes = Probes(), screen = Screen(), comparison = Comparison()
+  var probes = Probes {}, screen = Screen(), comparison = Comparison()
   probes.load(layout, turns, wafers, members)
   var found = List.filled(members.size, no_lanes)
   for run in probes.runs {
     screen.set(rule, panel, run.limits)
-    for index in run.start * turns.size..run.end * turns.size {
-      _ = comparison.screen(panel, probes.at(index), screen, all_lanes)
-      for k, edit word in found[index / turns.size] { word |= comparison.passed[k] }
+    for index in run.start..run.end {
+      for turn in 0..turns.count {
+        if not comparison.screen(panel, probes, index * probes.spacing + turn, screen) { continue }
+        for k, edit word in found[index] { word |= comparison.passed[k] }
+      }
     }
   }
 
@@ -95,7 +106,9 @@ fn Leaders.key(self, resembled: Column) -> Int {
 
   var key = 1
   for bit, leader in @lanes { key |= Int(includes(resembled, leader)) << (bit + 1) }
-  key
+
+  // The wafers with several scars go last, so that the other panels each have just one.
+  key | (Int(key.count_ones() > 2) << (max_leaders + 1))
 }
 
 fn includes(column: Column, lane: Size) -> Bool {

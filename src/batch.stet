@@ -22,6 +22,16 @@ pub type Batch {
 
 pub fn Batch.dies(self, wafer: Size) -> List<Die> { @wafers[wafer].map.dies(@outline) }
 
+// Visits the maps of the members, which are indexes into `wafers`, with each one's place among
+// them. The maps are scattered in memory, so they're fetched some way ahead.
+pub inline fn each_map(wafers: [Entry], members: [u32], visit: fn(Size, SparseMap)) {
+  for index, member in members {
+    if members.get(index + 24) is some(far) { wafers.prefetch(far) }
+    if members.get(index + 4) is some(near) { wafers[near].map.prefetch() }
+    visit(index, wafers[member].map)
+  }
+}
+
 // The outline isn't known until the last wafer has been read. This is the one that the maps from
 // `first_wafer` on were packed against, with a word for each word of their rows.
 data Outline { first_wafer: Size, words: List<u64> }

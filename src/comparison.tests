@@ -1,6 +1,6 @@
 import random
 import ./helpers { batch_of, dies_of, plain_overlap, random_map, with_a_tested_die }
-import ./counters { all_lanes, lane_count }
+import ./counters { lane_count }
 import ./helpers
 import ./rotation
 import ./counters
@@ -14,13 +14,14 @@ fn compare(dies: [Die], maps: [List<Die>], rule: MatchRule) -> List<(Overlap, Bo
   batch = batch_of(Grid { width: dies.size, height: 1 }, maps)
   layout = Layout(batch.outline, rotation.evenly_spaced(batch.grid, 2))
   panel = Panel(layout, batch.wafers, List.filled_by(maps.size, at => u32(at)))
-  var probes = Probes(), screen = Screen(), comparison = Comparison()
-  screen.set(rule, panel, probes.add_dies(layout, dies))
-  _ = comparison.screen(panel, probes.at(0), screen, all_lanes)
-  comparison.count_the_rest(panel, probes.at(0))
+  probes = Probes.of_dies(layout, 1, _ => copy dies)
+  var screen = Screen(), comparison = Comparison()
+  screen.set(rule, panel, probes.runs[0].limits)
+  _ = comparison.screen(panel, probes, 0, screen)
+  comparison.count_the_rest(panel, probes, 0)
   List.filled_by(min(maps.size + 1, lane_count), lane => {
     (group, k) = (lane / group_size, lane % group_size)
-    overlap = comparison.overlaps(panel, probes.at(0), group).at(k)
+    overlap = comparison.overlaps(panel, group).at(k)
     (overlap, counters.has_lane(comparison.passed, group, k))
   })
 }

@@ -1,5 +1,5 @@
 // Several maps, stacked on each other.
-import ./batch { Batch }
+import ./batch { Batch, each_map }
 import ./rotation { Rotation }
 import ./wafer { Die, Grid }
 
@@ -13,13 +13,12 @@ pub fn Composite.new(grid: Grid) -> Composite {
 }
 
 // Adds the wafers at these indexes, each turned back by `turn`.
-pub fn Composite.add_wafers(edit self, batch: Batch, wafers: [Size], turn: Rotation) {
+pub fn Composite.add_wafers(edit self, batch: Batch, wafers: [u32], turn: Rotation) {
   var failures = List.filled(@tallies.size, u32(0)), holes = List.filled(@tallies.size, u32(0))
-  for wafer in wafers {
-    map = batch.wafers[wafer].map
+  each_map(batch.wafers, wafers, (_, map) => {
     map.each_failure(position => { failures[position] += 1 })
     map.each_hole(position => { holes[position] += 1 })
-  }
+  })
 
   for position, edit tally in @tallies {
     if turn.targets[position] is some(target) and batch.outline[target] {

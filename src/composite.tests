@@ -4,11 +4,7 @@ fn stacked(width: Size, maps: [Str]) -> Composite {
   grid = Grid { width, height: dies_of(maps[0]).size / width }
   batch = batch_of(grid, maps.map(map => dies_of(map)))
   var composite = Composite(grid)
-  composite.add_wafers(
-    batch,
-    List.filled_by(batch.wafers.size, at => Size(at)),
-    Rotation(grid, 0.0),
-  )
+  composite.add_wafers(batch, List.filled_by(batch.wafers.size, at => u32(at)), Rotation(grid, 0.0))
   composite
 }
 

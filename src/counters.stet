@@ -4,13 +4,13 @@
 // every lane's count in one vector, the next bit in another, and so on, so that adding a column
 // takes about two instructions. Where the counts are needed as numbers, they come in *groups* of 16
 // lanes. Lane k of group g is bit g of a column's kth word.
-import arrays
 
 pub const group_size = 16
 pub const group_count = 32
 pub const lane_count = group_size * group_count
 
 pub type Group = Int where 0 <= it < group_count
+pub type Lane = Int where 0 <= it < group_size  // A lane of one group.
 pub type Column = [u32; group_size]
 pub type Row = [u32; group_size]  // A number for each lane of one group.
 pub type Rows = [Row; group_count]
@@ -21,12 +21,18 @@ pub const all_lanes: Column = [0xffff_ffff; group_size]
 // Columns are added this many at a time, so a list of their indexes is padded to a multiple of it.
 pub const stride = 16
 
+// Sixteen lists of columns' indexes, side by side, so that a *row* has one item of each. They're
+// checked once, here, and not in the hot loop.
+pub data Indexes { items: List<u32>, last: u32 } where every index in items { index <= last }
+
+pub fn Indexes.take_items(edit self) -> List<u32> { replace(edit @items, []) }
+
 // A *level* is eight bits of each count. Those above `level_count` are stale.
 type Level = [Column; 8]
 type LevelCount = Int where 1 <= it <= 4
 
-// The most columns that one level can count.
-const level_capacity = 15 * stride
+// The items in as many rows as one level can count.
+const level_capacity = 15 * stride * group_size
 
 pub type Counter { levels: [Level; 4] = [[no_lanes; 8]; 4], level_count: LevelCount = 1 }
 
@@ -42,63 +48,80 @@ inline fn levels_for(max_count: u32) -> LevelCount { max(max_count.bit_width().c
 pub inline fn Counter.set(edit self, numbers: Rows, max_count: u32) {
   @level_count = levels_for(max_count)
   for level in 0..@level_count {
-    var bytes: Level = [no_lanes; 8]
+    var bytes: Level = [[0; group_size]; 8]
     for group in 0..group_count {
       for k in 0..group_size {
         bytes[group % 8][k] |= ((numbers[group][k] >> (8 * level)) & 255) << (8 * (group / 8))
       }
     }
 
-    @levels[level] = transposed(bytes)
+    transpose(edit @levels[level], bytes)
   }
 }
 
-// Starts again from the columns at these indexes. No lane's count will be above `max_count`.
-pub inline fn Counter.count(edit self, columns: [Column], indexes: [u32], max_count: u32) {
-  @level_count = levels_for(max_count)
-  first = indexes.first_items(level_capacity)
-  @levels[0] = count_few(columns, first)
-  for level in 1..@level_count { @levels[level] = [no_lanes; 8] }
-  @add(columns, indexes[first.size..])
-}
+// Starts again from the columns that the kth of the lists names in a range of rows. No lane's count
+// will be above `max_count`.
+pub inline fn Counter.count(
+  edit self,
+  columns: [Column],
+  lists: Indexes,
+  k: Lane,
+  start: Size,
+  end: Size,
+  max_count: u32,
+) {
+  require lists.last < columns.size
 
-pub inline fn Counter.add(edit self, columns: [Column], indexes: [u32]) {
-  for few in indexes.chunks(level_capacity) {
-    more = count_few(columns, few)
-    var carry = no_lanes
+  items = lists.items[start * group_size..end * group_size]
+  var bits: Level = [[0; group_size]; 8]
+  count_few(edit bits, columns, items.first_items(level_capacity), k)
+  store(edit @levels[0], bits)
+  @level_count = levels_for(max_count)
+  for level in 1..@level_count { store(edit @levels[level], [[0; group_size]; 8]) }
+
+  for at in level_capacity..items.size by level_capacity {
+    var more: Level = [[0; group_size]; 8], carry: Column = [0; group_size]
+    count_few(edit more, columns, items[at..].first_items(level_capacity), k)
     for bit in 0..8 { carry = add_two(edit @levels[0][bit], more[bit], carry) }
     for level in 1..@level_count {
-      for bit in 0..8 { carry = add_two(edit @levels[level][bit], no_lanes, carry) }
+      for bit in 0..8 {
+        carry = add_two(edit @levels[level][bit], [0; group_size], carry)
+      }
     }
   }
 }
 
 // The hot loop, which is Harley and Seal's tree of carry-save adders.
-inline fn count_few(columns: [Column], indexes: [u32]) -> Level {
-  require indexes.size <= level_capacity, indexes.size % stride == 0
+inline fn count_few(edit bits: Level, columns: [Column], items: [u32], k: Lane) {
+  require items.size <= level_capacity
+  require every index in items { index < columns.size }
 
-  var bits: Level = [no_lanes; 8]
-  for step in 0..indexes.size / stride {
-    at = indexes[step * stride..][..stride]
-    var fours = [no_lanes; 4]
+  for step in 0..items.size / (stride * group_size) {
+    var fours: [Column; 4] = [[0; group_size]; 4]
     for i in 0..4 {
-      twos = add_two(edit bits[0], columns[at[4 * i]], columns[at[4 * i + 1]])
-      more_twos = add_two(edit bits[0], columns[at[4 * i + 2]], columns[at[4 * i + 3]])
+      at = (step * stride + 4 * i) * group_size + k
+      twos = add_two(edit bits[0], columns[items[at]], columns[items[at + 16]])
+      more_twos = add_two(edit bits[0], columns[items[at + 32]], columns[items[at + 48]])
       fours[i] = add_two(edit bits[1], twos, more_twos)
     }
 
     eights = add_two(edit bits[2], fours[0], fours[1])
     more_eights = add_two(edit bits[2], fours[2], fours[3])
     var carry = add_two(edit bits[3], eights, more_eights)
-    for bit in 4..8 { carry = add_two(edit bits[bit], no_lanes, carry) }
+    for bit in 4..8 { carry = add_two(edit bits[bit], [0; group_size], carry) }
   }
+}
 
-  bits
+// An assignment would keep `from` in memory, where this leaves it in registers.
+inline fn store(edit to: Level, from: Level) {
+  for bit in 0..8 {
+    for k in 0..group_size { to[bit][k] = from[bit][k] }
+  }
 }
 
 // Adds two bits to each lane's bit of `sum`, and returns the carries.
 inline fn add_two(edit sum: Column, a: Column, b: Column) -> Column {
-  var carry = no_lanes
+  var carry: Column = [0; group_size]
   for k in 0..group_size {
     carry[k] = (sum[k] & a[k]) | ((sum[k] ^ a[k]) & b[k])
     sum[k] ^= a[k] ^ b[k]
@@ -107,8 +130,8 @@ inline fn add_two(edit sum: Column, a: Column, b: Column) -> Column {
   carry
 }
 
-// Returns the lanes whose count is at least the other's. Both were given the same `max_count`.
-pub inline fn Counter.at_least(self, other: Counter) -> Column {
+// Returns the lanes whose count is below the other's. Both were given the same `max_count`.
+pub inline fn Counter.below(self, other: Counter) -> Column {
   require @level_count == other.level_count
 
   var is_below = no_lanes
@@ -121,12 +144,12 @@ pub inline fn Counter.at_least(self, other: Counter) -> Column {
     }
   }
 
-  arrays.map(is_below, word => ~word)
+  is_below
 }
 
 pub inline fn Counts.read_from(edit self, counter: Counter) {
   @level_count = counter.level_count
-  for level in 0..@level_count { @levels[level] = transposed(counter.levels[level]) }
+  for level in 0..@level_count { transpose(edit @levels[level], counter.levels[level]) }
 }
 
 pub inline fn Counts.row(self, group: Group) -> Row {
@@ -143,12 +166,13 @@ pub inline fn Counts.row(self, group: Group) -> Row {
 }
 
 // In each byte, bit j of the ith vector trades places with bit i of the jth.
-inline fn transposed(level: Level) -> Level {
-  var bits = copy level
+inline fn transpose(edit to: Level, from: Level) {
+  var bits: Level = [[0; group_size]; 8]
+  store(edit bits, from)
   trade_bits(edit bits, 1, 0x5555_5555)
   trade_bits(edit bits, 2, 0x3333_3333)
   trade_bits(edit bits, 4, 0x0f0f_0f0f)
-  bits
+  store(edit to, bits)
 }
 
 inline fn trade_bits(edit bits: Level, distance: Int, low_bits: u32) {

@@ -1,3 +1,4 @@
+import arrays
 import random
 
 fn random_column(edit rng: random.Rng) -> Column {
@@ -14,10 +15,9 @@ test "each lane counts its own bits" (seed: u64) {
   var rng = random.new(seed)
   columns = List.filled_by(3, _ => random_column(edit rng))
   indexes = List.filled_by(stride * rng.below(40), _ => u32(rng.below(3)))
-  cut = stride * rng.below(indexes.size / stride + 1)
   var counter = Counter()
-  counter.count(columns, indexes[..cut], u32(indexes.size))
-  counter.add(columns, indexes[cut..])
+  lists = Indexes { items: indexes.flat_map(index => List.filled(group_size, index)), last: 2 }
+  counter.count(columns, lists, rng.below(group_size), 0, indexes.size, u32(indexes.size))
 
   times = [0, 1, 2].map(index => indexes.count(one => one == index))
   for group, row in numbers_of(counter) {
@@ -27,12 +27,12 @@ test "each lane counts its own bits" (seed: u64) {
   }
 }
 
-test "a count carries into each level" {
-  start = each(0xf0, 0xfff0, 0xff_fff0)
+test "a count carries into the second level and the third" {
+  count = each(0x100, 0x1_0000)
   var counter = Counter()
-  counter.set([[u32(start); group_size]; group_count], u32(start + stride))
-  counter.add([all_lanes], List.filled(stride, u32(0)))
-  expect numbers_of(counter).all(row => row.all(count => count == start + stride))
+  lists = Indexes { items: List.filled(count * group_size, u32(0)), last: 0 }
+  counter.count([all_lanes], lists, 0, 0, count, u32(count))
+  expect numbers_of(counter).all(row => row.all(number => number == count))
 }
 
 test "numbers read back as they were set, and compare as numbers do" (seed: u64) {
@@ -50,10 +50,10 @@ test "numbers read back as they were set, and compare as numbers do" (seed: u64)
   first.set(a, max_count)
   second.set(b, max_count)
   expect numbers_of(first) == a.list()
-  reached = first.at_least(second)
+  below = first.below(second)
   for group in 0..group_count {
     for k in 0..group_size {
-      expect has_lane(reached, group, k) == (a[group][k] >= b[group][k])
+      expect has_lane(below, group, k) == (a[group][k] < b[group][k])
     }
   }
 }

@@ -131,9 +131,9 @@ fn settle_wafer(edit offers: [Offer], candidates: [Candidate], batch: Batch, mat
 }
 
 fn stack(batch: Batch, matcher: Matcher, members: [Match]) -> Composite {
-  var by_rotation = List.filled(matcher.rotations.size, List<Size>())
-  for member in members { by_rotation[member.rotation].push(member.wafer) }
-  var jobs = List<(Size, [Size])>()
+  var by_rotation = List.filled(matcher.rotations.size, List<u32>())
+  for member in members { by_rotation[member.rotation].push(u32(member.wafer)) }
+  var jobs = List<(Size, [u32])>()
   for turn, wafers in by_rotation {
     for few in wafers.chunks(wafers_per_stack) { jobs.push((turn, few)) }
   }

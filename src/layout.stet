@@ -1,5 +1,6 @@
 // Gives each position of the batch's outline a *slot*, which is the index of its column in a panel.
 import ./rotation { Rotation }
+import ./wafer { Die }
 
 pub type Layout {
   pub readonly positions: List<u32>,  // For each slot.
@@ -38,3 +39,13 @@ pub fn Layout.new(outline: [Bool], rotations: [Rotation]) -> Layout {
 pub fn Layout.die_count(self) -> u32 { u32(@positions.size) }
 
 pub fn Layout.spare_slot(self) -> u32 { @die_count() }
+
+// Returns the slots at which a map on the batch's grid has this kind of die.
+pub fn Layout.slots_of(self, wanted: Die, dies: [Die]) -> List<u32> {
+  var slots = List<u32>()
+  for slot, position in @positions {
+    if dies[position] == wanted { slots.push(u32(slot)) }
+  }
+
+  slots
+}

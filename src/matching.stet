@@ -4,15 +4,14 @@ import parallel
 import ./arrangement { arrange }
 import ./batch { Batch }
 import ./comparison { Comparison }
-import ./counters { all_lanes, group_size, has_lane, lane_count }
+import ./counters { group_size, groups_of, has_lane, lane_count }
 import ./layout { Layout }
 import ./match_rule { MatchRule, MinScore, merit }
 import ./overlap { Overlap }
 import ./panel { Panel }
-import ./probes { Limits, Probes }
+import ./probes { Probes }
 import ./rotation { Rotation }
 import ./screen { Screen }
-import ./turns { Turn, find_turns }
 import ./wafer { Die }
 
 // A pattern matches the wafer at this index, once it's turned by the rotation at this one.
@@ -28,7 +27,6 @@ pub type Matcher {
   pub readonly rotations: List<Rotation>,
   pub readonly rule: MatchRule,
   pub readonly layout: Layout,
-  pub readonly turns: List<Turn>,
   pub readonly order: List<u32>,  // The wafer in each lane, one panel after another.
   pub readonly panels: List<Panel>,
 }
@@ -38,13 +36,12 @@ pub fn Matcher.new(batch: Batch, rotation_count: Size, min_score: MinScore) -> M
   layout = Layout(batch.outline, rotations)
   pair_count = batch.wafers.size * (batch.wafers.size - 1) / 2
   rule = MatchRule(layout.die_count(), pair_count * rotation_count, min_score)
-  turns = find_turns(layout, rotations)
-  order = arrange(batch.wafers, layout, turns, rule)
+  order = arrange(batch.wafers, layout, rotations, rule)
   panels = parallel.map(order.chunks(lane_count).list(), members => {
     Panel(layout, batch.wafers, members)
   })
 
-  Matcher { rotations, rule, layout, turns, order, panels }
+  Matcher { rotations, rule, layout, order, panels }
 }
 
 // Returns the wafers that match the pattern, each with its best rotation, in no useful order.
@@ -54,37 +51,26 @@ pub fn Matcher.matches(self, pattern: [Die]) -> List<Match> {
 
 // Compares the map with every wafer, in every rotation.
 pub fn Matcher.search(self, map: [Die], turned: Turned) -> List<Found> {
-  var probes = Probes(), limits = Limits {}
-  for turn in @rotations {
-    dies = match turned {
-      :the_map => turn.apply(map)
-      :the_wafers => turn.undo(map)
-    }
+  probes = Probes.of_dies(@layout, @rotations.size, at => match turned {
+    :the_map => @rotations[at].apply(map)
+    :the_wafers => @rotations[at].undo(map)
+  })
 
-    limits = limits.with_those(probes.add_dies(@layout, dies))
-  }
-
-  parallel.map(@panels, panel => @search_panel(panel, probes, limits, turned)).flatten()
+  parallel.map(@panels, panel => @search_panel(panel, probes, turned)).flatten()
 }
 
 // `probes` holds one map in each rotation.
-simd fn Matcher.search_panel(
-  self,
-  panel: Panel,
-  probes: Probes,
-  limits: Limits,
-  turned: Turned,
-) -> List<Found> {
+simd fn Matcher.search_panel(self, panel: Panel, probes: Probes, turned: Turned) -> List<Found> {
   var screen = Screen(), comparison = Comparison(), bests = Bests {}
-  screen.set(@rule, panel, limits)
-  for turn in 0..probes.count() {
-    probe = probes.at(turn)
-    var groups = u64(comparison.screen(panel, probe, screen, all_lanes))
-    if groups != 0 { comparison.count_the_rest(panel, probe) }
+  screen.set(@rule, panel, probes.runs[0].limits)
+  for turn in 0..@rotations.size {
+    if not comparison.screen(panel, probes, turn, screen) { continue }
+    comparison.count_the_rest(panel, probes, turn)
+    var groups = u64(groups_of(comparison.passed))
     while groups != 0 {
       group = masks.first_set_bit(groups)
       groups = masks.clear_first_set_bit(groups)
-      overlaps = comparison.overlaps(panel, probe, group)
+      overlaps = comparison.overlaps(panel, group)
       var left = u64(masks.bitmask_x16(k => has_lane(comparison.passed, group, k)))
       while left != 0 {
         k = masks.first_set_bit(left)

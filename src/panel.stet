@@ -1,6 +1,6 @@
 // A *panel* holds the bit maps of 512 wafers, one to a lane. For each slot it has a column of the
 // lanes that failed there, and one of those that have a hole there.
-import ./batch { Entry }
+import ./batch { Entry, each_map }
 import ./counters { Column, Rows, group_count, group_size, lane_count, no_lanes, set_lane }
 import ./layout { Layout }
 
@@ -32,8 +32,7 @@ pub fn Panel.new(layout: Layout, wafers: [Entry], members: [u32]) -> Panel {
     max_holes: 0,
   }
 
-  for lane, member in members {
-    map = wafers[member].map
+  each_map(wafers, members, (lane, map) => {
     var inner_count = 0
     map.each_failure(position => {
       slot = layout.slots[position]
@@ -43,12 +42,19 @@ pub fn Panel.new(layout: Layout, wafers: [Entry], members: [u32]) -> Panel {
 
     map.each_hole(position => set_lane(edit panel.holes[layout.slots[position]], lane))
     (group, k) = (lane / group_size, lane % group_size)
-    panel.wafers[group][k] = member
+    panel.wafers[group][k] = members[lane]
     panel.failure_counts[group][k] = map.failure_count
     panel.inner_failure_counts[group][k] = u32(inner_count)
     panel.hole_counts[group][k] = map.hole_count
     panel.max_holes = max(panel.max_holes, map.hole_count)
-  }
+  })
 
   panel
+}
+
+// Asks for the next few columns of failures, so that they're in the cache by the panel's turn.
+pub inline fn Panel.prefetch_columns(self, edit fetched: Int) {
+  if fetched >= @failed.size { return }
+  for k in 0..4 { @failed.prefetch(fetched + k) }
+  fetched += 4
 }

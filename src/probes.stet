@@ -1,12 +1,13 @@
 // A *probe* is a map that's ready to be compared with panels. It lists the slots of its failures
-// and of its holes, each padded with the spare slot.
-import ./batch { Entry }
-import ./turns { Turn }
-import ./counters { stride }
+// and of its holes. The spare slot may be among them, and counts for nothing.
+//
+// Probes are stored in sets of 16, side by side. A set is one wafer in 16 turns, or else 16 maps.
+import ./batch { Entry, each_map }
+import ./counters { Indexes, Row, group_size, stride }
 import ./layout { Layout }
+import ./sparse_map { SparseMap }
+import ./turns { TurnSet, Turns }
 import ./wafer { Die }
-
-pub data Probe { failures: [u32], holes: [u32], failure_count: u32, hole_count: u32 }
 
 // Limits that hold for each of several probes. An inner hole is one that isn't in the fringe.
 pub data Limits {
@@ -16,7 +17,7 @@ pub data Limits {
   max_inner_holes: u32 = 0,
 }
 
-pub fn Limits.with_those(self, other: Limits) -> Limits {
+fn Limits.with_those(self, other: Limits) -> Limits {
   Limits {
     min_failures: min(@min_failures, other.min_failures),
     max_failures: max(@max_failures, other.max_failures),
@@ -25,83 +26,176 @@ pub fn Limits.with_those(self, other: Limits) -> Limits {
   }
 }
 
-// Where a probe's failures begin among the slots. Its holes follow them.
-data Place { start: Size, failure_count: u32, hole_count: u32 }
-
-// Neighboring wafers whose failures are so close in number that one screen suits them all.
+// Neighboring maps whose failures are so close in number that one screen suits them all.
 pub data Run { start: Size, end: Size, limits: Limits }
 
-pub type Probes {
-  slots: List<u32> = [],
-  places: List<Place> = [],
-  pub readonly runs: List<Run> = [],  // Of the wafers that were loaded.
+// A set's failures are in the rows from `start` to `middle`, and its holes from there to `end`.
+pub data ProbeSet { start: Size, middle: Size, end: Size, failure_counts: Row, hole_counts: Row }
+
+// The probe for a map's nth turn is number `map * spacing + n`.
+pub data Probes {
+  slots: Indexes = Indexes { items: [], last: 0 },
+  sets: List<ProbeSet> = [],
+  runs: List<Run> = [],
+  spacing: Size = 1,
 }
 
-pub fn Probes.new() -> Probes { Probes {} }
+// The same, before the slots have been checked.
+type Draft { spare: u32, slots: List<u32>, sets: List<ProbeSet> = [], runs: List<Run> = [] }
 
-pub fn Probes.count(self) -> Size { @places.size }
+// Replaces the probes with one for each turn of each member, which is an index into `wafers`.
+pub simd fn Probes.load(edit self, layout: Layout, turns: Turns, wafers: [Entry], members: [u32]) {
+  var draft = Draft { spare: layout.spare_slot(), slots: @slots.take_items() }
+  draft.slots.clear()
+  each_map(wafers, members, (index, map) => {
+    if turns.count > 1 {
+      draft.add_to_runs(index, draft.add_turned(layout, turns.sets, map))
+      return
+    }
 
-pub inline fn Probes.at(self, index: Size) -> Probe {
-  Place { start, failure_count, hole_count } = @places[index]
-  middle = start + padded(failure_count)
-  holes = @slots[middle..middle + padded(hole_count)]
-  Probe { failures: @slots[start..middle], holes, failure_count, hole_count }
+    if index % group_size == 0 {
+      few = members.chunk_up_to(index / group_size, group_size)
+      draft.add_set(
+        few.map(wafer => (wafers[wafer].map.failure_count, wafers[wafer].map.hole_count))
+      )
+    }
+
+    draft.add_to_runs(index, draft.add_unturned(layout, map, index % group_size))
+  })
+
+  self = draft.finish(spacing: max(turns.sets.size * group_size, 1))
 }
+
+// Makes one run, for any one map on the batch's grid, from its dies in each turn.
+pub fn Probes.of_dies(layout: Layout, turn_count: Size, turned: fn(Size) -> List<Die>) -> Probes {
+  var draft = Draft { spare: layout.spare_slot(), slots: [] }, limits = Limits {}
+  for first in 0..turn_count by group_size {
+    lists = List.filled_by(min(turn_count - first, group_size), k => {
+      dies = turned(first + k)
+      (layout.slots_of(:failed, dies), layout.slots_of(:untested, dies))
+    })
+
+    draft.add_set(lists.map(((failures, holes)) => (u32(failures.size), u32(holes.size))))
+    set = draft.sets[draft.sets.size - 1]
+    for k, (failures, holes) in lists {
+      for at, slot in failures { draft.slots[(set.start + at) * group_size + k] = slot }
+      for at, slot in holes { draft.slots[(set.middle + at) * group_size + k] = slot }
+      inner_holes = u32(holes.count(slot => slot < layout.fringe_start))
+      limits = limits.with_those(set.limits(k, inner_holes))
+    }
+  }
+
+  draft.add_to_runs(0, limits)
+  draft.finish(spacing: turn_count)
+}
+
+fn Draft.finish(take self, spacing: Size) -> Probes {
+  Probes {
+    slots: Indexes { items: take @slots, last: @spare },
+    sets: take @sets,
+    runs: take @runs,
+    spacing,
+  }
+}
+
+inline fn Draft.row_count(self) -> Size { @slots.size / group_size }
 
 inline fn padded(count: Size) -> Size { (count + stride - 1) / stride * stride }
 
-// Replaces the probes with one for each turn of each member, which is an index into `wafers`.
-pub fn Probes.load(edit self, layout: Layout, turns: [Turn], wafers: [Entry], members: [u32]) {
-  @slots.clear()
-  @places.clear()
-  @runs.clear()
-  var failures = List<u32>(), holes = List<u32>()
-  for index, member in members {
-    map = wafers[member].map
-    failures.clear()
-    holes.clear()
-    map.each_failure(position => failures.push(u32(position)))
-    map.each_hole(position => holes.push(u32(position)))
+// Adds a set that's full of spare slots, with room for probes of these failures and holes.
+inline fn Draft.add_set(edit self, counts: [(u32, u32)]) {
+  var failure_counts: Row = [0; group_size], hole_counts: Row = [0; group_size]
+  for k, (failures, holes) in counts { (failure_counts[k], hole_counts[k]) = (failures, holes) }
+  start = @row_count()
+  middle = start + padded(failure_counts.max() else 0)
+  end = middle + padded(hole_counts.max() else 0)
+  @slots.grow_to(end * group_size, @spare)
+  @sets.push(ProbeSet { start, middle, end, failure_counts, hole_counts })
+}
 
-    var limits = Limits { max_inner_holes: map.hole_count }
-    for turn in turns {
-      start = @slots.size
-      failure_count = @add_turned(layout.spare_slot(), turn.slots, failures, [])
-      hole_count = @add_turned(layout.spare_slot(), turn.slots, holes, turn.uncovered)
-      @places.push(Place { start, failure_count, hole_count })
-      limits.min_failures = min(limits.min_failures, failure_count)
-      limits.max_failures = max(limits.max_failures, failure_count)
-      limits.max_holes = max(limits.max_holes, hole_count)
+// Fills in the kth probe of the last set.
+inline fn Draft.add_unturned(edit self, layout: Layout, map: SparseMap, k: Int) -> Limits {
+  set = @sets[@sets.size - 1]
+  edit slots = @slots[..]
+  var at = set.start * group_size + k
+  map.each_failure(position => {
+    slots[at] = layout.slots[position]
+    at += group_size
+  })
+
+  at = set.middle * group_size + k
+  map.each_hole(position => {
+    slots[at] = layout.slots[position]
+    at += group_size
+  })
+
+  set.limits(k, map.hole_count)
+}
+
+inline fn Draft.add_turned(edit self, layout: Layout, sets: [TurnSet], map: SparseMap) -> Limits {
+  var failures = List<u32>(), holes = List<u32>(), fewest = [map.failure_count; group_size]
+  var most_holes = [map.hole_count; group_size]
+  map.each_failure(position => failures.push(layout.slots[position]))
+  map.each_hole(position => holes.push(layout.slots[position]))
+  for turns in sets {
+    start = @row_count()
+    failure_counts = @add_rows(turns.slots, failures, [])
+    middle = @row_count()
+    hole_counts = @add_rows(turns.slots, holes, turns.uncovered)
+    for k in 0..group_size {
+      fewest[k] = min(fewest[k], failure_counts[k])
+      most_holes[k] = max(most_holes[k], hole_counts[k])
     }
 
-    @add_to_runs(index, limits)
+    @sets.push(ProbeSet { start, middle, end: @row_count(), failure_counts, hole_counts })
+  }
+
+  Limits {
+    min_failures: fewest.min() else 0,
+    max_failures: map.failure_count,
+    max_holes: most_holes.max() else 0,
+    max_inner_holes: map.hole_count,
   }
 }
 
-// Lists `others`, and then the slots of those positions that stay inside the outline.
-inline fn Probes.add_turned(
-  edit self,
-  spare: u32,
-  slots: [u32],
-  positions: [u32],
-  others: [u32],
-) -> u32 {
-  start = @slots.size
-  @slots.extend(others)
-  @slots.grow_to(start + padded(others.size + positions.size), spare)
-  edit list = @slots[start..]
-  var count = others.size
-  for position in positions {
-    slot = slots[position]
-    list[count] = slot
-    count += Int(slot != spare)
+// Adds the table's rows at these indexes, and then the others. Returns how many slots each probe
+// got that aren't spare.
+inline fn Draft.add_rows(edit self, table: [Row], indexes: [u32], others: [Row]) -> Row {
+  (start, spare) = (@slots.size, @spare)
+  @slots.grow_by(padded(indexes.size + others.size) * group_size, spare)
+  edit slots = @slots[start..]
+  var counts: Row = [0; group_size]
+  for at, index in indexes {
+    copy_row(edit slots.chunk(at, group_size), table[index], spare, edit counts)
   }
 
-  @slots.truncate(start + padded(count))
-  u32(count)
+  for at, row in others {
+    copy_row(edit slots.chunk(indexes.size + at, group_size), row, spare, edit counts)
+  }
+
+  counts
 }
 
-fn Probes.add_to_runs(edit self, index: Size, limits: Limits) {
+// A count can't wrap, since a probe has no slot twice.
+inline fn copy_row(edit to: [u32], row: Row, spare: u32, edit counts: Row) {
+  require to.size == group_size
+
+  for k in 0..group_size {
+    to[k] = row[k]
+    counts[k] +%= u32(row[k] != spare)
+  }
+}
+
+inline fn ProbeSet.limits(self, k: Int, inner_holes: u32) -> Limits {
+  Limits {
+    min_failures: @failure_counts[k],
+    max_failures: @failure_counts[k],
+    max_holes: @hole_counts[k],
+    max_inner_holes: inner_holes,
+  }
+}
+
+fn Draft.add_to_runs(edit self, index: Size, limits: Limits) {
   if edit @runs.last() is some(run) {
     both = run.limits.with_those(limits)
     if both.max_failures - both.min_failures <= both.min_failures / 6 + 2 {
@@ -111,30 +205,4 @@ fn Probes.add_to_runs(edit self, index: Size, limits: Limits) {
   }
 
   @runs.push(Run { start: index, end: index + 1, limits })
-}
-
-// `dies` is any map on the batch's grid.
-pub fn Probes.add_dies(edit self, layout: Layout, dies: [Die]) -> Limits {
-  start = @slots.size
-  failure_count = @add_slots_of(:failed, layout, dies)
-  holes_start = @slots.size
-  hole_count = @add_slots_of(:untested, layout, dies)
-  @places.push(Place { start, failure_count, hole_count })
-  Limits {
-    min_failures: failure_count,
-    max_failures: failure_count,
-    max_holes: hole_count,
-    max_inner_holes: u32(@slots[holes_start..].count(slot => slot < layout.fringe_start)),
-  }
-}
-
-fn Probes.add_slots_of(edit self, wanted: Die, layout: Layout, dies: [Die]) -> u32 {
-  start = @slots.size
-  for slot, position in layout.positions {
-    if dies[position] == wanted { @slots.push(u32(slot)) }
-  }
-
-  count = @slots.size - start
-  @slots.grow_to(start + padded(count), layout.spare_slot())
-  u32(count)
 }

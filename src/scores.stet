@@ -7,7 +7,6 @@ import ./counters { Group, group_count, group_size, groups_of, has_lane }
 import ./match_rule { MatchRule, margin, merit, unturned_advantage }
 import ./matching { Matcher }
 import ./panel { Panel }
-import ./probes { Probe }
 
 // A score is off by less than 1e-6, since neither term of its numerator exceeds its denominator.
 const score_error = 1e-5
@@ -49,7 +48,6 @@ pub simd fn Scores.record(
   rule: MatchRule,
   comparison: Comparison,
   panel: Panel,
-  probe: Probe,
   wafer: u32,
   is_turned: Bool,
 ) {
@@ -61,7 +59,7 @@ pub simd fn Scores.record(
   while groups != 0 {
     group = masks.first_set_bit(groups)
     groups = masks.clear_first_set_bit(groups)
-    overlaps = comparison.overlaps(panel, probe, group)
+    overlaps = comparison.overlaps(panel, group)
 
     var best = bests[group], is_unsure = [u32(0); group_size]
     for k in 0..group_size {

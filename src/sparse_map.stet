@@ -82,6 +82,10 @@ pub inline fn SparseMap.each_failure(self, visit: fn(Int)) { walk(@steps[..@hole
 
 pub inline fn SparseMap.each_hole(self, visit: fn(Int)) { walk(@steps[@holes_start..], visit) }
 
+pub inline fn SparseMap.prefetch(self) {
+  for at in 0..6 { @steps.prefetch(min(64 * at, @steps.size - 1)) }
+}
+
 inline fn walk(steps: [u8], visit: fn(Int)) {
   var position = 0
   for step in steps {

@@ -2,45 +2,76 @@
 //
 // Of each pair, it's the later wafer that's turned. If that one is in the panel, the probe is
 // turned back instead, which lines up the same dies. Many a turn back is also a turn forward.
+import ./counters { Row, group_size }
 import ./layout { Layout }
 import ./rotation { Rotation }
 
-pub data Turn {
-  slots: List<u32>,      // Where the die at each position lands.
-  uncovered: List<u32>,  // The slots that no die lands on.
-  is_forward: Bool,
-  is_back: Bool,
+// Sixteen turns side by side, so that a die is turned all those ways by copying one row.
+pub data TurnSet {
+  slots: List<Row>,      // Where the die in each slot lands, or the spare slot if that's outside.
+  uncovered: List<Row>,  // The slots that no die lands on, and then the spare slot.
 }
 
-// The first turn leaves a map as it is.
-pub fn find_turns(layout: Layout, rotations: [Rotation]) -> List<Turn> {
-  var directions = Map<List<u32>, (Bool, Bool)>()
+// The turns that only go forward come first, and those that only go back come last.
+pub type Turns {
+  pub readonly sets: List<TurnSet>,
+  pub readonly count: Size,
+  pub readonly unturned: Size,     // The first that goes both ways, which leaves a map as it is.
+  pub readonly forward_end: Size,  // The first that only goes back.
+}
+
+data Directions { is_forward: Bool = false, is_back: Bool = false }
+
+pub fn Turns.new(layout: Layout, rotations: [Rotation]) -> Turns {
+  var found = Map<List<u32>, Directions>()
   for rotation in rotations[1..] {
-    var forward = List.filled(layout.slots.size, layout.spare_slot()), back = copy forward
+    var forward = List.filled(layout.die_count(), layout.spare_slot()), back = copy forward
     for slot, position in layout.positions {
-      target = rotation.targets[position] else continue
-      if layout.slots[target] == layout.spare_slot() { continue }
-      forward[position] = layout.slots[target]
-      back[target] = u32(slot)
+      landing = layout.slots[rotation.targets[position] else continue]
+      if landing == layout.spare_slot() { continue }
+      forward[slot] = landing
+      back[landing] = u32(slot)
     }
 
-    directions.get_or_insert(forward, (false, false)).0 = true
-    directions.get_or_insert(back, (false, false)).1 = true
+    found.get_or_insert(forward, Directions {}).is_forward = true
+    found.get_or_insert(back, Directions {}).is_back = true
   }
 
-  var turns: List<Turn> = [
-    Turn { slots: layout.slots, uncovered: [], is_forward: true, is_back: true },
-  ]
-  for (slots, (is_forward, is_back)) in take directions.into_list() {
-    uncovered = uncovered_by(layout, slots)
-    turns.push(Turn { slots, uncovered, is_forward, is_back })
+  var turns = found.filter((_, it) => not it.is_back).keys()
+  unturned = turns.size
+  turns.push(List.filled_by(layout.die_count(), slot => u32(slot)))
+  turns.append(found.filter((_, it) => it.is_forward and it.is_back).keys())
+  forward_end = turns.size
+  turns.append(found.filter((_, it) => not it.is_forward).keys())
+
+  // An unturned probe needs no table.
+  sets = if turns.size == 1 {
+    []
+  } else {
+    turns.chunks(group_size).map(few => TurnSet(layout, few))
   }
 
-  turns
+  Turns { sets, count: turns.size, unturned, forward_end }
 }
 
-fn uncovered_by(layout: Layout, slots: [u32]) -> List<u32> {
-  var is_covered = List.filled(layout.spare_slot() + 1, false)
-  for slot in slots { is_covered[slot] = true }
-  List.filled_by(layout.die_count(), slot => u32(slot)).filter(slot => not is_covered[slot])
+// The last turn is repeated to fill the set.
+fn TurnSet.new(layout: Layout, turns: [List<u32>]) -> TurnSet {
+  spare_row = [layout.spare_slot(); group_size]
+  var slots = List.filled(layout.die_count(), spare_row), uncovered = List<Row>()
+  for k in 0..group_size {
+    var is_covered = List.filled(layout.die_count() + 1, false), count = 0
+    for slot, landing in turns[min(k, turns.size - 1)] {
+      slots[slot][k] = landing
+      is_covered[landing] = true
+    }
+
+    for slot in layout.fringe_start..layout.die_count() {
+      if is_covered[slot] { continue }
+      uncovered.grow_to(count + 1, spare_row)
+      uncovered[count][k] = slot
+      count += 1
+    }
+  }
+
+  TurnSet { slots, uncovered }
 }
