@@ -1,8 +1,8 @@
 // Wafers that are studied together, in a compact form.
 import parallel
 import ./routes { Machine, Route, RouteBook }
-import ./row_bits { RowBits, each_position }
-import ./sparse_map { SparseMap }
+import ./row_bits { RowBits, list_positions }
+import ./sparse_map { Scratch, SparseMap }
 import ./wafer { Die, Grid }
 
 // `route` is an index into the batch's routes.
@@ -40,7 +40,7 @@ pub type BatchBuilder {
   pub book: RouteBook = RouteBook(),
   pub readonly wafers: List<Entry> = [],
   outlines: List<Outline> = [],
-  scratch: List<u8> = [],
+  scratch: Scratch = Scratch(),
 }
 
 pub fn BatchBuilder.new() -> BatchBuilder { BatchBuilder {} }
@@ -104,15 +104,21 @@ fn BatchBuilder.complete_holes(edit self, grid: Grid) -> List<Bool> {
   bounds = outlines.map(outline => Int(outline.first_wafer)) + [@wafers.size]
   parallel.parts(edit @wafers, bounds, (index, edit wafers) => {
     own = outlines[index].words
-    var missing = List<Int>()
-    each_position(grid.width, own.size, at => whole[at] & ~own[at], at => missing.push(at))
+    missing = positions_in(grid, List.filled_by(own.size, at => whole[at] & ~own[at]))
     if missing.is_empty() { return }
     for edit wafer in wafers { wafer.map.add_holes(missing) }
   })
 
   var is_inside = List.filled(grid.size(), false)
-  each_position(grid.width, whole.size, at => whole[at], at => { is_inside[at] = true })
+  for position in positions_in(grid, whole) { is_inside[position] = true }
   is_inside
+}
+
+fn positions_in(grid: Grid, words: [u64]) -> List<u32> {
+  var positions = List<u32>()
+  count = list_positions<1>(grid.width, words.size, at => words[at], edit positions)
+  positions.truncate(count)
+  positions
 }
 
 // The order of the routes decides that of tied suspects, so it has to follow the wafers' order.

@@ -3,6 +3,8 @@ import masks
 
 const word_bits = 64
 
+type WordStart = Int where 0 <= it < (1 << 32) - word_bits  // Positions are numbered in 32 bits.
+
 // Bit i stands for the word's ith die.
 pub data Word { tested: u64, failed: u64 }
 
@@ -63,17 +65,47 @@ inline fn add_words(edit words: List<Word>, text: [u8], width: Size) -> Bool {
   true
 }
 
-// Visits the grid positions of the set bits, in rising order. `bits` gives each word's, by index.
-pub inline fn each_position(width: Size, word_count: Size, bits: fn(Size) -> u64, visit: fn(Int)) {
-  var row_start = 0, column = 0
+// Writes the grid positions of the set bits, in rising order, and returns how many there are.
+// `bits` gives each word's, by index. The first `usual` of a word are written whether or not it has
+// so many, which saves a branch that couldn't be predicted.
+pub inline fn list_positions<usual>(
+  width: Size,
+  word_count: Size,
+  bits: fn(Size) -> u64,
+  edit positions: List<u32>,
+) -> Size {
+  positions.grow_to(word_count * min(width, word_bits) + usual, 0)
+  fill_positions<usual>(width, word_count, bits, edit positions)
+}
+
+inline fn fill_positions<usual>(
+  width: Size,
+  word_count: Size,
+  bits: fn(Size) -> u64,
+  edit positions: [u32],
+) -> Size {
+  var count: Size = 0, row_start = 0, column = 0
   for index in 0..word_count {
-    var left = bits(index)
-    while left != 0 {
-      visit(row_start + column + masks.first_set_bit(left))
+    word = bits(index)
+    start = WordStart(row_start + column)
+    var left = word
+    edit first = positions[count..count + usual]
+    for k in 0..usual {
+      first[k] = u32(start + left.trailing_zeros())
       left = masks.clear_first_set_bit(left)
     }
 
+    var at = count + usual
+    while left != 0 {
+      positions[at] = u32(start + left.trailing_zeros())
+      left = masks.clear_first_set_bit(left)
+      at += 1
+    }
+
+    count += word.count_ones()
     column += word_bits
     if column >= width { (row_start, column) = (row_start + width, 0) }
   }
+
+  count
 }

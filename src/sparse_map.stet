@@ -3,7 +3,7 @@
 // A *hole* is an untested position inside the batch's *outline*, which is the positions that were
 // tested on any wafer.
 import ./overlap { Overlap }
-import ./row_bits { RowBits, each_position }
+import ./row_bits { RowBits, list_positions }
 import ./wafer { Die }
 
 // Each byte is the step from one listed position to the next, except that this one only moves on.
@@ -18,63 +18,80 @@ pub type SparseMap {
 
 pub SparseMap is Equal
 
-// `outline` has a word for each of the rows' words. `scratch` is only there to be reused.
-pub simd fn SparseMap.new(rows: RowBits, outline: [u64], edit scratch: List<u8>) -> SparseMap {
+// Lists that are only there to be reused.
+pub type Scratch { positions: List<u32> = [], steps: List<u8> = [] }
+
+pub fn Scratch.new() -> Scratch { Scratch {} }
+
+// `outline` has a word for each of the rows' words.
+pub simd fn SparseMap.new(rows: RowBits, outline: [u64], edit scratch: Scratch) -> SparseMap {
   require outline.size == rows.words.size
 
   words = rows.words
-  scratch.clear()
-  var failure_count = 0, hole_count = 0, previous = 0
-  each_position(
-    rows.width,
-    words.size,
-    at => words[at].failed,
-    position => {
-      push_step(edit scratch, position - replace(edit previous, position))
-      failure_count += 1
-    },
-  )
-
-  holes_start = u32(scratch.size)
-  previous = 0
-  each_position(
+  scratch.steps.clear()
+  failure_count =
+    list_positions<6>(rows.width, words.size, at => words[at].failed, edit scratch.positions)
+  add_steps(edit scratch.steps, scratch.positions[..failure_count])
+  holes_start = u32(scratch.steps.size)
+  hole_count = list_positions<1>(
     rows.width,
     words.size,
     at => outline[at] & ~words[at].tested,
-    position => {
-      push_step(edit scratch, position - replace(edit previous, position))
-      hole_count += 1
-    },
+    edit scratch.positions,
   )
-
+  add_steps(edit scratch.steps, scratch.positions[..hole_count])
   SparseMap {
-    steps: copy scratch[..],
+    steps: copy scratch.steps[..],
     holes_start,
     failure_count: u32(failure_count),
     hole_count: u32(hole_count),
   }
 }
 
-inline fn push_step(edit steps: List<u8>, distance: Int) {
-  var left = distance
-  while left >= long_step {
-    steps.push(long_step)
-    left -= long_step
+// The positions are in rising order.
+inline fn add_steps(edit steps: List<u8>, positions: [u32]) {
+  start = steps.size
+  steps.grow_by(positions.size + (positions.last() else 0) / long_step, long_step)
+  edit added = steps[start..]
+  if write_short_steps(edit added[..positions.size], positions) {
+    steps.truncate(start + positions.size)
+    return
   }
 
-  steps.push(u8(left))
+  added.fill(long_step)
+  var at = 0, previous: u32 = 0
+  for position in positions {
+    distance = position - replace(edit previous, position)
+    at += distance / long_step
+    added[at] = u8(distance % long_step)
+    at += 1
+  }
+
+  steps.truncate(start + at)
+}
+
+// The usual case, in vectors. Returns false if a step is too long for its byte.
+inline fn write_short_steps(edit steps: [u8], positions: [u32]) -> Bool {
+  require steps.size == positions.size
+
+  var longest = positions.first() else return true
+  steps[0] = u8(min(longest, long_step))
+  for at in 1..positions.size {
+    distance = positions[at].saturating_sub(positions[at - 1])
+    longest = max(longest, distance)
+    steps[at] = u8(min(distance, long_step))
+  }
+
+  longest < long_step
 }
 
 // For when the outline has grown by these positions.
-pub fn SparseMap.add_holes(edit self, positions: [Int]) {
-  var holes = copy positions, previous = 0
-  @each_hole(position => holes.push(position))
+pub fn SparseMap.add_holes(edit self, positions: [u32]) {
+  var holes = copy positions
+  @each_hole(position => holes.push(u32(position)))
   holes.sort()
   @steps.truncate(@holes_start)
-  for position in holes {
-    push_step(edit @steps, position - replace(edit previous, position))
-  }
-
+  add_steps(edit @steps, holes)
   @hole_count = u32(holes.size)
 }
 
