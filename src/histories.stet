@@ -1,89 +1,78 @@
-// Which wafers each machine saw.
+// Finds the machines that saw the same wafers.
 import ./routes { Machine, Route }
 
-// All the machines that are on exactly these routes, and so saw the same wafers. No evidence could
-// tell them apart, so they're judged as one. The visitors are indexes of routes, in rising order.
-pub data History { machines: List<Machine>, visitors: List<Int> }
+// All the machines that saw exactly one set of wafers. No evidence could tell them apart, so
+// they're judged as one.
+pub data History { machines: List<Machine>, wafer_count: Size }
 
-pub spec fn visitors_of(routes: [Route], machine: Machine) -> [Int] {
-  claim every visitor in result { 0 <= visitor < routes.size }
+// Every route was taken by a wafer, so machines on the same routes saw the same wafers.
+pub spec fn saw_the_same(routes: [Route], a: Machine, b: Machine) -> Bool {
+  every route in routes { route.machines.has(a) == route.machines.has(b) }
+}
 
-  last = routes.last() else return []
-  earlier = visitors_of(routes[..routes.size - 1], machine)
-  if last.machines.has(machine) { earlier + [routes.size - 1] } else { earlier }
+pub spec fn is_universal(routes: [Route], machine: Machine) -> Bool {
+  every route in routes { route.machines.has(machine) }
 }
 
 pub spec fn History.is_right_for(self, routes: [Route]) -> Bool {
-  every machine: Machine {
-    @machines.has(machine) == (visitors_of(routes, machine) == @visitors)
+  every a in @machines {
+    (every b: Machine { @machines.has(b) == saw_the_same(routes, a, b) })
+      and (if is_universal(routes, a) { @wafer_count >= routes.sum(route => route.wafer_count) })
   }
 }
 
-pub fn find_histories(routes: [Route]) -> List<History> {
-  claim every history in result { history.is_right_for(routes) }
+// The histories, and the machines of each, are in the order of their first visits.
+pub fn find_histories(routes: [Route], machine_count: Size) -> List<History> {
+  tested claim every history in result { history.is_right_for(routes) }
 
-  var histories = List<History>()
-  for visitors, machines in invert(visitors_by_machine(routes)) {
-    invariant every history in histories { history.is_right_for(routes) }
-
-    histories.push(History { machines, visitors })
-  }
-
-  histories
+  classes = classify(routes, machine_count)
+  wafer_counts = count_wafers(routes, machine_count)
+  first_visited(routes, machine_count)
+    .group_by(machine => classes[machine])
+    .map((_, machines) => { History { machines, wafer_count: wafer_counts[machines[0]] } })
 }
 
-fn visitors_by_machine(routes: [Route]) -> Map<Machine, List<Int>> {
-  claim every machine: Machine {
-    (result.get(machine) else []) == visitors_of(routes, machine)
-  }
-
-  claim every _, visitors in result { visitors.size > 0 }
-
-  var by_machine = Map<Machine, List<Int>>()
-  for index, route in routes {
-    invariant every machine: Machine {
-      (by_machine.get(machine) else []) == visitors_of(routes[..index], machine)
-    }
-
-    add_visits(edit by_machine, route.machines, index)
-  }
-
-  by_machine
+// Numbers the machines, so that two have the same number just if they're on the same routes.
+fn classify(routes: [Route], machine_count: Size) -> List<u32> {
+  var classes = List.filled(machine_count, u32(0)), splits: List<u32> = [0]
+  for route in routes { split_classes(edit classes, edit splits, route.machines) }
+  classes
 }
 
-fn add_visits(edit by_machine: Map<Machine, List<Int>>, machines: [Machine], route: Int) {
-  proved require every _, visitors in by_machine { visitors.size > 0 and visitors.last() != route }
-  claim every _, visitors in by_machine { visitors.size > 0 }
-  claim every machine: Machine {
-    before = (old by_machine).get(machine) else []
-    (by_machine.get(machine) else [])
-      == if machines.has(machine) { before + [route] } else { before }
-  }
-
+// Moves these machines to new classes, one for each class that they were in. `splits` gives each
+// class's latest new one.
+fn split_classes(edit classes: [u32], edit splits: List<u32>, machines: [Machine]) {
+  first_new = splits.size
   for machine in machines {
-    edit visitors = by_machine.get_or_insert(machine, [])
-    if visitors.last() != route { visitors.push(route) }
+    class = classes[machine]
+    if class >= first_new { continue }
+    if splits[class] < first_new {
+      splits[class] = u32(splits.size)
+      splits.push(0)
+    }
+
+    classes[machine] = splits[class]
   }
 }
 
-fn invert(by_machine: Map<Machine, List<Int>>) -> Map<List<Int>, List<Machine>> {
-  claim every visitors, machines in result {
-    every machine: Machine {
-      machines.has(machine) == (by_machine.get(machine) == visitors)
+fn count_wafers(routes: [Route], machine_count: Size) -> List<Size> {
+  var counts = List<Size>.filled(machine_count, 0)
+  for route in routes {
+    for machine in route.machines { counts[machine] += route.wafer_count }
+  }
+
+  counts
+}
+
+fn first_visited(routes: [Route], machine_count: Size) -> List<Machine> {
+  var machines = List<Machine>(), is_listed = List.filled(machine_count, false)
+  for route in routes {
+    for machine in route.machines {
+      if is_listed[machine] { continue }
+      is_listed[machine] = true
+      machines.push(machine)
     }
   }
 
-  claim every _, machines in result { machines.size > 0 }
-
-  var by_visitors = Map<List<Int>, List<Machine>>()
-  for name, seen in by_machine {
-    invariant every visitors: List<Int>, machine: Machine {
-      (by_visitors.get(visitors) is some(machines) and machines.has(machine))
-        == (by_machine.get(machine) == visitors and not _rest.has(machine))
-    }
-
-    by_visitors.get_or_insert(seen, []).push(name)
-  }
-
-  by_visitors
+  machines
 }

@@ -1,6 +1,6 @@
 // Ranks the machines that are unusually common in a family's history.
 import parallel
-import ./histories { History, visitors_of }
+import ./histories { History, saw_the_same }
 import ./overlap { ExactTest, Overlap }
 import ./routes { Machine, Route }
 
@@ -29,10 +29,6 @@ pub spec fn Suspect.keeps_twins_together(self, routes: [Route]) -> Bool {
   }
 }
 
-pub spec fn saw_the_same(routes: [Route], a: Machine, b: Machine) -> Bool {
-  every route in routes { route.machines.has(a) == route.machines.has(b) }
-}
-
 // Returns the suspects of each family, with the least likely to be innocent first. A family lists
 // the route of each of its wafers, as an index into `routes`.
 pub fn rank_suspects(
@@ -46,22 +42,21 @@ pub fn rank_suspects(
     }
   }
 
-  all_histories = histories.find_histories(routes)
+  all_histories = histories.find_histories(routes, machine_count)
   wafer_count = routes.sum(route => route.wafer_count)
-  seen_counts = all_histories.map(history => history.visitors.sum(at => routes[at].wafer_count))
   exact_test = ExactTest(wafer_count)
   parallel.map(families, family => {
     visit_counts = count_visits(routes, machine_count, family)
     var ranking = List<Suspect>()
-    for index, history in all_histories {
+    for history in all_histories {
       overlap = Overlap {
         total: wafer_count,
         first: family.size,
-        second: seen_counts[index],
+        second: history.wafer_count,
         shared: visit_counts[history.machines[0]],
       }
 
-      if judge(history, overlap, routes, all_histories.size, exact_test) is some(suspect) {
+      if judge(history, overlap, all_histories.size, exact_test) is some(suspect) {
         ranking.push(suspect)
       }
     }
@@ -84,16 +79,11 @@ fn count_visits(routes: [Route], machine_count: Size, family: [Size]) -> List<Si
 fn judge(
   history: History,
   overlap: Overlap,
-  routes: [Route],
   history_count: Size,
   exact_test: ExactTest,
 ) -> Suspect? {
-  proved require history.is_right_for(routes)
-  claim if result is some(suspect) { suspect.names_no_universal_machine(routes) }
-  claim if result is some(suspect) { suspect.keeps_twins_together(routes) }
-
   // A machine that saw every wafer is expected to have seen the whole family.
-  if history.visitors.size == routes.size or not overlap.is_above_expected() { return none }
+  if overlap.second >= overlap.total or not overlap.is_above_expected() { return none }
 
   ln_chance = exact_test.ln_chance(overlap)
   if ln_chance > max_chance.ln() { return none }
@@ -103,31 +93,5 @@ fn judge(
     :weak
   }
 
-  prove every machine in history.machines {
-    any route in routes { not route.machines.has(machine) }
-  } by {
-    universal_sees_all(routes, machine)
-  }
-
-  prove every a: Machine, b: Machine {
-    if saw_the_same(routes, a, b) { visitors_of(routes, a) == visitors_of(routes, b) }
-  } by {
-    twins_have_equal_visitors(routes, a, b)
-  }
-
   Suspect { machines: history.machines, overlap, ln_chance, evidence }
-}
-
-proof fn universal_sees_all(routes: [Route], machine: Machine) {
-  claim if every route in routes { route.machines.has(machine) } {
-    visitors_of(routes, machine).size == routes.size
-  }
-
-  if routes.size > 0 { universal_sees_all(routes[..routes.size - 1], machine) }
-}
-
-proof fn twins_have_equal_visitors(routes: [Route], a: Machine, b: Machine) {
-  claim if saw_the_same(routes, a, b) { visitors_of(routes, a) == visitors_of(routes, b) }
-
-  if routes.size > 0 { twins_have_equal_visitors(routes[..routes.size - 1], a, b) }
 }
