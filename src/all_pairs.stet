@@ -25,15 +25,22 @@ type Sums = List<List<Weights>>
 // Each estimate is within `scores.tolerance` of the truth, and is 0 only if that is.
 pub fn estimate_typicality(batch: Batch, matcher: Matcher) -> List<F64> {
   turns = Turns(matcher.layout, matcher.rotations)
-  job_size = probes_per_job.ceil_div(max(turns.sets.size * group_size, 1))
+  regrouped = regroup(batch, matcher, turns)
+  var panels = List<read Panel>()
+  for panel in matcher.panels { panels.push(panel) }
+  for panel in regrouped { panels.push(panel) }
+
+  job_size = probes_per_job.ceil_div(turns.spacing())
   job_count = matcher.order.size.ceil_div(job_size)
   parts = parallel.filled_by(min(job_count, part_count), part => {
-    var sums: Sums = List.filled(matcher.panels.size, []), probes = Probes {}
+    var sums: Sums = List.filled(panels.size, []), probes = Probes {}
     for job in part..job_count by part_count {
       probes.load(matcher.layout, turns, batch.wafers, matcher.order.chunk_up_to(job, job_size))
       first = job * job_size
-      for panel in first / lane_count..matcher.panels.size {
-        add_pairs(batch, matcher, turns, probes, first, panel, edit sums)
+      indexes = panels_for(first, first + job_size, matcher.panels.size, regrouped.size)
+      for at, index in indexes {
+        next_panel = panels[indexes[min(at + 1, indexes.size - 1)]]
+        add_pairs(batch, matcher, turns, probes, first, index, panels[index], next_panel, edit sums)
       }
     }
 
@@ -42,15 +49,34 @@ pub fn estimate_typicality(batch: Batch, matcher: Matcher) -> List<F64> {
 
   var estimates = List.filled(batch.wafers.size, 0.0)
   for sums in parts {
-    for panel, rows in sums {
-      for lane, wafer in matcher.order.chunk_up_to(panel, lane_count)
-          .first_items(rows.size * group_size) {
-        estimates[wafer] += rows[lane / group_size][lane % group_size]
+    for index, rows in sums {
+      for group, row in rows {
+        for k, sum in row { estimates[panels[index].wafers[group][k]] += sum }
       }
     }
   }
 
   estimates
+}
+
+// A panel of one scar has wafers from all over the batch, so a probe needs its turns in both
+// directions. This makes new panels of the scarred wafers, in the batch's order, for the clean
+// wafers to use in place of the last few.
+fn regroup(batch: Batch, matcher: Matcher, turns: Turns) -> List<Panel> {
+  if turns.forward_end == turns.count or matcher.clean_count < lane_count { return [] }
+  wafers = matcher.order[matcher.clean_count / lane_count * lane_count..].sorted()
+  parallel.map(wafers.chunks(lane_count).list(), members => {
+    Panel(matcher.layout, batch.wafers, members)
+  })
+}
+
+// Returns the indexes of the panels that the wafers in a range of the order are compared with. The
+// regrouped panels are numbered after the others.
+fn panels_for(start: Size, end: Size, count: Size, regrouped_count: Size) -> List<Size> {
+  replaced = count - regrouped_count
+  shift = if end <= replaced * lane_count { regrouped_count } else { 0 }
+  own = start / lane_count
+  List.filled_by(count - own, at => own + at + (if own + at >= replaced { shift } else { 0 }))
 }
 
 // Compares a job's wafers with one panel. `first` is the place of the job's first wafer in the
@@ -62,10 +88,10 @@ simd fn add_pairs(
   probes: Probes,
   first: Size,
   panel_index: Size,
+  panel: Panel,
+  next_panel: Panel,
   edit sums: Sums,
 ) {
-  panel = matcher.panels[panel_index]
-  next_panel = matcher.panels[min(panel_index + 1, matcher.panels.size - 1)]
   var fetched = 0
   var screen = Screen(), comparison = Comparison(), scores = Scores(matcher.rule)
   for run in probes.runs {
@@ -82,7 +108,7 @@ simd fn add_pairs(
       end_turn = if groups_of(back) == 0 { turns.forward_end } else { turns.count }
       for turn in first_turn..end_turn {
         next_panel.prefetch_columns(edit fetched)
-        probe = index * probes.spacing + turn
+        probe = index * turns.spacing() + turn
         if not comparison.screen(panel, probes, probe, screen) { continue }
         wanted = if turn < turns.unturned {
           forward

@@ -47,3 +47,25 @@ test "a turn that's better by just the unturned advantage is judged exactly" {
   b = dies_of("XXXXXXXXXXXXX.XXXXXX X................... ....X............... XXX.XXXXXXXXXXXXXXXX")
   expect_close(Grid { width: 80, height: 1 }, [a, b], 2, 0.3)
 }
+
+test "the estimates are close where clean wafers use the regrouped panels" {
+  // Only a few wafers have each of the many rare scars, so most of those pass for clean.
+  var rng = random.new(5)
+  grid = Grid { width: 8, height: 8 }
+  scars = List.filled_by(400, _ => List.filled_by(64, _ => if rng.chance(0.5) {
+    Die.failed
+  } else {
+    Die.passed
+  }))
+
+  turns = rotation.evenly_spaced(grid, 3)
+  maps = List.filled_by(2 * lane_count + 50, at => {
+    if at % 3 > 0 { return List.filled(64, Die.passed) }
+    turns[rng.below(3)].apply(scars[rng.below(if at % 2 == 0 { 3 } else { scars.size })])
+  })
+
+  batch = batch_of(grid, maps)
+  matcher = Matcher(batch, 3, 0.3)
+  expect not regroup(batch, matcher, Turns(matcher.layout, matcher.rotations)).is_empty()
+  expect_close(grid, maps, 3, 0.3)
+}

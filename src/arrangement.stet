@@ -12,42 +12,60 @@ import ./layout { Layout }
 import ./match_rule { MatchRule }
 import ./panel { Panel }
 import ./probes { Probes }
+import ./rotation { Rotation }
 import ./screen { Screen }
 import ./turns { Turns }
-import ./rotation { Rotation }
 
 // Each leader has a bit of a wafer's key.
 const max_leaders = 61
 
-const wafers_per_job = 256
+const probes_per_job = 512
 
-// Returns the wafers' indexes.
+// `order` has the wafers' indexes. The first `clean_count` of them seem to have no scar.
+pub data Arrangement { order: List<u32>, clean_count: Size }
+
 pub fn arrange(
   wafers: [Entry],
   layout: Layout,
   rotations: [Rotation],
   rule: MatchRule,
-) -> List<u32> {
+) -> Arrangement {
   var order = List.filled_by(wafers.size, wafer => u32(wafer))
   var by_failures = copy order
   by_failures.sort_by_int(wafer => wafers[wafer].map.failure_count)
 
-  // In the batch's own order, a pair never needs the turns in both directions.
+  // Among wafers that are in the batch's own order, no pair needs the turns in both directions.
   if rotations.size == 1 { order = by_failures }
-  if wafers.size <= 2 * lane_count { return order }
+  if wafers.size <= 2 * lane_count { return Arrangement { order, clean_count: 0 } }
 
+  keys = find_keys(wafers, by_failures, layout, Turns(layout, few_of(rotations)), rule)
+  order.sort_by_int(wafer => keys[wafer])
+  Arrangement { order, clean_count: keys.count(key => key == 0) }
+}
+
+// Returns each wafer's key.
+fn find_keys(
+  wafers: [Entry],
+  by_failures: [u32],
+  layout: Layout,
+  turns: Turns,
+  rule: MatchRule,
+) -> List<Int> {
   sample = List.filled_by(lane_count, lane => by_failures[lane * wafers.size / lane_count])
   panel = Panel(layout, wafers, sample)
-  few_turns = Turns(layout, few_of(rotations))
-  leaders = Leaders(resemblances(wafers, sample, layout, few_turns, rule, panel))
-  found = parallel.map(by_failures.chunks(wafers_per_job).list(), members => {
-    resemblances(wafers, members, layout, few_turns, rule, panel).map(lanes => leaders.key(lanes))
+  job_size = probes_per_job / turns.spacing()
+  among_sample = parallel.map(sample.chunks(job_size).list(), members => {
+    resemblances(wafers, members, layout, turns, rule, panel)
+  })
+
+  leaders = Leaders(among_sample.flatten())
+  found = parallel.map(by_failures.chunks(job_size).list(), members => {
+    resemblances(wafers, members, layout, turns, rule, panel).map(lanes => leaders.key(lanes))
   })
 
   var keys = List.filled(wafers.size, 0)
   for at, key in found.flatten() { keys[by_failures[at]] = key }
-  order.sort_by_int(wafer => keys[wafer])
-  order
+  keys
 }
 
 // A scratch at any angle is likely to line up with one of the sample's in one of eight turns. These
@@ -72,7 +90,7 @@ simd fn resemblances(
     screen.set(rule, panel, run.limits)
     for index in run.start..run.end {
       for turn in 0..turns.count {
-        if not comparison.screen(panel, probes, index * probes.spacing + turn, screen) { continue }
+        if not comparison.screen(panel, probes, index * turns.spacing() + turn, screen) { continue }
         for k, edit word in found[index] { word |= comparison.passed[k] }
       }
     }

@@ -12,7 +12,9 @@ test "each wafer has one place, and the wafers of a scar are together" {
     })
   })
 
-  order = Matcher(batch_of(Grid { width: 200, height: 1 }, maps), each(1, 2), 0.5).order
+  matcher = Matcher(batch_of(Grid { width: 200, height: 1 }, maps), each(1, 2), 0.5)
+  order = matcher.order
+  expect matcher.clean_count == maps.size / 4
   expect order.sorted() == List.filled_by(maps.size, wafer => u32(wafer))
   expect order.chunks_by(wafer => wafer % 4).size == 4
 }

@@ -1,7 +1,7 @@
 // Finds the wafers that a pattern matches, with their exact counts.
 import masks
 import parallel
-import ./arrangement { arrange }
+import ./arrangement { Arrangement, arrange }
 import ./batch { Batch }
 import ./comparison { Comparison }
 import ./counters { group_size, groups_of, has_lane, lane_count }
@@ -27,7 +27,8 @@ pub type Matcher {
   pub readonly rotations: List<Rotation>,
   pub readonly rule: MatchRule,
   pub readonly layout: Layout,
-  pub readonly order: List<u32>,  // The wafer in each lane, one panel after another.
+  pub readonly order: List<u32>,   // The wafer in each lane, one panel after another.
+  pub readonly clean_count: Size,  // The first so many in that order seem to have no scar.
   pub readonly panels: List<Panel>,
 }
 
@@ -36,12 +37,12 @@ pub fn Matcher.new(batch: Batch, rotation_count: Size, min_score: MinScore) -> M
   layout = Layout(batch.outline, rotations)
   pair_count = batch.wafers.size * (batch.wafers.size - 1) / 2
   rule = MatchRule(layout.die_count(), pair_count * rotation_count, min_score)
-  order = arrange(batch.wafers, layout, rotations, rule)
+  Arrangement { order, clean_count } = arrange(batch.wafers, layout, rotations, rule)
   panels = parallel.map(order.chunks(lane_count).list(), members => {
     Panel(layout, batch.wafers, members)
   })
 
-  Matcher { rotations, rule, layout, order, panels }
+  Matcher { rotations, rule, layout, order, clean_count, panels }
 }
 
 // Returns the wafers that match the pattern, each with its best rotation, in no useful order.

@@ -32,12 +32,11 @@ pub data Run { start: Size, end: Size, limits: Limits }
 // A set's failures are in the rows from `start` to `middle`, and its holes from there to `end`.
 pub data ProbeSet { start: Size, middle: Size, end: Size, failure_counts: Row, hole_counts: Row }
 
-// The probe for a map's nth turn is number `map * spacing + n`.
+// The probe for a map's nth turn is number `map * turns.spacing() + n`.
 pub data Probes {
   slots: Indexes = Indexes { items: [], last: 0 },
   sets: List<ProbeSet> = [],
   runs: List<Run> = [],
-  spacing: Size = 1,
 }
 
 // The same, before the slots have been checked.
@@ -63,7 +62,7 @@ pub simd fn Probes.load(edit self, layout: Layout, turns: Turns, wafers: [Entry]
     draft.add_to_runs(index, draft.add_unturned(layout, map, index % group_size))
   })
 
-  self = draft.finish(spacing: max(turns.sets.size * group_size, 1))
+  self = draft.finish()
 }
 
 // Makes one run, for any one map on the batch's grid, from its dies in each turn.
@@ -86,16 +85,11 @@ pub fn Probes.of_dies(layout: Layout, turn_count: Size, turned: fn(Size) -> List
   }
 
   draft.add_to_runs(0, limits)
-  draft.finish(spacing: turn_count)
+  draft.finish()
 }
 
-fn Draft.finish(take self, spacing: Size) -> Probes {
-  Probes {
-    slots: Indexes { items: take @slots, last: @spare },
-    sets: take @sets,
-    runs: take @runs,
-    spacing,
-  }
+fn Draft.finish(take self) -> Probes {
+  Probes { slots: Indexes { items: take @slots, last: @spare }, sets: take @sets, runs: take @runs }
 }
 
 inline fn Draft.row_count(self) -> Size { @slots.size / group_size }

@@ -3,6 +3,7 @@
 // Looking up the nearest die for each position would repeat some dies, and so count a failure
 // twice. A turn is made here of three shears, each of which slides whole rows or columns by whole
 // dies.
+import parallel
 import ./wafer { Die, Grid }
 
 pub type Rotation {
@@ -14,7 +15,7 @@ pub type Rotation {
 
 // Returns `count` evenly spaced rotations. The first leaves a map as it is.
 pub fn evenly_spaced(grid: Grid, count: Size) -> List<Rotation> {
-  List.filled_by(count, step => Rotation(grid, 360.0 * F64(step) / F64(count)))
+  parallel.filled_by(count, step => Rotation(grid, 360.0 * F64(step) / F64(count)))
 }
 
 pub fn Rotation.new(grid: Grid, degrees: F64) -> Rotation {

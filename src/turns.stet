@@ -2,6 +2,7 @@
 //
 // Of each pair, it's the later wafer that's turned. If that one is in the panel, the probe is
 // turned back instead, which lines up the same dies. Many a turn back is also a turn forward.
+import parallel
 import ./counters { Row, group_size }
 import ./layout { Layout }
 import ./rotation { Rotation }
@@ -48,11 +49,14 @@ pub fn Turns.new(layout: Layout, rotations: [Rotation]) -> Turns {
   sets = if turns.size == 1 {
     []
   } else {
-    turns.chunks(group_size).map(few => TurnSet(layout, few))
+    parallel.map(turns.chunks(group_size).list(), few => TurnSet(layout, few))
   }
 
   Turns { sets, count: turns.size, unturned, forward_end }
 }
+
+// How many probes a map takes up.
+pub fn Turns.spacing(self) -> Size { max(@sets.size * group_size, 1) }
 
 // The last turn is repeated to fill the set.
 fn TurnSet.new(layout: Layout, turns: [List<u32>]) -> TurnSet {
