@@ -9,11 +9,12 @@ import ./panel { Panel }
 import ./probes { Probes }
 import ./screen { Screen }
 
-// It's large, so one is reused for many comparisons.
+// One serves all the comparisons with a panel, and no other panel.
 pub type Comparison {
   pub readonly passed: Column = no_lanes,  // The lanes that passed the last screening.
   probe_failures: u32 = 0,
   probe_holes: u32 = 0,
+  hole_columns: List<Column> = [],  // If the panel only lists its holes, these are made on demand.
   counter: Counter = Counter(),
   shared: Counts = Counts(),
   under_lane_holes: Counts = Counts(),   // The probe's failures that each lane didn't test.
@@ -63,12 +64,17 @@ pub simd fn Comparison.count_the_rest(edit self, panel: Panel, probes: Probes, p
   set = probes.sets[probe / group_size]
   k = probe % group_size
   (@probe_failures, @probe_holes) = (set.failure_counts[k], set.hole_counts[k])
+  if @hole_columns.is_empty() and panel.holes is :listed(slots) {
+    @hole_columns = panel.hole_columns(slots)
+  }
+
+  holes = if panel.holes is :columns(columns) { columns[..] } else { @hole_columns[..] }
   @shared.read_from(@counter)
-  @counter.count(panel.holes, probes.slots, k, set.start, set.middle, panel.max_holes)
+  @counter.count(holes, probes.slots, k, set.start, set.middle, panel.max_holes)
   @under_lane_holes.read_from(@counter)
   @counter.count(panel.failed, probes.slots, k, set.middle, set.end, @probe_holes)
   @under_probe_holes.read_from(@counter)
-  @counter.count(panel.holes, probes.slots, k, set.middle, set.end, @probe_holes)
+  @counter.count(holes, probes.slots, k, set.middle, set.end, @probe_holes)
   @shared_holes.read_from(@counter)
 }
 

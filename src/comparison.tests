@@ -93,3 +93,12 @@ test "the screen passes every lane that matches, even at exactly the lowest scor
     expect has_passed or not rule.is_match(overlap)
   }
 }
+
+test "a few holes are only listed, and give the same counts" {
+  maps = [dies_of("X-.X.... X......."), dies_of("XX.X-... -......X")]
+  batch = batch_of(Grid { width: 16, height: 1 }, maps)
+  layout = Layout(batch.outline, rotation.evenly_spaced(batch.grid, 1))
+  expect Panel(layout, batch.wafers, [0, 1]).holes is :listed(_)
+  probe = dies_of("XX.XX... X.-.....")
+  expect fast_overlaps(probe, maps) == maps.map(map => plain_overlap(probe, map))
+}

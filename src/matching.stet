@@ -38,8 +38,9 @@ pub fn Matcher.new(batch: Batch, rotation_count: Size, min_score: MinScore) -> M
   pair_count = batch.wafers.size * (batch.wafers.size - 1) / 2
   rule = MatchRule(layout.die_count(), pair_count * rotation_count, min_score)
   Arrangement { order, clean_count } = arrange(batch.wafers, layout, rotations, rule)
-  panels = parallel.map(order.chunks(lane_count).list(), members => {
-    Panel(layout, batch.wafers, members)
+  panels = parallel.filled_by(order.size.ceil_div(lane_count), index => {
+    is_busy = (index + 1) * lane_count > clean_count
+    Panel(layout, batch.wafers, order.chunk_up_to(index, lane_count), is_busy)
   })
 
   Matcher { rotations, rule, layout, order, clean_count, panels }

@@ -4,10 +4,17 @@ import ./batch { Entry, each_map }
 import ./counters { Column, Rows, group_count, group_size, lane_count, no_lanes, set_lane }
 import ./layout { Layout }
 
+// Holes only matter once a lane has passed the screen. Where that's rare and they're few, a list of
+// their slots, lane by lane, saves most of their columns' memory.
+pub type Holes = columns(List<Column>) | listed(List<u32>)
+
+// A column takes as much memory as this many slots.
+const slots_per_column = 16
+
 // Lanes past the last wafer have no failures, so they match nothing.
 pub data Panel {
   failed: List<Column>,
-  holes: List<Column>,
+  holes: Holes,
   die_count: u32,
   wafers: Rows,  // Each lane's index in the batch.
   failure_counts: Rows,
@@ -16,14 +23,15 @@ pub data Panel {
   max_holes: u32,
 }
 
-// `members` are indexes into `wafers`, one for each lane.
-pub fn Panel.new(layout: Layout, wafers: [Entry], members: [u32]) -> Panel {
+// `members` are indexes into `wafers`, one for each lane. The panel is `busy` if its lanes will
+// often pass the screen.
+pub fn Panel.new(layout: Layout, wafers: [Entry], members: [u32], is_busy: Bool = false) -> Panel {
   require members.size <= lane_count
 
   zeros = [no_lanes; group_count]
   var panel = Panel {
     failed: List.filled(layout.die_count() + 1, no_lanes),
-    holes: List.filled(layout.die_count() + 1, no_lanes),
+    holes: :listed([]),
     die_count: layout.die_count(),
     wafers: zeros,
     failure_counts: zeros,
@@ -32,6 +40,7 @@ pub fn Panel.new(layout: Layout, wafers: [Entry], members: [u32]) -> Panel {
     max_holes: 0,
   }
 
+  var hole_slots = List<u32>()
   each_map(wafers, members, (lane, map) => {
     var inner_count = 0
     map.each_failure(position => {
@@ -40,7 +49,7 @@ pub fn Panel.new(layout: Layout, wafers: [Entry], members: [u32]) -> Panel {
       inner_count += Int(slot < layout.fringe_start)
     })
 
-    map.each_hole(position => set_lane(edit panel.holes[layout.slots[position]], lane))
+    map.each_hole(position => hole_slots.push(layout.slots[position]))
     (group, k) = (lane / group_size, lane % group_size)
     panel.wafers[group][k] = members[lane]
     panel.failure_counts[group][k] = map.failure_count
@@ -49,7 +58,24 @@ pub fn Panel.new(layout: Layout, wafers: [Entry], members: [u32]) -> Panel {
     panel.max_holes = max(panel.max_holes, map.hole_count)
   })
 
+  panel.holes = if is_busy or 4 * hole_slots.size > slots_per_column * layout.die_count() {
+    :columns(panel.hole_columns(hole_slots))
+  } else {
+    :listed(copy hole_slots[..])
+  }
+
   panel
+}
+
+pub fn Panel.hole_columns(self, slots: [u32]) -> List<Column> {
+  var columns = List.filled(@failed.size, no_lanes), start = 0
+  for lane in 0..lane_count {
+    end = start + @hole_counts[lane / group_size][lane % group_size]
+    for slot in slots[start..end] { set_lane(edit columns[slot], lane) }
+    start = end
+  }
+
+  columns
 }
 
 // Asks for the next few columns of failures, so that they're in the cache by the panel's turn.

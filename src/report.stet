@@ -1,5 +1,6 @@
 // Studies a batch, and writes up its families and their suspects.
 import cli
+import parallel
 import unicode
 import unicode/wrapping
 import ./composite
@@ -26,12 +27,21 @@ pub type RotationCount = Int where 1 <= it <= 3600  // Angles are printed to a t
 pub type FamilySize = Int where it >= 2
 pub type SuspectCount = Int where it >= 1
 
+// The parts of a family's section that take a while to write.
+data Section { picture: Text, members: Text }
+
 pub fn report(batch: Batch, options: Options) -> Text {
   matcher = Matcher(batch, options.rotations, options.min_score)
   found = find_families(batch, matcher, options.min_size)
   memberships = found.map(family => family.members.map(member => member.wafer))
   family_routes = memberships.map(members => members.map(wafer => Size(batch.wafers[wafer].route)))
-  rankings = rank_suspects(batch.routes, batch.machine_names.size, family_routes)
+  (rankings, sections) = parallel.both_complete(
+    () => rank_suspects(batch.routes, batch.machine_names.size, family_routes),
+    () => parallel.map(found, family => Section {
+      picture: indented(family.composite.picture().join("\n")),
+      members: indented(member_list(family.members, batch, matcher.rotations, options.details)),
+    }),
+  )
 
   var paragraphs: List<Text> = [summary(batch, options, memberships)]
   if not batch.untested.is_empty() {
@@ -39,29 +49,23 @@ pub fn report(batch: Batch, options: Options) -> Text {
   }
 
   for index, family in found {
-    members = if options.details {
-      member_table(family.members, batch.wafers, matcher.rotations)
-    } else {
-      name_list("Wafers", memberships[index].map(wafer => batch.wafers[wafer].name))
-    }
-
     paragraphs.push(heading(index + 1, family))
-    paragraphs.push(indented(family.composite.picture().join("\n")))
+    paragraphs.push(sections[index].picture)
     paragraphs.push(indented(suspect_table(rankings[index], batch.machine_names, options.top)))
-    paragraphs.push(indented(members))
+    paragraphs.push(sections[index].members)
   }
 
   paragraphs.join("\n")
 }
 
 fn summary(batch: Batch, options: Options, memberships: [List<Size>]) -> Text {
-  var placed = Set<Size>()
-  for members in memberships { placed.extend(members) }
+  var is_placed = List.filled(batch.wafers.size, false)
+  for wafer in memberships.flatten() { is_placed[wafer] = true }
 
   var text = "{count_wafers(batch.wafers.size)} on a {batch.grid.width} x {batch.grid.height} grid"
   if options.rotations > 1 { text.add(", compared in {options.rotations} rotations") }
   text.add(".\n{memberships.size.with_noun("family", "families")}, ")
-  text.add("and {count_wafers(batch.wafers.size - placed.size)} in no family.\n")
+  text.add("and {count_wafers(is_placed.count(one => not one))} in no family.\n")
   if not memberships.is_empty() { text.add("{composite.legend}\n") }
   text
 }
@@ -91,6 +95,11 @@ fn suspect_table(ranking: [Suspect], machine_names: [Text], top: SuspectCount) -
 
   table = unicode.format_table(rows, [:left, :right, :right, :right])
   if ranking.size > top { "{table}and {ranking.size - top} more, past --top {top}" } else { table }
+}
+
+fn member_list(members: [Match], batch: Batch, rotations: [Rotation], has_details: Bool) -> Text {
+  if has_details { return member_table(members, batch.wafers, rotations) }
+  name_list("Wafers", members.map(member => batch.wafers[member.wafer].name))
 }
 
 fn name_list(label: Str, names: [Text]) -> Text {
