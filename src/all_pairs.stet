@@ -5,7 +5,9 @@
 import parallel
 import ./batch { Batch }
 import ./comparison { Comparison }
-import ./counters { Column, all_lanes, group_count, group_size, groups_of, lane_count, lanes_where }
+import ./counters {
+  Column, all_lanes, group_count, group_size, groups_of, lane_count, lanes_where, without,
+}
 import ./matching { Matcher }
 import ./panel { Panel }
 import ./probes { Probes }
@@ -103,7 +105,8 @@ simd fn add_pairs(
       if own_lane >= lane_count { return }
 
       after = if own_lane < 0 { all_lanes } else { lanes_after(own_lane) }
-      (forward, back) = if turns.count == 1 { (after, after) } else { split(after, panel, wafer) }
+      back = if turns.count == 1 { after } else { without(after, panel.lanes_before(wafer)) }
+      forward = without(after, back)
       first_turn = if groups_of(forward) == 0 { turns.unturned } else { 0 }
       end_turn = if groups_of(back) == 0 { turns.forward_end } else { turns.count }
       for turn in first_turn..end_turn {
@@ -135,17 +138,6 @@ simd fn add_pairs(
 inline fn lanes_after(lane: Int) -> Column {
   last = u32(lane)
   lanes_where((group, k) => u32(group * group_size + k) > last)
-}
-
-// Parts the lanes into those whose wafers are earlier in the batch than this one, and the others.
-inline fn split(lanes: Column, panel: Panel, wafer: u32) -> (Column, Column) {
-  var earlier = lanes_where((group, k) => panel.wafers[group][k] < wafer), later = copy lanes
-  for k in 0..group_size {
-    earlier[k] &= lanes[k]
-    later[k] &= ~earlier[k]
-  }
-
-  (earlier, later)
 }
 
 fn rows_of(edit sums: Sums, panel: Size) -> edit [Weights] {

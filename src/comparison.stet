@@ -78,16 +78,15 @@ pub simd fn Comparison.count_the_rest(edit self, panel: Panel, probes: Probes, p
   @shared_holes.read_from(@counter)
 }
 
-// Follows `count_the_rest`. Nothing here can wrap, since each count is taken from a set that
-// contains it.
+// Follows `count_the_rest`.
 pub inline fn Comparison.overlaps(self, panel: Panel, group: Group) -> Overlaps {
   var total = @shared_holes.row(group)
   var first = @under_lane_holes.row(group), second = @under_probe_holes.row(group)
-  probe_tested = panel.die_count -% @probe_holes
+  probe_tested = panel.die_count - @probe_holes
   for k in 0..group_size {
-    total[k] = probe_tested -% (panel.hole_counts[group][k] -% total[k])
-    first[k] = @probe_failures -% first[k]
-    second[k] = panel.failure_counts[group][k] -% second[k]
+    total[k] = probe_tested - (panel.hole_counts[group][k] - total[k])
+    first[k] = @probe_failures - first[k]
+    second[k] = panel.failure_counts[group][k] - second[k]
   }
 
   Overlaps { total, first, second, shared: @shared.row(group) }

@@ -213,3 +213,9 @@ pub inline fn lanes_where(is_wanted: fn(Group, Int) -> Bool) -> Column {
 
   column
 }
+
+pub inline fn without(lanes: Column, others: Column) -> Column {
+  var left: Column = [0; group_size]
+  for k in 0..group_size { left[k] = lanes[k] & ~others[k] }
+  left
+}

@@ -4,7 +4,7 @@ import parallel
 import ./arrangement { Arrangement, arrange }
 import ./batch { Batch }
 import ./comparison { Comparison }
-import ./counters { group_size, groups_of, has_lane, lane_count }
+import ./counters { all_lanes, group_size, groups_of, has_lane, lane_count, without }
 import ./layout { Layout }
 import ./match_rule { MatchRule, MinScore, merit }
 import ./overlap { Overlap }
@@ -20,8 +20,9 @@ pub data Match { wafer: Size, rotation: Size, overlap: Overlap }
 // A wafer's best match, and the first rotation in which it matched at all.
 pub data Found { best: Match, first_rotation: Size }
 
-// A turn isn't exact, so it matters a little which of two maps is the one that's turned.
-pub type Turned = the_map | the_wafers
+// Which wafers a map is compared with. A turn isn't exact, so it matters a little which of the two
+// is turned. That's the map, unless the wafer is a later one.
+pub type Among = all | earlier_than(Size) | later_than(Size)
 
 pub type Matcher {
   pub readonly rotations: List<Rotation>,
@@ -48,25 +49,31 @@ pub fn Matcher.new(batch: Batch, rotation_count: Size, min_score: MinScore) -> M
 
 // Returns the wafers that match the pattern, each with its best rotation, in no useful order.
 pub fn Matcher.matches(self, pattern: [Die]) -> List<Match> {
-  @search(pattern, :the_map).map(found => found.best)
+  @search(pattern, :all).map(found => found.best)
 }
 
-// Compares the map with every wafer, in every rotation.
-pub fn Matcher.search(self, map: [Die], turned: Turned) -> List<Found> {
-  probes = Probes.of_dies(@layout, @rotations.size, at => match turned {
-    :the_map => @rotations[at].apply(map)
-    :the_wafers => @rotations[at].undo(map)
+// Compares the map with the wafers, in every rotation.
+pub fn Matcher.search(self, map: [Die], among: Among) -> List<Found> {
+  probes = Probes.of_dies(@layout, @rotations.size, at => {
+    if among is :later_than(_) { @rotations[at].undo(map) } else { @rotations[at].apply(map) }
   })
 
-  parallel.map(@panels, panel => @search_panel(panel, probes, turned)).flatten()
+  parallel.map(@panels, panel => @search_panel(panel, probes, among)).flatten()
 }
 
 // `probes` holds one map in each rotation.
-simd fn Matcher.search_panel(self, panel: Panel, probes: Probes, turned: Turned) -> List<Found> {
+simd fn Matcher.search_panel(self, panel: Panel, probes: Probes, among: Among) -> List<Found> {
+  wanted = match among {
+    :all => all_lanes
+    :earlier_than(wafer) => panel.lanes_before(u32(wafer))
+    :later_than(wafer) => without(all_lanes, panel.lanes_before(u32(wafer + 1)))
+  }
+
   var screen = Screen(), comparison = Comparison(), bests = Bests {}
   screen.set(@rule, panel, probes.runs[0].limits)
   for turn in 0..@rotations.size {
     if not comparison.screen(panel, probes, turn, screen) { continue }
+    if not comparison.keep_only(wanted) { continue }
     comparison.count_the_rest(panel, probes, turn)
     var groups = u64(groups_of(comparison.passed))
     while groups != 0 {
@@ -77,7 +84,7 @@ simd fn Matcher.search_panel(self, panel: Panel, probes: Probes, turned: Turned)
       while left != 0 {
         k = masks.first_set_bit(left)
         left = masks.clear_first_set_bit(left)
-        overlap = if turned is :the_map { overlaps.at(k) } else { overlaps.at(k).swapped() }
+        overlap = if among is :later_than(_) { overlaps.at(k).swapped() } else { overlaps.at(k) }
         new = Match { wafer: panel.wafers[group][k], rotation: turn, overlap }
         bests.offer(@rule, group * group_size + k, new)
       }

@@ -1,7 +1,9 @@
 // A *panel* holds the bit maps of 512 wafers, one to a lane. For each slot it has a column of the
 // lanes that failed there, and one of those that have a hole there.
 import ./batch { Entry, each_map }
-import ./counters { Column, Rows, group_count, group_size, lane_count, no_lanes, set_lane }
+import ./counters {
+  Column, Rows, group_count, group_size, lane_count, lanes_where, no_lanes, set_lane,
+}
 import ./layout { Layout }
 
 // Holes only matter once a lane has passed the screen. Where that's rare and they're few, a list of
@@ -76,6 +78,11 @@ pub fn Panel.hole_columns(self, slots: [u32]) -> List<Column> {
   }
 
   columns
+}
+
+// The lanes whose wafers are earlier in the batch than this one.
+pub inline fn Panel.lanes_before(self, wafer: u32) -> Column {
+  lanes_where((group, k) => @wafers[group][k] < wafer)
 }
 
 // Asks for the next few columns of failures, so that they're in the cache by the panel's turn.

@@ -170,13 +170,12 @@ inline fn Draft.add_rows(edit self, table: [Row], indexes: [u32], others: [Row])
   counts
 }
 
-// A count can't wrap, since a probe has no slot twice.
 inline fn copy_row(edit to: [u32], row: Row, spare: u32, edit counts: Row) {
   require to.size == group_size
 
   for k in 0..group_size {
     to[k] = row[k]
-    counts[k] +%= u32(row[k] != spare)
+    counts[k] += u32(row[k] != spare)
   }
 }
 

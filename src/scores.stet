@@ -100,9 +100,9 @@ pub simd fn Scores.record(
 // How many dies failed on both maps, on only the first, on only the second, and on neither.
 inline fn cells(overlaps: Overlaps, k: Int) -> (F32, F32, F32, F32) {
   both = overlaps.shared[k]
-  only_second = overlaps.second[k] -% both
-  neither = overlaps.total[k] -% overlaps.first[k] -% only_second
-  (F32(both), F32(overlaps.first[k] -% both), F32(only_second), F32(neither))
+  only_second = overlaps.second[k] - both
+  neither = overlaps.total[k] - overlaps.first[k] - only_second
+  (F32(both), F32(overlaps.first[k] - both), F32(only_second), F32(neither))
 }
 
 // Adds each lane's weight to its sum, returns the weights' total, and forgets the scores.

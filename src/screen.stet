@@ -18,10 +18,10 @@ pub fn Screen.new() -> Screen { Screen {} }
 // failures or not, so each term takes its worst case. `first` and `second` are also at least
 // `shared`, and that gives a second bound, which is the better one for a nearly clean wafer.
 pub simd fn Screen.set(edit self, rule: MatchRule, panel: Panel, limits: Limits) {
-  @max_count = limits.max_failures.saturating_add(1)
+  @max_count = limits.max_failures + 1
   score = F32(rule.min_score)
   per_die = 1.0 / F32(panel.die_count)
-  min_total = panel.die_count.saturating_sub(limits.max_holes)
+  min_total = panel.die_count - limits.max_holes
   floor = u32(rule.min_shared)
 
   var bounds: Rows = [no_lanes; group_count]

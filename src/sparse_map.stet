@@ -77,7 +77,7 @@ inline fn write_short_steps(edit steps: [u8], positions: [u32]) -> Bool {
   var longest = positions.first() else return true
   steps[0] = u8(min(longest, long_step))
   for at in 1..positions.size {
-    distance = positions[at].saturating_sub(positions[at - 1])
+    distance = positions[at] - positions[at - 1]
     longest = max(longest, distance)
     steps[at] = u8(min(distance, long_step))
   }
@@ -120,15 +120,9 @@ pub fn SparseMap.dies(self, outline: [Bool]) -> List<Die> {
 }
 
 // Compares a pattern, which is the first set, with this map.
-pub simd fn SparseMap.overlap_with(self, pattern: [Die], outline: [Bool]) -> Overlap {
-  require pattern.size == outline.size
-
-  var total = 0, first = 0, second = 0, shared = 0
-  for position, die in pattern {
-    total += Int(outline[position] & (die is not :untested))
-    first += Int(outline[position] & (die is :failed))
-  }
-
+pub fn SparseMap.overlap_with(self, pattern: [Die], outline: [Bool]) -> Overlap {
+  var first = count_inside(pattern, outline, :failed)
+  var total = first + count_inside(pattern, outline, :passed), second = 0, shared = 0
   @each_hole(position => {
     total -= Int(pattern[position] is not :untested)
     first -= Int(pattern[position] is :failed)
@@ -140,4 +134,12 @@ pub simd fn SparseMap.overlap_with(self, pattern: [Die], outline: [Bool]) -> Ove
   })
 
   Overlap { total, first, second, shared }
+}
+
+simd fn count_inside(dies: [Die], outline: [Bool], wanted: Die) -> Int {
+  require dies.size == outline.size
+
+  var count = 0
+  for at in 0..dies.size { count += Int(outline[at] & (dies[at] == wanted)) }
+  count
 }

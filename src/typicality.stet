@@ -7,18 +7,22 @@ import ./matching { Found, Matcher }
 
 // Floats round as they're added, and the last bits settle ties between equally typical wafers. So
 // the order of the additions is part of the answer. A pair belongs to its later wafer's block, and
-// the blocks are summed in this many parts.
+// the blocks are summed in this many parts. A wafer's pairs with one earlier block are in the order
+// of the first rotation that matched, and then of the wafers.
 const block_size = 16
 const part_count = 64
 
 pub fn exact_typicality(batch: Batch, matcher: Matcher, wafer: Size) -> F64 {
   dies = batch.dies(wafer)
-  var earlier = matcher.search(dies, :the_map).filter(found => found.best.wafer < wafer)
-  earlier.sort_by(found => (found.best.wafer / block_size, found.first_rotation, found.best.wafer))
+  var earlier = matcher.search(dies, :earlier_than(wafer))
+  earlier.sort_by_int(found => {
+    (block, lane) = (found.best.wafer / block_size, found.best.wafer % block_size)
+    (block * matcher.rotations.size + found.first_rotation) * block_size + lane
+  })
 
   var later_weights = List.filled(batch.wafers.size, 0.0)
-  for found in matcher.search(dies, :the_wafers) {
-    if found.best.wafer > wafer { later_weights[found.best.wafer] = weight_of(found) }
+  for found in matcher.search(dies, :later_than(wafer)) {
+    later_weights[found.best.wafer] = weight_of(found)
   }
 
   parallel.fold(
