@@ -2,6 +2,7 @@
 //
 // Each wafer is the probe for all those after it in the panels. Whether a pair matches is decided
 // exactly, but its score is worked out in F32.
+import hint
 import parallel
 import ./batch { Batch }
 import ./comparison { Comparison }
@@ -10,7 +11,7 @@ import ./counters {
 }
 import ./matching { Matcher }
 import ./panel { Panel }
-import ./probes { Probes }
+import ./probes { Probes, Run }
 import ./scores { Scores, Weights }
 import ./screen { Screen }
 import ./turns { Turns }
@@ -21,39 +22,31 @@ const probes_per_job = 640
 // The jobs are dealt into this many parts, which is enough to keep every core busy to the end.
 const part_count = 64
 
+// The regrouped panels come after the matcher's own.
+type Plan { batch: read Batch, matcher: read Matcher, turns: Turns, panels: List<read Panel> }
+
+// The probes of the wafers from `start` on in the matcher's order.
+type Job { plan: read Plan, probes: read Probes, start: Size }
+
 // For each panel, its lanes' sums. The list is empty until one of them has a match.
 type Sums = List<List<Weights>>
 
 // Each estimate is within `scores.tolerance` of the truth, and is 0 only if that is.
 pub fn estimate_typicality(batch: Batch, matcher: Matcher) -> List<F64> {
   turns = Turns(matcher.layout, matcher.rotations)
+  job_size = probes_per_job.ceil_div(turns.spacing())
   regrouped = regroup(batch, matcher, turns)
   var panels = List<read Panel>()
   for panel in matcher.panels { panels.push(panel) }
   for panel in regrouped { panels.push(panel) }
+  plan = Plan { batch, matcher, turns, panels }
 
-  job_size = probes_per_job.ceil_div(turns.spacing())
-  job_count = matcher.order.size.ceil_div(job_size)
-  parts = parallel.filled_by(min(job_count, part_count), part => {
-    var sums: Sums = List.filled(panels.size, []), probes = Probes {}
-    for job in part..job_count by part_count {
-      probes.load(matcher.layout, turns, batch.wafers, matcher.order.chunk_up_to(job, job_size))
-      first = job * job_size
-      indexes = panels_for(first, first + job_size, matcher.panels.size, regrouped.size)
-      for at, index in indexes {
-        next_panel = panels[indexes[min(at + 1, indexes.size - 1)]]
-        add_pairs(batch, matcher, turns, probes, first, index, panels[index], next_panel, edit sums)
-      }
-    }
-
-    sums
-  })
-
+  parts = parallel.filled_by(part_count, part => plan.sum_part(part, job_size))
   var estimates = List.filled(batch.wafers.size, 0.0)
   for sums in parts {
     for index, rows in sums {
       for group, row in rows {
-        for k, sum in row { estimates[panels[index].wafers[group][k]] += sum }
+        for k, sum in row { estimates[plan.panels[index].wafers[group][k]] += sum }
       }
     }
   }
@@ -68,71 +61,131 @@ fn regroup(batch: Batch, matcher: Matcher, turns: Turns) -> List<Panel> {
   if turns.forward_end == turns.count or matcher.clean_count < lane_count { return [] }
   wafers = matcher.order[matcher.clean_count / lane_count * lane_count..].sorted()
   parallel.map(wafers.chunks(lane_count).list(), members => {
-    Panel(matcher.layout, batch.wafers, members)
+    Panel(matcher.layout, batch.wafers, members, is_busy: true)
   })
 }
 
-// Returns the indexes of the panels that the wafers in a range of the order are compared with. The
-// regrouped panels are numbered after the others.
-fn panels_for(start: Size, end: Size, count: Size, regrouped_count: Size) -> List<Size> {
-  replaced = count - regrouped_count
-  shift = if end <= replaced * lane_count { regrouped_count } else { 0 }
-  own = start / lane_count
-  List.filled_by(count - own, at => own + at + (if own + at >= replaced { shift } else { 0 }))
-}
-
-// Compares a job's wafers with one panel. `first` is the place of the job's first wafer in the
-// order.
-simd fn add_pairs(
-  batch: Batch,
-  matcher: Matcher,
-  turns: Turns,
-  probes: Probes,
-  first: Size,
-  panel_index: Size,
-  panel: Panel,
-  next_panel: Panel,
-  edit sums: Sums,
-) {
-  var fetched = 0
-  var screen = Screen(), comparison = Comparison(), scores = Scores(matcher.rule)
-  for run in probes.runs {
-    screen.set(matcher.rule, panel, run.limits)
-    for index in run.start..run.end {
-      place = first + index
-      wafer = matcher.order[place]
-      own_lane = place - panel_index * lane_count
-      if own_lane >= lane_count { return }
-
-      after = if own_lane < 0 { all_lanes } else { lanes_after(own_lane) }
-      back = if turns.count == 1 { after } else { without(after, panel.lanes_before(wafer)) }
-      forward = without(after, back)
-      first_turn = if groups_of(forward) == 0 { turns.unturned } else { 0 }
-      end_turn = if groups_of(back) == 0 { turns.forward_end } else { turns.count }
-      for turn in first_turn..end_turn {
-        next_panel.prefetch_columns(edit fetched)
-        probe = index * turns.spacing() + turn
-        if not comparison.screen(panel, probes, probe, screen) { continue }
-        wanted = if turn < turns.unturned {
-          forward
-        } else if turn < turns.forward_end {
-          after
-        } else {
-          back
-        }
-
-        if not comparison.keep_only(wanted) { continue }
-        comparison.count_the_rest(panel, probes, probe)
-        scores.record(matcher.rule, comparison, panel, wafer, is_turned: turn != turns.unturned)
-      }
-
-      if scores.is_empty() { continue }
-      own_sum =
-        scores.add_weights(batch, matcher, panel, wafer, edit rows_of(edit sums, panel_index))
-      own = place % lane_count
-      rows_of(edit sums, place / lane_count)[own / group_size][own % group_size] += own_sum
+fn Plan.sum_part(self, part: Size, job_size: Size) -> Sums {
+  order = @matcher.order
+  var sums: Sums = List.filled(@panels.size, []), probes = Probes {}
+  for start in part * job_size..order.size by part_count * job_size {
+    probes.load(@matcher.layout, @turns, @batch.wafers, order[start..].first_items(job_size))
+    job = Job { plan: self, probes, start }
+    indexes = @panels_for(start, start + job_size)
+    for at, index in indexes {
+      job.add_pairs(index, next_index: indexes.get(at + 1) else index, sums: edit sums)
     }
   }
+
+  sums
+}
+
+// Returns the indexes of the panels that the wafers in a range of the order are compared with.
+fn Plan.panels_for(self, start: Size, end: Size) -> List<Size> {
+  count = @matcher.panels.size
+  regrouped_count = @panels.size - count
+  first_replaced = count - regrouped_count
+  shift = if end <= first_replaced * lane_count { regrouped_count } else { 0 }
+  own = start / lane_count
+  List.filled_by(count - own, at => own + at + (if own + at >= first_replaced { shift } else { 0 }))
+}
+
+// What a job needs while it's at one panel.
+type Visit {
+  index: Size,
+  panel: read Panel,
+  next_panel: read Panel,
+  scores: Scores,
+  fetched_count: Int = 0,  // Of the next panel's columns.
+  comparison: Comparison = Comparison(),
+}
+
+fn Job.add_pairs(self, index: Size, next_index: Size, edit sums: Sums) {
+  rule = @plan.matcher.rule
+  panel = @plan.panels[index]
+  var visit = Visit { index, panel, next_panel: @plan.panels[next_index], scores: Scores(rule) }
+  var screen = Screen(), raised = Screen()
+  for run in @probes.runs {
+    screen.set(rule, panel, run.limits)
+    @add_run(edit visit, run, screen, edit raised, edit sums)
+  }
+}
+
+simd fn Job.add_run(
+  self,
+  edit visit: Visit,
+  run: Run,
+  screen: Screen,
+  edit raised: Screen,
+  edit sums: Sums,
+) {
+  for member in run.start..run.end {
+    own_lane = @start + member - visit.index * lane_count
+    if own_lane >= lane_count { return }
+
+    after = if own_lane < 0 { all_lanes } else { lanes_after(own_lane) }
+    @compare(edit visit, member, @plan.turns.unturned, screen, after)
+    if @plan.turns.count > 1 {
+      has_matched = not visit.scores.is_empty()
+      if has_matched {
+        visit.scores.raise(edit raised, @plan.matcher.rule, visit.panel, run.limits)
+      }
+
+      @compare_turned(edit visit, member, if has_matched { raised } else { screen }, after)
+    }
+
+    if not visit.scores.is_empty() { @add_weights(edit visit, @start + member, edit sums) }
+  }
+}
+
+// Each match adds to its lane's sum, and to that of the wafer at this place in the order.
+fn Job.add_weights(self, edit visit: Visit, place: Size, edit sums: Sums) {
+  wafer = @plan.matcher.order[place]
+  edit rows = rows_of(edit sums, visit.index)
+  total = visit.scores.add_weights(@plan.batch, @plan.matcher, visit.panel, wafer, edit rows)
+  lane = place % lane_count
+  rows_of(edit sums, place / lane_count)[lane / group_size][lane % group_size] += total
+}
+
+// Tries the turns forward on the lanes whose wafers are earlier in the batch, and back on the rest.
+simd fn Job.compare_turned(self, edit visit: Visit, member: Size, screen: Screen, lanes: Column) {
+  hint.no_inline()
+  turns = @plan.turns
+  back = without(lanes, visit.panel.lanes_before(@plan.matcher.order[@start + member]))
+  forward = without(lanes, back)
+  first = if groups_of(forward) == 0 { turns.unturned } else { 0 }
+  end = if groups_of(back) == 0 { turns.forward_end } else { turns.count }
+  for turn in first..end {
+    if turn == turns.unturned { continue }
+    wanted = if turn < turns.unturned {
+      forward
+    } else if turn < turns.forward_end {
+      lanes
+    } else {
+      back
+    }
+
+    @compare(edit visit, member, turn, screen, wanted)
+  }
+}
+
+inline fn Job.compare(
+  self,
+  edit visit: Visit,
+  member: Size,
+  turn: Size,
+  screen: Screen,
+  wanted: Column,
+) {
+  visit.next_panel.prefetch_columns(edit visit.fetched_count)
+  probe = member * @plan.turns.spacing() + turn
+  if not visit.comparison.screen(visit.panel, @probes, probe, screen) { return }
+  if not visit.comparison.keep_only(wanted) { return }
+
+  visit.comparison.count_the_rest(visit.panel, @probes, probe)
+  wafer = @plan.matcher.order[@start + member]
+  is_turned = turn != @plan.turns.unturned
+  visit.scores.record(@plan.matcher.rule, visit.comparison, visit.panel, wafer, is_turned)
 }
 
 inline fn lanes_after(lane: Int) -> Column {

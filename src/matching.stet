@@ -40,7 +40,7 @@ pub fn Matcher.new(batch: Batch, rotation_count: Size, min_score: MinScore) -> M
   rule = MatchRule(layout.die_count(), pair_count * rotation_count, min_score)
   Arrangement { order, clean_count } = arrange(batch.wafers, layout, rotations, rule)
   panels = parallel.filled_by(order.size.ceil_div(lane_count), index => {
-    is_busy = (index + 1) * lane_count > clean_count
+    is_busy = rotation_count > 1 or (index + 1) * lane_count > clean_count
     Panel(layout, batch.wafers, order.chunk_up_to(index, lane_count), is_busy)
   })
 

@@ -7,6 +7,8 @@ import ./counters { Group, group_count, group_size, groups_of, has_lane }
 import ./match_rule { MatchRule, margin, merit, unturned_advantage }
 import ./matching { Matcher }
 import ./panel { Panel }
+import ./probes { Limits }
+import ./screen { Screen }
 
 // A score is off by less than 1e-6, since neither term of its numerator exceeds its denominator.
 const score_error = 1e-5
@@ -41,6 +43,16 @@ pub fn Scores.new(rule: MatchRule) -> Scores {
 }
 
 pub fn Scores.is_empty(self) -> Bool { @groups == 0 }
+
+// Sets the screen to pass only the turns that could displace what has been recorded unturned. Most
+// turns of a ring can't, though they match.
+pub simd fn Scores.raise(self, edit screen: Screen, rule: MatchRule, panel: Panel, limits: Limits) {
+  lowest = F32(rule.min_score)
+  screen.set_for_scores(rule, panel, limits, (group, k) => {
+    square = @unturned[group][k]
+    if square > 0.0 { square.sqrt() + F32(unturned_advantage) } else { lowest }
+  })
+}
 
 // Takes in the lanes that passed the comparison's screen. The probe is a turn of `wafer`.
 pub simd fn Scores.record(
