@@ -3,7 +3,7 @@
 import masks
 import ./batch { Batch }
 import ./comparison { Comparison, Overlaps }
-import ./counters { Group, group_count, group_size, groups_of, has_lane }
+import ./counters { Group, group_count, group_size, groups_of }
 import ./match_rule { MatchRule, margin, merit, unturned_advantage }
 import ./matching { Matcher }
 import ./panel { Panel }
@@ -73,7 +73,8 @@ pub simd fn Scores.record(
     groups = masks.clear_first_set_bit(groups)
     overlaps = comparison.overlaps(panel, group)
 
-    var best = bests[group], is_unsure = [u32(0); group_size]
+    group_bit = u32(1) << group
+    var best = bests[group], possible = [F32(0); group_size], certain = [F32(0); group_size]
     for k in 0..group_size {
       (both, only_first, only_second, neither) = cells(overlaps, k)
       (first, second) = (both + only_first, both + only_second)
@@ -85,14 +86,14 @@ pub simd fn Scores.record(
       // This is the test in MatchRule.is_clearly_no_accident.
       total = first + only_second + neither
       is_no_accident = excess * excess > bound * total * (product + excess * F32(1.0 / 3.0))
-      is_possible = has_lane(comparison.passed, group, k) & (square > possible_square)
-      is_certain = (square >= certain_square) & is_no_accident
-      best[k] = if is_possible & is_certain & (square > best[k]) { square } else { best[k] }
-      is_unsure[k] = u32(is_possible & (not is_certain))
+      has_passed = (comparison.passed[k] & group_bit) != 0
+      possible[k] = if has_passed & (square > possible_square) { square } else { 0.0 }
+      certain[k] = if is_no_accident & (square >= certain_square) { possible[k] } else { 0.0 }
+      best[k] = if certain[k] > best[k] { certain[k] } else { best[k] }
     }
 
     bests[group] = best
-    var unsure = u64(masks.bitmask_x16(k => is_unsure[k] != 0))
+    var unsure = u64(masks.bitmask_x16(k => possible[k] > certain[k]))
     while unsure != 0 {
       k = masks.first_set_bit(unsure)
       unsure = masks.clear_first_set_bit(unsure)
