@@ -23,7 +23,7 @@ pub spec fn History.is_right_for(self, routes: [Route]) -> Bool {
 
 // The histories, and the machines of each, are in the order of their first visits.
 pub fn find_histories(routes: [Route], machine_count: Size) -> List<History> {
-  tested claim every history in result { history.is_right_for(routes) }
+  claim every history in result { history.is_right_for(routes) }
 
   classes = classify(routes, machine_count)
   wafer_counts = count_wafers(routes, machine_count)
@@ -34,16 +34,61 @@ pub fn find_histories(routes: [Route], machine_count: Size) -> List<History> {
 
 // Numbers the machines, so that two have the same number just if they're on the same routes.
 fn classify(routes: [Route], machine_count: Size) -> List<u32> {
+  claim result.size == machine_count
+  claim every a: Machine, b: Machine {
+    if a < machine_count and b < machine_count {
+      (result[a] == result[b]) == saw_the_same(routes, a, b)
+    }
+  }
+
   var classes = List.filled(machine_count, u32(0)), splits: List<u32> = [0]
-  for route in routes { split_classes(edit classes, edit splits, route.machines) }
+  for done, route in routes {
+    invariant every class in classes { class < splits.size }
+    invariant every class in splits { class < splits.size }
+    invariant every a: Machine, b: Machine {
+      if a < machine_count and b < machine_count {
+        (classes[a] == classes[b]) == saw_the_same(routes[..done], a, b)
+      }
+    }
+
+    split_classes(edit classes, edit splits, route.machines)
+  }
+
   classes
 }
 
 // Moves these machines to new classes, one for each class that they were in. `splits` gives each
 // class's latest new one.
 fn split_classes(edit classes: [u32], edit splits: List<u32>, machines: [Machine]) {
+  proved require every class in classes { class < splits.size }
+  proved require every class in splits { class < splits.size }
+  claim every class in classes { class < splits.size }
+  claim every class in splits { class < splits.size }
+  claim every a: Machine, b: Machine {
+    if a < classes.size and b < classes.size {
+      (classes[a] == classes[b])
+        == ((old classes)[a] == (old classes)[b] and machines.has(a) == machines.has(b))
+    }
+  }
+
   first_new = splits.size
-  for machine in machines {
+  for done, machine in machines {
+    invariant splits.size >= first_new
+    invariant every class in splits { class < splits.size }
+    invariant every a in 0..first_new, b in 0..first_new {
+      if splits[a] >= first_new and splits[a] == splits[b] { a == b }
+    }
+
+    invariant every a: Machine {
+      if a < classes.size {
+        if machines[..done].has(a) {
+          classes[a] >= first_new and classes[a] == splits[(old classes)[a]]
+        } else {
+          classes[a] == (old classes)[a]
+        }
+      }
+    }
+
     class = classes[machine]
     if class >= first_new { continue }
     if splits[class] < first_new {
@@ -56,21 +101,70 @@ fn split_classes(edit classes: [u32], edit splits: List<u32>, machines: [Machine
 }
 
 fn count_wafers(routes: [Route], machine_count: Size) -> List<Size> {
+  claim result.size == machine_count
+  claim every machine: Machine {
+    if machine < machine_count and is_universal(routes, machine) {
+      result[machine] >= routes.sum(route => route.wafer_count)
+    }
+  }
+
   var counts = List<Size>.filled(machine_count, 0)
-  for route in routes {
-    for machine in route.machines { counts[machine] += route.wafer_count }
+  for done, route in routes {
+    invariant every machine: Machine {
+      if machine < machine_count and is_universal(routes, machine) {
+        counts[machine] >= routes[..done].sum(one => one.wafer_count)
+      }
+    }
+
+    add_wafers(edit counts, route.machines, route.wafer_count)
   }
 
   counts
 }
 
+fn add_wafers(edit counts: [Size], machines: [Machine], wafer_count: Size) {
+  claim every machine in machines { counts[machine] >= (old counts)[machine] + wafer_count }
+
+  for done, machine in machines {
+    invariant every at in 0..counts.size { counts[at] >= (old counts)[at] }
+    invariant every one in machines[..done] {
+      one < counts.size and counts[one] >= (old counts)[one] + wafer_count
+    }
+
+    counts[machine] += wafer_count
+  }
+}
+
 fn first_visited(routes: [Route], machine_count: Size) -> List<Machine> {
+  claim every machine in result { machine < machine_count }
+  claim every machine: Machine {
+    result.has(machine) == (any route in routes { route.machines.has(machine) })
+  }
+
   var machines = List<Machine>(), is_listed = List.filled(machine_count, false)
-  for route in routes {
-    for machine in route.machines {
-      if is_listed[machine] { continue }
-      is_listed[machine] = true
-      machines.push(machine)
+  for done, route in routes {
+    invariant every machine: Machine {
+      machines.has(machine) == (machine < is_listed.size and is_listed[machine])
+    }
+
+    invariant every machine: Machine {
+      machines.has(machine) == (any one in routes[..done] { one.machines.has(machine) })
+    }
+
+    for at, next in route.machines {
+      invariant every machine: Machine {
+        machines.has(machine) == (machine < is_listed.size and is_listed[machine])
+      }
+
+      invariant every machine: Machine {
+        machines.has(machine)
+          == (route.machines[..at].has(machine)
+            or (any one in routes[..done] { one.machines.has(machine) }))
+      }
+
+      if is_listed[next] { continue }
+      is_listed[next] = true
+      machines.push(next)
     }
   }
 

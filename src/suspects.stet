@@ -36,7 +36,7 @@ pub fn rank_suspects(
   machine_count: Size,
   families: [List<Size>],
 ) -> List<List<Suspect>> {
-  tested claim every ranking in result {
+  claim every ranking in result {
     every suspect in ranking {
       suspect.names_no_universal_machine(routes) and suspect.keeps_twins_together(routes)
     }
@@ -47,23 +47,42 @@ pub fn rank_suspects(
   exact_test = ExactTest(wafer_count)
   parallel.map(families, family => {
     visit_counts = count_visits(routes, machine_count, family)
-    var ranking = List<Suspect>()
-    for history in all_histories {
-      overlap = Overlap {
-        total: wafer_count,
-        first: family.size,
-        second: history.wafer_count,
-        shared: visit_counts[history.machines[0]],
-      }
+    rank_for_family(routes, all_histories, wafer_count, family.size, visit_counts, exact_test)
+  })
+}
 
-      if judge(history, overlap, all_histories.size, exact_test) is some(suspect) {
-        ranking.push(suspect)
-      }
+fn rank_for_family(
+  routes: [Route],
+  all_histories: [History],
+  wafer_count: Size,
+  family_size: Size,
+  visit_counts: [Size],
+  exact_test: ExactTest,
+) -> List<Suspect> {
+  proved require every history in all_histories { history.is_right_for(routes) }
+  proved require wafer_count == routes.sum(route => route.wafer_count)
+  claim every suspect in result {
+    suspect.names_no_universal_machine(routes) and suspect.keeps_twins_together(routes)
+  }
+
+  var ranking = List<Suspect>()
+  for history in all_histories {
+    overlap = Overlap {
+      total: wafer_count,
+      first: family_size,
+      second: history.wafer_count,
+      shared: visit_counts[history.machines[0]],
     }
 
-    ranking.sort_by(suspect => suspect.ln_chance)
-    ranking
-  })
+    if judge(history, overlap, all_histories.size, exact_test) is some(suspect) {
+      prove suspect.names_no_universal_machine(routes)
+      prove suspect.keeps_twins_together(routes)
+      ranking.push(suspect)
+    }
+  }
+
+  ranking.sort_by(suspect => suspect.ln_chance)
+  ranking
 }
 
 // Returns how many of the family's wafers each machine saw.
@@ -82,6 +101,10 @@ fn judge(
   history_count: Size,
   exact_test: ExactTest,
 ) -> Suspect? {
+  claim if result is some(suspect) {
+    suspect.machines == history.machines and overlap.second < overlap.total
+  }
+
   // A machine that saw every wafer is expected to have seen the whole family.
   if overlap.second >= overlap.total or not overlap.is_above_expected() { return none }
 
