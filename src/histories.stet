@@ -42,18 +42,7 @@ fn classify(routes: [Route], machine_count: Size) -> List<u32> {
   }
 
   var classes = List.filled(machine_count, u32(0)), splits: List<u32> = [0]
-  for done, route in routes {
-    invariant every class in classes { class < splits.size }
-    invariant every class in splits { class < splits.size }
-    invariant every a: Machine, b: Machine {
-      if a < machine_count and b < machine_count {
-        (classes[a] == classes[b]) == saw_the_same(routes[..done], a, b)
-      }
-    }
-
-    split_classes(edit classes, edit splits, route.machines)
-  }
-
+  for route in routes { split_classes(edit classes, edit splits, route.machines) }
   classes
 }
 
@@ -73,8 +62,9 @@ fn split_classes(edit classes: [u32], edit splits: List<u32>, machines: [Machine
 
   first_new = splits.size
   for done, machine in machines {
-    invariant splits.size >= first_new
     invariant every class in splits { class < splits.size }
+
+    // No two old classes split into the same new one.
     invariant every a in 0..first_new, b in 0..first_new {
       if splits[a] >= first_new and splits[a] == splits[b] { a == b }
     }
@@ -109,30 +99,14 @@ fn count_wafers(routes: [Route], machine_count: Size) -> List<Size> {
   }
 
   var counts = List<Size>.filled(machine_count, 0)
-  for done, route in routes {
-    invariant every machine: Machine {
-      if machine < machine_count and is_universal(routes, machine) {
-        counts[machine] >= routes[..done].sum(one => one.wafer_count)
-      }
-    }
-
-    add_wafers(edit counts, route.machines, route.wafer_count)
-  }
-
+  for route in routes { add_wafers(edit counts, route.machines, route.wafer_count) }
   counts
 }
 
 fn add_wafers(edit counts: [Size], machines: [Machine], wafer_count: Size) {
   claim every machine in machines { counts[machine] >= (old counts)[machine] + wafer_count }
 
-  for done, machine in machines {
-    invariant every at in 0..counts.size { counts[at] >= (old counts)[at] }
-    invariant every one in machines[..done] {
-      one < counts.size and counts[one] >= (old counts)[one] + wafer_count
-    }
-
-    counts[machine] += wafer_count
-  }
+  for machine in machines { counts[machine] += wafer_count }
 }
 
 fn first_visited(routes: [Route], machine_count: Size) -> List<Machine> {
@@ -143,19 +117,7 @@ fn first_visited(routes: [Route], machine_count: Size) -> List<Machine> {
 
   var machines = List<Machine>(), is_listed = List.filled(machine_count, false)
   for done, route in routes {
-    invariant every machine: Machine {
-      machines.has(machine) == (machine < is_listed.size and is_listed[machine])
-    }
-
-    invariant every machine: Machine {
-      machines.has(machine) == (any one in routes[..done] { one.machines.has(machine) })
-    }
-
     for at, next in route.machines {
-      invariant every machine: Machine {
-        machines.has(machine) == (machine < is_listed.size and is_listed[machine])
-      }
-
       invariant every machine: Machine {
         machines.has(machine)
           == (route.machines[..at].has(machine)

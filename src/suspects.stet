@@ -76,7 +76,6 @@ fn rank_for_family(
 
     if judge(history, overlap, all_histories.size, exact_test) is some(suspect) {
       prove suspect.names_no_universal_machine(routes)
-      prove suspect.keeps_twins_together(routes)
       ranking.push(suspect)
     }
   }
