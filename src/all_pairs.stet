@@ -2,7 +2,6 @@
 //
 // Each wafer is the probe for all those after it in the panels. Whether a pair matches is decided
 // exactly, but its score is worked out in F32.
-import hint
 import parallel
 import ./batch { Batch }
 import ./comparison { Comparison }
@@ -36,10 +35,7 @@ pub fn estimate_typicality(batch: Batch, matcher: Matcher) -> List<F64> {
   turns = Turns(matcher.layout, matcher.rotations)
   job_size = probes_per_job.ceil_div(turns.spacing())
   regrouped = regroup(batch, matcher, turns)
-  var panels = List<read Panel>()
-  for panel in matcher.panels { panels.push(panel) }
-  for panel in regrouped { panels.push(panel) }
-  plan = Plan { batch, matcher, turns, panels }
+  plan = Plan(batch, matcher, turns, regrouped)
 
   parts = parallel.filled_by(part_count, part => plan.sum_part(part, job_size))
   var estimates = List.filled(batch.wafers.size, 0.0)
@@ -63,6 +59,13 @@ fn regroup(batch: Batch, matcher: Matcher, turns: Turns) -> List<Panel> {
   parallel.map(wafers.chunks(lane_count).list(), members => {
     Panel(matcher.layout, batch.wafers, members, is_busy: true)
   })
+}
+
+fn Plan.new(batch: Batch, matcher: Matcher, take turns: Turns, regrouped: [Panel]) -> Plan {
+  var panels = List<read Panel>()
+  for panel in matcher.panels { panels.push(panel) }
+  for panel in regrouped { panels.push(panel) }
+  Plan { batch, matcher, turns, panels }
 }
 
 fn Plan.sum_part(self, part: Size, job_size: Size) -> Sums {
@@ -111,6 +114,7 @@ fn Job.add_pairs(self, index: Size, next_index: Size, edit sums: Sums) {
   }
 }
 
+// The compiler only gives this a version for AVX-512 while it's small. `stet build -v` says so.
 simd fn Job.add_run(
   self,
   edit visit: Visit,
@@ -149,7 +153,6 @@ fn Job.add_weights(self, edit visit: Visit, place: Size, edit sums: Sums) {
 
 // Tries the turns forward on the lanes whose wafers are earlier in the batch, and back on the rest.
 simd fn Job.compare_turned(self, edit visit: Visit, member: Size, screen: Screen, lanes: Column) {
-  hint.no_inline()
   turns = @plan.turns
   back = without(lanes, visit.panel.lanes_before(@plan.matcher.order[@start + member]))
   forward = without(lanes, back)

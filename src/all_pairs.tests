@@ -1,5 +1,5 @@
 import random
-import ./helpers { batch_of, dies_of, related_maps }
+import ./helpers { batch_of, coin_flips, related_maps }
 import ./plain { PlainStudy }
 import ./rotation
 import ./scores { tolerance }
@@ -41,31 +41,51 @@ test "the estimates are close across several panels and jobs" {
   expect_close(grid, maps, each(1, 4), 0.3)
 }
 
-test "a turn that's better by just the unturned advantage is judged exactly" {
-  // Half of the dies fail on each. They share 36 unturned and 38 turned, which score 0.8 and 0.9.
-  a = dies_of("XXXXXXXXXXXXXXXXXXXX ..............X..... ...................X XXXX.X.XXXXXXXXXXXXX")
-  b = dies_of("XXXXXXXXXXXXX.XXXXXX X................... ....X............... XXX.XXXXXXXXXXXXXXXX")
-  expect_close(Grid { width: 80, height: 1 }, [a, b], 2, 0.3)
+test "a turn that's better by about the unturned advantage is judged exactly" {
+  // Both maps fail 100 dies at each end, except that some failures have moved inward. The moves are
+  // at opposite ends, so each costs 0.02 unturned, and nothing in a half turn. Strays cost both.
+  (moves, strays) = (each(4, 5, 6), each(0..30))
+  var a = List.filled_by(400, at => if at < 100 or at >= 300 { Die.failed } else { Die.passed })
+  for at in 0..moves { a.swap(at, 100 + at) }
+  var b = a.reversed()
+  for at in 0..strays { b.swap(50 + at, 150 + at) }
+  expect_close(Grid { width: 400, height: 1 }, [a, b], 2, 0.3)
+}
+
+test "a score that's high enough, but could be an accident, is judged exactly" {
+  // Two maps fail 200 dies each, and would share 20 by luck. Among 40 wafers, it takes about 38.
+  start = 200 - each(35..41)
+  var maps = List.filled(40, List.filled(2000, Die.passed))
+  maps[0][..200].fill(:failed)
+  maps[1][start..start + 200].fill(:failed)
+  expect_close(Grid { width: 2000, height: 1 }, maps, 1, 0.06)
+}
+
+const small_grid = Grid { width: 8, height: 8 }
+
+// Enough maps to be arranged, of which a third have a scar in one of three rotations.
+fn mostly_clean_maps() -> List<List<Die>> {
+  var rng = random.new(5)
+  scars = List.filled_by(400, _ => coin_flips(edit rng, small_grid.size()))
+  turns = rotation.evenly_spaced(small_grid, 3)
+  List.filled_by(2 * lane_count + 50, at => {
+    if at % 3 > 0 { return List.filled(small_grid.size(), Die.passed) }
+    turns[rng.below(3)].apply(scars[rng.below(if at % 2 == 0 { 3 } else { scars.size })])
+  })
 }
 
 test "the estimates are close where clean wafers use the regrouped panels" {
-  // Only a few wafers have each of the many rare scars, so most of those pass for clean.
-  var rng = random.new(5)
-  grid = Grid { width: 8, height: 8 }
-  scars = List.filled_by(400, _ => List.filled_by(64, _ => if rng.chance(0.5) {
-    Die.failed
-  } else {
-    Die.passed
-  }))
+  expect_close(small_grid, mostly_clean_maps(), 3, 0.3)
+}
 
-  turns = rotation.evenly_spaced(grid, 3)
-  maps = List.filled_by(2 * lane_count + 50, at => {
-    if at % 3 > 0 { return List.filled(64, Die.passed) }
-    turns[rng.below(3)].apply(scars[rng.below(if at % 2 == 0 { 3 } else { scars.size })])
-  })
-
-  batch = batch_of(grid, maps)
+test "a job uses the regrouped panels only if none of its own wafers is in them" {
+  batch = batch_of(small_grid, mostly_clean_maps())
   matcher = Matcher(batch, 3, 0.3)
-  expect not regroup(batch, matcher, Turns(matcher.layout, matcher.rotations)).is_empty()
-  expect_close(grid, maps, 3, 0.3)
+  turns = Turns(matcher.layout, matcher.rotations)
+  regrouped = regroup(batch, matcher, turns)
+  plan = Plan(batch, matcher, turns, regrouped)
+  expect plan.panels_for(0, 40) == [0, 3, 4]
+  expect plan.panels_for(472, 512) == [0, 3, 4]
+  expect plan.panels_for(473, 513) == [0, 1, 2]
+  expect plan.panels_for(512, 552) == [1, 2]
 }

@@ -1,8 +1,12 @@
-import arrays
 import random
 
 fn random_column(edit rng: random.Rng) -> Column {
-  if rng.chance(0.5) { all_lanes } else { arrays.map(no_lanes, _ => u32(rng.below(1 << 32))) }
+  var column = all_lanes
+  if rng.chance(0.5) {
+    for edit word in column { word = u32(rng.below(1 << 32)) }
+  }
+
+  column
 }
 
 fn numbers_of(counter: Counter) -> List<Row> {

@@ -3,10 +3,10 @@
 // Every member of a family matches one pattern. Following chains of matches instead would let one
 // wafer that has both a ring and a scratch merge the two families. Here it just belongs to both.
 import parallel
+import ./batch { Batch }
 import ./composite { Composite }
 import ./matching { Match, Matcher }
 import ./seeds { Seeds }
-import ./batch { Batch }
 import ./wafer { Die }
 
 // In the composite, each member is turned back to line up with the family's pattern.

@@ -139,3 +139,7 @@ pub fn any_input(edit rng: random.Rng) -> List<u8> {
 
   text
 }
+
+pub fn coin_flips(edit rng: random.Rng, size: Size) -> List<Die> {
+  List.filled_by(size, _ => if rng.chance(0.5) { Die.failed } else { Die.passed })
+}
