@@ -12,14 +12,34 @@ pub type Rotation {
   // Where the die at each position goes, or none if it leaves the grid.
   pub readonly targets: List<u32?>,
 }
+  claim every landing in @targets {
+    if landing is some(target) { target < @targets.size }
+  }
+
+  // No two dies land together.
+  claim every a in 0..@targets.size, b in 0..@targets.size {
+    if @targets[a] is not none and @targets[a] == @targets[b] { a == b }
+  }
+
+  claim if @degrees == 0.0 {
+    every position, landing in @targets { landing is some(target) and target == position }
+  }
 
 // Returns `count` evenly spaced rotations. The first leaves a map as it is.
 pub fn evenly_spaced(grid: Grid, count: Size) -> List<Rotation> {
+  claim result.size == count
+  claim every turn in result { turn.targets.size == grid.size() }
+
   parallel.filled_by(count, step => Rotation(grid, 360.0 * F64(step) / F64(count)))
 }
 
 pub fn Rotation.new(grid: Grid, degrees: F64) -> Rotation {
   require 0.0 <= degrees < 360.0
+  claim result.targets.size == grid.size()
+
+  if degrees == 0.0 {
+    return Rotation { degrees, targets: List.filled_by(grid.size(), at => some(u32(at))) }
+  }
 
   // Half turns are exact on any grid, and quarter turns on a square one. Shears do what's left.
   quarter_turns = if grid.width == grid.height {
@@ -32,26 +52,55 @@ pub fn Rotation.new(grid: Grid, degrees: F64) -> Rotation {
 
   // The wafer is round, so a grid that isn't square has oblong dies.
   aspect = F64(grid.width) / F64(grid.height)
-  row_shear = -(rest / 2.0).tan() * aspect
-  column_shear = rest.sin() / aspect
+  shears = Shears { row: -(rest / 2.0).tan() * aspect, column: rest.sin() / aspect }
 
-  targets = List.filled_by(grid.size(), position => {
-    // These count half dies from the center, which may lie between dies.
-    var x = 2 * (position % grid.width) + 1 - grid.width
-    var y = 2 * (position / grid.width) + 1 - grid.height
-    for _ in 0..quarter_turns { (x, y) = (-y, x) }
-    x += slide(row_shear, y)
-    y += slide(column_shear, x)
-    x += slide(row_shear, y)
-    position_at(grid, x, y)
-  })
-
+  targets =
+    List.filled_by(grid.size(), position => target_of(grid, quarter_turns, shears, position))
   Rotation { degrees, targets }
+}
+
+data Shears { row: F64, column: F64 }
+
+// These count half dies from the grid's center, which may lie between dies.
+data Point { x: Int, y: Int }
+
+fn target_of(grid: Grid, quarter_turns: Int, shears: Shears, position: Size) -> u32? {
+  position_at(grid, point_at(grid, position).turned(quarter_turns).sheared(shears))
+}
+
+fn point_at(grid: Grid, position: Size) -> Point {
+  Point {
+    x: 2 * (position % grid.width) + 1 - grid.width,
+    y: 2 * (position / grid.width) + 1 - grid.height,
+  }
+}
+
+fn Point.turned(self, quarter_turns: Int) -> Point {
+  half_turned = if quarter_turns % 4 >= 2 { Point { x: -@x, y: -@y } } else { self }
+  if quarter_turns % 2 == 0 { half_turned } else { Point { x: -half_turned.y, y: half_turned.x } }
+}
+
+fn Point.sheared(self, shears: Shears) -> Point {
+  x = @x + slide(shears.row, @y)
+  y = @y + slide(shears.column, x)
+  Point { x: x + slide(shears.row, y), y }
 }
 
 // A position that no die lands on is untested.
 pub fn Rotation.apply(self, dies: [Die]) -> List<Die> {
   require dies.size == @targets.size
+  claim result.size == dies.size
+  claim every position, landing in @targets {
+    if landing is some(target) { result[target] == dies[position] }
+  }
+
+  // No die is made up, or counted twice.
+  claim every target, die in result {
+    die is :untested or @targets.any(landing => landing is some(at) and at == target)
+  }
+
+  claim result.count(die => die is :failed) <= dies.count(die => die is :failed)
+  claim result.count(die => die is :passed) <= dies.count(die => die is :passed)
 
   if @degrees == 0.0 { return dies }
   var turned = List.filled(dies.size, Die.untested)
@@ -65,8 +114,45 @@ pub fn Rotation.apply(self, dies: [Die]) -> List<Die> {
 // Turns a map back, so that the dies that `apply` would line up are lined up again.
 pub fn Rotation.undo(self, dies: [Die]) -> List<Die> {
   require dies.size == @targets.size
+  claim result.size == dies.size
+  claim every position, landing in @targets {
+    result[position] == if landing is some(target) { dies[target] } else { Die.untested }
+  }
 
-  @targets.map(landing => if landing is some(target) { dies[target] } else { Die.untested })
+  // No die is counted twice.
+  claim result.count(die => die is :failed) <= dies.count(die => die is :failed)
+  claim result.count(die => die is :passed) <= dies.count(die => die is :passed)
+
+  turned =
+    @targets.map(landing => if landing is some(target) { dies[target] } else { Die.untested })
+  proof none_is_picked_twice(@targets, dies, turned, :failed)
+  proof none_is_picked_twice(@targets, dies, turned, :passed)
+  turned
+}
+
+// By induction, with the last die that was picked taken off the map.
+proof fn none_is_picked_twice(targets: [u32?], dies: [Die], picked: [Die], kind: Die) {
+  require kind is not :untested, picked.size == targets.size
+  require every a in 0..targets.size, b in 0..targets.size {
+    if targets[a] is not none and targets[a] == targets[b] { a == b }
+  }
+
+  require every at, landing in targets {
+    if landing is some(target) {
+      target < dies.size and picked[at] == dies[target]
+    } else {
+      picked[at] is :untested
+    }
+  }
+
+  claim picked.count(die => die == kind) <= dies.count(die => die == kind)
+  decreases targets.size
+
+  if targets.size > 0 {
+    last = targets.size - 1
+    left = if targets[last] is some(target) { dies.with_item_at(target, :untested) } else { dies }
+    none_is_picked_twice(targets[..last], left, picked[..last], kind)
+  }
 }
 
 // How far a shear moves the line at `offset`. Both are in half dies.
@@ -74,7 +160,8 @@ fn slide(shear: F64, offset: Int) -> Int { 2 * nearest(shear * F64(offset) / 2.0
 
 fn nearest(x: F64) -> Int { x.round().to_int() else panic("angles and grids are finite") }
 
-fn position_at(grid: Grid, x: Int, y: Int) -> u32? {
+fn position_at(grid: Grid, point: Point) -> u32? {
+  Point { x, y } = point
   if x.abs() >= grid.width or y.abs() >= grid.height { return none }
   u32((y + grid.height) / 2 * grid.width + (x + grid.width) / 2)
 }
