@@ -1,12 +1,15 @@
 // Wafers that are studied together, in a compact form.
 import parallel
-import ./routes { Machine, Route, RouteBook }
+import ./routes { Machine, Route, RouteBook, is_route, stands_for }
 import ./row_bits { RowBits, list_positions }
 import ./sparse_map { Scratch, SparseMap }
 import ./wafer { Die, Grid }
 
 // `route` is an index into the batch's routes.
-pub data Entry { name: Text, route: u32, map: SparseMap }
+// `visited` has the names that the input gave for its machines, which is what the claims speak of.
+pub data Entry { name: Text, route: u32, map: SparseMap, visited: ProofOnly<List<Text>> }
+
+pub spec fn Entry.label(self) -> (Text, List<Text>) { (@name, @visited) }
 
 pub type Batch {
   pub readonly grid: Grid,
@@ -19,6 +22,23 @@ pub type Batch {
   // otherwise count as clean wafers in favor of the machines that they visited.
   pub readonly untested: List<Text>,
 }
+  // One name has one number.
+  claim @machine_names.all_distinct(name => name)
+  claim every route in @routes { is_route(route.machines, @machine_names.size) }
+
+  // Each wafer has kept its own machines.
+  claim every wafer in @wafers {
+    wafer.route < @routes.size
+      and stands_for(@routes[wafer.route].machines, @machine_names, wafer.visited)
+  }
+
+  // Every route belongs to a tested wafer, since its count is above 0.
+  claim every at, route in @routes {
+    route.wafer_count == @wafers.count(wafer => wafer.route == at)
+  }
+  claim every wafer in @wafers {
+    wafer.map.hole_count < @outline.count(is_inside => is_inside)
+  }
 
 pub fn Batch.dies(self, wafer: Size) -> List<Die> { @wafers[wafer].map.dies(@outline) }
 
@@ -37,16 +57,42 @@ pub inline fn each_map(wafers: [Entry], members: [u32], visit: fn(Size, SparseMa
 data Outline { first_wafer: Size, words: List<u64> }
 
 pub type BatchBuilder {
-  pub book: RouteBook = RouteBook(),
+  pub readonly book: RouteBook = RouteBook(),
   pub readonly wafers: List<Entry> = [],
   outlines: List<Outline> = [],
   scratch: Scratch = Scratch(),
 }
+  claim every wafer in @wafers {
+    wafer.route < @book.lists().size
+      and stands_for(@book.lists()[wafer.route], @book.names(), wafer.visited)
+  }
 
 pub fn BatchBuilder.new() -> BatchBuilder { BatchBuilder {} }
 
-// All the maps have one size. `visits` are numbered by the builder's book.
-pub fn BatchBuilder.add(edit self, take name: Text, visits: [Machine], rows: RowBits) {
+pub fn BatchBuilder.add_machines(edit self, names: [Str]) -> List<Machine> {
+  claim result.size == names.size
+  claim every at, machine in result {
+    machine < @book.names().size and @book.names()[machine] == names[at]
+  }
+
+  claim (old @book).names().is_prefix_of(@book.names())
+
+  names.map(name => @book.add_machine(name))
+}
+
+// All the maps have one size.
+pub fn BatchBuilder.add(
+  edit self,
+  take name: Text,
+  visits: [Machine],
+  visited: ProofOnly<List<Text>>,
+  rows: RowBits,
+) {
+  proved require stands_for(visits, @book.names(), visited)
+  claim (old @book).names().is_prefix_of(@book.names())
+  claim @wafers.map(wafer => wafer.label())
+    == (old @wafers).map(wafer => wafer.label()) + [(name, visited)]
+
   if not @outlines.last_items(1).any(outline => covers(outline.words, rows)) {
     var words = rows.words.map(word => word.tested)
     if @outlines.last() is some(earlier) { include(edit words, earlier.words) }
@@ -54,10 +100,14 @@ pub fn BatchBuilder.add(edit self, take name: Text, visits: [Machine], rows: Row
   }
 
   map = SparseMap(rows, @outlines[@outlines.size - 1].words, edit @scratch)
-  @wafers.push(Entry { name, route: @book.add_route(visits), map })
+  @wafers.push(Entry { name, route: @book.add_route(visits), map, visited })
 }
 
 pub fn BatchBuilder.append(edit self, take later: BatchBuilder) {
+  claim (old @book).names().is_prefix_of(@book.names())
+  claim @wafers.map(wafer => wafer.label())
+    == (old @wafers + (old later).wafers).map(wafer => wafer.label())
+
   BatchBuilder { book, wafers, outlines, .. } = take later
   new_numbers = @book.add_all(book)
   for outline in take outlines {
@@ -83,20 +133,58 @@ fn include(edit outline: [u64], other: [u64]) {
 
 // The wafers are sorted by name, so that no tie is ever settled by the order of the input.
 pub fn BatchBuilder.finish(take self, grid: Grid) -> Batch {
+  // No wafer is made up, or lost without a word.
+  claim result.wafers.size + result.untested.size == (old @wafers).size
+  claim every wafer in result.wafers { (old @wafers).any(added => added.label() == wafer.label()) }
+  claim every added in old @wafers {
+    result.untested.has(added.name) or result.wafers.any(wafer => added.label() == wafer.label())
+  }
+
   outline = @complete_holes(grid)
-  outline_size = outline.count(is_inside => is_inside)
   var wafers = take @wafers
-  wafers.sort_by(wafer => wafer.name[..])
-  untested = wafers.filter(wafer => wafer.map.hole_count == outline_size).map(wafer => wafer.name)
-  wafers.retain(wafer => wafer.map.hole_count < outline_size)
+  prove every at, added in old @wafers { added.label() == wafers[at].label() }
+  untested = sort_out(edit wafers, outline_size: outline.count(is_inside => is_inside))
+  spec tested = wafers
+  prove every added in old @wafers {
+    untested.has(added.name) or tested.any(wafer => added.label() == wafer.label())
+  }
+
+  prove every wafer in tested { (old @wafers).any(added => added.label() == wafer.label()) }
 
   (machine_names, visits) = (take @book).finish()
   routes = renumber_routes(edit wafers, visits)
+  prove every at, wafer in tested { wafers[at].label() == wafer.label() }
   Batch { grid, outline, wafers, routes, machine_names, untested }
+}
+
+// Sorts the wafers by name. Takes out those that are all holes, and returns their names.
+fn sort_out(edit wafers: List<Entry>, outline_size: Size) -> List<Text> {
+  claim wafers.size + result.size == (old wafers).size
+  claim every wafer in wafers {
+    wafer.map.hole_count < outline_size and any added in old wafers { identical(added, wafer) }
+  }
+
+  claim every added in old wafers {
+    if added.map.hole_count < outline_size {
+      any wafer in wafers { identical(added, wafer) }
+    } else {
+      result.has(added.name)
+    }
+  }
+
+  wafers.sort_by(wafer => wafer.name[..])
+  untested = wafers.filter(wafer => wafer.map.hole_count >= outline_size).map(wafer => wafer.name)
+  prove untested.size == wafers.count(wafer => wafer.map.hole_count >= outline_size)
+  prove untested.size + wafers.count(wafer => wafer.map.hole_count < outline_size) == wafers.size
+  wafers.retain(wafer => wafer.map.hole_count < outline_size)
+  untested
 }
 
 // Gives each map the holes that its own outline lacked, and returns the whole outline.
 fn BatchBuilder.complete_holes(edit self, grid: Grid) -> List<Bool> {
+  claim @wafers.size == (old @wafers).size
+  claim every at, wafer in @wafers { wafer.label() == (old @wafers)[at].label() }
+
   outlines = replace(edit @outlines, [])
   var whole = List.filled(outlines.first()?.words.size else 0, u64(0))
   for outline in outlines { include(edit whole, outline.words) }
@@ -123,8 +211,40 @@ fn positions_in(grid: Grid, words: [u64]) -> List<u32> {
 
 // The order of the routes decides that of tied suspects, so it has to follow the wafers' order.
 fn renumber_routes(edit wafers: [Entry], take visits: List<List<Machine>>) -> List<Route> {
+  claim every at, wafer in wafers {
+    identical(wafer, Entry { ..(old wafers)[at], route: wafer.route })
+      and wafer.route < result.size
+      and (old wafers)[at].route < (old visits).size
+      and result[wafer.route].machines == (old visits)[(old wafers)[at].route]
+  }
+
+  claim every route in result { (old visits).has(route.machines) }
+  claim every at, route in result {
+    route.wafer_count == wafers.count(wafer => wafer.route == at)
+  }
+
   var routes = List<Route>(), new_numbers = List<u32?>.filled(visits.size, none)
-  for edit wafer in wafers {
+  for done, edit wafer in wafers {
+    invariant every at in done..wafers.size { identical(wafers[at], (old wafers)[at]) }
+    invariant every at in 0..done {
+      identical(wafers[at], Entry { ..(old wafers)[at], route: wafers[at].route })
+        and (old wafers)[at].route < visits.size
+        and new_numbers[(old wafers)[at].route] == wafers[at].route
+    }
+
+    invariant every at, new_number in new_numbers {
+      if new_number is some(number) {
+        number < routes.size and routes[number].machines == (old visits)[at]
+      } else {
+        visits[at] == (old visits)[at]
+      }
+    }
+
+    invariant every route in routes { (old visits).has(route.machines) }
+    invariant every at, route in routes {
+      route.wafer_count == wafers[..done].count(one => one.route == at)
+    }
+
     if new_numbers[wafer.route] is some(number) {
       routes[number].wafer_count += 1
       wafer.route = number

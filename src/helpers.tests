@@ -17,8 +17,8 @@ pub fn batch_with(grid: Grid, wafers: [Wafer]) -> Batch {
   for wafer in wafers {
     var rows = RowBits(grid.width)
     for row in wafer.dies.chunks(grid.width) { rows.add_row(row.map(die => die.symbol)) }
-    visits = wafer.machines.map(name => builder.book.add_machine(name))
-    builder.add(wafer.name, visits, rows)
+    visits = builder.add_machines(wafer.machines.map(name => name[..]))
+    builder.add(wafer.name, visits, proof_only(wafer.machines), rows)
   }
 
   builder.finish(grid)

@@ -2,7 +2,7 @@
 import siphash
 import unicode
 import ./batch { Batch, BatchBuilder }
-import ./routes { Machine }
+import ./routes { Machine, stands_for }
 import ./row_bits { RowBits }
 import ./wafer { Die, Grid }
 
@@ -12,18 +12,23 @@ pub data InvalidInput { line_number: Int, message: Text }
 data Draft { name: Text, line_number: Int }
 
 // A whole `machines` line, with its line feed, and the machines that it names.
-data KnownLine { text: List<u8>, machines: List<Machine> }
+data KnownLine { text: List<u8>, machines: List<Machine>, names: ProofOnly<List<Text>> }
 
 pub type Parser {
   builder: BatchBuilder = BatchBuilder(),
   name_hashes: Set<u64> = Set(),
   draft: Draft? = none,
   visits: List<Machine> = [],
+  visited: ProofOnly<List<Text>> = proof_only([]),  // The names that the draft's lines have given.
   rows: RowBits? = none,  // The first row sets the width, and the first wafer sets the height.
   height: Size? = none,
   last_machines: KnownLine? = none,  // The next wafer of a lot repeats this line.
   line_number: Int = 0,
 }
+  claim stands_for(@visits, @builder.book.names(), @visited)
+  claim if @last_machines is some(line) {
+    stands_for(line.machines, @builder.book.names(), line.names)
+  }
 
 pub fn Parser.new() -> Parser { Parser {} }
 
@@ -43,6 +48,7 @@ fn Parser.add_familiar_lines(edit self, text: [u8]) -> Size {
   var at: Size = 0
   if @last_machines is some(line) and text.starts_with(line.text) {
     @visits.extend(line.machines)
+    @visited = proof_only(@visited + line.names)
     @line_number += 1
     at = line.text.size
   }
@@ -124,9 +130,13 @@ fn Parser.add_machines(edit self, line: [u8], names: [Str], is_plain: Bool) {
   }
 
   if @draft is none { fail @invalid("expected 'wafer NAME' first") }
-  machines = names.map(name => @builder.book.add_machine(name))
+  machines = @builder.add_machines(names)
+  named: ProofOnly<List<Text>> = proof_only(names.map(name => copy name))
   @visits.extend(machines)
-  if line.ends_with("\n") { @last_machines = KnownLine { text: line, machines } }
+  @visited = proof_only(@visited + named)
+  if line.ends_with("\n") {
+    @last_machines = KnownLine { text: line, machines, names: named }
+  }
 }
 
 fn Parser.add_row(edit self, row: [u8]) {
@@ -154,9 +164,10 @@ fn Parser.end_wafer(edit self) {
 
   @height = height
   edit rows = @rows else panic("the wafer has a map")
-  @builder.add(name, @visits, rows)
+  @builder.add(name, @visits, @visited, rows)
   rows.clear()
   @visits.clear()
+  @visited = proof_only([])
 }
 
 fn flaw(visits: [Machine], row_count: Size, height: Size) -> Text? {
