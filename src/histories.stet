@@ -1,5 +1,5 @@
 // Finds the machines that saw the same wafers.
-import ./routes { Machine, Route }
+import ./routes { Machine, Route, is_route }
 
 // All the machines that saw exactly one set of wafers. No evidence could tell them apart, so
 // they're judged as one.
@@ -10,26 +10,57 @@ pub spec fn saw_the_same(routes: [Route], a: Machine, b: Machine) -> Bool {
   every route in routes { route.machines.has(a) == route.machines.has(b) }
 }
 
-pub spec fn is_universal(routes: [Route], machine: Machine) -> Bool {
-  every route in routes { route.machines.has(machine) }
+pub spec fn visitor_count(routes: [Route], machine: Machine) -> Int {
+  routes.sum(route => if route.machines.has(machine) { route.wafer_count } else { 0 })
+}
+
+pub spec fn is_visited(routes: [Route], machine: Machine) -> Bool {
+  any route in routes { route.machines.has(machine) }
 }
 
 pub spec fn History.is_right_for(self, routes: [Route]) -> Bool {
-  every a in @machines {
-    (every b: Machine { @machines.has(b) == saw_the_same(routes, a, b) })
-      and (if is_universal(routes, a) { @wafer_count >= routes.sum(route => route.wafer_count) })
+  @machines.size > 0 and @machines.all_distinct(machine => machine) and every a in @machines {
+    is_visited(routes, a)
+      and @wafer_count == visitor_count(routes, a)
+      and every b: Machine { @machines.has(b) == saw_the_same(routes, a, b) }
   }
 }
 
 // The histories, and the machines of each, are in the order of their first visits.
 pub fn find_histories(routes: [Route], machine_count: Size) -> List<History> {
+  proved require every route in routes { is_route(route.machines, machine_count) }
   claim every history in result { history.is_right_for(routes) }
+
+  // Each machine that a wafer visited is in just one of them.
+  claim every machine: Machine {
+    if is_visited(routes, machine) {
+      any history in result { history.machines.has(machine) }
+    }
+  }
+
+  claim every a in 0..result.size, b in 0..result.size, machine in result[a].machines {
+    if result[b].machines.has(machine) { a == b }
+  }
 
   classes = classify(routes, machine_count)
   wafer_counts = count_wafers(routes, machine_count)
-  first_visited(routes, machine_count)
-    .group_by(machine => classes[machine])
-    .map((_, machines) => { History { machines, wafer_count: wafer_counts[machines[0]] } })
+  visited = first_visited(routes, machine_count)
+  groups = visited.group_by(machine => classes[machine])
+  prove every _, machines in groups { machines.all_distinct(machine => machine) }
+  prove every class, machines in groups {
+    every machine: Machine {
+      machines.has(machine) == (visited.has(machine) and classes[machine] == class)
+    }
+  }
+
+  prove every a: Machine, b: Machine {
+    if saw_the_same(routes, a, b) {
+      is_visited(routes, a) == is_visited(routes, b)
+        and visitor_count(routes, a) == visitor_count(routes, b)
+    }
+  }
+
+  groups.map((_, machines) => History { machines, wafer_count: wafer_counts[machines[0]] })
 }
 
 // Numbers the machines, so that two have the same number just if they're on the same routes.
@@ -91,11 +122,10 @@ fn split_classes(edit classes: [u32], edit splits: List<u32>, machines: [Machine
 }
 
 fn count_wafers(routes: [Route], machine_count: Size) -> List<Size> {
+  proved require every route in routes { is_route(route.machines, machine_count) }
   claim result.size == machine_count
   claim every machine: Machine {
-    if machine < machine_count and is_universal(routes, machine) {
-      result[machine] >= routes.sum(route => route.wafer_count)
-    }
+    if machine < machine_count { result[machine] == visitor_count(routes, machine) }
   }
 
   var counts = List<Size>.filled(machine_count, 0)
@@ -103,17 +133,21 @@ fn count_wafers(routes: [Route], machine_count: Size) -> List<Size> {
   counts
 }
 
-fn add_wafers(edit counts: [Size], machines: [Machine], wafer_count: Size) {
-  claim every machine in machines { counts[machine] >= (old counts)[machine] + wafer_count }
+pub fn add_wafers(edit counts: [Size], machines: [Machine], wafer_count: Size) {
+  proved require is_route(machines, counts.size)
+  claim every machine: Machine {
+    if machine < counts.size {
+      counts[machine]
+        == (old counts)[machine] + (if machines.has(machine) { wafer_count } else { 0 })
+    }
+  }
 
   for machine in machines { counts[machine] += wafer_count }
 }
 
 fn first_visited(routes: [Route], machine_count: Size) -> List<Machine> {
-  claim every machine in result { machine < machine_count }
-  claim every machine: Machine {
-    result.has(machine) == (any route in routes { route.machines.has(machine) })
-  }
+  claim is_route(result, machine_count)
+  claim every machine: Machine { result.has(machine) == is_visited(routes, machine) }
 
   var machines = List<Machine>(), is_listed = List.filled(machine_count, false)
   for done, route in routes {

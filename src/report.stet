@@ -7,8 +7,9 @@ import ./composite
 import ./families { Family, find_families }
 import ./match_rule { MinScore }
 import ./matching { Match, Matcher }
+import ./overlap { ExactTest }
 import ./rotation { Rotation }
-import ./suspects { Suspect, rank_suspects }
+import ./shortlist { Shortlist, Top, shortlists }
 import ./batch { Batch, Entry }
 
 const line_width = 78.0
@@ -17,7 +18,7 @@ pub data Options {
   rotations: RotationCount = 1,  // try each map at N evenly spaced angles
   min_score: MinScore = 0.3,     // how alike maps must be, where 1 is identical
   min_size: FamilySize = 3,      // the fewest wafers that make a family
-  top: SuspectCount = 5,         // the most suspects to list for a family
+  top: Top = 5,                  // the most suspects to list for a family
   details: Bool,                 // list each wafer's counts, score and angle
 }
 
@@ -25,7 +26,6 @@ pub Options is cli.Cli
 
 pub type RotationCount = Int where 1 <= it <= 3600  // Angles are printed to a tenth of a degree.
 pub type FamilySize = Int where it >= 2
-pub type SuspectCount = Int where it >= 1
 
 // The parts of a family's section that take a while to write.
 data Section { picture: Text, members: Text }
@@ -34,9 +34,8 @@ pub fn report(batch: Batch, options: Options) -> Text {
   matcher = Matcher(batch, options.rotations, options.min_score)
   found = find_families(batch, matcher, options.min_size)
   memberships = found.map(family => family.members.map(member => member.wafer))
-  family_routes = memberships.map(members => members.map(wafer => Size(batch.wafers[wafer].route)))
-  (rankings, sections) = parallel.both_complete(
-    () => rank_suspects(batch.routes, batch.machine_names.size, family_routes),
+  (suspects, sections) = parallel.both_complete(
+    () => shortlists(batch, memberships, options.top, ExactTest(batch.wafers.size)),
     () => parallel.map(found, family => Section {
       picture: indented(family.composite.picture().join("\n")),
       members: indented(member_list(family.members, batch, matcher.rotations, options.details)),
@@ -51,7 +50,7 @@ pub fn report(batch: Batch, options: Options) -> Text {
   for index, family in found {
     paragraphs.push(heading(index + 1, family))
     paragraphs.push(sections[index].picture)
-    paragraphs.push(indented(suspect_table(rankings[index], batch.machine_names, options.top)))
+    paragraphs.push(indented(suspect_table(suspects[index])))
     paragraphs.push(sections[index].members)
   }
 
@@ -75,17 +74,16 @@ fn heading(number: Size, family: Family) -> Text {
   "Family {number}: {count_wafers(family.members.size)}, mean score {mean_score.to_fixed(2)}\n"
 }
 
-// Machines with one history share a row, so `top` can't separate them.
-fn suspect_table(ranking: [Suspect], machine_names: [Text], top: SuspectCount) -> Text {
-  if ranking.is_empty() {
+fn suspect_table(list: Shortlist) -> Text {
+  if list.rows.is_empty() {
     return "No machine is unusually common in this family's history."
   }
 
   var rows: List<List<Text>> = [["Suspect", "This family", "Other wafers", "Chance", "Evidence"]]
-  for suspect in ranking.first_items(top) {
+  for suspect in list.rows {
     overlap = suspect.overlap
     rows.push([
-      suspect.machines.map(machine => machine_names[machine]).join(" = "),
+      suspect.names.join(" = "),
       share(overlap.shared, overlap.first),
       share(overlap.second - overlap.shared, overlap.total - overlap.first),
       scientific(suspect.ln_chance),
@@ -94,7 +92,8 @@ fn suspect_table(ranking: [Suspect], machine_names: [Text], top: SuspectCount) -
   }
 
   table = unicode.format_table(rows, [:left, :right, :right, :right])
-  if ranking.size > top { "{table}and {ranking.size - top} more, past --top {top}" } else { table }
+  if list.omitted_count == 0 { return table }
+  "{table}and {list.omitted_count} more, past --top {list.rows.size}"
 }
 
 fn member_list(members: [Match], batch: Batch, rotations: [Rotation], has_details: Bool) -> Text {

@@ -1,4 +1,6 @@
+import random
 import ./helpers { batch_with, dies_of }
+import ./overlap { Overlap }
 import ./wafer { Grid, Wafer }
 
 const grid = Grid { width: 5, height: 5 }
@@ -87,6 +89,50 @@ test "a wafer with no tested die is named, and changes nothing else" {
 test "every wafer may be untested" {
   batch = batch_with(Grid { width: 1, height: 1 }, [wafer("A", "M", "-")])
   expect report(batch, Options { details: false }).contains("0 families")
+}
+
+// The words of each row of the report's only table of suspects.
+fn printed_rows(text: Str) -> List<List<Text>> {
+  lines = text.lines().map(line => line.words().map(word => copy word))
+  header = lines.find_where(words => words.first() == "Suspect") else return []
+  below = lines[header + 1..]
+  copy below[..below.find_where(words => words.is_empty() or words[0] == "and") else below.size]
+}
+
+test "the printed names and counts are true of the wafers, at any --top" (seed: u64) {
+  var rng = random.new(seed)
+  tools = ["A", "B", "C", "D", "E"]
+  lots = List.filled_by(rng.between(2, 8), _ => tools.filter(_ => rng.chance(0.5)))
+  var wafers = List<Wafer>(), family = List<Wafer>()
+  for number in 0..40 {
+    lot = rng.below(lots.size)
+    var route = lots[lot].flat_map(tool => ["{tool}1", "{tool}2"].list()) + ["WASH", "WASH"]
+    rng.shuffle(edit route)
+    is_scarred = number < 3 or rng.chance(if lot == 0 { 0.9 } else { 0.05 })
+    map = if is_scarred { "X".repeat(12) + ".".repeat(13) } else { ".".repeat(25) }
+    wafers.push(wafer("W{number}", route.join(" "), map))
+    if is_scarred { family.push(wafers[number]) }
+  }
+
+  // This one would part the twins, and clear WASH of being everywhere, if it counted.
+  batch = batch_with(grid, [wafer("SCRAP", "A1 B2", "-".repeat(25))] + wafers)
+  all_rows = printed_rows(report(batch, Options { top: 99, details: false }))
+  top = rng.between(1, 3)
+  expect printed_rows(report(batch, Options { top, details: false })) == all_rows.first_items(top)
+
+  for tool in tools {
+    second = wafers.count(one => one.machines.has("{tool}1"))
+    shared = family.count(one => one.machines.has("{tool}1"))
+    overlap = Overlap { total: 40, first: family.size, second, shared }
+    is_suspect = overlap.is_above_expected() and ExactTest(40).ln_chance(overlap) <= 0.05.ln()
+    own_rows = all_rows.filter(words => words.has("{tool}1") or words.has("{tool}2"))
+    expect own_rows.size == Int(is_suspect)
+    for words in own_rows {
+      expect words.has("{tool}1") and words.has("{tool}2") and not words.has("WASH")
+      expect words.filter(word => word.has('/')).join(" ")
+        == "{shared}/{family.size} {second - shared}/{40 - family.size}"
+    }
+  }
 }
 
 expect scientific(0.0999.ln()) == "1.0e-1"

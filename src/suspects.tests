@@ -6,10 +6,11 @@ data Named { machines: List<Text>, overlap: Overlap, ln_chance: F64, evidence: E
 fn rank_named(routes: [Text], family: [Size]) -> List<Named> {
   batch = batch_with_routes(routes)
   family_routes = family.map(wafer => Size(batch.wafers[wafer].route))
-  rank_suspects(batch.routes, batch.machine_names.size, [family_routes])[0].map(suspect => {
-    Suspect { machines, overlap, ln_chance, evidence } = suspect
-    Named { machines: names_of(batch, machines), overlap, ln_chance, evidence }
-  })
+  rank_suspects(batch.routes, batch.machine_names.size, [family_routes], ExactTest(routes.size))[0]
+    .map(suspect => {
+      Suspect { machines, overlap, ln_chance, evidence } = suspect
+      Named { machines: names_of(batch, machines), overlap, ln_chance, evidence }
+    })
 }
 
 // `visits` gives each machine with the number of wafers that it saw, counted from the first.

@@ -1,0 +1,184 @@
+// Why what's true of routes and numbered machines is true of wafers and names.
+part of shortlist
+
+spec fn are_routes_of(routes: [Size], batch: Batch, family: [Size]) -> Bool {
+  routes.size == family.size and every at, wafer in family {
+    wafer < batch.wafers.size and routes[at] == batch.wafers[wafer].route
+  }
+}
+
+spec fn Listed.spells_out(self, suspect: Suspect, names: [Text]) -> Bool {
+  @overlap == suspect.overlap
+    and identical(@ln_chance, suspect.ln_chance)
+    and @names.size == suspect.machines.size
+    and every at, machine in suspect.machines {
+      machine < names.size and @names[at] == names[machine]
+    }
+}
+
+spec fn Shortlist.is_head_of(self, ranking: [Suspect], names: [Text], top: Int) -> Bool {
+  @rows.size == min(top, ranking.size)
+    and @omitted_count == ranking.size - @rows.size
+    and every at, row in @rows { row.spells_out(ranking[at], names) }
+}
+
+// Adding up the wanted routes' counts of wafers counts the wafers that took a wanted route.
+proof fn count_by_route(wafers: [Entry], routes: [Route], is_wanted: fn(Route) -> Bool) {
+  require every at, route in routes {
+    route.wafer_count == wafers.count(wafer => wafer.route == at)
+  }
+
+  claim routes.sum(route => if is_wanted(route) { route.wafer_count } else { 0 })
+    == wafers.count(wafer => wafer.route < routes.size and is_wanted(routes[wafer.route]))
+  decreases routes.size
+
+  if routes.size > 0 { count_by_route(wafers, routes[..routes.size - 1], is_wanted) }
+}
+
+proof fn counts_agree(batch: Batch, family: [Size], routes: [Size], machine: Machine) {
+  require are_routes_of(routes, batch, family), machine < batch.machine_names.size
+  claim every overlap: Overlap {
+    has_counts(overlap, batch.routes, routes, machine)
+      == are_counts_of(batch.machine_names[machine], overlap, batch.wafers, family)
+  }
+
+  name = batch.machine_names[machine]
+  prove every wafer in batch.wafers {
+    batch.routes[wafer.route].machines.has(machine) == wafer.visited.has(name)
+  }
+
+  prove batch.routes.sum(route => route.wafer_count) == batch.wafers.size by {
+    count_by_route(batch.wafers, batch.routes, _ => true)
+  }
+
+  prove visitor_count(batch.routes, machine)
+      == batch.wafers.count(wafer => wafer.visited.has(name)) by {
+    count_by_route(batch.wafers, batch.routes, route => route.machines.has(machine))
+  }
+
+  prove routes
+    == family.map(at => if at < batch.wafers.size { Size(batch.wafers[at].route) } else { 0 })
+  prove member_count(batch.routes, routes, machine)
+    == family.count(at => at < batch.wafers.size and batch.wafers[at].visited.has(name))
+}
+
+proof fn twins_agree(batch: Batch, a: Machine, b: Machine) {
+  require a < batch.machine_names.size, b < batch.machine_names.size
+  claim saw_the_same(batch.routes, a, b) == every wafer in batch.wafers {
+    wafer.visited.has(batch.machine_names[a]) == wafer.visited.has(batch.machine_names[b])
+  }
+
+  prove every wafer in batch.wafers {
+    batch.routes[wafer.route].machines.has(a) == wafer.visited.has(batch.machine_names[a])
+  }
+
+  prove every wafer in batch.wafers {
+    batch.routes[wafer.route].machines.has(b) == wafer.visited.has(batch.machine_names[b])
+  }
+
+  prove every at in 0..batch.routes.size {
+    any wafer in batch.wafers { wafer.route == at }
+  }
+}
+
+proof fn row_is_right(
+  batch: Batch,
+  family: [Size],
+  routes: [Size],
+  suspect: Suspect,
+  row: Listed,
+  exact_test: ExactTest,
+) {
+  require are_routes_of(routes, batch, family), row.spells_out(suspect, batch.machine_names)
+  require suspect.is_right_for(batch.routes, routes, exact_test)
+  claim row.is_earned(batch.wafers, family, exact_test)
+  claim row.names_no_universal_machine(batch.wafers)
+  claim row.keeps_twins_together(batch.wafers)
+
+  names = batch.machine_names
+  prove every at, name in row.names { are_counts_of(name, row.overlap, batch.wafers, family) } by {
+    counts_agree(batch, family, routes, suspect.machines[at])
+  }
+
+  prove every name in row.names {
+    any wafer in batch.wafers { wafer.visited.has(name) }
+  }
+
+  prove every a in suspect.machines, b: Machine {
+    if b < names.size {
+      row.names.has(names[b]) == every wafer in batch.wafers {
+        wafer.visited.has(names[a]) == wafer.visited.has(names[b])
+      }
+    }
+  } by {
+    twins_agree(batch, a, b)
+  }
+
+  prove every wafer in batch.wafers, name in wafer.visited {
+    any b: Machine { b < names.size and names[b] == name }
+  }
+}
+
+proof fn is_ranked(
+  batch: Batch,
+  family: [Size],
+  routes: [Size],
+  ranking: [Suspect],
+  exact_test: ExactTest,
+  name: Text,
+  overlap: Overlap,
+) {
+  require are_routes_of(routes, batch, family),
+    is_ranking(ranking, batch.routes, routes, exact_test)
+  require are_counts_of(name, overlap, batch.wafers, family), earns_a_place(overlap, exact_test)
+  claim any suspect in ranking {
+    suspect.overlap == overlap and any machine in suspect.machines {
+      machine < batch.machine_names.size and batch.machine_names[machine] == name
+    }
+  }
+
+  prove overlap.shared > 0
+  prove any wafer in batch.wafers { wafer.visited.has(name) }
+
+  if batch.wafers.first_where(one => one.visited.has(name)) is some(wafer) {
+    if batch.routes[wafer.route].machines.first_where(one => batch.machine_names[one] == name)
+        is some(machine) {
+      counts_agree(batch, family, routes, machine)
+      prove is_visited(batch.routes, machine) and has_counts(overlap, batch.routes, routes, machine)
+    }
+  }
+}
+
+proof fn names_keep_the_ranking(
+  batch: Batch,
+  family: [Size],
+  routes: [Size],
+  ranking: [Suspect],
+  list: Shortlist,
+  top: Int,
+  exact_test: ExactTest,
+) {
+  require are_routes_of(routes, batch, family),
+    is_ranking(ranking, batch.routes, routes, exact_test)
+  require list.is_head_of(ranking, batch.machine_names, top)
+  claim list.is_right_for(batch.wafers, family, top, exact_test)
+
+  prove every at, row in list.rows {
+    row.names_no_universal_machine(batch.wafers)
+      and row.keeps_twins_together(batch.wafers)
+      and row.is_earned(batch.wafers, family, exact_test)
+  } by {
+    row_is_right(batch, family, routes, ranking[at], row, exact_test)
+  }
+
+  prove every name: Text, overlap: Overlap {
+    if are_counts_of(name, overlap, batch.wafers, family) and earns_a_place(overlap, exact_test) {
+      (any row in list.rows { row.names.has(name) })
+        or (list.rows.size == top
+          and list.omitted_count > 0
+          and every row in list.rows { row.ln_chance <= exact_test.ln_chance(overlap) })
+    }
+  } by {
+    is_ranked(batch, family, routes, ranking, exact_test, name, overlap)
+  }
+}

@@ -1,0 +1,136 @@
+// The suspects as the report lists them: by name, and cut off at `--top`.
+//
+// The claims here speak only of the tested wafers and the names that the input gave for their
+// machines, so they don't depend on how routes are stored or machines are numbered.
+part proofs/shortlist
+
+import ./batch { Batch, Entry }
+import ./histories { is_visited, saw_the_same, visitor_count }
+import ./overlap { ExactTest, Overlap }
+import ./routes { Machine, Route }
+import ./suspects {
+  Evidence, Suspect, earns_a_place, has_counts, is_ranking, member_count, rank_suspects,
+}
+
+pub type Top = Int where it >= 1  // The most rows that a list may have.
+
+// One row of the table of suspects.
+pub data Listed { names: List<Text>, overlap: Overlap, ln_chance: F64, evidence: Evidence }
+
+pub data Shortlist { rows: List<Listed>, omitted_count: Size }
+
+// A machine's counts, wafer by wafer. A family lists indexes into `wafers`.
+pub spec fn are_counts_of(name: Text, overlap: Overlap, wafers: [Entry], family: [Size]) -> Bool {
+  overlap.total == wafers.size
+    and overlap.first == family.size
+    and overlap.second == wafers.count(wafer => wafer.visited.has(name))
+    and overlap.shared == family.count(at => at < wafers.size and wafers[at].visited.has(name))
+}
+
+pub spec fn Listed.names_no_universal_machine(self, wafers: [Entry]) -> Bool {
+  every name in @names {
+    any wafer in wafers { not wafer.visited.has(name) }
+  }
+}
+
+// The machines that share a row are just those that saw the same wafers.
+pub spec fn Listed.keeps_twins_together(self, wafers: [Entry]) -> Bool {
+  every name in @names, other: Text {
+    @names.has(other)
+      == every wafer in wafers { wafer.visited.has(name) == wafer.visited.has(other) }
+  }
+}
+
+pub spec fn Listed.is_earned(self, wafers: [Entry], family: [Size], exact_test: ExactTest) -> Bool {
+  @names.size > 0
+    and (every name in @names { are_counts_of(name, @overlap, wafers, family) })
+    and earns_a_place(@overlap, exact_test)
+    and identical(@ln_chance, exact_test.ln_chance(@overlap))
+}
+
+// A machine that earns a place is only left out if the list is full of ones that are no likelier to
+// be innocent, and then the list says that there are more.
+pub spec fn Shortlist.misses_no_one(
+  self,
+  wafers: [Entry],
+  family: [Size],
+  top: Int,
+  exact_test: ExactTest,
+) -> Bool {
+  every name: Text, overlap: Overlap {
+    if are_counts_of(name, overlap, wafers, family) and earns_a_place(overlap, exact_test) {
+      (any row in @rows { row.names.has(name) })
+        or (@rows.size == top
+          and @omitted_count > 0
+          and every row in @rows { row.ln_chance <= exact_test.ln_chance(overlap) })
+    }
+  }
+}
+
+pub spec fn Shortlist.is_right_for(
+  self,
+  wafers: [Entry],
+  family: [Size],
+  top: Int,
+  exact_test: ExactTest,
+) -> Bool {
+  (every row in @rows {
+    row.names_no_universal_machine(wafers)
+      and row.keeps_twins_together(wafers)
+      and row.is_earned(wafers, family, exact_test)
+  })
+    and @misses_no_one(wafers, family, top, exact_test)
+    and @rows.size <= top
+    and every later in 0..@rows.size, earlier in 0..later {
+      @rows[earlier].ln_chance <= @rows[later].ln_chance
+    }
+}
+
+// Returns a list for each family. `exact_test` is for all the batch's wafers.
+pub fn shortlists(
+  batch: Batch,
+  families: [List<Size>],
+  top: Top,
+  exact_test: ExactTest,
+) -> List<Shortlist> {
+  claim result.size == families.size
+  claim every at, list in result {
+    list.is_right_for(batch.wafers, families[at], top, exact_test)
+  }
+
+  family_routes = families.map(family => routes_of(batch, family))
+  rankings = rank_suspects(batch.routes, batch.machine_names.size, family_routes, exact_test)
+  List.filled_by(rankings.size, at => {
+    list = Shortlist(rankings[at], batch.machine_names, top)
+    proof names_keep_the_ranking(
+      batch,
+      families[at],
+      family_routes[at],
+      rankings[at],
+      list,
+      top,
+      exact_test,
+    )
+    list
+  })
+}
+
+fn routes_of(batch: Batch, family: [Size]) -> List<Size> {
+  claim are_routes_of(result, batch, family)
+
+  family.map(wafer => Size(batch.wafers[wafer].route))
+}
+
+fn Shortlist.new(ranking: [Suspect], machine_names: [Text], top: Top) -> Shortlist {
+  claim result.is_head_of(ranking, machine_names, top)
+
+  rows = ranking.first_items(top).map(suspect => Listed(suspect, machine_names))
+  Shortlist { rows, omitted_count: ranking.size - rows.size }
+}
+
+fn Listed.new(suspect: Suspect, machine_names: [Text]) -> Listed {
+  claim result.spells_out(suspect, machine_names)
+
+  Suspect { machines, overlap, ln_chance, evidence } = suspect
+  Listed { names: machines.map(machine => machine_names[machine]), overlap, ln_chance, evidence }
+}
