@@ -39,6 +39,14 @@ test "a count carries into the second level and the third" {
   expect numbers_of(counter).all(row => row.all(number => number == count))
 }
 
+// Counting that far from 0 would take a gigabyte of indexes.
+test "a count carries into the fourth level" {
+  var counter = Counter()
+  counter.set([[0xff_ffff; group_size]; group_count], 0xffff_ffff)
+  counter.add([all_lanes; 8])
+  expect numbers_of(counter).all(row => row.all(number => number == 0x100_00fe))
+}
+
 test "numbers read back as they were set, and compare as numbers do" (seed: u64) {
   var rng = random.new(seed)
   max_count = u32((1 << rng.between(1, 32)) - 1)
