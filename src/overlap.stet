@@ -1,8 +1,36 @@
 // How much two sets overlap, beyond what their sizes predict. The sets are the failed dies of two
 // wafers, or else the wafers of a family and those that visited a machine.
+import ./wafer { Die }
 
 // Of `total` items, `first` are in one set, `second` are in the other, and `shared` are in both.
 pub data Overlap { total: Size, first: Size, second: Size, shared: Size }
+
+// The plain, die-by-die counts of two maps. An untested position is in none of them.
+pub spec fn Overlap.counts(self, a: [Die], b: [Die]) -> Bool {
+  a.size == b.size
+    and @shared == pair_count(a, b, :failed, :failed)
+    and @first == @shared + pair_count(a, b, :failed, :passed)
+    and @second == @shared + pair_count(a, b, :passed, :failed)
+    and @total == @first + @second - @shared + pair_count(a, b, :passed, :passed)
+}
+
+// How many positions have one kind of die on the first map, and the other on the second.
+pub spec fn pair_count(a: [Die], b: [Die], on_a: Die, on_b: Die) -> Int {
+  range_list(0, min(a.size, b.size)).count(at => a[at] == on_a and b[at] == on_b)
+}
+
+// Each die of one map lies opposite one of the three kinds.
+pub proof fn pairs_add_up(a: [Die], b: [Die], kind: Die) {
+  require a.size == b.size
+  claim a.count(die => die == kind)
+    == pair_count(a, b, kind, :failed)
+      + pair_count(a, b, kind, :passed)
+      + pair_count(a, b, kind, :untested)
+  claim b.count(die => die == kind)
+    == pair_count(a, b, :failed, kind)
+      + pair_count(a, b, :passed, kind)
+      + pair_count(a, b, :untested, kind)
+}
 
 pub fn Overlap.swapped(self) -> Overlap { Overlap { ..self, first: @second, second: @first } }
 

@@ -2,7 +2,9 @@
 //
 // A *hole* is an untested position inside the batch's *outline*, which is the positions that were
 // tested on any wafer.
-import ./overlap { Overlap }
+part proofs/sparse_map
+
+import ./overlap { Overlap, pair_count }
 import ./row_bits { RowBits, list_positions }
 import ./wafer { Die }
 
@@ -17,6 +19,52 @@ pub type SparseMap {
 }
 
 pub SparseMap is Equal
+
+pub spec fn SparseMap.failure_list(self) -> [Int] {
+  decoded(@steps[..min(@holes_start, @steps.size)], 0)
+}
+
+pub spec fn SparseMap.hole_list(self) -> [Int] {
+  decoded(@steps[min(@holes_start, @steps.size)..], 0)
+}
+
+// The die at each position of the grid.
+pub spec fn SparseMap.plain(self, outline: [Bool]) -> [Die] {
+  opaque
+
+  claim result.size == outline.size
+  claim every at, die in result { die == @die_at(outline, at) }
+
+  range_list(0, outline.size).map(at => @die_at(outline, at))
+}
+
+pub spec fn SparseMap.die_at(self, outline: [Bool], at: Int) -> Die {
+  require 0 <= at < outline.size
+
+  if @hole_list().has(at) {
+    :untested
+  } else if @failure_list().has(at) {
+    :failed
+  } else if outline[at] {
+    :passed
+  } else {
+    :untested
+  }
+}
+
+// It lists only positions of the outline, lists none twice, and has their true numbers.
+pub spec fn SparseMap.is_sound(self, outline: [Bool]) -> Bool {
+  lists_once(@failure_list(), outline)
+    and lists_once(@hole_list(), outline)
+    and (every at in @hole_list() { not @failure_list().has(at) })
+    and @failure_count == @failure_list().size
+    and @hole_count == @hole_list().size
+}
+
+pub spec fn lists_once(positions: [Int], outline: [Bool]) -> Bool {
+  positions.all_distinct(at => at)
+    and every at in positions { 0 <= at < outline.size and outline[at] }
+}
 
 // Lists that are only there to be reused.
 pub type Scratch { positions: List<u32> = [], steps: List<u8> = [] }
@@ -103,41 +151,91 @@ pub inline fn SparseMap.prefetch(self) {
   for at in 0..6 { @steps.prefetch(min(64 * at, @steps.size - 1)) }
 }
 
+// A caller's proof counts the calls of `visit` in a `spec var`, which the prover ties to this one.
 inline fn walk(steps: [u8], visit: fn(Int)) {
   var position = 0
-  for step in steps {
+  spec var visited: [Int] = []
+  for done, step in steps {
+    invariant visited + decoded(steps[done..], position) == decoded(steps, 0)
+
     position += step
-    if step != long_step { visit(position) }
+    if step != long_step {
+      visit(position)
+      spec visited = visited + [position]
+    }
   }
 }
 
 // Returns the die at each position of the grid.
 pub fn SparseMap.dies(self, outline: [Bool]) -> List<Die> {
+  claim result == @plain(outline)
+
   var dies = outline.map(is_inside => if is_inside { Die.passed } else { Die.untested })
-  @each_failure(position => { dies[position] = :failed })
-  @each_hole(position => { dies[position] = :untested })
+  place(edit dies, @steps[..@holes_start], :failed)
+  place(edit dies, @steps[@holes_start..], :untested)
   dies
+}
+
+inline fn place(edit dies: [Die], steps: [u8], kind: Die) {
+  claim every at, die in dies {
+    die == if decoded(steps, 0).has(at) { kind } else { (old dies)[at] }
+  }
+
+  spec positions = decoded(steps, 0)
+  spec var done = 0
+  walk(steps, position => {
+    invariant 0 <= done <= positions.size
+    invariant every at, die in dies {
+      die == if positions[..done].has(at) { kind } else { (old dies)[at] }
+    }
+
+    prove done < positions.size and position == positions[done]
+    dies[position] = kind
+    spec done += 1
+  })
 }
 
 // Compares a pattern, which is the first set, with this map.
 pub fn SparseMap.overlap_with(self, pattern: [Die], outline: [Bool]) -> Overlap {
-  var first = count_inside(pattern, outline, :failed)
-  var total = first + count_inside(pattern, outline, :passed), second = 0, shared = 0
-  @each_hole(position => {
-    total -= Int(pattern[position] is not :untested)
-    first -= Int(pattern[position] is :failed)
+  claim if @is_sound(outline) { result.counts(pattern, @plain(outline)) }
+
+  (shared, only_second) = count_at(@steps[..@holes_start], pattern)
+  (failed_at_holes, passed_at_holes) = count_at(@steps[@holes_start..], pattern)
+  first = count_inside(pattern, outline, :failed) - failed_at_holes
+  total = first + count_inside(pattern, outline, :passed) - passed_at_holes
+  proof if @is_sound(outline) {
+    counts_by_lists(self, outline, pattern, :failed)
+    counts_by_lists(self, outline, pattern, :passed)
+  }
+
+  Overlap { total, first, second: shared + only_second, shared }
+}
+
+// Returns how many of the dies that the steps lead to failed, and how many passed.
+inline fn count_at(steps: [u8], dies: [Die]) -> (Int, Int) {
+  claim result.0 == listed_count(decoded(steps, 0), dies, :failed)
+  claim result.1 == listed_count(decoded(steps, 0), dies, :passed)
+
+  var failed = 0, passed = 0
+  spec positions = decoded(steps, 0)
+  spec var done = 0
+  walk(steps, position => {
+    invariant 0 <= done <= positions.size
+    invariant failed == listed_count(positions[..done], dies, :failed)
+    invariant passed == listed_count(positions[..done], dies, :passed)
+
+    prove done < positions.size and position == positions[done]
+    failed += Int(dies[position] is :failed)
+    passed += Int(dies[position] is :passed)
+    spec done += 1
   })
 
-  @each_failure(position => {
-    second += Int(pattern[position] is not :untested)
-    shared += Int(pattern[position] is :failed)
-  })
-
-  Overlap { total, first, second, shared }
+  (failed, passed)
 }
 
 simd fn count_inside(dies: [Die], outline: [Bool], wanted: Die) -> Int {
   require dies.size == outline.size
+  claim result == range_list(0, dies.size).count(at => outline[at] and dies[at] == wanted)
 
   var count = 0
   for at in 0..dies.size { count += Int(outline[at] & (dies[at] == wanted)) }
