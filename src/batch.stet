@@ -46,10 +46,14 @@ pub fn Batch.dies(self, wafer: Size) -> List<Die> { @wafers[wafer].map.dies(@out
 // them. The maps are scattered in memory, so they're fetched some way ahead.
 pub inline fn each_map(wafers: [Entry], members: [u32], visit: fn(Size, SparseMap)) {
   for index, member in members {
-    if members.get(index + 24) is some(far) { wafers.prefetch(far) }
-    if members.get(index + 4) is some(near) { wafers[near].map.prefetch() }
+    fetch_ahead(wafers, members, index)
     visit(index, wafers[member].map)
   }
+}
+
+pub inline fn fetch_ahead(wafers: [Entry], members: [u32], index: Size) {
+  if members.get(index + 24) is some(far) { wafers.prefetch(far) }
+  if members.get(index + 4) is some(near) { wafers[near].map.prefetch() }
 }
 
 // The outline isn't known until the last wafer has been read. This is the one that the maps from
