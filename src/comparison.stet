@@ -2,12 +2,18 @@
 //
 // The failures that every pair shares are counted, by adding up the panel's columns at the probe's
 // failures. The other three counts of an Overlap are only made if a lane passes the screen.
+part proofs/comparison
+
 import masks
-import ./counters { Column, Counter, Counts, Group, Row, group_size, groups_of, no_lanes }
-import ./overlap { Overlap }
-import ./panel { Panel }
-import ./probes { Probes }
+import ./counters {
+  Column, Counter, Counts, Group, Lane, Row, bit_at, group_size, groups_of, no_lanes, plain_count,
+}
+import ./layout { slots_with }
+import ./overlap { Overlap, pair_count, pairs_add_up }
+import ./panel { Panel, are_columns }
+import ./probes { Probes, is_padded_list }
 import ./screen { Screen }
+import ./wafer { Die }
 
 // One serves all the comparisons with a panel, and no other panel.
 pub type Comparison {
@@ -29,7 +35,32 @@ pub fn Overlaps.at(self, k: Int) -> Overlap {
   Overlap { total: @total[k], first: @first[k], second: @second[k], shared: @shared[k] }
 }
 
-pub fn Comparison.new() -> Comparison { Comparison {} }
+// It has no hole columns from another panel.
+pub spec fn Comparison.serves(self, panel: Panel) -> Bool {
+  @hole_columns.size == 0 or are_columns(@hole_columns, panel.maps, :untested, panel.die_count)
+}
+
+// `screen` has counted what each lane shares with a probe of these dies.
+pub spec fn Comparison.has_screened(self, panel: Panel, dies: [Die]) -> Bool {
+  dies.size == panel.die_count and has_pairs(@counter, panel, dies, :failed, :failed)
+}
+
+// `count_the_rest` has made the other counts.
+pub spec fn Comparison.has_counted(self, panel: Panel, dies: [Die]) -> Bool {
+  dies.size == panel.die_count
+    and @probe_failures == dies.count(die => die == :failed)
+    and @probe_holes == dies.count(die => die == :untested)
+    and are_pairs(@shared, panel, dies, :failed, :failed)
+    and are_pairs(@under_lane_holes, panel, dies, :failed, :untested)
+    and are_pairs(@under_probe_holes, panel, dies, :untested, :failed)
+    and are_pairs(@shared_holes, panel, dies, :untested, :untested)
+}
+
+pub fn Comparison.new() -> Comparison {
+  claim every panel: Panel { result.serves(panel) }
+
+  Comparison {}
+}
 
 // Counts what each lane shares with a probe, and returns whether any passes the screen.
 pub inline fn Comparison.screen(
@@ -39,6 +70,27 @@ pub inline fn Comparison.screen(
   probe: Size,
   screen: Screen,
 ) -> Bool {
+  claim if (old self).serves(panel) { @serves(panel) }
+  claim every dies: List<Die> {
+    if probes.holds(probe, dies)
+        and dies.size == panel.die_count
+        and slots_with(dies, :failed).size <= screen.max_count {
+      @has_screened(panel, dies)
+    }
+  } by {
+    counts_pairs(
+      panel,
+      panel.failed,
+      probes.slots.items,
+      probe % group_size,
+      probes.sets[probe / group_size].start,
+      probes.sets[probe / group_size].middle,
+      dies,
+      :failed,
+      :failed,
+    )
+  }
+
   set = probes.sets[probe / group_size]
   @counter.count(
     panel.failed,
@@ -55,12 +107,23 @@ pub inline fn Comparison.screen(
 
 // Forgets the other lanes that passed, and returns whether any are left.
 pub inline fn Comparison.keep_only(edit self, wanted: Column) -> Bool {
+  claim identical(self, Comparison { ..old self, passed: @passed })
+
   for k in 0..group_size { @passed[k] &= wanted[k] }
   groups_of(@passed) != 0
 }
 
 // Follows `screen`, with the same panel and probe.
 pub simd fn Comparison.count_the_rest(edit self, panel: Panel, probes: Probes, probe: Size) {
+  claim if (old self).serves(panel) { @serves(panel) }
+  claim every dies: List<Die> {
+    if (old self).serves(panel)
+        and (old self).has_screened(panel, dies)
+        and probes.holds(probe, dies) {
+      @has_counted(panel, dies)
+    }
+  }
+
   set = probes.sets[probe / group_size]
   k = probe % group_size
   (@probe_failures, @probe_holes) = (set.failure_counts[k], set.hole_counts[k])
@@ -76,10 +139,40 @@ pub simd fn Comparison.count_the_rest(edit self, panel: Panel, probes: Probes, p
   @under_probe_holes.read_from(@counter)
   @counter.count(holes, probes.slots, k, set.middle, set.end, @probe_holes)
   @shared_holes.read_from(@counter)
+
+  prove every dies: List<Die> {
+    if (old self).serves(panel)
+        and (old self).has_screened(panel, dies)
+        and probes.holds(probe, dies) {
+      @has_counted(panel, dies)
+    }
+  } by {
+    items = probes.slots.items
+    counts_pairs(panel, holes, items, k, set.start, set.middle, dies, :failed, :untested)
+    counts_pairs(panel, panel.failed, items, k, set.middle, set.end, dies, :untested, :failed)
+    counts_pairs(panel, holes, items, k, set.middle, set.end, dies, :untested, :untested)
+  }
+}
+
+// These are a lane's die-by-die counts. A lane past the last wafer shares nothing.
+pub spec fn are_plain(overlap: Overlap, dies: [Die], panel: Panel, lane: Int) -> Bool {
+  if 0 <= lane < panel.maps.size {
+    overlap.counts(dies, panel.maps[lane])
+  } else {
+    overlap.shared == 0
+  }
 }
 
 // Follows `count_the_rest`.
 pub inline fn Comparison.overlaps(self, panel: Panel, group: Group) -> Overlaps {
+  claim every dies: List<Die>, k: Lane {
+    if @has_counted(panel, dies) { are_plain(result.at(k), dies, panel, group * group_size + k) }
+  } by {
+    if group * group_size + k < panel.maps.size {
+      all_pairs_add_up(dies, panel.maps[group * group_size + k])
+    }
+  }
+
   var total = @shared_holes.row(group)
   var first = @under_lane_holes.row(group), second = @under_probe_holes.row(group)
   probe_tested = panel.die_count - @probe_holes

@@ -2,9 +2,11 @@
 // and of its holes. The spare slot may be among them, and counts for nothing.
 //
 // Probes are stored in sets of 16, side by side. A set is one wafer in 16 turns, or else 16 maps.
+part proofs/probes
+
 import ./batch { Entry, each_map }
-import ./counters { Indexes, Row, group_size, stride }
-import ./layout { Layout }
+import ./counters { Indexes, Lane, Row, group_size, stride }
+import ./layout { Layout, slots_with }
 import ./sparse_map { SparseMap }
 import ./turns { TurnSet, Turns }
 import ./wafer { Die }
@@ -39,6 +41,43 @@ pub data Probes {
   runs: List<Run> = [],
 }
 
+// The probe with this number lists the failures and the holes of a map, which is given by slot.
+pub spec fn Probes.holds(self, probe: Int, dies: [Die]) -> Bool {
+  is_loaded(@slots.items, @sets, probe, dies)
+}
+
+pub spec fn is_loaded(items: [u32], sets: [ProbeSet], probe: Int, dies: [Die]) -> Bool {
+  0 <= probe
+    and probe / group_size < sets.size
+    and sets[probe / group_size].holds(items, probe % group_size, dies)
+}
+
+pub spec fn ProbeSet.holds(self, items: [u32], k: Lane, dies: [Die]) -> Bool {
+  @failure_counts[k] == slots_with(dies, :failed).size
+    and @hole_counts[k] == slots_with(dies, :untested).size
+    and is_padded_list(items, k, @start, @middle, slots_with(dies, :failed), dies.size)
+    and is_padded_list(items, k, @middle, @end, slots_with(dies, :untested), dies.size)
+}
+
+// In a range of rows, the kth list has these slots, and then the spare one.
+pub spec fn is_padded_list(
+  items: [u32],
+  k: Lane,
+  start: Int,
+  end: Int,
+  slots: [Int],
+  spare: Int,
+) -> Bool {
+  0 <= start
+    and start + slots.size <= end
+    and end * group_size <= items.size
+    and (end - start) % stride == 0
+    and every row in start..end {
+      items[row * group_size + k]
+        == if row - start < slots.size { slots[row - start] } else { spare }
+    }
+}
+
 // The same, before the slots have been checked.
 type Draft { spare: u32, slots: List<u32>, sets: List<ProbeSet> = [], runs: List<Run> = [] }
 
@@ -67,25 +106,104 @@ pub simd fn Probes.load(edit self, layout: Layout, turns: Turns, wafers: [Entry]
 
 // Makes one run, for any one map on the batch's grid, from its dies in each turn.
 pub fn Probes.of_dies(layout: Layout, turn_count: Size, turned: fn(Size) -> List<Die>) -> Probes {
-  var draft = Draft { spare: layout.spare_slot(), slots: [] }, limits = Limits {}
-  for first in 0..turn_count by group_size {
-    lists = List.filled_by(min(turn_count - first, group_size), k => {
-      dies = turned(first + k)
-      (layout.slots_of(:failed, dies), layout.slots_of(:untested, dies))
-    })
-
-    draft.add_set(lists.map(((failures, holes)) => (u32(failures.size), u32(holes.size))))
-    set = draft.sets[draft.sets.size - 1]
-    for k, (failures, holes) in lists {
-      for at, slot in failures { draft.slots[(set.start + at) * group_size + k] = slot }
-      for at, slot in holes { draft.slots[(set.middle + at) * group_size + k] = slot }
-      inner_holes = u32(holes.count(slot => slot < layout.fringe_start))
-      limits = limits.with_those(set.limits(k, inner_holes))
+  claim result.runs.size == 1
+  claim every turn in 0..turn_count {
+    if turned(turn).size == layout.slots.size {
+      result.holds(turn, layout.by_slot(turned(turn)))
+        and slots_with(layout.by_slot(turned(turn)), :failed).size
+          <= result.runs[0].limits.max_failures
     }
   }
 
-  draft.add_to_runs(0, limits)
+  var draft = Draft { spare: layout.spare_slot(), slots: [] }, limits = Limits {}
+  for index in 0..turn_count.ceil_div(group_size) {
+    invariant draft.sets.size == index
+      and draft.runs.size == 0
+      and draft.spare == layout.positions.size
+      and draft.slots.size % group_size == 0
+    invariant every turn in 0..min(index * group_size, turn_count) {
+      if turned(turn).size == layout.slots.size {
+        is_loaded(draft.slots, draft.sets, turn, layout.by_slot(turned(turn)))
+          and slots_with(layout.by_slot(turned(turn)), :failed).size <= limits.max_failures
+      }
+    }
+
+    first = index * group_size
+    lists =
+      List.filled_by(min(turn_count - first, group_size), k => Listing(layout, turned(first + k)))
+    draft.add_listings(lists)
+    limits = limits.with_those(limits_of(lists, layout))
+  }
+
+  draft.runs.push(Run { start: 0, end: 1, limits })
   draft.finish()
+}
+
+// The slots of one probe.
+data Listing { failures: List<u32>, holes: List<u32> }
+
+fn Listing.new(layout: Layout, dies: [Die]) -> Listing {
+  claim if dies.size == layout.slots.size { result.lists(layout.by_slot(dies)) }
+
+  Listing { failures: layout.slots_of(:failed, dies), holes: layout.slots_of(:untested, dies) }
+}
+
+fn limits_of(lists: [Listing], layout: Layout) -> Limits {
+  claim every list in lists { list.failures.size <= result.max_failures }
+
+  var limits = Limits {}
+  for list in lists {
+    limits = limits.with_those(Limits {
+      min_failures: u32(list.failures.size),
+      max_failures: u32(list.failures.size),
+      max_holes: u32(list.holes.size),
+      max_inner_holes: u32(list.holes.count(slot => slot < layout.fringe_start)),
+    })
+  }
+
+  limits
+}
+
+// Adds a set with a probe for each of the lists.
+fn Draft.add_listings(edit self, lists: [Listing]) {
+  proved require @slots.size % group_size == 0 and lists.size <= group_size
+  claim @slots.size % group_size == 0 and @sets.size == (old @sets).size + 1
+  claim every probe: Int, dies: List<Die> {
+    if is_loaded(old @slots, old @sets, probe, dies) { is_loaded(@slots, @sets, probe, dies) }
+  }
+
+  claim every k, list in lists {
+    every dies: List<Die> {
+      if list.lists(dies) and dies.size == @spare { @sets[@sets.size - 1].holds(@slots, k, dies) }
+    }
+  }
+
+  @add_set(lists.map(list => (u32(list.failures.size), u32(list.holes.size))))
+  set = @sets[@sets.size - 1]
+  for k, list in lists {
+    invariant (old @slots).is_prefix_of(@slots) and @slots.size == set.end * group_size
+    invariant every row in set.start..set.end, lane: Lane {
+      @slots[row * group_size + lane]
+        == if lane < k { lists[lane].item_at(set, row, @spare) } else { @spare }
+    }
+
+    write_list(edit @slots, k, set.start, list.failures)
+    write_list(edit @slots, k, set.middle, list.holes)
+  }
+}
+
+// Writes the slots down the kth list, from a row on.
+fn write_list(edit items: [u32], k: Lane, start: Size, slots: [u32]) {
+  claim every at, item in items {
+    item
+      == if at % group_size == k and start <= at / group_size < start + slots.size {
+        slots[at / group_size - start]
+      } else {
+        (old items)[at]
+      }
+  }
+
+  for at, slot in slots { items[(start + at) * group_size + k] = slot }
 }
 
 fn Draft.finish(take self) -> Probes {
@@ -98,6 +216,11 @@ inline fn padded(count: Size) -> Size { (count + stride - 1) / stride * stride }
 
 // Adds a set that's full of spare slots, with room for probes of these failures and holes.
 inline fn Draft.add_set(edit self, counts: [(u32, u32)]) {
+  claim @sets.size == (old @sets).size + 1 and (old @sets).is_prefix_of(@sets)
+  claim if (old @slots).size % group_size == 0 {
+    @sets[@sets.size - 1].has_room(old @slots, @slots, counts, @spare)
+  }
+
   var failure_counts: Row = [0; group_size], hole_counts: Row = [0; group_size]
   for k, (failures, holes) in counts { (failure_counts[k], hole_counts[k]) = (failures, holes) }
   start = @row_count()
@@ -123,7 +246,12 @@ inline fn Draft.add_unturned(edit self, layout: Layout, map: SparseMap, k: Int) 
     at += group_size
   })
 
-  set.limits(k, map.hole_count)
+  Limits {
+    min_failures: set.failure_counts[k],
+    max_failures: set.failure_counts[k],
+    max_holes: set.hole_counts[k],
+    max_inner_holes: map.hole_count,
+  }
 }
 
 inline fn Draft.add_turned(edit self, layout: Layout, sets: [TurnSet], map: SparseMap) -> Limits {
@@ -176,15 +304,6 @@ inline fn copy_row(edit to: [u32], row: Row, spare: u32, edit counts: Row) {
   for k in 0..group_size {
     to[k] = row[k]
     counts[k] += u32(row[k] != spare)
-  }
-}
-
-inline fn ProbeSet.limits(self, k: Int, inner_holes: u32) -> Limits {
-  Limits {
-    min_failures: @failure_counts[k],
-    max_failures: @failure_counts[k],
-    max_holes: @hole_counts[k],
-    max_inner_holes: inner_holes,
   }
 }
 
