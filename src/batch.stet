@@ -22,6 +22,8 @@ pub type Batch {
   // otherwise count as clean wafers in favor of the machines that they visited.
   pub readonly untested: List<Text>,
 }
+  claim @outline.size == @grid.width * @grid.height
+
   // One name has one number.
   claim @machine_names.all_distinct(name => name)
   claim every route in @routes { is_route(route.machines, @machine_names.size) }
@@ -39,6 +41,9 @@ pub type Batch {
   claim every wafer in @wafers {
     wafer.map.hole_count < @outline.count(is_inside => is_inside)
   }
+
+// Each wafer's die at each position.
+pub spec fn Batch.maps(self) -> [List<Die>] { @wafers.map(wafer => wafer.map.plain(@outline)) }
 
 pub fn Batch.dies(self, wafer: Size) -> List<Die> { @wafers[wafer].map.dies(@outline) }
 
@@ -186,6 +191,7 @@ fn sort_out(edit wafers: List<Entry>, outline_size: Size) -> List<Text> {
 
 // Gives each map the holes that its own outline lacked, and returns the whole outline.
 fn BatchBuilder.complete_holes(edit self, grid: Grid) -> List<Bool> {
+  claim result.size == grid.width * grid.height
   claim @wafers.size == (old @wafers).size
   claim every at, wafer in @wafers { wafer.label() == (old @wafers)[at].label() }
 

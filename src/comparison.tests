@@ -14,7 +14,7 @@ fn compare(dies: [Die], maps: [List<Die>], rule: MatchRule) -> List<(Overlap, Bo
   batch = batch_of(Grid { width: dies.size, height: 1 }, maps)
   layout = Layout(batch.outline, rotation.evenly_spaced(batch.grid, 2))
   panel = Panel(layout, batch.wafers, List.filled_by(maps.size, at => u32(at)))
-  probes = Probes.of_dies(layout, 1, _ => copy dies)
+  probes = Probes.of_dies(layout, rotation.evenly_spaced(batch.grid, 1), dies, false)
   var screen = Screen(), comparison = Comparison()
   screen.set(rule, panel, probes.runs[0].limits)
   _ = comparison.screen(panel, probes, 0, screen)

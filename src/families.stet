@@ -6,6 +6,7 @@ import parallel
 import ./batch { Batch }
 import ./composite { Composite }
 import ./matching { Match, Matcher }
+import ./overlap { pair_count }
 import ./seeds { Seeds }
 import ./wafer { Die }
 
@@ -15,6 +16,10 @@ pub data Family { members: List<Match>, composite: Composite }
 // A pattern, the positions of its failures, and all the wafers that match it.
 data Candidate { pattern: List<Die>, failures: List<u32>, matches: List<Match> }
 
+spec fn Candidate.is_right(self, matcher: Matcher) -> Bool {
+  every found in @matches { matcher.bears_out(found, @pattern) }
+}
+
 // A candidate's match with a wafer, by its index among the candidate's matches.
 data Offer { wafer: u32, candidate: u32, at: u32, is_taken: Bool = false }
 
@@ -22,15 +27,44 @@ fn Offer.found(self, candidates: [Candidate]) -> Match { candidates[@candidate].
 
 const wafers_per_stack = 256
 
+// Where the pattern failed, the wafer's dies fail more often than where the pattern passed. So a
+// wafer isn't in a family just because it's clean, dead or loses many dies.
+pub spec fn follows(wafer: [Die], pattern: [Die]) -> Bool {
+  pair_count(pattern, wafer, :failed, :failed) * pair_count(pattern, wafer, :passed, :passed)
+    > pair_count(pattern, wafer, :failed, :passed) * pair_count(pattern, wafer, :passed, :failed)
+}
+
+pub spec fn all_match(members: [Match], pattern: [Die], matcher: Matcher) -> Bool {
+  every member in members {
+    matcher.bears_out(member, pattern)
+      and follows(matcher.maps[member.wafer], matcher.rotations[member.rotation].turned(pattern))
+  }
+}
+
 // Returns the families that have at least `min_size` wafers, largest first.
 pub fn find_families(batch: Batch, matcher: Matcher, min_size: Int) -> List<Family> {
+  claim every family in result { family.members.size >= min_size }
+  claim every family in result {
+    any pattern: List<Die> { all_match(family.members, pattern, matcher) }
+  }
+
   var candidates = find_candidates(batch, matcher, min_size)
   var memberships = settle_members(candidates, batch, matcher)
 
   // The wafers of a candidate that ends up too small go back to the others that they match.
   while memberships.find_last_where(members => members.size < min_size) is some(too_small) {
+    invariant every candidate in candidates { candidate.is_right(matcher) }
+    invariant are_drawn_from(memberships, candidates)
+    decreases candidates.size
+
     _ = candidates.remove(too_small)
     memberships = settle_members(candidates, batch, matcher)
+  }
+
+  prove every at, members in memberships {
+    all_match(members, candidates[at].pattern, matcher)
+  } by {
+    matches_follow(members, candidates[at], matcher)
   }
 
   memberships.sort_by(members => -members.size)
@@ -44,6 +78,8 @@ pub fn find_families(batch: Batch, matcher: Matcher, min_size: Int) -> List<Fami
 // Each candidate has at least `min_size` wafers that no earlier one has, so that one scar isn't
 // found over and over.
 fn find_candidates(batch: Batch, matcher: Matcher, min_size: Int) -> List<Candidate> {
+  claim every candidate in result { candidate.is_right(matcher) }
+
   var candidates = List<Candidate>(), is_placed = List.filled(batch.wafers.size, false)
   var seeds = Seeds(batch, matcher)
   while seeds.first() is some(seed) {
@@ -72,6 +108,8 @@ fn find_candidates(batch: Batch, matcher: Matcher, min_size: Int) -> List<Candid
 }
 
 fn Candidate.new(matcher: Matcher, pattern: [Die]) -> Candidate {
+  claim result.is_right(matcher)
+
   failures = List.filled_by(pattern.size, at => u32(at)).filter(at => pattern[at] is :failed)
   Candidate { pattern, failures, matches: matcher.matches(pattern) }
 }
@@ -80,8 +118,21 @@ fn Candidate.count_unplaced(self, is_placed: [Bool]) -> Size {
   @matches.count(found => not is_placed[found.wafer])
 }
 
+spec fn are_drawn_from(memberships: [List<Match>], candidates: [Candidate]) -> Bool {
+  memberships.size == candidates.size and every at, members in memberships {
+    every member in members { candidates[at].matches.has(member) }
+  }
+}
+
+proof fn matches_follow(members: [Match], candidate: Candidate, matcher: Matcher) {
+  require candidate.is_right(matcher), every member in members { candidate.matches.has(member) }
+  claim all_match(members, candidate.pattern, matcher)
+}
+
 // Returns the members of each candidate, in the wafers' order.
 fn settle_members(candidates: [Candidate], batch: Batch, matcher: Matcher) -> List<List<Match>> {
+  claim are_drawn_from(result, candidates)
+
   var offers = List<Offer>()
   for candidate, one in candidates {
     for at, found in one.matches {

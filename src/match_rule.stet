@@ -22,6 +22,8 @@ pub type MatchRule {
 
 // `try_count` is the number of pairs, times the number of rotations.
 pub fn MatchRule.new(die_count: Size, try_count: Size, min_score: MinScore) -> MatchRule {
+  claim identical(result.min_score, min_score)
+
   exact_test = ExactTest(die_count)
   ln_max_chance = (false_match_risk / F64(try_count)).ln()
 
@@ -35,12 +37,14 @@ pub fn MatchRule.new(die_count: Size, try_count: Size, min_score: MinScore) -> M
   MatchRule { min_score, ln_max_chance, min_shared, exact_test }
 }
 
+// Every match shares more than the failure rates predict, and reaches the lowest score.
+pub spec fn MatchRule.is_met_by(self, overlap: Overlap) -> Bool {
+  overlap.shared * overlap.total > overlap.first * overlap.second and overlap.score() >= @min_score
+}
+
 // A high score isn't enough, as two nearly clean wafers can lose the same die by accident.
 pub fn MatchRule.is_match(self, overlap: Overlap) -> Bool {
-  // Sharing no more than the failure rates predict is never a match.
-  claim if result {
-    overlap.shared * overlap.total > overlap.first * overlap.second
-  }
+  claim if result { @is_met_by(overlap) }
 
   overlap.is_above_expected()
     and overlap.score() >= @min_score

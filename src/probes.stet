@@ -7,6 +7,7 @@ part proofs/probes
 import ./batch { Entry, each_map }
 import ./counters { Indexes, Lane, Row, group_size, stride }
 import ./layout { Layout, slots_with }
+import ./rotation { Rotation }
 import ./sparse_map { SparseMap }
 import ./turns { TurnSet, Turns }
 import ./wafer { Die }
@@ -104,39 +105,48 @@ pub simd fn Probes.load(edit self, layout: Layout, turns: Turns, wafers: [Entry]
   self = draft.finish()
 }
 
-// Makes one run, for any one map on the batch's grid, from its dies in each turn.
-pub fn Probes.of_dies(layout: Layout, turn_count: Size, turned: fn(Size) -> List<Die>) -> Probes {
-  claim result.runs.size == 1
-  claim every turn in 0..turn_count {
-    if turned(turn).size == layout.slots.size {
-      result.holds(turn, layout.by_slot(turned(turn)))
-        and slots_with(layout.by_slot(turned(turn)), :failed).size
-          <= result.runs[0].limits.max_failures
-    }
-  }
+// Makes one run, with a probe for each turn of any one map on the batch's grid.
+pub fn Probes.of_dies(
+  layout: Layout,
+  rotations: [Rotation],
+  dies: [Die],
+  is_turned_back: Bool,
+) -> Probes {
+  proved require every turn in rotations { turn.targets.size == layout.slots.size }
+  claim is_turned_back or result.holds_turns(layout, rotations, dies)
 
   var draft = Draft { spare: layout.spare_slot(), slots: [] }, limits = Limits {}
-  for index in 0..turn_count.ceil_div(group_size) {
+  for index in 0..rotations.size.ceil_div(group_size) {
     invariant draft.sets.size == index
       and draft.runs.size == 0
       and draft.spare == layout.positions.size
       and draft.slots.size % group_size == 0
-    invariant every turn in 0..min(index * group_size, turn_count) {
-      if turned(turn).size == layout.slots.size {
-        is_loaded(draft.slots, draft.sets, turn, layout.by_slot(turned(turn)))
-          and slots_with(layout.by_slot(turned(turn)), :failed).size <= limits.max_failures
-      }
+    invariant is_turned_back or every at in 0..min(index * group_size, rotations.size) {
+      is_loaded(draft.slots, draft.sets, at, layout.by_slot(rotations[at].turned(dies)))
+        and slots_with(layout.by_slot(rotations[at].turned(dies)), :failed).size
+          <= limits.max_failures
     }
 
     first = index * group_size
-    lists =
-      List.filled_by(min(turn_count - first, group_size), k => Listing(layout, turned(first + k)))
+    lists = List.filled_by(min(rotations.size - first, group_size), k => {
+      turn = rotations[first + k]
+      Listing(layout, if is_turned_back { turn.undo(dies) } else { turn.apply(dies) })
+    })
+
     draft.add_listings(lists)
     limits = limits.with_those(limits_of(lists, layout))
   }
 
   draft.runs.push(Run { start: 0, end: 1, limits })
   draft.finish()
+}
+
+pub spec fn Probes.holds_turns(self, layout: Layout, rotations: [Rotation], dies: [Die]) -> Bool {
+  @runs.size == 1 and every at, turn in rotations {
+    @holds(at, layout.by_slot(turn.turned(dies)))
+      and slots_with(layout.by_slot(turn.turned(dies)), :failed).size
+        <= @runs[0].limits.max_failures
+  }
 }
 
 // The slots of one probe.

@@ -65,7 +65,7 @@ data Shears { row: F64, column: F64 }
 data Point { x: Int, y: Int }
 
 fn target_of(grid: Grid, quarter_turns: Int, shears: Shears, position: Size) -> u32? {
-  position_at(grid, point_at(grid, position).turned(quarter_turns).sheared(shears))
+  position_at(grid, point_at(grid, position).quarter_turned(quarter_turns).sheared(shears))
 }
 
 fn point_at(grid: Grid, position: Size) -> Point {
@@ -75,7 +75,7 @@ fn point_at(grid: Grid, position: Size) -> Point {
   }
 }
 
-fn Point.turned(self, quarter_turns: Int) -> Point {
+fn Point.quarter_turned(self, quarter_turns: Int) -> Point {
   half_turned = if quarter_turns % 4 >= 2 { Point { x: -@x, y: -@y } } else { self }
   if quarter_turns % 2 == 0 { half_turned } else { Point { x: -half_turned.y, y: half_turned.x } }
 }
@@ -86,9 +86,24 @@ fn Point.sheared(self, shears: Shears) -> Point {
   Point { x: x + slide(shears.row, y), y }
 }
 
-// A position that no die lands on is untested.
+// Each position has the die that lands on it, or else is untested.
+pub spec fn Rotation.turned(self, dies: [Die]) -> [Die] {
+  opaque
+
+  claim result.size == @targets.size
+
+  range_list(0, @targets.size).map(target => @die_landing_on(target, dies))
+}
+
+pub spec fn Rotation.die_landing_on(self, target: Int, dies: [Die]) -> Die {
+  source =
+    @targets.find_where(landing => landing is some(at) and at == target) else return :untested
+  dies.get(source) else Die.untested
+}
+
 pub fn Rotation.apply(self, dies: [Die]) -> List<Die> {
   require dies.size == @targets.size
+  claim result == @turned(dies)
   claim result.size == dies.size
   claim every position, landing in @targets {
     if landing is some(target) { result[target] == dies[position] }

@@ -11,6 +11,8 @@ pub type Screen { pub readonly min_shared: Counter = Counter(), pub readonly max
 pub fn Screen.new() -> Screen { Screen {} }
 
 pub simd fn Screen.set(edit self, rule: MatchRule, panel: Panel, limits: Limits) {
+  claim @max_count > limits.max_failures
+
   score = F32(rule.min_score)
   @set_for_scores(rule, panel, limits, (_, _) => score)
 }
