@@ -46,6 +46,11 @@ pub spec fn slots_with(dies: [Die], kind: Die) -> [Int] {
   range_list(0, dies.size).filter(slot => dies[slot] == kind)
 }
 
+// How many dies of this kind aren't in the fringe.
+pub spec fn inner_count(dies: [Die], fringe_start: Int, kind: Die) -> Int {
+  range_list(0, dies.size).count(slot => slot < fringe_start and dies[slot] == kind)
+}
+
 pub fn Layout.new(outline: [Bool], rotations: [Rotation]) -> Layout {
   claim result.outline() == outline
 

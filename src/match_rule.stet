@@ -39,7 +39,9 @@ pub fn MatchRule.new(die_count: Size, try_count: Size, min_score: MinScore) -> M
 
 // Every match shares more than the failure rates predict, and reaches the lowest score.
 pub spec fn MatchRule.is_met_by(self, overlap: Overlap) -> Bool {
-  overlap.shared * overlap.total > overlap.first * overlap.second and overlap.score() >= @min_score
+  overlap.shared * overlap.total > overlap.first * overlap.second
+    and overlap.score() >= @min_score
+    and overlap.shared >= @min_shared
 }
 
 // A high score isn't enough, as two nearly clean wafers can lose the same die by accident.
@@ -47,6 +49,7 @@ pub fn MatchRule.is_match(self, overlap: Overlap) -> Bool {
   claim if result { @is_met_by(overlap) }
 
   overlap.is_above_expected()
+    and overlap.shared >= @min_shared
     and overlap.score() >= @min_score
     and (@is_clearly_no_accident(overlap) or @exact_test.ln_chance(overlap) <= @ln_max_chance)
 }

@@ -7,7 +7,7 @@ import ./counters {
   Column, Group, Lane, Rows, bit_at, group_count, group_size, has_lane, lane_count, lanes_where,
   no_lanes, set_lane,
 }
-import ./layout { Layout }
+import ./layout { Layout, inner_count }
 import ./sparse_map { SparseMap, count_by_list, lists_once }
 import ./wafer { Die }
 
@@ -23,6 +23,7 @@ pub type Panel {
   pub readonly failed: List<Column>,
   pub readonly holes: Holes,
   pub readonly die_count: u32,
+  pub readonly fringe_start: u32,
   pub readonly wafers: Rows,  // Each lane's index in the batch.
   pub readonly failure_counts: Rows,
   pub readonly inner_failure_counts: Rows,  // These leave out the fringe.
@@ -34,6 +35,7 @@ pub type Panel {
   claim are_columns(@failed, @maps, :failed, @die_count)
   claim are_counts(@failure_counts, @maps, :failed) and are_counts(@hole_counts, @maps, :untested)
   claim every group: Group, k: Lane { @hole_counts[group][k] <= @max_holes }
+  claim are_inner_counts(@inner_failure_counts, @maps, @fringe_start)
   claim match @holes {
     :columns(columns) => are_columns(columns, @maps, :untested, @die_count)
     :listed(slots) => are_listed(slots, @maps)
@@ -56,13 +58,22 @@ pub spec fn are_counts(counts: Rows, maps: [List<Die>], kind: Die) -> Bool {
   }
 }
 
+pub spec fn are_inner_counts(counts: Rows, maps: [List<Die>], fringe_start: Int) -> Bool {
+  every group: Group, k: Lane {
+    if group * group_size + k < maps.size {
+      counts[group][k] == inner_count(maps[group * group_size + k], fringe_start, :failed)
+    }
+  }
+}
+
 pub spec fn count_in(maps: [List<Die>], lane: Int, kind: Die) -> Int {
   if 0 <= lane < maps.size { maps[lane].count(die => die == kind) } else { 0 }
 }
 
 // Each lane holds the map of the wafer that it names.
 pub spec fn Panel.holds(self, layout: Layout, wafers: [Entry], members: [u32]) -> Bool {
-  @die_count == layout.positions.size
+  @fringe_start == layout.fringe_start
+    and @die_count == layout.positions.size
     and @maps.size == members.size
     and every lane, member in members {
       member < wafers.size
@@ -81,7 +92,7 @@ pub fn Panel.new(layout: Layout, wafers: [Entry], members: [u32], is_busy: Bool 
 
   var lanes = Lanes { failed: List.filled(layout.die_count() + 1, no_lanes) }
   for lane, member in members {
-    invariant lanes.is_right(layout.positions.size) and lanes.maps.size == lane
+    invariant lanes.is_right(layout) and lanes.maps.size == lane
     invariant every done, one in members[..lane] {
       one < wafers.size
         and wafers[one].map.is_sound(layout.outline())
@@ -115,6 +126,7 @@ pub fn Panel.new(layout: Layout, wafers: [Entry], members: [u32], is_busy: Bool 
     failed,
     holes,
     die_count,
+    fringe_start: layout.fringe_start,
     wafers: lane_wafers,
     failure_counts,
     inner_failure_counts,
@@ -141,20 +153,20 @@ data Lanes {
 // The packing of a map isn't proved, so this checks that it lists no position twice, and none
 // outside the outline.
 inline fn Lanes.add(edit self, layout: Layout, lane: Size, wafer: u32, map: SparseMap) {
-  proved require @is_right(layout.positions.size) and lane == @maps.size and lane < lane_count
-  claim @is_right(layout.positions.size) and map.is_sound(layout.outline())
+  proved require @is_right(layout) and lane == @maps.size and lane < lane_count
+  claim @is_right(layout) and map.is_sound(layout.outline())
   claim @maps == old @maps + [layout.by_slot(map.plain(layout.outline()))]
   claim every group: Group, k: Lane {
     @wafers[group][k]
       == if group * group_size + k == lane { wafer } else { (old @wafers)[group][k] }
   }
 
-  inner_count = add_failures(edit @failed, layout, lane, map)
+  inner = add_failures(edit @failed, layout, lane, map)
   add_holes(edit @hole_slots, @failed, layout, lane, map)
   (group, k) = (lane / group_size, lane % group_size)
   @wafers[group][k] = wafer
   @failure_counts[group][k] = map.failure_count
-  @inner_failure_counts[group][k] = inner_count
+  @inner_failure_counts[group][k] = inner
   @hole_counts[group][k] = map.hole_count
   @max_holes = max(@max_holes, map.hole_count)
   @maps = proof_only(@maps + [layout.by_slot(map.plain(layout.outline()))])
@@ -167,23 +179,25 @@ inline fn add_failures(edit failed: [Column], layout: Layout, lane: Size, map: S
   claim lists_once(map.failure_list(), layout.outline())
     and map.failure_count == map.failure_list().size
   claim has_set(old failed, failed, layout, lane, map.failure_list())
+  claim result == count_inner(layout, map.failure_list())
 
-  var count = 0, inner_count = 0, previous = -1
+  var count = 0, inner = 0, previous = -1
   spec positions = map.failure_list()
   map.each_failure(position => {
     invariant 0 <= count <= positions.size and every one in positions[..count] { one <= previous }
     invariant lists_once(positions[..count], layout.outline())
+    invariant inner == count_inner(layout, positions[..count])
     invariant has_set(old failed, failed, layout, lane, positions[..count])
 
     prove count < positions.size and position == positions[count]
     slot = next_slot(layout, position, edit previous)
     set_lane(edit failed[slot], lane)
-    inner_count += Int(slot < layout.fringe_start)
+    inner += Int(slot < layout.fringe_start)
     count += 1
   })
 
   if count != map.failure_count { panic("a map knows how many failures it has") }
-  u32(inner_count)
+  u32(inner)
 }
 
 inline fn add_holes(

@@ -6,7 +6,7 @@ part proofs/probes
 
 import ./batch { Entry, each_map }
 import ./counters { Indexes, Lane, Row, group_size, stride }
-import ./layout { Layout, slots_with }
+import ./layout { Layout, inner_count, slots_with }
 import ./rotation { Rotation }
 import ./sparse_map { SparseMap }
 import ./turns { TurnSet, Turns }
@@ -18,6 +18,13 @@ pub data Limits {
   max_failures: u32 = 0,
   max_holes: u32 = 0,
   max_inner_holes: u32 = 0,
+}
+
+// They hold for a probe of these dies, which are given by slot.
+pub spec fn Limits.admit(self, dies: [Die], fringe_start: Int) -> Bool {
+  @min_failures <= dies.count(die => die == :failed) <= @max_failures
+    and dies.count(die => die == :untested) <= @max_holes
+    and inner_count(dies, fringe_start, :untested) <= @max_inner_holes
 }
 
 fn Limits.with_those(self, other: Limits) -> Limits {
@@ -123,8 +130,7 @@ pub fn Probes.of_dies(
       and draft.slots.size % group_size == 0
     invariant is_turned_back or every at in 0..min(index * group_size, rotations.size) {
       is_loaded(draft.slots, draft.sets, at, layout.by_slot(rotations[at].turned(dies)))
-        and slots_with(layout.by_slot(rotations[at].turned(dies)), :failed).size
-          <= limits.max_failures
+        and limits.admit(layout.by_slot(rotations[at].turned(dies)), layout.fringe_start)
     }
 
     first = index * group_size
@@ -134,7 +140,22 @@ pub fn Probes.of_dies(
     })
 
     draft.add_listings(lists)
-    limits = limits.with_those(limits_of(lists, layout))
+    own_limits = limits_of(lists, layout)
+    prove every k, list in lists {
+      is_turned_back
+        or own_limits.admit(layout.by_slot(rotations[first + k].turned(dies)), layout.fringe_start)
+    } by {
+      if not is_turned_back {
+        admits_its_map(
+          own_limits,
+          list,
+          layout.by_slot(rotations[first + k].turned(dies)),
+          layout.fringe_start,
+        )
+      }
+    }
+
+    limits = limits.with_those(own_limits)
   }
 
   draft.runs.push(Run { start: 0, end: 1, limits })
@@ -144,8 +165,7 @@ pub fn Probes.of_dies(
 pub spec fn Probes.holds_turns(self, layout: Layout, rotations: [Rotation], dies: [Die]) -> Bool {
   @runs.size == 1 and every at, turn in rotations {
     @holds(at, layout.by_slot(turn.turned(dies)))
-      and slots_with(layout.by_slot(turn.turned(dies)), :failed).size
-        <= @runs[0].limits.max_failures
+      and @runs[0].limits.admit(layout.by_slot(turn.turned(dies)), layout.fringe_start)
   }
 }
 
@@ -159,7 +179,7 @@ fn Listing.new(layout: Layout, dies: [Die]) -> Listing {
 }
 
 fn limits_of(lists: [Listing], layout: Layout) -> Limits {
-  claim every list in lists { list.failures.size <= result.max_failures }
+  claim every list in lists { result.admit_listing(list, layout.fringe_start) }
 
   var limits = Limits {}
   for list in lists {

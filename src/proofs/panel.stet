@@ -25,12 +25,14 @@ spec fn lists_holes(slots: [u32], start: Int, map: [Die]) -> Bool {
   }
 }
 
-spec fn Lanes.is_right(self, die_count: Int) -> Bool {
+spec fn Lanes.is_right(self, layout: Layout) -> Bool {
+  die_count = layout.positions.size
   (every map in @maps { map.size == die_count })
     and are_columns(@failed, @maps, :failed, die_count)
     and are_counts(@failure_counts, @maps, :failed)
     and are_counts(@hole_counts, @maps, :untested)
     and (every group: Group, k: Lane { @hole_counts[group][k] <= @max_holes })
+    and are_inner_counts(@inner_failure_counts, @maps, layout.fringe_start)
     and are_listed(@hole_slots, @maps)
     and @hole_slots.size == hole_start(@maps, @maps.size)
 }
@@ -75,6 +77,10 @@ spec fn has_listed(
     }
 }
 
+spec fn count_inner(layout: Layout, positions: [Int]) -> Int {
+  positions.count(position => (layout.slots.get(position) else 0) < layout.fringe_start)
+}
+
 // A sound map has as many failures and holes in its slots as it lists.
 proof fn counts_are_listed(layout: Layout, map: SparseMap, kind: Die, positions: [Int]) {
   require lists_once(positions, layout.outline())
@@ -83,11 +89,14 @@ proof fn counts_are_listed(layout: Layout, map: SparseMap, kind: Die, positions:
   }
 
   claim layout.by_slot(map.plain(layout.outline())).count(die => die == kind) == positions.size
+  claim inner_count(layout.by_slot(map.plain(layout.outline())), layout.fringe_start, kind)
+    == count_inner(layout, positions)
 
   dies = layout.by_slot(map.plain(layout.outline()))
   slots = positions.map(position => Int(layout.slots.get(position) else 0))
   prove every slot in 0..dies.size { slots.has(slot) == (dies[slot] == kind) }
   count_by_list(slots, dies.size, _ => true)
+  count_by_list(slots, dies.size, slot => slot < layout.fringe_start)
 }
 
 proof fn starts_stay(maps: [List<Die>], dies: List<Die>, lane: Int) {
@@ -118,7 +127,7 @@ proof fn lists_a_lane(before: [u32], after: [u32], maps: [List<Die>], dies: List
 }
 
 proof fn adds_a_lane(before: Lanes, after: Lanes, layout: Layout, map: SparseMap) {
-  require before.is_right(layout.positions.size), before.maps.size < lane_count
+  require before.is_right(layout), before.maps.size < lane_count
   require after.maps == before.maps + [layout.by_slot(map.plain(layout.outline()))]
   require lists_once(map.failure_list(), layout.outline()),
     map.failure_count == map.failure_list().size
@@ -134,16 +143,18 @@ proof fn adds_a_lane(before: Lanes, after: Lanes, layout: Layout, map: SparseMap
   )
   require every group: Group, k: Lane {
     if group * group_size + k == before.maps.size {
-      after.failure_counts[group][k] == map.failure_count
+      after.inner_failure_counts[group][k] == count_inner(layout, map.failure_list())
+        and after.failure_counts[group][k] == map.failure_count
         and after.hole_counts[group][k] == map.hole_count
     } else {
-      after.failure_counts[group][k] == before.failure_counts[group][k]
+      after.inner_failure_counts[group][k] == before.inner_failure_counts[group][k]
+        and after.failure_counts[group][k] == before.failure_counts[group][k]
         and after.hole_counts[group][k] == before.hole_counts[group][k]
     }
   }
 
   require after.max_holes == max(before.max_holes, map.hole_count)
-  claim after.is_right(layout.positions.size) and map.is_sound(layout.outline())
+  claim after.is_right(layout) and map.is_sound(layout.outline())
 
   dies = layout.by_slot(map.plain(layout.outline()))
   prove every at in map.hole_list() { not map.failure_list().has(at) }
@@ -160,6 +171,7 @@ proof fn adds_a_lane(before: Lanes, after: Lanes, layout: Layout, map: SparseMap
   prove are_columns(after.failed, after.maps, :failed, layout.positions.size)
   prove are_counts(after.failure_counts, after.maps, :failed)
   prove are_counts(after.hole_counts, after.maps, :untested)
+  prove are_inner_counts(after.inner_failure_counts, after.maps, layout.fringe_start)
   prove lists_holes(after.hole_slots, before.hole_slots.size, dies)
   lists_a_lane(before.hole_slots, after.hole_slots, before.maps, dies)
 }

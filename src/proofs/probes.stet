@@ -35,3 +35,19 @@ spec fn ProbeSet.has_room(
         and @middle + holes <= @end
     }
 }
+
+spec fn Limits.admit_listing(self, list: Listing, fringe_start: u32) -> Bool {
+  @min_failures <= list.failures.size <= @max_failures
+    and list.holes.size <= @max_holes
+    and list.holes.count(slot => slot < fringe_start) <= @max_inner_holes
+}
+
+proof fn admits_its_map(limits: Limits, list: Listing, dies: [Die], fringe_start: u32) {
+  require limits.admit_listing(list, fringe_start), list.lists(dies)
+  claim limits.admit(dies, fringe_start)
+
+  prove slots_with(dies, :failed).size == dies.count(die => die == :failed)
+  prove slots_with(dies, :untested).size == dies.count(die => die == :untested)
+  prove list.holes.count(slot => slot < fringe_start)
+    == slots_with(dies, :untested).count(slot => slot < fringe_start)
+}
