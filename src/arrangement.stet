@@ -30,6 +30,10 @@ pub fn arrange(
   rotations: [Rotation],
   rule: MatchRule,
 ) -> Arrangement {
+  claim every wafer in 0..wafers.size {
+    any one in result.order { one == wafer }
+  }
+
   var order = List.filled_by(wafers.size, wafer => u32(wafer))
   var by_failures = copy order
   by_failures.sort_by_int(wafer => wafers[wafer].map.failure_count)

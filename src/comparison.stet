@@ -6,7 +6,8 @@ part proofs/comparison
 
 import masks
 import ./counters {
-  Column, Counter, Counts, Group, Lane, Row, bit_at, group_size, groups_of, no_lanes, plain_count,
+  Column, Counter, Counts, Group, Lane, Row, all_lanes, flips_lanes, bit_at, group_size, groups_of,
+  no_lanes, plain_count,
 }
 import ./layout { slots_with }
 import ./overlap { Overlap, pair_count, pairs_add_up }
@@ -45,6 +46,8 @@ pub spec fn Comparison.has_screened(self, panel: Panel, dies: [Die]) -> Bool {
   dies.size == panel.die_count and has_pairs(@counter, panel, dies, :failed, :failed)
 }
 
+pub spec fn Comparison.shared_at(self, group: Group, k: Lane) -> Int { @counter.at(group, k) }
+
 // `count_the_rest` has made the other counts.
 pub spec fn Comparison.has_counted(self, panel: Panel, dies: [Die]) -> Bool {
   dies.size == panel.die_count
@@ -77,44 +80,51 @@ pub inline fn Comparison.screen(
         and slots_with(dies, :failed).size <= screen.max_count {
       @has_screened(panel, dies)
     }
+  }
+
+  claim every group: Group, k: Lane {
+    if @shared_at(group, k) >= screen.min_shared.at(group, k) {
+      result and bit_at(@passed, group, k) == 1
+    }
+  }
+
+  (set, list) = (probes.sets[probe / group_size], probe % group_size)
+  @counter.count(panel.failed, probes.slots, list, set.start, set.middle, screen.max_count)
+  prove every dies: List<Die> {
+    if probes.holds(probe, dies)
+        and dies.size == panel.die_count
+        and slots_with(dies, :failed).size <= screen.max_count {
+      @has_screened(panel, dies)
+    }
   } by {
     counts_pairs(
-      panel,
-      panel.failed,
-      probes.slots.items,
-      probe % group_size,
-      probes.sets[probe / group_size].start,
-      probes.sets[probe / group_size].middle,
-      dies,
-      :failed,
-      :failed,
+      panel, panel.failed, probes.slots.items, list, set.start, set.middle, dies, :failed, :failed,
     )
   }
 
-  set = probes.sets[probe / group_size]
-  @counter.count(
-    panel.failed,
-    probes.slots,
-    probe % group_size,
-    set.start,
-    set.middle,
-    screen.max_count,
-  )
   below = @counter.below(screen.min_shared)
   for k in 0..group_size { @passed[k] = ~below[k] }
+  proof flips_lanes(below, @passed)
   masks.bitmask_x16(k => below[k] != 0xffff_ffff) != 0
 }
 
 // Forgets the other lanes that passed, and returns whether any are left.
 pub inline fn Comparison.keep_only(edit self, wanted: Column) -> Bool {
   claim identical(self, Comparison { ..old self, passed: @passed })
+  claim every group: Group, k: Lane {
+    if wanted == all_lanes and bit_at(old @passed, group, k) == 1 {
+      result and bit_at(@passed, group, k) == 1
+    }
+  }
 
   for k in 0..group_size { @passed[k] &= wanted[k] }
+  prove if wanted == all_lanes { @passed == old @passed }
   groups_of(@passed) != 0
 }
 
 // Follows `screen`, with the same panel and probe.
 pub simd fn Comparison.count_the_rest(edit self, panel: Panel, probes: Probes, probe: Size) {
+  claim @passed == old @passed
   claim if (old self).serves(panel) { @serves(panel) }
   claim every dies: List<Die> {
     if (old self).serves(panel)

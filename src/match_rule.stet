@@ -44,6 +44,10 @@ pub spec fn MatchRule.is_met_by(self, overlap: Overlap) -> Bool {
     and overlap.shared >= @min_shared
 }
 
+pub spec fn MatchRule.accepts(self, overlap: Overlap) -> Bool {
+  @is_met_by(overlap) and (@is_match(overlap) returns _) and @is_match(overlap)
+}
+
 // A high score isn't enough, as two nearly clean wafers can lose the same die by accident.
 pub fn MatchRule.is_match(self, overlap: Overlap) -> Bool {
   claim if result { @is_met_by(overlap) }

@@ -1,17 +1,21 @@
 // Finds the wafers that a pattern matches, with their exact counts.
+part proofs/matching
+
 import masks
 import parallel
 import ./arrangement { Arrangement, arrange }
 import ./batch { Batch }
 import ./comparison { Comparison, are_plain }
-import ./counters { Group, Lane, all_lanes, group_size, groups_of, has_lane, lane_count, without }
+import ./counters {
+  Group, Lane, all_lanes, bit_at, group_size, groups_of, has_lane, lane_count, without,
+}
 import ./layout { Layout, slots_suffice }
 import ./match_rule { MatchRule, MinScore, merit }
 import ./overlap { Overlap }
 import ./panel { Panel }
-import ./probes { Probes }
+import ./probes { Limits, Probes }
 import ./rotation { Rotation }
-import ./screen { Screen }
+import ./screen { Screen, could_occur }
 import ./wafer { Die }
 
 // A pattern matches the wafer at this index, once it's turned by the rotation at this one.
@@ -35,29 +39,16 @@ pub type Matcher {
 }
   claim every turn in @rotations { turn.targets.size == @layout.slots.size }
   claim every panel in @panels { is_panel_of(panel, @layout, @maps) }
-
-spec fn is_panel_of(panel: Panel, layout: Layout, maps: [List<Die>]) -> Bool {
-  panel.die_count == layout.positions.size and every group: Group, k: Lane {
-    if group * group_size + k < panel.maps.size {
-      panel.wafers[group][k] < maps.size
-        and fits(maps[panel.wafers[group][k]], layout)
-        and panel.maps[group * group_size + k] == layout.by_slot(maps[panel.wafers[group][k]])
-    }
+  claim every wafer in 0..@maps.size {
+    any panel in @panels { has_wafer(panel, wafer) }
   }
-}
-
-// Nothing was tested outside the outline.
-spec fn fits(map: [Die], layout: Layout) -> Bool {
-  map.size == layout.slots.size
-    and every at, die in map { die is :untested or layout.outline()[at] }
-}
 
 // The match has the die-by-die counts of the turned pattern and its wafer, and they meet the rule.
 pub spec fn Matcher.bears_out(self, found: Match, pattern: [Die]) -> Bool {
   found.wafer < @maps.size
     and found.rotation < @rotations.size
     and found.overlap.counts(@rotations[found.rotation].turned(pattern), @maps[found.wafer])
-    and @rule.is_met_by(found.overlap)
+    and @rule.accepts(found.overlap)
 }
 
 pub fn Matcher.new(batch: Batch, rotation_count: Size, min_score: MinScore) -> Matcher {
@@ -74,12 +65,20 @@ pub fn Matcher.new(batch: Batch, rotation_count: Size, min_score: MinScore) -> M
     Panel(layout, batch.wafers, order.chunk_up_to(index, lane_count), is_busy)
   })
 
+  proof every_wafer_has_a_lane(panels, order, batch.wafers.size)
   Matcher { rotations, rule, layout, order, clean_count, panels, maps: proof_only(batch.maps()) }
 }
 
 // Returns the wafers that match the pattern, each with its best rotation, in no useful order.
 pub fn Matcher.matches(self, pattern: [Die]) -> List<Match> {
   claim every found in result { @bears_out(found, pattern) }
+
+  // No wafer that matches is missed.
+  claim every due: Match {
+    if @bears_out(due, pattern) {
+      any found in result { found.wafer == due.wafer }
+    }
+  }
 
   @search(pattern, :all).map(found => found.best)
 }
@@ -88,6 +87,12 @@ pub fn Matcher.matches(self, pattern: [Die]) -> List<Match> {
 pub fn Matcher.search(self, map: [Die], among: Among) -> List<Found> {
   claim if among is not :later_than(_) {
     every found in result { @bears_out(found.best, map) }
+  }
+
+  claim every due: Match {
+    if among is :all and @bears_out(due, map) {
+      any found in result { found.best.wafer == due.wafer }
+    }
   }
 
   probes = Probes.of_dies(@layout, @rotations, map, is_turned_back: among is :later_than(_))
@@ -109,6 +114,12 @@ simd fn Matcher.search_panel(
     every found in result { @bears_out(found.best, pattern) }
   }
 
+  claim every due: Match {
+    if among is :all and @bears_out(due, pattern) and has_wafer(panel, due.wafer) {
+      any found in result { found.best.wafer == due.wafer }
+    }
+  }
+
   wanted = match among {
     :all => all_lanes
     :earlier_than(wafer) => panel.lanes_before(u32(wafer))
@@ -117,21 +128,46 @@ simd fn Matcher.search_panel(
 
   var screen = Screen(), comparison = Comparison(), bests = Bests {}
   screen.set(@rule, panel, probes.runs[0].limits)
-  spec is_forward = among is not :later_than(_)
+  is_swapped = among is :later_than(_)
   for turn in 0..@rotations.size {
     invariant comparison.serves(panel)
-    invariant if is_forward {
-      every found in bests.found { @bears_out(found.best, pattern) }
+    invariant is_swapped or bests.are_right(self, panel, pattern)
+    invariant every group: Group, k: Lane {
+      every earlier in 0..turn {
+        if among is :all and @is_due(panel, group, k, earlier, pattern) { bests.has(group, k) }
+      }
     }
 
-    if not comparison.screen(panel, probes, turn, screen) { continue }
-    if not comparison.keep_only(wanted) { continue }
+    has_passed = comparison.screen(panel, probes, turn, screen)
+    prove every group: Group, k: Lane {
+      if among is :all and @is_due(panel, group, k, turn, pattern) {
+        has_passed and bit_at(comparison.passed, group, k) == 1
+      }
+    } by {
+      passes_the_screen(
+        self,
+        panel,
+        probes.runs[0].limits,
+        screen,
+        comparison,
+        group,
+        k,
+        turn,
+        pattern,
+      )
+    }
+
+    if not has_passed or not comparison.keep_only(wanted) { continue }
     comparison.count_the_rest(panel, probes, turn)
-    prove if is_forward {
-      comparison.has_counted(panel, @layout.by_slot(@rotations[turn].turned(pattern)))
-    }
+    @offer_passed(edit bests, comparison, panel, turn, pattern, is_swapped)
+  }
 
-    @offer_passed(edit bests, comparison, panel, turn, pattern, is_swapped: among is :later_than(_))
+  prove every due: Match {
+    if among is :all and @bears_out(due, pattern) and has_wafer(panel, due.wafer) {
+      any found in bests.found { found.best.wafer == due.wafer }
+    }
+  } by {
+    is_found(self, panel, bests, due, pattern)
   }
 
   take bests.found
@@ -146,30 +182,86 @@ inline fn Matcher.offer_passed(
   pattern: ProofOnly<List<Die>>,
   is_swapped: Bool,
 ) {
-  proved require is_panel_of(panel, @layout, @maps) and turn < @rotations.size
-  proved require is_swapped
-    or comparison.has_counted(panel, @layout.by_slot(@rotations[turn].turned(pattern)))
-  proved require is_swapped or every found in bests.found { @bears_out(found.best, pattern) }
-  claim is_swapped or every found in bests.found { @bears_out(found.best, pattern) }
+  proved require is_swapped or @is_ready(bests, comparison, panel, turn, pattern)
+  claim is_swapped or bests.are_right(self, panel, pattern)
+  claim every group: Group, k: Lane {
+    if (old bests).has(group, k)
+        or (not is_swapped
+          and bit_at(comparison.passed, group, k) == 1
+          and @is_due(panel, group, k, turn, pattern)) {
+      bests.has(group, k)
+    }
+  }
 
   var groups = u64(groups_of(comparison.passed))
   while groups != 0 {
+    invariant groups < 1 << 32 and (is_swapped or bests.are_right(self, panel, pattern))
+    invariant every group: Group, k: Lane {
+      if (old bests).has(group, k) { bests.has(group, k) }
+    }
+
+    invariant every group: Group, k: Lane {
+      if not is_swapped
+          and bit_at(comparison.passed, group, k) == 1
+          and @is_due(panel, group, k, turn, pattern) {
+        has_bit(groups, group) or bests.has(group, k)
+      }
+    }
+
     group = masks.first_set_bit(groups)
     groups = masks.clear_first_set_bit(groups)
-    overlaps = comparison.overlaps(panel, group)
-    var left = u64(masks.bitmask_x16(k => has_lane(comparison.passed, group, k)))
-    while left != 0 {
-      k = masks.first_set_bit(left)
-      left = masks.clear_first_set_bit(left)
-      overlap = if is_swapped { overlaps.at(k).swapped() } else { overlaps.at(k) }
-      new = Match { wafer: panel.wafers[group][k], rotation: turn, overlap }
-      prove if not is_swapped and @rule.is_met_by(overlap) { @bears_out(new, pattern) } by {
-        turned = @rotations[turn].turned(pattern)
-        prove are_plain(overlap, @layout.by_slot(turned), panel, group * group_size + k)
-        slots_suffice(@layout, turned, @maps[new.wafer], overlap)
-      }
+    @offer_group(edit bests, comparison, panel, group, turn, pattern, is_swapped)
+  }
+}
 
-      bests.offer(@rule, group * group_size + k, new)
+inline fn Matcher.offer_group(
+  self,
+  edit bests: Bests,
+  comparison: Comparison,
+  panel: Panel,
+  group: Group,
+  turn: Size,
+  pattern: ProofOnly<List<Die>>,
+  is_swapped: Bool,
+) {
+  proved require is_swapped or @is_ready(bests, comparison, panel, turn, pattern)
+  claim is_swapped or bests.are_right(self, panel, pattern)
+  claim every other: Group, k: Lane {
+    if (old bests).has(other, k) { bests.has(other, k) }
+  }
+
+  claim every k: Lane {
+    if not is_swapped
+        and bit_at(comparison.passed, group, k) == 1
+        and @is_due(panel, group, k, turn, pattern) {
+      bests.has(group, k)
+    }
+  }
+
+  overlaps = comparison.overlaps(panel, group)
+  var left = u64(masks.bitmask_x16(k => has_lane(comparison.passed, group, k)))
+  while left != 0 {
+    invariant left < 1 << 16 and (is_swapped or bests.are_right(self, panel, pattern))
+    invariant every other: Group, k: Lane {
+      if (old bests).has(other, k) { bests.has(other, k) }
+    }
+
+    invariant every k: Lane {
+      if not is_swapped
+          and bit_at(comparison.passed, group, k) == 1
+          and @is_due(panel, group, k, turn, pattern) {
+        has_bit(left, k) or bests.has(group, k)
+      }
+    }
+
+    k = masks.first_set_bit(left)
+    left = masks.clear_first_set_bit(left)
+    overlap = if is_swapped { overlaps.at(k).swapped() } else { overlaps.at(k) }
+    new = Match { wafer: panel.wafers[group][k], rotation: turn, overlap }
+    spec before = bests
+    bests.offer(@rule, group * group_size + k, new)
+    proof if not is_swapped {
+      offers_a_lane(self, panel, before, bests, group, k, new, pattern)
     }
   }
 }
@@ -181,10 +273,7 @@ type Bests {
 }
 
 fn Bests.offer(edit self, rule: MatchRule, lane: Size, new: Match) {
-  claim every found in @found {
-    (found.best == new and rule.is_met_by(new.overlap))
-      or any was in old @found { was.best == found.best }
-  }
+  claim @has_taken(old self, rule, lane, new)
 
   if @places[lane] is some(at) {
     edit best = @found[at].best

@@ -315,3 +315,16 @@ proof fn transposes(from: Level, to: Level) {
     byte_by_bits(from, group, k)
   }
 }
+
+pub proof fn flips_lanes(column: Column, flipped: Column) {
+  require every k in 0..group_size { flipped[k] == ~column[k] }
+  claim every group: Group, k: Lane {
+    if bit_at(column, group, k) == 0 { bit_at(flipped, group, k) == 1 and column[k] != 0xffff_ffff }
+  } by {
+    flips_bit(column[k], group)
+  }
+}
+
+proof fn flips_bit(word: u32, at: Group) {
+  claim if bit_of(word, at) == 0 { bit_of(~word, at) == 1 and word != 0xffff_ffff } by bits
+}

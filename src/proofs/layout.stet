@@ -5,8 +5,7 @@ part of layout
 pub proof fn slots_suffice(layout: Layout, a: [Die], b: [Die], overlap: Overlap) {
   require a.size == layout.slots.size, b.size == layout.slots.size
   require every at, die in b { die is :untested or layout.outline()[at] }
-  require overlap.counts(layout.by_slot(a), layout.by_slot(b))
-  claim overlap.counts(a, b)
+  claim overlap.counts(layout.by_slot(a), layout.by_slot(b)) == overlap.counts(a, b)
 
   same_pairs(layout, a, b, :failed, :failed)
   same_pairs(layout, a, b, :failed, :passed)
