@@ -1,17 +1,23 @@
 // Keeps one wafer's best scores against the lanes of a panel, 16 lanes at a time in F32. A lane
 // that's too close to call is left to the exact code.
+part proofs/scores
+
 import masks
 import ./batch { Batch }
 import ./comparison { Comparison, Overlaps }
-import ./counters { Group, group_count, group_size, groups_of }
+import ./counters { Column, Group, Lane, bit_at, group_count, group_size, groups_of, has_lane }
 import ./match_rule { MatchRule, margin, merit, unturned_advantage }
 import ./matching { Matcher }
+import ./overlap { Overlap }
 import ./panel { Panel }
 import ./probes { Limits }
 import ./screen { Screen }
 
 // A score is off by less than 1e-6, since neither term of its numerator exceeds its denominator.
 const score_error = 1e-5
+
+// The verdicts that rest on that are proved up to this many dies, where one panel takes 17 GB.
+const max_proved_dies = 1 << 28
 
 // A lower score is worked out exactly, since that error would be too large a part of it.
 const min_estimate = 0.05
@@ -22,25 +28,42 @@ pub const tolerance = 1e-4
 pub type Weights = [F64; group_size]
 
 // Scores are kept squared, which saves a root. A lane that hasn't matched has 0.
-type Squares = [[F32; group_size]; group_count]
+type SquareRow = [F32; group_size]
+type Squares = [SquareRow; group_count]
 
 pub type Scores {
   unturned: Squares = [[0.0; group_size]; group_count],
   turned: Squares = [[0.0; group_size]; group_count],
   groups: u32 = 0,  // Those that may have a score.
   has_turned: Bool = false,
+  thresholds: Thresholds,
+}
+
+// A lane can't match with a square up to the first, and has a high enough score from the second on.
+type Thresholds {
   possible_square: F32,
   certain_square: F32,
   accident_bound: F32,
+  min_score: ProofOnly<F64>,
 }
+  claim 0.0 < @min_score <= 1.0 and @possible_square >= 0.0
+  claim identical(@possible_square, square_of(max(@min_score - score_error, 0.0)))
+  claim identical(@certain_square, square_of(max(@min_score + score_error, min_estimate)))
 
-pub fn Scores.new(rule: MatchRule) -> Scores {
-  Scores {
-    possible_square: F32(max(rule.min_score - score_error, 0.0).powi(2)),
-    certain_square: F32(max(rule.min_score + score_error, min_estimate).powi(2)),
+fn Thresholds.new(rule: MatchRule) -> Thresholds {
+  claim identical(result.min_score, rule.min_score)
+
+  Thresholds {
+    possible_square: square_of(max(rule.min_score - score_error, 0.0)),
+    certain_square: square_of(max(rule.min_score + score_error, min_estimate)),
     accident_bound: F32(-2.0 * margin * rule.ln_max_chance),
+    min_score: proof_only(rule.min_score),
   }
 }
+
+fn square_of(score: F64) -> F32 { F32(score * score) }
+
+pub fn Scores.new(rule: MatchRule) -> Scores { Scores { thresholds: Thresholds(rule) } }
 
 pub fn Scores.is_empty(self) -> Bool { @groups == 0 }
 
@@ -66,34 +89,13 @@ pub simd fn Scores.record(
   var groups = u64(groups_of(comparison.passed))
   @groups |= u32(groups)
   @has_turned |= is_turned
-  (possible_square, certain_square, bound) = (@possible_square, @certain_square, @accident_bound)
+  thresholds = @thresholds
   edit bests = if is_turned { @turned } else { @unturned }
   while groups != 0 {
     group = masks.first_set_bit(groups)
     groups = masks.clear_first_set_bit(groups)
     overlaps = comparison.overlaps(panel, group)
-
-    group_bit = u32(1) << group
-    var best = bests[group], possible = [F32(0); group_size], certain = [F32(0); group_size]
-    for k in 0..group_size {
-      (both, only_first, only_second, neither) = cells(overlaps, k)
-      (first, second) = (both + only_first, both + only_second)
-      excess = both * neither - only_first * only_second
-      product = first * second
-      square =
-        excess * excess.abs() / (product * ((neither + only_second) * (neither + only_first)))
-
-      // This is the test in MatchRule.is_clearly_no_accident.
-      total = first + only_second + neither
-      is_no_accident = excess * excess > bound * total * (product + excess * F32(1.0 / 3.0))
-      has_passed = (comparison.passed[k] & group_bit) != 0
-      possible[k] = if has_passed & (square > possible_square) { square } else { 0.0 }
-      certain[k] = if is_no_accident & (square >= certain_square) { possible[k] } else { 0.0 }
-      best[k] = if certain[k] > best[k] { certain[k] } else { best[k] }
-    }
-
-    bests[group] = best
-    var unsure = u64(masks.bitmask_x16(k => possible[k] > certain[k]))
+    var unsure = u64(thresholds.record_sure(edit bests[group], overlaps, comparison.passed, group))
     while unsure != 0 {
       k = masks.first_set_bit(unsure)
       unsure = masks.clear_first_set_bit(unsure)
@@ -110,13 +112,97 @@ pub simd fn Scores.record(
   }
 }
 
+// Records the lanes of a group that passed the screen and are sure to match. Returns a bit for each
+// lane that's too close to call.
+inline fn Thresholds.record_sure(
+  self,
+  edit bests: SquareRow,
+  overlaps: Overlaps,
+  passed: Column,
+  group: Group,
+) -> u16 {
+  // What's recorded has an exact score that's high enough, and so is above what luck predicts.
+  claim every k: Lane { @is_safe(overlaps.at(k), (old bests)[k], bests[k]) }
+
+  // A lane with such a score is recorded, or else is left to the exact code.
+  claim every k: Lane {
+    if @is_in_reach(overlaps.at(k)) and bit_at(passed, group, k) == 1 and (old bests)[k] >= 0.0 {
+      bests[k] > 0.0 or has_bit(u64(result), k)
+    }
+  }
+
+  var best = bests, possible = [F32(0); group_size], certain = [F32(0); group_size]
+  for k in 0..group_size {
+    invariant every lane in 0..k { @is_safe(overlaps.at(lane), bests[lane], best[lane]) }
+    invariant every lane in 0..k {
+      if @is_in_reach(overlaps.at(lane))
+          and bit_at(passed, group, lane) == 1
+          and bests[lane] >= 0.0 {
+        best[lane] > 0.0 or possible[lane] > certain[lane]
+      }
+    }
+
+    invariant every lane in k..group_size { identical(best[lane], bests[lane]) }
+
+    (square, is_possible, is_certain) = @judge(cells_of(overlaps, k))
+    proof if overlaps.total[k] <= max_proved_dies {
+      verdicts_hold(self, overlaps.at(k), cells_of(overlaps, k))
+    }
+
+    has_passed = has_lane(passed, group, k)
+    possible[k] = if has_passed & is_possible { square } else { 0.0 }
+    certain[k] = if is_certain { possible[k] } else { 0.0 }
+    best[k] = if certain[k] > best[k] { certain[k] } else { best[k] }
+  }
+
+  bests = best
+  masks.bitmask_x16(k => possible[k] > certain[k])
+}
+
+spec fn Thresholds.is_safe(self, overlap: Overlap, before: F32, after: F32) -> Bool {
+  if after > before >= 0.0 and overlap.total <= max_proved_dies { overlap.score() >= @min_score }
+}
+
+spec fn Thresholds.is_in_reach(self, overlap: Overlap) -> Bool {
+  overlap.score() >= @min_score
+    and overlap.score() >= score_error
+    and overlap.total <= max_proved_dies
+}
+
+// Returns the square of the score, whether the maps may match, and whether they're sure to.
+inline fn Thresholds.judge(self, cells: Cells) -> (F32, Bool, Bool) {
+  (square, excess) = (cells.square(), cells.excess())
+
+  // This is the test in MatchRule.is_clearly_no_accident.
+  total = cells.first() + F32(cells.only_second) + F32(cells.neither)
+  is_no_accident = excess * excess
+    > @accident_bound * total * (cells.first() * cells.second() + excess * F32(1.0 / 3.0))
+  (square, square > @possible_square, is_no_accident & (square >= @certain_square))
+}
+
 // How many dies failed on both maps, on only the first, on only the second, and on neither.
-inline fn cells(overlaps: Overlaps, k: Int) -> (F32, F32, F32, F32) {
+data Cells { both: u32, only_first: u32, only_second: u32, neither: u32 }
+
+inline fn cells_of(overlaps: Overlaps, k: Lane) -> Cells {
   both = overlaps.shared[k]
   only_second = overlaps.second[k] - both
   neither = overlaps.total[k] - overlaps.first[k] - only_second
-  (F32(both), F32(overlaps.first[k] - both), F32(only_second), F32(neither))
+  Cells { both, only_first: overlaps.first[k] - both, only_second, neither }
 }
+
+inline fn Cells.first(self) -> F32 { F32(@both) + F32(@only_first) }
+inline fn Cells.second(self) -> F32 { F32(@both) + F32(@only_second) }
+
+inline fn Cells.excess(self) -> F32 {
+  F32(@both) * F32(@neither) - F32(@only_first) * F32(@only_second)
+}
+
+inline fn Cells.spread(self) -> F32 {
+  @first() * @second() * ((F32(@neither) + F32(@only_second)) * (F32(@neither) + F32(@only_first)))
+}
+
+// It has the score's sign, and isn't a number if a map is clean or dead.
+inline fn Cells.square(self) -> F32 { @excess() * @excess().abs() / @spread() }
 
 // Adds each lane's weight to its sum, returns the weights' total, and forgets the scores.
 pub simd fn Scores.add_weights(
