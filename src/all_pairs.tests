@@ -1,6 +1,6 @@
 import random
 import ./helpers { batch_of, coin_flips, related_maps }
-import ./plain { PlainStudy }
+import /check/plain { PlainStudy }
 import ./rotation
 import ./scores { tolerance }
 import ./wafer { Die, Grid }

@@ -1,5 +1,6 @@
 import random
-import ./helpers { batch_of, dies_of, plain_overlap, random_map, with_a_tested_die }
+import ./helpers { batch_of, dies_of, random_map, with_a_tested_die }
+import /check/plain { plain_overlap }
 import ./counters { lane_count }
 import ./helpers
 import ./rotation

@@ -1,6 +1,6 @@
 import random
 import ./helpers { batch_of, related_maps }
-import ./plain { PlainStudy }
+import /check/plain { PlainStudy }
 import ./wafer { Die, Grid }
 
 const grid = Grid { width: 11, height: 11 }
@@ -82,7 +82,7 @@ test "finds the plain version's families, and their composites" (seed: u64) {
   batch = batch_of(shape, maps)
   families = find_families(batch, Matcher(batch, rotation_count, min_score), min_size)
   plain = PlainStudy(shape, maps, rotation_count, min_score)
-  expect families.map(family => family.members) == plain.families(min_size)
+  expect families.map(family => family.members) == plain.families(plain.typicality(), min_size)
   for family in families {
     var composite = plain.stack(family.members)
     composite.crop(batch.outline)

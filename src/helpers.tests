@@ -1,6 +1,5 @@
 // Helpers for the tests of several modules.
 import random
-import ./overlap { Overlap }
 import ./rotation
 import ./batch { Batch, BatchBuilder }
 import ./routes { Machine }
@@ -84,20 +83,6 @@ pub fn related_maps(edit rng: random.Rng, grid: Grid, count: Size) -> List<List<
     for _ in 0..rng.below(max_changes + 1) { dies[rng.below(dies.size)] = Die.all[rng.below(3)] }
     with_a_tested_die(dies)
   })
-}
-
-// The plain version of the vector code.
-pub fn plain_overlap(a: [Die], b: [Die]) -> Overlap {
-  var overlap = Overlap { total: 0, first: 0, second: 0, shared: 0 }
-  for at in 0..a.size {
-    if a[at] is :untested or b[at] is :untested { continue }
-    overlap.total += 1
-    if a[at] is :failed { overlap.first += 1 }
-    if b[at] is :failed { overlap.second += 1 }
-    if a[at] is :failed and b[at] is :failed { overlap.shared += 1 }
-  }
-
-  overlap
 }
 
 // Each route is the names of a wafer's machines, with spaces between them.

@@ -1,7 +1,7 @@
 import random
 import ./helpers { batch_of, related_maps }
 import ./typicality { exact_typicality }
-import ./plain { PlainStudy }
+import /check/plain { PlainStudy }
 import ./wafer { Grid }
 
 const grid = Grid { width: 9, height: 9 }

@@ -1,5 +1,6 @@
 import random
-import ./helpers { dies_of, plain_overlap, random_map }
+import ./helpers { dies_of, random_map }
+import /check/plain { plain_overlap }
 
 fn turned(width: Size, map: Str, degrees: F64) -> List<Die> {
   dies = dies_of(map)

@@ -1,6 +1,6 @@
 import random
 import ./helpers { batch_of, coin_flips }
-import ./plain { PlainStudy }
+import /check/plain { PlainStudy }
 import ./rotation
 import ./wafer { Die, Grid }
 

@@ -1,5 +1,6 @@
 import random
-import ./helpers { batch_of, plain_overlap, random_map, with_a_tested_die }
+import ./helpers { batch_of, random_map, with_a_tested_die }
+import /check/plain { plain_overlap }
 import ./wafer { Grid }
 
 test "a map is kept whole, however far apart its failures and holes are" {

@@ -1,6 +1,7 @@
 #!/bin/sh
-# The plain version in src/plain.tests is too slow for a large batch. These are the checksums of
-# the reports that the program printed before it was tuned, with every count and angle in them.
+# These are the checksums of the reports that the program printed before it was tuned, with every
+# count and angle in them. If the report is changed on purpose, replace them: plain_answers.sh checks
+# the answers themselves.
 set -eu
 
 expect_report() {

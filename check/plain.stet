@@ -1,12 +1,27 @@
 // The plain version of the search for families: die by die, with no bits, bounds or estimates.
 // The tuned code has to give exactly its answers.
 import parallel
-import ./composite { Composite }
-import ./helpers { plain_overlap }
-import ./matching { Match }
-import ./overlap { ExactTest, Overlap }
-import ./rotation { Rotation }
-import ./wafer { Die, Grid }
+import /src/composite { Composite }
+import /src/matching { Match }
+import /src/overlap { ExactTest, Overlap }
+import /src/rotation { Rotation }
+import /src/wafer { Die, Grid }
+
+// The plain version of the vector code.
+pub simd fn plain_overlap(a: [Die], b: [Die]) -> Overlap {
+  require a.size == b.size
+
+  var total = 0, first = 0, second = 0, shared = 0
+  for at in 0..a.size {
+    is_tested = (a[at] != :untested) & (b[at] != :untested)
+    total += Int(is_tested)
+    first += Int(is_tested & (a[at] == :failed))
+    second += Int(is_tested & (b[at] == :failed))
+    shared += Int((a[at] == :failed) & (b[at] == :failed))
+  }
+
+  Overlap { total, first, second, shared }
+}
 
 pub type PlainStudy {
   grid: Grid,
@@ -78,8 +93,8 @@ pub fn PlainStudy.typicality(self) -> List<F64> {
 }
 
 // The members of each family, with the largest first.
-pub fn PlainStudy.families(self, min_size: Size) -> List<List<Match>> {
-  var candidates = @candidates(min_size)
+pub fn PlainStudy.families(self, typicality: [F64], min_size: Size) -> List<List<Match>> {
+  var candidates = @candidates(typicality, min_size)
   while @settle(candidates).find_last_where(members => members.size < min_size) is some(at) {
     _ = candidates.remove(at)
   }
@@ -87,8 +102,7 @@ pub fn PlainStudy.families(self, min_size: Size) -> List<List<Match>> {
   @settle(candidates).sorted_by(members => -members.size)
 }
 
-fn PlainStudy.candidates(self, min_size: Size) -> List<Candidate> {
-  typicality = @typicality()
+fn PlainStudy.candidates(self, typicality: [F64], min_size: Size) -> List<Candidate> {
   var candidates = List<Candidate>(), is_placed = List.filled(@maps.size, false)
   for seed in List.filled_by(@maps.size, at => at).sorted_by(at => -typicality[at]) {
     if is_placed[seed] or typicality[seed] == 0.0 { continue }
