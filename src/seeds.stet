@@ -15,6 +15,11 @@ pub type Seeds { waiting: List<Seed> }
 
 // Leaves out the wafers that match no other.
 pub fn Seeds.new(batch: Batch, matcher: Matcher) -> Seeds {
+  // `confirm_first` relies on each estimate being within the tolerance.
+  tested claim every wafer in 0..batch.wafers.size {
+    is_close(result.estimate_for(wafer), exact_typicality(batch, matcher, wafer))
+  }
+
   var waiting = List<Seed>()
   for wafer, typicality in reverse estimate_typicality(batch, matcher) {
     if typicality > 0.0 {
@@ -25,6 +30,14 @@ pub fn Seeds.new(batch: Batch, matcher: Matcher) -> Seeds {
   // Positive floats sort as their bits do.
   waiting.sort_by_int(seed => Int(seed.typicality.bits()))
   Seeds { waiting }
+}
+
+spec fn Seeds.estimate_for(self, wafer: Int) -> F64 {
+  @waiting.first_where(seed => seed.wafer == wafer)?.typicality else 0.0
+}
+
+spec fn is_close(estimate: F64, exact: F64) -> Bool {
+  (estimate - exact).abs() <= tolerance * exact
 }
 
 pub fn Seeds.first(self) -> Size? { @waiting.last()?.wafer }
