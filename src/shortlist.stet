@@ -67,6 +67,12 @@ pub spec fn Shortlist.misses_no_one(
   }
 }
 
+pub spec fn Shortlist.repeats_no_machine(self) -> Bool {
+  every a in 0..@rows.size, b in 0..@rows.size, name in @rows[a].names {
+    if @rows[b].names.has(name) { a == b }
+  }
+}
+
 pub spec fn Shortlist.is_right_for(
   self,
   wafers: [Entry],
@@ -81,6 +87,7 @@ pub spec fn Shortlist.is_right_for(
   })
     and @misses_no_one(wafers, family, top, exact_test)
     and @rows.size <= top
+    and @repeats_no_machine()
     and every later in 0..@rows.size, earlier in 0..later {
       @rows[earlier].ln_chance <= @rows[later].ln_chance
     }

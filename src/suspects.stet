@@ -57,6 +57,12 @@ pub spec fn Suspect.is_right_for(
     }
 }
 
+pub spec fn repeats_no_machine(ranking: [Suspect]) -> Bool {
+  every a in 0..ranking.size, b in 0..ranking.size, machine in ranking[a].machines {
+    if ranking[b].machines.has(machine) { a == b }
+  }
+}
+
 // It has just the machines that earn a place, with the least likely to be innocent first.
 pub spec fn is_ranking(
   ranking: [Suspect],
@@ -65,6 +71,7 @@ pub spec fn is_ranking(
   exact_test: ExactTest,
 ) -> Bool {
   (every suspect in ranking { suspect.is_right_for(routes, family, exact_test) })
+    and repeats_no_machine(ranking)
     and (every machine: Machine, overlap: Overlap {
       if is_visited(routes, machine)
           and has_counts(overlap, routes, family, machine)
@@ -111,6 +118,10 @@ fn rank_for_family(
     }
   }
 
+  proved require every a in 0..all_histories.size, b in 0..all_histories.size, machine in all_histories[a].machines {
+    if all_histories[b].machines.has(machine) { a == b }
+  }
+
   claim is_ranking(result, routes, family, exact_test)
 
   wafer_count = routes.sum(route => route.wafer_count)
@@ -118,6 +129,11 @@ fn rank_for_family(
   var ranking = List<Suspect>()
   for done, history in all_histories {
     invariant every suspect in ranking { suspect.is_right_for(routes, family, exact_test) }
+    invariant repeats_no_machine(ranking)
+    invariant every suspect in ranking {
+      any earlier in all_histories[..done] { suspect.machines == earlier.machines }
+    }
+
     invariant every earlier in all_histories[..done], overlap: Overlap {
       if has_counts(overlap, routes, family, earlier.machines[0])
           and earns_a_place(overlap, exact_test) {
