@@ -1,5 +1,6 @@
 import random
 import ./helpers { batch_with, dies_of }
+import ./invent { invent_wafer }
 import ./overlap { Overlap }
 import ./wafer { Grid, Wafer }
 
@@ -133,6 +134,17 @@ test "the printed names and counts are true of the wafers, at any --top" (seed: 
         == "{shared}/{family.size} {second - shared}/{40 - family.size}"
     }
   }
+}
+
+test "the order of the wafers in the input makes no difference" (seed: u64) {
+  var rng = random.new(seed)
+  shape = Grid { width: 9, height: 9 }
+  var wafers = List.filled_by(30, index => invent_wafer(shape, Int(seed % 1000), index))
+  options = Options { rotations: 4, min_size: 2, details: true }
+  in_order = report(batch_with(shape, wafers), options)
+  expect in_order.starts_with("30 wafers on a 9 x 9 grid, compared in 4 rotations.\n")
+  rng.shuffle(edit wafers)
+  expect report(batch_with(shape, wafers), options) == in_order
 }
 
 expect scientific(0.0999.ln()) == "1.0e-1"

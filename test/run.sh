@@ -37,5 +37,10 @@ expect_culprits 'CMP-2 CVD-1 ETCH-3 ROBOT-4'
 expect_exit 2 "$PROGRAM" find missing
 expect_text err 'no such file or folder'
 
+if [ -w /dev/full ]; then
+  expect_exit 3 sh -c '"$PROGRAM" find in > /dev/full'
+  expect_text err 'the output is incomplete'
+fi
+
 expect_exit 0 "$PROGRAM" --help
 expect_text out usage
