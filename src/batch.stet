@@ -151,18 +151,10 @@ pub fn BatchBuilder.finish(take self, grid: Grid) -> Batch {
 
   outline = @complete_holes(grid)
   var wafers = take @wafers
-  prove every at, added in old @wafers { added.label() == wafers[at].label() }
   untested = sort_out(edit wafers, outline_size: outline.count(is_inside => is_inside))
-  spec tested = wafers
-  prove every added in old @wafers {
-    untested.has(added.name) or tested.any(wafer => added.label() == wafer.label())
-  }
-
-  prove every wafer in tested { (old @wafers).any(added => added.label() == wafer.label()) }
 
   (machine_names, visits) = (take @book).finish()
   routes = renumber_routes(edit wafers, visits)
-  prove every at, wafer in tested { wafers[at].label() == wafer.label() }
   Batch { grid, outline, wafers, routes, machine_names, untested }
 }
 

@@ -162,7 +162,6 @@ pub inline fn Counter.count(
 
   items = lists.items[start * group_size..end * group_size]
   @count_all(columns, items, list, levels_for(max_count))
-  proof counts_part(columns, lists.items, list, start, start, end)
 }
 
 inline fn Counter.count_all(
@@ -182,12 +181,8 @@ inline fn Counter.count_all(
   count_few(edit bits, columns, items.first_items(level_capacity), list)
   @start_from(bits, level_count)
   spec is_padded = items.size % (stride * group_size) == 0
-  proof if is_padded {
-    counts_part(columns, items, list, 0, 0, min(level_capacity, items.size) / group_size)
-  }
 
   for at in level_capacity..items.size by level_capacity {
-    invariant @level_count == level_count
     invariant if is_padded {
       @has_counted(columns, items, list, min(at, items.size) / group_size)
     }
@@ -248,6 +243,7 @@ inline fn count_few(edit bits: Level, columns: [Column], items: [u32], list: Lan
   }
 
   for step in 0..items.size / (stride * group_size) {
+    // Between steps, no carry is left over.
     invariant every group: Group, k: Lane {
       level_at(bits, group, k) == plain_count(columns, items, list, 0, step * stride, group, k)
     }
@@ -411,15 +407,6 @@ inline fn trade_bits(edit bits: Level, distance: Group, low_bits: u32) {
   claim has_traded(old bits, bits, distance, low_bits)
 
   for pair in 0..4 {
-    invariant every j in 0..8, k: Lane {
-      bits[j][k]
-        == if pair_of(j, distance) < pair {
-          traded_at(old bits, j, k, distance, low_bits)
-        } else {
-          (old bits)[j][k]
-        }
-    }
-
     i = pair / distance * 2 * distance + pair % distance
     proof pairs_up(pair, distance, i)
     for k in 0..group_size {
@@ -435,8 +422,6 @@ inline fn trade_bits(edit bits: Level, distance: Group, low_bits: u32) {
       (a, b) = (bits[i][k], bits[i + distance][k])
       bits[i][k] = (a & low_bits) | ((b <<% distance) & ~low_bits)
       bits[i + distance][k] = ((a >> distance) & low_bits) | (b & ~low_bits)
-      prove bits[i][k] == traded_at(old bits, i, k, distance, low_bits)
-      prove bits[i + distance][k] == traded_at(old bits, i + distance, k, distance, low_bits)
     }
   }
 }

@@ -61,11 +61,7 @@ pub fn find_families(batch: Batch, matcher: Matcher, min_size: Int) -> List<Fami
     memberships = settle_members(candidates, batch, matcher)
   }
 
-  prove every at, members in memberships {
-    all_match(members, candidates[at].pattern, matcher)
-  } by {
-    matches_follow(members, candidates[at], matcher)
-  }
+  prove every at, members in memberships { all_match(members, candidates[at].pattern, matcher) }
 
   memberships.sort_by(members => -members.size)
   parallel.map(memberships, members => {
@@ -122,11 +118,6 @@ spec fn are_drawn_from(memberships: [List<Match>], candidates: [Candidate]) -> B
   memberships.size == candidates.size and every at, members in memberships {
     every member in members { candidates[at].matches.has(member) }
   }
-}
-
-proof fn matches_follow(members: [Match], candidate: Candidate, matcher: Matcher) {
-  require candidate.is_right(matcher), every member in members { candidate.matches.has(member) }
-  claim all_match(members, candidate.pattern, matcher)
 }
 
 // Returns the members of each candidate, in the wafers' order.

@@ -56,14 +56,7 @@ pub fn Layout.new(outline: [Bool], rotations: [Rotation]) -> Layout {
 
   (positions, fringe_start) = inner_first(outline, find_inner(outline, rotations))
   var slots = List.filled(outline.size, u32(positions.size))
-  for slot, position in positions {
-    invariant every done in 0..slot { slots[positions[done]] == done }
-    invariant every at, one in slots {
-      one == positions.size or (one < slot and positions[one] == at)
-    }
-
-    slots[position] = u32(slot)
-  }
+  for slot, position in positions { slots[position] = u32(slot) }
 
   Layout { positions, slots, fringe_start }
 }

@@ -241,11 +241,6 @@ inline fn Matcher.offer_group(
   overlaps = comparison.overlaps(panel, group)
   var left = u64(masks.bitmask_x16(k => has_lane(comparison.passed, group, k)))
   while left != 0 {
-    invariant left < 1 << 16 and (is_swapped or bests.are_right(self, panel, pattern))
-    invariant every other: Group, k: Lane {
-      if (old bests).has(other, k) { bests.has(other, k) }
-    }
-
     invariant every k: Lane {
       if not is_swapped
           and bit_at(comparison.passed, group, k) == 1

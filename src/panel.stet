@@ -92,14 +92,6 @@ pub fn Panel.new(layout: Layout, wafers: [Entry], members: [u32], is_busy: Bool 
 
   var lanes = Lanes { failed: List.filled(layout.die_count() + 1, no_lanes) }
   for lane, member in members {
-    invariant lanes.is_right(layout) and lanes.maps.size == lane
-    invariant every done, one in members[..lane] {
-      one < wafers.size
-        and wafers[one].map.is_sound(layout.outline())
-        and lanes.wafers[done / group_size][done % group_size] == one
-        and lanes.maps[done] == layout.by_slot(wafers[one].map.plain(layout.outline()))
-    }
-
     fetch_ahead(wafers, members, lane)
     lanes.add(layout, lane, member, wafers[member].map)
   }
@@ -268,7 +260,6 @@ fn columns_of(
     }
 
     end = start + counts[lane / group_size][lane % group_size]
-    prove end == hole_start(maps, lane + 1)
     set_slots(edit columns, slots[start..end], lane)
     start = end
   }

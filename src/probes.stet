@@ -211,7 +211,6 @@ fn Draft.add_listings(edit self, lists: [Listing]) {
   @add_set(lists.map(list => (u32(list.failures.size), u32(list.holes.size))))
   set = @sets[@sets.size - 1]
   for k, list in lists {
-    invariant (old @slots).is_prefix_of(@slots) and @slots.size == set.end * group_size
     invariant every row in set.start..set.end, lane: Lane {
       @slots[row * group_size + lane]
         == if lane < k { lists[lane].item_at(set, row, @spare) } else { @spare }

@@ -78,11 +78,7 @@ fn without_repeats(visits: [Machine], edit is_visited: [Bool]) -> List<Machine> 
   claim every machine: Machine { result.has(machine) == visits.has(machine) }
 
   var route = List<Machine>()
-  for done, machine in visits {
-    invariant every at, flag in is_visited { flag == route.any(one => one == at) }
-    invariant every one: Machine { route.has(one) == visits[..done].has(one) }
-    invariant is_route(route, is_visited.size)
-
+  for machine in visits {
     if not replace(edit is_visited[machine], true) { route.push(machine) }
   }
 

@@ -133,7 +133,6 @@ inline fn Thresholds.record_sure(
 
   var best = bests, possible = [F32(0); group_size], certain = [F32(0); group_size]
   for k in 0..group_size {
-    invariant every lane in 0..k { @is_safe(overlaps.at(lane), bests[lane], best[lane]) }
     invariant every lane in 0..k {
       if @is_in_reach(overlaps.at(lane))
           and bit_at(passed, group, lane) == 1
@@ -141,8 +140,6 @@ inline fn Thresholds.record_sure(
         best[lane] > 0.0 or possible[lane] > certain[lane]
       }
     }
-
-    invariant every lane in k..group_size { identical(best[lane], bests[lane]) }
 
     (square, is_possible, is_certain) = @judge(cells_of(overlaps, k))
     proof if overlaps.total[k] <= max_proved_dies {

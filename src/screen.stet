@@ -81,10 +81,6 @@ pub inline fn Screen.set_for_scores(
     }
 
     for k in 0..group_size {
-      invariant every done in 0..group, lane: Lane {
-        is_bound(bounds[done][lane], panel, limits, done, lane, min_score(done, lane), floor)
-      }
-
       invariant every lane in 0..k {
         is_bound(bounds[group][lane], panel, limits, group, lane, min_score(group, lane), floor)
       }

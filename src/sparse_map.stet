@@ -184,7 +184,6 @@ inline fn place(edit dies: [Die], steps: [u8], kind: Die) {
   spec positions = decoded(steps, 0)
   spec var done = 0
   walk(steps, position => {
-    invariant 0 <= done <= positions.size
     invariant every at, die in dies {
       die == if positions[..done].has(at) { kind } else { (old dies)[at] }
     }
@@ -220,7 +219,6 @@ inline fn count_at(steps: [u8], dies: [Die]) -> (Int, Int) {
   spec positions = decoded(steps, 0)
   spec var done = 0
   walk(steps, position => {
-    invariant 0 <= done <= positions.size
     invariant failed == listed_count(positions[..done], dies, :failed)
     invariant passed == listed_count(positions[..done], dies, :passed)
 

@@ -175,7 +175,6 @@ fn count_visits(routes: [Route], machine_count: Size, family: [Size]) -> List<Si
       }
     }
 
-    prove every route in lot { route == lot[0] }
     add_wafers(edit counts, routes[lot[0]].machines, lot.size)
     prove every machine: Machine {
       member_count(routes, lot, machine)

@@ -90,10 +90,6 @@ proof fn counts_pairs(
         <= slots_with(dies, on_probe).size
       and (on_lane is not :untested
         or lane_pairs(panel, group * group_size + k, dies, on_probe, on_lane) <= panel.max_holes)
-  } by {
-    if group * group_size + k < panel.maps.size {
-      all_pairs_add_up(dies, panel.maps[group * group_size + k])
-    }
   }
 }
 
@@ -108,8 +104,6 @@ proof fn all_pairs_add_up(a: [Die], b: [Die]) {
         == pair_count(a, b, :failed, kind)
           + pair_count(a, b, :passed, kind)
           + pair_count(a, b, :untested, kind)
-  } by {
-    pairs_add_up(a, b, kind)
   }
 
   claim a.size

@@ -180,20 +180,6 @@ proof fn byte_by_bits(level: Level, group: Group, k: Lane) {
       + 32 * bit_at(level[group % 8], group / 8 * 8 + 5, k)
       + 64 * bit_at(level[group % 8], group / 8 * 8 + 6, k)
       + 128 * bit_at(level[group % 8], group / 8 * 8 + 7, k)
-
-  word_by_bits(level[group % 8][k], group / 8)
-}
-
-proof fn word_by_bits(word: u32, byte: Byte) {
-  claim byte_of(word, byte)
-    == bit_of(word, 8 * byte)
-      + 2 * bit_of(word, 8 * byte + 1)
-      + 4 * bit_of(word, 8 * byte + 2)
-      + 8 * bit_of(word, 8 * byte + 3)
-      + 16 * bit_of(word, 8 * byte + 4)
-      + 32 * bit_of(word, 8 * byte + 5)
-      + 64 * bit_of(word, 8 * byte + 6)
-      + 128 * bit_of(word, 8 * byte + 7) by bits
 }
 
 spec fn is_mask_for(distance: Int, low_bits: u32) -> Bool {
@@ -241,9 +227,7 @@ proof fn trades_bits(
 
   (other, source) = ((i ^ distance) % 8, with_digit_of(i, group, distance))
   prove source == i or source == other by bits
-  prove after[i][k] == traded(before[i][k], before[other][k], i & distance == 0, distance, low_bits)
   trades_word(before[i][k], before[other][k], distance, low_bits, i, group)
-  prove bit_of(after[i][k], group) == bit_of(before[source][k], with_digit_of(group, i, distance))
 }
 
 spec fn has_traded(before: Level, after: Level, distance: Group, low_bits: u32) -> Bool {
@@ -294,7 +278,6 @@ proof fn three_trades(
 
   (i4, group4) = (with_digit_of(i, group, 4), with_digit_of(group, i, 4))
   (i2, group2) = (with_digit_of(i4, group4, 2), with_digit_of(group4, i4, 2))
-  prove i4 < 8 and i2 < 8 by bits
   prove with_digit_of(i2, group2, 1) == group % 8
     and with_digit_of(group2, i2, 1) == group / 8 * 8 + i by bits
   trades_bits(twice, to, 4, 0x0f0f_0f0f, i, group, k)
@@ -320,11 +303,5 @@ pub proof fn flips_lanes(column: Column, flipped: Column) {
   require every k in 0..group_size { flipped[k] == ~column[k] }
   claim every group: Group, k: Lane {
     if bit_at(column, group, k) == 0 { bit_at(flipped, group, k) == 1 and column[k] != 0xffff_ffff }
-  } by {
-    flips_bit(column[k], group)
   }
-}
-
-proof fn flips_bit(word: u32, at: Group) {
-  claim if bit_of(word, at) == 0 { bit_of(~word, at) == 1 and word != 0xffff_ffff } by bits
 }

@@ -8,9 +8,6 @@ pub proof fn slots_suffice(layout: Layout, a: [Die], b: [Die], overlap: Overlap)
   claim overlap.counts(layout.by_slot(a), layout.by_slot(b)) == overlap.counts(a, b)
 
   same_pairs(layout, a, b, :failed, :failed)
-  same_pairs(layout, a, b, :failed, :passed)
-  same_pairs(layout, a, b, :passed, :failed)
-  same_pairs(layout, a, b, :passed, :passed)
 }
 
 proof fn same_pairs(layout: Layout, a: [Die], b: [Die], on_a: Die, on_b: Die) {

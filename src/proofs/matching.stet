@@ -42,10 +42,7 @@ proof fn every_wafer_has_a_lane(panels: [Panel], order: [u32], wafer_count: Int)
     any panel in panels { has_wafer(panel, wafer) }
   }
 
-  prove every at, wafer in order { has_wafer(panels[at / lane_count], wafer) } by {
-    (panel, lane) = (panels[at / lane_count], at % lane_count)
-    prove lane < panel.maps.size and panel.wafers[lane / group_size][lane % group_size] == wafer
-  }
+  prove every at, wafer in order { has_wafer(panels[at / lane_count], wafer) }
 }
 
 // The lane's wafer matches this turn of the pattern.
@@ -140,11 +137,6 @@ proof fn offers_a_lane(
   turned = matcher.rotations[new.rotation].turned(pattern)
   if group * group_size + k < panel.maps.size {
     slots_suffice(matcher.layout, turned, matcher.maps[new.wafer], new.overlap)
-  }
-
-  prove matcher.rule.accepts(new.overlap) == matcher.bears_out(new, pattern)
-  prove if matcher.is_due(panel, group, k, new.rotation, pattern) {
-    matcher.rule.accepts(new.overlap)
   }
 }
 

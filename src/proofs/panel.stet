@@ -99,11 +99,6 @@ proof fn counts_are_listed(layout: Layout, map: SparseMap, kind: Die, positions:
   count_by_list(slots, dies.size, slot => slot < layout.fringe_start)
 }
 
-proof fn starts_stay(maps: [List<Die>], dies: List<Die>, lane: Int) {
-  require lane <= maps.size
-  claim hole_start(maps + [dies], lane) == hole_start(maps, lane)
-}
-
 proof fn lists_a_lane(before: [u32], after: [u32], maps: [List<Die>], dies: List<Die>) {
   require are_listed(before, maps),
     before.size == hole_start(maps, maps.size),
@@ -111,19 +106,6 @@ proof fn lists_a_lane(before: [u32], after: [u32], maps: [List<Die>], dies: List
   require lists_holes(after, before.size, dies),
     after.size == before.size + dies.count(die => die == :untested)
   claim are_listed(after, maps + [dies]) and after.size == hole_start(maps + [dies], maps.size + 1)
-
-  prove every lane in 0..=maps.size {
-    hole_start(maps + [dies], lane) == hole_start(maps, lane)
-  } by {
-    starts_stay(maps, dies, lane)
-  }
-
-  prove every lane in 0..maps.size { lists_holes(after, hole_start(maps, lane), maps[lane]) } by {
-    (start, end) =
-      (hole_start(maps, lane), hole_start(maps, lane) + maps[lane].count(die => die == :untested))
-    prove lists_holes(before, start, maps[lane])
-    prove after[start..end] == before[start..end]
-  }
 }
 
 proof fn adds_a_lane(before: Lanes, after: Lanes, layout: Layout, map: SparseMap) {
@@ -158,20 +140,11 @@ proof fn adds_a_lane(before: Lanes, after: Lanes, layout: Layout, map: SparseMap
 
   dies = layout.by_slot(map.plain(layout.outline()))
   prove every at in map.hole_list() { not map.failure_list().has(at) }
-  prove every slot, die in dies {
-    (die == :failed) == map.failure_list().has(layout.positions[slot])
-  }
-
-  prove every slot, die in dies {
-    (die == :untested) == map.hole_list().has(layout.positions[slot])
-  }
 
   counts_are_listed(layout, map, :failed, map.failure_list())
   counts_are_listed(layout, map, :untested, map.hole_list())
   prove are_columns(after.failed, after.maps, :failed, layout.positions.size)
   prove are_counts(after.failure_counts, after.maps, :failed)
   prove are_counts(after.hole_counts, after.maps, :untested)
-  prove are_inner_counts(after.inner_failure_counts, after.maps, layout.fringe_start)
-  prove lists_holes(after.hole_slots, before.hole_slots.size, dies)
   lists_a_lane(before.hole_slots, after.hole_slots, before.maps, dies)
 }

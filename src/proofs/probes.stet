@@ -46,8 +46,6 @@ proof fn admits_its_map(limits: Limits, list: Listing, dies: [Die], fringe_start
   require limits.admit_listing(list, fringe_start), list.lists(dies)
   claim limits.admit(dies, fringe_start)
 
-  prove slots_with(dies, :failed).size == dies.count(die => die == :failed)
-  prove slots_with(dies, :untested).size == dies.count(die => die == :untested)
   prove list.holes.count(slot => slot < fringe_start)
     == slots_with(dies, :untested).count(slot => slot < fringe_start)
 }

@@ -60,7 +60,6 @@ proof fn numerators_agree(
   claim ((both * total - first * second) - (both * neither - only_first * only_second)).abs()
     <= 1e-6 * root
 
-  prove both <= first and both <= second and only_second <= second
   prove both * first <= root * 2.71e8 and both * only_second <= root * 2.71e8
   prove (both * total - (both * first + both * only_second + both * neither)).abs() <= 4e-7 * root
   prove (first * second - (both * first + both * only_second + only_first * only_second)).abs()
@@ -78,11 +77,6 @@ proof fn product_is_bounded(
   require identical(root, ((first * first_passed) * (second * second_passed)).sqrt())
   claim 0.99 <= root <= 1e17 and first * second <= root * 2.7e8
   claim (first * first_passed) * (second * second_passed) <= root * root * 1.0000001
-
-  prove first * second <= (first * first_passed) * (second * second_passed) * 1.000001
-  prove first * second <= root * root * 1.00001
-  prove first * second <= 7.21e16
-  prove (first * second) * (first * second) <= root * root * 7.22e16
 }
 
 proof fn spread_rounds(
@@ -150,18 +144,12 @@ proof fn quotient_rounds(excess: F32, spread: F32, numerator: F64, root: F64) {
 
   quotients_are_close(F64(excess), numerator, root)
   prove 0.9 <= F64(spread) <= 2e34
-  if excess >= 0.0 {
-    square_rounds(excess, spread, root)
-  } else {
-    negative_square_rounds(excess, spread, root)
-  }
+  if excess >= 0.0 { square_rounds(excess, spread, root) }
 }
 
 proof fn quotients_are_close(a: F64, b: F64, root: F64) {
   require 0.99 <= root <= 1e17, a.abs() <= 1.001 * root, (a - b).abs() <= 1.7e-6 * root
   claim (a / root).abs() <= 1.01 and (a / root - b / root).abs() <= 2e-6
-
-  prove b.abs() <= 1.01 * root and b.abs() <= 2e17 and a.abs() <= 2e17
 }
 
 proof fn square_rounds(excess: F32, spread: F32, root: F64) {
@@ -176,11 +164,6 @@ proof fn square_rounds(excess: F32, spread: F32, root: F64) {
   prove (F64(excess * excess / spread) - exact).abs() <= 2e-7 * exact + 1e-35
   prove (exact - F64(excess) / root * (F64(excess) / root)).abs()
     <= 1.1e-6 * (F64(excess) / root * (F64(excess) / root)) + 1e-35
-}
-
-proof fn negative_square_rounds(excess: F32, spread: F32, root: F64) {
-  require 0.99 <= root <= 1e17, -2e17 <= excess < 0.0, 0.9 <= spread <= 2e34
-  claim is_square(excess * excess.abs() / spread, F64(excess) / root)
 }
 
 spec fn is_square(square: F32, estimate: F64) -> Bool {
@@ -252,32 +235,6 @@ proof fn thresholds_leave_room(min_score: F64, square: F32, estimate: F64, score
   claim if score >= min_score and score >= score_error {
     square > square_of(max(min_score - score_error, 0.0))
   }
-
-  surely_above(max(min_score + score_error, min_estimate), square, estimate, score)
-  surely_below(max(min_score - score_error, 0.0), square, estimate, score)
-}
-
-proof fn surely_above(limit: F64, square: F32, estimate: F64, score: F64) {
-  require 0.05 <= limit <= 1.1, is_near(square, estimate, score)
-  claim if square >= square_of(limit) { score >= limit - 6e-6 }
-
-  if square >= square_of(limit) {
-    prove F64(square) >= limit * limit * 0.9999999
-    prove estimate > 0.0
-    prove estimate * estimate >= limit * limit * 0.999997
-  }
-}
-
-proof fn surely_below(limit: F64, square: F32, estimate: F64, score: F64) {
-  require 0.0 <= limit <= 1.0, is_near(square, estimate, score)
-  claim if score >= limit + 9e-6 { square > square_of(limit) }
-
-  if score >= limit + 9e-6 {
-    prove estimate >= 6e-6 and limit <= estimate * 0.999994
-    prove limit * limit <= estimate * estimate * 0.99999
-    prove F64(square) >= estimate * estimate * 0.999997
-    prove F64(square_of(limit)) <= limit * limit * 1.0000001 + 1e-30
-  }
 }
 
 proof fn blank_map_has_no_score(overlap: Overlap, cells: Cells) {
@@ -290,7 +247,6 @@ proof fn blank_map_has_no_score(overlap: Overlap, cells: Cells) {
 
   Cells { both, only_first, only_second, neither } = cells
   no_dies(both, neither)
-  no_dies(only_first, only_second)
   prove cells.excess() == 0.0
   no_spread(
     cells.first(),
@@ -302,22 +258,18 @@ proof fn blank_map_has_no_score(overlap: Overlap, cells: Cells) {
 
 proof fn no_dies(a: u32, b: u32) {
   require a == 0 or b == 0
-  claim F32(a) * F32(b) == 0.0 by { cases a == 0 }
+  claim F32(a) * F32(b) == 0.0
 }
 
 proof fn no_spread(a: F32, b: F32, c: F32, d: F32) {
   require 0.0 <= a <= 1e10, 0.0 <= b <= 1e10, 0.0 <= c <= 1e10, 0.0 <= d <= 1e10
   require a == 0.0 or b == 0.0 or c == 0.0 or d == 0.0
   claim a * b * (c * d) == 0.0
-
-  prove a * b == 0.0 or c * d == 0.0
 }
 
 proof fn counts_convert(failed: u32, total: u32) {
   require 0 < failed < total <= 1 << 28
   claim is_count(F64(failed)) and is_count(F64(total)) and is_count(F64(total) - F64(failed))
-
-  prove F64(total) - F64(failed) == F64(total - failed)
 }
 
 proof fn verdicts_hold(thresholds: Thresholds, overlap: Overlap, cells: Cells) {

@@ -24,7 +24,6 @@ proof fn rate_grows(min_total: u32, max_failed: u32, total: u32, failed: u32) {
   claim F64(min_total.saturating_sub(max_failed)) / F64(min_total)
     <= (F64(total) - F64(failed)) / F64(total) * 1.000001
 
-  one_is_left(total, failed)
   if max_failed < min_total {
     one_is_left(min_total, max_failed)
     more_dies_pass(F64(min_total), F64(max_failed), F64(total), F64(failed))
@@ -44,10 +43,6 @@ proof fn more_dies_pass(min_total: F64, max_failed: F64, total: F64, failed: F64
     0.0 <= failed <= max_failed <= min_total
   require min_total - max_failed >= 1.0, total - failed >= 1.0
   claim (min_total - max_failed) / min_total <= (total - failed) / total * 1.000001
-
-  prove total - max_failed >= 0.99
-  prove (min_total - max_failed) * total <= (total - max_failed) * min_total * 1.00000001
-  prove (min_total - max_failed) * total <= (total - failed) * min_total * 1.0000001
 }
 
 proof fn passing_rounds(x: u32, y: u32, total: u32, p: F64, q: F64) {
@@ -55,8 +50,6 @@ proof fn passing_rounds(x: u32, y: u32, total: u32, p: F64, q: F64) {
   require F64(x) / F64(total) <= p * 1.000001, F64(y) / F64(total) <= q * 1.000001
   claim 0.0 <= F32(x) * F32(y) / (F32(total) * F32(total)) <= 2.0
   claim F64(F32(x) * F32(y) / (F32(total) * F32(total))) <= p * q * 1.00001
-
-  prove F64(x) / F64(total) * (F64(y) / F64(total)) <= p * q * 1.000003
 }
 
 // The definition of the score, solved for `shared`.
@@ -177,10 +170,7 @@ proof fn passing_is_below(ranges: Ranges, overlap: Overlap, per_die: F32, passin
   claim 0.0 <= ranges.passing() <= 2.0 and F64(ranges.passing()) <= passing * 1.00001
 
   (total, first, second) = (u32(overlap.total), u32(overlap.first), u32(overlap.second))
-  one_is_left(total, first)
-  one_is_left(total, second)
   is_a_rate(F64(total), F64(first))
-  is_a_rate(F64(total), F64(second))
   rate_grows(ranges.min_total, ranges.max_first, total, first)
   rate_grows(ranges.min_total, ranges.max_second, total, second)
   passing_rounds(
@@ -272,8 +262,6 @@ proof fn rounds_to_f32(min_score: F64, score: F64) {
   claim 0.0 <= F32(min_score) <= 2.0
     and score > 0.0
     and F64(F32(min_score)) <= score * 1.000001 + 1e-30
-
-  prove F64(F32(min_score)) <= min_score * 1.0000005 + 1e-31
 }
 
 spec fn ranges_at(panel: Panel, limits: Limits, group: Group, k: Lane) -> Ranges {

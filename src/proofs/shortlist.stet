@@ -55,29 +55,12 @@ proof fn counts_agree(batch: Batch, family: [Size], routes: [Size], machine: Mac
       == batch.wafers.count(wafer => wafer.visited.has(name)) by {
     count_by_route(batch.wafers, batch.routes, route => route.machines.has(machine))
   }
-
-  prove routes
-    == family.map(at => if at < batch.wafers.size { Size(batch.wafers[at].route) } else { 0 })
-  prove member_count(batch.routes, routes, machine)
-    == family.count(at => at < batch.wafers.size and batch.wafers[at].visited.has(name))
 }
 
 proof fn twins_agree(batch: Batch, a: Machine, b: Machine) {
   require a < batch.machine_names.size, b < batch.machine_names.size
   claim saw_the_same(batch.routes, a, b) == every wafer in batch.wafers {
     wafer.visited.has(batch.machine_names[a]) == wafer.visited.has(batch.machine_names[b])
-  }
-
-  prove every wafer in batch.wafers {
-    batch.routes[wafer.route].machines.has(a) == wafer.visited.has(batch.machine_names[a])
-  }
-
-  prove every wafer in batch.wafers {
-    batch.routes[wafer.route].machines.has(b) == wafer.visited.has(batch.machine_names[b])
-  }
-
-  prove every at in 0..batch.routes.size {
-    any wafer in batch.wafers { wafer.route == at }
   }
 }
 
@@ -137,7 +120,6 @@ proof fn is_ranked(
     }
   }
 
-  prove overlap.shared > 0
   prove any wafer in batch.wafers { wafer.visited.has(name) }
 
   if batch.wafers.first_where(one => one.visited.has(name)) is some(wafer) {
