@@ -43,6 +43,7 @@ pub spec fn all_match(members: [Match], pattern: [Die], matcher: Matcher) -> Boo
 
 // Returns the families that have at least `min_size` wafers, largest first.
 pub fn find_families(batch: Batch, matcher: Matcher, min_size: Int) -> List<Family> {
+  proved require matcher.maps == batch.maps()
   claim every family in result { family.members.size >= min_size }
   claim every family in result {
     any pattern: List<Die> { all_match(family.members, pattern, matcher) }
