@@ -14,6 +14,8 @@
 4. Turning a map never makes up a die, or counts one twice.
 5. A machine that every wafer visited is never named as a suspect.
 6. Machines that saw exactly the same wafers are always reported together.
+7. A suspect's counts are the true ones, and only `--top` keeps off a machine that earns a place.
+8. No screen or estimate changes an answer: the families are those of a plain search.
 
 ## Other rules
 
