@@ -1,5 +1,5 @@
 import random
-import ./helpers { batch_of, related_maps }
+import ./helpers { batch_of, dies_of, related_maps }
 import ./typicality { exact_typicality }
 import /check/plain { PlainStudy }
 import ./wafer { Grid }
@@ -57,4 +57,19 @@ test "a turn that fits only a little better isn't reported" {
   a[39] = :failed  // These are the dies on either side of the center.
   b[41] = :failed
   expect Matcher(batch_of(grid, [a, b]), 2, 0.3).matches(a).map(one => one.rotation) == [0, 0]
+}
+
+test "a turn that fits exactly 0.1 better isn't reported" {
+  // The map shares 17 of its 20 failures as it lies, which scores 0.7, and 18 with a half turn.
+  pattern = dies_of("XXXXXXXXX XX ......... ......... .. XXXXXXXXX")
+  map = dies_of("XXXXXXXX. .. XX....... ......... .X XXXXXXXXX")
+  matcher = Matcher(batch_of(Grid { width: 40, height: 1 }, [pattern, map]), 2, 0.3)
+  expect matcher.matches(pattern).map(one => one.rotation) == [0, 0]
+}
+
+test "maps match at a risk of exactly 5%" {
+  // Four wafers make six pairs, and each would lose the same die one time in 120.
+  map = dies_of("X" + ".".repeat(119))
+  matcher = Matcher(batch_of(Grid { width: 12, height: 10 }, List.filled(4, map)), 1, 0.3)
+  expect matcher.matches(map).size == 4
 }

@@ -47,6 +47,18 @@ test "a family of all the wafers has no suspects" {
   expect ranking([("ALL", 20), ("HALF", 10)], List.filled_by(20, wafer => wafer)).is_empty()
 }
 
+test "a chance of exactly 5% makes a suspect" {
+  // Of the 300 pairs among 25 wafers, 15 lie within a family of six.
+  routes: List<Text> = List.filled_by(25, wafer => if wafer < 2 { "ALL ETCH" } else { "ALL" })
+  expect rank_named(routes, [0, 1, 2, 3, 4, 5]).map(suspect => suspect.machines) == [["ETCH"]]
+}
+
+test "evidence is strong at exactly 5% for all the machines together" {
+  // Of the 300 pairs among 25 wafers, 3 lie within a family of three. There are five histories.
+  routes = List.filled_by(25, wafer => "OVEN-{wafer % 4}" + (if wafer < 2 { " ETCH" } else { "" }))
+  expect rank_named(routes, [0, 1, 2]).map(suspect => suspect.evidence) == [:strong]
+}
+
 // This goes wafer by wafer, with no routes or numbers.
 fn plain_ranking(routes: [Text], family: [Size]) -> List<Named> {
   var by_visitors = Map<List<Int>, List<Text>>()
