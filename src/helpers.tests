@@ -2,6 +2,7 @@
 import random
 import ./rotation
 import ./batch { Batch, BatchBuilder }
+import ./overlap { Overlap }
 import ./routes { Machine }
 import ./row_bits { RowBits }
 import ./wafer { Die, Grid, Wafer }
@@ -127,4 +128,36 @@ pub fn any_input(edit rng: random.Rng) -> List<u8> {
 
 pub fn coin_flips(edit rng: random.Rng, size: Size) -> List<Die> {
   List.filled_by(size, _ => if rng.chance(0.5) { Die.failed } else { Die.passed })
+}
+
+// Every overlap of `total` items that's above what's expected.
+pub fn overlaps_above_expected(total: Size) -> List<Overlap> {
+  var overlaps = List<Overlap>()
+  for first in 0..=total {
+    for second in 0..=total {
+      for shared in first * second / total + 1..=min(first, second) {
+        overlaps.push(Overlap { total, first, second, shared })
+      }
+    }
+  }
+
+  overlaps
+}
+
+// Whether luck would share so much at most one time in `odds`. This is Fisher's test in whole
+// numbers, so nothing is rounded.
+pub fn is_as_rare_as(overlap: Overlap, odds: Int) -> Bool {
+  Overlap { total, first, second, shared } = overlap
+  var ways = 0
+  for count in shared..=min(first, second) {
+    ways += choose(first, count) * choose(total - first, second - count)
+  }
+
+  ways * odds <= choose(total, second)
+}
+
+fn choose(n: Int, k: Int) -> Int {
+  var ways = 1
+  for done in 0..k { ways = ways * (n - done) / (done + 1) }
+  ways
 }

@@ -1,5 +1,5 @@
 import random
-import ./helpers { batch_with_routes, names_of }
+import ./helpers { batch_with_routes, is_as_rare_as, names_of, overlaps_above_expected }
 
 data Named { machines: List<Text>, overlap: Overlap, ln_chance: F64, evidence: Evidence }
 
@@ -57,6 +57,31 @@ test "evidence is strong at exactly 5% for all the machines together" {
   // Of the 300 pairs among 25 wafers, 3 lie within a family of three. There are five histories.
   routes = List.filled_by(25, wafer => "OVEN-{wafer % 4}" + (if wafer < 2 { " ETCH" } else { "" }))
   expect rank_named(routes, [0, 1, 2]).map(suspect => suspect.evidence) == [:strong]
+}
+
+fn expect_verdict(overlap: Overlap, history_count: Size, exact_test: ExactTest) {
+  history = History { machines: [0], wafer_count: overlap.second }
+  verdict = judge(history, overlap, history_count, exact_test)
+  expect (verdict is not none) == is_as_rare_as(overlap, 20)
+  expect (verdict?.evidence is some(:strong)) == is_as_rare_as(overlap, 20 * history_count)
+}
+
+test "every verdict on up to 30 wafers is the one that whole numbers give" {
+  (total, history_count) = (each(1..=30), each(2, 5))
+  exact_test = ExactTest(total)
+  for overlap in overlaps_above_expected(total) {
+    expect_verdict(overlap, history_count, exact_test)
+  }
+}
+
+test "verdicts at the limits agree with whole numbers on up to 200,000 wafers" (seed: u64) {
+  var rng = random.new(seed)
+  (family_size, history_count) = (rng.between(2, 2000), rng.between(1, 5))
+  total = 20 * family_size * history_count
+  exact_test = ExactTest(total)
+  for first in family_size - 1..=family_size + 1 {
+    expect_verdict(Overlap { total, first, second: 1, shared: 1 }, history_count, exact_test)
+  }
 }
 
 // This goes wafer by wafer, with no routes or numbers.
