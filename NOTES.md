@@ -34,6 +34,7 @@
   wafer may have several `machines` lines.
 - A machine is a suspect if its chance is at most 5%. Machines with one history count once, both toward
   `--top` and in judging whether evidence is strong.
+- A chance that's exactly on its limit is within it. So is one that's over by a part in ten million.
 - A wafer with no tested die is named in the report, and left out of everything else.
 - Wafers are listed by name, and their order in the input makes no difference.
 - A name is any UTF-8 text with no spaces or control characters, and case matters.

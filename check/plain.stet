@@ -43,11 +43,12 @@ pub fn PlainStudy.new(
   PlainStudy { grid, maps, rotations, exact_test: ExactTest(grid.size()), min_score }
 }
 
+// Here and in `best_of`, a little is added to the limit so that rounding can't cross it.
 pub fn PlainStudy.is_match(self, overlap: Overlap) -> Bool {
   try_count = @maps.size * (@maps.size - 1) / 2 * @rotations.size
   overlap.is_above_expected()
     and overlap.score() >= @min_score
-    and @exact_test.ln_chance(overlap) <= (0.05 / F64(try_count)).ln()
+    and @exact_test.ln_chance(overlap) <= (0.05 / F64(try_count)).ln() + 1e-7
 }
 
 // For each of the first `count` wafers, the rotations in which it matches the pattern.
@@ -63,7 +64,7 @@ fn PlainStudy.tries(self, pattern: [Die], count: Size) -> List<List<Match>> {
 }
 
 fn best_of(tries: [Match]) -> Match? {
-  tries.min_by(one => -(one.overlap.score() + (if one.rotation == 0 { 0.1 } else { 0.0 })))
+  tries.min_by(one => -(one.overlap.score() + (if one.rotation == 0 { 0.1 + 1e-12 } else { 0.0 })))
 }
 
 pub fn PlainStudy.matches(self, pattern: [Die]) -> List<Match> {

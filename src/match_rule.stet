@@ -1,12 +1,12 @@
 // Decides whether two maps are alike, from their counts.
-import ./overlap { ExactTest, Overlap }
+import ./overlap { ExactTest, Overlap, ln_limit }
 
 // The risk that's accepted of any match at all in a batch whose dies fail at random.
 const false_match_risk = 0.05
 
-// A turned match has to beat an unturned one by this much. A ring fits at any angle, and would
-// otherwise be reported at whichever one its noise favors.
-pub const unturned_advantage = 0.1
+// A turned match has to beat an unturned one by more than 0.1, however their scores round. A ring
+// fits at any angle, and would otherwise be reported at whichever one its noise favors.
+pub const unturned_advantage = 0.1 + 1e-12
 
 // A bound settles a question only if it does so by this factor, which is far more than rounding.
 pub const margin = 1.001
@@ -25,7 +25,7 @@ pub fn MatchRule.new(die_count: Size, try_count: Size, min_score: MinScore) -> M
   claim identical(result.min_score, min_score)
 
   exact_test = ExactTest(die_count)
-  ln_max_chance = (false_match_risk / F64(try_count)).ln()
+  ln_max_chance = ln_limit(false_match_risk / F64(try_count))
 
   // Sharing n failures is never less likely than picking n given dies out of all of them.
   var min_shared: Size = 1

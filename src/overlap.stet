@@ -80,6 +80,10 @@ pub fn ExactTest.ln_chance(self, overlap: Overlap) -> F64 {
   ln_exactly + sum.ln()
 }
 
+// What `ln_chance` may come to for a chance of at most `limit`. Small counts often give just that
+// chance, and its logarithm may round either way.
+pub fn ln_limit(limit: F64) -> F64 { limit.ln() + 1e-7 }
+
 pub fn ExactTest.ln_choose(self, n: Size, k: Size) -> F64 {
   @ln_factorials[n] - @ln_factorials[k] - @ln_factorials[n - k]
 }

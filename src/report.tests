@@ -1,5 +1,5 @@
 import random
-import ./helpers { batch_with, dies_of }
+import ./helpers { batch_with, dies_of, is_as_rare_as }
 import ./invent { invent_wafer }
 import ./overlap { Overlap }
 import ./wafer { Grid, Wafer }
@@ -125,7 +125,7 @@ test "the printed names and counts are true of the wafers, at any --top" (seed: 
     second = wafers.count(one => one.machines.has("{tool}1"))
     shared = family.count(one => one.machines.has("{tool}1"))
     overlap = Overlap { total: 40, first: family.size, second, shared }
-    is_suspect = overlap.is_above_expected() and ExactTest(40).ln_chance(overlap) <= 0.05.ln()
+    is_suspect = overlap.is_above_expected() and is_as_rare_as(overlap, 20)
     own_rows = all_rows.filter(words => words.has("{tool}1") or words.has("{tool}2"))
     expect own_rows.size == Int(is_suspect)
     for words in own_rows {

@@ -1,7 +1,7 @@
 // Ranks the machines that are unusually common in a family's history.
 import parallel
 import ./histories { History, add_wafers, is_visited, saw_the_same, visitor_count }
-import ./overlap { ExactTest, Overlap }
+import ./overlap { ExactTest, Overlap, ln_limit }
 import ./routes { Machine, Route, is_route }
 
 // Machines are unusually common if luck would give them so many of a family at most this often.
@@ -34,11 +34,11 @@ pub spec fn member_count(routes: [Route], family: [Size], machine: Machine) -> I
   family.count(route => route < routes.size and routes[route].machines.has(machine))
 }
 
-// What it takes to be a suspect. `exact_test` is for all the wafers.
+// What it takes to be a suspect, allowing for rounding. `exact_test` is for all the wafers.
 pub spec fn earns_a_place(overlap: Overlap, exact_test: ExactTest) -> Bool {
   overlap.second < overlap.total
     and overlap.shared * overlap.total > overlap.first * overlap.second
-    and exact_test.ln_chance(overlap) <= 0.05.ln()
+    and exact_test.ln_chance(overlap) <= 0.05.ln() + 1e-7
 }
 
 pub spec fn Suspect.is_right_for(
@@ -202,8 +202,8 @@ fn judge(
   if overlap.second >= overlap.total or not overlap.is_above_expected() { return none }
 
   ln_chance = exact_test.ln_chance(overlap)
-  if not (ln_chance <= max_chance.ln()) { return none }
-  evidence: Evidence = if ln_chance <= (max_chance / F64(history_count)).ln() {
+  if not (ln_chance <= ln_limit(max_chance)) { return none }
+  evidence: Evidence = if ln_chance <= ln_limit(max_chance / F64(history_count)) {
     :strong
   } else {
     :weak

@@ -97,8 +97,8 @@ fn plain_ranking(routes: [Text], family: [Size]) -> List<Named> {
     overlap = Overlap { total: routes.size, first: family.size, second: visitors.size, shared }
     if not overlap.is_above_expected() { return none }
     ln_chance = ExactTest(routes.size).ln_chance(overlap)
-    if ln_chance > 0.05.ln() { return none }
-    is_strong = ln_chance <= (0.05 / F64(by_visitors.size)).ln()
+    if not is_as_rare_as(overlap, 20) { return none }
+    is_strong = is_as_rare_as(overlap, 20 * by_visitors.size)
     some(Named { machines, overlap, ln_chance, evidence: if is_strong { :strong } else { :weak } })
   })
 
