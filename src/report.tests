@@ -136,6 +136,17 @@ test "the printed names and counts are true of the wafers, at any --top" (seed: 
   }
 }
 
+test "the order of a wafer's visits doesn't decide which of two tied suspects is listed" {
+  var wafers = sample_wafers()
+  wafers[4].machines = ["WASH", "BAKE"]
+  for edit one in wafers[..3] { one.machines = ["WASH", "BAKE", "OVEN"] }
+  options = Options { top: 1, details: false }
+  rows = printed_rows(report(batch_with(grid, wafers), options))
+
+  wafers[0].machines = ["WASH", "OVEN", "BAKE"]
+  expect printed_rows(report(batch_with(grid, wafers), options)) == rows
+}
+
 test "the order of the wafers in the input makes no difference" (seed: u64) {
   var rng = random.new(seed)
   shape = Grid { width: 9, height: 9 }
