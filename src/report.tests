@@ -147,6 +147,28 @@ test "the order of a wafer's visits doesn't decide which of two tied suspects is
   expect printed_rows(report(batch_with(grid, wafers), options)) == rows
 }
 
+test "the report depends only on which machines each wafer visited" (seed: u64) {
+  var rng = random.new(seed)
+  tools = List.filled_by(12, number => "M{number}")
+  lots = List.filled_by(4, _ => tools.filter(_ => rng.chance(0.5)) + ["WASH"])
+
+  // The first lot is the family, so many of its machines are twins or tie.
+  var wafers = List.filled_by(20, number => {
+    map = if number < 5 { "X".repeat(12) + ".".repeat(13) } else { ".".repeat(25) }
+    wafer("W{number}", lots[number / 5].join(" "), map)
+  })
+
+  options = Options { top: rng.between(1, 8), details: false }
+  expected = report(batch_with(grid, wafers), options)
+  for edit one in wafers {
+    one.machines.append(one.machines.filter(_ => rng.chance(0.3)))
+    rng.shuffle(edit one.machines)
+  }
+
+  rng.shuffle(edit wafers)
+  expect report(batch_with(grid, wafers), options) == expected
+}
+
 test "the order of the wafers in the input makes no difference" (seed: u64) {
   var rng = random.new(seed)
   shape = Grid { width: 9, height: 9 }
