@@ -31,7 +31,8 @@
   one or two positions, and a die that's turned off the grid isn't compared.
 - A picture shades each position by its failure rate among the members that tested it.
 - A machine's history is the set of wafers that it saw. Order and repeat visits don't matter, and a
-  wafer may have several `machines` lines.
+  wafer may have several `machines` lines. Twins are listed by name, and so are suspects with the same
+  counts, even where `--top` cuts between them.
 - A machine is a suspect if its chance is at most 5%. Machines with one history count once, both toward
   `--top` and in judging whether evidence is strong.
 - A chance that's exactly on its limit is within it. So is one that's over by a part in ten million.

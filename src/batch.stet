@@ -211,7 +211,7 @@ fn positions_in(grid: Grid, words: [u64]) -> List<u32> {
   positions
 }
 
-// The order of the routes decides that of tied suspects, so it has to follow the wafers' order.
+// Keeps just the routes that these wafers took, and counts the wafers of each.
 fn renumber_routes(edit wafers: [Entry], take visits: List<List<Machine>>) -> List<Route> {
   claim every at, wafer in wafers {
     identical(wafer, Entry { ..(old wafers)[at], route: wafer.route })

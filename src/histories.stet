@@ -26,9 +26,10 @@ pub spec fn History.is_right_for(self, routes: [Route]) -> Bool {
   }
 }
 
-// The histories, and the machines of each, are in the order of their first visits.
-pub fn find_histories(routes: [Route], machine_count: Size) -> List<History> {
-  proved require every route in routes { is_route(route.machines, machine_count) }
+// The histories, and the machines of each, are in the order of their names. A machine's number
+// depends on the order of the input, so it mustn't settle a tie.
+pub fn find_histories(routes: [Route], machine_names: [Text]) -> List<History> {
+  proved require every route in routes { is_route(route.machines, machine_names.size) }
   claim every history in result { history.is_right_for(routes) }
 
   // Each machine that a wafer visited is in just one of them.
@@ -42,9 +43,9 @@ pub fn find_histories(routes: [Route], machine_count: Size) -> List<History> {
     if result[b].machines.has(machine) { a == b }
   }
 
-  classes = classify(routes, machine_count)
-  wafer_counts = count_wafers(routes, machine_count)
-  visited = first_visited(routes, machine_count)
+  classes = classify(routes, machine_names.size)
+  wafer_counts = count_wafers(routes, machine_names.size)
+  visited = visited_machines(routes, machine_names)
   groups = visited.group_by(machine => classes[machine])
   prove every _, machines in groups { machines.all_distinct(machine => machine) }
   prove every class, machines in groups {
@@ -145,11 +146,12 @@ pub fn add_wafers(edit counts: [Size], machines: [Machine], wafer_count: Size) {
   for machine in machines { counts[machine] += wafer_count }
 }
 
-fn first_visited(routes: [Route], machine_count: Size) -> List<Machine> {
-  claim is_route(result, machine_count)
+// Returns them in the order of their names.
+fn visited_machines(routes: [Route], names: [Text]) -> List<Machine> {
+  claim is_route(result, names.size)
   claim every machine: Machine { result.has(machine) == is_visited(routes, machine) }
 
-  var machines = List<Machine>(), is_listed = List.filled(machine_count, false)
+  var machines = List<Machine>(), is_listed = List.filled(names.size, false)
   for done, route in routes {
     for at, next in route.machines {
       invariant every machine: Machine {
@@ -164,5 +166,6 @@ fn first_visited(routes: [Route], machine_count: Size) -> List<Machine> {
     }
   }
 
+  machines.sort_by(machine => names[machine][..])
   machines
 }

@@ -2,7 +2,7 @@ import ./helpers { batch_with_routes, names_of }
 
 test "machines that saw the same wafers share a history, however often and in whatever order" {
   batch = batch_with_routes(["A B C", "C", "B C A B"])
-  histories = find_histories(batch.routes, batch.machine_names.size)
+  histories = find_histories(batch.routes, batch.machine_names)
   expect histories.map(history => names_of(batch, history.machines)) == [["A", "B"], ["C"]]
   expect histories.map(history => history.wafer_count) == [2, 3]
 }
@@ -13,7 +13,7 @@ test "each machine that was visited is in one history, with just those that saw 
   routes: List<List<Tool>>,
 ) {
   batch = batch_with_routes(routes.map(route => route.map(machine => machine.name).join(" ")))
-  histories = find_histories(batch.routes, batch.machine_names.size)
+  histories = find_histories(batch.routes, batch.machine_names)
   for machine in Tool.all {
     own = histories.filter(history => names_of(batch, history.machines).has(machine.name))
     expect own.size == Int(routes.any(route => route.has(machine)))

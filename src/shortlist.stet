@@ -106,7 +106,7 @@ pub fn shortlists(
   }
 
   family_routes = families.map(family => routes_of(batch, family))
-  rankings = rank_suspects(batch.routes, batch.machine_names.size, family_routes, exact_test)
+  rankings = rank_suspects(batch.routes, batch.machine_names, family_routes, exact_test)
   List.filled_by(rankings.size, at => {
     list = Shortlist(rankings[at], batch.machine_names, top)
     proof names_keep_the_ranking(

@@ -84,22 +84,22 @@ pub spec fn is_ranking(
     }
 }
 
-// Returns the suspects of each family. A family lists the route of each of its wafers, as an index
-// into `routes`.
+// Returns the suspects of each family, with ties in the order of their names. A family lists the
+// route of each of its wafers, as an index into `routes`.
 pub fn rank_suspects(
   routes: [Route],
-  machine_count: Size,
+  machine_names: [Text],
   families: [List<Size>],
   exact_test: ExactTest,
 ) -> List<List<Suspect>> {
-  proved require every route in routes { is_route(route.machines, machine_count) }
+  proved require every route in routes { is_route(route.machines, machine_names.size) }
   claim result.size == families.size
   claim every at, ranking in result { is_ranking(ranking, routes, families[at], exact_test) }
 
-  all_histories = histories.find_histories(routes, machine_count)
+  all_histories = histories.find_histories(routes, machine_names)
   parallel.map(
     families,
-    family => rank_for_family(routes, machine_count, all_histories, family, exact_test),
+    family => rank_for_family(routes, machine_names.size, all_histories, family, exact_test),
   )
 }
 

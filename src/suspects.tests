@@ -6,7 +6,7 @@ data Named { machines: List<Text>, overlap: Overlap, ln_chance: F64, evidence: E
 fn rank_named(routes: [Text], family: [Size]) -> List<Named> {
   batch = batch_with_routes(routes)
   family_routes = family.map(wafer => Size(batch.wafers[wafer].route))
-  rank_suspects(batch.routes, batch.machine_names.size, [family_routes], ExactTest(routes.size))[0]
+  rank_suspects(batch.routes, batch.machine_names, [family_routes], ExactTest(routes.size))[0]
     .map(suspect => {
       Suspect { machines, overlap, ln_chance, evidence } = suspect
       Named { machines: names_of(batch, machines), overlap, ln_chance, evidence }
@@ -87,7 +87,7 @@ test "verdicts at the limits agree with whole numbers on up to 200,000 wafers" (
 // This goes wafer by wafer, with no routes or numbers.
 fn plain_ranking(routes: [Text], family: [Size]) -> List<Named> {
   var by_visitors = Map<List<Int>, List<Text>>()
-  for name in routes.join(" ").words() {
+  for name in routes.join(" ").words().list().sorted() {
     visitors = List.filled_by(routes.size, at => at).filter(at => routes[at].words().has(name))
     _ = by_visitors.get_or_insert(visitors, []).push_unique(name)
   }
