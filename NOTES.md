@@ -2,9 +2,25 @@
 
 ## Open questions
 
+- Should a scar be found when it only appears on top of a commoner one? Today it's hidden. With an edge
+  ring on all of 300 wafers and one polisher's scratch on 63, the report has one family and no suspect.
+  `--min-score 0.75` finds that polisher, but also calls the other four `strong` suspects for the plain
+  ring. The alternative is to search again with each family's scar masked, which adds families.
 - The spec gives no file format. This program has a plain text one of its own, and reads no STDF.
+  Should a name be allowed to begin with `#`? Today it is, so `machines ETCH-2 # was ETCH-3` counts as
+  four machines, with no warning. Refusing the line would also refuse a machine named `#3`.
 - Wafers of one lot usually travel together, but the spec has no lots. Each wafer counts as separate
   evidence, so a family that is one whole lot casts suspicion on every machine that the lot visited.
+  With eight lots, one ringed lot makes innocent machines `strong`, at chances like 1e-18.
+- Should maps turn about the wafer's center, and not the grid's? Today three untested rows above and
+  three columns to the left split one scratch's family in two, with no warning. The tested dies could
+  give the center, but not if a flat edge or a partial test leaves one side out.
+- Should a scar of very few dies count if it keeps recurring? Today each pair has to beat luck by
+  itself, and that gets harder as the batch grows. On wafers of about 570 dies, the same three failures
+  on a fifth of them make a family among 1,000 wafers, and none among 10,000.
+- Is rule 8 worth its cost on ties? Thousands of wafers with the very same failures are each compared
+  exactly, which can take 40 times as long. Letting any of them start the family would be quick, but
+  could change a few members.
 
 ## Rules that must always hold
 
@@ -28,7 +44,8 @@
 - A wafer is in a second family only if it matches that pattern away from the first one's scar.
 - A match is reported unturned unless a turn scores more than 0.1 better.
 - Half turns are exact, and so are quarter turns of a square grid. Other angles may misplace a die by
-  one or two positions, and a die that's turned off the grid isn't compared.
+  one or two positions, or more if one side of the grid is over three times the other. A die that's
+  turned off the grid isn't compared.
 - A picture shades each position by its failure rate among the members that tested it.
 - A machine's history is the set of wafers that it saw. Order and repeat visits don't matter, and a
   wafer may have several `machines` lines. Twins are listed by name, and so are suspects with the same
