@@ -45,6 +45,13 @@ test "says what's wrong with the input" with scenarios {
   })
 }
 
+test "refuses a comment among the machines" with scenarios {
+  with_tool(() => {
+    expect run_command("find", input: "wafer A\nmachines ETCH-2 # was ETCH-3\nX.\n..\n")
+      == refused(1, "standard input, line 2: a comment needs a line of its own")
+  })
+}
+
 test "a reader that goes away ends the tool with 141" with scenarios {
   with_tool(() => {
     process = start_command("find a")
