@@ -69,6 +69,26 @@ test "a mistake is refused with its line" {
     == "4: wafer B is 2 high, but earlier wafers are 1"
 }
 
+test "a comment changes no wafer, and is refused unless it has a line of its own" (seed: u64) {
+  var rng = random.new(seed)
+  lines = sample.lines().map(line => copy line)
+  words = ["", "was", "ETCH-3", "蝕刻-2", "#", "..X", "wafer", "machines"]
+  space = [" ", "\t", "\u{3000}"][rng.below(3)]
+  comment = "#" + List.filled_by(rng.below(4), _ => words[rng.below(words.size)]).join(space)
+  expected = parse(sample).map(batch => wafers_of(batch))
+
+  for at, line in lines {
+    var commented = copy lines
+    commented[at] = "{line}{space}{comment}"
+    text = commented.join("\n")
+    if line.is_blank() or line.starts_with("#") {
+      expect parse(text).map(batch => wafers_of(batch)) == expected
+    } else {
+      expect refusal(text).starts_with("{at + 1}: ")
+    }
+  }
+}
+
 test "damaged input is refused, or gives whole maps" (position: u16, new_byte: u8?) {
   var input = copy sample.bytes
   at = Int(position) % input.size
