@@ -6,9 +6,6 @@
   ring on all of 300 wafers and one polisher's scratch on 63, the report has one family and no suspect.
   `--min-score 0.75` finds that polisher, but also calls the other four `strong` suspects for the plain
   ring. The alternative is to search again with each family's scar masked, which adds families.
-- The spec gives no file format. This program has a plain text one of its own, and reads no STDF.
-  Should a name be allowed to begin with `#`? Today it is, so `machines ETCH-2 # was ETCH-3` counts as
-  four machines, with no warning. Refusing the line would also refuse a machine named `#3`.
 - Wafers of one lot usually travel together, but the spec has no lots. Each wafer counts as separate
   evidence, so a family that is one whole lot casts suspicion on every machine that the lot visited.
   With eight lots, one ringed lot makes innocent machines `strong`, at chances like 1e-18.
@@ -55,4 +52,5 @@
 - A chance that's exactly on its limit is within it. So is one that's over by a part in ten million.
 - A wafer with no tested die is named in the report, and left out of everything else.
 - Wafers are listed by name, and their order in the input makes no difference.
-- A name is any UTF-8 text with no spaces or control characters, and case matters.
+- A name is any UTF-8 text with no spaces or control characters, and case matters. A machine's can't
+  begin with `#`.

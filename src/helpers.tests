@@ -111,12 +111,13 @@ pub fn any_input(edit rng: random.Rng) -> List<u8> {
       symbols = row.map(die => die.symbol).utf8_lossy()
       lines.push(if rng.chance(0.05) { "\t{symbols}\u{a0}" } else { symbols })
       if rng.chance(0.05) {
-        lines.push(["", "# X.", "machines 蝕刻\u{b}M1", route][rng.below(4)])
+        lines.push(["", "# X.", "machines 蝕刻\u{b}M1", route, "machines M#1"][rng.below(5)])
       }
     }
   }
 
   if lines.size > 0 and rng.chance(0.2) { _ = lines.remove(rng.below(lines.size)) }
+  if lines.size > 0 and rng.chance(0.1) { lines[rng.below(lines.size)].add(" #1") }
   var text = (lines.join(ending) + (if rng.chance(0.5) { ending } else { "" })).into_bytes()
   if text.size > 0 and rng.chance(0.3) {
     strays: List<u8> = [' ', '\n', '\r', '#', 'X', 'x', 0, 0x7f, 0xff]

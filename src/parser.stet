@@ -125,6 +125,7 @@ fn Parser.start_wafer(edit self, name: Str, is_plain: Bool) {
 fn hash(name: Str) -> u64 { siphash.siphash13([0; 16], 0, name) }
 
 fn Parser.add_machines(edit self, line: [u8], names: [Str], is_plain: Bool) {
+  if names.any(name => name.starts_with("#")) { fail @invalid("a comment needs a line of its own") }
   if not is_plain {
     for name in names { @check_name(name) }
   }

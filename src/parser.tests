@@ -57,6 +57,7 @@ test "a mistake is refused with its line" {
   expect refusal("wafer A B") == "1: expected one name after 'wafer'"
   expect refusal("wafer A\u{1b}") == "1: a name has a control character"
   expect refusal("wafer A\nmachines M\u{1b}") == "2: a name has a control character"
+  expect refusal("wafer A\nmachines #3") == "2: a comment needs a line of its own"
   expect refusal("wafer A\nmachines M") == "1: wafer A has no map"
   expect refusal("wafer A\nmachines\n.X") == "1: wafer A has no machines"
 

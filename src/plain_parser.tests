@@ -45,6 +45,7 @@ fn PlainParser.add_line(edit self, bytes: [u8]) {
     }
     ["wafer", ..] => fail @mistake("expected one name after 'wafer'")
     ["machines", ..] => {
+      if words.any(word => word[0] == '#') { fail @mistake("a comment needs a line of its own") }
       for name in words[1..] { @check_name(name) }
       edit draft = @draft else fail @mistake("expected 'wafer NAME' first")
       for name in words[1..] { _ = draft.0.machines.push_unique(name) }
