@@ -46,6 +46,23 @@ pub fn names_of(batch: Batch, machines: [Machine]) -> List<Text> {
   machines.map(machine => batch.machine_names[machine])
 }
 
+// Untested rows and columns around a map.
+pub data Margins { top: Size = 0, right: Size = 0, bottom: Size = 0, left: Size = 0 }
+
+pub fn Margins.widen(self, grid: Grid) -> Grid {
+  Grid { width: @left + grid.width + @right, height: @top + grid.height + @bottom }
+}
+
+pub fn Margins.surround(self, grid: Grid, dies: [Die]) -> List<Die> {
+  wide = @widen(grid)
+  var surrounded = List.filled(wide.size(), Die.untested)
+  for at, die in dies {
+    surrounded[(@top + at / grid.width) * wide.width + @left + at % grid.width] = die
+  }
+
+  surrounded
+}
+
 // A batch leaves out a map on which nothing was tested, so this tests one die of such a map.
 pub fn with_a_tested_die(take dies: List<Die>) -> List<Die> {
   if dies.all(die => die is :untested) { dies[0] = :passed }
