@@ -1,5 +1,5 @@
 import random
-import ./helpers { batch_with, dies_of, is_as_rare_as }
+import ./helpers { Margins, batch_with, dies_of, is_as_rare_as, related_maps }
 import ./invent { invent_wafer }
 import ./overlap { Overlap }
 import ./wafer { Grid, Wafer }
@@ -178,6 +178,34 @@ test "the order of the wafers in the input makes no difference" (seed: u64) {
   expect in_order.starts_with("30 wafers on a 9 x 9 grid, compared in 4 rotations.\n")
   rng.shuffle(edit wafers)
   expect report(batch_with(shape, wafers), options) == in_order
+}
+
+// The lines after the first, without the blank ones and the indents that place a picture.
+fn findings(text: Str) -> List<Text> {
+  text.lines()[1..].filter(line => not line.is_blank()).map(line => copy line.trim())
+}
+
+test "untested rows and columns around every map change no finding" (seed: u64) {
+  var rng = random.new(seed)
+  width = rng.between(4, 10)
+  shape = Grid { width, height: if rng.chance(0.7) { width } else { rng.between(4, 10) } }
+  maps = related_maps(edit rng, shape, 16)
+  var wafers = List.filled_by(maps.size, at => {
+    Wafer { name: "W{at}", machines: ["A{rng.below(2)}", "B{rng.below(4)}"], dies: maps[at] }
+  })
+
+  options = Options { rotations: [1, 2, 3, 4, 8][rng.below(5)], min_size: 2, details: true }
+  expected = findings(report(batch_with(shape, wafers), options))
+
+  margins = Margins {
+    top: rng.below(4),
+    right: rng.below(4),
+    bottom: rng.below(4),
+    left: rng.below(4),
+  }
+
+  for edit one in wafers { one.dies = margins.surround(shape, one.dies) }
+  expect findings(report(batch_with(margins.widen(shape), wafers), options)) == expected
 }
 
 expect scientific(0.0999.ln()) == "1.0e-1"
