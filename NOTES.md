@@ -9,9 +9,6 @@
 - Wafers of one lot usually travel together, but the spec has no lots. Each wafer counts as separate
   evidence, so a family that is one whole lot casts suspicion on every machine that the lot visited.
   With eight lots, one ringed lot makes innocent machines `strong`, at chances like 1e-18.
-- Should maps turn about the wafer's center, and not the grid's? Today three untested rows above and
-  three columns to the left split one scratch's family in two, with no warning. The tested dies could
-  give the center, but not if a flat edge or a partial test leaves one side out.
 - Should a scar of very few dies count if it keeps recurring? Today each pair has to beat luck by
   itself, and that gets harder as the batch grows. On wafers of about 570 dies, the same three failures
   on a fifth of them make a family among 1,000 wafers, and none among 10,000.
@@ -29,6 +26,7 @@
 6. Machines that saw exactly the same wafers are always reported together.
 7. A suspect's counts are the true ones, and only `--top` keeps off a machine that earns a place.
 8. No screen or estimate changes an answer: the families are those of a plain search.
+9. Adding the same untested rows or columns around every map changes no family, count, angle or suspect.
 
 ## Other rules
 
@@ -40,9 +38,9 @@
   appears together with a commoner one isn't reported by itself, unless `--min-score` parts them.
 - A wafer is in a second family only if it matches that pattern away from the first one's scar.
 - A match is reported unturned unless a turn scores more than 0.1 better.
-- Half turns are exact, and so are quarter turns of a square grid. Other angles may misplace a die by
-  one or two positions, or more if one side of the grid is over three times the other. A die that's
-  turned off the grid isn't compared.
+- Half turns are exact, and so are quarter turns if the wafer's rectangle is square. Other angles may
+  misplace a die by one or two positions, or more if one side is over three times the other. A die that's
+  turned off the rectangle isn't compared.
 - A picture shades each position by its failure rate among the members that tested it.
 - A machine's history is the set of wafers that it saw. Order and repeat visits don't matter, and a
   wafer may have several `machines` lines. Twins are listed by name, and so are suspects with the same

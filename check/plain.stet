@@ -2,6 +2,7 @@
 // The tuned code has to give exactly its answers.
 import parallel
 import /src/composite { Composite }
+import /src/frame { Frame }
 import /src/matching { Match }
 import /src/overlap { ExactTest, Overlap }
 import /src/rotation { Rotation }
@@ -39,8 +40,19 @@ pub fn PlainStudy.new(
   rotation_count: Size,
   min_score: F64,
 ) -> PlainStudy {
-  rotations = rotation.evenly_spaced(grid, rotation_count)
+  rotations = rotation.evenly_spaced(grid, rotation_count, tested_frame(grid, maps))
   PlainStudy { grid, maps, rotations, exact_test: ExactTest(grid.size()), min_score }
+}
+
+fn tested_frame(grid: Grid, maps: [List<Die>]) -> Frame? {
+  tested = List.filled_by(grid.size(), at => at).filter(at => maps.any(map => map[at] != :untested))
+  (columns, rows) = (tested.map(at => at % grid.width), tested.map(at => at / grid.width))
+  Frame {
+    left: try columns.min(),
+    top: try rows.min(),
+    right: (try columns.max()) + 1,
+    bottom: (try rows.max()) + 1,
+  }
 }
 
 // Here and in `best_of`, a little is added to the limit so that rounding can't cross it.

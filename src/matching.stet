@@ -9,6 +9,7 @@ import ./comparison { Comparison, are_plain }
 import ./counters {
   Group, Lane, all_lanes, bit_at, group_size, groups_of, has_lane, lane_count, without,
 }
+import ./frame
 import ./layout { Layout, slots_suffice }
 import ./match_rule { MatchRule, MinScore, merit }
 import ./overlap { Overlap }
@@ -55,7 +56,8 @@ pub fn Matcher.new(batch: Batch, rotation_count: Size, min_score: MinScore) -> M
   claim result.maps == batch.maps()
   claim result.rotations.size == rotation_count and identical(result.rule.min_score, min_score)
 
-  rotations = rotation.evenly_spaced(batch.grid, rotation_count)
+  rotations =
+    rotation.evenly_spaced(batch.grid, rotation_count, frame.around(batch.grid, batch.outline))
   layout = Layout(batch.outline, rotations)
   pair_count = batch.wafers.size * (batch.wafers.size - 1) / 2
   rule = MatchRule(layout.die_count(), pair_count * rotation_count, min_score)

@@ -4,12 +4,13 @@
 // twice. A turn is made here of three shears, each of which slides whole rows or columns by whole
 // dies.
 import parallel
+import ./frame { Frame }
 import ./wafer { Die, Grid }
 
 pub type Rotation {
   pub readonly degrees: F64,  // Clockwise.
 
-  // Where the die at each position goes, or none if it leaves the grid.
+  // Where the die at each position goes, or none if it's turned off the frame or was never in it.
   pub readonly targets: List<u32?>,
 }
   claim every landing in @targets {
@@ -25,12 +26,40 @@ pub type Rotation {
     every position, landing in @targets { landing is some(target) and target == position }
   }
 
-// Returns `count` evenly spaced rotations. The first leaves a map as it is.
-pub fn evenly_spaced(grid: Grid, count: Size) -> List<Rotation> {
+// Returns `count` evenly spaced rotations. The first leaves a map as it is. The others turn it as
+// if the frame, if there is one, were the whole grid.
+pub fn evenly_spaced(grid: Grid, count: Size, frame: Frame? = none) -> List<Rotation> {
   claim result.size == count
   claim every turn in result { turn.targets.size == grid.size() }
 
-  parallel.filled_by(count, step => Rotation(grid, 360.0 * F64(step) / F64(count)))
+  parallel.filled_by(count, step => {
+    degrees = 360.0 * F64(step) / F64(count)
+    if frame is some(part) and degrees != 0.0 {
+      Rotation(part.shape(), degrees).moved_to(grid, part.positions(grid))
+    } else {
+      Rotation(grid, degrees)
+    }
+  })
+}
+
+// The same turn on a larger grid, where its own positions have these numbers.
+fn Rotation.moved_to(self, grid: Grid, positions: [u32]) -> Rotation {
+  require @degrees != 0.0, positions.size == @targets.size
+  proved require positions.all_distinct(at => at) and every at in positions { at < grid.size() }
+  claim result.targets.size == grid.size()
+
+  var targets = List<u32?>.filled(grid.size(), none)
+  for own, landing in @targets {
+    invariant every at, moved in targets {
+      moved is none or any done in 0..own {
+        positions[done] == at and @targets[done] is some(target) and moved == positions[target]
+      }
+    }
+
+    if landing is some(target) { targets[positions[own]] = positions[target] }
+  }
+
+  Rotation { degrees: @degrees, targets }
 }
 
 pub fn Rotation.new(grid: Grid, degrees: F64) -> Rotation {

@@ -1,5 +1,5 @@
 import random
-import ./helpers { dies_of, random_map }
+import ./helpers { Margins, dies_of, random_map }
 import /check/plain { plain_overlap }
 
 fn turned(width: Size, map: Str, degrees: F64) -> List<Die> {
@@ -53,4 +53,16 @@ test "turning one map forward is the same as turning the other back" (seed: u64,
   a = random_map(edit rng, grid.size())
   b = random_map(edit rng, grid.size())
   expect plain_overlap(rotation.apply(a), b) == plain_overlap(a, rotation.undo(b))
+}
+
+test "a frame is turned as if it were the whole grid" (seed: u64) {
+  var rng = random.new(seed)
+  shape = Grid { width: rng.between(1, 12), height: rng.between(1, 12) }
+  (left, top, count) = (rng.below(4), rng.below(4), rng.between(1, 12))
+  margins = Margins { top, right: rng.below(4), bottom: rng.below(4), left }
+  frame = Frame { left, top, right: left + shape.width, bottom: top + shape.height }
+  map = random_map(edit rng, shape.size())
+  expect evenly_spaced(margins.widen(shape), count, frame)
+      .map(turn => turn.apply(margins.surround(shape, map)))
+    == evenly_spaced(shape, count).map(turn => margins.surround(shape, turn.apply(map)))
 }
