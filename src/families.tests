@@ -1,6 +1,7 @@
 import random
 import ./helpers { batch_of, related_maps }
 import /check/plain { PlainStudy }
+import ./rotation
 import ./wafer { Die, Grid }
 
 const grid = Grid { width: 11, height: 11 }
@@ -68,6 +69,42 @@ test "whatever the scars, no family is too small or lists a wafer twice" (ends: 
     expect members.size >= 3
     expect Set.of(members).size == members.size
   }
+}
+
+// Picks positions whose distance from the center, in rows or columns, is within a range.
+fn scattered(edit rng: random.Rng, count: Size, from: Int, to: Int) -> List<Int> {
+  var positions = List.filled_by(grid.size(), at => at).filter(at => {
+    from <= max((at % grid.width - 5).abs(), (at / grid.width - 5).abs()) <= to
+  })
+
+  rng.shuffle(edit positions)
+  copy positions[..count]
+}
+
+test "each planted scar's family is just its wafers, whatever commoner scar they have" (seed: u64) {
+  var rng = random.new(seed)
+  (common_size, rare_size) = (rng.between(20, 44), rng.between(5, 8))
+  common = scattered(edit rng, common_size, 4, 5)
+  rare = scattered(edit rng, rare_size, 0, 2)
+  turns = rotation.evenly_spaced(grid, [1, 4][rng.below(2)])
+
+  // The first few wafers may lack the common scar, and so show the rare one by itself.
+  (plain_count, rare_count) = (rng.below(6), rng.between(3, 6))
+  maps = List.filled_by(24, wafer => {
+    var dies = copy clean
+    for at in common {
+      if wafer >= plain_count { dies[at] = :failed }
+    }
+
+    for at in rare {
+      if wafer < rare_count { dies[at] = :failed }
+    }
+
+    turns[rng.below(turns.size)].apply(dies)
+  })
+
+  wafers = List.filled_by(maps.size, at => Size(at))
+  expect wafers_in(families_of(maps, turns.size)) == [wafers[plain_count..], wafers[..rare_count]]
 }
 
 test "finds the plain version's families, and their composites" (seed: u64) {
