@@ -2,19 +2,10 @@
 
 ## Open questions
 
-- Should a scar be found when it only appears on top of a commoner one? Today it's hidden. With an edge
-  ring on all of 300 wafers and one polisher's scratch on 63, the report has one family and no suspect.
-  `--min-score 0.75` finds that polisher, but also calls the other four `strong` suspects for the plain
-  ring. The alternative is to search again with each family's scar masked, which adds families.
-- Wafers of one lot usually travel together, but the spec has no lots. Each wafer counts as separate
-  evidence, so a family that is one whole lot casts suspicion on every machine that the lot visited.
-  With eight lots, one ringed lot makes innocent machines `strong`, at chances like 1e-18.
-- Should a scar of very few dies count if it keeps recurring? Today each pair has to beat luck by
-  itself, and that gets harder as the batch grows. On wafers of about 570 dies, the same three failures
-  on a fifth of them make a family among 1,000 wafers, and none among 10,000.
-- Is rule 8 worth its cost on ties? Thousands of wafers with the very same failures are each compared
-  exactly, which can take 40 times as long. Letting any of them start the family would be quick, but
-  could change a few members.
+- Does a wafer that matches several patterns in the second look join them all? The ticket says that it
+  joins an earlier family whose pattern it now matches, but also that the usual rules apply. Here the
+  usual rule decides: it joins its best match, and another only if it matches that away from the
+  first one's scar. Otherwise two scratches that partly coincide would trade wafers and suspects.
 
 ## Rules that must always hold
 
@@ -25,8 +16,9 @@
 5. A machine that every wafer visited is never named as a suspect.
 6. Machines that saw exactly the same wafers are always reported together.
 7. A suspect's counts are the true ones, and only `--top` keeps off a machine that earns a place.
-8. No screen or estimate changes an answer: the families are those of a plain search.
+8. No screen or estimate changes an answer: the families of both looks are those of a plain search.
 9. Adding the same untested rows or columns around every map changes no family, count, angle or suspect.
+10. The second look takes no wafer out of a family, and a position that's set aside never counts in it.
 
 ## Other rules
 
@@ -34,9 +26,15 @@
   time across all the pairs and rotations tried. So tiny or nearly clean maps may match nothing.
 - A family's pattern is the scar common to its most typical wafer's matches, or that wafer's own map if
   that gathers more wafers. Every member matches the pattern.
-- A new family needs `--min-size` wafers that match no earlier family's pattern. A scar that only ever
-  appears together with a commoner one isn't reported by itself, unless `--min-score` parts them.
+- A new family needs `--min-size` wafers that match no earlier family's pattern.
 - A wafer is in a second family only if it matches that pattern away from the first one's scar.
+- The second look follows the same rules, with the same limit on luck and the same center. The first
+  look's families count as earlier ones: a wafer that now matches one of their patterns can join that
+  family, and doesn't count toward a new one. A wafer that's already a member is listed once, with its
+  first counts.
+- Families are listed largest first. In a tie they come in the order that they were found, so those of
+  the first look come first.
+- Suspects are judged against all the wafers, even those with nothing left for the second look.
 - A match is reported unturned unless a turn scores more than 0.1 better.
 - Half turns are exact, and so are quarter turns if the wafer's rectangle is square. Other angles may
   misplace a die by one or two positions, or more if one side is over three times the other. A die that's

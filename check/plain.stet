@@ -107,16 +107,64 @@ pub fn PlainStudy.typicality(self) -> List<F64> {
 
 // The members of each family, with the largest first.
 pub fn PlainStudy.families(self, typicality: [F64], min_size: Size) -> List<List<Match>> {
-  var candidates = @candidates(typicality, min_size)
-  while @settle(candidates).find_last_where(members => members.size < min_size) is some(at) {
+  first = @look([], typicality, min_size)
+  rest = @without_scars(first)
+  var memberships = rest.look(first, rest.typicality(), min_size).map(family => family.matches)
+  for at, family in first {
+    joining = memberships[at].filter(one => not family.matches.any(own => own.wafer == one.wafer))
+    memberships[at] = (family.matches + joining).sorted_by(one => one.wafer)
+  }
+
+  memberships.sorted_by(members => -members.size)
+}
+
+// On each member, its families' scars and the positions next to them become untested.
+fn PlainStudy.without_scars(self, families: [Candidate]) -> PlainStudy {
+  var maps = copy @maps
+  for family in families {
+    for member in family.matches {
+      scar = @rotations[member.rotation].apply(family.pattern)
+      for at, edit die in maps[member.wafer] {
+        if @is_near_failure(scar, at % @grid.width, at / @grid.width) { die = :untested }
+      }
+    }
+  }
+
+  PlainStudy { ..self, maps }
+}
+
+fn PlainStudy.is_near_failure(self, dies: [Die], column: Int, row: Int) -> Bool {
+  [row - 1, row, row + 1].any(y => [column - 1, column, column + 1].any(x => {
+    0 <= x < @grid.width and 0 <= y < @grid.height and dies[y * @grid.width + x] is :failed
+  }))
+}
+
+// The earlier families and then the new ones, each with its members in this look.
+fn PlainStudy.look(
+  self,
+  earlier: [Candidate],
+  typicality: [F64],
+  min_size: Size,
+) -> List<Candidate> {
+  var candidates = @candidates(earlier, typicality, min_size)
+  while @settle(candidates).find_last_where(members => members.size < min_size) is some(at)
+      and at >= earlier.size {
     _ = candidates.remove(at)
   }
 
-  @settle(candidates).sorted_by(members => -members.size)
+  memberships = @settle(candidates)
+  List.filled_by(candidates.size, at => Candidate { ..candidates[at], matches: memberships[at] })
 }
 
-fn PlainStudy.candidates(self, typicality: [F64], min_size: Size) -> List<Candidate> {
-  var candidates = List<Candidate>(), is_placed = List.filled(@maps.size, false)
+fn PlainStudy.candidates(
+  self,
+  earlier: [Candidate],
+  typicality: [F64],
+  min_size: Size,
+) -> List<Candidate> {
+  var candidates = earlier.map(family => Candidate { ..family, matches: @matches(family.pattern) })
+  var is_placed = List.filled(@maps.size, false)
+  for one in candidates.flat_map(candidate => candidate.matches) { is_placed[one.wafer] = true }
   for seed in List.filled_by(@maps.size, at => at).sorted_by(at => -typicality[at]) {
     if is_placed[seed] or typicality[seed] == 0.0 { continue }
     rough = Candidate { pattern: @maps[seed], matches: @matches(@maps[seed]) }

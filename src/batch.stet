@@ -38,14 +38,20 @@ pub type Batch {
   claim every at, route in @routes {
     route.wafer_count == @wafers.count(wafer => wafer.route == at)
   }
-  claim every wafer in @wafers {
-    wafer.map.hole_count < @outline.count(is_inside => is_inside)
-  }
 
 // Each wafer's die at each position.
 pub spec fn Batch.maps(self) -> [List<Die>] { @wafers.map(wafer => wafer.map.plain(@outline)) }
 
 pub fn Batch.dies(self, wafer: Size) -> List<Die> { @wafers[wafer].map.dies(@outline) }
+
+// The same wafers, with another map for each.
+pub fn Batch.with_maps(self, take maps: List<SparseMap>) -> Batch {
+  require maps.size == @wafers.size
+
+  var wafers = List<Entry>()
+  for at, map in take maps { wafers.push(Entry { ..@wafers[at], map }) }
+  Batch { ..self, wafers }
+}
 
 // Visits the maps of the members, which are indexes into `wafers`, with each one's place among
 // them. The maps are scattered in memory, so they're fetched some way ahead.
@@ -142,6 +148,11 @@ fn include(edit outline: [u64], other: [u64]) {
 
 // The wafers are sorted by name, so that no tie is ever settled by the order of the input.
 pub fn BatchBuilder.finish(take self, grid: Grid) -> Batch {
+  // Every wafer has a tested die.
+  claim every wafer in result.wafers {
+    wafer.map.hole_count < result.outline.count(is_inside => is_inside)
+  }
+
   // No wafer is made up, or lost without a word.
   claim result.wafers.size + result.untested.size == (old @wafers).size
   claim every wafer in result.wafers { (old @wafers).any(added => added.label() == wafer.label()) }

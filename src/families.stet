@@ -2,18 +2,22 @@
 //
 // Every member of a family matches one pattern. Following chains of matches instead would let one
 // wafer that has both a ring and a scratch merge the two families. Here it just belongs to both.
+//
+// A scar that only appears on top of a commoner one hardly changes a score. So after a *first look*
+// at the whole maps, there's a *second look* at what its families' scars leave of them.
 import parallel
 import ./batch { Batch }
 import ./composite { Composite }
 import ./matching { Match, Matcher }
 import ./overlap { pair_count }
+import ./remainder { Scar, remainder }
 import ./seeds { Seeds }
 import ./wafer { Die }
 
 // In the composite, each member is turned back to line up with the family's pattern.
 pub data Family { members: List<Match>, composite: Composite }
 
-// A pattern, the positions of its failures, and all the wafers that match it.
+// A pattern, the positions of its failures, and wafers that match it.
 data Candidate { pattern: List<Die>, failures: List<u32>, matches: List<Match> }
 
 spec fn Candidate.is_right(self, matcher: Matcher) -> Bool {
@@ -49,21 +53,8 @@ pub fn find_families(batch: Batch, matcher: Matcher, min_size: Int) -> List<Fami
     any pattern: List<Die> { all_match(family.members, pattern, matcher) }
   }
 
-  var candidates = find_candidates(batch, matcher, min_size)
-  var memberships = settle_members(candidates, batch, matcher)
-
-  // The wafers of a candidate that ends up too small go back to the others that they match.
-  while memberships.find_last_where(members => members.size < min_size) is some(too_small) {
-    invariant every candidate in candidates { candidate.is_right(matcher) }
-    invariant are_drawn_from(memberships, candidates)
-    decreases candidates.size
-
-    _ = candidates.remove(too_small)
-    memberships = settle_members(candidates, batch, matcher)
-  }
-
-  prove every at, members in memberships { all_match(members, candidates[at].pattern, matcher) }
-
+  first = look(batch, matcher, [], min_size)
+  var memberships = look_again(batch, matcher, first, min_size).map(family => family.matches)
   memberships.sort_by(members => -members.size)
   parallel.map(memberships, members => {
     var composite = stack(batch, matcher, members)
@@ -72,13 +63,69 @@ pub fn find_families(batch: Batch, matcher: Matcher, min_size: Int) -> List<Fami
   })
 }
 
-// Each candidate has at least `min_size` wafers that no earlier one has, so that one scar isn't
-// found over and over.
-fn find_candidates(batch: Batch, matcher: Matcher, min_size: Int) -> List<Candidate> {
-  claim every candidate in result { candidate.is_right(matcher) }
+// Returns the first look's families with any wafers that join them, and then the new families.
+fn look_again(
+  batch: Batch,
+  matcher: Matcher,
+  first: [Candidate],
+  min_size: Int,
+) -> List<Candidate> {
+  if first.is_empty() { return [] }
 
-  var candidates = List<Candidate>(), is_placed = List.filled(batch.wafers.size, false)
+  var scars = List.filled(batch.wafers.size, List<Scar>())
+  for family in first {
+    for member in family.matches {
+      scars[member.wafer].push(Scar {
+        failures: family.failures,
+        turn: matcher.rotations[member.rotation],
+      })
+    }
+  }
+
+  rest = remainder(batch, scars)
+  var families = look(rest, matcher.over(rest), first, min_size)
+  for at, family in first {
+    families[at].matches = joined(family.matches, families[at].matches)
+  }
+
+  families
+}
+
+// Both lists are in the wafers' order, and so is the result. A member keeps its own match.
+fn joined(members: [Match], later: [Match]) -> List<Match> {
+  known = Set.of(members.map(member => member.wafer))
+  var all = members + later.filter(found => not known.has(found.wafer))
+  all.sort_by_int(member => member.wafer)
+  all
+}
+
+// Returns the earlier families' patterns and then the new ones, each with its members in this look.
+fn look(batch: Batch, matcher: Matcher, earlier: [Candidate], min_size: Int) -> List<Candidate> {
+  var candidates = earlier.map(family => Candidate(matcher, family.pattern))
+  add_candidates(edit candidates, batch, matcher, min_size)
+  var memberships = settle_members(candidates, batch, matcher)
+
+  // The wafers of a new candidate that ends up too small go back to the others that they match.
+  while memberships[earlier.size..].find_last_where(members => members.size < min_size)
+      is some(at) {
+    _ = candidates.remove(earlier.size + at)
+    memberships = settle_members(candidates, batch, matcher)
+  }
+
+  for at, edit candidate in candidates { candidate.matches = memberships[at] }
+  candidates
+}
+
+// Each new candidate has at least `min_size` wafers that no earlier one has, so that one scar isn't
+// found over and over.
+fn add_candidates(edit candidates: List<Candidate>, batch: Batch, matcher: Matcher, min_size: Int) {
+  var is_placed = List.filled(batch.wafers.size, false)
+  for candidate in candidates {
+    for found in candidate.matches { is_placed[found.wafer] = true }
+  }
+
   var seeds = Seeds(batch, matcher)
+  seeds.drop_placed(is_placed)
   while seeds.first() is some(seed) {
     rough = Candidate(matcher, batch.dies(seed))
     new_count = rough.count_unplaced(is_placed)
@@ -100,8 +147,6 @@ fn find_candidates(batch: Batch, matcher: Matcher, min_size: Int) -> List<Candid
     seeds.drop_placed(is_placed)
     candidates.push(best)
   }
-
-  candidates
 }
 
 fn Candidate.new(matcher: Matcher, pattern: [Die]) -> Candidate {

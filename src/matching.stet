@@ -61,9 +61,23 @@ pub fn Matcher.new(batch: Batch, rotation_count: Size, min_score: MinScore) -> M
   layout = Layout(batch.outline, rotations)
   pair_count = batch.wafers.size * (batch.wafers.size - 1) / 2
   rule = MatchRule(layout.die_count(), pair_count * rotation_count, min_score)
+  Matcher.with_rule(batch, rotations, layout, rule)
+}
+
+// Returns a matcher for other maps of the same wafers, with the same rotations and limit on luck.
+pub fn Matcher.over(self, batch: Batch) -> Matcher {
+  Matcher.with_rule(batch, @rotations, @layout, @rule)
+}
+
+fn Matcher.with_rule(
+  batch: Batch,
+  take rotations: List<Rotation>,
+  take layout: Layout,
+  take rule: MatchRule,
+) -> Matcher {
   Arrangement { order, clean_count } = arrange(batch.wafers, layout, rotations, rule)
   panels = parallel.filled_by(order.size.ceil_div(lane_count), index => {
-    is_busy = rotation_count > 1 or (index + 1) * lane_count > clean_count
+    is_busy = rotations.size > 1 or (index + 1) * lane_count > clean_count
     Panel(layout, batch.wafers, order.chunk_up_to(index, lane_count), is_busy)
   })
 

@@ -26,8 +26,9 @@ expect_culprits() {
 
 "$PROGRAM" invent > in
 
+# Two angles of the robot's scratch recur, though only the second look sees enough of either.
 expect_exit 0 "$PROGRAM" find in
-expect_culprits 'CMP-2 CVD-1 ETCH-3'
+expect_culprits 'CMP-2 CVD-1 ETCH-3 ROBOT-4 ROBOT-4'
 expect_text out 'CMP-2 = SCRUB-2'
 
 # The robot's scratch lies at any angle.
