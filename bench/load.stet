@@ -1,4 +1,5 @@
 // Prints the wafers that the tuning ticket times `find` on: `load 50000 > wafers.txt`.
+// With `load 50000 90`, 90% of them also have an edge ring, which hides the other scars.
 import io
 import math { tau }
 import random
@@ -53,13 +54,16 @@ fn map_text(edit rng: random.Rng, scars: [Scar]) -> Text {
 
 fn main() {
   count = Env.args().first()?.to_int() else 50_000
+  ringed_percent = Env.args().get(1)?.to_int() else 0
   var rng = random.new(1)
   io.with_stdout(write => {
     for lot in 0..count.ceil_div(lot_size) {
       route = List.filled_by(step_count, _ => rng.below(machines_per_step))
       names = List.filled_by(step_count, step => "S{step.zero_pad(3)}-M{route[step] + 1}").join(" ")
       for slot in 0..min(lot_size, count - lot * lot_size) {
-        scars = Scar.all.filter(scar => route[scar.step] == 0 and rng.chance(scarred_wafer_rate))
+        var scars =
+          Scar.all.filter(scar => route[scar.step] == 0 and rng.chance(scarred_wafer_rate))
+        if (lot * lot_size + slot) % 100 < ringed_percent { scars.push(:edge_ring) }
         write("wafer L{lot.zero_pad(4)}-{(slot + 1).zero_pad(2)}\nmachines {names}\n")
         write(map_text(edit rng, scars))
       }
