@@ -7,7 +7,7 @@ import /src/invent { invent_wafer }
 import /src/matching { Matcher }
 import /src/parser { Parser }
 import /src/scores { tolerance }
-import /src/wafer { Grid }
+import /src/wafer { Die, Grid }
 import ./plain { PlainStudy }
 
 data Case {
@@ -15,6 +15,8 @@ data Case {
   across: Size,
   extra_rows: Size = 0,
   untested_rate: F64 = 0.0,  // The most that a wafer may lose, on top of what's invented.
+  ringed_rate: F64 = 0.0,    // How many wafers get an edge ring, on top of what's invented.
+  margin: Size = 0,          // How many untested rows are above each map.
   seed: Int = 1,
   rotations: Size = 1,
   min_score: F64 = 0.3,
@@ -34,20 +36,29 @@ const cases: List<Case> = [
   // Holes and an oblong grid's fringe are what the screen has to allow for.
   Case { wafers: 1200, across: 19, extra_rows: 8, rotations: 5, untested_rate: 0.5 },
 
+  // The other scars hide under a ring, so the second look has many zones and many matches.
+  Case { wafers: 2000, across: 27, ringed_rate: 1.0 },
+  Case { wafers: 1200, across: 23, ringed_rate: 0.8, margin: 3, rotations: 12 },
+
   // These have more dies than 16 bits can count.
   Case { wafers: 60, across: 300, seed: 3, rotations: 4 },
 ]
 
 // Returns what the tuned code got wrong.
 fn Case.mistake(self) -> Text? {
-  grid = Grid { width: @across, height: @across + @extra_rows }
-  var wafers = List.filled_by(@wafers, index => invent_wafer(grid, @seed, index))
+  shape = Grid { width: @across, height: @across + @extra_rows }
+  grid = Grid { ..shape, height: shape.height + @margin }
+  var wafers = List.filled_by(@wafers, index => invent_wafer(shape, @seed, index))
   var rng = random.new(@seed)
   for edit wafer in wafers {
     rate = @untested_rate * rng.float()
-    for edit die in wafer.dies {
+    is_ringed = @ringed_rate > 0.0 and rng.chance(@ringed_rate)
+    for at, edit die in wafer.dies {
+      if is_ringed and die is :passed and shape.radius(at) > 0.88 { die = :failed }
       if rng.chance(rate) { die = :untested }
     }
+
+    wafer.dies = List.filled(@margin * grid.width, Die.untested) + wafer.dies
   }
 
   var parser = Parser()

@@ -8,6 +8,7 @@ import ./comparison { Comparison }
 import ./counters {
   Column, all_lanes, group_count, group_size, groups_of, lane_count, lanes_where, without,
 }
+import ./floors { Exposure, Floors }
 import ./matching { Matcher }
 import ./panel { Panel }
 import ./probes { Probes, Run }
@@ -71,12 +72,13 @@ fn Plan.new(batch: Batch, matcher: Matcher, take turns: Turns, regrouped: [Panel
 fn Plan.sum_part(self, part: Size, job_size: Size) -> Sums {
   order = @matcher.order
   var sums: Sums = List.filled(@panels.size, []), probes = Probes {}
+  var exposures = List.filled(@panels.size, Exposure())
   for start in part * job_size..order.size by part_count * job_size {
     probes.load(@matcher.layout, @turns, @batch.wafers, order[start..].first_items(job_size))
     job = Job { plan: self, probes, start }
     indexes = @panels_for(start, start + job_size)
     for at, index in indexes {
-      job.add_pairs(index, next_index: indexes.get(at + 1) else index, sums: edit sums)
+      job.add_pairs(index, indexes.get(at + 1) else index, edit exposures[index], edit sums)
     }
   }
 
@@ -101,15 +103,18 @@ type Visit {
   scores: Scores,
   fetched_count: Int = 0,  // Of the next panel's columns.
   comparison: Comparison = Comparison(),
+  floors: Floors = Floors(),
 }
 
-fn Job.add_pairs(self, index: Size, next_index: Size, edit sums: Sums) {
+fn Job.add_pairs(self, index: Size, next_index: Size, edit exposure: Exposure, edit sums: Sums) {
   rule = @plan.matcher.rule
   panel = @plan.panels[index]
   var visit = Visit { index, panel, next_panel: @plan.panels[next_index], scores: Scores(rule) }
   var screen = Screen(), raised = Screen()
   for run in @probes.runs {
-    screen.set(rule, panel, run.limits)
+    exposure.update(edit visit.comparison, panel, @probes, run, @plan.turns)
+    visit.floors = Floors.of_run(exposure, panel, run)
+    visit.floors.set_screen(edit screen, rule, panel, run.limits)
     @add_run(edit visit, run, screen, edit raised, edit sums)
   }
 }
@@ -132,7 +137,7 @@ simd fn Job.add_run(
     if @plan.turns.count > 1 {
       has_matched = not visit.scores.is_empty()
       if has_matched {
-        visit.scores.raise(edit raised, @plan.matcher.rule, visit.panel, run.limits)
+        visit.scores.raise(edit raised, @plan.matcher.rule, visit.panel, run.limits, visit.floors)
       }
 
       @compare_turned(edit visit, member, if has_matched { raised } else { screen }, after)
@@ -182,7 +187,15 @@ inline fn Job.compare(
 ) {
   visit.next_panel.prefetch_columns(edit visit.fetched_count)
   probe = member * @plan.turns.spacing() + turn
-  if not visit.comparison.screen(visit.panel, @probes, probe, screen) { return }
+  has_passed = visit.comparison.screen(visit.panel, @probes, probe, screen)
+  has_exceptions = visit.floors.pass_exceptions(
+    edit visit.comparison,
+    visit.panel,
+    @probes,
+    probe,
+    screen.max_count,
+  )
+  if not has_passed and not has_exceptions { return }
   if not visit.comparison.keep_only(wanted) { return }
 
   visit.comparison.count_the_rest(visit.panel, @probes, probe)

@@ -3,7 +3,7 @@
 // A panel costs several times as much if any of its lanes passes the screen, so wafers with the
 // same scar should share panels. They're told apart by which *leaders* they resemble, out of a
 // sample. Wafers with few failures go first, since they're then the probes, which cost a step per
-// failure.
+// failure. In the second look, the wafers of one zone are kept together too, as they share floors.
 import parallel
 import ./batch { Entry }
 import ./comparison { Comparison }
@@ -13,7 +13,7 @@ import ./match_rule { MatchRule }
 import ./panel { Panel }
 import ./probes { Probes }
 import ./rotation { Rotation }
-import ./screen { Screen }
+import ./screen { Least, Screen }
 import ./turns { Turns }
 
 // Each leader has a bit of a wafer's key.
@@ -21,7 +21,8 @@ const max_leaders = 61
 
 const probes_per_job = 512
 
-// `order` has the wafers' indexes. The first `clean_count` of them seem to have no scar.
+// `order` has the wafers' indexes. The first `clean_count` of them seem to have no scar, and are
+// all in one zone.
 pub data Arrangement { order: List<u32>, clean_count: Size }
 
 pub fn arrange(
@@ -40,11 +41,13 @@ pub fn arrange(
 
   // Among wafers that are in the batch's own order, no pair needs the turns in both directions.
   if rotations.size == 1 { order = by_failures }
+  order.sort_by_int(wafer => wafers[wafer].zone.number)
   if wafers.size <= 2 * lane_count { return Arrangement { order, clean_count: 0 } }
 
   keys = find_keys(wafers, by_failures, layout, Turns(layout, few_of(rotations)), rule)
   order.sort_by_int(wafer => keys[wafer])
-  Arrangement { order, clean_count: keys.count(key => key == 0) }
+  clean_count = order.count(wafer => keys[wafer] == 0 and wafers[wafer].zone.number == 0)
+  Arrangement { order, clean_count }
 }
 
 // Returns each wafer's key.
@@ -78,7 +81,8 @@ fn few_of(rotations: [Rotation]) -> List<Rotation> {
   rotations.chunks(rotations.size.ceil_div(8)).list().first_items(4).map(next => copy next[0])
 }
 
-// For each member, the lanes that pass the screen in any turn.
+// For each member, the lanes that would pass the screen in some turn if holes hid nothing. Allowing
+// for holes would make a map that has many resemble every other.
 simd fn resemblances(
   wafers: [Entry],
   members: [u32],
@@ -90,8 +94,20 @@ simd fn resemblances(
   var probes = Probes {}, screen = Screen(), comparison = Comparison()
   probes.load(layout, turns, wafers, members)
   var found = List.filled(members.size, no_lanes)
+  score = F32(rule.min_score)
   for run in probes.runs {
-    screen.set(rule, panel, run.limits)
+    screen.set_for_scores(
+      rule,
+      panel,
+      run.limits,
+      (_, _) => score,
+      (group, k) => Least {
+        first: run.limits.min_failures,
+        second: panel.failure_counts[group][k],
+        total: panel.die_count,
+      },
+    )
+
     for index in run.start..run.end {
       for turn in 0..turns.count {
         if not comparison.screen(panel, probes, index * turns.spacing() + turn, screen) { continue }

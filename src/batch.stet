@@ -7,7 +7,17 @@ import ./wafer { Die, Grid }
 
 // `route` is an index into the batch's routes.
 // `visited` has the names that the input gave for its machines, which is what the claims speak of.
-pub data Entry { name: Text, route: u32, map: SparseMap, visited: ProofOnly<List<Text>> }
+pub data Entry {
+  name: Text,
+  route: u32,
+  map: SparseMap,
+  visited: ProofOnly<List<Text>>,
+  zone: Zone = Zone {},
+}
+
+// The holes that a map has because they were set aside. Maps have the same ones if their zones have
+// one number, and the commonest zone is number 0.
+pub data Zone { number: u32 = 0, size: u32 = 0 }
 
 pub spec fn Entry.label(self) -> (Text, List<Text>) { (@name, @visited) }
 
@@ -45,11 +55,11 @@ pub spec fn Batch.maps(self) -> [List<Die>] { @wafers.map(wafer => wafer.map.pla
 pub fn Batch.dies(self, wafer: Size) -> List<Die> { @wafers[wafer].map.dies(@outline) }
 
 // The same wafers, with another map for each.
-pub fn Batch.with_maps(self, take maps: List<SparseMap>) -> Batch {
+pub fn Batch.with_maps(self, take maps: List<SparseMap>, zones: [Zone]) -> Batch {
   require maps.size == @wafers.size
 
   var wafers = List<Entry>()
-  for at, map in take maps { wafers.push(Entry { ..@wafers[at], map }) }
+  for at, map in take maps { wafers.push(Entry { ..@wafers[at], map, zone: zones[at] }) }
   Batch { ..self, wafers }
 }
 

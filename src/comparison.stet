@@ -23,6 +23,7 @@ pub type Comparison {
   probe_holes: u32 = 0,
   hole_columns: List<Column> = [],  // If the panel only lists its holes, these are made on demand.
   counter: Counter = Counter(),
+  hidden: Counter = Counter(),  // For `pass_hiders`, which has to leave `counter` alone.
   shared: Counts = Counts(),
   under_lane_holes: Counts = Counts(),   // The probe's failures that each lane didn't test.
   under_probe_holes: Counts = Counts(),  // Each lane's failures that the probe didn't test.
@@ -106,6 +107,35 @@ pub inline fn Comparison.screen(
   for k in 0..group_size { @passed[k] = ~below[k] }
   proof flips_lanes(below, @passed)
   masks.bitmask_x16(k => below[k] != 0xffff_ffff) != 0
+}
+
+// Follows `screen`. Also passes the lanes whose holes hide more of the probe's failures than
+// `max_hidden`, and returns whether there are any.
+pub simd fn Comparison.pass_hiders(
+  edit self,
+  panel: Panel,
+  probes: Probes,
+  probe: Size,
+  max_hidden: Counter,
+  max_count: u32,
+) -> Bool {
+  if @hole_columns.is_empty() and panel.holes is :listed(slots) {
+    @hole_columns = panel.hole_columns(slots)
+  }
+
+  holes = if panel.holes is :columns(columns) { columns[..] } else { @hole_columns[..] }
+  set = probes.sets[probe / group_size]
+  @hidden.count(holes, probes.slots, probe % group_size, set.start, set.middle, max_count)
+  hiders = max_hidden.below(@hidden)
+  for k in 0..group_size { @passed[k] |= hiders[k] }
+  groups_of(hiders) != 0
+}
+
+// Makes all the counts, with no screen.
+pub simd fn Comparison.count_all(edit self, panel: Panel, probes: Probes, probe: Size) {
+  (set, list) = (probes.sets[probe / group_size], probe % group_size)
+  @counter.count(panel.failed, probes.slots, list, set.start, set.middle, set.failure_counts[list])
+  @count_the_rest(panel, probes, probe)
 }
 
 // Forgets the other lanes that passed, and returns whether any are left.

@@ -73,16 +73,13 @@ fn look_again(
   if first.is_empty() { return [] }
 
   var scars = List.filled(batch.wafers.size, List<Scar>())
-  for family in first {
+  for at, family in first {
     for member in family.matches {
-      scars[member.wafer].push(Scar {
-        failures: family.failures,
-        turn: matcher.rotations[member.rotation],
-      })
+      scars[member.wafer].push(Scar { family: u32(at), rotation: u32(member.rotation) })
     }
   }
 
-  rest = remainder(batch, scars)
+  rest = remainder(batch, matcher.rotations, first.map(family => family.failures), scars)
   var families = look(rest, matcher.over(rest), first, min_size)
   for at, family in first {
     families[at].matches = joined(family.matches, families[at].matches)

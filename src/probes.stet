@@ -4,7 +4,7 @@
 // Probes are stored in sets of 16, side by side. A set is one wafer in 16 turns, or else 16 maps.
 part proofs/probes
 
-import ./batch { Entry, each_map }
+import ./batch { Entry, Zone, each_map }
 import ./counters { Indexes, Lane, Row, group_size, stride }
 import ./layout { Layout, inner_count, slots_with }
 import ./rotation { Rotation }
@@ -36,8 +36,9 @@ fn Limits.with_those(self, other: Limits) -> Limits {
   }
 }
 
-// Neighboring maps whose failures are so close in number that one screen suits them all.
-pub data Run { start: Size, end: Size, limits: Limits }
+// Neighboring maps of one zone, whose failures are so close in number that one screen suits them
+// all.
+pub data Run { start: Size, end: Size, limits: Limits, zone: Zone = Zone {} }
 
 // A set's failures are in the rows from `start` to `middle`, and its holes from there to `end`.
 pub data ProbeSet { start: Size, middle: Size, end: Size, failure_counts: Row, hole_counts: Row }
@@ -94,8 +95,9 @@ pub simd fn Probes.load(edit self, layout: Layout, turns: Turns, wafers: [Entry]
   var draft = Draft { spare: layout.spare_slot(), slots: @slots.take_items() }
   draft.slots.clear()
   each_map(wafers, members, (index, map) => {
+    zone = wafers[members[index]].zone
     if turns.count > 1 {
-      draft.add_to_runs(index, draft.add_turned(layout, turns.sets, map))
+      draft.add_to_runs(index, zone, draft.add_turned(layout, turns.sets, map))
       return
     }
 
@@ -106,7 +108,7 @@ pub simd fn Probes.load(edit self, layout: Layout, turns: Turns, wafers: [Entry]
       )
     }
 
-    draft.add_to_runs(index, draft.add_unturned(layout, map, index % group_size))
+    draft.add_to_runs(index, zone, draft.add_unturned(layout, map, index % group_size))
   })
 
   self = draft.finish()
@@ -336,8 +338,8 @@ inline fn copy_row(edit to: [u32], row: Row, spare: u32, edit counts: Row) {
   }
 }
 
-fn Draft.add_to_runs(edit self, index: Size, limits: Limits) {
-  if edit @runs.last() is some(run) {
+fn Draft.add_to_runs(edit self, index: Size, zone: Zone, limits: Limits) {
+  if edit @runs.last() is some(run) and run.zone == zone {
     both = run.limits.with_those(limits)
     if both.max_failures - both.min_failures <= both.min_failures / 6 + 2 {
       (run.end, run.limits) = (index + 1, both)
@@ -345,5 +347,5 @@ fn Draft.add_to_runs(edit self, index: Size, limits: Limits) {
     }
   }
 
-  @runs.push(Run { start: index, end: index + 1, limits })
+  @runs.push(Run { start: index, end: index + 1, limits, zone })
 }

@@ -6,6 +6,7 @@ import masks
 import ./batch { Batch }
 import ./comparison { Comparison, Overlaps }
 import ./counters { Column, Group, Lane, bit_at, group_count, group_size, groups_of, has_lane }
+import ./floors { Floors }
 import ./match_rule { MatchRule, margin, merit, unturned_advantage }
 import ./matching { Matcher }
 import ./overlap { Overlap }
@@ -69,12 +70,25 @@ pub fn Scores.is_empty(self) -> Bool { @groups == 0 }
 
 // Sets the screen to pass only the turns that could displace what has been recorded unturned. Most
 // turns of a ring can't, though they match.
-pub simd fn Scores.raise(self, edit screen: Screen, rule: MatchRule, panel: Panel, limits: Limits) {
+pub simd fn Scores.raise(
+  self,
+  edit screen: Screen,
+  rule: MatchRule,
+  panel: Panel,
+  limits: Limits,
+  floors: Floors,
+) {
   lowest = F32(rule.min_score)
-  screen.set_for_scores(rule, panel, limits, (group, k) => {
-    square = @unturned[group][k]
-    if square > 0.0 { square.sqrt() + F32(unturned_advantage) } else { lowest }
-  })
+  screen.set_for_scores(
+    rule,
+    panel,
+    limits,
+    (group, k) => {
+      square = @unturned[group][k]
+      if square > 0.0 { square.sqrt() + F32(unturned_advantage) } else { lowest }
+    },
+    (group, k) => floors.at(group, k),
+  )
 }
 
 // Takes in the lanes that passed the comparison's screen. The probe is a turn of `wafer`.

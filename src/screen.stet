@@ -37,12 +37,19 @@ pub spec fn Screen.loses_no_match(self, rule: MatchRule, panel: Panel, limits: L
 
 pub fn Screen.new() -> Screen { Screen {} }
 
+// The least that a lane's counts are known to be.
+pub data Least { first: u32 = 0, second: u32 = 0, total: u32 = 0 }
+
+pub spec fn Least.admit(self, overlap: Overlap) -> Bool {
+  overlap.first >= @first and overlap.second >= @second and overlap.total >= @total
+}
+
 pub simd fn Screen.set(edit self, rule: MatchRule, panel: Panel, limits: Limits) {
   claim @max_count > limits.max_failures
   claim @loses_no_match(rule, panel, limits)
 
   score = F32(rule.min_score)
-  @set_for_scores(rule, panel, limits, (_, _) => score)
+  @set_for_scores(rule, panel, limits, (_, _) => score, (_, _) => Least {})
   prove every overlap: Overlap {
     if rule.is_met_by(overlap) { reaches(overlap, score) }
   } by {
@@ -57,10 +64,12 @@ pub inline fn Screen.set_for_scores(
   panel: Panel,
   limits: Limits,
   min_score: fn(Group, Int) -> F32,
+  least: fn(Group, Int) -> Least,
 ) {
   claim @max_count > limits.max_failures
   claim every overlap: Overlap, dies: List<Die>, group: Group, k: Lane {
     if could_occur(overlap, dies, panel, limits, group * group_size + k)
+        and least(group, k).admit(overlap)
         and reaches(overlap, min_score(group, k))
         and overlap.shared >= max(rule.min_shared, 1) {
       @min_shared.at(group, k) <= overlap.shared
@@ -77,15 +86,24 @@ pub inline fn Screen.set_for_scores(
   var bounds: Rows = [no_lanes; group_count]
   for group in 0..group_count {
     invariant every done in 0..group, k: Lane {
-      is_bound(bounds[done][k], panel, limits, done, k, min_score(done, k), floor)
+      is_bound(bounds[done][k], panel, limits, done, k, min_score(done, k), least(done, k), floor)
     }
 
     for k in 0..group_size {
       invariant every lane in 0..k {
-        is_bound(bounds[group][lane], panel, limits, group, lane, min_score(group, lane), floor)
+        is_bound(
+          bounds[group][lane],
+          panel,
+          limits,
+          group,
+          lane,
+          min_score(group, lane),
+          least(group, lane),
+          floor,
+        )
       }
 
-      ranges = Ranges(panel, limits, min_total, group, k)
+      ranges = Ranges(panel, limits, min_total, group, k).above(least(group, k))
       bounds[group][k] =
         min(max(ranges.fewest_shared(min_score(group, k), per_die), floor), @max_count)
     }
@@ -108,6 +126,15 @@ inline fn Ranges.new(panel: Panel, limits: Limits, min_total: u32, group: Group,
     ),
     max_second: panel.failure_counts[group][k],
     min_total: max(min_total.saturating_sub(holes), 1),
+  }
+}
+
+inline fn Ranges.above(self, least: Least) -> Ranges {
+  Ranges {
+    ..self,
+    min_first: max(@min_first, least.first),
+    min_second: max(@min_second, least.second),
+    min_total: max(@min_total, least.total),
   }
 }
 

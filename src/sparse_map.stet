@@ -96,27 +96,20 @@ pub simd fn SparseMap.new(rows: RowBits, outline: [u64], edit scratch: Scratch) 
   }
 }
 
-pub fn SparseMap.of_dies(dies: [Die], outline: [Bool]) -> SparseMap {
-  require dies.size == outline.size
+// The same map, with holes where `flags` is true. `positions` lists those that are in the outline.
+pub fn SparseMap.without(self, flags: [Bool], positions: [u32]) -> SparseMap {
+  if positions.is_empty() { return self }
 
-  failures = positions_where(dies.size, at => dies[at] is :failed)
-  holes = positions_where(dies.size, at => outline[at] & (dies[at] is :untested))
+  var failures = List<u32>(), holes = copy positions
+  @each_failure(position => if not flags[position] { failures.push(u32(position)) })
+  @each_hole(position => if not flags[position] { holes.push(u32(position)) })
+  holes.sort()
+
   var steps = List<u8>()
   add_steps(edit steps, failures)
   holes_start = u32(steps.size)
   add_steps(edit steps, holes)
   SparseMap { steps, holes_start, failure_count: u32(failures.size), hole_count: u32(holes.size) }
-}
-
-inline fn positions_where(size: Size, is_wanted: fn(Size) -> Bool) -> List<u32> {
-  var positions = List.filled(size, u32(0)), count = 0
-  for at in 0..size {
-    positions[count] = u32(at)
-    count += Int(is_wanted(at))
-  }
-
-  positions.truncate(count)
-  positions
 }
 
 // The positions are in rising order.

@@ -275,10 +275,12 @@ spec fn is_bound(
   group: Group,
   k: Lane,
   score: F32,
+  least: Least,
   floor: u32,
 ) -> Bool {
   bound <= limits.max_failures + 1 and every overlap: Overlap {
     if ranges_at(panel, limits, group, k).admit(overlap, 1.0 / F32(panel.die_count))
+        and least.admit(overlap)
         and reaches(overlap, score)
         and overlap.shared >= floor {
       bound <= overlap.shared
