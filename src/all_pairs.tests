@@ -61,6 +61,18 @@ test "a score that's high enough, but could be an accident, is judged exactly" {
   expect_close(Grid { width: 2000, height: 1 }, maps, 1, 0.06)
 }
 
+test "a match is found though one map's holes hide nearly all of the other's failures" {
+  clean = List.filled(2000, Die.passed)
+  var a = copy clean, b = copy clean
+  a[..205].fill(:failed)
+  b[..200].fill(:untested)
+  b[200..205].fill(:failed)
+
+  // With rotations, the order is the batch's, so `a` is the probe and `b` is in the next panel.
+  batch = batch_of(Grid { width: 2000, height: 1 }, [a] + List.filled(lane_count, clean) + [b])
+  expect estimate_typicality(batch, Matcher(batch, 2, 0.5)).filter(sum => sum > 0.0) == [1.0, 1.0]
+}
+
 const small_grid = Grid { width: 8, height: 8 }
 
 // Enough maps to be arranged, of which a third have a scar in one of three rotations.

@@ -1,4 +1,4 @@
-// Whole reports on small batches, as the owner gave them.
+// Reports on small batches. The whole ones are as the owner gave them.
 import ./helpers { Margins, dies_of }
 import ./parser { Parser }
 import ./report { Options, report }
@@ -404,6 +404,15 @@ test "--min-size applies to a scratch on top of a ring" {
       Wafers: W04 W05
 
     """
+}
+
+test "a wafer with nothing left for the second look still counts for the suspects" {
+  var edge_only = ring.map(die => if die is :failed { die } else { Die.untested })
+  edge_only[2 * grid.width + 4..2 * grid.width + 10].fill(:passed)
+  wafers = lot(4, "CMP-2", scratched_ring) + lot(8, "CMP-1", ring) + lot(1, "CMP-1", edge_only)
+  text = report_on(grid, named(wafers), Options { details: false })
+  expect text.contains("Family 1: 13 wafers") and not text.contains("Left out")
+  expect text.contains("CMP-2       4/4 100%      0/9   0%")
 }
 
 test "a scratch on top of a ring is found at any angle" {

@@ -17,6 +17,10 @@ const spot = map_where((x, y) => 4 <= x <= 6 and 4 <= y <= 6)
 const top_scratch = map_where((_, y) => y == 1)
 const right_scratch = map_where((x, _) => x == 9)
 const spot_and_scratch = map_where((x, y) => y == 1 or (4 <= x <= 6 and 4 <= y <= 6))
+const rim = map_where(is_on_rim)
+const corner_dots = map_where((x, y) => (x == 2 or x == 8) and (y == 2 or y == 8))
+
+fn is_on_rim(x: Int, y: Int) -> Bool { x % 10 == 0 or y % 10 == 0 }
 
 fn families_of(maps: [List<Die>], rotations: Size = 1, min_size: Size = 3) -> List<Family> {
   batch = batch_of(grid, maps)
@@ -71,6 +75,40 @@ test "whatever the scars, no family is too small or lists a wafer twice" (ends: 
   }
 }
 
+fn with_spot(dies: [Die]) -> List<Die> {
+  List.filled_by(grid.size(), at => if spot[at] is :failed { Die.failed } else { dies[at] })
+}
+
+test "in a tie, the first look's family comes first" {
+  maps = List.filled(3, with_spot(rim)) + List.filled(9, rim) + List.filled(3, corner_dots)
+  expect wafers_in(families_of(maps)).last_items(2) == [[12, 13, 14], [0, 1, 2]]
+}
+
+test "a member that matches its family's pattern again is listed once, with its first counts" {
+  both = map_where((x, y) => y == 1 or y == 9)
+  [family] = families_of([top_scratch, top_scratch, top_scratch, both], rotations: 2) else {
+    panic("there's one family")
+  }
+
+  expect family.members.map(member => (member.wafer, member.rotation, member.overlap.total))
+    == [(0, 0, 121), (1, 0, 121), (2, 0, 121), (3, 0, 121)]
+}
+
+test "the second look has the same limit on luck, though most wafers have nothing left" {
+  // Three dies of the 49 that are left would be no accident among three wafers, but are among 60.
+  dotted = map_where((x, y) => is_on_rim(x, y) or (y == 5 and 4 <= x <= 6))
+  inside_rim = map_where((x, y) => 2 <= x <= 8 and 2 <= y <= 8)
+  hollow = List.filled_by(grid.size(), at => if inside_rim[at] is :failed {
+    Die.untested
+  } else {
+    rim[at]
+  })
+
+  maps = List.filled(3, dotted) + List.filled(9, rim) + List.filled(48, hollow)
+  expect families_of(maps[..12]).size == 2
+  expect families_of(maps).size == 1
+}
+
 // Picks positions whose distance from the center, in rows or columns, is within a range.
 fn scattered(edit rng: random.Rng, count: Size, from: Int, to: Int) -> List<Int> {
   var positions = List.filled_by(grid.size(), at => at).filter(at => {
@@ -122,6 +160,39 @@ test "finds the plain version's families, and their composites" (seed: u64) {
   (rotation_count, min_size) = ([1, 1, 2, 3, 4, 8][rng.below(6)], rng.between(2, 4))
   min_score = [0.01, 0.3, 0.3, 0.5, 0.8, 1.0][rng.below(6)]
 
+  expect_plain(shape, maps, rotation_count, min_score, min_size)
+}
+
+test "finds the plain version's families where scars lie on top of others" (seed: u64) {
+  var rng = random.new(seed)
+  common = scattered(edit rng, 30, 4, 5)
+
+  // These share some of their dies, so that a wafer may match several.
+  pool = scattered(edit rng, 16, 0, 2)
+  rare = List.filled_by(3, at => copy pool[4 * at..4 * at + 8])
+  turns = rotation.evenly_spaced(grid, [1, 1, 2, 4][rng.below(4)])
+  maps = List.filled_by(24, _ => {
+    var failures = if rng.chance(0.7) { copy common } else { List<Int>() }
+    for scar in rare {
+      if rng.chance(0.25) { failures.extend(scar) }
+    }
+
+    var dies = copy clean
+    for at in failures.filter(_ => rng.chance(0.9)) { dies[at] = :failed }
+    for _ in 0..rng.below(4) { dies[rng.below(dies.size)] = Die.all[rng.below(3)] }
+    turns[rng.below(turns.size)].apply(dies)
+  })
+
+  expect_plain(grid, maps, turns.size, [0.3, 0.6][rng.below(2)], rng.between(2, 3))
+}
+
+fn expect_plain(
+  shape: Grid,
+  maps: [List<Die>],
+  rotation_count: Size,
+  min_score: F64,
+  min_size: Size,
+) {
   batch = batch_of(shape, maps)
   families = find_families(batch, Matcher(batch, rotation_count, min_score), min_size)
   plain = PlainStudy(shape, maps, rotation_count, min_score)
