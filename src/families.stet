@@ -11,6 +11,7 @@ import ./composite { Composite }
 import ./matching { Match, Matcher }
 import ./overlap { pair_count }
 import ./remainder { Scar, remainder }
+import ./rotation { Rotation }
 import ./seeds { Seeds }
 import ./wafer { Die }
 
@@ -46,7 +47,7 @@ pub spec fn all_match(members: [Match], pattern: [Die], matcher: Matcher) -> Boo
 }
 
 // Returns the families that have at least `min_size` wafers, largest first.
-pub fn find_families(batch: Batch, matcher: Matcher, min_size: Int) -> List<Family> {
+pub fn find_families(batch: Batch, take matcher: Matcher, min_size: Int) -> List<Family> {
   proved require matcher.maps == batch.maps()
   claim every family in result { family.members.size >= min_size }
   claim every family in result {
@@ -54,38 +55,40 @@ pub fn find_families(batch: Batch, matcher: Matcher, min_size: Int) -> List<Fami
   }
 
   first = look(batch, matcher, [], min_size)
-  var memberships = look_again(batch, matcher, first, min_size).map(family => family.matches)
+  if first.is_empty() { return [] }
+
+  rest = set_aside(batch, matcher.rotations, first)
+  rest_matcher = matcher.over(rest)
+  var memberships = merged(first, look(rest, rest_matcher, first, min_size))
   memberships.sort_by(members => -members.size)
   parallel.map(memberships, members => {
-    var composite = stack(batch, matcher, members)
+    var composite = stack(batch, rest_matcher.rotations, members)
     composite.crop(batch.outline)
     Family { members, composite }
   })
 }
 
-// Returns the first look's families with any wafers that join them, and then the new families.
-fn look_again(
-  batch: Batch,
-  matcher: Matcher,
-  first: [Candidate],
-  min_size: Int,
-) -> List<Candidate> {
-  if first.is_empty() { return [] }
-
+fn set_aside(batch: Batch, rotations: [Rotation], families: [Candidate]) -> Batch {
   var scars = List.filled(batch.wafers.size, List<Scar>())
-  for at, family in first {
+  for at, family in families {
     for member in family.matches {
       scars[member.wafer].push(Scar { family: u32(at), rotation: u32(member.rotation) })
     }
   }
 
-  rest = remainder(batch, matcher.rotations, first.map(family => family.failures), scars)
-  var families = look(rest, matcher.over(rest), first, min_size)
-  for at, family in first {
-    families[at].matches = joined(family.matches, families[at].matches)
-  }
+  remainder(batch, rotations, families.map(family => family.failures), scars)
+}
 
-  families
+// Returns the members of the first look's families with any who join them, and then of the new
+// ones.
+fn merged(first: [Candidate], second: [Candidate]) -> List<List<Match>> {
+  List.filled_by(second.size, at => {
+    if at < first.size {
+      joined(first[at].matches, second[at].matches)
+    } else {
+      copy second[at].matches
+    }
+  })
 }
 
 // Both lists are in the wafers' order, and so is the result. A member keeps its own match.
@@ -137,7 +140,7 @@ fn add_candidates(edit candidates: List<Candidate>, batch: Batch, matcher: Match
     seeds.drop_first()
 
     // The stacked scar is cleaner than any one wafer, so it usually finds fainter members too.
-    refined = Candidate(matcher, stack(batch, matcher, rough.matches).scar())
+    refined = Candidate(matcher, stack(batch, matcher.rotations, rough.matches).scar())
     best = if refined.count_unplaced(is_placed) >= new_count { refined } else { rough }
 
     for found in best.matches { is_placed[found.wafer] = true }
@@ -215,8 +218,8 @@ fn settle_wafer(edit offers: [Offer], candidates: [Candidate], batch: Batch, mat
   }
 }
 
-fn stack(batch: Batch, matcher: Matcher, members: [Match]) -> Composite {
-  var by_rotation = List.filled(matcher.rotations.size, List<u32>())
+fn stack(batch: Batch, rotations: [Rotation], members: [Match]) -> Composite {
+  var by_rotation = List.filled(rotations.size, List<u32>())
   for member in members { by_rotation[member.rotation].push(u32(member.wafer)) }
   var jobs = List<(Size, [u32])>()
   for turn, wafers in by_rotation {
@@ -227,11 +230,7 @@ fn stack(batch: Batch, matcher: Matcher, members: [Match]) -> Composite {
     jobs.size,
     8,
     Composite(batch.grid),
-    (edit composite, job) => composite.add_wafers(
-      batch,
-      jobs[job].1,
-      matcher.rotations[jobs[job].0],
-    ),
+    (edit composite, job) => composite.add_wafers(batch, jobs[job].1, rotations[jobs[job].0]),
     (edit composite, take part) => composite.add_all(part),
   )
 }

@@ -53,7 +53,7 @@ pub spec fn Matcher.bears_out(self, found: Match, pattern: [Die]) -> Bool {
 }
 
 pub fn Matcher.new(batch: Batch, rotation_count: Size, min_score: MinScore) -> Matcher {
-  claim result.maps == batch.maps()
+  claim result.maps == batch.maps() and result.layout.outline() == batch.outline
   claim result.rotations.size == rotation_count and identical(result.rule.min_score, min_score)
 
   rotations =
@@ -65,8 +65,14 @@ pub fn Matcher.new(batch: Batch, rotation_count: Size, min_score: MinScore) -> M
 }
 
 // Returns a matcher for other maps of the same wafers, with the same rotations and limit on luck.
-pub fn Matcher.over(self, batch: Batch) -> Matcher {
-  Matcher.with_rule(batch, @rotations, @layout, @rule)
+// The old panels go first, since they take most of the memory.
+pub fn Matcher.over(take self, batch: Batch) -> Matcher {
+  proved require batch.outline == @layout.outline()
+  claim result.maps == batch.maps()
+  claim identical(result.rotations, old @rotations) and identical(result.rule, old @rule)
+
+  Matcher { rotations, layout, rule, .. } = take self
+  Matcher.with_rule(batch, rotations, layout, rule)
 }
 
 fn Matcher.with_rule(
@@ -75,6 +81,11 @@ fn Matcher.with_rule(
   take layout: Layout,
   take rule: MatchRule,
 ) -> Matcher {
+  proved require layout.outline() == batch.outline
+  proved require every turn in rotations { turn.targets.size == layout.slots.size }
+  claim result.maps == batch.maps() and identical(result.layout, old layout)
+  claim identical(result.rotations, old rotations) and identical(result.rule, old rule)
+
   Arrangement { order, clean_count } = arrange(batch.wafers, layout, rotations, rule)
   panels = parallel.filled_by(order.size.ceil_div(lane_count), index => {
     is_busy = rotations.size > 1 or (index + 1) * lane_count > clean_count

@@ -8,7 +8,6 @@ import ./families { Family, find_families }
 import ./match_rule { MinScore }
 import ./matching { Match, Matcher }
 import ./overlap { ExactTest }
-import ./rotation { Rotation }
 import ./shortlist { Shortlist, Top, shortlists }
 import ./batch { Batch, Entry }
 
@@ -32,13 +31,14 @@ data Section { picture: Text, members: Text }
 
 pub fn report(batch: Batch, options: Options) -> Text {
   matcher = Matcher(batch, options.rotations, options.min_score)
+  angles = matcher.rotations.map(turn => turn.degrees)
   found = find_families(batch, matcher, options.min_size)
   memberships = found.map(family => family.members.map(member => member.wafer))
   (suspects, sections) = parallel.both_complete(
     () => shortlists(batch, memberships, options.top, ExactTest(batch.wafers.size)),
     () => parallel.map(found, family => Section {
       picture: indented(family.composite.picture().join("\n")),
-      members: indented(member_list(family.members, batch, matcher.rotations, options.details)),
+      members: indented(member_list(family.members, batch, angles, options.details)),
     }),
   )
 
@@ -96,8 +96,8 @@ fn suspect_table(list: Shortlist) -> Text {
   "{table}and {list.omitted_count} more, past --top {list.rows.size}"
 }
 
-fn member_list(members: [Match], batch: Batch, rotations: [Rotation], has_details: Bool) -> Text {
-  if has_details { return member_table(members, batch.wafers, rotations) }
+fn member_list(members: [Match], batch: Batch, angles: [F64], has_details: Bool) -> Text {
+  if has_details { return member_table(members, batch.wafers, angles) }
   name_list("Wafers", members.map(member => batch.wafers[member.wafer].name))
 }
 
@@ -107,7 +107,7 @@ fn name_list(label: Str, names: [Text]) -> Text {
 }
 
 // Each row compares one wafer with the family's pattern.
-fn member_table(members: [Match], wafers: [Entry], rotations: [Rotation]) -> Text {
+fn member_table(members: [Match], wafers: [Entry], angles: [F64]) -> Text {
   var rows: List<List<Text>> = [
     ["Wafer", "Compared", "Failed", "Shared", "Expected", "Score", "Angle"],
   ]
@@ -120,7 +120,7 @@ fn member_table(members: [Match], wafers: [Entry], rotations: [Rotation]) -> Tex
       "{overlap.shared}",
       overlap.expected().to_fixed(1),
       overlap.score().to_fixed(2),
-      rotations[member.rotation].degrees.to_fixed(1),
+      angles[member.rotation].to_fixed(1),
     ])
   }
 
