@@ -57,6 +57,8 @@ pub fn Batch.dies(self, wafer: Size) -> List<Die> { @wafers[wafer].map.dies(@out
 // The same wafers, with another map for each.
 pub fn Batch.with_maps(self, take maps: List<SparseMap>, zones: [Zone]) -> Batch {
   require maps.size == @wafers.size
+  claim result.outline == @outline and result.wafers.size == @wafers.size
+  claim every at, wafer in result.wafers { identical(wafer.map, (old maps)[at]) }
 
   var wafers = List<Entry>()
   for at, map in take maps { wafers.push(Entry { ..@wafers[at], map, zone: zones[at] }) }

@@ -5,15 +5,17 @@
 //
 // A scar that only appears on top of a commoner one hardly changes a score. So after a *first look*
 // at the whole maps, there's a *second look* at what its families' scars leave of them.
+part proofs/families
+
 import parallel
 import ./batch { Batch }
 import ./composite { Composite }
 import ./matching { Match, Matcher }
 import ./overlap { pair_count }
-import ./remainder { Scar, remainder }
+import ./remainder { Scar, is_near, remainder }
 import ./rotation { Rotation }
 import ./seeds { Seeds }
-import ./wafer { Die }
+import ./wafer { Die, Grid }
 
 // In the composite, each member is turned back to line up with the family's pattern.
 pub data Family { members: List<Match>, composite: Composite }
@@ -22,7 +24,12 @@ pub data Family { members: List<Match>, composite: Composite }
 data Candidate { pattern: List<Die>, failures: List<u32>, matches: List<Match> }
 
 spec fn Candidate.is_right(self, matcher: Matcher) -> Bool {
-  every found in @matches { matcher.bears_out(found, @pattern) }
+  @lists_failures() and every found in @matches { matcher.bears_out(found, @pattern) }
+}
+
+spec fn Candidate.lists_failures(self) -> Bool {
+  (every at in @failures { at < @pattern.size and @pattern[at] is :failed })
+    and every at, die in @pattern { die is not :failed or @failures.any(one => one == at) }
 }
 
 // A candidate's match with a wafer, by its index among the candidate's matches.
@@ -39,27 +46,92 @@ pub spec fn follows(wafer: [Die], pattern: [Die]) -> Bool {
     > pair_count(pattern, wafer, :failed, :passed) * pair_count(pattern, wafer, :passed, :failed)
 }
 
-pub spec fn all_match(members: [Match], pattern: [Die], matcher: Matcher) -> Bool {
+// The member has the die-by-die counts of the turned pattern and this map, and they make a match.
+pub spec fn is_match_on(map: [Die], member: Match, pattern: [Die], matcher: Matcher) -> Bool {
+  member.rotation < matcher.rotations.size
+    and member.overlap.counts(matcher.rotations[member.rotation].turned(pattern), map)
+    and matcher.rule.accepts(member.overlap)
+    and follows(map, matcher.rotations[member.rotation].turned(pattern))
+}
+
+// Each member matches the pattern on its whole map, if that's from the first look, or else on just
+// what wasn't set aside.
+spec fn all_match(
+  members: [Match],
+  pattern: [Die],
+  batch: Batch,
+  matcher: Matcher,
+  first: [Candidate],
+) -> Bool {
   every member in members {
-    matcher.bears_out(member, pattern)
-      and follows(matcher.maps[member.wafer], matcher.rotations[member.rotation].turned(pattern))
+    member.wafer < batch.wafers.size
+      and ((first.any(family => family.pattern == pattern and family.matches.has(member))
+          and is_match_on(batch.maps()[member.wafer], member, pattern, matcher))
+        or is_match_on(
+          left_of(batch, matcher.rotations, first, member.wafer),
+          member,
+          pattern,
+          matcher,
+        ))
   }
 }
 
 // Returns the families that have at least `min_size` wafers, largest first.
 pub fn find_families(batch: Batch, take matcher: Matcher, min_size: Int) -> List<Family> {
-  proved require matcher.maps == batch.maps()
+  proved require matcher.maps == batch.maps() and matcher.layout.outline() == batch.outline
   claim every family in result { family.members.size >= min_size }
-  claim every family in result {
-    any pattern: List<Die> { all_match(family.members, pattern, matcher) }
+  claim any first: List<Candidate> {
+    every family in result {
+      any pattern: List<Die> {
+        all_match(family.members, pattern, batch, old matcher, first)
+      }
+    }
   }
 
   first = look(batch, matcher, [], min_size)
   if first.is_empty() { return [] }
+  look_again(batch, matcher, first, min_size)
+}
+
+// Returns the families of both looks.
+fn look_again(
+  batch: Batch,
+  take matcher: Matcher,
+  first: [Candidate],
+  min_size: Int,
+) -> List<Family> {
+  proved require matcher.maps == batch.maps() and matcher.layout.outline() == batch.outline
+  proved require every family in first {
+    family.is_right(matcher) and family.matches.size >= min_size
+  }
+
+  claim every family in result { family.members.size >= min_size }
+
+  // No wafer is taken out of a family, or given other counts.
+  claim every earlier in first {
+    any family in result {
+      every member in earlier.matches { family.members.has(member) }
+    }
+  }
+
+  // A position that's set aside never counts.
+  claim every family in result {
+    any pattern: List<Die> {
+      all_match(family.members, pattern, batch, old matcher, first)
+    }
+  }
 
   rest = set_aside(batch, matcher.rotations, first)
   rest_matcher = matcher.over(rest)
-  var memberships = merged(first, look(rest, rest_matcher, first, min_size))
+  second = look(rest, rest_matcher, first, min_size)
+  var memberships = merged(first, second)
+  prove every at, members in memberships {
+    all_match(members, second[at].pattern, batch, old matcher, first)
+  } by {
+    are_matches(second[at], rest_matcher)
+    if at < first.size { are_matches(first[at], old matcher) }
+  }
+
   memberships.sort_by(members => -members.size)
   parallel.map(memberships, members => {
     var composite = stack(batch, rest_matcher.rotations, members)
@@ -69,14 +141,47 @@ pub fn find_families(batch: Batch, take matcher: Matcher, min_size: Int) -> List
 }
 
 fn set_aside(batch: Batch, rotations: [Rotation], families: [Candidate]) -> Batch {
-  var scars = List.filled(batch.wafers.size, List<Scar>())
+  proved require every family in families { family.lists_failures() }
+  claim result.outline == batch.outline and result.wafers.size == batch.wafers.size
+  claim every wafer in 0..batch.wafers.size {
+    result.maps()[wafer] == left_of(batch, rotations, families, wafer)
+  }
+
+  remainder(
+    batch,
+    rotations,
+    families.map(family => family.failures),
+    scars_of(families, batch.wafers.size),
+  )
+}
+
+// Returns the scars that each wafer is known to have.
+fn scars_of(families: [Candidate], wafer_count: Size) -> List<List<Scar>> {
+  claim result.size == wafer_count
+  claim every wafer, own in result {
+    every scar in own {
+      scar.family < families.size and any member in families[scar.family].matches {
+        member.wafer == wafer and member.rotation == scar.rotation
+      }
+    }
+  }
+
+  claim every at, family in families {
+    every member in family.matches {
+      member.wafer < wafer_count and any scar in result[member.wafer] {
+        scar.family == at and scar.rotation == member.rotation
+      }
+    }
+  }
+
+  var scars = List.filled(wafer_count, List<Scar>())
   for at, family in families {
     for member in family.matches {
       scars[member.wafer].push(Scar { family: u32(at), rotation: u32(member.rotation) })
     }
   }
 
-  remainder(batch, rotations, families.map(family => family.failures), scars)
+  scars
 }
 
 // Returns the members of the first look's families with any who join them, and then of the new
@@ -93,6 +198,9 @@ fn merged(first: [Candidate], second: [Candidate]) -> List<List<Match>> {
 
 // Both lists are in the wafers' order, and so is the result. A member keeps its own match.
 fn joined(members: [Match], later: [Match]) -> List<Match> {
+  claim result.size >= members.size and every member in members { result.has(member) }
+  claim every member in result { members.has(member) or later.has(member) }
+
   known = Set.of(members.map(member => member.wafer))
   var all = members + later.filter(found => not known.has(found.wafer))
   all.sort_by_int(member => member.wafer)
@@ -101,6 +209,15 @@ fn joined(members: [Match], later: [Match]) -> List<Match> {
 
 // Returns the earlier families' patterns and then the new ones, each with its members in this look.
 fn look(batch: Batch, matcher: Matcher, earlier: [Candidate], min_size: Int) -> List<Candidate> {
+  claim every family in result { family.is_right(matcher) }
+  claim result.size >= earlier.size and every at, family in result {
+    if at < earlier.size {
+      family.pattern == earlier[at].pattern
+    } else {
+      family.matches.size >= min_size
+    }
+  }
+
   var candidates = earlier.map(family => Candidate(matcher, family.pattern))
   add_candidates(edit candidates, batch, matcher, min_size)
   var memberships = settle_members(candidates, batch, matcher)
@@ -108,17 +225,26 @@ fn look(batch: Batch, matcher: Matcher, earlier: [Candidate], min_size: Int) -> 
   // The wafers of a new candidate that ends up too small go back to the others that they match.
   while memberships[earlier.size..].find_last_where(members => members.size < min_size)
       is some(at) {
+    invariant every candidate in candidates { candidate.is_right(matcher) }
+    invariant are_drawn_from(memberships, candidates)
+    invariant candidates.size >= earlier.size
+      and every index, family in earlier { candidates[index].pattern == family.pattern }
+    decreases candidates.size
+
     _ = candidates.remove(earlier.size + at)
     memberships = settle_members(candidates, batch, matcher)
   }
 
-  for at, edit candidate in candidates { candidate.matches = memberships[at] }
-  candidates
+  List.filled_by(candidates.size, at => Candidate { ..candidates[at], matches: memberships[at] })
 }
 
 // Each new candidate has at least `min_size` wafers that no earlier one has, so that one scar isn't
 // found over and over.
 fn add_candidates(edit candidates: List<Candidate>, batch: Batch, matcher: Matcher, min_size: Int) {
+  proved require every candidate in candidates { candidate.is_right(matcher) }
+  claim every candidate in candidates { candidate.is_right(matcher) }
+  claim (old candidates).is_prefix_of(candidates)
+
   var is_placed = List.filled(batch.wafers.size, false)
   for candidate in candidates {
     for found in candidate.matches { is_placed[found.wafer] = true }
@@ -150,7 +276,7 @@ fn add_candidates(edit candidates: List<Candidate>, batch: Batch, matcher: Match
 }
 
 fn Candidate.new(matcher: Matcher, pattern: [Die]) -> Candidate {
-  claim result.is_right(matcher)
+  claim result.is_right(matcher) and result.pattern == pattern
 
   failures = List.filled_by(pattern.size, at => u32(at)).filter(at => pattern[at] is :failed)
   Candidate { pattern, failures, matches: matcher.matches(pattern) }

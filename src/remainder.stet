@@ -2,13 +2,42 @@
 import parallel
 import ./batch { Batch, Zone }
 import ./rotation { Rotation }
-import ./wafer { Grid }
+import ./sparse_map { lists_flagged }
+import ./wafer { Die, Grid }
 
 // A family's scar on one of its wafers, by the indexes of the family and of the wafer's rotation.
 pub data Scar { family: u32, rotation: u32 }
 
 // The positions of the outline that are set aside, as a flag for each position and as a list.
 data Mask { flags: List<Bool>, positions: List<u32> }
+
+// They're the same position or neighbors, diagonals too.
+pub spec fn touches(grid: Grid, a: Int, b: Int) -> Bool {
+  (a % grid.width - b % grid.width).abs() <= 1 and (a / grid.width - b / grid.width).abs() <= 1
+}
+
+// The position touches the place where the turn puts this failure.
+pub spec fn is_near(grid: Grid, turn: Rotation, failure: Int, position: Int) -> Bool {
+  0 <= failure < turn.targets.size
+    and turn.targets[failure] is some(center)
+    and touches(grid, center, position)
+}
+
+pub spec fn is_by_scar(
+  grid: Grid,
+  rotations: [Rotation],
+  failures: [List<u32>],
+  scars: [Scar],
+  position: Int,
+) -> Bool {
+  any scar in scars {
+    scar.family < failures.size
+      and scar.rotation < rotations.size
+      and any failure in failures[scar.family] {
+        is_near(grid, rotations[scar.rotation], failure, position)
+      }
+  }
+}
 
 // `failures` has those of each family's pattern, and `scars` has a list for each wafer. A wafer
 // keeps its place even if nothing is left of it.
@@ -18,9 +47,21 @@ pub fn remainder(
   failures: [List<u32>],
   scars: [List<Scar>],
 ) -> Batch {
+  require scars.size == batch.wafers.size
+  claim result.outline == batch.outline and result.wafers.size == batch.wafers.size
+  claim every wafer in 0..scars.size, at in 0..batch.outline.size {
+    result.maps()[wafer][at]
+      == if is_by_scar(batch.grid, rotations, failures, scars[wafer], at) {
+        Die.untested
+      } else {
+        batch.maps()[wafer][at]
+      }
+  }
+
   (kinds, numbers) = number_by_frequency(scars)
   masks = parallel.map(kinds, kind => Mask(batch, rotations, failures, kind))
   maps = parallel.filled_by(batch.wafers.size, wafer => {
+    if scars[wafer].is_empty() { return copy batch.wafers[wafer].map }
     mask = masks[numbers[wafer]]
     batch.wafers[wafer].map.without(mask.flags, mask.positions)
   })
@@ -33,14 +74,30 @@ pub fn remainder(
 
 // Returns the different lists, with the commonest first, and each wafer's index among them.
 fn number_by_frequency(scars: [List<Scar>]) -> (List<List<Scar>>, List<u32>) {
+  claim result.1.size == scars.size
+  claim every wafer, number in result.1 {
+    number < result.0.size and result.0[number] == scars[wafer]
+  }
+
   var counts = Map<List<Scar>, Int>()
   for own in scars { counts.increment(own) }
   kinds = counts.keys().sorted_by(kind => -counts[kind])
-  for number, kind in kinds { counts[kind] = number }
-  (kinds, scars.map(own => u32(counts[own])))
+  var numbers = Map<List<Scar>, u32>()
+  for number, kind in kinds {
+    invariant every known, at in numbers { at < kinds.size and kinds[at] == known }
+
+    numbers[kind] = u32(number)
+  }
+
+  (kinds, scars.map(own => numbers[own]))
 }
 
 fn Mask.new(batch: Batch, rotations: [Rotation], failures: [List<u32>], scars: [Scar]) -> Mask {
+  claim lists_flagged(result.positions, result.flags, batch.outline)
+  claim every at, is_flagged in result.flags {
+    is_flagged == is_by_scar(batch.grid, rotations, failures, scars, at)
+  }
+
   var flags = List.filled(batch.grid.size(), false)
   for scar in scars {
     for failure in failures[scar.family] {
@@ -57,6 +114,11 @@ fn Mask.new(batch: Batch, rotations: [Rotation], failures: [List<u32>], scars: [
 
 // The positions next to a scar go too, or else its ragged fringe would make a family.
 fn flag_around(edit flags: [Bool], grid: Grid, center: Size) {
+  require flags.size == grid.size()
+  claim every at, is_flagged in flags {
+    is_flagged == ((old flags)[at] or touches(grid, center, at))
+  }
+
   (x, y) = (center % grid.width, center / grid.width)
   for row in max(y - 1, 0)..min(y + 2, grid.height) {
     for column in max(x - 1, 0)..min(x + 2, grid.width) { flags[row * grid.width + column] = true }

@@ -96,13 +96,19 @@ pub simd fn SparseMap.new(rows: RowBits, outline: [u64], edit scratch: Scratch) 
   }
 }
 
-// The same map, with holes where `flags` is true. `positions` lists those that are in the outline.
+// The same map, but untested where `flags` is true. `positions` lists those that are in the
+// outline.
 pub fn SparseMap.without(self, flags: [Bool], positions: [u32]) -> SparseMap {
-  if positions.is_empty() { return self }
+  claim every outline: List<Bool> {
+    if lists_flagged(positions, flags, outline) {
+      every at, is_flagged in flags {
+        result.die_at(outline, at) == if is_flagged { Die.untested } else { @die_at(outline, at) }
+      }
+    }
+  }
 
-  var failures = List<u32>(), holes = copy positions
-  @each_failure(position => if not flags[position] { failures.push(u32(position)) })
-  @each_hole(position => if not flags[position] { holes.push(u32(position)) })
+  failures = unflagged(@steps[..@holes_start], flags)
+  var holes = positions + unflagged(@steps[@holes_start..], flags)
   holes.sort()
 
   var steps = List<u8>()
@@ -112,8 +118,38 @@ pub fn SparseMap.without(self, flags: [Bool], positions: [u32]) -> SparseMap {
   SparseMap { steps, holes_start, failure_count: u32(failures.size), hole_count: u32(holes.size) }
 }
 
+pub spec fn lists_flagged(positions: [u32], flags: [Bool], outline: [Bool]) -> Bool {
+  flags.size == outline.size and every at, is_flagged in flags {
+    positions.any(one => one == at) == (is_flagged and outline[at])
+  }
+}
+
+inline fn unflagged(steps: [u8], flags: [Bool]) -> List<u32> {
+  claim every at, is_flagged in flags {
+    result.any(one => one == at) == (decoded(steps, 0).has(at) and not is_flagged)
+  }
+
+  var kept = List<u32>()
+  spec positions = decoded(steps, 0)
+  spec var done = 0
+  walk(steps, position => {
+    invariant every at, is_flagged in flags {
+      kept.any(one => one == at) == (positions[..done].has(at) and not is_flagged)
+    }
+
+    prove done < positions.size and position == positions[done]
+    if not flags[position] { kept.push(u32(position)) }
+    spec done += 1
+  })
+
+  kept
+}
+
 // The positions are in rising order.
 inline fn add_steps(edit steps: List<u8>, positions: [u32]) {
+  claim (old steps).is_prefix_of(steps)
+  claim leads_to(steps[(old steps).size..], positions)
+
   start = steps.size
   steps.grow_by(positions.size + (positions.last() else 0) / long_step, long_step)
   edit added = steps[start..]
@@ -124,10 +160,15 @@ inline fn add_steps(edit steps: List<u8>, positions: [u32]) {
 
   added.fill(long_step)
   var at = 0, previous: u32 = 0
-  for position in positions {
+  for done, position in positions {
+    invariant 0 <= at <= added.size and every later in at..added.size { added[later] == long_step }
+    invariant leads_to(added[..at], positions[..done]) and added[..at].sum() == previous
+
+    spec from = at
     distance = position - replace(edit previous, position)
     at += distance / long_step
     added[at] = u8(distance % long_step)
+    proof adds_a_position(added[..at + 1], from)
     at += 1
   }
 
@@ -137,15 +178,19 @@ inline fn add_steps(edit steps: List<u8>, positions: [u32]) {
 // The usual case, in vectors. Returns false if a step is too long for its byte.
 inline fn write_short_steps(edit steps: [u8], positions: [u32]) -> Bool {
   require steps.size == positions.size
+  claim if result { leads_to(steps, positions) }
 
   var longest = positions.first() else return true
   steps[0] = u8(min(longest, long_step))
   for at in 1..positions.size {
+    invariant if longest < long_step { are_distances(steps[..at], positions[..at]) }
+
     distance = positions[at] - positions[at - 1]
     longest = max(longest, distance)
     steps[at] = u8(min(distance, long_step))
   }
 
+  proof if longest < long_step { short_steps_decode(steps, positions) }
   longest < long_step
 }
 
