@@ -183,8 +183,6 @@ inline fn write_short_steps(edit steps: [u8], positions: [u32]) -> Bool {
   var longest = positions.first() else return true
   steps[0] = u8(min(longest, long_step))
   for at in 1..positions.size {
-    invariant if longest < long_step { are_distances(steps[..at], positions[..at]) }
-
     distance = positions[at] - positions[at - 1]
     longest = max(longest, distance)
     steps[at] = u8(min(distance, long_step))
@@ -283,7 +281,6 @@ inline fn count_at(steps: [u8], dies: [Die]) -> (Int, Int) {
     invariant failed == listed_count(positions[..done], dies, :failed)
     invariant passed == listed_count(positions[..done], dies, :passed)
 
-    prove done < positions.size and position == positions[done]
     failed += Int(dies[position] is :failed)
     passed += Int(dies[position] is :passed)
     spec done += 1

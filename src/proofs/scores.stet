@@ -60,7 +60,6 @@ proof fn numerators_agree(
   claim ((both * total - first * second) - (both * neither - only_first * only_second)).abs()
     <= 1e-6 * root
 
-  prove both * first <= root * 2.71e8 and both * only_second <= root * 2.71e8
   prove (both * total - (both * first + both * only_second + both * neither)).abs() <= 4e-7 * root
   prove (first * second - (both * first + both * only_second + only_first * only_second)).abs()
     <= 4e-7 * root

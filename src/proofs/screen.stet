@@ -153,11 +153,6 @@ proof fn some_die_passed(overlap: Overlap) {
   claim overlap.first < overlap.total and overlap.second < overlap.total
 }
 
-proof fn is_a_rate(total: F64, failed: F64) {
-  require is_count(total), is_count(failed), total - failed >= 1.0
-  claim 1e-10 <= (total - failed) / total <= 1.01
-}
-
 proof fn passing_is_below(ranges: Ranges, overlap: Overlap, per_die: F32, passing: F64) {
   require ranges.admit(overlap, per_die),
     overlap.first < overlap.total,
@@ -170,7 +165,6 @@ proof fn passing_is_below(ranges: Ranges, overlap: Overlap, per_die: F32, passin
   claim 0.0 <= ranges.passing() <= 2.0 and F64(ranges.passing()) <= passing * 1.00001
 
   (total, first, second) = (u32(overlap.total), u32(overlap.first), u32(overlap.second))
-  is_a_rate(F64(total), F64(first))
   rate_grows(ranges.min_total, ranges.max_first, total, first)
   rate_grows(ranges.min_total, ranges.max_second, total, second)
   passing_rounds(

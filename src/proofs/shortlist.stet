@@ -120,8 +120,6 @@ proof fn is_ranked(
     }
   }
 
-  prove any wafer in batch.wafers { wafer.visited.has(name) }
-
   if batch.wafers.first_where(one => one.visited.has(name)) is some(wafer) {
     if batch.routes[wafer.route].machines.first_where(one => batch.machine_names[one] == name)
         is some(machine) {
