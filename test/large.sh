@@ -13,3 +13,10 @@ printf 'CMP-2\nCVD-1\nETCH-3\n' | diff - others
 
 if grep CLEAN-1 out; then echo "named a machine that every wafer visited"; exit 1; fi
 if grep -E 'CMP|SCRUB' out | grep -v 'CMP-\(.\) = SCRUB-\1'; then echo "parted twins"; exit 1; fi
+
+# Now the two dies at each end of every row fail too. That hides the other scars from the first look.
+sed -E '/^[-.X]+$/ { s/^(-*)[.X]{2}/\1XX/; s/[.X]{2}(-*)$/XX\1/; }' in > ringed
+"$PROGRAM" find ringed > out
+grep -q '^Family 1: 20,000 wafers' out
+awk '$1 == "Suspect" { getline; print $1 }' out > culprits
+for machine in CMP-2 CVD-1 ROBOT-4; do grep -qx "$machine" culprits; done
