@@ -2,10 +2,7 @@
 
 ## Open questions
 
-- Does a wafer that matches several patterns in the second look join them all? The ticket says that it
-  joins an earlier family whose pattern it now matches, but also that the usual rules apply. Here the
-  usual rule decides: it joins its best match, and another only if it matches that away from the
-  first one's scar. Otherwise two scratches that partly coincide would trade wafers and suspects.
+None.
 
 ## Rules that must always hold
 
@@ -19,6 +16,10 @@
 8. No screen or estimate changes an answer: the families of both looks are those of a plain search.
 9. Adding the same untested rows or columns around every map changes no family, count, angle or suspect.
 10. The second look takes no wafer out of a family, and a position that's set aside never counts in it.
+11. A suspect's counts of lots are the true ones, and across lots each counts once, however many wafers
+    it has.
+12. With one wafer in each lot, every machine has the chance and evidence that it has without lots.
+13. Lots change no family, and a batch without them gets the report that it always did, as quickly.
 
 ## Other rules
 
@@ -31,7 +32,8 @@
 - The second look follows the same rules, with the same limit on luck and the same center. The first
   look's families count as earlier ones: a wafer that now matches one of their patterns can join that
   family, and doesn't count toward a new one. A wafer that's already a member is listed once, with its
-  first counts.
+  first counts. One that matches several patterns joins its best, and another only if it matches that
+  away from the first one's scar.
 - Families are listed largest first. In a tie they come in the order that they were found, so those of
   the first look come first.
 - Suspects are judged against all the wafers, even those with nothing left for the second look.
@@ -41,12 +43,25 @@
   turned off the rectangle isn't compared.
 - A picture shades each position by its failure rate among the members that tested it.
 - A machine's history is the set of wafers that it saw. Order and repeat visits don't matter, and a
-  wafer may have several `machines` lines. Twins are listed by name, and so are suspects with the same
-  counts, even where `--top` cuts between them.
+  wafer may have several `machines` lines. Twins are listed by name. Without lots, so are suspects with
+  the same counts, even where `--top` cuts between them.
 - A machine is a suspect if its chance is at most 5%. Machines with one history count once, both toward
-  `--top` and in judging whether evidence is strong.
+  `--top` and in judging whether evidence is strong, but there a history that splits a lot counts twice.
+- With lots, a machine's chance is the smaller of `Across` and `Within`. Among ties, the machine that saw
+  more members comes first, then the one that saw fewer other wafers, and then names decide. Chances
+  that differ by under a part in ten million are tied.
+- To find a family's hit lots, every cut between unequal shares of members is tried. The one with the
+  best score over all the wafers is taken, and in a tie the one with fewest upper lots. If all the shares
+  are equal, no lot is hit.
+- A machine that split any lot has a `Within` in every family, even one with no member in that lot.
 - A chance that's exactly on its limit is within it. So is one that's over by a part in ten million.
-- A wafer with no tested die is named in the report, and left out of everything else.
-- Wafers are listed by name, and their order in the input makes no difference.
+- A wafer with no tested die is named in the report, and left out of everything else. It needs a lot if
+  the others have one, but isn't part of its size and can't split it. A lot with only such wafers isn't
+  counted, so a batch of them has "0 wafers in 0 lots".
+- A wafer has at most one `lot` line. If only some wafers have one, the mistake is given at the `wafer`
+  line of the first that differs from the batch's first.
+- `invent --lot-size` gives a lot the route that its first wafer has without that option, and each wafer
+  keeps its own robot.
+- Wafers and hit lots are listed by name, and the order of the input makes no difference.
 - A name is any UTF-8 text with no spaces or control characters, and case matters. A machine's can't
   begin with `#`.
