@@ -9,6 +9,7 @@ import ./wafer { Die, Grid }
 // `visited` has the names that the input gave for its machines, which is what the claims speak of.
 pub data Entry {
   name: Text,
+  lot: Text?,
   route: u32,
   map: SparseMap,
   visited: ProofOnly<List<Text>>,
@@ -19,7 +20,7 @@ pub data Entry {
 // one number, and the commonest zone is number 0.
 pub data Zone { number: u32 = 0, size: u32 = 0 }
 
-pub spec fn Entry.label(self) -> (Text, List<Text>) { (@name, @visited) }
+pub spec fn Entry.label(self) -> (Text, Text?, List<Text>) { (@name, @lot, @visited) }
 
 pub type Batch {
   pub readonly grid: Grid,
@@ -27,6 +28,7 @@ pub type Batch {
   pub readonly wafers: List<Entry>,
   pub readonly routes: List<Route>,  // In the order of the first wafer that took each.
   pub readonly machine_names: List<Text>,
+  pub readonly has_lots: Bool,  // Either every wafer has a lot, or none does.
 
   // The names of the wafers on which no die was tested. They say nothing about scars, and would
   // otherwise count as clean wafers in favor of the machines that they visited.
@@ -107,10 +109,14 @@ pub fn BatchBuilder.add_machines(edit self, names: [Str]) -> List<Machine> {
   names.map(name => @book.add_machine(name))
 }
 
-// All the maps have one size.
+// The first wafer decides.
+pub fn BatchBuilder.has_lots(self) -> Bool { @wafers.first()?.lot is not none }
+
+// All the maps have one size, and either every wafer has a lot or none does.
 pub fn BatchBuilder.add(
   edit self,
   take name: Text,
+  take lot: Text?,
   visits: [Machine],
   visited: ProofOnly<List<Text>>,
   rows: RowBits,
@@ -118,7 +124,7 @@ pub fn BatchBuilder.add(
   proved require stands_for(visits, @book.names(), visited)
   claim (old @book).names().is_prefix_of(@book.names())
   claim @wafers.map(wafer => wafer.label())
-    == (old @wafers).map(wafer => wafer.label()) + [(name, visited)]
+    == (old @wafers).map(wafer => wafer.label()) + [(name, lot, visited)]
 
   if not @outlines.last_items(1).any(outline => covers(outline.words, rows)) {
     var words = rows.words.map(word => word.tested)
@@ -127,7 +133,7 @@ pub fn BatchBuilder.add(
   }
 
   map = SparseMap(rows, @outlines[@outlines.size - 1].words, edit @scratch)
-  @wafers.push(Entry { name, route: @book.add_route(visits), map, visited })
+  @wafers.push(Entry { name, lot, route: @book.add_route(visits), map, visited })
 }
 
 pub fn BatchBuilder.append(edit self, take later: BatchBuilder) {
@@ -172,13 +178,14 @@ pub fn BatchBuilder.finish(take self, grid: Grid) -> Batch {
     result.untested.has(added.name) or result.wafers.any(wafer => added.label() == wafer.label())
   }
 
+  has_lots = @has_lots()
   outline = @complete_holes(grid)
   var wafers = take @wafers
   untested = sort_out(edit wafers, outline_size: outline.count(is_inside => is_inside))
 
   (machine_names, visits) = (take @book).finish()
   routes = renumber_routes(edit wafers, visits)
-  Batch { grid, outline, wafers, routes, machine_names, untested }
+  Batch { grid, outline, wafers, routes, machine_names, has_lots, untested }
 }
 
 // Sorts the wafers by name. Takes out those that are all holes, and returns their names.

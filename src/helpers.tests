@@ -18,7 +18,7 @@ pub fn batch_with(grid: Grid, wafers: [Wafer]) -> Batch {
     var rows = RowBits(grid.width)
     for row in wafer.dies.chunks(grid.width) { rows.add_row(row.map(die => die.symbol)) }
     visits = builder.add_machines(wafer.machines.map(name => name[..]))
-    builder.add(wafer.name, visits, proof_only(wafer.machines), rows)
+    builder.add(wafer.name, wafer.lot, visits, proof_only(wafer.machines), rows)
   }
 
   builder.finish(grid)
@@ -37,6 +37,7 @@ pub fn batch_of(grid: Grid, maps: [List<Die>]) -> Batch {
 pub fn wafers_of(batch: Batch) -> List<Wafer> {
   batch.wafers.map(wafer => Wafer {
     name: wafer.name,
+    lot: wafer.lot,
     machines: names_of(batch, batch.routes[wafer.route].machines),
     dies: wafer.map.dies(batch.outline),
   })
@@ -117,8 +118,10 @@ pub fn any_input(edit rng: random.Rng) -> List<u8> {
   grid = Grid { width: [1, 7, 51, 63, 64, 65, 130][rng.below(7)], height: rng.between(1, 6) }
   ending = if rng.chance(0.3) { "\r\n" } else { "\n" }
   var lines = List<Text>(), route = "machines M"
+  lot_rate = [0.0, 0.0, 0.05, 0.95, 1.0, 1.0][rng.below(6)]
   for _ in 0..rng.below(12) {
     lines.push("wafer {["W", "晶圓"][rng.below(2)]}{rng.below(300)}")
+    first_line = lines.size
     if rng.chance(0.4) {
       route = "machines " + List.filled_by(rng.between(1, 4), _ => "M{rng.below(5)}").join(" ")
     }
@@ -131,6 +134,11 @@ pub fn any_input(edit rng: random.Rng) -> List<u8> {
         lines.push(["", "# X.", "machines 蝕刻\u{b}M1", route, "machines M#1"][rng.below(5)])
       }
     }
+
+    // The first of these is as long as some rows.
+    lot = ["lot L07", "lot #1", " lot\u{3000}批"][rng.below(3)]
+    if rng.chance(lot_rate) { lines.insert(rng.between(first_line, lines.size), lot) }
+    if rng.chance(0.01) { lines.insert(rng.below(lines.size), lot) }
   }
 
   if lines.size > 0 and rng.chance(0.2) { _ = lines.remove(rng.below(lines.size)) }

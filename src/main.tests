@@ -1,5 +1,5 @@
 // These tests run the real main on a simulated machine.
-import server/scenarios { CommandResult, run_command, start_command }
+import server/scenarios { CommandResult, run_command, start_command, write_file }
 
 fn with_tool(scene: fn()) {
   scenarios.run(
@@ -49,6 +49,25 @@ test "refuses a comment among the machines" with scenarios {
   with_tool(() => {
     expect run_command("find", input: "wafer A\nmachines ETCH-2 # was ETCH-3\nX.\n..\n")
       == refused(1, "standard input, line 2: a comment needs a line of its own")
+  })
+}
+
+test "refuses a batch in which only some wafers have a lot" with scenarios {
+  with_tool(() => {
+    write_file("a.txt", "wafer A-1\nlot A\nmachines CMP-1\nX.\n..\n")
+    write_file(
+      "b.txt",
+      "wafer A-2\nlot A\nmachines CMP-1\nX.\n..\nwafer B-1\nmachines CMP-2\n..\n..\n",
+    )
+    expect run_command("find a.txt b.txt")
+      == refused(1, "b.txt, line 6: wafer B-1 has no lot, but earlier wafers do")
+  })
+}
+
+test "refuses a wafer's second lot line" with scenarios {
+  with_tool(() => {
+    expect run_command("find", input: "wafer A-1\nlot A\nmachines CMP-1\nlot A\nX.\n..\n")
+      == refused(1, "standard input, line 4: wafer A-1 already has a lot")
   })
 }
 

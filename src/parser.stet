@@ -9,7 +9,7 @@ import ./wafer { Die, Grid }
 pub data InvalidInput { line_number: Int, message: Text }
 
 // A wafer whose lines are still being read. Its rows and visits are in the parser's own lists.
-data Draft { name: Text, line_number: Int }
+data Draft { name: Text, line_number: Int, lot: Text? = none }
 
 // A whole `machines` line, with its line feed, and the machines that it names.
 data KnownLine { text: List<u8>, machines: List<Machine>, names: ProofOnly<List<Text>> }
@@ -70,9 +70,12 @@ pub fn Parser.add_line(edit self, bytes: [u8]) {
   match words {
     ["wafer", name] => @start_wafer(name, is_plain)
     ["wafer", ..] => fail @invalid("expected one name after 'wafer'")
+    ["lot", name] => @set_lot(name, is_plain)
+    ["lot", ..] => fail @invalid("expected one name after 'lot'")
     ["machines", ..] => @add_machines(bytes, words[1..], is_plain)
     [row] => @add_row(row)
-    else => fail @invalid("expected 'wafer NAME', 'machines NAME...' or a row with no spaces")
+    else =>
+      fail @invalid("expected 'wafer NAME', 'lot NAME', 'machines NAME...' or a row with no spaces")
   }
 }
 
@@ -87,6 +90,7 @@ pub fn Parser.can_append(self, later: Parser) -> Bool {
   if @height is none or later.height is none { return true }
   @rows?.width == later.rows?.width
     and @height == later.height
+    and @builder.has_lots() == later.builder.has_lots()
     and not later.name_hashes.any(name => @name_hashes.has(name))
 }
 
@@ -124,6 +128,13 @@ fn Parser.start_wafer(edit self, name: Str, is_plain: Bool) {
 // The key needn't be secret, since names that collide only cost a search.
 fn hash(name: Str) -> u64 { siphash.siphash13([0; 16], 0, name) }
 
+fn Parser.set_lot(edit self, name: Str, is_plain: Bool) {
+  if not is_plain { @check_name(name) }
+  draft = @draft else fail @invalid("expected 'wafer NAME' first")
+  if draft.lot is not none { fail @invalid("wafer {draft.name} already has a lot") }
+  @draft = Draft { ..draft, lot: name }
+}
+
 fn Parser.add_machines(edit self, line: [u8], names: [Str], is_plain: Bool) {
   if names.any(name => name.starts_with("#")) { fail @invalid("a comment needs a line of its own") }
   if not is_plain {
@@ -156,16 +167,16 @@ fn Parser.add_row(edit self, row: [u8]) {
 }
 
 fn Parser.end_wafer(edit self) {
-  Draft { name, line_number } = @draft.take() else return
+  Draft { name, line_number, lot } = @draft.take() else return
   row_count = @rows?.row_count() else 0
   height = @height else row_count
-  if flaw(@visits, row_count, height) is some(message) {
+  if (flaw(@visits, row_count, height) else @lot_flaw(lot is not none)) is some(message) {
     fail InvalidInput { line_number, message: "wafer {name} {message}" }
   }
 
   @height = height
   edit rows = @rows else panic("the wafer has a map")
-  @builder.add(name, @visits, @visited, rows)
+  @builder.add(name, lot, @visits, @visited, rows)
   rows.clear()
   @visits.clear()
   @visited = proof_only([])
@@ -181,6 +192,11 @@ fn flaw(visits: [Machine], row_count: Size, height: Size) -> Text? {
   if visits.is_empty() { return "has no machines" }
 
   none
+}
+
+fn Parser.lot_flaw(self, has_lot: Bool) -> Text? {
+  if @builder.wafers.is_empty() or has_lot == @builder.has_lots() { return none }
+  if has_lot { "has a lot, but earlier wafers don't" } else { "has no lot, but earlier wafers do" }
 }
 
 // Names are printed in the report, so they mustn't be able to control a terminal.

@@ -65,9 +65,31 @@ test "a mistake is refused with its line" {
   expect refusal("{start}wafer A") == "4: there's already a wafer named A"
   expect refusal("{start}.X.") == "4: the row is 3 wide, but earlier rows are 2"
   expect refusal("{start}.1").starts_with("4: a row may hold only")
-  expect refusal("{start}. X").starts_with("4: expected 'wafer NAME', 'machines NAME...' or a row")
+  expect refusal("{start}. X")
+    .starts_with("4: expected 'wafer NAME', 'lot NAME', 'machines NAME...' or a row")
   expect refusal("{start}wafer B\nmachines M\n..\n..")
     == "4: wafer B is 2 high, but earlier wafers are 1"
+}
+
+test "a lot may be named anywhere among its wafer's lines" {
+  var lines: List<Text> = ["wafer A", "machines M", ".X", "X."]
+  lines.insert(each(1..=4), "lot #7")
+  expect parse(lines.join("\n")).map(batch => batch.wafers[0].lot) == some(some("#7"))
+}
+
+test "a mistake in the lots is refused with its line" {
+  expect refusal("lot L") == "1: expected 'wafer NAME' first"
+  expect refusal("wafer A\nlot") == "2: expected one name after 'lot'"
+  expect refusal("wafer A\nlot L # on hold") == "2: expected one name after 'lot'"
+  expect refusal("wafer A\nlot L\u{1b}") == "2: a name has a control character"
+  expect refusal("wafer A\nlot L\nmachines M\nlot L") == "4: wafer A already has a lot"
+
+  // It makes no difference whether the wafers have a tested die.
+  rest = "machines M\n{each(".X", "--")}\n"
+  expect refusal("wafer A\nlot L\n{rest}wafer B\n{rest}wafer C\n{rest}")
+    == "5: wafer B has no lot, but earlier wafers do"
+  expect refusal("wafer A\n{rest}wafer B\n{rest}lot L\nwafer C\nlot L\n{rest}")
+    == "4: wafer B has a lot, but earlier wafers don't"
 }
 
 test "a comment changes no wafer, and is refused unless it has a line of its own" (seed: u64) {

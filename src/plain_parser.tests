@@ -44,6 +44,13 @@ fn PlainParser.add_line(edit self, bytes: [u8]) {
       @draft = (Wafer { name, machines: [], dies: [] }, @line_number)
     }
     ["wafer", ..] => fail @mistake("expected one name after 'wafer'")
+    ["lot", name] => {
+      @check_name(name)
+      edit draft = @draft else fail @mistake("expected 'wafer NAME' first")
+      if draft.0.lot is not none { fail @mistake("wafer {draft.0.name} already has a lot") }
+      draft.0.lot = name
+    }
+    ["lot", ..] => fail @mistake("expected one name after 'lot'")
     ["machines", ..] => {
       if words.any(word => word[0] == '#') { fail @mistake("a comment needs a line of its own") }
       for name in words[1..] { @check_name(name) }
@@ -51,7 +58,8 @@ fn PlainParser.add_line(edit self, bytes: [u8]) {
       for name in words[1..] { _ = draft.0.machines.push_unique(name) }
     }
     [row] => @add_row(row)
-    else => fail @mistake("expected 'wafer NAME', 'machines NAME...' or a row with no spaces")
+    else =>
+      fail @mistake("expected 'wafer NAME', 'lot NAME', 'machines NAME...' or a row with no spaces")
   }
 }
 
@@ -81,6 +89,10 @@ fn PlainParser.end_wafer(edit self) {
     "is {row_count} high, but earlier wafers are {height}"
   } else if wafer.machines.is_empty() {
     "has no machines"
+  } else if wafer.lot is none and @wafers.any(earlier => earlier.lot is not none) {
+    "has no lot, but earlier wafers do"
+  } else if wafer.lot is not none and @wafers.any(earlier => earlier.lot is none) {
+    "has a lot, but earlier wafers don't"
   } else {
     @wafers.push(wafer)
     return

@@ -30,6 +30,7 @@ test "pieces have to agree with each other, and with earlier files" {
   second = each(
     "wafer B\nmachines O M\nX-\n",
     first,
+    "wafer B\nmachines M\nlot L\n..\n",
     "wafer B\nmachines M\n.\n",
     "wafer B\nmachines M\n..\n..",
   )

@@ -23,11 +23,13 @@ pub fn Grid.radius(self, position: Size) -> F64 {
 }
 
 // `dies` has one item for each position of the grid. A position off the wafer is untested.
-pub data Wafer { name: Text, machines: List<Text>, dies: List<Die> }
+pub data Wafer { name: Text, lot: Text? = none, machines: List<Text>, dies: List<Die> }
 
 // Writes the wafer in the form that the parser reads.
 pub fn Wafer.to_text(self, grid: Grid) -> Text {
-  var text = "wafer {@name}\nmachines {@machines.join(" ")}\n"
+  var text = "wafer {@name}\n"
+  if @lot is some(lot) { text.add("lot {lot}\n") }
+  text.add("machines {@machines.join(" ")}\n")
   for row in @dies.chunks(grid.width) {
     for die in row { text.push(die.symbol) }
     text.push('\n')
