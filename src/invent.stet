@@ -25,10 +25,20 @@ const scarred_wafer_rate = 0.35
 const scarred_die_failure_rate = 0.85
 const untested_rate = 0.005
 
+pub type LotSize = Int where it >= 1
+
 // The same seed and index always give the same wafer.
-pub fn invent_wafer(grid: Grid, seed: Int, index: Size) -> Wafer {
+pub fn invent_wafer(grid: Grid, seed: Int, index: Size, lot_size: LotSize? = none) -> Wafer {
   var rng = random.stream(seed, index)
-  machines = invent_route(edit rng)
+  var machines = invent_route(edit rng)
+  if lot_size is some(size) {
+    // A lot follows its first wafer, as far as the robot.
+    var first_rng = random.stream(seed, index - index % size)
+    for at, machine in invent_route(edit first_rng) {
+      if not machine.starts_with(Step.sort.prefix) { machines[at] = machine }
+    }
+  }
+
   scars = Scar.all.filter(scar => machines.has(scar.culprit) and rng.chance(scarred_wafer_rate))
   background_rate = 0.005 + 0.03 * rng.float()
   angle = tau * rng.float()
@@ -41,7 +51,8 @@ pub fn invent_wafer(grid: Grid, seed: Int, index: Size) -> Wafer {
     if rng.chance(failure_rate) { Die.failed } else { Die.passed }
   })
 
-  Wafer { name: "W{(index + 1).zero_pad(4)}", machines, dies }
+  lot = lot_size.map(size => "L{(index / size + 1).zero_pad(4)}")
+  Wafer { name: "W{(index + 1).zero_pad(4)}", lot, machines, dies }
 }
 
 fn invent_route(edit rng: random.Rng) -> List<Text> {

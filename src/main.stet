@@ -2,7 +2,7 @@
 import cli
 import io
 import system
-import ./invent { invent_wafer }
+import ./invent { LotSize, invent_wafer }
 import ./parser { InvalidInput, Parser }
 import ./reading { read_file }
 import ./report
@@ -19,6 +19,7 @@ data Invent {
   wafers: Count = 200,  // how many wafers
   across: Side = 27,    // how many dies from edge to edge
   seed: Int = 1,        // the same seed gives the same wafers
+  lot_size: LotSize?,   // send the wafers through the plant in lots of N
 }
 
 type Count = Int where it >= 1
@@ -50,7 +51,7 @@ fn read_batch(files: [cli.File]) -> Batch {
 fn print_invented(options: Invent, write: fn([u8]) fails io.Error) {
   grid = Grid { width: options.across, height: options.across }
   for index in 0..options.wafers {
-    write("{invent_wafer(grid, options.seed, index).to_text(grid)}\n")
+    write("{invent_wafer(grid, options.seed, index, options.lot_size).to_text(grid)}\n")
   }
 }
 

@@ -35,6 +35,15 @@ test "reads what it invents" with scenarios {
   })
 }
 
+test "invents lots of any size above 0" with scenarios {
+  with_tool(() => {
+    lines =
+      run_command("invent --wafers 3 --across 1 --lot-size 2").stdout.lines().map(line => copy line)
+    expect lines.filter(line => line.starts_with("lot")) == ["lot L0001", "lot L0001", "lot L0002"]
+    expect run_command("invent --lot-size 0").exit_code == 2
+  })
+}
+
 test "says what's wrong with the input" with scenarios {
   with_tool(() => {
     expect run_command("find") == refused(1, "the input has no wafers")
