@@ -5,11 +5,12 @@ import unicode
 import unicode/wrapping
 import ./composite
 import ./families { Family, find_families }
+import ./lots { Lot, Spread, lots_of }
 import ./match_rule { MinScore }
 import ./matching { Match, Matcher }
 import ./overlap { ExactTest }
 import ./shortlist { Shortlist, Top, shortlists }
-import ./batch { Batch, Entry }
+import ./batch { Batch }
 
 const line_width = 78.0
 
@@ -27,22 +28,24 @@ pub type RotationCount = Int where 1 <= it <= 3600  // Angles are printed to a t
 pub type FamilySize = Int where it >= 2
 
 // The parts of a family's section that take a while to write.
-data Section { picture: Text, members: Text }
+data Section { picture: Text, hit_lots: Text?, members: Text }
 
 pub fn report(batch: Batch, options: Options) -> Text {
   matcher = Matcher(batch, options.rotations, options.min_score)
   angles = matcher.rotations.map(turn => turn.degrees)
   found = find_families(batch, matcher, options.min_size)
   memberships = found.map(family => family.members.map(member => member.wafer))
+  lots = if batch.has_lots { some(lots_of(batch.wafers)) } else { none }
   (suspects, sections) = parallel.both_complete(
     () => shortlists(batch, memberships, options.top, ExactTest(batch.wafers.size)),
     () => parallel.map(found, family => Section {
       picture: indented(family.composite.picture().join("\n")),
+      hit_lots: lots.map(all => indented(hit_list(all, batch.wafers.size, family))),
       members: indented(member_list(family.members, batch, angles, options.details)),
     }),
   )
 
-  var paragraphs: List<Text> = [summary(batch, options, memberships)]
+  var paragraphs: List<Text> = [summary(batch, lots?.size, options, memberships)]
   if not batch.untested.is_empty() {
     paragraphs.push(name_list("Left out, with no tested die", batch.untested))
   }
@@ -51,17 +54,20 @@ pub fn report(batch: Batch, options: Options) -> Text {
     paragraphs.push(heading(index + 1, family))
     paragraphs.push(sections[index].picture)
     paragraphs.push(indented(suspect_table(suspects[index])))
+    if sections[index].hit_lots is some(list) { paragraphs.push(list) }
     paragraphs.push(sections[index].members)
   }
 
   paragraphs.join("\n")
 }
 
-fn summary(batch: Batch, options: Options, memberships: [List<Size>]) -> Text {
+fn summary(batch: Batch, lot_count: Size?, options: Options, memberships: [List<Size>]) -> Text {
   var is_placed = List.filled(batch.wafers.size, false)
   for wafer in memberships.flatten() { is_placed[wafer] = true }
 
-  var text = "{count_wafers(batch.wafers.size)} on a {batch.grid.width} x {batch.grid.height} grid"
+  var text = count_wafers(batch.wafers.size)
+  if lot_count is some(count) { text.add(" in {count.with_noun("lot", "lots")}") }
+  text.add(" on a {batch.grid.width} x {batch.grid.height} grid")
   if options.rotations > 1 { text.add(", compared in {options.rotations} rotations") }
   text.add(".\n{memberships.size.with_noun("family", "families")}, ")
   text.add("and {count_wafers(is_placed.count(one => not one))} in no family.\n")
@@ -96,8 +102,20 @@ fn suspect_table(list: Shortlist) -> Text {
   "{table}and {list.omitted_count} more, past --top {list.rows.size}"
 }
 
+fn hit_list(lots: [Lot], wafer_count: Size, family: Family) -> Text {
+  spread = Spread(lots, wafer_count, family.members.map(member => member.wafer))
+  var hits = List<Text>()
+  for at, share in spread.shares {
+    if spread.is_hit[at] {
+      hits.push("{lots[at].name}({share.member_count}/{share.size})")
+    }
+  }
+
+  if hits.is_empty() { "Hit lots: none" } else { name_list("Hit lots", hits) }
+}
+
 fn member_list(members: [Match], batch: Batch, angles: [F64], has_details: Bool) -> Text {
-  if has_details { return member_table(members, batch.wafers, angles) }
+  if has_details { return member_table(members, batch, angles) }
   name_list("Wafers", members.map(member => batch.wafers[member.wafer].name))
 }
 
@@ -107,14 +125,14 @@ fn name_list(label: Str, names: [Text]) -> Text {
 }
 
 // Each row compares one wafer with the family's pattern.
-fn member_table(members: [Match], wafers: [Entry], angles: [F64]) -> Text {
+fn member_table(members: [Match], batch: Batch, angles: [F64]) -> Text {
   var rows: List<List<Text>> = [
     ["Wafer", "Compared", "Failed", "Shared", "Expected", "Score", "Angle"],
   ]
   for member in members {
     overlap = member.overlap
     rows.push([
-      wafers[member.wafer].name,
+      batch.wafers[member.wafer].name,
       "{overlap.total}",
       "{overlap.second}",
       "{overlap.shared}",
@@ -124,7 +142,16 @@ fn member_table(members: [Match], wafers: [Entry], angles: [F64]) -> Text {
     ])
   }
 
-  unicode.format_table(rows, [:left, :right, :right, :right, :right, :right, :right])
+  var alignments: List<unicode.Align> = [:left, :right, :right, :right, :right, :right, :right]
+  if batch.has_lots {
+    alignments.insert(1, :left)
+    rows[0].insert(1, "Lot")
+    for at, member in members {
+      rows[at + 1].insert(1, batch.wafers[member.wafer].lot else panic("every wafer has a lot"))
+    }
+  }
+
+  unicode.format_table(rows, alignments)
 }
 
 fn count_wafers(count: Size) -> Text { count.with_noun("wafer", "wafers") }

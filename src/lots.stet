@@ -1,0 +1,86 @@
+// The lots that a batch's wafers travel in, and which of them a family hit.
+import big
+import ./batch { Entry }
+import ./overlap { Overlap }
+
+// `wafers` are indexes into the batch's wafers, so a wafer with no tested die is in no lot.
+pub data Lot { name: Text, wafers: List<Size> }
+
+// Returns them in the order of their names.
+pub fn lots_of(wafers: [Entry]) -> List<Lot> {
+  numbers = List.filled_by(wafers.size, at => Size(at))
+  groups = numbers.group_by(at => wafers[at].lot else panic("every wafer has a lot"))
+  var lots = groups.map((name, own) => Lot { name, wafers: own })
+  lots.sort_by(lot => lot.name[..])
+  lots
+}
+
+// How many of a lot's wafers are in a family.
+pub data Share { member_count: Size, size: Size }
+
+fn Share.is_above(self, other: Share) -> Bool {
+  i128(@member_count) * other.size > i128(other.member_count) * @size
+}
+
+// How one family lies among the lots.
+pub data Spread {
+  is_member: List<Bool>,  // For each wafer.
+  shares: List<Share>,    // For each lot.
+  is_hit: List<Bool>,     // For each lot.
+}
+
+// A family lists indexes into the batch's wafers.
+pub fn Spread.new(lots: [Lot], wafer_count: Size, family: [Size]) -> Spread {
+  var is_member = List.filled(wafer_count, false)
+  for wafer in family { is_member[wafer] = true }
+
+  shares = lots.map(lot => {
+    Share { member_count: lot.wafers.count(wafer => is_member[wafer]), size: lot.wafers.size }
+  })
+
+  Spread { is_member, shares, is_hit: find_hits(shares) }
+}
+
+fn find_hits(shares: [Share]) -> List<Bool> {
+  lowest = lowest_hit(shares)
+  shares.map(share => lowest is some(limit) and not limit.is_above(share))
+}
+
+// Returns the share just above the best cut, or none if all the shares are equal.
+fn lowest_hit(shares: [Share]) -> Share? {
+  var ranked = shares.filter(share => share.member_count > 0)
+  ranked.sort_with((a, b) => a.is_above(b))
+
+  // The first set is the family, and the second is the wafers of the upper lots.
+  var cut = Overlap {
+    total: shares.sum(share => share.size),
+    first: shares.sum(share => share.member_count),
+    second: 0,
+    shared: 0,
+  }
+
+  var lowest: Share? = none, best: Overlap? = none
+  for at, share in ranked {
+    cut.second += share.size
+    cut.shared += share.member_count
+    if cut.second == cut.total { break }
+    if ranked.get(at + 1) is some(next) and not share.is_above(next) { continue }
+    if best is some(earlier) and not scores_higher(cut, earlier) { continue }
+    lowest = share
+    best = cut
+  }
+
+  lowest
+}
+
+// Compares the scores of two cuts for one family. Both are above 0, so their squares will do. Those
+// are fractions, which tie exactly where floats mightn't.
+fn scores_higher(a: Overlap, b: Overlap) -> Bool {
+  cross_product(a, b).compare(cross_product(b, a)) > 0
+}
+
+// The numerator of one cut's squared score, times the part of the other's denominator that varies.
+fn cross_product(cut: Overlap, other: Overlap) -> big.Integer {
+  excess = big.Integer.from_i128(i128(cut.shared) * cut.total - i128(cut.first) * cut.second)
+  excess.mul(excess).mul_int(other.second).mul_int(other.total - other.second)
+}
