@@ -182,7 +182,7 @@ pub fn is_as_rare_as(overlap: Overlap, odds: Int) -> Bool {
   ways * odds <= choose(total, second)
 }
 
-fn choose(n: Int, k: Int) -> Int {
+pub fn choose(n: Int, k: Int) -> Int {
   var ways = 1
   for done in 0..k { ways = ways * (n - done) / (done + 1) }
   ways
