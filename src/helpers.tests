@@ -113,6 +113,31 @@ pub fn batch_with_routes(routes: [Text]) -> Batch {
   batch_with(Grid { width: 1, height: 1 }, wafers)
 }
 
+// Wafers of one die, in the order of their names, and a family of them. The lots are scattered.
+// Each takes some machines whole and is split among others, and one of either kind may be at fault.
+pub fn wafers_in_lots(edit rng: random.Rng, max_lot_size: Size) -> (List<Wafer>, List<Size>) {
+  var wafers = List<Wafer>()
+  for lot in 0..rng.between(1, 14) {
+    (etcher, polisher, is_split) = (rng.below(2), rng.below(3), rng.chance(0.6))
+    for _ in 0..rng.between(1, max_lot_size) {
+      var machines: List<Text> = ["ALL", "ETCH-{etcher}", "CMP-{polisher}", "SCRUB-{polisher}"]
+      machines.push("ETCH-{etcher}.{if is_split { rng.below(2) } else { 0 }}")
+      if rng.chance(0.3) { machines.push("ROBOT") }
+      wafers.push(Wafer { name: "", lot: "L{lot}", machines, dies: [:passed] })
+    }
+  }
+
+  rng.shuffle(edit wafers)
+  for at, edit wafer in wafers { wafer.name = "W{at.zero_pad(3)}" }
+  culprit = ["ALL", "ETCH-0", "ETCH-0.0", "CMP-1", "ROBOT"][rng.below(5)]
+  (rate, stray_rate) = ([0.5, 0.9, 1.0][rng.below(3)], [0.0, 0.1][rng.below(2)])
+  family = List.filled_by(wafers.size, at => Size(at)).filter(at => {
+    rng.chance(if wafers[at].machines.has(culprit) { rate } else { stray_rate })
+  })
+
+  (wafers, family)
+}
+
 // Wafers as text, in any of the allowed layouts. About half of the texts are damaged.
 pub fn any_input(edit rng: random.Rng) -> List<u8> {
   grid = Grid { width: [1, 7, 51, 63, 64, 65, 130][rng.below(7)], height: rng.between(1, 6) }

@@ -80,6 +80,18 @@ pub fn ExactTest.ln_chance(self, overlap: Overlap) -> F64 {
   ln_exactly + sum.ln()
 }
 
+// The same, for sets that may share no more than what's expected.
+pub fn ExactTest.ln_any_chance(self, overlap: Overlap) -> F64 {
+  if overlap.is_above_expected() { return @ln_chance(overlap) }
+
+  Overlap { total, first, second, shared } = overlap
+  if shared <= max(first + second - total, 0) { return 0.0 }
+
+  // To share less, the second set has to have more of what's outside the first.
+  outside = Overlap { total, first: total - first, second, shared: second - shared + 1 }
+  (1.0 - @ln_chance(outside).exp()).ln()
+}
+
 // What `ln_chance` may come to for a chance of at most `limit`. Small counts often give just that
 // chance, and its logarithm may round either way.
 pub fn ln_limit(limit: F64) -> F64 { limit.ln() + 1e-7 }

@@ -36,6 +36,21 @@ test "the chance agrees with trying every possible second set" {
   }
 }
 
+test "so does the chance of any overlap, even one that's below what's expected" {
+  total = each(1, 8, 9)
+  exact_test = ExactTest(total)
+  for first in 0..=total {
+    for second in 0..=total {
+      sets = List.filled_by(1 << total, bits => bits).filter(bits => bits.count_ones() == second)
+      for shared in max(first + second - total, 0)..=min(first, second) {
+        as_many = sets.count(bits => (bits % (1 << first)).count_ones() >= shared)
+        chance = exact_test.ln_any_chance(overlap(total, first, second, shared)).exp()
+        expect (chance - F64(as_many) / F64(sets.size)).abs() < 1e-12
+      }
+    }
+  }
+}
+
 test "a chance that's too small for a float is still right" {
   // There are 2.048e600 ways to choose 1,000 of 2,000.
   ln_chance = ExactTest(2000).ln_chance(overlap(2000, 1000, 1000, 1000))

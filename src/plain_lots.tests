@@ -1,6 +1,8 @@
 // The plain version of judging by lots. It follows the rules word for word, in whole numbers.
 import big { Integer }
 import ./helpers { choose }
+import ./overlap { Overlap }
+import ./wafer { Wafer }
 
 // Each lot is given by its members and its size. Returns whether each is hit.
 pub fn plain_hits(lots: [(Int, Int)]) -> List<Bool> {
@@ -56,4 +58,41 @@ pub fn plain_within(lots: [(Int, Int, Int)], shared: Int) -> Chance {
   }
 
   chance
+}
+
+pub data PlainCounts { wafers: Overlap, lots: Overlap, across: Chance, within: Chance? }
+
+// A family lists indexes into `wafers`.
+pub fn plain_counts(wafers: [Wafer], family: [Size], machine: Text) -> PlainCounts {
+  // For each wafer of each lot, whether it's a member and whether the machine saw it.
+  var by_name = Map<Text, List<(Bool, Bool)>>()
+  for at, wafer in wafers {
+    name = wafer.lot else panic("every wafer has a lot")
+    by_name.get_or_insert(name, []).push((family.has(at), wafer.machines.has(machine)))
+  }
+
+  lots = by_name.values()
+  is_hit = plain_hits(lots.map(lot => (lot.count(one => one.0), lot.size)))
+  by_lot = overlap_of(List.filled_by(lots.size, at => {
+    (is_hit[at], lots[at].any(one => one.1 and (one.0 or not is_hit[at])))
+  }))
+
+  by_wafer = overlap_of(lots.flatten())
+  draws = lots.map(lot => (lot.size, lot.count(one => one.0), lot.count(one => one.1)))
+  is_split = draws.any(((size, _, seen)) => 0 < seen < size)
+  PlainCounts {
+    wafers: by_wafer,
+    lots: by_lot,
+    across: plain_within([(by_lot.total, by_lot.first, by_lot.second)], by_lot.shared),
+    within: if is_split { some(plain_within(draws, by_wafer.shared)) } else { none },
+  }
+}
+
+fn overlap_of(items: [(Bool, Bool)]) -> Overlap {
+  Overlap {
+    total: items.size,
+    first: items.count(item => item.0),
+    second: items.count(item => item.1),
+    shared: items.count(item => item.0 and item.1),
+  }
 }
