@@ -89,3 +89,103 @@ test "--details gives each wafer's lot, and equal shares leave no lot hit" {
       LOT-B-3  LOT-B        36      11      11       3.4   1.00    0.0
     """)
 }
+
+test "one scarred lot is no evidence against the machines on its route" {
+  wafers = lot("A", "XXXXXX", ["ETCH-1 CMP-1"])
+    + lot("B", "....", ["ETCH-1 CMP-2"])
+    + lot("C", "....", ["ETCH-2 CMP-1"])
+    + lot("D", "......", ["ETCH-2 CMP-2"])
+    + lot("E", "....", ["ETCH-3 CMP-2"])
+
+  summary = "24 wafers in 5 lots on a 6 x 6 grid.\n1 family, and 18 wafers in no family."
+  expect report_on([wafers]) == whole_report(summary, none, 6, """
+      No machine is unusually common in this family's history.
+
+      Hit lots: A(6/6)
+
+      Wafers: A-1 A-2 A-3 A-4 A-5 A-6
+    """)
+}
+
+test "lots may be scattered over files, and an untested wafer counts in none" {
+  var wafers = lot("E", "X...", ["CMP-1 ETCH-1"]) + lot("F", "..", ["CMP-1 ETCH-1"])
+  for (name, letters) in [("A", "XXX"), ("B", "XX-"), ("C", "X.X"), ("D", "XX")] {
+    wafers.append(lot(name, letters, ["CMP-2 SCRUB-2 ETCH-1"]))
+  }
+
+  for name in ["G", "H"] { wafers.append(lot(name, "..", ["CMP-1 ETCH-2"])) }
+  for name in ["I", "J"] { wafers.append(lot(name, "..", ["CMP-3 ETCH-2"])) }
+  for name in ["K", "L"] { wafers.append(lot(name, ".", ["CMP-3 ETCH-2"])) }
+  wafers.append(lot("M", "--", ["CMP-2 ETCH-2"]))
+
+  // Every other wafer goes in the second file, from last to first.
+  pairs = wafers.chunks(2)
+  files = [pairs.map(pair => pair[0]), pairs.filter_map(pair => pair.get(1)).reversed()]
+
+  summary = "26 wafers in 12 lots on a 6 x 6 grid.\n1 family, and 16 wafers in no family."
+  expect report_on(files) == whole_report(summary, "B-3 M-1 M-2", 10, """
+      Suspect          This family  Other wafers  Hit lots  Other lots  Across  Within  Evidence
+      CMP-2 = SCRUB-2    9/10  90%     1/16   6%       4/4         0/8  2.0e-3       -  strong
+      ETCH-1            10/10 100%     6/16  38%       4/4         2/8  3.0e-2       -  weak
+
+      Hit lots: A(3/3) B(2/2) C(2/3) D(2/2)
+
+      Wafers: A-1 A-2 A-3 B-1 B-2 C-1 C-3 D-1 D-2 E-1
+    """)
+}
+
+// Three lots, of which one chamber saw just the scarred half.
+fn split_lots() -> List<Wafer> {
+  routes = ["ETCH-3 ETCH-3.A", "ETCH-3 ETCH-3.A", "ETCH-3 ETCH-3.B"]
+  ["A", "B", "C"].flat_map(name => lot(name, "..XX", routes))
+}
+
+test "a chamber is caught within lots, even if no lot is hit" {
+  summary = "12 wafers in 3 lots on a 6 x 6 grid.\n1 family, and 6 wafers in no family."
+  expect report_on([split_lots()], Options { details: true }) == whole_report(summary, none, 6, """
+      Suspect   This family  Other wafers  Hit lots  Other lots  Across  Within  Evidence
+      ETCH-3.B     6/6 100%      0/6   0%       0/0         3/3   1.0e0  4.6e-3  strong
+
+      Hit lots: none
+
+      Wafer  Lot  Compared  Failed  Shared  Expected  Score  Angle
+      A-3    A          36      11      11       3.4   1.00    0.0
+      A-4    A          36      11      11       3.4   1.00    0.0
+      B-3    B          36      11      11       3.4   1.00    0.0
+      B-4    B          36      11      11       3.4   1.00    0.0
+      C-3    C          36      11      11       3.4   1.00    0.0
+      C-4    C          36      11      11       3.4   1.00    0.0
+    """)
+}
+
+test "a history that splits a lot counts as two tries" {
+  wafers =
+    split_lots() + "D E F G H I J".words().list().flat_map(name => lot(name, "..", ["ETCH-1"]))
+  summary = "26 wafers in 10 lots on a 6 x 6 grid.\n1 family, and 20 wafers in no family."
+  expect report_on([wafers]) == whole_report(summary, none, 6, """
+      Suspect   This family  Other wafers  Hit lots  Other lots  Across  Within  Evidence
+      ETCH-3.B     6/6 100%     0/20   0%       3/3         0/7  8.3e-3  4.6e-3  strong
+      ETCH-3       6/6 100%     6/20  30%       3/3         0/7  8.3e-3       -  weak
+
+      Hit lots: A(2/4) B(2/4) C(2/4)
+
+      Wafers: A-3 A-4 B-3 B-4 C-3 C-4
+    """)
+}
+
+test "a machine that saw little of the family can stand out within lots" {
+  wafers = lot("A", "XXXXXXXX", ["CMP-1"])
+    + lot("B", "XXX...", ["CMP-1 ROBOT-4", "CMP-1 ROBOT-4", "CMP-1 ROBOT-4", "CMP-1"])
+    + lot("C", "XX..", ["CMP-2 ROBOT-4", "CMP-2 ROBOT-4", "CMP-2"])
+    + lot("D", "........", ["CMP-2 ROBOT-4"])
+
+  summary = "26 wafers in 4 lots on a 6 x 6 grid.\n1 family, and 13 wafers in no family."
+  expect report_on([wafers]) == whole_report(summary, none, 13, """
+      Suspect  This family  Other wafers  Hit lots  Other lots  Across  Within  Evidence
+      ROBOT-4    5/13  38%     8/13  62%       0/1         3/3   1.0e0  8.3e-3  strong
+
+      Hit lots: A(8/8)
+
+      Wafers: A-1 A-2 A-3 A-4 A-5 A-6 A-7 A-8 B-1 B-2 B-3 C-1 C-2
+    """)
+}

@@ -96,3 +96,27 @@ fn overlap_of(items: [(Bool, Bool)]) -> Overlap {
     shared: items.count(item => item.0 and item.1),
   }
 }
+
+fn Chance.is_below(self, other: Chance) -> Bool {
+  @ways.mul(other.all_ways).compare(other.ways.mul(@all_ways)) < 0
+}
+
+fn Chance.is_as_rare_as(self, odds: Int) -> Bool { @ways.mul_int(odds).compare(@all_ways) <= 0 }
+
+fn PlainCounts.chance(self) -> Chance {
+  if @within is some(within) and within.is_below(@across) { within } else { @across }
+}
+
+// Returns each suspect's names and evidence, as in "CMP-1 = SCRUB-1 weak".
+pub fn plain_suspects(wafers: [Wafer], family: [Size]) -> List<Text> {
+  var names = wafers.flat_map(wafer => wafer.machines).sorted()
+  names.dedup()
+  twins = names.group_by(name => wafers.map(wafer => wafer.machines.has(name))).values()
+  var judged = twins.map(own => (own.join(" = "), plain_counts(wafers, family, own[0])))
+  try_count = judged.sum(((_, counts)) => if counts.within is none { 1 } else { 2 })
+
+  judged.retain(((_, counts)) => counts.chance().is_as_rare_as(20))
+  judged.map(((row, counts)) => {
+    "{row} {if counts.chance().is_as_rare_as(20 * try_count) { "strong" } else { "weak" }}"
+  })
+}

@@ -8,8 +8,8 @@ import ./families { Family, find_families }
 import ./lots { Lot, Spread, lots_of }
 import ./match_rule { MinScore }
 import ./matching { Match, Matcher }
-import ./overlap { ExactTest }
-import ./shortlist { Shortlist, Top, shortlists }
+import ./overlap { ExactTest, Overlap }
+import ./shortlist { Listed, Shortlist, Top, shortlists }
 import ./batch { Batch }
 
 const line_width = 78.0
@@ -36,8 +36,9 @@ pub fn report(batch: Batch, options: Options) -> Text {
   found = find_families(batch, matcher, options.min_size)
   memberships = found.map(family => family.members.map(member => member.wafer))
   lots = if batch.has_lots { some(lots_of(batch.wafers)) } else { none }
+  exact_test = ExactTest(batch.wafers.size)
   (suspects, sections) = parallel.both_complete(
-    () => shortlists(batch, memberships, options.top, ExactTest(batch.wafers.size)),
+    () => shortlists(batch, lots, memberships, options.top, exact_test),
     () => parallel.map(found, family => Section {
       picture: indented(family.composite.picture().join("\n")),
       hit_lots: lots.map(all => indented(hit_list(all, batch.wafers.size, family))),
@@ -53,7 +54,7 @@ pub fn report(batch: Batch, options: Options) -> Text {
   for index, family in found {
     paragraphs.push(heading(index + 1, family))
     paragraphs.push(sections[index].picture)
-    paragraphs.push(indented(suspect_table(suspects[index])))
+    paragraphs.push(indented(suspect_table(suspects[index], batch.has_lots, exact_test)))
     if sections[index].hit_lots is some(list) { paragraphs.push(list) }
     paragraphs.push(sections[index].members)
   }
@@ -80,26 +81,47 @@ fn heading(number: Size, family: Family) -> Text {
   "Family {number}: {count_wafers(family.members.size)}, mean score {mean_score.to_fixed(2)}\n"
 }
 
-fn suspect_table(list: Shortlist) -> Text {
+fn suspect_table(list: Shortlist, has_lots: Bool, exact_test: ExactTest) -> Text {
   if list.rows.is_empty() {
     return "No machine is unusually common in this family's history."
   }
 
-  var rows: List<List<Text>> = [["Suspect", "This family", "Other wafers", "Chance", "Evidence"]]
+  chance_titles: List<Text> = if has_lots {
+    ["Hit lots", "Other lots", "Across", "Within"]
+  } else {
+    ["Chance"]
+  }
+
+  var rows: List<List<Text>> = [["Suspect", "This family", "Other wafers"]]
+  rows[0].append(chance_titles + ["Evidence"])
   for suspect in list.rows {
     overlap = suspect.overlap
-    rows.push([
+    counts: List<Text> = [
       suspect.names.join(" = "),
       share(overlap.shared, overlap.first),
       share(overlap.second - overlap.shared, overlap.total - overlap.first),
-      scientific(suspect.ln_chance),
-      suspect.evidence.name,
-    ])
+    ]
+
+    rows.push(counts + chance_cells(suspect, exact_test) + [suspect.evidence.name])
   }
 
-  table = unicode.format_table(rows, [:left, :right, :right, :right])
+  var alignments: List<unicode.Align> = [:left, :right, :right]
+  alignments.grow_by(chance_titles.size, :right)
+  table = unicode.format_table(rows, alignments)
   if list.omitted_count == 0 { return table }
   "{table}and {list.omitted_count} more, past --top {list.rows.size}"
+}
+
+fn chance_cells(suspect: Listed, exact_test: ExactTest) -> List<Text> {
+  counts = suspect.lot_counts else return [scientific(suspect.ln_chance)]
+  Overlap { total, first, second, shared } = counts.across
+  [
+    "{shared}/{first}",
+    "{second - shared}/{total - first}",
+    scientific(counts.ln_across(exact_test)),
+    counts.ln_within(suspect.overlap.shared, exact_test).map(ln_chance => scientific(ln_chance))
+      else "-",
+  ]
 }
 
 fn hit_list(lots: [Lot], wafer_count: Size, family: Family) -> Text {

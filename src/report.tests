@@ -210,3 +210,21 @@ test "untested rows and columns around every map change no finding" (seed: u64) 
 
 expect scientific(0.0999.ln()) == "1.0e-1"
 expect scientific(-2000.0) == "2.6e-869"
+
+// The report's lines from each family's heading to the end of its picture, and its list of wafers.
+fn families_in(text: Str) -> List<Text> {
+  paragraphs = text.split_text("\n\n").map(paragraph => copy paragraph)[1..]
+  paragraphs.filter(
+    one => not ["  Suspect", "  No machine", "  Hit lots"].any(start => one.starts_with(start))
+  )
+}
+
+test "lots change no family" (seed: u64) {
+  var rng = random.new(seed)
+  (shape, lot_size) = (Grid { width: 9, height: 9 }, rng.between(1, 8))
+  var wafers = List.filled_by(30, index => invent_wafer(shape, Int(seed % 1000), index, lot_size))
+  options = Options { min_size: 2, details: false }
+  in_lots = report(batch_with(shape, wafers), options)
+  for edit one in wafers { one.lot = none }
+  expect families_in(in_lots) == families_in(report(batch_with(shape, wafers), options))
+}

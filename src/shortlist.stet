@@ -4,18 +4,28 @@
 // machines, so they don't depend on how routes are stored or machines are numbered.
 part proofs/shortlist
 
+import parallel
 import ./batch { Batch, Entry }
-import ./histories { is_visited, saw_the_same, visitor_count }
+import ./histories { find_histories, is_visited, saw_the_same, visitor_count }
+import ./lot_counts { LotCounts, LotIndex }
+import ./lots { Lot, Spread }
 import ./overlap { ExactTest, Overlap }
 import ./routes { Machine, Route }
 import ./suspects {
-  Evidence, Suspect, earns_a_place, has_counts, is_ranking, member_count, rank_suspects,
+  Evidence, Suspect, earns_a_place, has_counts, is_ranking, ln_chance_of, member_count,
+  rank_suspects,
 }
 
 pub type Top = Int where it >= 1  // The most rows that a list may have.
 
 // One row of the table of suspects.
-pub data Listed { names: List<Text>, overlap: Overlap, ln_chance: F64, evidence: Evidence }
+pub data Listed {
+  names: List<Text>,
+  overlap: Overlap,
+  lot_counts: LotCounts?,
+  ln_chance: F64,
+  evidence: Evidence,
+}
 
 pub data Shortlist { rows: List<Listed>, omitted_count: Size }
 
@@ -44,8 +54,8 @@ pub spec fn Listed.keeps_twins_together(self, wafers: [Entry]) -> Bool {
 pub spec fn Listed.is_earned(self, wafers: [Entry], family: [Size], exact_test: ExactTest) -> Bool {
   @names.size > 0
     and (every name in @names { are_counts_of(name, @overlap, wafers, family) })
-    and earns_a_place(@overlap, exact_test)
-    and identical(@ln_chance, exact_test.ln_chance(@overlap))
+    and earns_a_place(@overlap, @lot_counts, exact_test)
+    and identical(@ln_chance, ln_chance_of(@overlap, @lot_counts, exact_test))
 }
 
 // A machine that earns a place is only left out if the list is full of ones that are no likelier to
@@ -58,7 +68,7 @@ pub spec fn Shortlist.misses_no_one(
   exact_test: ExactTest,
 ) -> Bool {
   every name: Text, overlap: Overlap {
-    if are_counts_of(name, overlap, wafers, family) and earns_a_place(overlap, exact_test) {
+    if are_counts_of(name, overlap, wafers, family) and earns_a_place(overlap, none, exact_test) {
       (any row in @rows { row.names.has(name) })
         or (@rows.size == top
           and @omitted_count > 0
@@ -96,6 +106,7 @@ pub spec fn Shortlist.is_right_for(
 // Returns a list for each family. `exact_test` is for all the batch's wafers.
 pub fn shortlists(
   batch: Batch,
+  lots: [Lot]?,
   families: [List<Size>],
   top: Top,
   exact_test: ExactTest,
@@ -105,19 +116,21 @@ pub fn shortlists(
     list.is_right_for(batch.wafers, families[at], top, exact_test)
   }
 
-  family_routes = families.map(family => routes_of(batch, family))
-  rankings = rank_suspects(batch.routes, batch.machine_names, family_routes, exact_test)
-  List.filled_by(rankings.size, at => {
-    list = Shortlist(rankings[at], batch.machine_names, top)
-    proof names_keep_the_ranking(
-      batch,
-      families[at],
-      family_routes[at],
-      rankings[at],
-      list,
-      top,
-      exact_test,
+  all_histories = find_histories(batch.routes, batch.machine_names)
+  lot_index = lots.map(all => LotIndex(batch, all))
+  parallel.map(families, family => {
+    routes = routes_of(batch, family)
+    lot_counts: List<LotCounts> = if lot_index is some(index) {
+      index.count(batch, Spread(index.lots, batch.wafers.size, family))
+    } else {
+      []
+    }
+
+    ranking = rank_suspects(
+      batch.routes, batch.machine_names.size, all_histories, routes, lot_counts, exact_test,
     )
+    list = Shortlist(ranking, batch.machine_names, top)
+    proof names_keep_the_ranking(batch, family, routes, ranking, list, top, exact_test)
     list
   })
 }
@@ -138,6 +151,7 @@ fn Shortlist.new(ranking: [Suspect], machine_names: [Text], top: Top) -> Shortli
 fn Listed.new(suspect: Suspect, machine_names: [Text]) -> Listed {
   claim result.spells_out(suspect, machine_names)
 
-  Suspect { machines, overlap, ln_chance, evidence } = suspect
-  Listed { names: machines.map(machine => machine_names[machine]), overlap, ln_chance, evidence }
+  Suspect { machines, overlap, lot_counts, ln_chance, evidence } = suspect
+  names = machines.map(machine => machine_names[machine])
+  Listed { names, overlap, lot_counts, ln_chance, evidence }
 }

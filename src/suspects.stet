@@ -1,6 +1,6 @@
 // Ranks the machines that are unusually common in a family's history.
-import parallel
 import ./histories { History, add_wafers, is_visited, saw_the_same, visitor_count }
+import ./lot_counts { LotCounts }
 import ./overlap { ExactTest, Overlap, ln_limit }
 import ./routes { Machine, Route, is_route }
 
@@ -13,6 +13,7 @@ pub type Evidence = strong | weak
 pub data Suspect {
   machines: List<Machine>,
   overlap: Overlap,  // The first set is the family, and the second is the machines' visitors.
+  lot_counts: LotCounts?,
   ln_chance: F64,
   evidence: Evidence,
 }
@@ -34,25 +35,35 @@ pub spec fn member_count(routes: [Route], family: [Size], machine: Machine) -> I
   family.count(route => route < routes.size and routes[route].machines.has(machine))
 }
 
+// With lots, a machine's chance is the smaller of those across and within them.
+pub fn ln_chance_of(overlap: Overlap, lot_counts: LotCounts?, exact_test: ExactTest) -> F64 {
+  counts = lot_counts else return exact_test.ln_chance(overlap)
+  across = counts.ln_across(exact_test)
+  within = counts.ln_within(overlap.shared, exact_test) else return across
+  min(across, within)
+}
+
 // What it takes to be a suspect, allowing for rounding. `exact_test` is for all the wafers.
-pub spec fn earns_a_place(overlap: Overlap, exact_test: ExactTest) -> Bool {
+pub spec fn earns_a_place(overlap: Overlap, lot_counts: LotCounts?, exact_test: ExactTest) -> Bool {
   overlap.second < overlap.total
-    and overlap.shared * overlap.total > overlap.first * overlap.second
-    and exact_test.ln_chance(overlap) <= 0.05.ln() + 1e-7
+    and (lot_counts is not none or overlap.shared * overlap.total > overlap.first * overlap.second)
+    and ln_chance_of(overlap, lot_counts, exact_test) <= 0.05.ln() + 1e-7
 }
 
 pub spec fn Suspect.is_right_for(
   self,
   routes: [Route],
   family: [Size],
+  lot_counts: [LotCounts],
   exact_test: ExactTest,
 ) -> Bool {
-  earns_a_place(@overlap, exact_test)
-    and identical(@ln_chance, exact_test.ln_chance(@overlap))
+  earns_a_place(@overlap, @lot_counts, exact_test)
+    and identical(@ln_chance, ln_chance_of(@overlap, @lot_counts, exact_test))
     and @machines.size > 0
     and every a in @machines {
       is_visited(routes, a)
         and has_counts(@overlap, routes, family, a)
+        and @lot_counts == lot_counts.get(a)
         and every b: Machine { @machines.has(b) == saw_the_same(routes, a, b) }
     }
 }
@@ -68,14 +79,15 @@ pub spec fn is_ranking(
   ranking: [Suspect],
   routes: [Route],
   family: [Size],
+  lot_counts: [LotCounts],
   exact_test: ExactTest,
 ) -> Bool {
-  (every suspect in ranking { suspect.is_right_for(routes, family, exact_test) })
+  (every suspect in ranking { suspect.is_right_for(routes, family, lot_counts, exact_test) })
     and repeats_no_machine(ranking)
     and (every machine: Machine, overlap: Overlap {
       if is_visited(routes, machine)
           and has_counts(overlap, routes, family, machine)
-          and earns_a_place(overlap, exact_test) {
+          and earns_a_place(overlap, lot_counts.get(machine), exact_test) {
         any suspect in ranking { suspect.machines.has(machine) }
       }
     })
@@ -84,30 +96,15 @@ pub spec fn is_ranking(
     }
 }
 
-// Returns the suspects of each family, with ties in the order of their names. A family lists the
-// route of each of its wafers, as an index into `routes`.
+// Returns a family's suspects, with ties in the order of their names. The family lists the route of
+// each of its wafers, as an index into `routes`. `lot_counts` has each machine's, or is empty if
+// the batch has no lots.
 pub fn rank_suspects(
-  routes: [Route],
-  machine_names: [Text],
-  families: [List<Size>],
-  exact_test: ExactTest,
-) -> List<List<Suspect>> {
-  proved require every route in routes { is_route(route.machines, machine_names.size) }
-  claim result.size == families.size
-  claim every at, ranking in result { is_ranking(ranking, routes, families[at], exact_test) }
-
-  all_histories = histories.find_histories(routes, machine_names)
-  parallel.map(
-    families,
-    family => rank_for_family(routes, machine_names.size, all_histories, family, exact_test),
-  )
-}
-
-fn rank_for_family(
   routes: [Route],
   machine_count: Size,
   all_histories: [History],
   family: [Size],
+  lot_counts: [LotCounts],
   exact_test: ExactTest,
 ) -> List<Suspect> {
   proved require every route in routes { is_route(route.machines, machine_count) }
@@ -122,13 +119,27 @@ fn rank_for_family(
     if all_histories[b].machines.has(machine) { a == b }
   }
 
-  claim is_ranking(result, routes, family, exact_test)
+  proved require every a: Machine, b: Machine {
+    if is_visited(routes, a) and saw_the_same(routes, a, b) {
+      lot_counts.get(a) == lot_counts.get(b)
+    }
+  }
+
+  claim is_ranking(result, routes, family, lot_counts, exact_test)
 
   wafer_count = routes.sum(route => route.wafer_count)
   visit_counts = count_visits(routes, machine_count, family)
+
+  // A history that splits a lot has two chances to look unusual.
+  try_count = all_histories.size
+    + all_histories.count(history => lot_counts.get(history.machines[0])?.draws is not none)
+
   var ranking = List<Suspect>()
   for done, history in all_histories {
-    invariant every suspect in ranking { suspect.is_right_for(routes, family, exact_test) }
+    invariant every suspect in ranking {
+      suspect.is_right_for(routes, family, lot_counts, exact_test)
+    }
+
     invariant repeats_no_machine(ranking)
     invariant every suspect in ranking {
       any earlier in all_histories[..done] { suspect.machines == earlier.machines }
@@ -136,7 +147,7 @@ fn rank_for_family(
 
     invariant every earlier in all_histories[..done], overlap: Overlap {
       if has_counts(overlap, routes, family, earlier.machines[0])
-          and earns_a_place(overlap, exact_test) {
+          and earns_a_place(overlap, lot_counts.get(earlier.machines[0]), exact_test) {
         any suspect in ranking { suspect.machines == earlier.machines }
       }
     }
@@ -149,7 +160,8 @@ fn rank_for_family(
     }
 
     prove every machine in history.machines { has_counts(overlap, routes, family, machine) }
-    if judge(history, overlap, all_histories.size, exact_test) is some(suspect) {
+    own_counts = lot_counts.get(history.machines[0])
+    if judge(history, overlap, own_counts, try_count, exact_test) is some(suspect) {
       ranking.push(suspect)
     }
   }
@@ -188,26 +200,31 @@ fn count_visits(routes: [Route], machine_count: Size, family: [Size]) -> List<Si
 fn judge(
   history: History,
   overlap: Overlap,
-  history_count: Size,
+  lot_counts: LotCounts?,
+  try_count: Size,
   exact_test: ExactTest,
 ) -> Suspect? {
-  claim (result is not none) == earns_a_place(overlap, exact_test)
+  claim (result is not none) == earns_a_place(overlap, lot_counts, exact_test)
   claim if result is some(suspect) {
     suspect.machines == history.machines
       and suspect.overlap == overlap
-      and identical(suspect.ln_chance, exact_test.ln_chance(overlap))
+      and suspect.lot_counts == lot_counts
+      and identical(suspect.ln_chance, ln_chance_of(overlap, lot_counts, exact_test))
   }
 
   // A machine that saw every wafer is expected to have seen the whole family.
-  if overlap.second >= overlap.total or not overlap.is_above_expected() { return none }
+  if overlap.second >= overlap.total { return none }
 
-  ln_chance = exact_test.ln_chance(overlap)
+  // With lots, a machine can stand out even if it saw little of the family as a whole.
+  if lot_counts is none and not overlap.is_above_expected() { return none }
+
+  ln_chance = ln_chance_of(overlap, lot_counts, exact_test)
   if not (ln_chance <= ln_limit(max_chance)) { return none }
-  evidence: Evidence = if ln_chance <= ln_limit(max_chance / F64(history_count)) {
+  evidence: Evidence = if ln_chance <= ln_limit(max_chance / F64(try_count)) {
     :strong
   } else {
     :weak
   }
 
-  Suspect { machines: history.machines, overlap, ln_chance, evidence }
+  Suspect { machines: history.machines, overlap, lot_counts, ln_chance, evidence }
 }

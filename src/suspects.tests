@@ -1,4 +1,5 @@
 import random
+import ./histories { find_histories }
 import ./helpers { batch_with_routes, is_as_rare_as, names_of, overlaps_above_expected }
 
 data Named { machines: List<Text>, overlap: Overlap, ln_chance: F64, evidence: Evidence }
@@ -6,9 +7,11 @@ data Named { machines: List<Text>, overlap: Overlap, ln_chance: F64, evidence: E
 fn rank_named(routes: [Text], family: [Size]) -> List<Named> {
   batch = batch_with_routes(routes)
   family_routes = family.map(wafer => Size(batch.wafers[wafer].route))
-  rank_suspects(batch.routes, batch.machine_names, [family_routes], ExactTest(routes.size))[0]
+  (names, exact_test) = (batch.machine_names, ExactTest(routes.size))
+  all_histories = find_histories(batch.routes, names)
+  rank_suspects(batch.routes, names.size, all_histories, family_routes, [], exact_test)
     .map(suspect => {
-      Suspect { machines, overlap, ln_chance, evidence } = suspect
+      Suspect { machines, overlap, ln_chance, evidence, .. } = suspect
       Named { machines: names_of(batch, machines), overlap, ln_chance, evidence }
     })
 }
@@ -61,7 +64,7 @@ test "evidence is strong at exactly 5% for all the machines together" {
 
 fn expect_verdict(overlap: Overlap, history_count: Size, exact_test: ExactTest) {
   history = History { machines: [0], wafer_count: overlap.second }
-  verdict = judge(history, overlap, history_count, exact_test)
+  verdict = judge(history, overlap, none, history_count, exact_test)
   expect (verdict is not none) == is_as_rare_as(overlap, 20)
   expect (verdict?.evidence is some(:strong)) == is_as_rare_as(overlap, 20 * history_count)
 }

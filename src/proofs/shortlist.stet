@@ -73,7 +73,7 @@ proof fn row_is_right(
   exact_test: ExactTest,
 ) {
   require are_routes_of(routes, batch, family), row.spells_out(suspect, batch.machine_names)
-  require suspect.is_right_for(batch.routes, routes, exact_test)
+  require suspect.is_right_for(batch.routes, routes, [], exact_test)
   claim row.is_earned(batch.wafers, family, exact_test)
   claim row.names_no_universal_machine(batch.wafers)
   claim row.keeps_twins_together(batch.wafers)
@@ -112,8 +112,9 @@ proof fn is_ranked(
   overlap: Overlap,
 ) {
   require are_routes_of(routes, batch, family),
-    is_ranking(ranking, batch.routes, routes, exact_test)
-  require are_counts_of(name, overlap, batch.wafers, family), earns_a_place(overlap, exact_test)
+    is_ranking(ranking, batch.routes, routes, [], exact_test)
+  require are_counts_of(name, overlap, batch.wafers, family),
+    earns_a_place(overlap, none, exact_test)
   claim any suspect in ranking {
     suspect.overlap == overlap and any machine in suspect.machines {
       machine < batch.machine_names.size and batch.machine_names[machine] == name
@@ -139,7 +140,7 @@ proof fn names_keep_the_ranking(
   exact_test: ExactTest,
 ) {
   require are_routes_of(routes, batch, family),
-    is_ranking(ranking, batch.routes, routes, exact_test)
+    is_ranking(ranking, batch.routes, routes, [], exact_test)
   require list.is_head_of(ranking, batch.machine_names, top)
   claim list.is_right_for(batch.wafers, family, top, exact_test)
 
@@ -152,7 +153,8 @@ proof fn names_keep_the_ranking(
   }
 
   prove every name: Text, overlap: Overlap {
-    if are_counts_of(name, overlap, batch.wafers, family) and earns_a_place(overlap, exact_test) {
+    if are_counts_of(name, overlap, batch.wafers, family)
+        and earns_a_place(overlap, none, exact_test) {
       (any row in list.rows { row.names.has(name) })
         or (list.rows.size == top
           and list.omitted_count > 0
