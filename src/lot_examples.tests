@@ -189,3 +189,52 @@ test "a machine that saw little of the family can stand out within lots" {
       Wafers: A-1 A-2 A-3 A-4 A-5 A-6 A-7 A-8 B-1 B-2 B-3 C-1 C-2
     """)
 }
+
+test "of tied suspects, the one that saw more members comes first" {
+  (a, b) = ("ETCH-3 ETCH-3.A", "ETCH-3 ETCH-3.B")
+  wafers = lot("A", "XXX", [a, b])
+    + lot("B", "XXX", [a, b])
+    + lot("C", "X.X", [a, a, b])
+    + lot("D", "XX", [a, b])
+    + ["E", "F", "G", "H", "I"].flat_map(name => lot(name, "..", ["ETCH-1"]))
+
+  summary = "21 wafers in 9 lots on a 6 x 6 grid.\n1 family, and 11 wafers in no family."
+  expect report_on([wafers], Options { top: 2, details: false })
+    == whole_report(summary, none, 10, """
+        Suspect   This family  Other wafers  Hit lots  Other lots  Across  Within  Evidence
+        ETCH-3     10/10 100%     1/11   9%       4/4         0/5  7.9e-3       -  weak
+        ETCH-3.B    6/10  60%     0/11   0%       4/4         0/5  7.9e-3  6.7e-1  weak
+        and 1 more, past --top 2
+
+        Hit lots: A(3/3) B(3/3) C(2/3) D(2/2)
+
+        Wafers: A-1 A-2 A-3 B-1 B-2 B-3 C-1 C-3 D-1 D-2
+      """)
+}
+
+// The first word of each row of the only table of suspects.
+fn suspects_in(text: Str) -> List<Text> {
+  table = text.split_text("\n\n").first_where(one => one.starts_with("  Suspect")) else return []
+  table.lines()[1..].map(line => copy line.words().list()[0])
+}
+
+test "then comes the one that saw fewer other wafers, and then names decide" {
+  // Each of the machines saw all the members, and some of one other lot.
+  wafers = ["A", "B", "C", "D"].flat_map(name => lot(name, "X", ["P Q R"]))
+    + lot("E", "..", ["P"])
+    + lot("F", ".", ["R"])
+    + lot("G", ".", ["Q"])
+    + ["H", "I", "J"].flat_map(name => lot(name, ".", ["OVEN"]))
+
+  expect suspects_in(report_on([wafers])) == ["Q", "R", "P"]
+}
+
+test "a chance across lots ties with the same one within them, however they round" {
+  // MOST saw just the two hit lots, and FEW just the two members of a lot as large as the count of
+  // lots. So both picked 2 of that many.
+  count = each(7..=30)
+  var wafers = lot("A", "XXXXXXXX", ["MOST"]) + lot("B", "XXXXXXXX", ["MOST"])
+  wafers.append(lot("C", "XX" + ".".repeat(count - 2), ["FEW", "FEW", "OVEN"]))
+  for number in 3..count { wafers.append(lot("L{number}", ".", ["OVEN"])) }
+  expect suspects_in(report_on([wafers])) == ["MOST", "FEW"]
+}

@@ -92,9 +92,12 @@ pub fn ExactTest.ln_any_chance(self, overlap: Overlap) -> F64 {
   (1.0 - @ln_chance(outside).exp()).ln()
 }
 
+// Logarithms of chances that are this close may differ only in how they were rounded.
+pub const rounding = 1e-7
+
 // What `ln_chance` may come to for a chance of at most `limit`. Small counts often give just that
 // chance, and its logarithm may round either way.
-pub fn ln_limit(limit: F64) -> F64 { limit.ln() + 1e-7 }
+pub fn ln_limit(limit: F64) -> F64 { limit.ln() + rounding }
 
 pub fn ExactTest.ln_choose(self, n: Size, k: Size) -> F64 {
   @ln_factorials[n] - @ln_factorials[k] - @ln_factorials[n - k]

@@ -107,7 +107,7 @@ fn PlainCounts.chance(self) -> Chance {
   if @within is some(within) and within.is_below(@across) { within } else { @across }
 }
 
-// Returns each suspect's names and evidence, as in "CMP-1 = SCRUB-1 weak".
+// Returns each suspect's names and evidence, in order, as in "CMP-1 = SCRUB-1 weak".
 pub fn plain_suspects(wafers: [Wafer], family: [Size]) -> List<Text> {
   var names = wafers.flat_map(wafer => wafer.machines).sorted()
   names.dedup()
@@ -116,6 +116,11 @@ pub fn plain_suspects(wafers: [Wafer], family: [Size]) -> List<Text> {
   try_count = judged.sum(((_, counts)) => if counts.within is none { 1 } else { 2 })
 
   judged.retain(((_, counts)) => counts.chance().is_as_rare_as(20))
+  judged.sort_by(((_, counts)) => {
+    (-counts.wafers.shared, counts.wafers.second - counts.wafers.shared)
+  })
+
+  judged.sort_with((a, b) => a.1.chance().is_below(b.1.chance()))
   judged.map(((row, counts)) => {
     "{row} {if counts.chance().is_as_rare_as(20 * try_count) { "strong" } else { "weak" }}"
   })

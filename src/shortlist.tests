@@ -14,10 +14,12 @@ fn verdicts(rows: [Listed]) -> List<Text> {
   rows.map(row => "{row.names.join(" = ")} {row.evidence.name}")
 }
 
-test "with lots, the suspects and their evidence are those of the plain version" (seed: u64) {
+test "with lots, the suspects, their order and their evidence are those of the plain version" (
+  seed: u64,
+) {
   var rng = random.new(seed)
   (wafers, family) = wafers_in_lots(edit rng, max_lot_size: 5)
-  expect verdicts(rows_of(wafers, family)).sorted() == plain_suspects(wafers, family).sorted()
+  expect verdicts(rows_of(wafers, family)) == plain_suspects(wafers, family)
 }
 
 test "with one wafer in each lot, every machine has the chance and evidence that it has without" (

@@ -1,7 +1,7 @@
 // Ranks the machines that are unusually common in a family's history.
 import ./histories { History, add_wafers, is_visited, saw_the_same, visitor_count }
 import ./lot_counts { LotCounts }
-import ./overlap { ExactTest, Overlap, ln_limit }
+import ./overlap { ExactTest, Overlap, ln_limit, rounding }
 import ./routes { Machine, Route, is_route }
 
 // Machines are unusually common if luck would give them so many of a family at most this often.
@@ -96,9 +96,9 @@ pub spec fn is_ranking(
     }
 }
 
-// Returns a family's suspects, with ties in the order of their names. The family lists the route of
-// each of its wafers, as an index into `routes`. `lot_counts` has each machine's, or is empty if
-// the batch has no lots.
+// Returns a family's suspects. The family lists the route of each of its wafers, as an index into
+// `routes`. `lot_counts` has each machine's, or is empty if the batch has no lots. The last ties
+// stay in the order of the histories, which is that of their names.
 pub fn rank_suspects(
   routes: [Route],
   machine_count: Size,
@@ -166,8 +166,23 @@ pub fn rank_suspects(
     }
   }
 
-  ranking.sort_by(suspect => suspect.ln_chance)
+  if lot_counts.is_empty() {
+    ranking.sort_by(suspect => suspect.ln_chance)
+  } else {
+    sort_with_ties(edit ranking)
+  }
+
   ranking
+}
+
+// Different counts can give one chance, whose logarithms then round differently. So a suspect's
+// place goes by how many others have a clearly lower chance.
+fn sort_with_ties(edit ranking: [Suspect]) {
+  chances = ranking.map(suspect => suspect.ln_chance).sorted()
+  ranking.sort_by(suspect => {
+    place = chances.partition_point(other => other + rounding < suspect.ln_chance)
+    (place, -suspect.overlap.shared, suspect.overlap.second)
+  })
 }
 
 // Returns how many of the family's wafers each machine saw.

@@ -122,3 +122,15 @@ test "ranks as the plain version does, whether or not lots stay together" (seed:
 
   expect rank_named(routes, family) == plain_ranking(routes, family)
 }
+
+test "with lots, chances that differ only by rounding are tied" {
+  var suspects = [(-3.5, 9), (-4.0 - 1e-12, 2), (-4.0, 3), (-4.0 + 1e-12, 4), (-4.00001, 1)].map(
+    ((ln_chance, shared)) => {
+      overlap = Overlap { total: 20, first: 10, second: shared, shared }
+      Suspect { machines: [0], overlap, lot_counts: none, ln_chance, evidence: :weak }
+    }
+  )
+
+  sort_with_ties(edit suspects)
+  expect suspects.map(suspect => suspect.overlap.shared) == [1, 4, 3, 2, 9]
+}
