@@ -1,5 +1,6 @@
 // Prints the wafers that the tuning ticket times `find` on: `load 50000 > wafers.txt`.
 // With `load 50000 90`, 90% of them also have an edge ring, which hides the other scars.
+// With `load 50000 0 lots`, each names its lot, and a tenth of the steps split lots among chambers.
 import io
 import math { tau }
 import random
@@ -8,6 +9,8 @@ const side = 51
 const lot_size = 25
 const step_count = 200
 const machines_per_step = 4
+const chambers = ["A", "B", "C", "D"]
+const steps_per_split = 10
 
 // A quarter of the wafers visit a scar's machine, so about a third get one or more of the five.
 const scarred_wafer_rate = 0.31
@@ -52,9 +55,17 @@ fn map_text(edit rng: random.Rng, scars: [Scar]) -> Text {
   text
 }
 
+fn chambers_of(edit rng: random.Rng, route: [Int]) -> List<Text> {
+  List.filled_by(step_count / steps_per_split, split => {
+    step = split * steps_per_split
+    "S{step.zero_pad(3)}-M{route[step] + 1}.{chambers[rng.below(chambers.size)]}"
+  })
+}
+
 fn main() {
   count = Env.args().first()?.to_int() else 50_000
   ringed_percent = Env.args().get(1)?.to_int() else 0
+  has_lots = Env.args().get(2) is some(word) and word == "lots"
   var rng = random.new(1)
   io.with_stdout(write => {
     for lot in 0..count.ceil_div(lot_size) {
@@ -65,6 +76,15 @@ fn main() {
           Scar.all.filter(scar => route[scar.step] == 0 and rng.chance(scarred_wafer_rate))
         if (lot * lot_size + slot) % 100 < ringed_percent { scars.push(:edge_ring) }
         write("wafer L{lot.zero_pad(4)}-{(slot + 1).zero_pad(2)}\nmachines {names}\n")
+        if has_lots {
+          visited = chambers_of(edit rng, route)
+          write("lot L{lot.zero_pad(4)}\nmachines {visited.join(" ")}\n")
+
+          // One chamber leaves the center spot on all its wafers, and nothing else does.
+          scars.retain(scar => scar is not :center_spot)
+          if visited.has("S{Scar.center_spot.step}-M1.A") { scars.push(:center_spot) }
+        }
+
         write(map_text(edit rng, scars))
       }
     }

@@ -1,0 +1,31 @@
+#!/bin/sh
+# Judges 50,000 wafers in lots of 25, with 200 steps, a tenth of them split among chambers.
+set -eu
+
+stet build "$(dirname "$0")/../bench/load.stet" -o "$PWD/load" > log 2>&1 || {
+  cat log
+  exit 1
+}
+
+first_suspects() { awk '$1 == "Suspect" { getline; print $1 }' "$1" | sort -u; }
+
+./load 50000 0 lots > in
+timeout 60 "$PROGRAM" find in > out
+grep -q '^50,000 wafers in 2,000 lots ' out
+first_suspects out > culprits
+printf 'S020-M1\nS060-M1\nS100-M1.A\nS140-M1\nS180-M1\n' | diff - culprits
+
+# The chamber's chance within lots is far too small for a float.
+grep -Eq '^  S100-M1\.A .* [1-9]\.[0-9]e-[0-9]{4}  strong$' out
+
+# The same wafers without their lots have the same families.
+grep -v '^lot ' in | "$PROGRAM" find --details > without
+"$PROGRAM" find in --details | awk '$1 ~ /^L[0-9]+-/ { $2 = ""; $0 = $0; $1 = $1; print }' > members
+awk '$1 ~ /^L[0-9]+-/ { $1 = $1; print }' without | cmp - members
+[ -s members ]
+
+# Judged wafer by wafer, each of these batches of 20 lots has several innocent machines as strong.
+for seed in 1 2 3 4; do
+  "$PROGRAM" invent --wafers 500 --lot-size 25 --seed "$seed" | "$PROGRAM" find --rotations 72
+done | awk '$NF == "strong" { print $1 }' | sort -u > strong
+printf 'CMP-2\nCVD-1\nETCH-3\nROBOT-4\n' | diff - strong
