@@ -10,7 +10,7 @@ test "each machine's counts and chances are those of the plain version" (seed: u
   batch = batch_with(Grid { width: 1, height: 1 }, wafers)
   index = LotIndex(batch, lots_of(batch.wafers))
   exact_test = ExactTest(wafers.size)
-  for machine, counts in index.count(batch, Spread(index.lots, wafers.size, family)) {
+  for machine, counts in index.count(batch, family) {
     plain = plain_counts(wafers, family, batch.machine_names[machine])
     expect counts.across == plain.lots
     expect (counts.ln_across(exact_test) - plain.across.ln()).abs() < 1e-10

@@ -6,11 +6,41 @@ import ./overlap { Overlap }
 // `wafers` are indexes into the batch's wafers, so a wafer with no tested die is in no lot.
 pub data Lot { name: Text, wafers: List<Size> }
 
+// Each name makes one lot, which has just the wafers that gave that name, once each.
+pub spec fn are_lots_of(lots: [Lot], wafers: [Entry]) -> Bool {
+  lots.all_distinct(lot => lot.name)
+    and (every wafer in wafers {
+      any lot in lots { wafer.lot == lot.name }
+    })
+    and every lot in lots {
+      lot.wafers.size > 0 and lot.wafers.all_distinct(at => at) and every at: Size {
+        lot.wafers.has(at) == (at < wafers.size and wafers[at].lot == lot.name)
+      }
+    }
+}
+
 // Returns them in the order of their names.
 pub fn lots_of(wafers: [Entry]) -> List<Lot> {
+  claim are_lots_of(result, wafers)
+
   numbers = List.filled_by(wafers.size, at => Size(at))
   groups = numbers.group_by(at => wafers[at].lot else panic("every wafer has a lot"))
   var lots = groups.map((name, own) => Lot { name, wafers: own })
+  prove every at, wafer in wafers {
+    any lot in lots { wafer.lot == lot.name }
+  } by {
+    prove numbers[at] == at
+    prove wafer.lot is some(name) and groups.has(name)
+  }
+
+  prove numbers.all_distinct(at => at)
+  prove every _, own in groups { own.all_distinct(at => at) }
+  prove every lot in lots { lot.wafers.all_distinct(at => at) }
+  prove every lot in lots, at: Size {
+    lot.wafers.has(at) == (at < wafers.size and wafers[at].lot == lot.name)
+  }
+
+  prove are_lots_of(lots, wafers)
   lots.sort_by(lot => lot.name[..])
   lots
 }
@@ -29,8 +59,20 @@ pub data Spread {
   is_hit: List<Bool>,     // For each lot.
 }
 
+pub spec fn Spread.is_of(self, lots: [Lot], family: [Size]) -> Bool {
+  @shares.size == lots.size
+    and @is_hit.size == lots.size
+    and (every wafer, is_member in @is_member { is_member == family.has(wafer) })
+    and every at, lot in lots {
+      @shares[at].size == lot.wafers.size
+        and @shares[at].member_count == lot.wafers.count(wafer => family.has(wafer))
+    }
+}
+
 // A family lists indexes into the batch's wafers.
 pub fn Spread.new(lots: [Lot], wafer_count: Size, family: [Size]) -> Spread {
+  claim result.is_of(lots, family)
+
   var is_member = List.filled(wafer_count, false)
   for wafer in family { is_member[wafer] = true }
 
@@ -42,12 +84,25 @@ pub fn Spread.new(lots: [Lot], wafer_count: Size, family: [Size]) -> Spread {
 }
 
 fn find_hits(shares: [Share]) -> List<Bool> {
+  claim result.size == shares.size
+
+  // No lot is put on hold without a member, or while one with as large a share goes free.
+  claim every hit, share in shares {
+    if result[hit] and share.size > 0 {
+      share.member_count > 0 and every at, other in shares {
+        if other.member_count * share.size >= share.member_count * other.size { result[at] }
+      }
+    }
+  }
+
   lowest = lowest_hit(shares)
   shares.map(share => lowest is some(limit) and not limit.is_above(share))
 }
 
 // Returns the share just above the best cut, or none if all the shares are equal.
 fn lowest_hit(shares: [Share]) -> Share? {
+  claim if result is some(share) { share.member_count > 0 and shares.has(share) }
+
   var ranked = shares.filter(share => share.member_count > 0)
   ranked.sort_with((a, b) => a.is_above(b))
 

@@ -7,13 +7,13 @@ part proofs/shortlist
 import parallel
 import ./batch { Batch, Entry }
 import ./histories { find_histories, is_visited, saw_the_same, visitor_count }
-import ./lot_counts { LotCounts, LotIndex }
+import ./lot_counts { LotCounts, LotIndex, saw_of }
 import ./lots { Lot, Spread }
 import ./overlap { ExactTest, Overlap }
 import ./routes { Machine, Route }
 import ./suspects {
-  Evidence, Suspect, earns_a_place, has_counts, is_ranking, ln_chance_of, member_count,
-  rank_suspects,
+  Evidence, Suspect, earns_a_place, has_counts, is_ranking, ln_chance_of, may_precede, member_count,
+  rank_suspects, treats_twins_alike,
 }
 
 pub type Top = Int where it >= 1  // The most rows that a list may have.
@@ -37,6 +37,20 @@ pub spec fn are_counts_of(name: Text, overlap: Overlap, wafers: [Entry], family:
     and overlap.shared == family.count(at => at < wafers.size and wafers[at].visited.has(name))
 }
 
+// A machine has its true counts of lots if there are lots, and otherwise has none.
+pub spec fn are_lot_counts_of(
+  name: Text,
+  lot_counts: LotCounts?,
+  wafers: [Entry],
+  lots: [Lot]?,
+  family: [Size],
+) -> Bool {
+  all = lots else return lot_counts is none
+  counts = lot_counts else return false
+  is_hit = Spread(all, wafers.size, family).is_hit
+  counts.are_true(all, is_hit, family, wafers.map(wafer => wafer.visited.has(name)))
+}
+
 pub spec fn Listed.names_no_universal_machine(self, wafers: [Entry]) -> Bool {
   every name in @names {
     any wafer in wafers { not wafer.visited.has(name) }
@@ -51,9 +65,16 @@ pub spec fn Listed.keeps_twins_together(self, wafers: [Entry]) -> Bool {
   }
 }
 
-pub spec fn Listed.is_earned(self, wafers: [Entry], family: [Size], exact_test: ExactTest) -> Bool {
+pub spec fn Listed.is_earned(
+  self,
+  wafers: [Entry],
+  lots: [Lot]?,
+  family: [Size],
+  exact_test: ExactTest,
+) -> Bool {
   @names.size > 0
     and (every name in @names { are_counts_of(name, @overlap, wafers, family) })
+    and (every name in @names { are_lot_counts_of(name, @lot_counts, wafers, lots, family) })
     and earns_a_place(@overlap, @lot_counts, exact_test)
     and identical(@ln_chance, ln_chance_of(@overlap, @lot_counts, exact_test))
 }
@@ -63,16 +84,24 @@ pub spec fn Listed.is_earned(self, wafers: [Entry], family: [Size], exact_test: 
 pub spec fn Shortlist.misses_no_one(
   self,
   wafers: [Entry],
+  lots: [Lot]?,
   family: [Size],
   top: Int,
   exact_test: ExactTest,
 ) -> Bool {
-  every name: Text, overlap: Overlap {
-    if are_counts_of(name, overlap, wafers, family) and earns_a_place(overlap, none, exact_test) {
+  every name: Text, overlap: Overlap, lot_counts: LotCounts? {
+    if overlap.second > 0
+        and are_counts_of(name, overlap, wafers, family)
+        and are_lot_counts_of(name, lot_counts, wafers, lots, family)
+        and earns_a_place(overlap, lot_counts, exact_test) {
       (any row in @rows { row.names.has(name) })
-        or (@rows.size == top
-          and @omitted_count > 0
-          and every row in @rows { row.ln_chance <= exact_test.ln_chance(overlap) })
+        or (@rows.size == top and @omitted_count > 0 and every row in @rows {
+          may_precede(
+            row.ln_chance,
+            ln_chance_of(overlap, lot_counts, exact_test),
+            lots is not none,
+          )
+        })
     }
   }
 }
@@ -86,6 +115,7 @@ pub spec fn Shortlist.repeats_no_machine(self) -> Bool {
 pub spec fn Shortlist.is_right_for(
   self,
   wafers: [Entry],
+  lots: [Lot]?,
   family: [Size],
   top: Int,
   exact_test: ExactTest,
@@ -93,13 +123,13 @@ pub spec fn Shortlist.is_right_for(
   (every row in @rows {
     row.names_no_universal_machine(wafers)
       and row.keeps_twins_together(wafers)
-      and row.is_earned(wafers, family, exact_test)
+      and row.is_earned(wafers, lots, family, exact_test)
   })
-    and @misses_no_one(wafers, family, top, exact_test)
+    and @misses_no_one(wafers, lots, family, top, exact_test)
     and @rows.size <= top
     and @repeats_no_machine()
     and every later in 0..@rows.size, earlier in 0..later {
-      @rows[earlier].ln_chance <= @rows[later].ln_chance
+      may_precede(@rows[earlier].ln_chance, @rows[later].ln_chance, lots is not none)
     }
 }
 
@@ -113,26 +143,33 @@ pub fn shortlists(
 ) -> List<Shortlist> {
   claim result.size == families.size
   claim every at, list in result {
-    list.is_right_for(batch.wafers, families[at], top, exact_test)
+    list.is_right_for(batch.wafers, lots, families[at], top, exact_test)
   }
 
   all_histories = find_histories(batch.routes, batch.machine_names)
   lot_index = lots.map(all => LotIndex(batch, all))
   parallel.map(families, family => {
     routes = routes_of(batch, family)
-    lot_counts: List<LotCounts> = if lot_index is some(index) {
-      index.count(batch, Spread(index.lots, batch.wafers.size, family))
-    } else {
-      []
-    }
-
+    lot_counts = count_lots(batch, lot_index, family)
     ranking = rank_suspects(
       batch.routes, batch.machine_names.size, all_histories, routes, lot_counts, exact_test,
     )
     list = Shortlist(ranking, batch.machine_names, top)
-    proof names_keep_the_ranking(batch, family, routes, ranking, list, top, exact_test)
+    proof names_keep_the_ranking(
+      batch, lots, family, routes, lot_counts, ranking, list, top, exact_test,
+    )
     list
   })
+}
+
+fn count_lots(batch: Batch, lot_index: LotIndex?, family: [Size]) -> List<LotCounts> {
+  proved require if lot_index is some(index) { index.is_for(batch) }
+  claim are_all_lot_counts(result, batch, lot_index?.lots, family)
+  claim treats_twins_alike(result, batch.routes)
+
+  lot_counts = lot_index?.count(batch, family) else []
+  proof twins_have_one_count(lot_counts, batch, lot_index?.lots, family)
+  lot_counts
 }
 
 fn routes_of(batch: Batch, family: [Size]) -> List<Size> {

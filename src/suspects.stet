@@ -74,6 +74,11 @@ pub spec fn repeats_no_machine(ranking: [Suspect]) -> Bool {
   }
 }
 
+// With lots, chances that differ only by rounding are tied, and may come in either order.
+pub spec fn may_precede(ln_chance: F64, other: F64, has_lots: Bool) -> Bool {
+  if has_lots { ln_chance <= other + 1e-7 } else { ln_chance <= other }
+}
+
 // It has just the machines that earn a place, with the least likely to be innocent first.
 pub spec fn is_ranking(
   ranking: [Suspect],
@@ -92,8 +97,16 @@ pub spec fn is_ranking(
       }
     })
     and every later in 0..ranking.size, earlier in 0..later {
-      ranking[earlier].ln_chance <= ranking[later].ln_chance
+      may_precede(ranking[earlier].ln_chance, ranking[later].ln_chance, lot_counts.size > 0)
     }
+}
+
+pub spec fn treats_twins_alike(lot_counts: [LotCounts], routes: [Route]) -> Bool {
+  every a: Machine, b: Machine {
+    if is_visited(routes, a) and saw_the_same(routes, a, b) {
+      lot_counts.get(a) == lot_counts.get(b)
+    }
+  }
 }
 
 // Returns a family's suspects. The family lists the route of each of its wafers, as an index into
@@ -119,12 +132,7 @@ pub fn rank_suspects(
     if all_histories[b].machines.has(machine) { a == b }
   }
 
-  proved require every a: Machine, b: Machine {
-    if is_visited(routes, a) and saw_the_same(routes, a, b) {
-      lot_counts.get(a) == lot_counts.get(b)
-    }
-  }
-
+  proved require treats_twins_alike(lot_counts, routes)
   claim is_ranking(result, routes, family, lot_counts, exact_test)
 
   wafer_count = routes.sum(route => route.wafer_count)
@@ -166,6 +174,14 @@ pub fn rank_suspects(
     }
   }
 
+  prove every machine: Machine, overlap: Overlap {
+    if is_visited(routes, machine)
+        and has_counts(overlap, routes, family, machine)
+        and earns_a_place(overlap, lot_counts.get(machine), exact_test) {
+      any suspect in ranking { suspect.machines.has(machine) }
+    }
+  }
+
   if lot_counts.is_empty() {
     ranking.sort_by(suspect => suspect.ln_chance)
   } else {
@@ -178,11 +194,43 @@ pub fn rank_suspects(
 // Different counts can give one chance, whose logarithms then round differently. So a suspect's
 // place goes by how many others have a clearly lower chance.
 fn sort_with_ties(edit ranking: [Suspect]) {
+  proved require every suspect in ranking { not suspect.ln_chance.is_nan() }
+  claim is_permutation(ranking, old ranking)
+  claim every later in 0..ranking.size, earlier in 0..later {
+    may_precede(ranking[earlier].ln_chance, ranking[later].ln_chance, true)
+  }
+
   chances = ranking.map(suspect => suspect.ln_chance).sorted()
+  prove every chance in chances { not chance.is_nan() }
+  prove every later in 0..chances.size, earlier in 0..=later { chances[earlier] <= chances[later] }
   ranking.sort_by(suspect => {
-    place = chances.partition_point(other => other + rounding < suspect.ln_chance)
-    (place, -suspect.overlap.shared, suspect.overlap.second)
+    (count_lower(chances, suspect.ln_chance), -suspect.overlap.shared, suspect.overlap.second)
   })
+
+  prove every suspect in ranking {
+    any chance in chances { identical(chance, suspect.ln_chance) }
+  }
+
+  prove every later in 0..ranking.size, earlier in 0..later {
+    count_lower(chances, ranking[earlier].ln_chance)
+      <= count_lower(chances, ranking[later].ln_chance)
+  }
+
+  prove every a in chances, b in chances {
+    if a + rounding < b { count_lower(chances, a) < count_lower(chances, b) }
+  }
+}
+
+// `chances` is sorted.
+fn count_lower(chances: [F64], ln_chance: F64) -> Size {
+  claim result <= chances.size
+  claim if every later in 0..chances.size, earlier in 0..=later {
+    chances[earlier] <= chances[later]
+  } {
+    every at, other in chances { (at < result) == (other + rounding < ln_chance) }
+  }
+
+  chances.partition_point(other => other + rounding < ln_chance)
 }
 
 // Returns how many of the family's wafers each machine saw.
