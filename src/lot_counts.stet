@@ -105,7 +105,6 @@ pub fn LotIndex.count(self, batch: Batch, family: [Size]) -> List<LotCounts> {
     @lots[at].wafers.filter(wafer => spread.is_hit[at] and spread.is_member[wafer])
   })
 
-  prove are_hit_members(hit_members, @lots, spread.is_hit, family)
   hit_visits = find_visits(batch, hit_members)
   hit_count = spread.is_hit.count(is_hit => is_hit)
   List.filled_by(@visits.size, machine => {
@@ -149,7 +148,6 @@ fn find_visits(batch: Batch, lots: [List<Size>]) -> List<List<Visit>> {
   for lot, wafers in lots {
     invariant are_all_visits(visits, batch, lots[..lot])
 
-    prove every machine, own in visits { are_visits(own, lots[..lot], saw_of(batch, machine)) }
     spec before = visits
     add_lot(edit visits, batch, wafers, u32(lot))
     prove every machine in 0..visits.size {

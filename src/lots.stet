@@ -26,21 +26,13 @@ pub fn lots_of(wafers: [Entry]) -> List<Lot> {
   numbers = List.filled_by(wafers.size, at => Size(at))
   groups = numbers.group_by(at => wafers[at].lot else panic("every wafer has a lot"))
   var lots = groups.map((name, own) => Lot { name, wafers: own })
-  prove every at, wafer in wafers {
-    any lot in lots { wafer.lot == lot.name }
-  } by {
-    prove numbers[at] == at
-    prove wafer.lot is some(name) and groups.has(name)
-  }
 
   prove numbers.all_distinct(at => at)
   prove every _, own in groups { own.all_distinct(at => at) }
-  prove every lot in lots { lot.wafers.all_distinct(at => at) }
   prove every lot in lots, at: Size {
     lot.wafers.has(at) == (at < wafers.size and wafers[at].lot == lot.name)
   }
 
-  prove are_lots_of(lots, wafers)
   lots.sort_by(lot => lot.name[..])
   lots
 }

@@ -39,7 +39,6 @@ proof fn one_more_lot(visits: [Visit], earlier: [Visit], lots: [List<Size>], saw
   claim are_visits(visits, lots, saw)
 
   last = lots.size - 1
-  filter_join(range_list(0, last), [last], at => seen_count(lots[at], saw) > 0)
   prove range_list(0, last).filter(at => seen_count(lots[at], saw) > 0)
     == range_list(0, last).filter(at => seen_count(lots[..last][at], saw) > 0)
 }
@@ -149,11 +148,7 @@ proof fn pick_by_index(all: [(Int, Int, Int)], count: Int) {
     == all[..count].filter(one => one.2 > 0)
   decreases count
 
-  if count > 0 {
-    pick_by_index(all, count - 1)
-    prove range_list(0, count) == range_list(0, count - 1) + [count - 1]
-    prove all[..count] == all[..count - 1] + [all[count - 1]]
-  }
+  if count > 0 { pick_by_index(all, count - 1) }
 }
 
 proof fn filter_twice(all: [(Int, Int, Int)]) {
