@@ -61,9 +61,20 @@ pub spec fn Spread.is_of(self, lots: [Lot], family: [Size]) -> Bool {
     }
 }
 
+// No lot is put on hold without a member, or while one with as large a share goes free.
+pub spec fn are_highest(is_hit: [Bool], shares: [Share]) -> Bool {
+  is_hit.size == shares.size and every hit, share in shares {
+    if is_hit[hit] and share.size > 0 {
+      share.member_count > 0 and every at, other in shares {
+        if other.member_count * share.size >= share.member_count * other.size { is_hit[at] }
+      }
+    }
+  }
+}
+
 // A family lists indexes into the batch's wafers.
 pub fn Spread.new(lots: [Lot], wafer_count: Size, family: [Size]) -> Spread {
-  claim result.is_of(lots, family)
+  claim result.is_of(lots, family) and are_highest(result.is_hit, result.shares)
 
   var is_member = List.filled(wafer_count, false)
   for wafer in family { is_member[wafer] = true }
@@ -76,16 +87,7 @@ pub fn Spread.new(lots: [Lot], wafer_count: Size, family: [Size]) -> Spread {
 }
 
 fn find_hits(shares: [Share]) -> List<Bool> {
-  claim result.size == shares.size
-
-  // No lot is put on hold without a member, or while one with as large a share goes free.
-  claim every hit, share in shares {
-    if result[hit] and share.size > 0 {
-      share.member_count > 0 and every at, other in shares {
-        if other.member_count * share.size >= share.member_count * other.size { result[at] }
-      }
-    }
-  }
+  claim are_highest(result, shares)
 
   lowest = lowest_hit(shares)
   shares.map(share => lowest is some(limit) and not limit.is_above(share))
