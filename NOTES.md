@@ -2,7 +2,9 @@
 
 ## Open questions
 
-None.
+- Should `--watch` show a machine that every tested wafer visited? The ticket gives a watched machine the
+  row that it would have as a suspect, but rule 5 says that this one is never named as a suspect. So it's
+  refused, as a name that can't be given a row. Its row would read 100% in both columns, in every family.
 
 ## Rules that must always hold
 
@@ -20,6 +22,10 @@ None.
     it has.
 12. With one wafer in each lot, every machine has the chance and evidence that it has without lots.
 13. Lots change no family, and a batch without them gets the report that it always did, as quickly.
+14. A watched machine's counts are the true ones.
+15. Watching changes no family, and no suspect's numbers or evidence. The usual rows stay, in their order.
+16. Without `--watch`, the report is the one that it always was, and as quick.
+17. A watched name gets a row in every family, or else is refused. It's never passed over in silence.
 
 ## Other rules
 
@@ -54,6 +60,10 @@ None.
   best score over all the wafers is taken, and in a tie the one with fewest upper lots. If all the shares
   are equal, no lot is hit.
 - A machine that split any lot has a `Within` in every family, even one with no member in that lot.
+- A watched machine brings its twins, in one row with the names in their usual order. That row goes
+  where the first of them was named, and watching several of them adds it once.
+- `--watch` refuses a name that no tested wafer visited, or that every one did, even if there's no family.
+  Only the first such name is given, and a mistake in the input is reported before it.
 - A chance that's exactly on its limit is within it. So is one that's over by a part in ten million.
 - A wafer with no tested die is named in the report, and left out of everything else. It needs a lot if
   the others have one, but isn't part of its size and can't split it. A lot with only such wafers isn't
