@@ -101,9 +101,9 @@ fn Chance.is_below(self, other: Chance) -> Bool {
   @ways.mul(other.all_ways).compare(other.ways.mul(@all_ways)) < 0
 }
 
-fn Chance.is_as_rare_as(self, odds: Int) -> Bool { @ways.mul_int(odds).compare(@all_ways) <= 0 }
+pub fn Chance.is_as_rare_as(self, odds: Int) -> Bool { @ways.mul_int(odds).compare(@all_ways) <= 0 }
 
-fn PlainCounts.chance(self) -> Chance {
+pub fn PlainCounts.chance(self) -> Chance {
   if @within is some(within) and within.is_below(@across) { within } else { @across }
 }
 

@@ -11,6 +11,7 @@ import ./matching { Match, Matcher }
 import ./overlap { ExactTest, Overlap }
 import ./shortlist { Listed, Shortlist, Top, shortlists }
 import ./batch { Batch }
+import ./watchlist { Watchlist }
 
 const line_width = 78.0
 
@@ -38,7 +39,7 @@ pub fn report(batch: Batch, options: Options) -> Text {
   lots = if batch.has_lots { some(lots_of(batch.wafers)) } else { none }
   exact_test = ExactTest(batch.wafers.size)
   (suspects, sections) = parallel.both_complete(
-    () => shortlists(batch, lots, memberships, options.top, exact_test),
+    () => shortlists(batch, lots, memberships, options.top, Watchlist {}, exact_test),
     () => parallel.map(found, family => Section {
       picture: indented(family.composite.picture().join("\n")),
       hit_lots: lots.map(all => indented(hit_list(all, batch.wafers.size, family))),
@@ -102,7 +103,7 @@ fn suspect_table(list: Shortlist, has_lots: Bool, exact_test: ExactTest) -> Text
       share(overlap.second - overlap.shared, overlap.total - overlap.first),
     ]
 
-    rows.push(counts + chance_cells(suspect, exact_test) + [suspect.evidence.name])
+    rows.push(counts + chance_cells(suspect, exact_test) + [suspect.evidence?.name else "none"])
   }
 
   var alignments: List<unicode.Align> = [:left, :right, :right]

@@ -1,4 +1,4 @@
-// The suspects as the report lists them: by name, and cut off at `--top`.
+// The rows that the report lists, by name: the suspects up to `--top`, and then watched machines.
 //
 // The claims here speak only of the tested wafers and the names that the input gave for their
 // machines, so they don't depend on how routes are stored or machines are numbered.
@@ -6,17 +6,18 @@ part proofs/shortlist
 
 import parallel
 import ./batch { Batch, Entry }
-import ./histories { find_histories, is_visited, saw_the_same, visitor_count }
+import ./histories { History, find_histories, is_visited, saw_the_same, visitor_count }
 import ./lot_counts { LotCounts, LotIndex, saw_of }
 import ./lots { Lot, Spread }
 import ./overlap { ExactTest, Overlap }
 import ./routes { Machine, Route }
 import ./suspects {
-  Evidence, Suspect, earns_a_place, has_counts, is_ranking, ln_chance_of, may_precede, member_count,
-  rank_suspects, treats_twins_alike,
+  Evidence, Suspect, count_overlaps, earns_a_place, has_counts, is_ranking, ln_chance_of,
+  may_precede, member_count, rank_suspects, treats_twins_alike,
 }
+import ./watchlist { Watchlist }
 
-pub type Top = Int where it >= 1  // The most rows that a list may have.
+pub type Top = Int where it >= 1  // The most rows that a list may have, besides watched ones.
 
 // One row of the table of suspects.
 pub data Listed {
@@ -24,10 +25,14 @@ pub data Listed {
   overlap: Overlap,
   lot_counts: LotCounts?,
   ln_chance: F64,
-  evidence: Evidence,
+  evidence: Evidence?,  // A watched machine has none if it isn't a suspect.
 }
 
-pub data Shortlist { rows: List<Listed>, omitted_count: Size }
+pub data Shortlist {
+  rows: List<Listed>,
+  watched: List<Listed>,  // The watched machines that aren't in `rows`.
+  omitted_count: Size,    // The suspects that are in neither.
+}
 
 // A machine's counts, wafer by wafer. A family lists indexes into `wafers`.
 pub spec fn are_counts_of(name: Text, overlap: Overlap, wafers: [Entry], family: [Size]) -> Bool {
@@ -139,6 +144,7 @@ pub fn shortlists(
   lots: [Lot]?,
   families: [List<Size>],
   top: Top,
+  watchlist: Watchlist,
   exact_test: ExactTest,
 ) -> List<Shortlist> {
   claim result.size == families.size
@@ -154,7 +160,8 @@ pub fn shortlists(
     ranking = rank_suspects(
       batch.routes, batch.machine_names.size, all_histories, routes, lot_counts, exact_test,
     )
-    list = Shortlist(ranking, batch.machine_names, top)
+    watched = watched_rows(batch, routes, lot_counts, ranking, top, watchlist.histories, exact_test)
+    list = Shortlist(ranking, batch.machine_names, top, watched)
     proof names_keep_the_ranking(
       batch, lots, family, routes, lot_counts, ranking, list, top, exact_test,
     )
@@ -178,11 +185,48 @@ fn routes_of(batch: Batch, family: [Size]) -> List<Size> {
   family.map(wafer => Size(batch.wafers[wafer].route))
 }
 
-fn Shortlist.new(ranking: [Suspect], machine_names: [Text], top: Top) -> Shortlist {
+// Returns a row for each of these histories that isn't among the `top` suspects.
+fn watched_rows(
+  batch: Batch,
+  routes: [Size],
+  lot_counts: [LotCounts],
+  ranking: [Suspect],
+  top: Top,
+  histories: [History],
+  exact_test: ExactTest,
+) -> List<Listed> {
+  unlisted = histories.filter(history => find_suspect(ranking.first_items(top), history) is none)
+  if unlisted.is_empty() { return [] }
+
+  overlaps = count_overlaps(batch.routes, batch.machine_names.size, unlisted, routes)
+  List.filled_by(unlisted.size, at => {
+    history = unlisted[at]
+    own_counts = copy lot_counts.get(history.machines[0])
+    Listed {
+      names: history.machines.map(machine => batch.machine_names[machine]),
+      overlap: overlaps[at],
+      lot_counts: own_counts,
+      ln_chance: ln_chance_of(overlaps[at], own_counts, exact_test),
+      evidence: find_suspect(ranking, history)?.evidence,
+    }
+  })
+}
+
+fn find_suspect(ranking: [Suspect], history: History) -> read Suspect? {
+  ranking.first_where(suspect => suspect.machines == history.machines)
+}
+
+fn Shortlist.new(
+  ranking: [Suspect],
+  machine_names: [Text],
+  top: Top,
+  take watched: List<Listed>,
+) -> Shortlist {
   claim result.is_head_of(ranking, machine_names, top)
 
   rows = ranking.first_items(top).map(suspect => Listed(suspect, machine_names))
-  Shortlist { rows, omitted_count: ranking.size - rows.size }
+  shown_count = rows.size + watched.count(row => row.evidence is not none)
+  Shortlist { rows, watched, omitted_count: ranking.size - shown_count }
 }
 
 fn Listed.new(suspect: Suspect, machine_names: [Text]) -> Listed {

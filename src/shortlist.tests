@@ -1,17 +1,21 @@
 import random
 import ./helpers { batch_with, wafers_in_lots }
 import ./lots { lots_of }
-import ./plain_lots { plain_suspects }
+import ./plain_lots { plain_counts, plain_suspects, plain_within }
 import ./wafer { Grid, Wafer }
 
-fn rows_of(wafers: [Wafer], family: [Size]) -> List<Listed> {
+fn shortlist_of(wafers: [Wafer], family: [Size], top: Top, watch: [Text]) -> Shortlist {
   batch = batch_with(Grid { width: 1, height: 1 }, wafers)
   lots = if batch.has_lots { some(lots_of(batch.wafers)) } else { none }
-  shortlists(batch, lots, [copy family], 99, ExactTest(wafers.size))[0].rows
+  shortlists(batch, lots, [copy family], top, Watchlist(batch, watch), ExactTest(wafers.size))[0]
+}
+
+fn rows_of(wafers: [Wafer], family: [Size]) -> List<Listed> {
+  shortlist_of(wafers, family, 99, []).rows
 }
 
 fn verdicts(rows: [Listed]) -> List<Text> {
-  rows.map(row => "{row.names.join(" = ")} {row.evidence.name}")
+  rows.map(row => "{row.names.join(" = ")} {row.evidence?.name else "none"}")
 }
 
 test "with lots, the suspects, their order and their evidence are those of the plain version" (
@@ -55,4 +59,63 @@ test "lots that travel whole are no more evidence for having more wafers" (seed:
   }) else panic("there are two")
 
   expect few == many
+}
+
+fn visitors_of(wafers: [Wafer], name: Text) -> List<Bool> {
+  wafers.map(wafer => wafer.machines.has(name))
+}
+
+// The machines that some of the wafers visited, but not all, by name.
+fn watchable(wafers: [Wafer]) -> List<Text> {
+  names = Set.of(wafers.flat_map(wafer => wafer.machines)).keys().sorted()
+  names.filter(name => visitors_of(wafers, name).has(false))
+}
+
+test "watching adds each unlisted machine once, with its twins, and changes no suspect" (
+  seed: u64,
+  has_lots: Bool,
+) {
+  var rng = random.new(seed)
+  (in_lots, family) = wafers_in_lots(edit rng, max_lot_size: 5)
+  wafers = in_lots.map(one => Wafer { ..one, lot: if has_lots { one.lot } else { none } })
+  names = watchable(wafers)
+  watch = List.filled_by(rng.between(1, 8), _ => rng.choice(names)).filter_map(name => name)
+  top = rng.between(1, 3)
+  list = shortlist_of(wafers, family, top, watch)
+  suspects = rows_of(wafers, family)
+  expect list.rows == suspects.first_items(top)
+
+  var shown = list.rows.map(row => row.names)
+  for name in watch {
+    _ = shown.push_unique(
+      names.filter(one => visitors_of(wafers, one) == visitors_of(wafers, name))
+    )
+  }
+
+  expect (list.rows + list.watched).map(row => row.names) == shown
+  expect list.omitted_count == suspects.count(row => not shown.has(row.names))
+  for row in list.watched {
+    as_suspect = suspects.first_where(one => one.names == row.names)
+    expect if as_suspect is some(same) { row == same } else { row.evidence is none }
+  }
+}
+
+test "a watched machine's counts and chance are the plain ones, however little it saw" (seed: u64) {
+  var rng = random.new(seed)
+  (in_lots, family) = wafers_in_lots(edit rng, max_lot_size: 5)
+  for row in shortlist_of(in_lots, family, 1, watchable(in_lots)).watched {
+    plain = plain_counts(in_lots, family, row.names[0])
+    expect row.overlap == plain.wafers and row.lot_counts?.across == plain.lots
+    expect (row.ln_chance - plain.chance().ln()).abs() < 1e-9
+    expect (row.evidence is not none) == plain.chance().is_as_rare_as(20)
+  }
+
+  without_lots = in_lots.map(one => Wafer { ..one, lot: none })
+  for row in shortlist_of(without_lots, family, 1, watchable(in_lots)).watched {
+    plain = plain_counts(in_lots, family, row.names[0]).wafers
+    chance = plain_within([(plain.total, plain.first, plain.second)], plain.shared)
+    expect row.overlap == plain and row.lot_counts is none
+    expect (row.ln_chance - chance.ln()).abs() < 1e-9
+    expect (row.evidence is not none) == chance.is_as_rare_as(20)
+  }
 }

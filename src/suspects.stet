@@ -37,7 +37,7 @@ pub spec fn member_count(routes: [Route], family: [Size], machine: Machine) -> I
 
 // With lots, a machine's chance is the smaller of those across and within them.
 pub fn ln_chance_of(overlap: Overlap, lot_counts: LotCounts?, exact_test: ExactTest) -> F64 {
-  counts = lot_counts else return exact_test.ln_chance(overlap)
+  counts = lot_counts else return exact_test.ln_any_chance(overlap)
   across = counts.ln_across(exact_test)
   within = counts.ln_within(overlap.shared, exact_test) else return across
   min(across, within)
@@ -135,8 +135,7 @@ pub fn rank_suspects(
   proved require treats_twins_alike(lot_counts, routes)
   claim is_ranking(result, routes, family, lot_counts, exact_test)
 
-  wafer_count = routes.sum(route => route.wafer_count)
-  visit_counts = count_visits(routes, machine_count, family)
+  overlaps = count_overlaps(routes, machine_count, all_histories, family)
 
   // A history that splits a lot has two chances to look unusual.
   try_count = all_histories.size
@@ -160,14 +159,7 @@ pub fn rank_suspects(
       }
     }
 
-    overlap = Overlap {
-      total: wafer_count,
-      first: family.size,
-      second: history.wafer_count,
-      shared: visit_counts[history.machines[0]],
-    }
-
-    prove every machine in history.machines { has_counts(overlap, routes, family, machine) }
+    overlap = overlaps[done]
     own_counts = lot_counts.get(history.machines[0])
     if judge(history, overlap, own_counts, try_count, exact_test) is some(suspect) {
       ranking.push(suspect)
@@ -231,6 +223,30 @@ fn count_lower(chances: [F64], ln_chance: F64) -> Size {
   }
 
   chances.partition_point(other => other + rounding < ln_chance)
+}
+
+// Returns each history's counts. The family lists the route of each of its wafers.
+pub fn count_overlaps(
+  routes: [Route],
+  machine_count: Size,
+  histories: [History],
+  family: [Size],
+) -> List<Overlap> {
+  proved require every route in routes { is_route(route.machines, machine_count) }
+  proved require every history in histories { history.is_right_for(routes) }
+  claim result.size == histories.size
+  claim every at, history in histories, machine in history.machines {
+    has_counts(result[at], routes, family, machine)
+  }
+
+  wafer_count = routes.sum(route => route.wafer_count)
+  visit_counts = count_visits(routes, machine_count, family)
+  histories.map(history => Overlap {
+    total: wafer_count,
+    first: family.size,
+    second: history.wafer_count,
+    shared: visit_counts[history.machines[0]],
+  })
 }
 
 // Returns how many of the family's wafers each machine saw.
