@@ -8,6 +8,7 @@ import ./reading { read_file }
 import ./report
 import ./batch { Batch }
 import ./wafer { Grid }
+import ./watchlist { Unwatchable }
 
 // Groups wafers with the same pattern of failed dies, and ranks the machines that they share.
 type Command =
@@ -28,7 +29,7 @@ type Side = Int where 1 <= it <= 65_535  // The positions of a grid are numbered
 Command is cli.Cli
 Invent is cli.Cli
 
-type Failure = invalid_input(Text) | read_failed(Text) | write_failed(Text)
+type Failure = invalid_input(Text) | invalid_option(Text) | read_failed(Text) | write_failed(Text)
 
 // Reads standard input if there's no file.
 fn parse_file(edit parser: Parser, file: cli.File?) {
@@ -48,6 +49,12 @@ fn read_batch(files: [cli.File]) -> Batch {
   parser.finish() else fail Failure.invalid_input("the input has no wafers")
 }
 
+fn find_scars(files: [cli.File], options: report.Options) -> Text {
+  report.report(read_batch(files), options) catch Unwatchable(refused) {
+    fail Failure.invalid_option("can't watch \"{refused.name}\": {refused.reason.message}")
+  }
+}
+
 fn print_invented(options: Invent, write: fn([u8]) fails io.Error) {
   grid = Grid { width: options.across, height: options.across }
   for index in 0..options.wafers {
@@ -57,7 +64,7 @@ fn print_invented(options: Invent, write: fn([u8]) fails io.Error) {
 
 fn run(command: Command) {
   io.with_stdout(write => match command {
-    :find(files, options) => write(report.report(read_batch(files), options))
+    :find(files, options) => write(find_scars(files, options))
     :invent(options) => print_invented(options, write)
   }) catch io.Error(e) {
     fail Failure.write_failed("the output is incomplete: {e}")
@@ -74,7 +81,7 @@ fn main() -> u8 {
   run(command) catch failure {
     return match failure {
       :invalid_input(message) => report_error(1, message)
-      :read_failed(message) => report_error(2, message)
+      :invalid_option(message) | :read_failed(message) => report_error(2, message)
       :write_failed(message) => report_error(3, message)
     }
   }

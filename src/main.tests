@@ -80,6 +80,23 @@ test "refuses a wafer's second lot line" with scenarios {
   })
 }
 
+test "refuses to watch a machine that every tested wafer visited" with scenarios {
+  with_tool(() => {
+    write_file("untested", "wafer C\nmachines N\n--\n")
+    expect run_command("find a b untested --watch M")
+      == refused(2, "can't watch \"M\": every tested wafer visited it, so it can't be a suspect")
+    expect run_command("find untested --watch N")
+      == refused(2, "can't watch \"N\": no tested wafer visited it")
+  })
+}
+
+test "a mistake in the input is reported before a name that can't be watched" with scenarios {
+  with_tool(() => {
+    expect run_command("find a a --watch N")
+      == refused(1, "a, line 1: there's already a wafer named A")
+  })
+}
+
 test "a reader that goes away ends the tool with 141" with scenarios {
   with_tool(() => {
     process = start_command("find a")

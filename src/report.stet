@@ -20,10 +20,11 @@ pub data Options {
   min_score: MinScore = 0.3,     // how alike maps must be, where 1 is identical
   min_size: FamilySize = 3,      // the fewest wafers that make a family
   top: Top = 5,                  // the most suspects to list for a family
+  watch: List<Text> = [],        // also list this machine in each family, suspect or not
   details: Bool,                 // list each wafer's counts, score and angle
 }
 
-pub Options is cli.Cli
+pub Options is cli.Cli { watch as "--watch NAME" }
 
 pub type RotationCount = Int where 1 <= it <= 3600  // Angles are printed to a tenth of a degree.
 pub type FamilySize = Int where it >= 2
@@ -32,6 +33,7 @@ pub type FamilySize = Int where it >= 2
 data Section { picture: Text, hit_lots: Text?, members: Text }
 
 pub fn report(batch: Batch, options: Options) -> Text {
+  watchlist = Watchlist(batch, options.watch)
   matcher = Matcher(batch, options.rotations, options.min_score)
   angles = matcher.rotations.map(turn => turn.degrees)
   found = find_families(batch, matcher, options.min_size)
@@ -39,7 +41,7 @@ pub fn report(batch: Batch, options: Options) -> Text {
   lots = if batch.has_lots { some(lots_of(batch.wafers)) } else { none }
   exact_test = ExactTest(batch.wafers.size)
   (suspects, sections) = parallel.both_complete(
-    () => shortlists(batch, lots, memberships, options.top, Watchlist {}, exact_test),
+    () => shortlists(batch, lots, memberships, options.top, watchlist, exact_test),
     () => parallel.map(found, family => Section {
       picture: indented(family.composite.picture().join("\n")),
       hit_lots: lots.map(all => indented(hit_list(all, batch.wafers.size, family))),
@@ -55,7 +57,7 @@ pub fn report(batch: Batch, options: Options) -> Text {
   for index, family in found {
     paragraphs.push(heading(index + 1, family))
     paragraphs.push(sections[index].picture)
-    paragraphs.push(indented(suspect_table(suspects[index], batch.has_lots, exact_test)))
+    paragraphs.push(indented(suspect_section(suspects[index], batch.has_lots, exact_test)))
     if sections[index].hit_lots is some(list) { paragraphs.push(list) }
     paragraphs.push(sections[index].members)
   }
@@ -82,11 +84,22 @@ fn heading(number: Size, family: Family) -> Text {
   "Family {number}: {count_wafers(family.members.size)}, mean score {mean_score.to_fixed(2)}\n"
 }
 
-fn suspect_table(list: Shortlist, has_lots: Bool, exact_test: ExactTest) -> Text {
+fn suspect_section(list: Shortlist, has_lots: Bool, exact_test: ExactTest) -> Text {
+  var text = ""
   if list.rows.is_empty() {
-    return "No machine is unusually common in this family's history."
+    text.add("No machine is unusually common in this family's history.\n")
   }
 
+  shown = list.rows + list.watched
+  if not shown.is_empty() { text.add(suspect_table(shown, has_lots, exact_test)) }
+  if list.omitted_count > 0 {
+    text.add("and {list.omitted_count} more, past --top {list.rows.size}")
+  }
+
+  text
+}
+
+fn suspect_table(shown: [Listed], has_lots: Bool, exact_test: ExactTest) -> Text {
   chance_titles: List<Text> = if has_lots {
     ["Hit lots", "Other lots", "Across", "Within"]
   } else {
@@ -95,7 +108,7 @@ fn suspect_table(list: Shortlist, has_lots: Bool, exact_test: ExactTest) -> Text
 
   var rows: List<List<Text>> = [["Suspect", "This family", "Other wafers"]]
   rows[0].append(chance_titles + ["Evidence"])
-  for suspect in list.rows {
+  for suspect in shown {
     overlap = suspect.overlap
     counts: List<Text> = [
       suspect.names.join(" = "),
@@ -108,9 +121,7 @@ fn suspect_table(list: Shortlist, has_lots: Bool, exact_test: ExactTest) -> Text
 
   var alignments: List<unicode.Align> = [:left, :right, :right]
   alignments.grow_by(chance_titles.size, :right)
-  table = unicode.format_table(rows, alignments)
-  if list.omitted_count == 0 { return table }
-  "{table}and {list.omitted_count} more, past --top {list.rows.size}"
+  unicode.format_table(rows, alignments)
 }
 
 fn chance_cells(suspect: Listed, exact_test: ExactTest) -> List<Text> {
@@ -180,7 +191,8 @@ fn member_table(members: [Match], batch: Batch, angles: [F64]) -> Text {
 fn count_wafers(count: Size) -> Text { count.with_noun("wafer", "wafers") }
 
 fn share(part: Size, whole: Size) -> Text {
-  "{part}/{whole} {(100.0 * F64(part) / F64(whole)).to_fixed(0).pad_start(3)}%"
+  percent = if whole == 0 { "-" } else { "{(100.0 * F64(part) / F64(whole)).to_fixed(0)}%" }
+  "{part}/{whole} {percent.pad_start(4)}"
 }
 
 // Takes the number's logarithm, since the number itself may be too small for a float.

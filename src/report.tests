@@ -1,6 +1,6 @@
 import random
 import ./helpers { Margins, batch_with, dies_of, is_as_rare_as, related_maps }
-import ./invent { invent_wafer }
+import ./invent { LotSize, invent_wafer }
 import ./overlap { Overlap }
 import ./wafer { Grid, Wafer }
 
@@ -227,4 +227,35 @@ test "lots change no family" (seed: u64) {
   in_lots = report(batch_with(shape, wafers), options)
   for edit one in wafers { one.lot = none }
   expect families_in(in_lots) == families_in(report(batch_with(shape, wafers), options))
+}
+
+// The words of each line, but for those that a table gains or loses along with watched rows.
+fn usual_lines(text: Str) -> List<List<Text>> {
+  lines = text.lines().map(line => line.words().map(word => copy word))
+  lines.filter(words => words.first() != "Suspect" and words.last() != "none")
+}
+
+test "watching only adds rows, and each family has the watched machine's true counts" (
+  seed: u64,
+  has_lots: Bool,
+) {
+  var rng = random.new(seed)
+  shape = Grid { width: 9, height: 9 }
+  lot_size: LotSize? = if has_lots { 3 } else { none }
+  wafers = List.filled_by(30, index => invent_wafer(shape, Int(seed % 1000), index, lot_size))
+  name = "ROBOT-{rng.between(1, 5)}"
+  visitors = wafers.filter(one => one.machines.has(name)).map(one => one.name)
+  if visitors.is_empty() { return }
+
+  (batch, options) = (batch_with(shape, wafers), Options { min_size: 2, top: 99, details: false })
+  text = report(batch, Options { ..options, watch: [name] })
+  expect usual_lines(text) == usual_lines(report(batch, options))
+
+  for section in text.split_text("\nFamily ").list()[1..] {
+    members = wafers.map(one => one.name).filter(one => section.words().has(one))
+    shared = members.count(one => visitors.has(one))
+    own_rows = printed_rows(section).filter(words => words.has(name))
+    expect own_rows.map(words => words.filter(word => word.has('/'))[..2].join(" "))
+      == ["{shared}/{members.size} {visitors.size - shared}/{30 - members.size}"]
+  }
 }
