@@ -51,6 +51,19 @@ pub type Batch {
     route.wafer_count == @wafers.count(wafer => wafer.route == at)
   }
 
+// Adding up the wanted routes' counts of wafers counts the wafers that took a wanted route.
+pub proof fn count_by_route(wafers: [Entry], routes: [Route], is_wanted: fn(Route) -> Bool) {
+  require every at, route in routes {
+    route.wafer_count == wafers.count(wafer => wafer.route == at)
+  }
+
+  claim routes.sum(route => if is_wanted(route) { route.wafer_count } else { 0 })
+    == wafers.count(wafer => wafer.route < routes.size and is_wanted(routes[wafer.route]))
+  decreases routes.size
+
+  if routes.size > 0 { count_by_route(wafers, routes[..routes.size - 1], is_wanted) }
+}
+
 // Each wafer's die at each position.
 pub spec fn Batch.maps(self) -> [List<Die>] { @wafers.map(wafer => wafer.map.plain(@outline)) }
 

@@ -5,12 +5,12 @@
 part proofs/shortlist
 
 import parallel
-import ./batch { Batch, Entry }
+import ./batch { Batch, Entry, count_by_route }
 import ./histories { History, find_histories, is_visited, saw_the_same, visitor_count }
 import ./lot_counts { LotCounts, LotIndex, saw_of }
 import ./lots { Lot, Spread }
 import ./overlap { ExactTest, Overlap }
-import ./routes { Machine, Route }
+import ./routes { Machine }
 import ./suspects {
   Evidence, Suspect, count_overlaps, earns_a_place, has_counts, is_ranking, ln_chance_of,
   may_precede, member_count, rank_suspects, treats_twins_alike,

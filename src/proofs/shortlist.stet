@@ -42,19 +42,6 @@ spec fn are_all_lot_counts(
   }
 }
 
-// Adding up the wanted routes' counts of wafers counts the wafers that took a wanted route.
-proof fn count_by_route(wafers: [Entry], routes: [Route], is_wanted: fn(Route) -> Bool) {
-  require every at, route in routes {
-    route.wafer_count == wafers.count(wafer => wafer.route == at)
-  }
-
-  claim routes.sum(route => if is_wanted(route) { route.wafer_count } else { 0 })
-    == wafers.count(wafer => wafer.route < routes.size and is_wanted(routes[wafer.route]))
-  decreases routes.size
-
-  if routes.size > 0 { count_by_route(wafers, routes[..routes.size - 1], is_wanted) }
-}
-
 proof fn counts_agree(batch: Batch, family: [Size], routes: [Size], machine: Machine) {
   require are_routes_of(routes, batch, family), machine < batch.machine_names.size
   claim every overlap: Overlap {
