@@ -1,7 +1,7 @@
 // The rows that the report lists, by name: the suspects up to `--top`, and then watched machines.
 //
-// The claims here speak only of the tested wafers and the names that the input gave for their
-// machines, so they don't depend on how routes are stored or machines are numbered.
+// What makes a list right is said only of the tested wafers and the names that the input gave for
+// their machines, so it doesn't depend on how routes are stored or machines are numbered.
 part proofs/shortlist
 
 import parallel
@@ -15,7 +15,7 @@ import ./suspects {
   Evidence, Suspect, count_overlaps, earns_a_place, has_counts, is_ranking, ln_chance_of,
   may_precede, member_count, rank_suspects, treats_twins_alike,
 }
-import ./watchlist { Watchlist }
+import ./watchlist { Watchlist, has_name }
 
 pub type Top = Int where it >= 1  // The most rows that a list may have, besides watched ones.
 
@@ -70,7 +70,8 @@ pub spec fn Listed.keeps_twins_together(self, wafers: [Entry]) -> Bool {
   }
 }
 
-pub spec fn Listed.is_earned(
+// The row has its machines' true counts and chance, and evidence just if they earn a place.
+pub spec fn Listed.is_true(
   self,
   wafers: [Entry],
   lots: [Lot]?,
@@ -80,12 +81,24 @@ pub spec fn Listed.is_earned(
   @names.size > 0
     and (every name in @names { are_counts_of(name, @overlap, wafers, family) })
     and (every name in @names { are_lot_counts_of(name, @lot_counts, wafers, lots, family) })
-    and earns_a_place(@overlap, @lot_counts, exact_test)
+    and (@evidence is not none) == earns_a_place(@overlap, @lot_counts, exact_test)
     and identical(@ln_chance, ln_chance_of(@overlap, @lot_counts, exact_test))
 }
 
+pub spec fn Listed.is_right_for(
+  self,
+  wafers: [Entry],
+  lots: [Lot]?,
+  family: [Size],
+  exact_test: ExactTest,
+) -> Bool {
+  @names_no_universal_machine(wafers)
+    and @keeps_twins_together(wafers)
+    and @is_true(wafers, lots, family, exact_test)
+}
+
 // A machine that earns a place is only left out if the list is full of ones that are no likelier to
-// be innocent, and then the list says that there are more.
+// be innocent, and then the list says that there are more, unless it's shown for being watched.
 pub spec fn Shortlist.misses_no_one(
   self,
   wafers: [Entry],
@@ -100,21 +113,35 @@ pub spec fn Shortlist.misses_no_one(
         and are_lot_counts_of(name, lot_counts, wafers, lots, family)
         and earns_a_place(overlap, lot_counts, exact_test) {
       (any row in @rows { row.names.has(name) })
-        or (@rows.size == top and @omitted_count > 0 and every row in @rows {
-          may_precede(
-            row.ln_chance,
-            ln_chance_of(overlap, lot_counts, exact_test),
-            lots is not none,
-          )
-        })
+        or (@rows.size == top
+          and (@omitted_count > 0 or any row in @watched { row.names.has(name) })
+          and every row in @rows {
+            may_precede(
+              row.ln_chance,
+              ln_chance_of(overlap, lot_counts, exact_test),
+              lots is not none,
+            )
+          })
     }
   }
 }
 
-pub spec fn Shortlist.repeats_no_machine(self) -> Bool {
-  every a in 0..@rows.size, b in 0..@rows.size, name in @rows[a].names {
-    if @rows[b].names.has(name) { a == b }
+pub spec fn repeats_no_name(rows: [Listed]) -> Bool {
+  every a in 0..rows.size, b in 0..rows.size, name in rows[a].names {
+    if rows[b].names.has(name) { a == b }
   }
+}
+
+// Each watched name is in just one row, and no row is added for any other reason.
+pub spec fn Shortlist.shows_just(self, watched_names: [Text]) -> Bool {
+  (every name in watched_names {
+    (any row in @rows { row.names.has(name) }) or any row in @watched { row.names.has(name) }
+  })
+    and (every row in @watched {
+      any name in watched_names { row.names.has(name) }
+    })
+    and repeats_no_name(@watched)
+    and every added in @watched, usual in @rows, name in added.names { not usual.names.has(name) }
 }
 
 pub spec fn Shortlist.is_right_for(
@@ -126,15 +153,48 @@ pub spec fn Shortlist.is_right_for(
   exact_test: ExactTest,
 ) -> Bool {
   (every row in @rows {
-    row.names_no_universal_machine(wafers)
-      and row.keeps_twins_together(wafers)
-      and row.is_earned(wafers, lots, family, exact_test)
+    row.is_right_for(wafers, lots, family, exact_test) and row.evidence is not none
   })
+    and (every row in @watched { row.is_right_for(wafers, lots, family, exact_test) })
     and @misses_no_one(wafers, lots, family, top, exact_test)
     and @rows.size <= top
-    and @repeats_no_machine()
+    and repeats_no_name(@rows)
     and every later in 0..@rows.size, earlier in 0..later {
       may_precede(@rows[earlier].ln_chance, @rows[later].ln_chance, lots is not none)
+    }
+}
+
+// A family's suspects, which don't depend on what's watched.
+spec fn ranking_of(batch: Batch, lots: [Lot]?, family: [Size], exact_test: ExactTest) -> [Suspect] {
+  rank_suspects(
+    batch.routes,
+    batch.machine_names.size,
+    find_histories(batch.routes, batch.machine_names),
+    routes_of(batch, family),
+    count_lots(batch, lots.map(all => LotIndex(batch, all)), family),
+    exact_test,
+  )
+}
+
+spec fn Listed.names_suspect(self, suspect: Suspect, machine_names: [Text]) -> Bool {
+  any machine in suspect.machines {
+    machine < machine_names.size and @names.has(machine_names[machine])
+  }
+}
+
+// The usual rows are the first suspects, in order. Each of the rest is counted unless it's watched,
+// and then it keeps its evidence.
+spec fn Shortlist.follows(self, ranking: [Suspect], machine_names: [Text], top: Int) -> Bool {
+  is_head_of(@rows, ranking, machine_names, top)
+    and @omitted_count == ranking[@rows.size..].count(suspect => {
+      every row in @watched { not row.names_suspect(suspect, machine_names) }
+    })
+    and every row in @watched {
+      if row.evidence is some(evidence) {
+        any suspect in ranking {
+          row.names_suspect(suspect, machine_names) and suspect.evidence == evidence
+        }
+      }
     }
 }
 
@@ -147,9 +207,16 @@ pub fn shortlists(
   watchlist: Watchlist,
   exact_test: ExactTest,
 ) -> List<Shortlist> {
+  proved require watchlist.is_for(batch)
   claim result.size == families.size
   claim every at, list in result {
     list.is_right_for(batch.wafers, lots, families[at], top, exact_test)
+      and list.shows_just(watchlist.names)
+  }
+
+  // Watching changes no suspect.
+  claim every at, list in result {
+    list.follows(ranking_of(batch, lots, families[at], exact_test), batch.machine_names, top)
   }
 
   all_histories = find_histories(batch.routes, batch.machine_names)
@@ -160,11 +227,26 @@ pub fn shortlists(
     ranking = rank_suspects(
       batch.routes, batch.machine_names.size, all_histories, routes, lot_counts, exact_test,
     )
-    watched = watched_rows(batch, routes, lot_counts, ranking, top, watchlist.histories, exact_test)
-    list = Shortlist(ranking, batch.machine_names, top, watched)
-    proof names_keep_the_ranking(
-      batch, lots, family, routes, lot_counts, ranking, list, top, exact_test,
+    unlisted = find_unlisted(watchlist.histories, ranking, top)
+    list = Shortlist {
+      rows: usual_rows(ranking, batch.machine_names, top),
+      watched: watched_rows(batch, routes, lot_counts, ranking, unlisted, exact_test),
+      omitted_count: count_omitted(ranking, top, unlisted),
+    }
+
+    proof watched_rows_are_right(
+      batch, lots, family, routes, lot_counts, ranking, unlisted, list.watched, exact_test,
     )
+    proof watched_names_are_shown(
+      batch, routes, lot_counts, ranking, watchlist, unlisted, list, top, exact_test,
+    )
+    proof names_keep_the_ranking(
+      batch, lots, family, routes, lot_counts, ranking, unlisted, list, top, exact_test,
+    )
+    proof suspects_are_unchanged(
+      batch, routes, lot_counts, ranking, unlisted, list, top, exact_test,
+    )
+    prove identical(ranking[..], ranking_of(batch, lots, family, exact_test))
     list
   })
 }
@@ -185,22 +267,37 @@ fn routes_of(batch: Batch, family: [Size]) -> List<Size> {
   family.map(wafer => Size(batch.wafers[wafer].route))
 }
 
-// Returns a row for each of these histories that isn't among the `top` suspects.
+fn usual_rows(ranking: [Suspect], machine_names: [Text], top: Top) -> List<Listed> {
+  claim is_head_of(result, ranking, machine_names, top)
+
+  ranking.first_items(top).map(suspect => Listed(suspect, machine_names))
+}
+
+fn find_unlisted(watched: [History], ranking: [Suspect], top: Top) -> List<History> {
+  proved require every history in watched { history.machines.size > 0 }
+  proved require watched.all_distinct(history => history)
+  claim are_unlisted(result, watched, ranking, top)
+
+  watched.filter(history => find_suspect(ranking.first_items(top), history) is none)
+}
+
+// Returns a row for each history, whether or not it's a suspect's.
 fn watched_rows(
   batch: Batch,
   routes: [Size],
   lot_counts: [LotCounts],
   ranking: [Suspect],
-  top: Top,
   histories: [History],
   exact_test: ExactTest,
 ) -> List<Listed> {
-  unlisted = histories.filter(history => find_suspect(ranking.first_items(top), history) is none)
-  if unlisted.is_empty() { return [] }
+  proved require every history in histories { history.is_right_for(batch.routes) }
+  claim are_rows_of(result, histories, batch, routes, lot_counts, ranking, exact_test)
 
-  overlaps = count_overlaps(batch.routes, batch.machine_names.size, unlisted, routes)
-  List.filled_by(unlisted.size, at => {
-    history = unlisted[at]
+  if histories.is_empty() { return [] }
+
+  overlaps = count_overlaps(batch.routes, batch.machine_names.size, histories, routes)
+  List.filled_by(histories.size, at => {
+    history = histories[at]
     own_counts = copy lot_counts.get(history.machines[0])
     Listed {
       names: history.machines.map(machine => batch.machine_names[machine]),
@@ -212,21 +309,17 @@ fn watched_rows(
   })
 }
 
-fn find_suspect(ranking: [Suspect], history: History) -> read Suspect? {
-  ranking.first_where(suspect => suspect.machines == history.machines)
+// Counts the suspects past `top` that aren't watched.
+fn count_omitted(ranking: [Suspect], top: Top, watched: [History]) -> Size {
+  claim is_omitted_count(result, ranking, top, watched)
+
+  ranking[min(top, ranking.size)..].count(suspect => {
+    not watched.any(history => suspect.machines.has(history.machines[0]))
+  })
 }
 
-fn Shortlist.new(
-  ranking: [Suspect],
-  machine_names: [Text],
-  top: Top,
-  take watched: List<Listed>,
-) -> Shortlist {
-  claim result.is_head_of(ranking, machine_names, top)
-
-  rows = ranking.first_items(top).map(suspect => Listed(suspect, machine_names))
-  shown_count = rows.size + watched.count(row => row.evidence is not none)
-  Shortlist { rows, watched, omitted_count: ranking.size - shown_count }
+fn find_suspect(ranking: [Suspect], history: History) -> read Suspect? {
+  ranking.first_where(suspect => suspect.machines.has(history.machines[0]))
 }
 
 fn Listed.new(suspect: Suspect, machine_names: [Text]) -> Listed {
