@@ -246,7 +246,6 @@ pub fn shortlists(
     proof suspects_are_unchanged(
       batch, routes, lot_counts, ranking, unlisted, list, top, exact_test,
     )
-    prove identical(ranking[..], ranking_of(batch, lots, family, exact_test))
     list
   })
 }

@@ -49,9 +49,7 @@ pub fn Watchlist.new(batch: Batch, names: [Text]) -> Watchlist {
   all_histories = find_histories(batch.routes, batch.machine_names)
   var histories = List<History>()
   for done, name in names {
-    invariant every earlier in names[..done] { can_be_watched(earlier, batch.wafers) }
     invariant every history in histories { all_histories.has(history) }
-    invariant histories.all_distinct(history => history)
     invariant every history in histories {
       history.wafer_count < batch.wafers.size
         and any earlier in names[..done] { has_name(history, earlier, batch.machine_names) }

@@ -244,12 +244,7 @@ proof fn watched_rows_are_right(
 
   prove every at, row in rows { row.is_right_for(batch.wafers, lots, family, exact_test) } by {
     first = histories[at].machines[0]
-    prove is_visited(batch.routes, first) and has_counts(row.overlap, batch.routes, routes, first)
-    prove row.has_its_chance(exact_test)
-    prove row.has_evidence_if_earned(exact_test)
     counts_agree(batch, family, routes, first)
-    prove row.overlap.second < row.overlap.total
-    prove every machine in histories[at].machines { row.lot_counts == lot_counts.get(machine) }
     row_is_right(batch, lots, family, routes, lot_counts, histories[at].machines, row, exact_test)
   }
 }
@@ -288,29 +283,18 @@ proof fn watched_names_are_shown(
     }
   } by {
     if unlisted.find(history) is some(at) {
+      // It has an added row. Otherwise, it's among the first suspects.
       prove list.watched[at].names.has(name)
     } else if ranking.find_where(suspect => is_for_history(suspect, history)) is some(at) {
       prove at < top and every machine in history.machines { ranking[at].machines.has(machine) }
-      prove list.rows[at].names.has(name)
     }
-  }
-
-  prove every name in watchlist.names {
-    (any row in list.rows { row.names.has(name) })
-      or any row in list.watched { row.names.has(name) }
-  }
-
-  prove every row in list.watched {
-    any name in watchlist.names { row.names.has(name) }
   }
 
   prove every history in unlisted, at, suspect in ranking, machine in history.machines {
     if at < top { not suspect.machines.has(machine) }
   } by {
-    prove watchlist.histories.has(history) and unlisted.has(history)
     prove history.is_right_for(batch.routes)
     prove saw_the_same(batch.routes, machine, history.machines[0])
-    prove not is_for_history(suspect, history)
   }
 
   prove every place, added in list.watched, at, usual in list.rows, name in added.names {
