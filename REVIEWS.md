@@ -14,7 +14,7 @@ with an edge ring, 38 with a curved scratch, and then 34 and 12.
 the wafers that have the same ring or scratch". Asking for only the large families shouldn't make one out
 of two different scars.
 
-**The program** reports, with no warning, one family of 77: the ring's wafers and the scratch's together.
+**The program** reports, with no warning, one family of 77: all 47 rings and 37 scratches (7 wafers have both).
 CMP-2 made the scratch in its picture, and is `strong` without `--min-size`. Here it's no suspect, and its
 watched row says `none`. ETCH-3, which made the ring, falls from `strong` to `weak`.
 
