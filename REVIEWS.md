@@ -73,3 +73,79 @@ These were seen, and could mislead a user. All but the last are gaps that README
 - Watched names such as `蝕刻-3`, `A,B`, `a/../b` and `wafer`, and options at their limits.
 - 50,000 wafers with scattered scratches, blobs, arcs and rings (408 families, 0.4 s), and a large
   `--min-size` on the benchmark's loads (under 4 s).
+
+## 2027-01-08, a second review, of commit de74282
+
+The code hasn't changed since the review above, so its bug is still open. This one compared the families
+with the scars that were planted, and timed other kinds of batch.
+
+### Bug 1: with rotations, a curved scratch and a straight one become one family
+
+**Input.** The invented plant, at the 2,000 dies of README.md's speed table:
+
+    tmp/scars invent --across 51 --seed 15 | tmp/scars find --rotations 72
+
+**The right answer** has two families of scratches: 15 wafers with CMP-2's curved one, and 15 with ROBOT-4's
+straight one. README.md says that it groups "the wafers that have the same ring or scratch", and that
+`--rotations 72` gathers the scratch that lies at any angle. With `--min-score 0.45` it finds just those
+two, with mean scores of 0.75 and 0.73, and each culprit at 15/15.
+
+**The program** reports one family of all 30, with no warning. CMP-2 falls to 57% and ROBOT-4 to 53%, and
+both are `strong` for the same picture. This isn't the bug above: no wafer has both scratches, and each is
+on five times `--min-size`. Of seeds 1 to 40, 5, 9 and 14 lose a family in the same way. Seed 5's picture is a
+forked scratch, drawn from 16 curved, 17 straight and one wafer with both. No seed does it at 27 dies across.
+
+Where both families are found, wafers with one scratch can be listed in both:
+
+    tmp/scars invent --across 80 --wafers 400 | tmp/scars find --rotations 72
+
+The curved scratch is on 33 wafers, but Family 1 has 44. The other 11 have no curved scratch, and are in
+Family 4 too, where they belong. They make ROBOT-4 `strong` (9.8e-4) for a scar that it never makes.
+
+No claim is broken, since every member does reach `--min-score`.
+
+### Bug 2: a batch in which each wafer was tested twice takes minutes, not seconds
+
+**Input.** 1,000 wafers, and their retests under other names:
+
+    tmp/scars invent --across 300 --wafers 1000 > tmp/a.txt
+    sed 's/^wafer /wafer retest-/' tmp/a.txt > tmp/b.txt
+    time tmp/scars find tmp/a.txt tmp/b.txt --rotations 360 > /dev/null
+
+**The right time** is about that of 2,000 different wafers, which is 11 s. README.md says that time grows
+with the pairs, the rotations and a wafer's failures, and those are the same.
+
+**The program** takes 185 s to find its four families, and mostly uses one core of four.
+
+| Batch                                   | All different | Half are retests |
+|-|-|-|
+| 2,000 wafers, 300 across, 360 rotations | 11 s          | 185 s            |
+| 2,000 wafers, 300 across, 72 rotations  | 2.7 s         | 36 s             |
+| 200,000 of `tmp/load`, no options       | 2.4 s         | 82 s             |
+
+It isn't the slowness of ties that README.md names. If a fifth of each retest's failures pass, at random,
+the second row still takes 37 s.
+
+### For the owner to decide
+
+Both follow the written rules, and both end in "No machine is unusually common".
+
+1. **One worse lot clears the guilty machine, and takes nine scarred lots off the hold list.** Take 20 lots
+   of 25. ETCH-3 saw ten, and each of those has 3 ringed wafers. It's `strong`, at 5.4e-6, and all ten lots are
+   hit. Now give one of them 12 rings. That lot alone is hit, so the nine with 27 of the 39 rings count as
+   "other lots", and ETCH-3's chance is 0.5. That's the cut that the ticket on lots asked for.
+2. **A repeating defect can blind the second look.** If every third die of every third row fails on all 200
+   wafers, as from a bad reticle, the whole map is set aside. A scratch on 30 of them then gets no family,
+   though its machine saw just those 30. With every fourth die it's found, at 2.4e-36.
+
+### What else was tried, with no fault found
+
+- 2,306 batches of 30 to 2,100 wafers against check/plain.stet, with up to six planted scars, halves and
+  random dies untested, oblong grids, 1 to 100 rotations, and `--min-score` from 0.05 to 1. About 500 had no
+  family. Every estimate and every family agreed.
+- A scratch at 36 known angles, on seven square and oblong grids up to 120 x 20. Every angle was right.
+- 160 batches of pure noise, at failure rates of 2% to 95%, with `--min-score 0.01 --min-size 2`. One had a
+  family, which is within the 5% allowed.
+- 50,000 wafers in 1 lot, 10 lots and up to 20,000 random ones (under 3 s), maps 1,000 dies across, 3,600
+  rotations, and a report with 25,000 families. `--min-score 0.01` is slow, at 21 s for 8,000 in 72 rotations.
+- Names of 100 columns, and with combining, invisible or private characters.
