@@ -1,5 +1,5 @@
 import random
-import ./plain_lots { plain_hits }
+import ./plain_lots { plain_cut }
 
 // Each lot is given by its members and its size.
 fn hits(lots: [(Int, Int)]) -> List<Bool> {
@@ -31,6 +31,6 @@ test "the hit lots are those of the plain version" (seed: u64) {
       (rng.between(0, size), size)
     })
 
-    expect hits(lots) == plain_hits(lots)
+    expect hits(lots) == plain_cut(lots)
   }
 }

@@ -4,8 +4,8 @@ import ./helpers { choose }
 import ./overlap { Overlap }
 import ./wafer { Wafer }
 
-// Each lot is given by its members and its size. Returns whether each is hit.
-pub fn plain_hits(lots: [(Int, Int)]) -> List<Bool> {
+// Each lot is given by its members and its size. Returns whether each is above the best cut.
+pub fn plain_cut(lots: [(Int, Int)]) -> List<Bool> {
   (members, total) = (lots.sum(lot => lot.0), lots.sum(lot => lot.1))
   var cuts = lots.map(lowest => lots.map(lot => lot.0 * lowest.1 >= lowest.0 * lot.1))
   cuts.retain(is_upper => is_upper.has(false))
@@ -62,17 +62,46 @@ pub fn plain_within(lots: [(Int, Int, Int)], shared: Int) -> Chance {
 
 pub data PlainCounts { wafers: Overlap, lots: Overlap, across: Chance, within: Chance? }
 
-// A family lists indexes into `wafers`.
-pub fn plain_counts(wafers: [Wafer], family: [Size], machine: Text) -> PlainCounts {
-  // For each wafer of each lot, whether it's a member and whether the machine saw it.
+// For each wafer of each lot, whether it's a member and whether the machine saw it. The lots are in
+// the order of their names, and a family lists indexes into `wafers`.
+fn by_lot_of(wafers: [Wafer], family: [Size], machine: Text) -> List<List<(Bool, Bool)>> {
   var by_name = Map<Text, List<(Bool, Bool)>>()
   for at, wafer in wafers {
     name = wafer.lot else panic("every wafer has a lot")
     by_name.get_or_insert(name, []).push((family.has(at), wafer.machines.has(machine)))
   }
 
-  lots = by_name.values()
-  is_hit = plain_hits(lots.map(lot => (lot.count(one => one.0), lot.size)))
+  by_name.keys().sorted().map(name => by_name[name])
+}
+
+// The names of the machines, with those that saw the same wafers together.
+fn twins_of(wafers: [Wafer]) -> List<List<Text>> {
+  var names = wafers.flat_map(wafer => wafer.machines).sorted()
+  names.dedup()
+  names.group_by(name => wafers.map(wafer => wafer.machines.has(name))).values()
+}
+
+fn tries_of(judged: [PlainCounts]) -> Int {
+  judged.sum(counts => if counts.within is none { 1 } else { 2 })
+}
+
+// Returns whether each lot is hit, in the order of their names.
+pub fn plain_hits(wafers: [Wafer], family: [Size]) -> List<Bool> {
+  lots = by_lot_of(wafers, family, "")
+  cut = plain_cut(lots.map(lot => (lot.count(one => one.0), lot.size)))
+  with_member = lots.map(lot => lot.any(one => one.0))
+  twins = twins_of(wafers)
+  by_cut = twins.map(own => plain_counts(wafers, family, cut, own[0]))
+  is_better = twins.any(own => {
+    across = plain_counts(wafers, family, with_member, own[0]).across
+    across.is_as_rare_as(20 * tries_of(by_cut)) and by_cut.all(rival => across.is_below(rival.across))
+  })
+
+  if is_better { with_member } else { cut }
+}
+
+pub fn plain_counts(wafers: [Wafer], family: [Size], is_hit: [Bool], machine: Text) -> PlainCounts {
+  lots = by_lot_of(wafers, family, machine)
   by_lot = overlap_of(List.filled_by(lots.size, at => {
     (is_hit[at], lots[at].any(one => one.1 and (one.0 or not is_hit[at])))
   }))
@@ -109,11 +138,9 @@ pub fn PlainCounts.chance(self) -> Chance {
 
 // Returns each suspect's names and evidence, in order, as in "CMP-1 = SCRUB-1 weak".
 pub fn plain_suspects(wafers: [Wafer], family: [Size]) -> List<Text> {
-  var names = wafers.flat_map(wafer => wafer.machines).sorted()
-  names.dedup()
-  twins = names.group_by(name => wafers.map(wafer => wafer.machines.has(name))).values()
-  var judged = twins.map(own => (own.join(" = "), plain_counts(wafers, family, own[0])))
-  try_count = judged.sum(((_, counts)) => if counts.within is none { 1 } else { 2 })
+  is_hit = plain_hits(wafers, family)
+  var judged = twins_of(wafers).map(own => (own.join(" = "), plain_counts(wafers, family, is_hit, own[0])))
+  try_count = tries_of(judged.map(((_, counts)) => counts))
 
   judged.retain(((_, counts)) => counts.chance().is_as_rare_as(20))
   judged.sort_by(((_, counts)) => {

@@ -1,7 +1,7 @@
 import random
 import ./helpers { batch_with, wafers_in_lots }
 import ./lots { lots_of }
-import ./plain_lots { plain_counts, plain_suspects, plain_within }
+import ./plain_lots { plain_counts, plain_hits, plain_suspects, plain_within }
 import ./wafer { Grid, Wafer }
 
 fn shortlist_of(wafers: [Wafer], family: [Size], top: Top, watch: [Text]) -> Shortlist {
@@ -61,6 +61,28 @@ test "lots that travel whole are no more evidence for having more wafers" (seed:
   expect few == many
 }
 
+test "a machine that saw just the lots with a member is strong, however uneven they are" (
+  seed: u64,
+) {
+  var rng = random.new(seed)
+  (scarred_count, clean_count) = (rng.between(4, 8), rng.between(4, 8))
+  var wafers = List<Wafer>(), family = List<Size>()
+  for lot in 0..scarred_count + clean_count {
+    size = rng.between(1, 12)
+    member_count = if lot >= scarred_count { 0 } else { [1, 1, rng.between(1, size)][rng.below(3)] }
+    machines: List<Text> = [if lot < scarred_count { "ETCH-3" } else { "ETCH-1" }]
+    for slot in 0..size {
+      if slot < member_count { family.push(wafers.size) }
+      name = "W{wafers.size.zero_pad(3)}"
+      wafers.push(Wafer { name, lot: "L{lot}", machines, dies: [:passed] })
+    }
+  }
+
+  rows = rows_of(wafers, family)
+  expect verdicts(rows) == ["ETCH-3 strong"]
+  expect rows[0].lot_counts?.across.first == scarred_count
+}
+
 fn visitors_of(wafers: [Wafer], name: Text) -> List<Bool> {
   wafers.map(wafer => wafer.machines.has(name))
 }
@@ -103,8 +125,9 @@ test "watching adds each unlisted machine once, with its twins, and changes no s
 test "a watched machine's counts and chance are the plain ones, however little it saw" (seed: u64) {
   var rng = random.new(seed)
   (in_lots, family) = wafers_in_lots(edit rng, max_lot_size: 5)
+  is_hit = plain_hits(in_lots, family)
   for row in shortlist_of(in_lots, family, 1, watchable(in_lots)).watched {
-    plain = plain_counts(in_lots, family, row.names[0])
+    plain = plain_counts(in_lots, family, is_hit, row.names[0])
     expect row.overlap == plain.wafers and row.lot_counts?.across == plain.lots
     expect (row.ln_chance - plain.chance().ln()).abs() < 1e-9
     expect (row.evidence is not none) == plain.chance().is_as_rare_as(20)
@@ -112,7 +135,7 @@ test "a watched machine's counts and chance are the plain ones, however little i
 
   without_lots = in_lots.map(one => Wafer { ..one, lot: none })
   for row in shortlist_of(without_lots, family, 1, watchable(in_lots)).watched {
-    plain = plain_counts(in_lots, family, row.names[0]).wafers
+    plain = plain_counts(in_lots, family, is_hit, row.names[0]).wafers
     chance = plain_within([(plain.total, plain.first, plain.second)], plain.shared)
     expect row.overlap == plain and row.lot_counts is none
     expect (row.ln_chance - chance.ln()).abs() < 1e-9
