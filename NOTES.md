@@ -2,9 +2,7 @@
 
 ## Open questions
 
-- Should `--watch` show a machine that every tested wafer visited? The ticket gives a watched machine the
-  row that it would have as a suspect, but rule 5 says that this one is never named as a suspect. So it's
-  refused, as a name that can't be given a row. Its row would read 100% in both columns, in every family.
+None.
 
 ## Rules that must always hold
 
@@ -58,7 +56,9 @@
   that differ by under a part in ten million are tied.
 - To find a family's hit lots, every cut between unequal shares of members is tried. The one with the
   best score over all the wafers is taken, and in a tie the one with fewest upper lots. If all the shares
-  are equal, no lot is hit.
+  are equal, no lot is hit. But every lot with a member is hit instead, if that gives some machine an
+  `Across` that's strong, and lower than any machine's by that cut. A tie keeps the cut, and neither
+  `--top` nor `--watch` affects the choice.
 - A machine that split any lot has a `Within` in every family, even one with no member in that lot.
 - A watched machine brings its twins, in one row with the names in their usual order. That row goes
   where the first of them was named, and watching several of them adds it once.

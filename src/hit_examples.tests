@@ -100,3 +100,9 @@ test "the cut stays if it gives a lower chance" {
 
     """)
 }
+
+test "a tie keeps the cut, though it's between two machines" {
+  // CMP-2 saw just the 4 worst of 10 lots, and ETCH-3 just the 6 with a member. Both are 1 in 210.
+  lots = lots_on("ETCH-3 CMP-2", [5; 4]) + lots_on("ETCH-3", [1; 2]) + lots_on("ETCH-1", [0; 4])
+  expect report_on(5, lots).contains("Hit lots: A(5/5) B(5/5) C(5/5) D(5/5)\n")
+}

@@ -1,7 +1,7 @@
 import random
 import ./helpers { batch_with, wafers_in_lots }
-import ./lots { lots_of }
-import ./plain_lots { plain_counts, plain_hits }
+import ./lots { Cut, lots_of }
+import ./plain_lots { plain_counts, plain_hits_at }
 import ./wafer { Grid }
 
 test "each machine's counts and chances are those of the plain version" (seed: u64) {
@@ -10,8 +10,9 @@ test "each machine's counts and chances are those of the plain version" (seed: u
   batch = batch_with(Grid { width: 1, height: 1 }, wafers)
   index = LotIndex(batch, lots_of(batch.wafers))
   exact_test = ExactTest(wafers.size)
-  is_hit = plain_hits(wafers, family)
-  for machine, counts in index.count(batch, family) {
+  cut = each(Cut.all)
+  is_hit = plain_hits_at(wafers, family, cut)
+  for machine, counts in index.count(batch, family, cut) {
     plain = plain_counts(wafers, family, is_hit, batch.machine_names[machine])
     expect counts.across == plain.lots
     expect (counts.ln_across(exact_test) - plain.across.ln()).abs() < 1e-10

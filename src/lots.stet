@@ -44,6 +44,9 @@ fn Share.is_above(self, other: Share) -> Bool {
   i128(@member_count) * other.size > i128(other.member_count) * @size
 }
 
+// Where the hit lots end: at the best split of the shares, or below every lot that has a member.
+pub type Cut = best_split | any_member
+
 // How one family lies among the lots.
 pub data Spread {
   is_member: List<Bool>,  // For each wafer.
@@ -66,15 +69,20 @@ pub spec fn are_highest(is_hit: [Bool], shares: [Share]) -> Bool {
   is_hit.size == shares.size and every hit, share in shares {
     if is_hit[hit] and share.size > 0 {
       share.member_count > 0 and every at, other in shares {
-        if other.member_count * share.size >= share.member_count * other.size { is_hit[at] }
+        if other.size > 0 and other.member_count * share.size >= share.member_count * other.size {
+          is_hit[at]
+        }
       }
     }
   }
 }
 
 // A family lists indexes into the batch's wafers.
-pub fn Spread.new(lots: [Lot], wafer_count: Size, family: [Size]) -> Spread {
+pub fn Spread.new(lots: [Lot], wafer_count: Size, family: [Size], cut: Cut) -> Spread {
   claim result.is_of(lots, family) and are_highest(result.is_hit, result.shares)
+  claim every at, share in result.shares {
+    if cut is :any_member and share.member_count > 0 { result.is_hit[at] }
+  }
 
   var is_member = List.filled(wafer_count, false)
   for wafer in family { is_member[wafer] = true }
@@ -83,7 +91,12 @@ pub fn Spread.new(lots: [Lot], wafer_count: Size, family: [Size]) -> Spread {
     Share { member_count: lot.wafers.count(wafer => is_member[wafer]), size: lot.wafers.size }
   })
 
-  Spread { is_member, shares, is_hit: find_hits(shares) }
+  is_hit = match cut {
+    :best_split => find_hits(shares)
+    :any_member => shares.map(share => share.member_count > 0)
+  }
+
+  Spread { is_member, shares, is_hit }
 }
 
 fn find_hits(shares: [Share]) -> List<Bool> {

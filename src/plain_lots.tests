@@ -1,6 +1,7 @@
 // The plain version of judging by lots. It follows the rules word for word, in whole numbers.
 import big { Integer }
 import ./helpers { choose }
+import ./lots { Cut }
 import ./overlap { Overlap }
 import ./wafer { Wafer }
 
@@ -86,15 +87,24 @@ fn tries_of(judged: [PlainCounts]) -> Int {
 }
 
 // Returns whether each lot is hit, in the order of their names.
+pub fn plain_hits_at(wafers: [Wafer], family: [Size], cut: Cut) -> List<Bool> {
+  shares = by_lot_of(wafers, family, "").map(lot => (Int(lot.count(one => one.0)), Int(lot.size)))
+  match cut {
+    :best_split => plain_cut(shares)
+    :any_member => shares.map(((members, _)) => members > 0)
+  }
+}
+
+// The same, at the cut that the report uses.
 pub fn plain_hits(wafers: [Wafer], family: [Size]) -> List<Bool> {
-  lots = by_lot_of(wafers, family, "")
-  cut = plain_cut(lots.map(lot => (lot.count(one => one.0), lot.size)))
-  with_member = lots.map(lot => lot.any(one => one.0))
+  cut = plain_hits_at(wafers, family, :best_split)
+  with_member = plain_hits_at(wafers, family, :any_member)
   twins = twins_of(wafers)
   by_cut = twins.map(own => plain_counts(wafers, family, cut, own[0]))
   is_better = twins.any(own => {
     across = plain_counts(wafers, family, with_member, own[0]).across
-    across.is_as_rare_as(20 * tries_of(by_cut)) and by_cut.all(rival => across.is_below(rival.across))
+    across.is_as_rare_as(20 * tries_of(by_cut))
+      and by_cut.all(rival => across.is_below(rival.across))
   })
 
   if is_better { with_member } else { cut }
@@ -139,7 +149,8 @@ pub fn PlainCounts.chance(self) -> Chance {
 // Returns each suspect's names and evidence, in order, as in "CMP-1 = SCRUB-1 weak".
 pub fn plain_suspects(wafers: [Wafer], family: [Size]) -> List<Text> {
   is_hit = plain_hits(wafers, family)
-  var judged = twins_of(wafers).map(own => (own.join(" = "), plain_counts(wafers, family, is_hit, own[0])))
+  var judged =
+    twins_of(wafers).map(own => (own.join(" = "), plain_counts(wafers, family, is_hit, own[0])))
   try_count = tries_of(judged.map(((_, counts)) => counts))
 
   judged.retain(((_, counts)) => counts.chance().is_as_rare_as(20))

@@ -5,7 +5,7 @@ import unicode
 import unicode/wrapping
 import ./composite
 import ./families { Family, find_families }
-import ./lots { Lot, Spread, lots_of }
+import ./lots { Cut, Lot, Spread, lots_of }
 import ./match_rule { MinScore }
 import ./matching { Match, Matcher }
 import ./overlap { ExactTest, Overlap }
@@ -30,7 +30,7 @@ pub type RotationCount = Int where 1 <= it <= 3600  // Angles are printed to a t
 pub type FamilySize = Int where it >= 2
 
 // The parts of a family's section that take a while to write.
-data Section { picture: Text, hit_lots: Text?, members: Text }
+data Section { picture: Text, members: Text }
 
 pub fn report(batch: Batch, options: Options) -> Text {
   watchlist = Watchlist(batch, options.watch)
@@ -44,10 +44,13 @@ pub fn report(batch: Batch, options: Options) -> Text {
     () => shortlists(batch, lots, memberships, options.top, watchlist, exact_test),
     () => parallel.map(found, family => Section {
       picture: indented(family.composite.picture().join("\n")),
-      hit_lots: lots.map(all => indented(hit_list(all, batch.wafers.size, family))),
       members: indented(member_list(family.members, batch, angles, options.details)),
     }),
   )
+
+  hit_lists = parallel.filled_by(found.size, at => {
+    lots.map(all => indented(hit_list(all, batch.wafers.size, memberships[at], suspects[at].cut)))
+  })
 
   var paragraphs: List<Text> = [summary(batch, lots?.size, options, memberships)]
   if not batch.untested.is_empty() {
@@ -58,7 +61,7 @@ pub fn report(batch: Batch, options: Options) -> Text {
     paragraphs.push(heading(index + 1, family))
     paragraphs.push(sections[index].picture)
     paragraphs.push(indented(suspect_section(suspects[index], batch.has_lots, exact_test)))
-    if sections[index].hit_lots is some(list) { paragraphs.push(list) }
+    if hit_lists[index] is some(list) { paragraphs.push(list) }
     paragraphs.push(sections[index].members)
   }
 
@@ -136,8 +139,8 @@ fn chance_cells(suspect: Listed, exact_test: ExactTest) -> List<Text> {
   ]
 }
 
-fn hit_list(lots: [Lot], wafer_count: Size, family: Family) -> Text {
-  spread = Spread(lots, wafer_count, family.members.map(member => member.wafer))
+fn hit_list(lots: [Lot], wafer_count: Size, family: [Size], cut: Cut) -> Text {
+  spread = Spread(lots, wafer_count, family, cut)
   var hits = List<Text>()
   for at, share in spread.shares {
     if spread.is_hit[at] {

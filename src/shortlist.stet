@@ -8,12 +8,12 @@ import parallel
 import ./batch { Batch, Entry, count_by_route }
 import ./histories { History, find_histories, is_visited, saw_the_same, visitor_count }
 import ./lot_counts { LotCounts, LotIndex, saw_of }
-import ./lots { Lot, Spread }
+import ./lots { Cut, Lot, Spread }
 import ./overlap { ExactTest, Overlap }
 import ./routes { Machine }
 import ./suspects {
   Evidence, Suspect, count_overlaps, earns_a_place, has_counts, is_ranking, ln_chance_of,
-  may_precede, member_count, rank_suspects, treats_twins_alike,
+  may_precede, member_count, points_more_clearly, rank_suspects, treats_twins_alike,
 }
 import ./watchlist { Watchlist, has_name }
 
@@ -32,6 +32,7 @@ pub data Shortlist {
   rows: List<Listed>,
   watched: List<Listed>,  // The watched machines that aren't in `rows`.
   omitted_count: Size,    // The suspects that are in neither.
+  cut: Cut,               // Which lots are hit in all the rows, if there are lots.
 }
 
 // A machine's counts, wafer by wafer. A family lists indexes into `wafers`.
@@ -49,10 +50,11 @@ pub spec fn are_lot_counts_of(
   wafers: [Entry],
   lots: [Lot]?,
   family: [Size],
+  cut: Cut,
 ) -> Bool {
   all = lots else return lot_counts is none
   counts = lot_counts else return false
-  is_hit = Spread(all, wafers.size, family).is_hit
+  is_hit = Spread(all, wafers.size, family, cut).is_hit
   counts.are_true(all, is_hit, family, wafers.map(wafer => wafer.visited.has(name)))
 }
 
@@ -76,11 +78,14 @@ pub spec fn Listed.is_true(
   wafers: [Entry],
   lots: [Lot]?,
   family: [Size],
+  cut: Cut,
   exact_test: ExactTest,
 ) -> Bool {
   @names.size > 0
     and (every name in @names { are_counts_of(name, @overlap, wafers, family) })
-    and (every name in @names { are_lot_counts_of(name, @lot_counts, wafers, lots, family) })
+    and (every name in @names {
+      are_lot_counts_of(name, @lot_counts, wafers, lots, family, cut)
+    })
     and (@evidence is not none) == earns_a_place(@overlap, @lot_counts, exact_test)
     and identical(@ln_chance, ln_chance_of(@overlap, @lot_counts, exact_test))
 }
@@ -90,11 +95,12 @@ pub spec fn Listed.is_right_for(
   wafers: [Entry],
   lots: [Lot]?,
   family: [Size],
+  cut: Cut,
   exact_test: ExactTest,
 ) -> Bool {
   @names_no_universal_machine(wafers)
     and @keeps_twins_together(wafers)
-    and @is_true(wafers, lots, family, exact_test)
+    and @is_true(wafers, lots, family, cut, exact_test)
 }
 
 // A machine that earns a place is only left out if the list is full of ones that are no likelier to
@@ -110,7 +116,7 @@ pub spec fn Shortlist.misses_no_one(
   every name: Text, overlap: Overlap, lot_counts: LotCounts? {
     if overlap.second > 0
         and are_counts_of(name, overlap, wafers, family)
-        and are_lot_counts_of(name, lot_counts, wafers, lots, family)
+        and are_lot_counts_of(name, lot_counts, wafers, lots, family, @cut)
         and earns_a_place(overlap, lot_counts, exact_test) {
       (any row in @rows { row.names.has(name) })
         or (@rows.size == top
@@ -153,9 +159,9 @@ pub spec fn Shortlist.is_right_for(
   exact_test: ExactTest,
 ) -> Bool {
   (every row in @rows {
-    row.is_right_for(wafers, lots, family, exact_test) and row.evidence is not none
+    row.is_right_for(wafers, lots, family, @cut, exact_test) and row.evidence is not none
   })
-    and (every row in @watched { row.is_right_for(wafers, lots, family, exact_test) })
+    and (every row in @watched { row.is_right_for(wafers, lots, family, @cut, exact_test) })
     and @misses_no_one(wafers, lots, family, top, exact_test)
     and @rows.size <= top
     and repeats_no_name(@rows)
@@ -166,12 +172,13 @@ pub spec fn Shortlist.is_right_for(
 
 // A family's suspects, which don't depend on what's watched.
 spec fn ranking_of(batch: Batch, lots: [Lot]?, family: [Size], exact_test: ExactTest) -> [Suspect] {
+  histories = find_histories(batch.routes, batch.machine_names)
   rank_suspects(
     batch.routes,
     batch.machine_names.size,
-    find_histories(batch.routes, batch.machine_names),
+    histories,
     routes_of(batch, family),
-    count_lots(batch, lots.map(all => LotIndex(batch, all)), family),
+    choose_cut(batch, lots.map(all => LotIndex(batch, all)), histories, family, exact_test).1,
     exact_test,
   )
 }
@@ -223,7 +230,7 @@ pub fn shortlists(
   lot_index = lots.map(all => LotIndex(batch, all))
   parallel.map(families, family => {
     routes = routes_of(batch, family)
-    lot_counts = count_lots(batch, lot_index, family)
+    (cut, lot_counts) = choose_cut(batch, lot_index, all_histories, family, exact_test)
     ranking = rank_suspects(
       batch.routes, batch.machine_names.size, all_histories, routes, lot_counts, exact_test,
     )
@@ -232,10 +239,11 @@ pub fn shortlists(
       rows: usual_rows(ranking, batch.machine_names, top),
       watched: watched_rows(batch, routes, lot_counts, ranking, unlisted, exact_test),
       omitted_count: count_omitted(ranking, top, unlisted),
+      cut,
     }
 
     proof watched_rows_are_right(
-      batch, lots, family, routes, lot_counts, ranking, unlisted, list.watched, exact_test,
+      batch, lots, family, cut, routes, lot_counts, ranking, unlisted, list.watched, exact_test,
     )
     proof watched_names_are_shown(
       batch, routes, lot_counts, ranking, watchlist, unlisted, list, top, exact_test,
@@ -250,13 +258,35 @@ pub fn shortlists(
   })
 }
 
-fn count_lots(batch: Batch, lot_index: LotIndex?, family: [Size]) -> List<LotCounts> {
+// Returns which lots are hit, and each machine's counts of them. One very bad lot can pull the best
+// split above the others that a machine scarred, so hitting them all is tried too.
+fn choose_cut(
+  batch: Batch,
+  lot_index: LotIndex?,
+  all_histories: [History],
+  family: [Size],
+  exact_test: ExactTest,
+) -> (Cut, List<LotCounts>) {
   proved require if lot_index is some(index) { index.is_for(batch) }
-  claim are_all_lot_counts(result, batch, lot_index?.lots, family)
+  claim are_all_lot_counts(result.1, batch, lot_index?.lots, family, result.0)
+  claim treats_twins_alike(result.1, batch.routes)
+
+  usual = count_lots(batch, lot_index, family, :best_split)
+  wider = count_lots(batch, lot_index, family, :any_member)
+  if points_more_clearly(wider, usual, all_histories, exact_test) {
+    (:any_member, wider)
+  } else {
+    (:best_split, usual)
+  }
+}
+
+fn count_lots(batch: Batch, lot_index: LotIndex?, family: [Size], cut: Cut) -> List<LotCounts> {
+  proved require if lot_index is some(index) { index.is_for(batch) }
+  claim are_all_lot_counts(result, batch, lot_index?.lots, family, cut)
   claim treats_twins_alike(result, batch.routes)
 
-  lot_counts = lot_index?.count(batch, family) else []
-  proof twins_have_one_count(lot_counts, batch, lot_index?.lots, family)
+  lot_counts = lot_index?.count(batch, family, cut) else []
+  proof twins_have_one_count(lot_counts, batch, lot_index?.lots, family, cut)
   lot_counts
 }
 

@@ -136,10 +136,7 @@ pub fn rank_suspects(
   claim is_ranking(result, routes, family, lot_counts, exact_test)
 
   overlaps = count_overlaps(routes, machine_count, all_histories, family)
-
-  // A history that splits a lot has two chances to look unusual.
-  try_count = all_histories.size
-    + all_histories.count(history => lot_counts.get(history.machines[0])?.draws is not none)
+  try_count = count_tries(all_histories, lot_counts)
 
   var ranking = List<Suspect>()
   for done, history in all_histories {
@@ -181,6 +178,29 @@ pub fn rank_suspects(
   }
 
   ranking
+}
+
+// A history that splits a lot has two chances to look unusual.
+fn count_tries(histories: [History], lot_counts: [LotCounts]) -> Size {
+  histories.size
+    + histories.count(history => lot_counts.get(history.machines[0])?.draws is not none)
+}
+
+fn is_strong(ln_chance: F64, try_count: Size) -> Bool {
+  ln_chance <= ln_limit(max_chance / F64(try_count))
+}
+
+// Whether the first counts give some machine a chance across lots that's strong, and lower than any
+// that the usual ones give. Both lists have each machine's counts, for different hit lots.
+pub fn points_more_clearly(
+  lot_counts: [LotCounts],
+  usual: [LotCounts],
+  all_histories: [History],
+  exact_test: ExactTest,
+) -> Bool {
+  lowest = lot_counts.map(counts => counts.ln_across(exact_test)).min() else return false
+  is_strong(lowest, count_tries(all_histories, lot_counts))
+    and usual.all(counts => lowest + rounding < counts.ln_across(exact_test))
 }
 
 // Different counts can give one chance, whose logarithms then round differently. So a suspect's
@@ -299,11 +319,6 @@ fn judge(
 
   ln_chance = ln_chance_of(overlap, lot_counts, exact_test)
   if not (ln_chance <= ln_limit(max_chance)) { return none }
-  evidence: Evidence = if ln_chance <= ln_limit(max_chance / F64(try_count)) {
-    :strong
-  } else {
-    :weak
-  }
-
+  evidence: Evidence = if is_strong(ln_chance, try_count) { :strong } else { :weak }
   Suspect { machines: history.machines, overlap, lot_counts, ln_chance, evidence }
 }

@@ -91,13 +91,14 @@ spec fn are_all_lot_counts(
   batch: Batch,
   lots: [Lot]?,
   family: [Size],
+  cut: Cut,
 ) -> Bool {
   all = lots else return lot_counts.is_empty()
   lot_counts.size == batch.machine_names.size and every machine: Machine {
     if machine < lot_counts.size {
       lot_counts[machine].are_true(
         all,
-        Spread(all, batch.wafers.size, family).is_hit,
+        Spread(all, batch.wafers.size, family, cut).is_hit,
         family,
         saw_of(batch, machine),
       )
@@ -132,11 +133,13 @@ proof fn lot_counts_agree(
   batch: Batch,
   lots: [Lot]?,
   family: [Size],
+  cut: Cut,
   machine: Machine,
 ) {
-  require are_all_lot_counts(lot_counts, batch, lots, family), machine < batch.machine_names.size
+  require are_all_lot_counts(lot_counts, batch, lots, family, cut),
+    machine < batch.machine_names.size
   claim every counts: LotCounts? {
-    are_lot_counts_of(batch.machine_names[machine], counts, batch.wafers, lots, family)
+    are_lot_counts_of(batch.machine_names[machine], counts, batch.wafers, lots, family, cut)
       == (counts == lot_counts.get(machine))
   }
 
@@ -144,8 +147,14 @@ proof fn lot_counts_agree(
   prove saw_of(batch, machine) == batch.wafers.map(wafer => wafer.visited.has(name))
 }
 
-proof fn twins_have_one_count(lot_counts: [LotCounts], batch: Batch, lots: [Lot]?, family: [Size]) {
-  require are_all_lot_counts(lot_counts, batch, lots, family)
+proof fn twins_have_one_count(
+  lot_counts: [LotCounts],
+  batch: Batch,
+  lots: [Lot]?,
+  family: [Size],
+  cut: Cut,
+) {
+  require are_all_lot_counts(lot_counts, batch, lots, family, cut)
   claim treats_twins_alike(lot_counts, batch.routes)
 
   prove every a: Machine, b: Machine {
@@ -168,13 +177,14 @@ proof fn row_is_right(
   batch: Batch,
   lots: [Lot]?,
   family: [Size],
+  cut: Cut,
   routes: [Size],
   lot_counts: [LotCounts],
   machines: [Machine],
   row: Listed,
   exact_test: ExactTest,
 ) {
-  require are_all_lot_counts(lot_counts, batch, lots, family)
+  require are_all_lot_counts(lot_counts, batch, lots, family, cut)
   require are_routes_of(routes, batch, family),
     are_names_of(row.names, machines, batch.machine_names)
   require machines.size > 0, row.overlap.second < row.overlap.total
@@ -186,7 +196,7 @@ proof fn row_is_right(
       and every b: Machine { machines.has(b) == saw_the_same(batch.routes, a, b) }
   }
 
-  claim row.is_true(batch.wafers, lots, family, exact_test)
+  claim row.is_true(batch.wafers, lots, family, cut, exact_test)
   claim row.names_no_universal_machine(batch.wafers)
   claim row.keeps_twins_together(batch.wafers)
 
@@ -196,9 +206,9 @@ proof fn row_is_right(
   }
 
   prove every at, name in row.names {
-    are_lot_counts_of(name, row.lot_counts, batch.wafers, lots, family)
+    are_lot_counts_of(name, row.lot_counts, batch.wafers, lots, family, cut)
   } by {
-    lot_counts_agree(lot_counts, batch, lots, family, machines[at])
+    lot_counts_agree(lot_counts, batch, lots, family, cut, machines[at])
   }
 
   prove every name in row.names {
@@ -224,6 +234,7 @@ proof fn watched_rows_are_right(
   batch: Batch,
   lots: [Lot]?,
   family: [Size],
+  cut: Cut,
   routes: [Size],
   lot_counts: [LotCounts],
   ranking: [Suspect],
@@ -231,7 +242,7 @@ proof fn watched_rows_are_right(
   rows: [Listed],
   exact_test: ExactTest,
 ) {
-  require are_all_lot_counts(lot_counts, batch, lots, family),
+  require are_all_lot_counts(lot_counts, batch, lots, family, cut),
     treats_twins_alike(lot_counts, batch.routes)
   require are_routes_of(routes, batch, family),
     is_ranking(ranking, batch.routes, routes, lot_counts, exact_test)
@@ -240,12 +251,26 @@ proof fn watched_rows_are_right(
   }
 
   require are_rows_of(rows, histories, batch, routes, lot_counts, ranking, exact_test)
-  claim every row in rows { row.is_right_for(batch.wafers, lots, family, exact_test) }
+  claim every row in rows {
+    row.is_right_for(batch.wafers, lots, family, cut, exact_test)
+  }
 
-  prove every at, row in rows { row.is_right_for(batch.wafers, lots, family, exact_test) } by {
+  prove every at, row in rows {
+    row.is_right_for(batch.wafers, lots, family, cut, exact_test)
+  } by {
     first = histories[at].machines[0]
     counts_agree(batch, family, routes, first)
-    row_is_right(batch, lots, family, routes, lot_counts, histories[at].machines, row, exact_test)
+    row_is_right(
+      batch,
+      lots,
+      family,
+      cut,
+      routes,
+      lot_counts,
+      histories[at].machines,
+      row,
+      exact_test,
+    )
   }
 }
 
@@ -349,6 +374,7 @@ proof fn is_ranked(
   batch: Batch,
   lots: [Lot]?,
   family: [Size],
+  cut: Cut,
   routes: [Size],
   lot_counts: [LotCounts],
   ranking: [Suspect],
@@ -357,12 +383,12 @@ proof fn is_ranked(
   overlap: Overlap,
   own_counts: LotCounts?,
 ) {
-  require are_all_lot_counts(lot_counts, batch, lots, family)
+  require are_all_lot_counts(lot_counts, batch, lots, family, cut)
   require are_routes_of(routes, batch, family),
     is_ranking(ranking, batch.routes, routes, lot_counts, exact_test)
   require are_counts_of(name, overlap, batch.wafers, family),
     earns_a_place(overlap, own_counts, exact_test)
-  require overlap.second > 0, are_lot_counts_of(name, own_counts, batch.wafers, lots, family)
+  require overlap.second > 0, are_lot_counts_of(name, own_counts, batch.wafers, lots, family, cut)
   claim any suspect in ranking {
     suspect.overlap == overlap
       and suspect.lot_counts == own_counts
@@ -375,7 +401,7 @@ proof fn is_ranked(
     if batch.routes[wafer.route].machines.first_where(one => batch.machine_names[one] == name)
         is some(machine) {
       counts_agree(batch, family, routes, machine)
-      lot_counts_agree(lot_counts, batch, lots, family, machine)
+      lot_counts_agree(lot_counts, batch, lots, family, cut, machine)
       prove is_visited(batch.routes, machine) and has_counts(overlap, batch.routes, routes, machine)
     }
   }
@@ -393,18 +419,33 @@ proof fn names_keep_the_ranking(
   top: Top,
   exact_test: ExactTest,
 ) {
-  require are_all_lot_counts(lot_counts, batch, lots, family)
+  require are_all_lot_counts(lot_counts, batch, lots, family, list.cut)
   require are_routes_of(routes, batch, family),
     is_ranking(ranking, batch.routes, routes, lot_counts, exact_test)
   require is_head_of(list.rows, ranking, batch.machine_names, top)
   require every history in unlisted { history.is_right_for(batch.routes) }
   require are_rows_of(list.watched, unlisted, batch, routes, lot_counts, ranking, exact_test)
-  require every row in list.watched { row.is_right_for(batch.wafers, lots, family, exact_test) }
+  require every row in list.watched {
+    row.is_right_for(batch.wafers, lots, family, list.cut, exact_test)
+  }
+
   require is_omitted_count(list.omitted_count, ranking, top, unlisted)
   claim list.is_right_for(batch.wafers, lots, family, top, exact_test)
 
-  prove every at, row in list.rows { row.is_right_for(batch.wafers, lots, family, exact_test) } by {
-    row_is_right(batch, lots, family, routes, lot_counts, ranking[at].machines, row, exact_test)
+  prove every at, row in list.rows {
+    row.is_right_for(batch.wafers, lots, family, list.cut, exact_test)
+  } by {
+    row_is_right(
+      batch,
+      lots,
+      family,
+      list.cut,
+      routes,
+      lot_counts,
+      ranking[at].machines,
+      row,
+      exact_test,
+    )
   }
 
   // A suspect that's cut off is either counted or watched.
@@ -423,7 +464,7 @@ proof fn names_keep_the_ranking(
   prove every name: Text, overlap: Overlap, own_counts: LotCounts? {
     if overlap.second > 0
         and are_counts_of(name, overlap, batch.wafers, family)
-        and are_lot_counts_of(name, own_counts, batch.wafers, lots, family)
+        and are_lot_counts_of(name, own_counts, batch.wafers, lots, family, list.cut)
         and earns_a_place(overlap, own_counts, exact_test) {
       (any row in list.rows { row.names.has(name) })
         or (list.rows.size == top
@@ -438,7 +479,8 @@ proof fn names_keep_the_ranking(
     }
   } by {
     is_ranked(
-      batch, lots, family, routes, lot_counts, ranking, exact_test, name, overlap, own_counts,
+      batch, lots, family, list.cut, routes, lot_counts, ranking, exact_test, name, overlap,
+      own_counts,
     )
   }
 }
