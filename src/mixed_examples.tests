@@ -1,0 +1,49 @@
+// Reports on batches whose scars meet or overlap. The whole ones are as the owner gave them.
+import ./helpers { batch_with, dies_of }
+import ./report { Options, report }
+import ./wafer { Die, Grid, Wafer }
+
+// Wafers with one route and one map. They're numbered, unless there's just one.
+fn alike(count: Size, name: Str, route: Str, dies: [Die]) -> List<Wafer> {
+  List.filled_by(count, at => Wafer {
+    name: if count == 1 { copy name } else { "{name}{at + 1}" },
+    machines: route.words().map(word => copy word),
+    dies,
+  })
+}
+
+fn report_on(width: Size, wafers: [Wafer], min_size: Size = 3) -> Text {
+  grid = Grid { width, height: wafers[0].dies.size / width }
+  report(batch_with(grid, wafers), Options { min_size, details: false })
+}
+
+test "--min-size hides two small families, and doesn't join them by a wafer that's in both" {
+  blank = "............"
+  wafers = alike(4, "A", "CVD-1", dies_of("XXXX........".repeat(3) + blank.repeat(5)))
+    + alike(4, "B", "CMP-2", dies_of("........XXXX".repeat(3) + blank.repeat(5)))
+    + alike(1, "AB", "CVD-1 CMP-2", dies_of("XXXX....XXXX".repeat(3) + blank.repeat(5)))
+    + alike(6, "C", "ETCH-3", dies_of(blank.repeat(6) + ".XXXXXXXXXX." + blank))
+
+  expect report_on(12, wafers, min_size: 6) == """
+    15 wafers on a 12 x 8 grid.
+    1 family, and 9 wafers in no family.
+    Failure rate in the pictures:  . under 15%  :: 15%+  xx 35%+  ## 60%+
+
+    Family 1: 6 wafers, mean score 1.00
+
+       . . . . . . . . . . . .
+       . . . . . . . . . . . .
+       . . . . . . . . . . . .
+       . . . . . . . . . . . .
+       . . . . . . . . . . . .
+       . . . . . . . . . . . .
+       .#################### .
+       . . . . . . . . . . . .
+
+      Suspect  This family  Other wafers  Chance  Evidence
+      ETCH-3      6/6 100%      0/9   0%  2.0e-4  strong
+
+      Wafers: C1 C2 C3 C4 C5 C6
+
+    """
+}
