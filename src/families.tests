@@ -75,6 +75,19 @@ test "whatever the scars, no family is too small or lists a wafer twice" (ends: 
   }
 }
 
+test "above 3, --min-size only hides the smaller families" (seed: u64) {
+  var rng = random.new(seed)
+  scars = List.filled_by(3, _ => scattered(edit rng, 12, 0, 5))
+  maps = List.filled_by(20, _ => {
+    failures = scars.filter(_ => rng.chance(0.3)).flatten()
+    map_where((x, y) => failures.has(y * grid.width + x))
+  })
+
+  (rotations, min_size) = (rng.between(1, 2), rng.between(4, 10))
+  expect families_of(maps, rotations, min_size)
+    == families_of(maps, rotations).filter(family => family.members.size >= min_size)
+}
+
 fn with_spot(dies: [Die]) -> List<Die> {
   List.filled_by(grid.size(), at => if spot[at] is :failed { Die.failed } else { dies[at] })
 }
