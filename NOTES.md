@@ -24,6 +24,7 @@ None.
 15. Watching changes no family, and no suspect's numbers or evidence. The usual rows stay, in their order.
 16. Without `--watch`, the report is the one that it always was, and as quick.
 17. A watched name gets a row in every family, or else is refused. It's never passed over in silence.
+18. Above 3, `--min-size` changes no family that's still shown, nor its suspects.
 
 ## Other rules
 
@@ -31,6 +32,8 @@ None.
   time across all the pairs and rotations tried. So tiny or nearly clean maps may match nothing.
 - A family's pattern is the scar common to its most typical wafer's matches, or that wafer's own map if
   that gathers more wafers. Every member matches the pattern.
+- The search takes `--min-size` to be at most 3, and so do the rules below. A wafer whose families are all
+  hidden counts as in no family.
 - A new family needs `--min-size` wafers that match no earlier family's pattern.
 - A wafer is in a second family only if it matches that pattern away from the first one's scar.
 - The second look follows the same rules, with the same limit on luck and the same center. The first

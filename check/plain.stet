@@ -107,7 +107,9 @@ pub fn PlainStudy.typicality(self) -> List<F64> {
 
 // The members of each family, with the largest first.
 pub fn PlainStudy.families(self, typicality: [F64], min_size: Size) -> List<List<Match>> {
-  if min_size > 3 { return @families(typicality, 3).filter(members => members.size >= min_size) }
+  if min_size > 3 {
+    return @families(typicality, 3).filter(members => members.size >= min_size)
+  }
 
   first = @look([], typicality, min_size)
   rest = @without_scars(first)

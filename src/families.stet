@@ -39,6 +39,10 @@ fn Offer.found(self, candidates: [Candidate]) -> Match { candidates[@candidate].
 
 const wafers_per_stack = 256
 
+// A higher `min_size` only hides families. If the search passed over a small family's scar, a wafer
+// that has it and another could gather the wafers of both.
+const usual_min_size = 3
+
 // Where the pattern failed, the wafer's dies fail more often than where the pattern passed. So a
 // wafer isn't in a family just because it's clean, dead or loses many dies.
 pub spec fn follows(wafer: [Die], pattern: [Die]) -> Bool {
@@ -88,9 +92,12 @@ pub fn find_families(batch: Batch, take matcher: Matcher, min_size: Int) -> List
     }
   }
 
-  first = look(batch, matcher, [], min_size)
+  sought_size = min(min_size, usual_min_size)
+  first = look(batch, matcher, [], sought_size)
   if first.is_empty() { return [] }
-  look_again(batch, matcher, first, min_size)
+  var families = look_again(batch, matcher, first, sought_size)
+  families.retain(family => family.members.size >= min_size)
+  families
 }
 
 // Returns the families of both looks.
