@@ -35,6 +35,8 @@ None.
 - The search takes `--min-size` to be at most 3, and so do the rules below. A wafer whose families are all
   hidden counts as in no family.
 - A new family needs `--min-size` wafers that match no earlier family's pattern.
+- If over 32 wafers match just one other, as retests do, none of them starts a family of 3. That only
+  matters with rotations, where a close call can depend on which wafer of a pair is turned.
 - A wafer is in a second family only if it matches that pattern away from the first one's scar.
 - The second look follows the same rules, with the same limit on luck and the same center. The first
   look's families count as earlier ones: a wafer that now matches one of their patterns can join that

@@ -32,6 +32,9 @@ pub type PlainStudy {
   min_score: F64,
 }
 
+// How a wafer compares with all the others.
+pub data Standing { typicality: F64 = 0.0, match_count: Size = 0 }
+
 data Candidate { pattern: List<Die>, matches: List<Match> }
 
 pub fn PlainStudy.new(
@@ -84,36 +87,41 @@ pub fn PlainStudy.matches(self, pattern: [Die]) -> List<Match> {
 }
 
 // The order of the additions decides the last bits, and those settle ties between seeds.
-pub fn PlainStudy.typicality(self) -> List<F64> {
+pub fn PlainStudy.standings(self) -> List<Standing> {
   parallel.fold(
     @maps.size.ceil_div(16),
     64,
-    List.filled(@maps.size, 0.0),
+    List.filled(@maps.size, Standing {}),
     (edit sums, block) => {
       for later in 16 * block..min(16 * block + 16, @maps.size) {
         matched = @tries(@maps[later], later).filter(tries => not tries.is_empty())
         for tries in matched.sorted_by(tries => (tries[0].wafer / 16, tries[0].rotation)) {
           best = best_of(tries) else panic("it isn't empty")
-          sums[later] += best.overlap.score().powi(4)
-          sums[best.wafer] += best.overlap.score().powi(4)
+          for wafer in [later, best.wafer] {
+            sums[wafer].typicality += best.overlap.score().powi(4)
+            sums[wafer].match_count += 1
+          }
         }
       }
     },
     (edit sums, take part) => {
-      for at, edit sum in sums { sum += part[at] }
+      for at, edit sum in sums {
+        sum.typicality += part[at].typicality
+        sum.match_count += part[at].match_count
+      }
     },
   )
 }
 
 // The members of each family, with the largest first.
-pub fn PlainStudy.families(self, typicality: [F64], min_size: Size) -> List<List<Match>> {
+pub fn PlainStudy.families(self, standings: [Standing], min_size: Size) -> List<List<Match>> {
   if min_size > 3 {
-    return @families(typicality, 3).filter(members => members.size >= min_size)
+    return @families(standings, 3).filter(members => members.size >= min_size)
   }
 
-  first = @look([], typicality, min_size)
+  first = @look([], standings, min_size)
   rest = @without_scars(first)
-  var memberships = rest.look(first, rest.typicality(), min_size).map(family => family.matches)
+  var memberships = rest.look(first, rest.standings(), min_size).map(family => family.matches)
   for at, family in first {
     joining = memberships[at].filter(one => not family.matches.any(own => own.wafer == one.wafer))
     memberships[at] = (family.matches + joining).sorted_by(one => one.wafer)
@@ -147,10 +155,10 @@ fn PlainStudy.is_near_failure(self, dies: [Die], column: Int, row: Int) -> Bool 
 fn PlainStudy.look(
   self,
   earlier: [Candidate],
-  typicality: [F64],
+  standings: [Standing],
   min_size: Size,
 ) -> List<Candidate> {
-  var candidates = @candidates(earlier, typicality, min_size)
+  var candidates = @candidates(earlier, standings, min_size)
   while @settle(candidates).find_last_where(members => members.size < min_size) is some(at)
       and at >= earlier.size {
     _ = candidates.remove(at)
@@ -163,14 +171,17 @@ fn PlainStudy.look(
 fn PlainStudy.candidates(
   self,
   earlier: [Candidate],
-  typicality: [F64],
+  standings: [Standing],
   min_size: Size,
 ) -> List<Candidate> {
   var candidates = earlier.map(family => Candidate { ..family, matches: @matches(family.pattern) })
   var is_placed = List.filled(@maps.size, false)
   for one in candidates.flat_map(candidate => candidate.matches) { is_placed[one.wafer] = true }
-  for seed in List.filled_by(@maps.size, at => at).sorted_by(at => -typicality[at]) {
-    if is_placed[seed] or typicality[seed] == 0.0 { continue }
+  wafers = List.filled_by(@maps.size, at => at)
+  too_few = wafers.filter(at => 0 < standings[at].match_count < min_size - 1)
+  for seed in wafers.sorted_by(at => -standings[at].typicality) {
+    if is_placed[seed] or standings[seed].match_count == 0 { continue }
+    if too_few.size > 32 and too_few.has(seed) { continue }
     rough = Candidate { pattern: @maps[seed], matches: @matches(@maps[seed]) }
     new_count = rough.matches.count(one => not is_placed[one.wafer])
     if new_count < min_size { continue }

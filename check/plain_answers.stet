@@ -7,16 +7,17 @@ import /src/invent { invent_wafer }
 import /src/matching { Matcher }
 import /src/parser { Parser }
 import /src/scores { tolerance }
-import /src/wafer { Die, Grid }
+import /src/wafer { Die, Grid, Wafer }
 import ./plain { PlainStudy }
 
 data Case {
   wafers: Size,
   across: Size,
   extra_rows: Size = 0,
-  untested_rate: F64 = 0.0,  // The most that a wafer may lose, on top of what's invented.
-  ringed_rate: F64 = 0.0,    // How many wafers get an edge ring, on top of what's invented.
-  margin: Size = 0,          // How many untested rows are above each map.
+  untested_rate: F64 = 0.0,   // The most that a wafer may lose, on top of what's invented.
+  ringed_rate: F64 = 0.0,     // How many wafers get an edge ring, on top of what's invented.
+  is_retested: Bool = false,  // Whether each map comes twice, before any dies are lost.
+  margin: Size = 0,           // How many untested rows are above each map.
   seed: Int = 1,
   rotations: Size = 1,
   min_score: F64 = 0.3,
@@ -40,6 +41,9 @@ const cases: List<Case> = [
   Case { wafers: 2000, across: 27, ringed_rate: 1.0 },
   Case { wafers: 1200, across: 23, ringed_rate: 0.8, margin: 3, rotations: 12 },
 
+  // Most of these match just one other.
+  Case { wafers: 600, across: 21, is_retested: true, untested_rate: 0.05, rotations: 12 },
+
   // These have more dies than 16 bits can count.
   Case { wafers: 60, across: 300, seed: 3, rotations: 4 },
 ]
@@ -48,7 +52,11 @@ const cases: List<Case> = [
 fn Case.mistake(self) -> Text? {
   shape = Grid { width: @across, height: @across + @extra_rows }
   grid = Grid { ..shape, height: shape.height + @margin }
-  var wafers = List.filled_by(@wafers, index => invent_wafer(shape, @seed, index))
+  var wafers = List.filled_by(@wafers, index => {
+    wafer = invent_wafer(shape, @seed, if @is_retested { index / 2 } else { index })
+    Wafer { ..wafer, name: "W{index.zero_pad(4)}" }
+  })
+
   var rng = random.new(@seed)
   for edit wafer in wafers {
     rate = @untested_rate * rng.float()
@@ -68,16 +76,18 @@ fn Case.mistake(self) -> Text? {
   matcher = Matcher(batch, @rotations, @min_score)
 
   plain = PlainStudy(grid, wafers.map(wafer => wafer.dies), @rotations, @min_score)
-  typicality = plain.typicality()
+  standings = plain.standings()
   for at, estimate in estimate_typicality(batch, matcher) {
-    if not ((estimate - typicality[at]).abs() <= tolerance * typicality[at]) {
-      return "wafer {at}'s typicality is {typicality[at]}, but was estimated as {estimate}"
+    exact = standings[at]
+    is_close = (estimate.typicality - exact.typicality).abs() <= tolerance * exact.typicality
+    if not is_close or estimate.match_count != exact.match_count {
+      return "wafer {at} has {exact}, but was given {estimate}"
     }
   }
 
   families = find_families(batch, matcher, @min_size)
   if families.is_empty() { return "there's no family to compare" }
-  if families.map(family => family.members) != plain.families(typicality, @min_size) {
+  if families.map(family => family.members) != plain.families(standings, @min_size) {
     return "the families differ"
   }
 

@@ -12,9 +12,10 @@ import ./floors { Exposure, Floors }
 import ./matching { Matcher }
 import ./panel { Panel }
 import ./probes { Probes, Run }
-import ./scores { Scores, Weights }
+import ./scores { GroupSums, Scores, tolerance }
 import ./screen { Screen }
 import ./turns { Turns }
+import ./typicality { exact_typicality }
 
 // A job makes about this many probes, which all use each panel while it's in the cache.
 const probes_per_job = 640
@@ -29,26 +30,41 @@ type Plan { batch: read Batch, matcher: read Matcher, turns: Turns, panels: List
 type Job { plan: read Plan, probes: read Probes, start: Size }
 
 // For each panel, its lanes' sums. The list is empty until one of them has a match.
-type Sums = List<List<Weights>>
+type Sums = List<List<GroupSums>>
 
-// Each estimate is within `scores.tolerance` of the truth, and is 0 only if that is.
-pub fn estimate_typicality(batch: Batch, matcher: Matcher) -> List<F64> {
+// The typicality is within `scores.tolerance` of the truth, and is 0 only if that is. The count of
+// the other wafers that match is exact.
+pub data Estimate { typicality: F64 = 0.0, match_count: Size = 0 }
+
+pub fn estimate_typicality(batch: Batch, matcher: Matcher) -> List<Estimate> {
+  // `Seeds.confirm_first` relies on this.
+  tested claim result.size == batch.wafers.size and every wafer, estimate in result {
+    is_close(estimate.typicality, exact_typicality(batch, matcher, wafer))
+  }
+
   turns = Turns(matcher.layout, matcher.rotations)
   job_size = probes_per_job.ceil_div(turns.spacing())
   regrouped = regroup(batch, matcher, turns)
   plan = Plan(batch, matcher, turns, regrouped)
 
   parts = parallel.filled_by(part_count, part => plan.sum_part(part, job_size))
-  var estimates = List.filled(batch.wafers.size, 0.0)
+  var estimates = List.filled(batch.wafers.size, Estimate {})
   for sums in parts {
     for index, rows in sums {
       for group, row in rows {
-        for k, sum in row { estimates[plan.panels[index].wafers[group][k]] += sum }
+        for k, wafer in plan.panels[index].wafers[group] {
+          estimates[wafer].typicality += row.weights[k]
+          estimates[wafer].match_count += row.match_counts[k]
+        }
       }
     }
   }
 
   estimates
+}
+
+spec fn is_close(estimate: F64, exact: F64) -> Bool {
+  (estimate - exact).abs() <= tolerance * exact
 }
 
 // A panel of one scar has wafers from all over the batch, so a probe needs its turns in both
@@ -151,9 +167,12 @@ simd fn Job.add_run(
 fn Job.add_weights(self, edit visit: Visit, place: Size, edit sums: Sums) {
   wafer = @plan.matcher.order[place]
   edit rows = rows_of(edit sums, visit.index)
-  total = visit.scores.add_weights(@plan.batch, @plan.matcher, visit.panel, wafer, edit rows)
+  (weight, count) =
+    visit.scores.add_weights(@plan.batch, @plan.matcher, visit.panel, wafer, edit rows)
   lane = place % lane_count
-  rows_of(edit sums, place / lane_count)[lane / group_size][lane % group_size] += total
+  edit own = rows_of(edit sums, place / lane_count)[lane / group_size]
+  own.weights[lane % group_size] += weight
+  own.match_counts[lane % group_size] += count
 }
 
 // Tries the turns forward on the lanes whose wafers are earlier in the batch, and back on the rest.
@@ -209,7 +228,7 @@ inline fn lanes_after(lane: Int) -> Column {
   lanes_where((group, k) => u32(group * group_size + k) > last)
 }
 
-fn rows_of(edit sums: Sums, panel: Size) -> edit [Weights] {
-  sums[panel].grow_to(group_count, [0.0; group_size])
+fn rows_of(edit sums: Sums, panel: Size) -> edit [GroupSums] {
+  sums[panel].grow_to(group_count, GroupSums {})
   sums[panel][..]
 }

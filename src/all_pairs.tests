@@ -2,14 +2,15 @@ import random
 import ./helpers { batch_of, coin_flips, related_maps }
 import /check/plain { PlainStudy }
 import ./rotation
-import ./scores { tolerance }
 import ./wafer { Die, Grid }
 
 fn expect_close(grid: Grid, maps: [List<Die>], rotation_count: Size, min_score: F64) {
   batch = batch_of(grid, maps)
   estimates = estimate_typicality(batch, Matcher(batch, rotation_count, min_score))
-  for at, exact in PlainStudy(grid, maps, rotation_count, min_score).typicality() {
-    expect (estimates[at] - exact).abs() <= tolerance * exact / 10.0
+  for at, exact in PlainStudy(grid, maps, rotation_count, min_score).standings() {
+    expect (estimates[at].typicality - exact.typicality).abs()
+      <= tolerance * exact.typicality / 10.0
+    expect estimates[at].match_count == exact.match_count
   }
 }
 
@@ -70,7 +71,8 @@ test "a match is found though one map's holes hide nearly all of the other's fai
 
   // With rotations, the order is the batch's, so `a` is the probe and `b` is in the next panel.
   batch = batch_of(Grid { width: 2000, height: 1 }, [a] + List.filled(lane_count, clean) + [b])
-  expect estimate_typicality(batch, Matcher(batch, 2, 0.5)).filter(sum => sum > 0.0) == [1.0, 1.0]
+  estimates = estimate_typicality(batch, Matcher(batch, 2, 0.5))
+  expect estimates.map(one => one.typicality).filter(sum => sum > 0.0) == [1.0, 1.0]
 }
 
 const small_grid = Grid { width: 8, height: 8 }

@@ -257,7 +257,7 @@ fn add_candidates(edit candidates: List<Candidate>, batch: Batch, matcher: Match
     for found in candidate.matches { is_placed[found.wafer] = true }
   }
 
-  var seeds = Seeds(batch, matcher)
+  var seeds = Seeds(batch, matcher, min_size)
   seeds.drop_placed(is_placed)
   while seeds.first() is some(seed) {
     rough = Candidate(matcher, batch.dies(seed))

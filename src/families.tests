@@ -209,7 +209,7 @@ fn expect_plain(
   batch = batch_of(shape, maps)
   families = find_families(batch, Matcher(batch, rotation_count, min_score), min_size)
   plain = PlainStudy(shape, maps, rotation_count, min_score)
-  expect families.map(family => family.members) == plain.families(plain.typicality(), min_size)
+  expect families.map(family => family.members) == plain.families(plain.standings(), min_size)
   for family in families {
     var composite = plain.stack(family.members)
     composite.crop(batch.outline)

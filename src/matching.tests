@@ -19,7 +19,8 @@ test "finds what a plain comparison of every pair finds" (seed: u64) {
     expect matcher.matches(map).sorted_by(one => one.wafer) == plain.matches(map)
   }
 
-  expect List.filled_by(count, at => exact_typicality(batch, matcher, at)) == plain.typicality()
+  expect List.filled_by(count, at => exact_typicality(batch, matcher, at))
+    == plain.standings().map(one => one.typicality)
 }
 
 fn first_dies_failed(count: Size) -> List<Die> {

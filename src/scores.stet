@@ -26,7 +26,11 @@ const min_estimate = 0.05
 // A weight, which is a score to the fourth power, is off by less than this part of itself.
 pub const tolerance = 1e-4
 
-pub type Weights = [F64; group_size]
+// For each lane of a group, the sum of its matches' weights, and their number.
+pub data GroupSums {
+  weights: [F64; group_size] = [0.0; group_size],
+  match_counts: [u32; group_size] = [0; group_size],
+}
 
 // Scores are kept squared, which saves a root. A lane that hasn't matched has 0.
 type SquareRow = [F32; group_size]
@@ -215,16 +219,17 @@ inline fn Cells.spread(self) -> F32 {
 // It has the score's sign, and isn't a number if a map is clean or dead.
 inline fn Cells.square(self) -> F32 { @excess() * @excess().abs() / @spread() }
 
-// Adds each lane's weight to its sum, returns the weights' total, and forgets the scores.
+// Adds each match to its lane's sums, and forgets the scores. Returns the total of the weights, and
+// the number of matches.
 pub simd fn Scores.add_weights(
   edit self,
   batch: Batch,
   matcher: Matcher,
   panel: Panel,
   wafer: u32,
-  edit sums: [Weights],
-) -> F64 {
-  var groups = u64(replace(edit @groups, 0)), totals: Weights = [0.0; group_size]
+  edit sums: [GroupSums],
+) -> (F64, u32) {
+  var groups = u64(replace(edit @groups, 0)), totals = GroupSums {}
   has_turned = replace(edit @has_turned, false)
   while groups != 0 {
     group = masks.first_set_bit(groups)
@@ -234,14 +239,16 @@ pub simd fn Scores.add_weights(
     }
 
     squares = replace(edit @unturned[group], [0.0; group_size])
-    for k in 0..group_size {
-      weight = F64(squares[k]) * F64(squares[k])
-      sums[group][k] += weight
-      totals[k] += weight
-    }
+    sums[group].add(squares)
+    totals.add(squares)
   }
 
-  totals.sum()
+  (totals.weights.sum(), u32(totals.match_counts.sum(count => Int(count))))
+}
+
+inline fn GroupSums.add(edit self, squares: SquareRow) {
+  for k in 0..group_size { @weights[k] += F64(squares[k]) * F64(squares[k]) }
+  for k in 0..group_size { @match_counts[k] += u32(squares[k] > 0.0) }
 }
 
 // Moves a turned score over the unturned one, in each lane where it has more merit.

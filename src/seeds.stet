@@ -13,31 +13,26 @@ data Seed { wafer: u32, is_exact: Bool, typicality: F64 }
 // The list is kept backward, so that its last item is the next seed.
 pub type Seeds { waiting: List<Seed> }
 
-// Leaves out the wafers that match no other.
-pub fn Seeds.new(batch: Batch, matcher: Matcher) -> Seeds {
-  // `confirm_first` relies on each estimate being within the tolerance.
-  tested claim every wafer in 0..batch.wafers.size {
-    is_close(result.estimate_for(wafer), exact_typicality(batch, matcher, wafer))
-  }
+// A turn isn't exact, so a wafer that matches too few others may just start a family, once it's the
+// one that's turned. But finding out costs a search, and in a batch of retests, every wafer matches
+// one other. So such wafers are only tried if there are at most this many.
+const max_long_shots = 32
 
+// Leaves out the wafers that match no other, or too few.
+pub fn Seeds.new(batch: Batch, matcher: Matcher, min_size: Int) -> Seeds {
+  estimates = estimate_typicality(batch, matcher)
+  long_shot_count = estimates.count(estimate => 0 < estimate.match_count < min_size - 1)
+  fewest_matches = if long_shot_count <= max_long_shots { 1 } else { min_size - 1 }
   var waiting = List<Seed>()
-  for wafer, typicality in reverse estimate_typicality(batch, matcher) {
-    if typicality > 0.0 {
-      waiting.push(Seed { wafer: u32(wafer), is_exact: false, typicality })
+  for wafer, estimate in reverse estimates {
+    if estimate.match_count >= fewest_matches {
+      waiting.push(Seed { wafer: u32(wafer), is_exact: false, typicality: estimate.typicality })
     }
   }
 
   // Positive floats sort as their bits do.
   waiting.sort_by_int(seed => Int(seed.typicality.bits()))
   Seeds { waiting }
-}
-
-spec fn Seeds.estimate_for(self, wafer: Int) -> F64 {
-  @waiting.first_where(seed => seed.wafer == wafer)?.typicality else 0.0
-}
-
-spec fn is_close(estimate: F64, exact: F64) -> Bool {
-  (estimate - exact).abs() <= tolerance * exact
 }
 
 pub fn Seeds.first(self) -> Size? { @waiting.last()?.wafer }

@@ -26,15 +26,28 @@ test "confirmed seeds come in the plain version's order, though their estimates 
   maps = tied_maps(edit rng)
   batch = batch_of(grid, maps)
   matcher = Matcher(batch, 4, 0.3)
-  var seeds = Seeds(batch, matcher), found = List<List<Die>>()
+  var seeds = Seeds(batch, matcher, 2), found = List<List<Die>>()
   while seeds.first() is some(wafer) {
     if not seeds.confirm_first(batch, matcher) { continue }
     found.push(maps[wafer])
     seeds.drop_first()
   }
 
-  typicality = PlainStudy(grid, maps, 4, 0.3).typicality()
+  typicality = PlainStudy(grid, maps, 4, 0.3).standings().map(one => one.typicality)
   expect List.filled_by(maps.size, at => exact_typicality(batch, matcher, at)) == typicality
   expect found
     == List.filled_by(maps.size, at => at).sorted_by(at => -typicality[at]).map(at => maps[at])
+}
+
+test "wafers that match only their retests aren't tried, unless they're few or two make a family" {
+  var rng = random.new(1)
+  shape = Grid { width: 20, height: 20 }
+  maps = List.filled_by(18, _ => coin_flips(edit rng, shape.size()))
+  batch = batch_of(shape, maps + maps + maps[..1])
+  matcher = Matcher(batch, each(1, 4), 0.5)
+  expect Seeds(batch, matcher, 3).waiting.map(seed => Int(seed.wafer)).sorted() == [0, 18, 36]
+  expect Seeds(batch, matcher, 2).waiting.size == 37
+
+  fewer = batch_of(shape, maps[..16] + maps[..16])
+  expect Seeds(fewer, Matcher(fewer, 4, 0.5), 3).waiting.size == 32
 }

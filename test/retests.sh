@@ -24,9 +24,9 @@ expect_as_quick() {
   }
 }
 
-expect_as_quick 2000 300 0 '--rotations 72'
+expect_as_quick 400 300 0 '--rotations 72'
 for share in 0 0.1; do
-  expect_as_quick 1000 150 "$share" '--rotations 24'
-  expect_as_quick 3000 150 "$share" ''
-  expect_as_quick 40000 41 "$share" '--min-size 10'
+  expect_as_quick 1000 100 "$share" '--rotations 24'
+  expect_as_quick 2000 100 "$share" ''
+  expect_as_quick 20000 41 "$share" '--min-size 10'
 done
