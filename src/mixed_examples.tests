@@ -47,3 +47,41 @@ test "--min-size hides two small families, and doesn't join them by a wafer that
 
     """
 }
+
+test "wafers with edge loss and a larger scar are in the edge's family too" {
+  (edge, blank) = (".XXXXXXXXXXXXXX.", "................")
+  block = blank.repeat(2) + "..XXXXXXXXXXXX..".repeat(10) + blank.repeat(3)
+  wafers = alike(4, "D", "CVD-1", dies_of(edge + block))
+    + alike(8, "E", "CVD-2", dies_of(edge + blank.repeat(15)))
+
+  expect report_on(16, wafers).contains("Family 2: 4 wafers")
+  expect report_on(16, wafers, min_size: 5) == """
+    12 wafers on a 16 x 16 grid.
+    1 family, and 0 wafers in no family.
+    Failure rate in the pictures:  . under 15%  :: 15%+  xx 35%+  ## 60%+
+
+    Family 1: 12 wafers, mean score 1.00
+
+       .############################ .
+       . . . . . . . . . . . . . . . .
+       . . . . . . . . . . . . . . . .
+       . .:::::::::::::::::::::::: . .
+       . .:::::::::::::::::::::::: . .
+       . .:::::::::::::::::::::::: . .
+       . .:::::::::::::::::::::::: . .
+       . .:::::::::::::::::::::::: . .
+       . .:::::::::::::::::::::::: . .
+       . .:::::::::::::::::::::::: . .
+       . .:::::::::::::::::::::::: . .
+       . .:::::::::::::::::::::::: . .
+       . .:::::::::::::::::::::::: . .
+       . . . . . . . . . . . . . . . .
+       . . . . . . . . . . . . . . . .
+       . . . . . . . . . . . . . . . .
+
+      No machine is unusually common in this family's history.
+
+      Wafers: D1 D2 D3 D4 E1 E2 E3 E4 E5 E6 E7 E8
+
+    """
+}
