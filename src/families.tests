@@ -154,14 +154,8 @@ test "each planted scar's family is just its wafers, whatever commoner scar they
     turns[rng.below(turns.size)].apply(dies)
   })
 
-  // If the first look finds the rare scar, the common one may be so frequent in that family that it
-  // becomes part of the pattern. Then it stays there.
-  families = families_of(maps, turns.size)
-  is_absorbed = plain_count >= 3
-    and families.last()?.members.first()?.overlap.first == some(common_size + rare_size)
   wafers = List.filled_by(maps.size, at => Size(at))
-  expect wafers_in(families)
-    == [wafers[if is_absorbed { rare_count } else { plain_count }..], wafers[..rare_count]]
+  expect wafers_in(families_of(maps, turns.size)) == [wafers[plain_count..], wafers[..rare_count]]
 }
 
 test "finds the plain version's families, and their composites" (seed: u64) {
