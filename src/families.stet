@@ -9,6 +9,7 @@ part proofs/families
 
 import parallel
 import ./batch { Batch }
+import ./candidate { Candidate, stack }
 import ./composite { Composite }
 import ./matching { Match, Matcher }
 import ./overlap { pair_count }
@@ -20,24 +21,10 @@ import ./wafer { Die, Grid }
 // In the composite, each member is turned back to line up with the family's pattern.
 pub data Family { members: List<Match>, composite: Composite }
 
-// A pattern, the positions of its failures, and wafers that match it.
-data Candidate { pattern: List<Die>, failures: List<u32>, matches: List<Match> }
-
-spec fn Candidate.is_right(self, matcher: Matcher) -> Bool {
-  @lists_failures() and every found in @matches { matcher.bears_out(found, @pattern) }
-}
-
-spec fn Candidate.lists_failures(self) -> Bool {
-  (every at in @failures { at < @pattern.size and @pattern[at] is :failed })
-    and every at, die in @pattern { die is not :failed or @failures.any(one => one == at) }
-}
-
 // A candidate's match with a wafer, by its index among the candidate's matches.
 data Offer { wafer: u32, candidate: u32, at: u32, is_taken: Bool = false }
 
 fn Offer.found(self, candidates: [Candidate]) -> Match { candidates[@candidate].matches[@at] }
-
-const wafers_per_stack = 256
 
 // A higher `min_size` only hides families. If the search passed over a small family's scar, a wafer
 // that has it and another could gather the wafers of both.
@@ -261,7 +248,7 @@ fn add_candidates(edit candidates: List<Candidate>, batch: Batch, matcher: Match
   seeds.drop_placed(is_placed)
   while seeds.first() is some(seed) {
     rough = Candidate(matcher, batch.dies(seed))
-    new_count = rough.count_unplaced(is_placed)
+    new_count = count_unplaced(rough, is_placed)
 
     // Its count could only fall if it came later, so its exact place doesn't matter.
     if new_count < min_size {
@@ -274,7 +261,7 @@ fn add_candidates(edit candidates: List<Candidate>, batch: Batch, matcher: Match
 
     // The stacked scar is cleaner than any one wafer, so it usually finds fainter members too.
     refined = Candidate(matcher, stack(batch, matcher.rotations, rough.matches).scar())
-    best = if refined.count_unplaced(is_placed) >= new_count { refined } else { rough }
+    best = if count_unplaced(refined, is_placed) >= new_count { refined } else { rough }
 
     for found in best.matches { is_placed[found.wafer] = true }
     seeds.drop_placed(is_placed)
@@ -282,15 +269,8 @@ fn add_candidates(edit candidates: List<Candidate>, batch: Batch, matcher: Match
   }
 }
 
-fn Candidate.new(matcher: Matcher, pattern: [Die]) -> Candidate {
-  claim result.is_right(matcher) and result.pattern == pattern
-
-  failures = List.filled_by(pattern.size, at => u32(at)).filter(at => pattern[at] is :failed)
-  Candidate { pattern, failures, matches: matcher.matches(pattern) }
-}
-
-fn Candidate.count_unplaced(self, is_placed: [Bool]) -> Size {
-  @matches.count(found => not is_placed[found.wafer])
+fn count_unplaced(candidate: Candidate, is_placed: [Bool]) -> Size {
+  candidate.matches.count(found => not is_placed[found.wafer])
 }
 
 spec fn are_drawn_from(memberships: [List<Match>], candidates: [Candidate]) -> Bool {
@@ -349,21 +329,4 @@ fn settle_wafer(edit offers: [Offer], candidates: [Candidate], batch: Batch, mat
     overlap = batch.wafers[offer.wafer].map.overlap_with(pattern, batch.outline)
     offers[next].is_taken = matcher.rule.is_match(overlap)
   }
-}
-
-fn stack(batch: Batch, rotations: [Rotation], members: [Match]) -> Composite {
-  var by_rotation = List.filled(rotations.size, List<u32>())
-  for member in members { by_rotation[member.rotation].push(u32(member.wafer)) }
-  var jobs = List<(Size, [u32])>()
-  for turn, wafers in by_rotation {
-    for few in wafers.chunks(wafers_per_stack) { jobs.push((turn, few)) }
-  }
-
-  parallel.fold(
-    jobs.size,
-    8,
-    Composite(batch.grid),
-    (edit composite, job) => composite.add_wafers(batch, jobs[job].1, rotations[jobs[job].0]),
-    (edit composite, take part) => composite.add_all(part),
-  )
 }

@@ -1,0 +1,46 @@
+// A pattern that may become a family's, with the wafers that match it.
+import parallel
+import ./batch { Batch }
+import ./composite { Composite }
+import ./matching { Match, Matcher }
+import ./rotation { Rotation }
+import ./wafer { Die }
+
+// A pattern, the positions of its failures, and wafers that match it.
+pub data Candidate { pattern: List<Die>, failures: List<u32>, matches: List<Match> }
+
+pub spec fn Candidate.is_right(self, matcher: Matcher) -> Bool {
+  @lists_failures() and every found in @matches { matcher.bears_out(found, @pattern) }
+}
+
+pub spec fn Candidate.lists_failures(self) -> Bool {
+  (every at in @failures { at < @pattern.size and @pattern[at] is :failed })
+    and every at, die in @pattern { die is not :failed or @failures.any(one => one == at) }
+}
+
+const wafers_per_stack = 256
+
+pub fn Candidate.new(matcher: Matcher, pattern: [Die]) -> Candidate {
+  claim result.is_right(matcher) and result.pattern == pattern
+
+  failures = List.filled_by(pattern.size, at => u32(at)).filter(at => pattern[at] is :failed)
+  Candidate { pattern, failures, matches: matcher.matches(pattern) }
+}
+
+// Lays the members' maps on each other, each turned back to line up with the pattern.
+pub fn stack(batch: Batch, rotations: [Rotation], members: [Match]) -> Composite {
+  var by_rotation = List.filled(rotations.size, List<u32>())
+  for member in members { by_rotation[member.rotation].push(u32(member.wafer)) }
+  var jobs = List<(Size, [u32])>()
+  for turn, wafers in by_rotation {
+    for few in wafers.chunks(wafers_per_stack) { jobs.push((turn, few)) }
+  }
+
+  parallel.fold(
+    jobs.size,
+    8,
+    Composite(batch.grid),
+    (edit composite, job) => composite.add_wafers(batch, jobs[job].1, rotations[jobs[job].0]),
+    (edit composite, take part) => composite.add_all(part),
+  )
+}
