@@ -37,6 +37,13 @@ None.
 - A new family needs `--min-size` wafers that match no earlier family's pattern.
 - If over 32 wafers match just one other, as retests do, none of them starts a family of 3. That only
   matters with rotations, where a close call can depend on which wafer of a pair is turned.
+- A new pattern loses another family's scar, if it has taken that in and so keeps a wafer out of that
+  family. Only the 100 largest families are looked for, and a pattern loses at most four scars.
+  - If its members have 90% as much of that scar as the other's do, the scar and the positions next to it
+    aren't compared. For that, the pattern needs a tenth of the scar, and most members have to match
+    both it and the rest, away from each other. The scar has to lie apart from the rest, or be on more wafers.
+  - Otherwise, if it holds two thirds of the scar, it's stacked again from the members that lack it.
+- A wafer lacks a scar if it has under 70% of the share of it that the scar's own wafers have.
 - A wafer is in a second family only if it matches that pattern away from the first one's scar.
 - The second look follows the same rules, with the same limit on luck and the same center. The first
   look's families count as earlier ones: a wafer that now matches one of their patterns can join that

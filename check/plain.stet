@@ -27,6 +27,7 @@ pub simd fn plain_overlap(a: [Die], b: [Die]) -> Overlap {
 pub type PlainStudy {
   grid: Grid,
   maps: List<List<Die>>,
+  outline: List<Bool>,
   rotations: List<Rotation>,
   exact_test: ExactTest,
   min_score: F64,
@@ -43,12 +44,13 @@ pub fn PlainStudy.new(
   rotation_count: Size,
   min_score: F64,
 ) -> PlainStudy {
-  rotations = rotation.evenly_spaced(grid, rotation_count, tested_frame(grid, maps))
-  PlainStudy { grid, maps, rotations, exact_test: ExactTest(grid.size()), min_score }
+  outline = List.filled_by(grid.size(), at => maps.any(map => map[at] != :untested))
+  rotations = rotation.evenly_spaced(grid, rotation_count, tested_frame(grid, outline))
+  PlainStudy { grid, maps, outline, rotations, exact_test: ExactTest(grid.size()), min_score }
 }
 
-fn tested_frame(grid: Grid, maps: [List<Die>]) -> Frame? {
-  tested = List.filled_by(grid.size(), at => at).filter(at => maps.any(map => map[at] != :untested))
+fn tested_frame(grid: Grid, outline: [Bool]) -> Frame? {
+  tested = List.filled_by(grid.size(), at => at).filter(at => outline[at])
   (columns, rows) = (tested.map(at => at % grid.width), tested.map(at => at / grid.width))
   Frame {
     left: try columns.min(),
@@ -159,6 +161,7 @@ fn PlainStudy.look(
   min_size: Size,
 ) -> List<Candidate> {
   var candidates = @candidates(earlier, standings, min_size)
+  for _ in 0..4 { candidates = @purified(candidates, earlier.size, min_size) }
   while @settle(candidates).find_last_where(members => members.size < min_size) is some(at)
       and at >= earlier.size {
     _ = candidates.remove(at)
@@ -195,6 +198,120 @@ fn PlainStudy.candidates(
   }
 
   candidates
+}
+
+// Each new candidate loses the first other scar that it has taken in, trying the largest first.
+fn PlainStudy.purified(
+  self,
+  candidates: [Candidate],
+  earlier_count: Size,
+  min_size: Size,
+) -> List<Candidate> {
+  memberships = @settle(candidates)
+  families = List.filled_by(candidates.size, at => {
+    (at, Candidate { ..candidates[at], matches: memberships[at] })
+  })
+
+  large = families.filter(((_, family)) => family.matches.size >= min_size)
+  var revised = copy candidates
+  for (at, family) in large.filter(((at, _)) => at >= earlier_count) {
+    pattern = large
+        .sorted_by(((_, other)) => -other.matches.size)
+        .first_items(100)
+        .filter(((index, _)) => index != at)
+        .map(((_, other)) => @without_other(family, other, min_size))
+        .first_where(one => one != family.pattern)
+      else continue
+
+    revised[at] = Candidate { pattern, matches: @matches(pattern) }
+  }
+
+  revised
+}
+
+fn PlainStudy.without_other(
+  self,
+  family: Candidate,
+  other: Candidate,
+  min_size: Size,
+) -> List<Die> {
+  theirs = @on_wafer(other.pattern)
+  turn = @rotations.min_by(one => -plain_overlap(one.apply(theirs), family.pattern).shared) else {
+    panic("there's a rotation")
+  }
+
+  (shared, size) =
+    (plain_overlap(turn.apply(theirs), family.pattern).shared, failures_of(theirs).size)
+  scar = turn.apply(other.pattern)
+  counts = @counts_for(scar, family.matches)
+  usual = coverage_of(other.matches)
+  is_kept_out = counts.any(one => {
+    not lacks(one, usual) and not other.matches.any(member => member.wafer == one.wafer)
+  })
+
+  if 10 * shared < size or not is_kept_out { return family.pattern }
+  if not (coverage_of(counts) >= 0.9 * usual) {
+    pure = counts.filter(one => lacks(one, usual))
+    is_stacked_again = pure.size >= min_size and 3 * shared >= 2 * size
+    return if is_stacked_again { @shared_scar(pure) } else { family.pattern }
+  }
+
+  rest = @away_from(family.pattern, scar)
+  touches = failures_of(@on_wafer(family.pattern)).any(at => {
+    rest[at] is :untested and @is_near_failure(rest, at % @grid.width, at / @grid.width)
+  })
+
+  is_piece = touches and other.matches.size <= family.matches.size
+  are_matched = [copy rest, @away_from(scar, rest)].all(part => {
+    2 * @counts_for(part, family.matches).count(one => @is_match(one.overlap)) > family.matches.size
+  })
+
+  if are_matched and not is_piece { rest } else { family.pattern }
+}
+
+fn PlainStudy.away_from(self, pattern: [Die], scar: [Die]) -> List<Die> {
+  List.filled_by(pattern.size, at => {
+    if @is_near_failure(scar, at % @grid.width, at / @grid.width) {
+      Die.untested
+    } else {
+      pattern[at]
+    }
+  })
+}
+
+// The pattern, untested where every wafer is.
+fn PlainStudy.on_wafer(self, pattern: [Die]) -> List<Die> {
+  List.filled_by(pattern.size, at => if @outline[at] { pattern[at] } else { Die.untested })
+}
+
+fn PlainStudy.counts_for(self, scar: [Die], members: [Match]) -> List<Match> {
+  members.map(one => Match {
+    ..one,
+    overlap: plain_overlap(@rotations[one.rotation].apply(scar), @maps[one.wafer]),
+  })
+}
+
+fn coverage_of(matches: [Match]) -> F64 {
+  F64(matches.sum(one => one.overlap.shared)) / F64(matches.sum(one => one.overlap.first))
+}
+
+fn lacks(one: Match, usual: F64) -> Bool {
+  F64(one.overlap.shared) < 0.7 * usual * F64(one.overlap.first)
+}
+
+fn PlainStudy.shared_scar(self, members: [Match]) -> List<Die> {
+  var composite = @stack(members)
+  composite.crop(@outline)
+  var scar = composite.scar()
+  for at in failures_of(scar) {
+    if composite.tallies[at].failed < 2 and members.size > 1 { scar[at] = :passed }
+  }
+
+  scar
+}
+
+fn failures_of(dies: [Die]) -> List<Int> {
+  List.filled_by(dies.size, at => at).filter(at => dies[at] is :failed)
 }
 
 fn PlainStudy.settle(self, candidates: [Candidate]) -> List<List<Match>> {

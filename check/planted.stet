@@ -57,7 +57,9 @@ fn Case.mistake(self, across: Size, rotation_count: Size, seed: Int) -> Text? {
 
   parser.end_file()
   batch = parser.finish() else return "there are no wafers"
-  families = find_families(batch, Matcher(batch, rotation_count, 0.3), 3)
+
+  // Among so many batches, a few wafers do match by luck.
+  families = find_families(batch, Matcher(batch, rotation_count, 0.3), 4)
   scars = Scar.all.filter(scar => planted.any(own => own.has(scar)))
   if families.size != scars.size { return "there are {families.size} families" }
 

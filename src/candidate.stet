@@ -44,3 +44,35 @@ pub fn stack(batch: Batch, rotations: [Rotation], members: [Match]) -> Composite
     (edit composite, take part) => composite.add_all(part),
   )
 }
+
+// The scar that the members share. Among a few, one wafer's stray failure would reach the threshold
+// by itself, so a position has to have failed on two.
+pub fn shared_scar(batch: Batch, matcher: Matcher, members: [Match]) -> List<Die> {
+  var composite = stack(batch, matcher.rotations, members)
+  composite.crop(batch.outline)
+  var scar = composite.scar()
+  for at, edit die in scar {
+    if die is :failed and members.size > 1 and composite.tallies[at].failed < 2 { die = :passed }
+  }
+
+  scar
+}
+
+// The part of a pattern's failures that some wafers have, on average. Unlike a score, it doesn't
+// depend on what else is wrong with them.
+pub fn coverage(matches: [Match]) -> F64 {
+  F64(matches.sum(found => found.overlap.shared)) / F64(matches.sum(found => found.overlap.first))
+}
+
+// Whether the wafer has clearly less of a scar than is usual among those that have it.
+pub fn lacks(found: Match, usual_coverage: F64) -> Bool {
+  F64(found.overlap.shared) < 0.7 * usual_coverage * F64(found.overlap.first)
+}
+
+// Returns the members with their counts for another scar, which is lined up with their own pattern.
+pub fn recounted(batch: Batch, matcher: Matcher, members: [Match], scar: [Die]) -> List<Match> {
+  parallel.map(members, member => {
+    turned = matcher.rotations[member.rotation].apply(scar)
+    Match { ..member, overlap: batch.wafers[member.wafer].map.overlap_with(turned, batch.outline) }
+  })
+}

@@ -13,6 +13,7 @@ import ./candidate { Candidate, stack }
 import ./composite { Composite }
 import ./matching { Match, Matcher }
 import ./overlap { pair_count }
+import ./purity { purer_patterns }
 import ./remainder { Scar, is_near, remainder }
 import ./rotation { Rotation }
 import ./seeds { Seeds }
@@ -29,6 +30,9 @@ fn Offer.found(self, candidates: [Candidate]) -> Match { candidates[@candidate].
 // A higher `min_size` only hides families. If the search passed over a small family's scar, a wafer
 // that has it and another could gather the wafers of both.
 const usual_min_size = 3
+
+// A round takes one scar out of each pattern that needs it.
+const purifying_rounds = 4
 
 // Where the pattern failed, the wafer's dies fail more often than where the pattern passed. So a
 // wafer isn't in a family just because it's clean, dead or loses many dies.
@@ -215,6 +219,7 @@ fn look(batch: Batch, matcher: Matcher, earlier: [Candidate], min_size: Int) -> 
   var candidates = earlier.map(family => Candidate(matcher, family.pattern))
   add_candidates(edit candidates, batch, matcher, min_size)
   var memberships = settle_members(candidates, batch, matcher)
+  purify(edit candidates, edit memberships, earlier.size, batch, matcher, min_size)
 
   // The wafers of a new candidate that ends up too small go back to the others that they match.
   while memberships[earlier.size..].find_last_where(members => members.size < min_size)
@@ -229,7 +234,37 @@ fn look(batch: Batch, matcher: Matcher, earlier: [Candidate], min_size: Int) -> 
     memberships = settle_members(candidates, batch, matcher)
   }
 
+  with_members(candidates, memberships)
+}
+
+fn with_members(candidates: [Candidate], memberships: [List<Match>]) -> List<Candidate> {
   List.filled_by(candidates.size, at => Candidate { ..candidates[at], matches: memberships[at] })
+}
+
+// Takes other candidates' scars out of the patterns from `start` on, and settles the members again.
+fn purify(
+  edit candidates: List<Candidate>,
+  edit memberships: List<List<Match>>,
+  start: Size,
+  batch: Batch,
+  matcher: Matcher,
+  min_size: Int,
+) {
+  proved require every candidate in candidates { candidate.is_right(matcher) }
+  proved require are_drawn_from(memberships, candidates) and start <= candidates.size
+  claim every candidate in candidates { candidate.is_right(matcher) }
+  claim are_drawn_from(memberships, candidates)
+    and (old candidates)[..start].is_prefix_of(candidates)
+
+  for _ in 0..purifying_rounds {
+    patterns = purer_patterns(batch, matcher, with_members(candidates, memberships), min_size)
+    if patterns[start..].all(pattern => pattern is none) { return }
+    for at in start..candidates.size {
+      if patterns[at] is some(pattern) { candidates[at] = Candidate(matcher, pattern) }
+    }
+
+    memberships = settle_members(candidates, batch, matcher)
+  }
 }
 
 // Each new candidate has at least `min_size` wafers that no earlier one has, so that one scar isn't

@@ -113,7 +113,7 @@ fn Mask.new(batch: Batch, rotations: [Rotation], failures: [List<u32>], scars: [
 }
 
 // The positions next to a scar go too, or else its ragged fringe would make a family.
-fn flag_around(edit flags: [Bool], grid: Grid, center: Size) {
+pub fn flag_around(edit flags: [Bool], grid: Grid, center: Size) {
   require flags.size == grid.size()
   claim every at, is_flagged in flags {
     is_flagged == ((old flags)[at] or touches(grid, center, at))

@@ -1,0 +1,105 @@
+// Takes other families' scars out of a family's pattern.
+//
+// A pattern is what its wafers have in common, so an inner ring's takes in the edge loss that they
+// all have too. The ring's family would then explain their edges, and keep them out of the edge's.
+import parallel
+import ./batch { Batch }
+import ./candidate { Candidate, coverage, lacks, recounted, shared_scar }
+import ./matching { Match, Matcher }
+import ./remainder { flag_around }
+import ./rotation { Rotation }
+import ./wafer { Die, Grid }
+
+// Only so many of the largest families are looked for in the others, since there may be thousands.
+const max_others = 100
+
+// Each family lists just its members. Returns a pattern with one scar fewer for each that needs
+// one.
+pub fn purer_patterns(
+  batch: Batch,
+  matcher: Matcher,
+  families: [Candidate],
+  min_size: Int,
+) -> List<List<Die>?> {
+  claim result.size == families.size
+
+  largest = List
+    .filled_by(families.size, at => at)
+    .filter(at => families[at].matches.size >= min_size)
+    .sorted_by(at => -families[at].matches.size)
+
+  parallel.filled_by(families.size, at => {
+    family = families[at]
+    if family.matches.size < min_size { return none }
+    for other in largest.first_items(max_others) {
+      if other == at { continue }
+      pattern = without_other(batch, matcher, family, families[other], min_size) else continue
+      if pattern != family.pattern { return some(pattern) }
+    }
+
+    none
+  })
+}
+
+// Returns the family's pattern without the other's scar, or none unless it has taken that in, and
+// so keeps a wafer out of the other family.
+fn without_other(
+  batch: Batch,
+  matcher: Matcher,
+  family: Candidate,
+  other: Candidate,
+  min_size: Int,
+) -> List<Die>? {
+  // Stacking turned maps can leave failures off the wafer, which are no part of a scar.
+  own = family.failures.filter(at => batch.outline[at])
+  theirs = other.failures.filter(at => batch.outline[at])
+  turn = try matcher.rotations.max_by(turn => count_shared(family.pattern, theirs, turn))
+  shared = count_shared(family.pattern, theirs, turn)
+  if 10 * shared < theirs.size { return none }
+
+  scar = turn.apply(other.pattern)
+  rest = away_from(batch.grid, family.pattern, scar)
+  beyond_rest = away_from(batch.grid, family.pattern, rest)
+
+  // A scar that touches the rest may be just a piece of a larger one, as an arc is of a ring.
+  is_apart = own.all(at => rest[at] is :failed or beyond_rest[at] is :failed)
+  is_separate = is_apart or other.matches.size > family.matches.size
+  is_mostly_shared = 3 * shared >= 2 * theirs.size
+  if not is_separate and not is_mostly_shared { return none }
+
+  counts = recounted(batch, matcher, family.matches, scar)
+  usual = coverage(other.matches)
+  known = Set.of(other.matches.map(member => member.wafer))
+  if counts.all(one => lacks(one, usual) or known.has(one.wafer)) { return none }
+  if coverage(counts) >= 0.9 * usual {
+    are_two_scars = is_separate
+      and most_match(batch, matcher, family.matches, rest)
+      and most_match(batch, matcher, family.matches, away_from(batch.grid, scar, rest))
+
+    return if are_two_scars { rest } else { none }
+  }
+
+  // Where two scars cross, what's set aside would be left over on the wafers that have just one,
+  // and make a family of its own. So those wafers show the pattern instead.
+  pure = counts.filter(one => lacks(one, usual))
+  if is_mostly_shared and pure.size >= min_size { shared_scar(batch, matcher, pure) } else { none }
+}
+
+fn count_shared(pattern: [Die], failures: [u32], turn: Rotation) -> Size {
+  failures.count(at => turn.targets[at] is some(target) and pattern[target] is :failed)
+}
+
+// Returns the pattern, untested on and next to the scar's failures.
+fn away_from(grid: Grid, pattern: [Die], scar: [Die]) -> List<Die> {
+  var is_near = List.filled(grid.size(), false)
+  for at, die in scar {
+    if die is :failed { flag_around(edit is_near, grid, at) }
+  }
+
+  List.filled_by(grid.size(), at => if is_near[at] { Die.untested } else { pattern[at] })
+}
+
+fn most_match(batch: Batch, matcher: Matcher, members: [Match], pattern: [Die]) -> Bool {
+  counts = recounted(batch, matcher, members, pattern)
+  2 * counts.count(one => matcher.rule.is_match(one.overlap)) > members.size
+}
