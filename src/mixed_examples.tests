@@ -85,3 +85,77 @@ test "wafers with edge loss and a larger scar are in the edge's family too" {
 
     """
 }
+
+test "a straight scratch that runs along a curved one isn't in its family" {
+  curved = dies_of("""
+    ...........XXX
+    .........XXX..
+    .......XXX....
+    ......XX......
+    .....XX.......
+    ....XX........
+    ...XX.........
+    ..XX..........
+    ..XX..........
+    ..XX..........
+    ..XX..........
+    ..XX..........
+    ..XX..........
+    ..XX..........
+    """)
+
+  wafers = alike(6, "C", "CMP-2 ROBOT-1", curved)
+    + alike(3, "S", "CMP-1 ROBOT-4", dies_of("..XX..........".repeat(14)))
+    + alike(5, "G", "CMP-1 ROBOT-1", dies_of(".".repeat(14 * 14)))
+
+  expect report_on(14, wafers) == """
+    14 wafers on a 14 x 14 grid.
+    2 families, and 5 wafers in no family.
+    Failure rate in the pictures:  . under 15%  :: 15%+  xx 35%+  ## 60%+
+
+    Family 1: 6 wafers, mean score 1.00
+
+       . . . . . . . . . . .######
+       . . . . . . . . .###### . .
+       . . . . . . .###### . . . .
+       . . . . . .#### . . . . . .
+       . . . . .#### . . . . . . .
+       . . . .#### . . . . . . . .
+       . . .#### . . . . . . . . .
+       . .#### . . . . . . . . . .
+       . .#### . . . . . . . . . .
+       . .#### . . . . . . . . . .
+       . .#### . . . . . . . . . .
+       . .#### . . . . . . . . . .
+       . .#### . . . . . . . . . .
+       . .#### . . . . . . . . . .
+
+      Suspect  This family  Other wafers  Chance  Evidence
+      CMP-2       6/6 100%      0/8   0%  3.3e-4  strong
+
+      Wafers: C1 C2 C3 C4 C5 C6
+
+    Family 2: 3 wafers, mean score 1.00
+
+       . .#### . . . . . . . . . .
+       . .#### . . . . . . . . . .
+       . .#### . . . . . . . . . .
+       . .#### . . . . . . . . . .
+       . .#### . . . . . . . . . .
+       . .#### . . . . . . . . . .
+       . .#### . . . . . . . . . .
+       . .#### . . . . . . . . . .
+       . .#### . . . . . . . . . .
+       . .#### . . . . . . . . . .
+       . .#### . . . . . . . . . .
+       . .#### . . . . . . . . . .
+       . .#### . . . . . . . . . .
+       . .#### . . . . . . . . . .
+
+      Suspect  This family  Other wafers  Chance  Evidence
+      ROBOT-4     3/3 100%     0/11   0%  2.7e-3  strong
+
+      Wafers: S1 S2 S3
+
+    """
+}
