@@ -159,3 +159,13 @@ test "a straight scratch that runs along a curved one isn't in its family" {
 
     """
 }
+
+test "a wafer with two scars doesn't join two wafers that have none in common" {
+  (scar, blank) = ("X".repeat(10), ".".repeat(10))
+  wafers = alike(1, "A", "M", dies_of(scar + blank + blank + blank))
+    + alike(1, "B", "M", dies_of(blank + blank + blank + scar))
+    + alike(1, "AB", "M", dies_of(scar + blank + blank + scar))
+
+  expect report_on(40, wafers)
+    == "3 wafers on a 40 x 1 grid.\n0 families, and 3 wafers in no family.\n"
+}
