@@ -36,13 +36,33 @@ const cases: List<Case> = [
   Case { kinds: [(180, [:edge_loss]), (20, [:edge_loss, :inner_ring])] },
   Case { kinds: [(60, [:edge_loss]), (140, [:edge_loss, :inner_ring])] },
   Case { kinds: [(100, []), (70, [:edge_loss]), (30, [:edge_loss, :disc])] },
+  in_quarters(:edge_ring, :small_spot),
+
+  // Two scars that often meet.
+  in_quarters(:edge_ring, :spot),
+  in_quarters(:edge_ring, :curve),
+  in_quarters(:inner_ring, :curve),
+  Case { kinds: [(30, [:edge_ring]), (30, [:spot]), (140, [:edge_ring, :spot])] },
+
+  // Two scars that are alike, by themselves or on top of a commoner one.
+  Case { kinds: [(160, []), (20, [:curve]), (20, [:loose_line])], rotations: [72] },
+  Case { kinds: [(60, []), (30, [:curve]), (8, [:loose_line])], rotations: [72] },
+  Case { kinds: [(60, []), (8, [:curve]), (30, [:loose_line])], rotations: [72] },
   Case {
-    kinds: [(50, []), (50, [:edge_ring]), (50, [:small_spot]), (50, [:edge_ring, :small_spot])],
+    kinds: [(160, [:edge_ring]), (20, [:edge_ring, :curve]), (20, [:edge_ring, :loose_line])],
+    rotations: [72],
   },
+
+  // One scar stays one family, though the turns that are tried fit it only roughly.
+  Case { kinds: [(100, []), (100, [:loose_line])], rotations: [24, 36] },
 
   // A scar that's only a part of a larger one isn't on that one's wafers.
   Case { kinds: [(100, []), (75, [:disc]), (25, [:small_spot])] },
 ]
+
+fn in_quarters(one: Scar, other: Scar) -> Case {
+  Case { kinds: [(50, []), (50, [one]), (50, [other]), (50, [one, other])] }
+}
 
 // Returns what's wrong with the families. Noise may misplace one wafer in fifty.
 fn Case.mistake(self, across: Size, rotation_count: Size, seed: Int) -> Text? {

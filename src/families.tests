@@ -158,6 +158,18 @@ test "each planted scar's family is just its wafers, whatever commoner scar they
   expect wafers_in(families_of(maps, turns.size)) == [wafers[plain_count..], wafers[..rare_count]]
 }
 
+test "two scars make two families, however often they meet" (seed: u64) {
+  var rng = random.new(seed)
+  positions = scattered(edit rng, 50, 0, 5)
+  scars = [copy positions[..rng.between(10, 25)], copy positions[25..rng.between(35, 50)]]
+  var kinds = List<List<Size>>()
+  for kind in [List<Size>(), [0], [1], [0, 1]] { kinds.grow_by(rng.between(3, 8), kind) }
+  maps = kinds.map(kind => map_where((x, y) => kind.any(at => scars[at].has(y * grid.width + x))))
+  wafers = List.filled_by(maps.size, at => Size(at))
+  expect wafers_in(families_of(maps)).sorted()
+    == [0, 1].map(scar => wafers.filter(wafer => kinds[wafer].has(scar)))
+}
+
 test "finds the plain version's families, and their composites" (seed: u64) {
   var rng = random.new(seed)
   width = rng.between(4, 12)
