@@ -34,15 +34,22 @@ None.
   that gathers more wafers. Every member matches the pattern.
 - The search takes `--min-size` to be at most 3, and so do the rules below. A wafer whose families are all
   hidden counts as in no family.
-- A new family needs `--min-size` wafers that match no earlier family's pattern.
+- A new family needs `--min-size` wafers that match no earlier family's pattern, unless it's divided
+  from one.
 - If over 32 wafers match just one other, as retests do, none of them starts a family of 3. That only
   matters with rotations, where a close call can depend on which wafer of a pair is turned.
-- A new pattern loses another family's scar, if it has taken that in and so keeps a wafer out of that
-  family. Only the 100 largest families are looked for, and a pattern loses at most four scars.
+- A family is divided if its members have two scars. One is that of the members that prefer the part of
+  the pattern which the member with least of it has. The other is that of the members that lack the first.
+  - Each needs `--min-size` wafers, or a quarter of the family. No wafer leaves a family this way twice.
+  - They're one scar if a turn puts 65% of either on the other, or 80% of each on or next to the other.
+    Turns of up to 45 degrees from each rotation are tried, even without `--rotations`. But they're two if
+    they share under a tenth of the smaller as they lie. With under `--min-size` on a side, only that counts.
+- A new pattern loses another family's scar, if it has taken that in, unless the members that have it are
+  all in that family anyway. Only the 100 largest families are looked for, and a pattern loses at most four scars.
   - If its members have 90% as much of that scar as the other's do, the scar and the positions next to it
     aren't compared. For that, the pattern needs a tenth of the scar, and most members have to match
     both it and the rest, away from each other. The scar has to lie apart from the rest, or be on more wafers.
-  - Otherwise, if it holds two thirds of the scar, it's stacked again from the members that lack it.
+  - Otherwise, if it holds two thirds of the scar, it keeps just the failures of the members that lack it.
 - A wafer lacks a scar if it has under 70% of the share of it that the scar's own wafers have.
 - A wafer is in a second family only if it matches that pattern away from the first one's scar.
 - The second look follows the same rules, with the same limit on luck and the same center. The first

@@ -161,7 +161,28 @@ fn PlainStudy.look(
   min_size: Size,
 ) -> List<Candidate> {
   var candidates = @candidates(earlier, standings, min_size)
-  for _ in 0..4 { candidates = @purified(candidates, earlier.size, min_size) }
+  var left = List<Size>()
+  for _ in 0..4 {
+    var at = 0
+    while at < candidates.size {
+      members = @settle(candidates)[at].filter(one => not left.has(one.wafer))
+      if @division(candidates[at].pattern, members, min_size) is some((new, kept, leavers)) {
+        if at >= earlier.size {
+          candidates[at] = Candidate { pattern: kept, matches: @matches(kept) }
+        }
+
+        candidates.push(Candidate { pattern: new, matches: @matches(new) })
+        left.append(leavers)
+      } else {
+        at += 1
+      }
+    }
+
+    purer = @purified(candidates, earlier.size, min_size)
+    if purer == candidates { break }
+    candidates = purer
+  }
+
   while @settle(candidates).find_last_where(members => members.size < min_size) is some(at)
       and at >= earlier.size {
     _ = candidates.remove(at)
@@ -198,6 +219,67 @@ fn PlainStudy.candidates(
   }
 
   candidates
+}
+
+// If the members have two scars, returns the new one, the one that's kept, and the wafers that
+// leave.
+fn PlainStudy.division(
+  self,
+  pattern: [Die],
+  members: [Match],
+  min_size: Size,
+) -> (List<Die>, List<Die>, List<Size>)? {
+  ranked = members.sorted_by(one => coverage_of([one]))
+  odd_one = try ranked.first()
+  if not lacks(odd_one, coverage_of(ranked.last_items(1))) { return none }
+
+  var part = copy pattern
+  own = @rotations[odd_one.rotation].undo(@maps[odd_one.wafer])
+  for at in failures_of(pattern) { part[at] = own[at] }
+  alike = @preferring(part, members)
+  new = @shared_scar(alike)
+  leavers = @preferring(new, members)
+  others = @counts_for(new, members.filter(one => not leavers.any(gone => gone.wafer == one.wafer)))
+    .filter(one => lacks(one, coverage_of(leavers)))
+  if [alike.size, leavers.size, others.size].any(
+    size => size < min_size and 4 * size < members.size
+  ) {
+    return none
+  }
+
+  kept = @shared_scar(others)
+  on = [@best_share(new, kept, false), @best_share(kept, new, false)]
+  near = [@best_share(new, kept, true), @best_share(kept, new, true)]
+  both = plain_overlap(new, kept).shared
+  are_two = [failures_of(new).size, failures_of(kept).size].all(size => 10 * both < size)
+    or (leavers.size >= min_size
+      and others.size >= min_size
+      and on.all(share => share < 0.65)
+      and near.any(share => share < 0.8))
+
+  if are_two { (new, kept, leavers.map(one => one.wafer)) } else { none }
+}
+
+fn PlainStudy.preferring(self, pattern: [Die], members: [Match]) -> List<Match> {
+  @matches(pattern).filter(found => {
+    members.any(one => one.wafer == found.wafer and one.overlap.score() < found.overlap.score())
+  })
+}
+
+// The most of a scar that lands on the other, at any even angle within 45 degrees of a rotation.
+fn PlainStudy.best_share(self, scar: [Die], other: [Die], counts_neighbors: Bool) -> F64 {
+  wafer = tested_frame(@grid, @outline) else panic("there's a member")
+  failures = failures_of(scar).map(at => u32(at))
+  angles = List.filled_by(180, step => F64(2 * step)).filter(angle => {
+    angle >= 315.0 or @rotations.any(turn => (turn.degrees - angle).abs() <= 45.0)
+  })
+
+  counts = angles.map(angle => wafer.turn(@grid, failures, angle).count(at => {
+    other[at] is :failed
+      or (counts_neighbors and @is_near_failure(other, at % @grid.width, at / @grid.width))
+  }))
+
+  if failures.is_empty() { 1.0 } else { F64(counts.max() else 0) / F64(failures.size) }
 }
 
 // Each new candidate loses the first other scar that it has taken in, trying the largest first.
@@ -249,11 +331,19 @@ fn PlainStudy.without_other(
     not lacks(one, usual) and not other.matches.any(member => member.wafer == one.wafer)
   })
 
-  if 10 * shared < size or not is_kept_out { return family.pattern }
+  if 10 * shared < size or not (is_kept_out or counts.all(one => lacks(one, usual))) {
+    return family.pattern
+  }
+
   if not (coverage_of(counts) >= 0.9 * usual) {
     pure = counts.filter(one => lacks(one, usual))
     is_stacked_again = pure.size >= min_size and 3 * shared >= 2 * size
-    return if is_stacked_again { @shared_scar(pure) } else { family.pattern }
+    shown = if is_stacked_again { @shared_scar(pure) } else { family.pattern }
+    return List.filled_by(shown.size, at => if family.pattern[at] is :failed {
+      shown[at]
+    } else {
+      family.pattern[at]
+    })
   }
 
   rest = @away_from(family.pattern, scar)

@@ -41,6 +41,9 @@ const cases: List<Case> = [
   Case { wafers: 2000, across: 27, ringed_rate: 1.0 },
   Case { wafers: 1200, across: 23, ringed_rate: 0.8, margin: 3, rotations: 12 },
 
+  // Two kinds of scratch match each other, so a family has to be divided.
+  Case { wafers: 200, across: 51, seed: 5, rotations: 72 },
+
   // Most of these match just one other.
   Case { wafers: 600, across: 21, is_retested: true, untested_rate: 0.05, rotations: 12 },
 

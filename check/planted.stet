@@ -44,6 +44,13 @@ const cases: List<Case> = [
   in_quarters(:inner_ring, :curve),
   Case { kinds: [(30, [:edge_ring]), (30, [:spot]), (140, [:edge_ring, :spot])] },
 
+  // Three, in every combination.
+  Case {
+    kinds: [List<Scar>(), [:edge_ring], [:spot], [:edge_ring, :spot]].flat_map(
+      scars => [(Size(25), scars), (Size(25), scars + [:curve])].list()
+    ),
+  },
+
   // Two scars that are alike, by themselves or on top of a commoner one.
   Case { kinds: [(160, []), (20, [:curve]), (20, [:loose_line])], rotations: [72] },
   Case { kinds: [(60, []), (30, [:curve]), (8, [:loose_line])], rotations: [72] },

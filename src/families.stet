@@ -11,6 +11,7 @@ import parallel
 import ./batch { Batch }
 import ./candidate { Candidate, stack }
 import ./composite { Composite }
+import ./division { first_division }
 import ./matching { Match, Matcher }
 import ./overlap { pair_count }
 import ./purity { purer_patterns }
@@ -31,8 +32,9 @@ fn Offer.found(self, candidates: [Candidate]) -> Match { candidates[@candidate].
 // that has it and another could gather the wafers of both.
 const usual_min_size = 3
 
-// A round takes one scar out of each pattern that needs it.
-const purifying_rounds = 4
+// A round divides the families that have two scars, and takes one other family's out of each
+// pattern.
+const max_rounds = 4
 
 // Where the pattern failed, the wafer's dies fail more often than where the pattern passed. So a
 // wafer isn't in a family just because it's clean, dead or loses many dies.
@@ -219,7 +221,7 @@ fn look(batch: Batch, matcher: Matcher, earlier: [Candidate], min_size: Int) -> 
   var candidates = earlier.map(family => Candidate(matcher, family.pattern))
   add_candidates(edit candidates, batch, matcher, min_size)
   var memberships = settle_members(candidates, batch, matcher)
-  purify(edit candidates, edit memberships, earlier.size, batch, matcher, min_size)
+  separate_scars(edit candidates, edit memberships, earlier.size, batch, matcher, min_size)
 
   // The wafers of a new candidate that ends up too small go back to the others that they match.
   while memberships[earlier.size..].find_last_where(members => members.size < min_size)
@@ -241,8 +243,9 @@ fn with_members(candidates: [Candidate], memberships: [List<Match>]) -> List<Can
   List.filled_by(candidates.size, at => Candidate { ..candidates[at], matches: memberships[at] })
 }
 
-// Takes other candidates' scars out of the patterns from `start` on, and settles the members again.
-fn purify(
+// Revises the candidates until each has one scar, and keeps their members settled. The patterns
+// before `start` are from an earlier look, and stay as they are.
+fn separate_scars(
   edit candidates: List<Candidate>,
   edit memberships: List<List<Match>>,
   start: Size,
@@ -254,9 +257,21 @@ fn purify(
   proved require are_drawn_from(memberships, candidates) and start <= candidates.size
   claim every candidate in candidates { candidate.is_right(matcher) }
   claim are_drawn_from(memberships, candidates)
-    and (old candidates)[..start].is_prefix_of(candidates)
+  claim (old candidates)[..start].is_prefix_of(candidates)
 
-  for _ in 0..purifying_rounds {
+  // A wafer leaves a family only once, so the dividing ends.
+  var leavers = Set<Size>()
+  for _ in 0..max_rounds {
+    var from = 0
+    while first_division(batch, matcher, candidates, memberships, from, leavers, min_size)
+        is some((at, division)) {
+      if at >= start { candidates[at] = Candidate(matcher, division.kept_scar) }
+      candidates.push(Candidate(matcher, division.new_scar))
+      memberships = settle_members(candidates, batch, matcher)
+      leavers.extend(division.leavers)
+      from = at
+    }
+
     patterns = purer_patterns(batch, matcher, with_members(candidates, memberships), min_size)
     if patterns[start..].all(pattern => pattern is none) { return }
     for at in start..candidates.size {

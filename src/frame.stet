@@ -55,3 +55,22 @@ pub fn Frame.positions(self, grid: Grid) -> List<u32> {
 
   List.filled_by(grid.size(), position => u32(position)).filter(position => @holds(grid, position))
 }
+
+// Returns the dies nearest to where a clockwise turn takes these positions, but for those outside
+// the frame. Two may land together, so it's for comparing shapes, and never for counting failures.
+pub fn Frame.turn(self, grid: Grid, positions: [u32], degrees: F64) -> List<Size> {
+  (sin, cos) = (degrees.to_radians().sin(), degrees.to_radians().cos())
+  shape = @shape()
+  positions.filter_map(position => {
+    (x, y) =
+      shape.point((position / grid.width - @top) * shape.width + position % grid.width - @left)
+    column = try index_at(x * cos - y * sin, shape.width)
+    row = try index_at(x * sin + y * cos, shape.height)
+    Size((@top + row) * grid.width + @left + column)
+  })
+}
+
+// The row or column at a coordinate that runs from -1 to 1.
+fn index_at(coordinate: F64, count: Int) -> Int? {
+  ((coordinate + 1.0) / 2.0 * F64(count)).floor().to_int(0, count - 1)
+}

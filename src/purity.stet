@@ -41,8 +41,8 @@ pub fn purer_patterns(
   })
 }
 
-// Returns the family's pattern without the other's scar, or none unless it has taken that in, and
-// so keeps a wafer out of the other family.
+// Returns the family's pattern without the other's scar, or none if it hasn't taken that in. It's
+// also left alone if the members that have that scar are all in the other family anyway.
 fn without_other(
   batch: Batch,
   matcher: Matcher,
@@ -70,7 +70,8 @@ fn without_other(
   counts = recounted(batch, matcher, family.matches, scar)
   usual = coverage(other.matches)
   known = Set.of(other.matches.map(member => member.wafer))
-  if counts.all(one => lacks(one, usual) or known.has(one.wafer)) { return none }
+  having = counts.filter(one => not lacks(one, usual))
+  if not having.is_empty() and having.all(one => known.has(one.wafer)) { return none }
   if coverage(counts) >= 0.9 * usual {
     are_two_scars = is_separate
       and most_match(batch, matcher, family.matches, rest)
@@ -80,9 +81,14 @@ fn without_other(
   }
 
   // Where two scars cross, what's set aside would be left over on the wafers that have just one,
-  // and make a family of its own. So those wafers show the pattern instead.
+  // and make a family of its own. So those wafers show which failures to keep.
   pure = counts.filter(one => lacks(one, usual))
-  if is_mostly_shared and pure.size >= min_size { shared_scar(batch, matcher, pure) } else { none }
+  if not is_mostly_shared or pure.size < min_size { return none }
+
+  var pattern = copy family.pattern
+  shown = shared_scar(batch, matcher, pure)
+  for at in family.failures { pattern[at] = shown[at] }
+  pattern
 }
 
 fn count_shared(pattern: [Die], failures: [u32], turn: Rotation) -> Size {

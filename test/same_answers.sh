@@ -18,7 +18,7 @@ expect_report 1109846810 usual --rotations 7 --min-score 0.1 --min-size 2
 
 # Small maps often tie.
 "$PROGRAM" invent --wafers 1500 --across 11 --seed 2 > small
-expect_report 2396489866 small --min-size 2
+expect_report 1020965828 small --min-size 2
 expect_report 4233691466 small --rotations 12
 
 # These have more dies than 16 bits can count.

@@ -1,0 +1,119 @@
+// Finds out whether a family's members have two different scars.
+//
+// Half of a pattern is enough for a match. So a pattern of a ring and a spot gathers the wafers of
+// both, and a curved scratch gathers straight ones that run along it for a way.
+import parallel
+import ./batch { Batch }
+import ./candidate { Candidate, coverage, lacks, recounted, shared_scar }
+import ./frame { Frame }
+import ./matching { Match, Matcher }
+import ./remainder { flag_around }
+import ./wafer { Die }
+
+// The wafers that leave have the first scar, and the second is that of the members that lack it.
+pub data Division { leavers: List<Size>, new_scar: List<Die>, kept_scar: List<Die> }
+
+// Returns the first candidate from an index on whose members divide, without those that left
+// before.
+pub fn first_division(
+  batch: Batch,
+  matcher: Matcher,
+  candidates: [Candidate],
+  memberships: [List<Match>],
+  from: Size,
+  leavers: Set<Size>,
+  min_size: Int,
+) -> (Size, Division)? {
+  staying = memberships[from..].map(members => members.filter(one => not leavers.has(one.wafer)))
+  at = from + try parallel.find_where(List.filled_by(staying.size, index => index), index => {
+    divide(batch, matcher, candidates[from + index].pattern, staying[index], min_size) is not none
+  })
+
+  (at, try divide(batch, matcher, candidates[at].pattern, staying[at - from], min_size))
+}
+
+// The members are in the wafers' order.
+fn divide(
+  batch: Batch,
+  matcher: Matcher,
+  pattern: [Die],
+  members: [Match],
+  min_size: Int,
+) -> Division? {
+  odd_one = try members.min_by(member => coverage([member]))
+  fullest = try members.max_by(member => coverage([member]))
+  if not lacks(odd_one, coverage([fullest])) { return none }
+
+  // Those that prefer its part of the pattern show their scar, and then that gathers any others.
+  own = matcher.rotations[odd_one.rotation].undo(batch.dies(odd_one.wafer))
+  part =
+    List.filled_by(pattern.size, at => if pattern[at] is :failed { own[at] } else { pattern[at] })
+  fewest = min(min_size, members.size.ceil_div(4))
+  alike = preferring(matcher, part, members)
+  if alike.size < fewest { return none }
+
+  new_scar = shared_scar(batch, matcher, alike)
+  leavers = preferring(matcher, new_scar, members)
+  if leavers.size < fewest { return none }
+
+  (leaving, usual) = (Set.of(leavers.map(found => found.wafer)), coverage(leavers))
+  others = recounted(batch, matcher, members, new_scar)
+    .filter(one => lacks(one, usual) and not leaving.has(one.wafer))
+  if others.size < fewest { return none }
+
+  kept_scar = shared_scar(batch, matcher, others)
+
+  // A scar from very few wafers is partly noise, so it takes the clearer case to tell it apart.
+  are_two = are_disjoint(new_scar, kept_scar)
+    or (min(leavers.size, others.size) >= min_size
+      and are_unlike(batch, matcher, new_scar, kept_scar))
+  if not are_two { return none }
+  Division { leavers: leaving.keys(), new_scar, kept_scar }
+}
+
+// Returns the matches of the members that score higher with this pattern than with their own.
+fn preferring(matcher: Matcher, pattern: [Die], members: [Match]) -> List<Match> {
+  matcher.matches(pattern).filter(found => {
+    members.get(members.partition_point(member => member.wafer < found.wafer)) is some(member)
+      and member.wafer == found.wafer
+      and found.overlap.score() > member.overlap.score()
+  })
+}
+
+// They share under a tenth of the smaller one's failures.
+fn are_disjoint(a: [Die], b: [Die]) -> Bool {
+  var shared = 0
+  for at, die in a { shared += Int(die is :failed and b[at] is :failed) }
+  10 * shared < min(a.count(die => die is :failed), b.count(die => die is :failed))
+}
+
+// Neither scar lies mostly on the other, and one reaches well beyond the other's fringe.
+fn are_unlike(batch: Batch, matcher: Matcher, a: [Die], b: [Die]) -> Bool {
+  (one, other) = (fit(batch, matcher, a, b), fit(batch, matcher, b, a))
+  max(one.on, other.on) < 0.65 and min(one.near, other.near) < 0.8
+}
+
+// The largest parts of a scar's failures that a turn puts on another's, and on or next to them.
+data Fit { on: F64, near: F64 }
+
+// One scratch looks like two if it lies at angles between those that are tried. So this tries every
+// other degree, up to 45 from each of those.
+fn fit(batch: Batch, matcher: Matcher, scar: [Die], other: [Die]) -> Fit {
+  wafer = frame.around(batch.grid, batch.outline) else panic("a member has a tested die")
+  failures = List.filled_by(scar.size, at => u32(at)).filter(at => scar[at] is :failed)
+  if failures.is_empty() { return Fit { on: 1.0, near: 1.0 } }
+
+  var is_near = List.filled(other.size, false), on = 0, near = 0
+  for at, die in other {
+    if die is :failed { flag_around(edit is_near, batch.grid, at) }
+  }
+
+  for degrees in 0..360 by 2 {
+    if (degrees + 45) * matcher.rotations.size % 360 > 90 * matcher.rotations.size { continue }
+    turned = wafer.turn(batch.grid, failures, F64(degrees))
+    on = max(on, turned.count(at => other[at] is :failed))
+    near = max(near, turned.count(at => is_near[at]))
+  }
+
+  Fit { on: F64(on) / F64(failures.size), near: F64(near) / F64(failures.size) }
+}
