@@ -353,7 +353,8 @@ fn PlainStudy.without_other(
 
   is_piece = touches and other.matches.size <= family.matches.size
   are_matched = [copy rest, @away_from(scar, rest)].all(part => {
-    2 * @counts_for(part, family.matches).count(one => @is_match(one.overlap)) > family.matches.size
+    tested = @counts_for(part, family.matches).filter(one => one.overlap.first > 0)
+    2 * tested.count(one => @is_match(one.overlap)) > tested.size
   })
 
   if are_matched and not is_piece { rest } else { family.pattern }

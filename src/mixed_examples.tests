@@ -169,3 +169,15 @@ test "a wafer with two scars doesn't join two wafers that have none in common" {
   expect report_on(40, wafers)
     == "3 wafers on a 40 x 1 grid.\n0 families, and 3 wafers in no family.\n"
 }
+
+test "a wafer with edge loss and two more scars is in all three families" {
+  (edge, blank) = (".XXXXXXXXXXXXXX.", "................")
+  (block, dash) = ("..XXXXXXXXXXXX..".repeat(10), ".....XXXXX......")
+  wafers = alike(4, "D", "M", dies_of(edge + blank.repeat(2) + block + blank.repeat(3)))
+    + alike(1, "DF", "M", dies_of(edge + blank.repeat(2) + block + blank.repeat(2) + dash))
+    + alike(12, "E", "M", dies_of(edge + blank.repeat(15)))
+    + alike(3, "F", "M", dies_of(edge + blank.repeat(14) + dash))
+
+  headings = report_on(16, wafers).lines().filter(line => line.starts_with("Family"))
+  expect headings.map(line => line.words().list()[2]) == ["20", "5", "4"]
+}

@@ -105,7 +105,8 @@ fn away_from(grid: Grid, pattern: [Die], scar: [Die]) -> List<Die> {
   List.filled_by(grid.size(), at => if is_near[at] { Die.untested } else { pattern[at] })
 }
 
+// In the second look, a member may have nothing left of the pattern's failures, and has no say.
 fn most_match(batch: Batch, matcher: Matcher, members: [Match], pattern: [Die]) -> Bool {
-  counts = recounted(batch, matcher, members, pattern)
-  2 * counts.count(one => matcher.rule.is_match(one.overlap)) > members.size
+  counts = recounted(batch, matcher, members, pattern).filter(one => one.overlap.first > 0)
+  2 * counts.count(one => matcher.rule.is_match(one.overlap)) > counts.size
 }
