@@ -237,7 +237,7 @@ fn PlainStudy.division(
   own = @rotations[odd_one.rotation].undo(@maps[odd_one.wafer])
   for at in failures_of(pattern) { part[at] = own[at] }
   alike = @preferring(part, members)
-  new = @shared_scar(alike)
+  new = @shared_scar(pattern, alike)
   leavers = @preferring(new, members)
   others = @counts_for(new, members.filter(one => not leavers.any(gone => gone.wafer == one.wafer)))
     .filter(one => lacks(one, coverage_of(leavers)))
@@ -247,7 +247,7 @@ fn PlainStudy.division(
     return none
   }
 
-  kept = @shared_scar(others)
+  kept = @shared_scar(pattern, others)
   on = [@best_share(new, kept, false), @best_share(kept, new, false)]
   near = [@best_share(new, kept, true), @best_share(kept, new, true)]
   both = plain_overlap(new, kept).shared
@@ -338,7 +338,7 @@ fn PlainStudy.without_other(
   if not (coverage_of(counts) >= 0.9 * usual) {
     pure = counts.filter(one => lacks(one, usual))
     is_stacked_again = pure.size >= min_size and 3 * shared >= 2 * size
-    shown = if is_stacked_again { @shared_scar(pure) } else { family.pattern }
+    shown = if is_stacked_again { @shared_scar(family.pattern, pure) } else { family.pattern }
     return List.filled_by(shown.size, at => if family.pattern[at] is :failed {
       shown[at]
     } else {
@@ -390,9 +390,9 @@ fn lacks(one: Match, usual: F64) -> Bool {
   F64(one.overlap.shared) < 0.7 * usual * F64(one.overlap.first)
 }
 
-fn PlainStudy.shared_scar(self, members: [Match]) -> List<Die> {
+fn PlainStudy.shared_scar(self, pattern: [Die], members: [Match]) -> List<Die> {
   var composite = @stack(members)
-  composite.crop(@outline)
+  composite.crop(@on_wafer(pattern).map(die => die is not :untested))
   var scar = composite.scar()
   for at in failures_of(scar) {
     if composite.tallies[at].failed < 2 and members.size > 1 { scar[at] = :passed }

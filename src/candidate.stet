@@ -45,11 +45,12 @@ pub fn stack(batch: Batch, rotations: [Rotation], members: [Match]) -> Composite
   )
 }
 
-// The scar that the members share. Among a few, one wafer's stray failure would reach the threshold
-// by itself, so a position has to have failed on two.
-pub fn shared_scar(batch: Batch, matcher: Matcher, members: [Match]) -> List<Die> {
+// The scar that some of a pattern's members share, where the pattern is tested. Among a few, one
+// wafer's stray failure would reach the threshold, so a position has to have failed on two.
+pub fn shared_scar(batch: Batch, matcher: Matcher, pattern: [Die], members: [Match]) -> List<Die> {
   var composite = stack(batch, matcher.rotations, members)
-  composite.crop(batch.outline)
+  is_tested = List.filled_by(pattern.size, at => batch.outline[at] and pattern[at] != :untested)
+  composite.crop(is_tested)
   var scar = composite.scar()
   for at, edit die in scar {
     if die is :failed and members.size > 1 and composite.tallies[at].failed < 2 { die = :passed }

@@ -13,8 +13,8 @@ import ./wafer { Die }
 // The wafers that leave have the first scar, and the second is that of the members that lack it.
 pub data Division { leavers: List<Size>, new_scar: List<Die>, kept_scar: List<Die> }
 
-// Returns the first candidate from an index on whose members divide, without those that left
-// before.
+// Returns the first candidate that divides, starting at index `from`. Its members don't include the
+// wafers that have left a family before.
 pub fn first_division(
   batch: Batch,
   matcher: Matcher,
@@ -44,7 +44,8 @@ fn divide(
   fullest = try members.max_by(member => coverage([member]))
   if not lacks(odd_one, coverage([fullest])) { return none }
 
-  // Those that prefer its part of the pattern show their scar, and then that gathers any others.
+  // The members that prefer the odd one's part of the pattern show its scar, which then gathers
+  // any others that have it.
   own = matcher.rotations[odd_one.rotation].undo(batch.dies(odd_one.wafer))
   part =
     List.filled_by(pattern.size, at => if pattern[at] is :failed { own[at] } else { pattern[at] })
@@ -52,7 +53,7 @@ fn divide(
   alike = preferring(matcher, part, members)
   if alike.size < fewest { return none }
 
-  new_scar = shared_scar(batch, matcher, alike)
+  new_scar = shared_scar(batch, matcher, pattern, alike)
   leavers = preferring(matcher, new_scar, members)
   if leavers.size < fewest { return none }
 
@@ -61,7 +62,7 @@ fn divide(
     .filter(one => lacks(one, usual) and not leaving.has(one.wafer))
   if others.size < fewest { return none }
 
-  kept_scar = shared_scar(batch, matcher, others)
+  kept_scar = shared_scar(batch, matcher, pattern, others)
 
   // A scar from very few wafers is partly noise, so it takes the clearer case to tell it apart.
   are_two = are_disjoint(new_scar, kept_scar)

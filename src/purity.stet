@@ -86,7 +86,7 @@ fn without_other(
   if not is_mostly_shared or pure.size < min_size { return none }
 
   var pattern = copy family.pattern
-  shown = shared_scar(batch, matcher, pure)
+  shown = shared_scar(batch, matcher, pattern, pure)
   for at in family.failures { pattern[at] = shown[at] }
   pattern
 }
