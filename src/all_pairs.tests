@@ -43,14 +43,19 @@ test "the estimates are close across several panels and jobs" {
 }
 
 test "a turn that's better by about the unturned advantage is judged exactly" {
+  set_max_claim_steps(20_000_000)  // The least allowed: the plain sums say what the claim does.
+
   // Both maps fail 100 dies at each end, except that some failures have moved inward. The moves are
   // at opposite ends, so each costs 0.02 unturned, and nothing in a half turn. Strays cost both.
-  (moves, strays) = (each(4, 5, 6), each(0..30))
-  var a = List.filled_by(400, at => if at < 100 or at >= 300 { Die.failed } else { Die.passed })
-  for at in 0..moves { a.swap(at, 100 + at) }
-  var b = a.reversed()
-  for at in 0..strays { b.swap(50 + at, 150 + at) }
-  expect_close(Grid { width: 400, height: 1 }, [a, b], 2, 0.3)
+  for moves in 4..=6 {
+    var a = List.filled_by(400, at => if at < 100 or at >= 300 { Die.failed } else { Die.passed })
+    for at in 0..moves { a.swap(at, 100 + at) }
+    for strays in 0..30 {
+      var b = a.reversed()
+      for at in 0..strays { b.swap(50 + at, 150 + at) }
+      expect_close(Grid { width: 400, height: 1 }, [a, b], 2, 0.3)
+    }
+  }
 }
 
 test "a score that's high enough, but could be an accident, is judged exactly" {
