@@ -31,7 +31,7 @@ None.
 - Two maps match if they reach `--min-score`, and luck would give so large an overlap at most 5% of the
   time across all the pairs and rotations tried. So tiny or nearly clean maps may match nothing.
 - A family's pattern is the scar common to its most typical wafer's matches, or that wafer's own map if
-  that gathers more wafers. Every member matches the pattern.
+  that gathers more wafers, until it's divided or loses a scar, as below. Every member matches the pattern.
 - The search takes `--min-size` to be at most 3, and so do the rules below. A wafer whose families are all
   hidden counts as in no family.
 - A new family needs `--min-size` wafers that match no earlier family's pattern, unless it's divided
@@ -45,7 +45,8 @@ None.
     Turns of up to 45 degrees from each rotation are tried, even without `--rotations`. But they're two if
     they share under a tenth of the smaller as they lie. With under `--min-size` on a side, only that counts.
 - A new pattern loses another family's scar, if it has taken that in, unless the members that have it are
-  all in that family anyway. Only the 100 largest families are looked for, and a pattern loses at most four scars.
+  all in that family anyway. Only the 100 largest families are looked for, and a pattern loses at most
+  four scars.
   - If its members have 90% as much of that scar as the other's do, the scar and the positions next to it
     aren't compared. For that, the pattern needs a tenth of the scar, and most members have to match
     both it and the rest, away from each other. The scar has to lie apart from the rest, or be on more wafers.

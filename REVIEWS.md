@@ -1,5 +1,8 @@
 # Reviews
 
+Each review describes the commit that it names. The three bugs below have since been fixed, and so has the
+first item of each list for the owner. README.md gives the limits that remain.
+
 ## 2027-01-08, of commit 7202976
 
 ### Bug: one wafer with two scars merges their wafers, if each scar alone is under `--min-size`
