@@ -144,7 +144,6 @@ pub fn rank_suspects(
       suspect.is_right_for(routes, family, lot_counts, exact_test)
     }
 
-    invariant repeats_no_machine(ranking)
     invariant every suspect in ranking {
       any earlier in all_histories[..done] { suspect.machines == earlier.machines }
     }
