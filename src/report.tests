@@ -2,6 +2,7 @@ import random
 import ./helpers { Margins, batch_with, dies_of, is_as_rare_as, related_maps }
 import ./invent { LotSize, invent_wafer }
 import ./overlap { Overlap }
+import ./reports/whole { suspect_rows }
 import ./wafer { Grid, Wafer }
 
 const grid = Grid { width: 5, height: 5 }
@@ -92,14 +93,6 @@ test "every wafer may be untested" {
   expect report(batch, Options { details: false }).contains("0 families")
 }
 
-// The words of each row of the report's only table of suspects.
-fn printed_rows(text: Str) -> List<List<Text>> {
-  lines = text.lines().map(line => line.words().map(word => copy word))
-  header = lines.find_where(words => words.first() == "Suspect") else return []
-  below = lines[header + 1..]
-  copy below[..below.find_where(words => words.is_empty() or words[0] == "and") else below.size]
-}
-
 test "the printed names and counts are true of the wafers, at any --top" (seed: u64) {
   var rng = random.new(seed)
   tools = ["A", "B", "C", "D", "E"]
@@ -117,9 +110,9 @@ test "the printed names and counts are true of the wafers, at any --top" (seed: 
 
   // This one would part the twins, and clear WASH of being everywhere, if it counted.
   batch = batch_with(grid, [wafer("SCRAP", "A1 B2", "-".repeat(25))] + wafers)
-  all_rows = printed_rows(report(batch, Options { top: 99, details: false }))
+  all_rows = suspect_rows(report(batch, Options { top: 99, details: false }))
   top = rng.between(1, 3)
-  expect printed_rows(report(batch, Options { top, details: false })) == all_rows.first_items(top)
+  expect suspect_rows(report(batch, Options { top, details: false })) == all_rows.first_items(top)
 
   for tool in tools {
     second = wafers.count(one => one.machines.has("{tool}1"))
@@ -141,10 +134,10 @@ test "the order of a wafer's visits doesn't decide which of two tied suspects is
   wafers[4].machines = ["WASH", "BAKE"]
   for edit one in wafers[..3] { one.machines = ["WASH", "BAKE", "OVEN"] }
   options = Options { top: 1, details: false }
-  rows = printed_rows(report(batch_with(grid, wafers), options))
+  rows = suspect_rows(report(batch_with(grid, wafers), options))
 
   wafers[0].machines = ["WASH", "OVEN", "BAKE"]
-  expect printed_rows(report(batch_with(grid, wafers), options)) == rows
+  expect suspect_rows(report(batch_with(grid, wafers), options)) == rows
 }
 
 test "the report depends only on which machines each wafer visited" (seed: u64) {
@@ -254,7 +247,7 @@ test "watching only adds rows, and each family has the watched machine's true co
   for section in text.split_text("\nFamily ").list()[1..] {
     members = wafers.map(one => one.name).filter(one => section.words().has(one))
     shared = members.count(one => visitors.has(one))
-    own_rows = printed_rows(section).filter(words => words.has(name))
+    own_rows = suspect_rows(section).filter(words => words.has(name))
     expect own_rows.map(words => words.filter(word => word.has('/'))[..2].join(" "))
       == ["{shared}/{members.size} {visitors.size - shared}/{30 - members.size}"]
   }

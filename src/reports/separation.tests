@@ -1,30 +1,20 @@
-// Reports on batches whose scars meet or overlap. The whole ones are as the owner gave them.
-import ./helpers { batch_with, dies_of }
-import ./report { Options, report }
-import ./wafer { Die, Grid, Wafer }
+// Reports on batches whose scars meet or overlap, and have to be kept apart.
+import server/scenarios
+import /src/helpers { dies_of }
+import /src/wafer { Grid }
+import ./whole { numbered, report_on }
 
-// Wafers with one route and one map. They're numbered, unless there's just one.
-fn alike(count: Size, name: Str, route: Str, dies: [Die]) -> List<Wafer> {
-  List.filled_by(count, at => Wafer {
-    name: if count == 1 { copy name } else { "{name}{at + 1}" },
-    machines: route.words().map(word => copy word),
-    dies,
-  })
-}
-
-fn report_on(width: Size, wafers: [Wafer], min_size: Size = 3) -> Text {
-  grid = Grid { width, height: wafers[0].dies.size / width }
-  report(batch_with(grid, wafers), Options { min_size, details: false })
-}
-
-test "--min-size hides two small families, and doesn't join them by a wafer that's in both" {
+test "--min-size hides two small families, and doesn't join them by a wafer that's in both"
+    with scenarios {
   blank = "............"
-  wafers = alike(4, "A", "CVD-1", dies_of("XXXX........".repeat(3) + blank.repeat(5)))
-    + alike(4, "B", "CMP-2", dies_of("........XXXX".repeat(3) + blank.repeat(5)))
-    + alike(1, "AB", "CVD-1 CMP-2", dies_of("XXXX....XXXX".repeat(3) + blank.repeat(5)))
-    + alike(6, "C", "ETCH-3", dies_of(blank.repeat(6) + ".XXXXXXXXXX." + blank))
+  wafers = numbered("A", runs: [(4, "CVD-1", dies_of("XXXX........".repeat(3) + blank.repeat(5)))])
+    + numbered("B", runs: [(4, "CMP-2", dies_of("........XXXX".repeat(3) + blank.repeat(5)))])
+    + numbered("AB", runs: [
+      (1, "CVD-1 CMP-2", dies_of("XXXX....XXXX".repeat(3) + blank.repeat(5))),
+    ])
+    + numbered("C", runs: [(6, "ETCH-3", dies_of(blank.repeat(6) + ".XXXXXXXXXX." + blank))])
 
-  expect report_on(12, wafers, min_size: 6) == """
+  expect report_on(Grid { width: 12, height: 8 }, wafers, "--min-size 6") == """
     15 wafers on a 12 x 8 grid.
     1 family, and 9 wafers in no family.
     Failure rate in the pictures:  . under 15%  :: 15%+  xx 35%+  ## 60%+
@@ -48,14 +38,14 @@ test "--min-size hides two small families, and doesn't join them by a wafer that
     """
 }
 
-test "wafers with edge loss and a larger scar are in the edge's family too" {
+test "wafers with edge loss and a larger scar are in the edge's family too" with scenarios {
   (edge, blank) = (".XXXXXXXXXXXXXX.", "................")
   block = blank.repeat(2) + "..XXXXXXXXXXXX..".repeat(10) + blank.repeat(3)
-  wafers = alike(4, "D", "CVD-1", dies_of(edge + block))
-    + alike(8, "E", "CVD-2", dies_of(edge + blank.repeat(15)))
+  wafers = numbered("D", runs: [(4, "CVD-1", dies_of(edge + block))])
+    + numbered("E", runs: [(8, "CVD-2", dies_of(edge + blank.repeat(15)))])
 
-  expect report_on(16, wafers).contains("Family 2: 4 wafers")
-  expect report_on(16, wafers, min_size: 5) == """
+  expect report_on(Grid { width: 16, height: 16 }, wafers).contains("Family 2: 4 wafers")
+  expect report_on(Grid { width: 16, height: 16 }, wafers, "--min-size 5") == """
     12 wafers on a 16 x 16 grid.
     1 family, and 0 wafers in no family.
     Failure rate in the pictures:  . under 15%  :: 15%+  xx 35%+  ## 60%+
@@ -86,7 +76,7 @@ test "wafers with edge loss and a larger scar are in the edge's family too" {
     """
 }
 
-test "a straight scratch that runs along a curved one isn't in its family" {
+test "a straight scratch that runs along a curved one isn't in its family" with scenarios {
   curved = dies_of("""
     ...........XXX
     .........XXX..
@@ -104,11 +94,11 @@ test "a straight scratch that runs along a curved one isn't in its family" {
     ..XX..........
     """)
 
-  wafers = alike(6, "C", "CMP-2 ROBOT-1", curved)
-    + alike(3, "S", "CMP-1 ROBOT-4", dies_of("..XX..........".repeat(14)))
-    + alike(5, "G", "CMP-1 ROBOT-1", dies_of(".".repeat(14 * 14)))
+  wafers = numbered("C", runs: [(6, "CMP-2 ROBOT-1", curved)])
+    + numbered("S", runs: [(3, "CMP-1 ROBOT-4", dies_of("..XX..........".repeat(14)))])
+    + numbered("G", runs: [(5, "CMP-1 ROBOT-1", dies_of(".".repeat(14 * 14)))])
 
-  expect report_on(14, wafers) == """
+  expect report_on(Grid { width: 14, height: 14 }, wafers) == """
     14 wafers on a 14 x 14 grid.
     2 families, and 5 wafers in no family.
     Failure rate in the pictures:  . under 15%  :: 15%+  xx 35%+  ## 60%+
@@ -160,24 +150,30 @@ test "a straight scratch that runs along a curved one isn't in its family" {
     """
 }
 
-test "a wafer with two scars doesn't join two wafers that have none in common" {
+test "a wafer with two scars doesn't join two wafers that have none in common" with scenarios {
   (scar, blank) = ("X".repeat(10), ".".repeat(10))
-  wafers = alike(1, "A", "M", dies_of(scar + blank + blank + blank))
-    + alike(1, "B", "M", dies_of(blank + blank + blank + scar))
-    + alike(1, "AB", "M", dies_of(scar + blank + blank + scar))
+  wafers = numbered("A", runs: [(1, "M", dies_of(scar + blank + blank + blank))])
+    + numbered("B", runs: [(1, "M", dies_of(blank + blank + blank + scar))])
+    + numbered("AB", runs: [(1, "M", dies_of(scar + blank + blank + scar))])
 
-  expect report_on(40, wafers)
+  expect report_on(Grid { width: 40, height: 1 }, wafers)
     == "3 wafers on a 40 x 1 grid.\n0 families, and 3 wafers in no family.\n"
 }
 
-test "a wafer with edge loss and two more scars is in all three families" {
+test "a wafer with edge loss and two more scars is in all three families" with scenarios {
   (edge, blank) = (".XXXXXXXXXXXXXX.", "................")
   (block, dash) = ("..XXXXXXXXXXXX..".repeat(10), ".....XXXXX......")
-  wafers = alike(4, "D", "M", dies_of(edge + blank.repeat(2) + block + blank.repeat(3)))
-    + alike(1, "DF", "M", dies_of(edge + blank.repeat(2) + block + blank.repeat(2) + dash))
-    + alike(12, "E", "M", dies_of(edge + blank.repeat(15)))
-    + alike(3, "F", "M", dies_of(edge + blank.repeat(14) + dash))
+  wafers = numbered("D", runs: [
+    (4, "M", dies_of(edge + blank.repeat(2) + block + blank.repeat(3))),
+  ])
+    + numbered("DF", runs: [
+      (1, "M", dies_of(edge + blank.repeat(2) + block + blank.repeat(2) + dash)),
+    ])
+    + numbered("E", runs: [(12, "M", dies_of(edge + blank.repeat(15)))])
+    + numbered("F", runs: [(3, "M", dies_of(edge + blank.repeat(14) + dash))])
 
-  headings = report_on(16, wafers).lines().filter(line => line.starts_with("Family"))
+  headings = report_on(Grid { width: 16, height: 16 }, wafers)
+    .lines()
+    .filter(line => line.starts_with("Family"))
   expect headings.map(line => line.words().list()[2]) == ["20", "5", "4"]
 }
