@@ -2,7 +2,7 @@
 import server/scenarios
 import /src/helpers { dies_of }
 import /src/wafer { Die, Grid, Wafer }
-import ./whole { numbered, report_on, whole_report }
+import ./whole { blot, numbered, report_on, small_grid, whole_report }
 
 const grid = Grid { width: 6, height: 5 }
 const scar = dies_of("XX.... XXX... .XXX.. ...... ......")
@@ -94,4 +94,22 @@ test "a tie keeps the cut, though it's between two machines" with scenarios {
   wafers =
     scarred_lots(5, [("ETCH-3 CMP-2", [5, 5, 5, 5]), ("ETCH-3", [1, 1]), ("ETCH-1", [0, 0, 0, 0])])
   expect report_on(grid, wafers).contains("Hit lots: A(5/5) B(5/5) C(5/5) D(5/5)\n")
+}
+
+test "watching the machine that lost a tie doesn't move the cut" with scenarios {
+  routes: List<(Text, List<Int>)> = [
+    ("ETCH-3 CMP-2", [5, 5, 5, 5]),
+    ("ETCH-3", [1, 1]),
+    ("ETCH-1", [0, 0, 0, 0]),
+  ]
+  expect report_on(small_grid, scarred_lots(5, routes, blot), "--watch ETCH-3")
+    == whole_report("50 wafers in 10 lots", members: 22, others: 28, findings: """
+        Suspect  This family  Other wafers  Hit lots  Other lots  Across  Within  Evidence
+        CMP-2     20/22  91%     0/28   0%       4/4         0/6  4.8e-3       -  strong
+        ETCH-3    22/22 100%     8/28  29%       4/4         2/6  7.1e-2       -  none
+
+        Hit lots: A(5/5) B(5/5) C(5/5) D(5/5)
+
+        Wafers: A1 A2 A3 A4 A5 B1 B2 B3 B4 B5 C1 C2 C3 C4 C5 D1 D2 D3 D4 D5 E1 F1
+      """)
 }

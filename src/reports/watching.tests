@@ -7,11 +7,8 @@ import ./whole { blot, find, numbered, report_on, small_grid, spotless, text_of,
 const rim = dies_of("...... ....XX .....X X....X XX...X XXXXXX")
 const untested = List.filled(small_grid.size(), Die.untested)
 
-fn never_visited(name: Str) -> CommandResult {
-  CommandResult {
-    exit_code: 2,
-    stderr: "scars: can't watch \"{name}\": no tested wafer visited it\n",
-  }
+fn refused(name: Str, reason: Str = "no tested wafer visited it") -> CommandResult {
+  CommandResult { exit_code: 2, stderr: "scars: can't watch \"{name}\": {reason}\n" }
 }
 
 fn thirteen_wafers() -> List<Wafer> {
@@ -63,6 +60,27 @@ test "the line about --top goes once every suspect is shown" with scenarios {
         CVD-1       5/5 100%      1/8  13%  4.7e-3  strong
 
         Wafers: W01 W02 W03 W04 W05
+      """)
+}
+
+// Every wafer was cleaned, and each polisher has its own scrubber.
+fn wafers_with_twins() -> List<Wafer> {
+  numbered("A", runs: [(4, "CLEAN-1 ETCH-1 CMP-2 SCRUB-2", blot)])
+    + numbered("B", runs: [(1, "CLEAN-1 ETCH-1 SCRUB-1 CMP-1", blot)])
+    + numbered("C", runs: [(3, "CLEAN-1 ETCH-2 SCRUB-2 CMP-2", spotless)])
+    + numbered("D", runs: [(4, "CLEAN-1 ETCH-3 CMP-1 SCRUB-1", spotless)])
+}
+
+test "watched twins share one row, where the first of them was named" with scenarios {
+  options = "--watch SCRUB-1 --watch ETCH-2 --watch CMP-1"
+  expect report_on(small_grid, wafers_with_twins(), options)
+    == whole_report("12 wafers", members: 5, others: 7, findings: """
+        Suspect          This family  Other wafers  Chance  Evidence
+        ETCH-1              5/5 100%      0/7   0%  1.3e-3  strong
+        CMP-1 = SCRUB-1     1/5  20%      4/7  57%  9.7e-1  none
+        ETCH-2              0/5   0%      3/7  43%   1.0e0  none
+
+        Wafers: A1 A2 A3 A4 B1
       """)
 }
 
@@ -151,7 +169,7 @@ test "a family of every wafer has no percentage of other wafers" with scenarios 
 
 test "a name in the wrong case is refused" with scenarios {
   expect find("--watch ETCH-1 --watch etch-2", [text_of(small_grid, thirteen_wafers())])
-    == never_visited("etch-2")
+    == refused("etch-2")
 }
 
 test "a machine that only an untested wafer visited is refused, even with no family"
@@ -161,5 +179,10 @@ test "a machine that only an untested wafer visited is refused, even with no fam
     (1, "ETCH-2", spotless),
     (1, "ETCH-1 PROBE-9", untested),
   ])
-  expect find("--watch PROBE-9", [text_of(small_grid, wafers)]) == never_visited("PROBE-9")
+  expect find("--watch PROBE-9", [text_of(small_grid, wafers)]) == refused("PROBE-9")
+}
+
+test "a machine that every wafer visited is refused, even after a good name" with scenarios {
+  expect find("--watch ETCH-1 --watch CLEAN-1", [text_of(small_grid, wafers_with_twins())])
+    == refused("CLEAN-1", "every tested wafer visited it, so it can't be a suspect")
 }
