@@ -1,18 +1,13 @@
 #!/bin/sh
 # Judges 50,000 wafers in lots of 25, with 200 steps, a tenth of them split among chambers.
 set -eu
+. "$(dirname "$0")/helpers.sh"
 
-stet build "$(dirname "$0")/../bench/load.stet" -o "$PWD/load" > log 2>&1 || {
-  cat log
-  exit 1
-}
-
-first_suspects() { awk '$1 == "Suspect" { getline; print $1 }' "$1" | sort -u; }
-
+build bench/load.stet
 ./load 50000 0 lots > in
 timeout 60 "$PROGRAM" find in > out
 grep -q '^50,000 wafers in 2,000 lots ' out
-first_suspects out > culprits
+first_suspect_names out | uniq > culprits
 printf 'S020-M1\nS060-M1\nS100-M1.A\nS140-M1\nS180-M1\n' | diff - culprits
 
 # The chamber's chance within lots is far too small for a float.

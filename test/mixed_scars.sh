@@ -1,13 +1,12 @@
 #!/bin/sh
 # Invented batches in which different scars meet on a wafer, or look alike.
 set -eu
+. "$(dirname "$0")/helpers.sh"
 
-# Takes the options of `invent` and of `find`, and each family's first suspect with its share of the
-# family, as in ETCH-3:20/20. Those are sorted by name.
+# Takes the options of `invent` and of `find`, and what `first_suspects` should print, on one line.
 expect_families() {
   "$PROGRAM" invent $1 | "$PROGRAM" find $2 > out
-  found=$(awk '$1 == "No" { print "none" }
-    $1 == "Suspect" { getline; print $1 ":" ($2 == "=" ? $4 : $2) }' out | sort | xargs)
+  found=$(first_suspects out | xargs)
   [ "$found" = "$3" ] || { echo "invent $1 | find $2: expected '$3', but got '$found'"; exit 1; }
 }
 

@@ -2,10 +2,7 @@
 # Runs check/plain_answers.stet. As a script of its own it wouldn't be optimized, and so would be 20
 # times slower, and wouldn't use the processor's vector instructions.
 set -eu
+. "$(dirname "$0")/helpers.sh"
 
-stet build "$(dirname "$0")/../check/plain_answers.stet" -o "$PWD/plain_answers" > log 2>&1 || {
-  cat log
-  exit 1
-}
-
+build check/plain_answers.stet
 ./plain_answers

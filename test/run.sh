@@ -1,6 +1,7 @@
 #!/bin/sh
 # Tests the output and exit codes of the built program, $PROGRAM. It runs in an empty folder.
 set -eu
+. "$(dirname "$0")/helpers.sh"
 
 # Runs a command, saves what it prints in the files out and err, and checks its exit code.
 expect_exit() {
@@ -20,7 +21,7 @@ expect_text() {
 
 # Checks the first suspect of each family in the last report.
 expect_culprits() {
-  found=$(awk '$1 == "Suspect" { getline; print $1 }' out | sort | tr '\n' ' ')
+  found=$(first_suspect_names out | tr '\n' ' ')
   [ "$found" = "$1 " ] || { echo "expected the culprits $1, but got $found"; exit 1; }
 }
 
