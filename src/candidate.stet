@@ -6,7 +6,7 @@ import ./matching { Match, Matcher }
 import ./rotation { Rotation }
 import ./wafer { Die }
 
-// A pattern, the positions of its failures, and wafers that match it.
+// A pattern, the positions of its failures, and every wafer that matches it.
 pub data Candidate { pattern: List<Die>, failures: List<u32>, matches: List<Match> }
 
 pub spec fn Candidate.is_right(self, matcher: Matcher) -> Bool {

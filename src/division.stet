@@ -4,32 +4,34 @@
 // both, and a curved scratch gathers straight ones that run along it for a way.
 import parallel
 import ./batch { Batch }
-import ./candidate { Candidate, coverage, lacks, recounted, shared_scar }
+import ./candidate { coverage, lacks, recounted, shared_scar }
 import ./frame { Frame }
 import ./matching { Match, Matcher }
 import ./remainder { flag_around }
+import ./roster { Cluster }
 import ./wafer { Die }
 
 // The wafers that leave have the first scar, and the second is that of the members that lack it.
 pub data Division { leavers: List<Size>, new_scar: List<Die>, kept_scar: List<Die> }
 
-// Returns the first candidate that divides, starting at index `from`. Its members don't include the
+// Returns the first cluster that divides, starting at index `from`. Its members don't include the
 // wafers that have left a family before.
 pub fn first_division(
   batch: Batch,
   matcher: Matcher,
-  candidates: [Candidate],
-  memberships: [List<Match>],
+  clusters: [Cluster],
   from: Size,
   leavers: Set<Size>,
   min_size: Int,
 ) -> (Size, Division)? {
-  staying = memberships[from..].map(members => members.filter(one => not leavers.has(one.wafer)))
+  staying =
+    clusters[from..].map(cluster => cluster.members.filter(one => not leavers.has(one.wafer)))
   at = from + try parallel.find_where(List.filled_by(staying.size, index => index), index => {
-    divide(batch, matcher, candidates[from + index].pattern, staying[index], min_size) is not none
+    divide(batch, matcher, clusters[from + index].candidate.pattern, staying[index], min_size)
+      is not none
   })
 
-  (at, try divide(batch, matcher, candidates[at].pattern, staying[at - from], min_size))
+  (at, try divide(batch, matcher, clusters[at].candidate.pattern, staying[at - from], min_size))
 }
 
 // The members are in the wafers' order.

@@ -16,17 +16,13 @@ import ./matching { Match, Matcher }
 import ./overlap { pair_count }
 import ./purity { purer_patterns }
 import ./remainder { Scar, is_near, remainder }
+import ./roster { Cluster, Revision, Roster, starts_alike }
 import ./rotation { Rotation }
 import ./seeds { Seeds }
 import ./wafer { Die, Grid }
 
 // In the composite, each member is turned back to line up with the family's pattern.
 pub data Family { members: List<Match>, composite: Composite }
-
-// A candidate's match with a wafer, by its index among the candidate's matches.
-data Offer { wafer: u32, candidate: u32, at: u32, is_taken: Bool = false }
-
-fn Offer.found(self, candidates: [Candidate]) -> Match { candidates[@candidate].matches[@at] }
 
 // A higher `min_size` only hides families. If the search passed over a small family's scar, a wafer
 // that has it and another could gather the wafers of both.
@@ -58,11 +54,11 @@ spec fn all_match(
   pattern: [Die],
   batch: Batch,
   matcher: Matcher,
-  first: [Candidate],
+  first: [Cluster],
 ) -> Bool {
   every member in members {
     member.wafer < batch.wafers.size
-      and ((first.any(family => family.pattern == pattern and family.matches.has(member))
+      and ((first.any(family => family.candidate.pattern == pattern and family.members.has(member))
           and is_match_on(batch.maps()[member.wafer], member, pattern, matcher))
         or is_match_on(
           left_of(batch, matcher.rotations, first, member.wafer),
@@ -77,7 +73,7 @@ spec fn all_match(
 pub fn find_families(batch: Batch, take matcher: Matcher, min_size: Int) -> List<Family> {
   proved require matcher.maps == batch.maps() and matcher.layout.outline() == batch.outline
   claim every family in result { family.members.size >= min_size }
-  claim any first: List<Candidate> {
+  claim any first: List<Cluster> {
     every family in result {
       any pattern: List<Die> {
         all_match(family.members, pattern, batch, old matcher, first)
@@ -97,12 +93,12 @@ pub fn find_families(batch: Batch, take matcher: Matcher, min_size: Int) -> List
 fn look_again(
   batch: Batch,
   take matcher: Matcher,
-  first: [Candidate],
+  first: [Cluster],
   min_size: Int,
 ) -> List<Family> {
   proved require matcher.maps == batch.maps() and matcher.layout.outline() == batch.outline
   proved require every family in first {
-    family.is_right(matcher) and family.matches.size >= min_size
+    family.is_right(matcher) and family.members.size >= min_size
   }
 
   claim every family in result { family.members.size >= min_size }
@@ -110,7 +106,7 @@ fn look_again(
   // No wafer is taken out of a family, or given other counts.
   claim every earlier in first {
     any family in result {
-      every member in earlier.matches { family.members.has(member) }
+      every member in earlier.members { family.members.has(member) }
     }
   }
 
@@ -126,7 +122,7 @@ fn look_again(
   second = look(rest, rest_matcher, first, min_size)
   var memberships = merged(first, second)
   prove every at, members in memberships {
-    all_match(members, second[at].pattern, batch, old matcher, first)
+    all_match(members, second[at].candidate.pattern, batch, old matcher, first)
   } by {
     are_matches(second[at], rest_matcher)
     if at < first.size { are_matches(first[at], old matcher) }
@@ -140,8 +136,8 @@ fn look_again(
   })
 }
 
-fn set_aside(batch: Batch, rotations: [Rotation], families: [Candidate]) -> Batch {
-  proved require every family in families { family.lists_failures() }
+fn set_aside(batch: Batch, rotations: [Rotation], families: [Cluster]) -> Batch {
+  proved require every family in families { family.candidate.lists_failures() }
   claim result.outline == batch.outline and result.wafers.size == batch.wafers.size
   claim every wafer in 0..batch.wafers.size {
     result.maps()[wafer] == left_of(batch, rotations, families, wafer)
@@ -150,24 +146,24 @@ fn set_aside(batch: Batch, rotations: [Rotation], families: [Candidate]) -> Batc
   remainder(
     batch,
     rotations,
-    families.map(family => family.failures),
+    families.map(family => family.candidate.failures),
     scars_of(families, batch.wafers.size),
   )
 }
 
 // Returns the scars that each wafer is known to have.
-fn scars_of(families: [Candidate], wafer_count: Size) -> List<List<Scar>> {
+fn scars_of(families: [Cluster], wafer_count: Size) -> List<List<Scar>> {
   claim result.size == wafer_count
   claim every wafer, own in result {
     every scar in own {
-      scar.family < families.size and any member in families[scar.family].matches {
+      scar.family < families.size and any member in families[scar.family].members {
         member.wafer == wafer and member.rotation == scar.rotation
       }
     }
   }
 
   claim every at, family in families {
-    every member in family.matches {
+    every member in family.members {
       member.wafer < wafer_count and any scar in result[member.wafer] {
         scar.family == at and scar.rotation == member.rotation
       }
@@ -176,7 +172,7 @@ fn scars_of(families: [Candidate], wafer_count: Size) -> List<List<Scar>> {
 
   var scars = List.filled(wafer_count, List<Scar>())
   for at, family in families {
-    for member in family.matches {
+    for member in family.members {
       scars[member.wafer].push(Scar { family: u32(at), rotation: u32(member.rotation) })
     }
   }
@@ -186,12 +182,12 @@ fn scars_of(families: [Candidate], wafer_count: Size) -> List<List<Scar>> {
 
 // Returns the members of the first look's families with any who join them, and then of the new
 // ones.
-fn merged(first: [Candidate], second: [Candidate]) -> List<List<Match>> {
+fn merged(first: [Cluster], second: [Cluster]) -> List<List<Match>> {
   List.filled_by(second.size, at => {
     if at < first.size {
-      joined(first[at].matches, second[at].matches)
+      joined(first[at].members, second[at].members)
     } else {
-      copy second[at].matches
+      copy second[at].members
     }
   })
 }
@@ -208,77 +204,55 @@ fn joined(members: [Match], later: [Match]) -> List<Match> {
 }
 
 // Returns the earlier families' patterns and then the new ones, each with its members in this look.
-fn look(batch: Batch, matcher: Matcher, earlier: [Candidate], min_size: Int) -> List<Candidate> {
+fn look(batch: Batch, matcher: Matcher, earlier: [Cluster], min_size: Int) -> List<Cluster> {
   claim every family in result { family.is_right(matcher) }
   claim result.size >= earlier.size and every at, family in result {
     if at < earlier.size {
-      family.pattern == earlier[at].pattern
+      family.candidate.pattern == earlier[at].candidate.pattern
     } else {
-      family.matches.size >= min_size
+      family.members.size >= min_size
     }
   }
 
-  var candidates = earlier.map(family => Candidate(matcher, family.pattern))
+  var candidates = earlier.map(family => Candidate(matcher, family.candidate.pattern))
   add_candidates(edit candidates, batch, matcher, min_size)
-  var memberships = settle_members(candidates, batch, matcher)
-  separate_scars(edit candidates, edit memberships, earlier.size, batch, matcher, min_size)
+  var roster = Roster(batch, matcher, candidates)
+  separate_scars(edit roster, earlier.size, batch, matcher, min_size)
 
-  // The wafers of a new candidate that ends up too small go back to the others that they match.
-  while memberships[earlier.size..].find_last_where(members => members.size < min_size)
+  // The wafers of a new cluster that ends up too small go back to the others that they match.
+  while roster.clusters[earlier.size..].find_last_where(one => one.members.size < min_size)
       is some(at) {
-    invariant every candidate in candidates { candidate.is_right(matcher) }
-    invariant are_drawn_from(memberships, candidates)
-    invariant candidates.size >= earlier.size
-      and every index, family in earlier { candidates[index].pattern == family.pattern }
-    decreases candidates.size
+    invariant roster.is_right(matcher) and starts_alike(roster.clusters, earlier, earlier.size)
+    decreases roster.clusters.size
 
-    _ = candidates.remove(earlier.size + at)
-    memberships = settle_members(candidates, batch, matcher)
+    roster.remove(batch, matcher, earlier.size + at)
   }
 
-  with_members(candidates, memberships)
+  roster.finish()
 }
 
-fn with_members(candidates: [Candidate], memberships: [List<Match>]) -> List<Candidate> {
-  List.filled_by(candidates.size, at => Candidate { ..candidates[at], matches: memberships[at] })
-}
-
-// Revises the candidates until each has one scar, and keeps their members settled. The patterns
-// before `start` are from an earlier look, and stay as they are.
-fn separate_scars(
-  edit candidates: List<Candidate>,
-  edit memberships: List<List<Match>>,
-  start: Size,
-  batch: Batch,
-  matcher: Matcher,
-  min_size: Int,
-) {
-  proved require every candidate in candidates { candidate.is_right(matcher) }
-  proved require are_drawn_from(memberships, candidates) and start <= candidates.size
-  claim every candidate in candidates { candidate.is_right(matcher) }
-  claim are_drawn_from(memberships, candidates)
-  claim (old candidates)[..start].is_prefix_of(candidates)
+// Revises the clusters until each has one scar. The patterns before `start` are from an earlier
+// look, and stay as they are.
+fn separate_scars(edit roster: Roster, start: Size, batch: Batch, matcher: Matcher, min_size: Int) {
+  proved require roster.is_right(matcher) and start <= roster.clusters.size
+  claim roster.is_right(matcher) and starts_alike(roster.clusters, (old roster).clusters, start)
 
   // A wafer leaves a family only once, so the dividing ends.
   var leavers = Set<Size>()
   for _ in 0..max_rounds {
     var from = 0
-    while first_division(batch, matcher, candidates, memberships, from, leavers, min_size)
+    while first_division(batch, matcher, roster.clusters, from, leavers, min_size)
         is some((at, division)) {
-      if at >= start { candidates[at] = Candidate(matcher, division.kept_scar) }
-      candidates.push(Candidate(matcher, division.new_scar))
-      memberships = settle_members(candidates, batch, matcher)
+      var revisions: List<Revision> = [:add(division.new_scar)]
+      if at >= start { revisions.push(:replace(at, division.kept_scar)) }
+      roster.revise(batch, matcher, revisions)
       leavers.extend(division.leavers)
       from = at
     }
 
-    patterns = purer_patterns(batch, matcher, with_members(candidates, memberships), min_size)
-    if patterns[start..].all(pattern => pattern is none) { return }
-    for at in start..candidates.size {
-      if patterns[at] is some(pattern) { candidates[at] = Candidate(matcher, pattern) }
-    }
-
-    memberships = settle_members(candidates, batch, matcher)
+    revisions = purer_patterns(batch, matcher, roster.clusters, start, min_size)
+    if revisions.is_empty() { return }
+    roster.revise(batch, matcher, revisions)
   }
 }
 
@@ -321,62 +295,4 @@ fn add_candidates(edit candidates: List<Candidate>, batch: Batch, matcher: Match
 
 fn count_unplaced(candidate: Candidate, is_placed: [Bool]) -> Size {
   candidate.matches.count(found => not is_placed[found.wafer])
-}
-
-spec fn are_drawn_from(memberships: [List<Match>], candidates: [Candidate]) -> Bool {
-  memberships.size == candidates.size and every at, members in memberships {
-    every member in members { candidates[at].matches.has(member) }
-  }
-}
-
-// Returns the members of each candidate, in the wafers' order.
-fn settle_members(candidates: [Candidate], batch: Batch, matcher: Matcher) -> List<List<Match>> {
-  claim are_drawn_from(result, candidates)
-
-  var offers = List<Offer>()
-  for candidate, one in candidates {
-    for at, found in one.matches {
-      offers.push(Offer { wafer: u32(found.wafer), candidate: u32(candidate), at: u32(at) })
-    }
-  }
-
-  offers.sort_by_int(offer => offer.wafer)
-  var bounds: List<Int> = [0]
-  for to_one_wafer in offers.chunks_by(offer => offer.wafer) {
-    bounds.push(bounds[bounds.size - 1] + to_one_wafer.size)
-  }
-
-  parallel.parts(edit offers, bounds, (_, edit to_one_wafer) => {
-    settle_wafer(edit to_one_wafer, candidates, batch, matcher)
-  })
-
-  var memberships = candidates.map(_ => List<Match>())
-  for offer in offers {
-    if offer.is_taken { memberships[offer.candidate].push(offer.found(candidates)) }
-  }
-
-  memberships
-}
-
-// A wafer belongs to the candidate that it matches best. It belongs to another only if it also
-// matches that away from the scars that it's known to have. Otherwise two scratches that partly
-// coincide would trade wafers, and then suspects.
-fn settle_wafer(edit offers: [Offer], candidates: [Candidate], batch: Batch, matcher: Matcher) {
-  offers.sort_by(offer => -offer.found(candidates).overlap.score())
-  offers[0].is_taken = true
-  for next in 1..offers.size {
-    offer = offers[next]
-    turn = matcher.rotations[offer.found(candidates).rotation]
-    var pattern = turn.apply(candidates[offer.candidate].pattern)
-    for known in offers[..next] {
-      if not known.is_taken { continue }
-      targets = matcher.rotations[known.found(candidates).rotation].targets
-      for position in candidates[known.candidate].failures {
-        if targets[position] is some(target) { pattern[target] = :untested }
-      }
-    }
-
-    overlap = batch.wafers[offer.wafer].map.overlap_with(pattern, batch.outline)
-    offers[next].is_taken = matcher.rule.is_match(overlap)
-  }
 }

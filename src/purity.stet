@@ -4,41 +4,50 @@
 // all have too. The ring's family would then explain their edges, and keep them out of the edge's.
 import parallel
 import ./batch { Batch }
-import ./candidate { Candidate, coverage, lacks, recounted, shared_scar }
+import ./candidate { coverage, lacks, recounted, shared_scar }
 import ./matching { Match, Matcher }
 import ./remainder { flag_around }
+import ./roster { Cluster, Revision }
 import ./rotation { Rotation }
 import ./wafer { Die, Grid }
 
 // Only so many of the largest families are looked for in the others, since there may be thousands.
 const max_others = 100
 
-// Each family lists just its members. Returns a pattern with one scar fewer for each that needs
-// one.
+// Returns a pattern with one scar fewer for each family that needs one, from index `start` on.
 pub fn purer_patterns(
   batch: Batch,
   matcher: Matcher,
-  families: [Candidate],
+  families: [Cluster],
+  start: Size,
   min_size: Int,
-) -> List<List<Die>?> {
-  claim result.size == families.size
+) -> List<Revision> {
+  claim every revision in result { revision is :replace(at, _) and at >= start }
 
   largest = List
     .filled_by(families.size, at => at)
-    .filter(at => families[at].matches.size >= min_size)
-    .sorted_by(at => -families[at].matches.size)
+    .filter(at => families[at].members.size >= min_size)
+    .sorted_by(at => -families[at].members.size)
 
-  parallel.filled_by(families.size, at => {
+  patterns = parallel.filled_by(families.size - start, offset => {
+    at = start + offset
     family = families[at]
-    if family.matches.size < min_size { return none }
+    if family.members.size < min_size { return none }
     for other in largest.first_items(max_others) {
       if other == at { continue }
       pattern = without_other(batch, matcher, family, families[other], min_size) else continue
-      if pattern != family.pattern { return some(pattern) }
+      if pattern != family.candidate.pattern { return some(pattern) }
     }
 
     none
   })
+
+  var revisions = List<Revision>()
+  for offset, purer in patterns {
+    if purer is some(pattern) { revisions.push(:replace(start + offset, pattern)) }
+  }
+
+  revisions
 }
 
 // Returns the family's pattern without the other's scar, or none if it hasn't taken that in. It's
@@ -46,36 +55,36 @@ pub fn purer_patterns(
 fn without_other(
   batch: Batch,
   matcher: Matcher,
-  family: Candidate,
-  other: Candidate,
+  family: Cluster,
+  other: Cluster,
   min_size: Int,
 ) -> List<Die>? {
   // Stacking turned maps can leave failures off the wafer, which are no part of a scar.
-  own = family.failures.filter(at => batch.outline[at])
-  theirs = other.failures.filter(at => batch.outline[at])
-  turn = try matcher.rotations.max_by(turn => count_shared(family.pattern, theirs, turn))
-  shared = count_shared(family.pattern, theirs, turn)
+  own = family.candidate.failures.filter(at => batch.outline[at])
+  theirs = other.candidate.failures.filter(at => batch.outline[at])
+  turn = try matcher.rotations.max_by(turn => count_shared(family.candidate.pattern, theirs, turn))
+  shared = count_shared(family.candidate.pattern, theirs, turn)
   if 10 * shared < theirs.size { return none }
 
-  scar = turn.apply(other.pattern)
-  rest = away_from(batch.grid, family.pattern, scar)
-  beyond_rest = away_from(batch.grid, family.pattern, rest)
+  scar = turn.apply(other.candidate.pattern)
+  rest = away_from(batch.grid, family.candidate.pattern, scar)
+  beyond_rest = away_from(batch.grid, family.candidate.pattern, rest)
 
   // A scar that touches the rest may be just a piece of a larger one, as an arc is of a ring.
   is_apart = own.all(at => rest[at] is :failed or beyond_rest[at] is :failed)
-  is_separate = is_apart or other.matches.size > family.matches.size
+  is_separate = is_apart or other.members.size > family.members.size
   is_mostly_shared = 3 * shared >= 2 * theirs.size
   if not is_separate and not is_mostly_shared { return none }
 
-  counts = recounted(batch, matcher, family.matches, scar)
-  usual = coverage(other.matches)
-  known = Set.of(other.matches.map(member => member.wafer))
+  counts = recounted(batch, matcher, family.members, scar)
+  usual = coverage(other.members)
+  known = Set.of(other.members.map(member => member.wafer))
   having = counts.filter(one => not lacks(one, usual))
   if not having.is_empty() and having.all(one => known.has(one.wafer)) { return none }
   if coverage(counts) >= 0.9 * usual {
     are_two_scars = is_separate
-      and most_match(batch, matcher, family.matches, rest)
-      and most_match(batch, matcher, family.matches, away_from(batch.grid, scar, rest))
+      and most_match(batch, matcher, family.members, rest)
+      and most_match(batch, matcher, family.members, away_from(batch.grid, scar, rest))
 
     return if are_two_scars { rest } else { none }
   }
@@ -85,9 +94,9 @@ fn without_other(
   pure = counts.filter(one => lacks(one, usual))
   if not is_mostly_shared or pure.size < min_size { return none }
 
-  var pattern = copy family.pattern
+  var pattern = copy family.candidate.pattern
   shown = shared_scar(batch, matcher, pattern, pure)
-  for at in family.failures { pattern[at] = shown[at] }
+  for at in family.candidate.failures { pattern[at] = shown[at] }
   pattern
 }
 

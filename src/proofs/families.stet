@@ -5,21 +5,23 @@ part of families
 spec fn is_set_aside(
   grid: Grid,
   rotations: [Rotation],
-  families: [Candidate],
+  families: [Cluster],
   wafer: Int,
   position: Int,
 ) -> Bool {
   any family in families {
-    any member in family.matches {
-      member.wafer == wafer and member.rotation < rotations.size and any at, die in family.pattern {
-        die is :failed and is_near(grid, rotations[member.rotation], at, position)
-      }
+    any member in family.members {
+      member.wafer == wafer
+        and member.rotation < rotations.size
+        and any at, die in family.candidate.pattern {
+          die is :failed and is_near(grid, rotations[member.rotation], at, position)
+        }
     }
   }
 }
 
 // The wafer's map for the second look.
-spec fn left_of(batch: Batch, rotations: [Rotation], families: [Candidate], wafer: Int) -> [Die] {
+spec fn left_of(batch: Batch, rotations: [Rotation], families: [Cluster], wafer: Int) -> [Die] {
   opaque
 
   require 0 <= wafer < batch.wafers.size
@@ -42,10 +44,10 @@ spec fn left_of(batch: Batch, rotations: [Rotation], families: [Candidate], wafe
   })
 }
 
-proof fn are_matches(family: Candidate, matcher: Matcher) {
+proof fn are_matches(family: Cluster, matcher: Matcher) {
   require family.is_right(matcher)
-  claim every member in family.matches {
+  claim every member in family.members {
     member.wafer < matcher.maps.size
-      and is_match_on(matcher.maps[member.wafer], member, family.pattern, matcher)
+      and is_match_on(matcher.maps[member.wafer], member, family.candidate.pattern, matcher)
   }
 }
