@@ -11,14 +11,13 @@ import parallel
 import ./batch { Batch }
 import ./candidate { Candidate, stack }
 import ./composite { Composite }
-import ./division { first_division }
 import ./matching { Match, Matcher }
 import ./overlap { pair_count }
-import ./purity { purer_patterns }
 import ./remainder { Scar, is_near, remainder }
-import ./roster { Cluster, Revision, Roster, starts_alike }
+import ./roster { Cluster, Roster, starts_alike }
 import ./rotation { Rotation }
-import ./seeds { Seeds }
+import ./separation { separate_scars }
+import ./starting { add_candidates }
 import ./wafer { Die, Grid }
 
 // In the composite, each member is turned back to line up with the family's pattern.
@@ -27,10 +26,6 @@ pub data Family { members: List<Match>, composite: Composite }
 // A higher `min_size` only hides families. If the search passed over a small family's scar, a wafer
 // that has it and another could gather the wafers of both.
 const usual_min_size = 3
-
-// A round divides the families that have two scars, and takes one other family's out of each
-// pattern.
-const max_rounds = 4
 
 // Where the pattern failed, the wafer's dies fail more often than where the pattern passed. So a
 // wafer isn't in a family just because it's clean, dead or loses many dies.
@@ -229,70 +224,4 @@ fn look(batch: Batch, matcher: Matcher, earlier: [Cluster], min_size: Int) -> Li
   }
 
   roster.finish()
-}
-
-// Revises the clusters until each has one scar. The patterns before `start` are from an earlier
-// look, and stay as they are.
-fn separate_scars(edit roster: Roster, start: Size, batch: Batch, matcher: Matcher, min_size: Int) {
-  proved require roster.is_right(matcher) and start <= roster.clusters.size
-  claim roster.is_right(matcher) and starts_alike(roster.clusters, (old roster).clusters, start)
-
-  // A wafer leaves a family only once, so the dividing ends.
-  var leavers = Set<Size>()
-  for _ in 0..max_rounds {
-    var from = 0
-    while first_division(batch, matcher, roster.clusters, from, leavers, min_size)
-        is some((at, division)) {
-      var revisions: List<Revision> = [:add(division.new_scar)]
-      if at >= start { revisions.push(:replace(at, division.kept_scar)) }
-      roster.revise(batch, matcher, revisions)
-      leavers.extend(division.leavers)
-      from = at
-    }
-
-    revisions = purer_patterns(batch, matcher, roster.clusters, start, min_size)
-    if revisions.is_empty() { return }
-    roster.revise(batch, matcher, revisions)
-  }
-}
-
-// Each new candidate has at least `min_size` wafers that no earlier one has, so that one scar isn't
-// found over and over.
-fn add_candidates(edit candidates: List<Candidate>, batch: Batch, matcher: Matcher, min_size: Int) {
-  proved require every candidate in candidates { candidate.is_right(matcher) }
-  claim every candidate in candidates { candidate.is_right(matcher) }
-  claim (old candidates).is_prefix_of(candidates)
-
-  var is_placed = List.filled(batch.wafers.size, false)
-  for candidate in candidates {
-    for found in candidate.matches { is_placed[found.wafer] = true }
-  }
-
-  var seeds = Seeds(batch, matcher, min_size)
-  seeds.drop_placed(is_placed)
-  while seeds.first() is some(seed) {
-    rough = Candidate(matcher, batch.dies(seed))
-    new_count = count_unplaced(rough, is_placed)
-
-    // Its count could only fall if it came later, so its exact place doesn't matter.
-    if new_count < min_size {
-      seeds.drop_first()
-      continue
-    }
-
-    if not seeds.confirm_first(batch, matcher) { continue }
-    seeds.drop_first()
-
-    // The stacked scar is cleaner than any one wafer, so it usually finds fainter members too.
-    refined = Candidate(matcher, stack(batch, matcher.rotations, rough.matches).scar())
-    best = if count_unplaced(refined, is_placed) >= new_count { refined } else { rough }
-
-    for found in best.matches { is_placed[found.wafer] = true }
-    seeds.drop_placed(is_placed)
-    candidates.push(best)
-  }
-}
-
-fn count_unplaced(candidate: Candidate, is_placed: [Bool]) -> Size {
-  candidate.matches.count(found => not is_placed[found.wafer])
 }
