@@ -18,6 +18,12 @@ pub spec fn Candidate.lists_failures(self) -> Bool {
     and every at, die in @pattern { die is not :failed or @failures.any(one => one == at) }
 }
 
+// The fewest wafers that the search takes for a family. It's `--min-size` up to this limit, above
+// which that option only hides families. If the search passed over a small family's scar, a wafer
+// that has it and another could gather the wafers of both.
+pub const max_quorum = 3
+pub type Quorum = Int where it <= max_quorum
+
 const wafers_per_stack = 256
 
 pub fn Candidate.new(matcher: Matcher, pattern: [Die]) -> Candidate {

@@ -4,7 +4,7 @@
 // both, and a curved scratch gathers straight ones that run along it for a way.
 import parallel
 import ./batch { Batch }
-import ./candidate { coverage, lacks, recounted, shared_scar }
+import ./candidate { Quorum, coverage, lacks, recounted, shared_scar }
 import ./frame { Frame }
 import ./matching { Match, Matcher }
 import ./remainder { flag_around }
@@ -22,16 +22,16 @@ pub fn first_division(
   clusters: [Cluster],
   from: Size,
   leavers: Set<Size>,
-  min_size: Int,
+  quorum: Quorum,
 ) -> (Size, Division)? {
   staying =
     clusters[from..].map(cluster => cluster.members.filter(one => not leavers.has(one.wafer)))
   at = from + try parallel.find_where(List.filled_by(staying.size, index => index), index => {
-    divide(batch, matcher, clusters[from + index].candidate.pattern, staying[index], min_size)
+    divide(batch, matcher, clusters[from + index].candidate.pattern, staying[index], quorum)
       is not none
   })
 
-  (at, try divide(batch, matcher, clusters[at].candidate.pattern, staying[at - from], min_size))
+  (at, try divide(batch, matcher, clusters[at].candidate.pattern, staying[at - from], quorum))
 }
 
 // The members are in the wafers' order.
@@ -40,7 +40,7 @@ fn divide(
   matcher: Matcher,
   pattern: [Die],
   members: [Match],
-  min_size: Int,
+  quorum: Quorum,
 ) -> Division? {
   odd_one = try members.min_by(member => coverage([member]))
   fullest = try members.max_by(member => coverage([member]))
@@ -51,7 +51,7 @@ fn divide(
   own = matcher.rotations[odd_one.rotation].undo(batch.dies(odd_one.wafer))
   part =
     List.filled_by(pattern.size, at => if pattern[at] is :failed { own[at] } else { pattern[at] })
-  fewest = min(min_size, members.size.ceil_div(4))
+  fewest = min(quorum, members.size.ceil_div(4))
   alike = preferring(matcher, part, members)
   if alike.size < fewest { return none }
 
@@ -68,7 +68,7 @@ fn divide(
 
   // A scar from very few wafers is partly noise, so it takes the clearer case to tell it apart.
   are_two = are_disjoint(new_scar, kept_scar)
-    or (min(leavers.size, others.size) >= min_size
+    or (min(leavers.size, others.size) >= quorum
       and are_unlike(batch, matcher, new_scar, kept_scar))
   if not are_two { return none }
   Division { leavers: leaving.keys(), new_scar, kept_scar }

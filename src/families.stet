@@ -9,7 +9,7 @@ part proofs/families
 
 import parallel
 import ./batch { Batch }
-import ./candidate { Candidate, stack }
+import ./candidate { Candidate, Quorum, max_quorum, stack }
 import ./composite { Composite }
 import ./matching { Match, Matcher }
 import ./overlap { pair_count }
@@ -22,10 +22,6 @@ import ./wafer { Die, Grid }
 
 // In the composite, each member is turned back to line up with the family's pattern.
 pub data Family { members: List<Match>, composite: Composite }
-
-// A higher `min_size` only hides families. If the search passed over a small family's scar, a wafer
-// that has it and another could gather the wafers of both.
-const usual_min_size = 3
 
 // Where the pattern failed, the wafer's dies fail more often than where the pattern passed. So a
 // wafer isn't in a family just because it's clean, dead or loses many dies.
@@ -76,10 +72,10 @@ pub fn find_families(batch: Batch, take matcher: Matcher, min_size: Int) -> List
     }
   }
 
-  sought_size = min(min_size, usual_min_size)
-  first = look(batch, matcher, [], sought_size)
+  quorum: Quorum = min(min_size, max_quorum)
+  first = look(batch, matcher, [], quorum)
   if first.is_empty() { return [] }
-  var families = look_again(batch, matcher, first, sought_size)
+  var families = look_again(batch, matcher, first, quorum)
   families.retain(family => family.members.size >= min_size)
   families
 }
@@ -89,14 +85,14 @@ fn look_again(
   batch: Batch,
   take matcher: Matcher,
   first: [Cluster],
-  min_size: Int,
+  quorum: Quorum,
 ) -> List<Family> {
   proved require matcher.maps == batch.maps() and matcher.layout.outline() == batch.outline
   proved require every family in first {
-    family.is_right(matcher) and family.members.size >= min_size
+    family.is_right(matcher) and family.members.size >= quorum
   }
 
-  claim every family in result { family.members.size >= min_size }
+  claim every family in result { family.members.size >= quorum }
 
   // No wafer is taken out of a family, or given other counts.
   claim every earlier in first {
@@ -114,7 +110,7 @@ fn look_again(
 
   rest = set_aside(batch, matcher.rotations, first)
   rest_matcher = matcher.over(rest)
-  second = look(rest, rest_matcher, first, min_size)
+  second = look(rest, rest_matcher, first, quorum)
   var memberships = merged(first, second)
   prove every at, members in memberships {
     all_match(members, second[at].candidate.pattern, batch, old matcher, first)
@@ -199,23 +195,23 @@ fn joined(members: [Match], later: [Match]) -> List<Match> {
 }
 
 // Returns the earlier families' patterns and then the new ones, each with its members in this look.
-fn look(batch: Batch, matcher: Matcher, earlier: [Cluster], min_size: Int) -> List<Cluster> {
+fn look(batch: Batch, matcher: Matcher, earlier: [Cluster], quorum: Quorum) -> List<Cluster> {
   claim every family in result { family.is_right(matcher) }
   claim result.size >= earlier.size and every at, family in result {
     if at < earlier.size {
       family.candidate.pattern == earlier[at].candidate.pattern
     } else {
-      family.members.size >= min_size
+      family.members.size >= quorum
     }
   }
 
   var candidates = earlier.map(family => Candidate(matcher, family.candidate.pattern))
-  add_candidates(edit candidates, batch, matcher, min_size)
+  add_candidates(edit candidates, batch, matcher, quorum)
   var roster = Roster(batch, matcher, candidates)
-  separate_scars(edit roster, earlier.size, batch, matcher, min_size)
+  separate_scars(edit roster, earlier.size, batch, matcher, quorum)
 
   // The wafers of a new cluster that ends up too small go back to the others that they match.
-  while roster.clusters[earlier.size..].find_last_where(one => one.members.size < min_size)
+  while roster.clusters[earlier.size..].find_last_where(one => one.members.size < quorum)
       is some(at) {
     invariant roster.is_right(matcher) and starts_alike(roster.clusters, earlier, earlier.size)
     decreases roster.clusters.size

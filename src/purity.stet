@@ -4,7 +4,7 @@
 // all have too. The ring's family would then explain their edges, and keep them out of the edge's.
 import parallel
 import ./batch { Batch }
-import ./candidate { coverage, lacks, recounted, shared_scar }
+import ./candidate { Quorum, coverage, lacks, recounted, shared_scar }
 import ./matching { Match, Matcher }
 import ./remainder { flag_around }
 import ./roster { Cluster, Revision }
@@ -20,22 +20,22 @@ pub fn purer_patterns(
   matcher: Matcher,
   families: [Cluster],
   start: Size,
-  min_size: Int,
+  quorum: Quorum,
 ) -> List<Revision> {
   claim every revision in result { revision is :replace(at, _) and at >= start }
 
   largest = List
     .filled_by(families.size, at => at)
-    .filter(at => families[at].members.size >= min_size)
+    .filter(at => families[at].members.size >= quorum)
     .sorted_by(at => -families[at].members.size)
 
   patterns = parallel.filled_by(families.size - start, offset => {
     at = start + offset
     family = families[at]
-    if family.members.size < min_size { return none }
+    if family.members.size < quorum { return none }
     for other in largest.first_items(max_others) {
       if other == at { continue }
-      pattern = without_other(batch, matcher, family, families[other], min_size) else continue
+      pattern = without_other(batch, matcher, family, families[other], quorum) else continue
       if pattern != family.candidate.pattern { return some(pattern) }
     }
 
@@ -57,7 +57,7 @@ fn without_other(
   matcher: Matcher,
   family: Cluster,
   other: Cluster,
-  min_size: Int,
+  quorum: Quorum,
 ) -> List<Die>? {
   // Stacking turned maps can leave failures off the wafer, which are no part of a scar.
   own = family.candidate.failures.filter(at => batch.outline[at])
@@ -92,7 +92,7 @@ fn without_other(
   // Where two scars cross, what's set aside would be left over on the wafers that have just one,
   // and make a family of its own. So those wafers show which failures to keep.
   pure = counts.filter(one => lacks(one, usual))
-  if not is_mostly_shared or pure.size < min_size { return none }
+  if not is_mostly_shared or pure.size < quorum { return none }
 
   var pattern = copy family.candidate.pattern
   shown = shared_scar(batch, matcher, pattern, pure)

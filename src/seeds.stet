@@ -4,6 +4,7 @@
 // out where the estimates leave in doubt which wafer starts the next family.
 import ./all_pairs { estimate_typicality }
 import ./batch { Batch }
+import ./candidate { Quorum }
 import ./matching { Matcher }
 import ./scores { tolerance }
 import ./typicality { exact_typicality }
@@ -19,10 +20,10 @@ pub type Seeds { waiting: List<Seed> }
 const max_long_shots = 32
 
 // Leaves out the wafers that match no other, or too few.
-pub fn Seeds.new(batch: Batch, matcher: Matcher, min_size: Int) -> Seeds {
+pub fn Seeds.new(batch: Batch, matcher: Matcher, quorum: Quorum) -> Seeds {
   estimates = estimate_typicality(batch, matcher)
-  long_shot_count = estimates.count(estimate => 0 < estimate.match_count < min_size - 1)
-  fewest_matches = if long_shot_count <= max_long_shots { 1 } else { min_size - 1 }
+  long_shot_count = estimates.count(estimate => 0 < estimate.match_count < quorum - 1)
+  fewest_matches = if long_shot_count <= max_long_shots { 1 } else { quorum - 1 }
   var waiting = List<Seed>()
   for wafer, estimate in reverse estimates {
     if estimate.match_count >= fewest_matches {

@@ -1,5 +1,6 @@
 // Keeps different scars apart, by dividing families and purifying their patterns in turn.
 import ./batch { Batch }
+import ./candidate { Quorum }
 import ./division { first_division }
 import ./matching { Matcher }
 import ./purity { purer_patterns }
@@ -16,7 +17,7 @@ pub fn separate_scars(
   start: Size,
   batch: Batch,
   matcher: Matcher,
-  min_size: Int,
+  quorum: Quorum,
 ) {
   proved require roster.is_right(matcher) and start <= roster.clusters.size
   claim roster.is_right(matcher) and starts_alike(roster.clusters, (old roster).clusters, start)
@@ -25,7 +26,7 @@ pub fn separate_scars(
   var leavers = Set<Size>()
   for _ in 0..max_rounds {
     var from = 0
-    while first_division(batch, matcher, roster.clusters, from, leavers, min_size)
+    while first_division(batch, matcher, roster.clusters, from, leavers, quorum)
         is some((at, division)) {
       var revisions: List<Revision> = [:add(division.new_scar)]
       if at >= start { revisions.push(:replace(at, division.kept_scar)) }
@@ -34,7 +35,7 @@ pub fn separate_scars(
       from = at
     }
 
-    revisions = purer_patterns(batch, matcher, roster.clusters, start, min_size)
+    revisions = purer_patterns(batch, matcher, roster.clusters, start, quorum)
     if revisions.is_empty() { return }
     roster.revise(batch, matcher, revisions)
   }

@@ -1,16 +1,16 @@
 // Starts families, each from the most typical wafer that no earlier one has gathered.
 import ./batch { Batch }
-import ./candidate { Candidate, stack }
+import ./candidate { Candidate, Quorum, stack }
 import ./matching { Matcher }
 import ./seeds { Seeds }
 
-// Each new candidate has at least `min_size` wafers that no earlier one has, so that one scar isn't
+// Each new candidate has at least `quorum` wafers that no earlier one has, so that one scar isn't
 // found over and over.
 pub fn add_candidates(
   edit candidates: List<Candidate>,
   batch: Batch,
   matcher: Matcher,
-  min_size: Int,
+  quorum: Quorum,
 ) {
   proved require every candidate in candidates { candidate.is_right(matcher) }
   claim every candidate in candidates { candidate.is_right(matcher) }
@@ -21,14 +21,14 @@ pub fn add_candidates(
     for found in candidate.matches { is_placed[found.wafer] = true }
   }
 
-  var seeds = Seeds(batch, matcher, min_size)
+  var seeds = Seeds(batch, matcher, quorum)
   seeds.drop_placed(is_placed)
   while seeds.first() is some(seed) {
     rough = Candidate(matcher, batch.dies(seed))
     new_count = count_unplaced(rough, is_placed)
 
     // Its count could only fall if it came later, so its exact place doesn't matter.
-    if new_count < min_size {
+    if new_count < quorum {
       seeds.drop_first()
       continue
     }
