@@ -7,8 +7,8 @@ import ./batch { Batch }
 import ./candidate { Quorum, coverage, lacks, recounted, shared_scar }
 import ./frame { Frame }
 import ./matching { Match, Matcher }
-import ./remainder { flag_around }
 import ./roster { Cluster }
+import ./surroundings { surroundings_of }
 import ./wafer { Die }
 
 // The wafers that leave have the first scar, and the second is that of the members that lack it.
@@ -106,11 +106,8 @@ fn fit(batch: Batch, matcher: Matcher, scar: [Die], other: [Die]) -> Fit {
   failures = List.filled_by(scar.size, at => u32(at)).filter(at => scar[at] is :failed)
   if failures.is_empty() { return Fit { on: 1.0, near: 1.0 } }
 
-  var is_near = List.filled(other.size, false), on = 0, near = 0
-  for at, die in other {
-    if die is :failed { flag_around(edit is_near, batch.grid, at) }
-  }
-
+  is_near = surroundings_of(batch.grid, other)
+  var on = 0, near = 0
   for degrees in 0..360 by 2 {
     if (degrees + 45) * matcher.rotations.size % 360 > 90 * matcher.rotations.size { continue }
     turned = wafer.turn(batch.grid, failures, F64(degrees))

@@ -6,10 +6,10 @@ import parallel
 import ./batch { Batch }
 import ./candidate { Quorum, coverage, lacks, recounted, shared_scar }
 import ./matching { Match, Matcher }
-import ./remainder { flag_around }
 import ./roster { Cluster, Revision }
 import ./rotation { Rotation }
-import ./wafer { Die, Grid }
+import ./surroundings { away_from }
+import ./wafer { Die }
 
 // Only so many of the largest families are looked for in the others, since there may be thousands.
 const max_others = 100
@@ -102,16 +102,6 @@ fn without_other(
 
 fn count_shared(pattern: [Die], failures: [u32], turn: Rotation) -> Size {
   failures.count(at => turn.targets[at] is some(target) and pattern[target] is :failed)
-}
-
-// Returns the pattern, untested on and next to the scar's failures.
-fn away_from(grid: Grid, pattern: [Die], scar: [Die]) -> List<Die> {
-  var is_near = List.filled(grid.size(), false)
-  for at, die in scar {
-    if die is :failed { flag_around(edit is_near, grid, at) }
-  }
-
-  List.filled_by(grid.size(), at => if is_near[at] { Die.untested } else { pattern[at] })
 }
 
 // In the second look, a member may have nothing left of the pattern's failures, and has no say.

@@ -3,6 +3,7 @@ import parallel
 import ./batch { Batch, Zone }
 import ./rotation { Rotation }
 import ./sparse_map { lists_flagged }
+import ./surroundings { flag_around, touches }
 import ./wafer { Die, Grid }
 
 // A family's scar on one of its wafers, by the indexes of the family and of the wafer's rotation.
@@ -10,11 +11,6 @@ pub data Scar { family: u32, rotation: u32 }
 
 // The positions of the outline that are set aside, as a flag for each position and as a list.
 data Mask { flags: List<Bool>, positions: List<u32> }
-
-// They're the same position or neighbors, diagonals too.
-pub spec fn touches(grid: Grid, a: Int, b: Int) -> Bool {
-  (a % grid.width - b % grid.width).abs() <= 1 and (a / grid.width - b / grid.width).abs() <= 1
-}
 
 // The position touches the place where the turn puts this failure.
 pub spec fn is_near(grid: Grid, turn: Rotation, failure: Int, position: Int) -> Bool {
@@ -92,6 +88,7 @@ fn number_by_frequency(scars: [List<Scar>]) -> (List<List<Scar>>, List<u32>) {
   (kinds, scars.map(own => numbers[own]))
 }
 
+// The positions next to a scar go too, or else its ragged fringe would make a family.
 fn Mask.new(batch: Batch, rotations: [Rotation], failures: [List<u32>], scars: [Scar]) -> Mask {
   claim lists_flagged(result.positions, result.flags, batch.outline)
   claim every at, is_flagged in result.flags {
@@ -110,17 +107,4 @@ fn Mask.new(batch: Batch, rotations: [Rotation], failures: [List<u32>], scars: [
   positions =
     List.filled_by(flags.size, at => u32(at)).filter(at => flags[at] and batch.outline[at])
   Mask { flags, positions }
-}
-
-// The positions next to a scar go too, or else its ragged fringe would make a family.
-pub fn flag_around(edit flags: [Bool], grid: Grid, center: Size) {
-  require flags.size == grid.size()
-  claim every at, is_flagged in flags {
-    is_flagged == ((old flags)[at] or touches(grid, center, at))
-  }
-
-  (x, y) = (center % grid.width, center / grid.width)
-  for row in max(y - 1, 0)..min(y + 2, grid.height) {
-    for column in max(x - 1, 0)..min(x + 2, grid.width) { flags[row * grid.width + column] = true }
-  }
 }
