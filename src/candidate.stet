@@ -26,6 +26,12 @@ pub type Quorum = Int where it <= max_quorum
 
 const wafers_per_stack = 256
 
+// A wafer lacks a scar if it has less than this part of the usual coverage.
+const lacking_coverage = 0.7
+
+// Among a few wafers, one's stray failure would be common enough to count as part of their scar.
+const min_failing_wafers = 2
+
 pub fn Candidate.new(matcher: Matcher, pattern: [Die]) -> Candidate {
   claim result.is_right(matcher) and result.pattern == pattern
 
@@ -51,15 +57,16 @@ pub fn stack(batch: Batch, rotations: [Rotation], members: [Match]) -> Composite
   )
 }
 
-// The scar that some of a pattern's members share, where the pattern is tested. Among a few, one
-// wafer's stray failure would reach the threshold, so a position has to have failed on two.
+// The scar that some of a pattern's members share, where the pattern is tested.
 pub fn shared_scar(batch: Batch, matcher: Matcher, pattern: [Die], members: [Match]) -> List<Die> {
   var composite = stack(batch, matcher.rotations, members)
   is_tested = List.filled_by(pattern.size, at => batch.outline[at] and pattern[at] != :untested)
   composite.crop(is_tested)
   var scar = composite.scar()
   for at, edit die in scar {
-    if die is :failed and members.size > 1 and composite.tallies[at].failed < 2 { die = :passed }
+    if die is :failed and members.size > 1 and composite.tallies[at].failed < min_failing_wafers {
+      die = :passed
+    }
   }
 
   scar
@@ -73,7 +80,7 @@ pub fn coverage(matches: [Match]) -> F64 {
 
 // Whether the wafer has clearly less of a scar than is usual among those that have it.
 pub fn lacks(found: Match, usual_coverage: F64) -> Bool {
-  F64(found.overlap.shared) < 0.7 * usual_coverage * F64(found.overlap.first)
+  F64(found.overlap.shared) < lacking_coverage * usual_coverage * F64(found.overlap.first)
 }
 
 // Returns the members with their counts for another scar, which is lined up with their own pattern.

@@ -5,11 +5,28 @@
 import parallel
 import ./batch { Batch }
 import ./candidate { Quorum, coverage, lacks, recounted, shared_scar }
+import ./fraction { Fraction }
 import ./frame { Frame }
 import ./matching { Match, Matcher }
 import ./roster { Cluster }
 import ./surroundings { surroundings_of }
 import ./wafer { Die }
+
+// Each scar needs a quorum of wafers, or else this much of the family.
+const min_side = Fraction { numerator: 1, denominator: 4 }
+
+// Two scars are disjoint if they share less than this much of the smaller one, as they lie.
+const disjoint_below = Fraction { numerator: 1, denominator: 10 }
+
+// They're alike if a turn puts this much of either on the other, or this much of each on or next to
+// the other.
+const alike_on = 0.65
+const alike_near = 0.8
+
+// One scratch looks like two if it lies at angles between the rotations. So scars are compared at
+// every `angle_step` degrees, up to `max_slip` from each rotation.
+const angle_step = 2
+const max_slip = 45
 
 // The wafers that leave have the first scar, and the second is that of the members that lack it.
 pub data Division { leavers: List<Size>, new_scar: List<Die>, kept_scar: List<Die> }
@@ -51,7 +68,7 @@ fn divide(
   own = matcher.rotations[odd_one.rotation].undo(batch.dies(odd_one.wafer))
   part =
     List.filled_by(pattern.size, at => if pattern[at] is :failed { own[at] } else { pattern[at] })
-  fewest = min(quorum, members.size.ceil_div(4))
+  fewest = min(quorum, min_side.of(members.size))
   alike = preferring(matcher, part, members)
   if alike.size < fewest { return none }
 
@@ -83,24 +100,22 @@ fn preferring(matcher: Matcher, pattern: [Die], members: [Match]) -> List<Match>
   })
 }
 
-// They share under a tenth of the smaller one's failures.
 fn are_disjoint(a: [Die], b: [Die]) -> Bool {
   var shared = 0
   for at, die in a { shared += Int(die is :failed and b[at] is :failed) }
-  10 * shared < min(a.count(die => die is :failed), b.count(die => die is :failed))
+  smaller = min(a.count(die => die is :failed), b.count(die => die is :failed))
+  shared < disjoint_below.of(smaller)
 }
 
 // Neither scar lies mostly on the other, and one reaches well beyond the other's fringe.
 fn are_unlike(batch: Batch, matcher: Matcher, a: [Die], b: [Die]) -> Bool {
   (one, other) = (fit(batch, matcher, a, b), fit(batch, matcher, b, a))
-  max(one.on, other.on) < 0.65 and min(one.near, other.near) < 0.8
+  max(one.on, other.on) < alike_on and min(one.near, other.near) < alike_near
 }
 
 // The largest parts of a scar's failures that a turn puts on another's, and on or next to them.
 data Fit { on: F64, near: F64 }
 
-// One scratch looks like two if it lies at angles between those that are tried. So this tries every
-// other degree, up to 45 from each of those.
 fn fit(batch: Batch, matcher: Matcher, scar: [Die], other: [Die]) -> Fit {
   wafer = frame.around(batch.grid, batch.outline) else panic("a member has a tested die")
   failures = List.filled_by(scar.size, at => u32(at)).filter(at => scar[at] is :failed)
@@ -108,12 +123,18 @@ fn fit(batch: Batch, matcher: Matcher, scar: [Die], other: [Die]) -> Fit {
 
   is_near = surroundings_of(batch.grid, other)
   var on = 0, near = 0
-  for degrees in 0..360 by 2 {
-    if (degrees + 45) * matcher.rotations.size % 360 > 90 * matcher.rotations.size { continue }
+  for degrees in 0..360 by angle_step {
+    if not is_near_a_rotation(degrees, matcher.rotations.size) { continue }
     turned = wafer.turn(batch.grid, failures, F64(degrees))
     on = max(on, turned.count(at => other[at] is :failed))
     near = max(near, turned.count(at => is_near[at]))
   }
 
   Fit { on: F64(on) / F64(failures.size), near: F64(near) / F64(failures.size) }
+}
+
+fn is_near_a_rotation(degrees: Size, rotation_count: Size) -> Bool {
+  // Every angle is multiplied by the count, which puts the rotations at the multiples of 360.
+  past_one = degrees * rotation_count % 360
+  min(past_one, 360 - past_one) <= max_slip * rotation_count
 }

@@ -33,3 +33,13 @@ test "a scar that was taken out of the pattern doesn't come back" {
   expect division.new_scar == dies_of(left + set_aside)
   expect division.kept_scar == dies_of(right + set_aside)
 }
+
+test "scars are compared within 45 degrees of each rotation" {
+  angles = List.filled_by(360, degrees => Size(degrees))
+  expect angles.filter(degrees => is_near_a_rotation(degrees, 1)) == angles[..46] + angles[315..]
+  expect angles.filter(degrees => not is_near_a_rotation(degrees, 3))
+    == angles[46..75] + angles[166..195] + angles[286..315]
+
+  rotation_count = each(4, 5, 72, 3600)
+  expect angles.all(degrees => is_near_a_rotation(degrees, rotation_count))
+}
