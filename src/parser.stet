@@ -22,7 +22,7 @@ pub type Parser {
   visited: ProofOnly<List<Text>> = proof_only([]),  // The names that the draft's lines have given.
   rows: RowBits? = none,  // The first row sets the width, and the first wafer sets the height.
   height: Size? = none,
-  last_machines: KnownLine? = none,  // The next wafer of a lot repeats this line.
+  last_machines: KnownLine? = none,  // The next wafer often repeats this line.
   line_number: Int = 0,
 }
   claim stands_for(@visits, @builder.book.names(), @visited)

@@ -1,4 +1,4 @@
-// Which machines the wafers visited. The wafers of a lot share one route, so it's stored once.
+// Which machines the wafers visited. Many wafers take the same route, so each is stored once.
 
 // An index into the list of the machines' names.
 pub type Machine = u32

@@ -277,18 +277,20 @@ fn count_visits(routes: [Route], machine_count: Size, family: [Size]) -> List<Si
   }
 
   var counts = List<Size>.filled(machine_count, 0)
-  lots = family.chunks_by(route => route)
-  for done, lot in lots {
+
+  // Neighbors in a family often took one route, so each such run is added at once.
+  runs = family.chunks_by(route => route)
+  for done, run in runs {
     invariant every machine: Machine {
       if machine < machine_count {
-        counts[machine] == member_count(routes, lots[..done].flat_map(one => one), machine)
+        counts[machine] == member_count(routes, runs[..done].flat_map(one => one), machine)
       }
     }
 
-    add_wafers(edit counts, routes[lot[0]].machines, lot.size)
+    add_wafers(edit counts, routes[run[0]].machines, run.size)
     prove every machine: Machine {
-      member_count(routes, lot, machine)
-        == if routes[lot[0]].machines.has(machine) { lot.size } else { 0 }
+      member_count(routes, run, machine)
+        == if routes[run[0]].machines.has(machine) { run.size } else { 0 }
     }
   }
 
