@@ -1,5 +1,6 @@
 // Wafers that are studied together, in a compact form.
 import parallel
+import ./lots { Lot, are_lots_of, lots_of }
 import ./routes { Machine, Route, RouteBook, is_route, stands_for }
 import ./row_bits { RowBits, list_positions }
 import ./sparse_map { Scratch, SparseMap }
@@ -28,7 +29,7 @@ pub type Batch {
   pub readonly wafers: List<Entry>,
   pub readonly routes: List<Route>,  // In the order of the first wafer that took each.
   pub readonly machine_names: List<Text>,
-  pub readonly has_lots: Bool,  // Either every wafer has a lot, or none does.
+  pub readonly lots: List<Lot>?,  // Either every wafer has a lot, or none does.
 
   // The names of the wafers on which no die was tested. They say nothing about scars, and would
   // otherwise count as clean wafers in favor of the machines that they visited.
@@ -191,6 +192,10 @@ pub fn BatchBuilder.finish(take self, grid: Grid) -> Batch {
     result.untested.has(added.name) or result.wafers.any(wafer => added.label() == wafer.label())
   }
 
+  // If the input gave lots, each has just the tested wafers that named it.
+  claim (result.lots is not none) == (old self).has_lots()
+  claim if result.lots is some(all) { are_lots_of(all, result.wafers) }
+
   has_lots = @has_lots()
   outline = @complete_holes(grid)
   var wafers = take @wafers
@@ -198,7 +203,8 @@ pub fn BatchBuilder.finish(take self, grid: Grid) -> Batch {
 
   (machine_names, visits) = (take @book).finish()
   routes = renumber_routes(edit wafers, visits)
-  Batch { grid, outline, wafers, routes, machine_names, has_lots, untested }
+  lots = if has_lots { some(lots_of(wafers)) } else { none }
+  Batch { grid, outline, wafers, routes, machine_names, lots, untested }
 }
 
 // Sorts the wafers by name. Takes out those that are all holes, and returns their names.

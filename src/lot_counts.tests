@@ -1,6 +1,6 @@
 import random
 import ./helpers { batch_with, wafers_in_lots }
-import ./lots { Cut, lots_of }
+import ./lots { Cut }
 import ./plain_lots { plain_counts, plain_hits_at }
 import ./wafer { Grid }
 
@@ -8,7 +8,7 @@ test "each machine's counts and chances are those of the plain version" (seed: u
   var rng = random.new(seed)
   (wafers, family) = wafers_in_lots(edit rng, max_lot_size: 5)
   batch = batch_with(Grid { width: 1, height: 1 }, wafers)
-  index = LotIndex(batch, lots_of(batch.wafers))
+  index = LotIndex(batch, batch.lots else panic("every wafer has a lot"))
   exact_test = ExactTest(wafers.size)
   cut = each(Cut.all)
   is_hit = plain_hits_at(wafers, family, cut)

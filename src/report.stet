@@ -5,7 +5,7 @@ import unicode
 import unicode/wrapping
 import ./composite
 import ./families { Family, find_families }
-import ./lots { Cut, Lot, Spread, lots_of }
+import ./lots { Cut, Lot, Spread }
 import ./match_rule { MinScore }
 import ./matching { Match, Matcher }
 import ./overlap { ExactTest, Overlap }
@@ -38,10 +38,9 @@ pub fn report(batch: Batch, options: Options) -> Text {
   angles = matcher.rotations.map(turn => turn.degrees)
   found = find_families(batch, matcher, options.min_size)
   memberships = found.map(family => family.members.map(member => member.wafer))
-  lots = if batch.has_lots { some(lots_of(batch.wafers)) } else { none }
   exact_test = ExactTest(batch.wafers.size)
   (suspects, sections) = parallel.both_complete(
-    () => shortlists(batch, lots, memberships, options.top, watchlist, exact_test),
+    () => shortlists(batch, memberships, options.top, watchlist, exact_test),
     () => parallel.map(found, family => Section {
       picture: indented(family.composite.picture().join("\n")),
       members: indented(member_list(family.members, batch, angles, options.details)),
@@ -49,10 +48,12 @@ pub fn report(batch: Batch, options: Options) -> Text {
   )
 
   hit_lists = parallel.filled_by(found.size, at => {
-    lots.map(all => indented(hit_list(all, batch.wafers.size, memberships[at], suspects[at].cut)))
+    batch.lots.map(
+      all => indented(hit_list(all, batch.wafers.size, memberships[at], suspects[at].cut))
+    )
   })
 
-  var paragraphs: List<Text> = [summary(batch, lots?.size, options, memberships)]
+  var paragraphs: List<Text> = [summary(batch, options, memberships)]
   if not batch.untested.is_empty() {
     paragraphs.push(name_list("Left out, with no tested die", batch.untested))
   }
@@ -60,7 +61,7 @@ pub fn report(batch: Batch, options: Options) -> Text {
   for index, family in found {
     paragraphs.push(heading(index + 1, family))
     paragraphs.push(sections[index].picture)
-    paragraphs.push(indented(suspect_section(suspects[index], batch.has_lots, exact_test)))
+    paragraphs.push(indented(suspect_section(suspects[index], batch.lots is not none, exact_test)))
     if hit_lists[index] is some(list) { paragraphs.push(list) }
     paragraphs.push(sections[index].members)
   }
@@ -68,12 +69,12 @@ pub fn report(batch: Batch, options: Options) -> Text {
   paragraphs.join("\n")
 }
 
-fn summary(batch: Batch, lot_count: Size?, options: Options, memberships: [List<Size>]) -> Text {
+fn summary(batch: Batch, options: Options, memberships: [List<Size>]) -> Text {
   var is_placed = List.filled(batch.wafers.size, false)
   for wafer in memberships.flatten() { is_placed[wafer] = true }
 
   var text = count_wafers(batch.wafers.size)
-  if lot_count is some(count) { text.add(" in {count.with_noun("lot", "lots")}") }
+  if batch.lots is some(all) { text.add(" in {all.size.with_noun("lot", "lots")}") }
   text.add(" on a {batch.grid.width} x {batch.grid.height} grid")
   if options.rotations > 1 { text.add(", compared in {options.rotations} rotations") }
   text.add(".\n{memberships.size.with_noun("family", "families")}, ")
@@ -180,7 +181,7 @@ fn member_table(members: [Match], batch: Batch, angles: [F64]) -> Text {
   }
 
   var alignments: List<unicode.Align> = [:left, :right, :right, :right, :right, :right, :right]
-  if batch.has_lots {
+  if batch.lots is not none {
     alignments.insert(1, :left)
     rows[0].insert(1, "Lot")
     for at, member in members {

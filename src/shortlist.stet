@@ -171,14 +171,14 @@ pub spec fn Shortlist.is_right_for(
 }
 
 // A family's suspects, which don't depend on what's watched.
-spec fn ranking_of(batch: Batch, lots: [Lot]?, family: [Size], exact_test: ExactTest) -> [Suspect] {
+spec fn ranking_of(batch: Batch, family: [Size], exact_test: ExactTest) -> [Suspect] {
   histories = find_histories(batch.routes, batch.machine_names)
   rank_suspects(
     batch.routes,
     batch.machine_names.size,
     histories,
     routes_of(batch, family),
-    choose_cut(batch, lots.map(all => LotIndex(batch, all)), histories, family, exact_test).1,
+    choose_cut(batch, batch.lots.map(all => LotIndex(batch, all)), histories, family, exact_test).1,
     exact_test,
   )
 }
@@ -208,7 +208,6 @@ spec fn Shortlist.follows(self, ranking: [Suspect], machine_names: [Text], top: 
 // Returns a list for each family. `exact_test` is for all the batch's wafers.
 pub fn shortlists(
   batch: Batch,
-  lots: [Lot]?,
   families: [List<Size>],
   top: Top,
   watchlist: Watchlist,
@@ -217,17 +216,17 @@ pub fn shortlists(
   proved require watchlist.is_for(batch)
   claim result.size == families.size
   claim every at, list in result {
-    list.is_right_for(batch.wafers, lots, families[at], top, exact_test)
+    list.is_right_for(batch.wafers, batch.lots, families[at], top, exact_test)
       and list.shows_just(watchlist.names)
   }
 
   // Watching changes no suspect.
   claim every at, list in result {
-    list.follows(ranking_of(batch, lots, families[at], exact_test), batch.machine_names, top)
+    list.follows(ranking_of(batch, families[at], exact_test), batch.machine_names, top)
   }
 
   all_histories = find_histories(batch.routes, batch.machine_names)
-  lot_index = lots.map(all => LotIndex(batch, all))
+  lot_index = batch.lots.map(all => LotIndex(batch, all))
   parallel.map(families, family => {
     routes = routes_of(batch, family)
     (cut, lot_counts) = choose_cut(batch, lot_index, all_histories, family, exact_test)
@@ -243,13 +242,13 @@ pub fn shortlists(
     }
 
     proof watched_rows_are_right(
-      batch, lots, family, cut, routes, lot_counts, ranking, unlisted, list.watched, exact_test,
+      batch, family, cut, routes, lot_counts, ranking, unlisted, list.watched, exact_test,
     )
     proof watched_names_are_shown(
       batch, routes, lot_counts, ranking, watchlist, unlisted, list, top, exact_test,
     )
     proof names_keep_the_ranking(
-      batch, lots, family, routes, lot_counts, ranking, unlisted, list, top, exact_test,
+      batch, family, routes, lot_counts, ranking, unlisted, list, top, exact_test,
     )
     proof suspects_are_unchanged(
       batch, routes, lot_counts, ranking, unlisted, list, top, exact_test,
@@ -267,8 +266,9 @@ fn choose_cut(
   family: [Size],
   exact_test: ExactTest,
 ) -> (Cut, List<LotCounts>) {
+  proved require lot_index?.lots == batch.lots
   proved require if lot_index is some(index) { index.is_for(batch) }
-  claim are_all_lot_counts(result.1, batch, lot_index?.lots, family, result.0)
+  claim are_all_lot_counts(result.1, batch, family, result.0)
   claim treats_twins_alike(result.1, batch.routes)
 
   usual = count_lots(batch, lot_index, family, :best_split)
@@ -281,12 +281,13 @@ fn choose_cut(
 }
 
 fn count_lots(batch: Batch, lot_index: LotIndex?, family: [Size], cut: Cut) -> List<LotCounts> {
+  proved require lot_index?.lots == batch.lots
   proved require if lot_index is some(index) { index.is_for(batch) }
-  claim are_all_lot_counts(result, batch, lot_index?.lots, family, cut)
+  claim are_all_lot_counts(result, batch, family, cut)
   claim treats_twins_alike(result, batch.routes)
 
   lot_counts = lot_index?.count(batch, family, cut) else []
-  proof twins_have_one_count(lot_counts, batch, lot_index?.lots, family, cut)
+  proof twins_have_one_count(lot_counts, batch, family, cut)
   lot_counts
 }
 

@@ -1,13 +1,11 @@
 import random
 import ./helpers { batch_with, wafers_in_lots }
-import ./lots { lots_of }
 import ./plain_lots { plain_counts, plain_hits, plain_suspects, plain_within }
 import ./wafer { Grid, Wafer }
 
 fn shortlist_of(wafers: [Wafer], family: [Size], top: Top, watch: [Text]) -> Shortlist {
   batch = batch_with(Grid { width: 1, height: 1 }, wafers)
-  lots = if batch.has_lots { some(lots_of(batch.wafers)) } else { none }
-  shortlists(batch, lots, [copy family], top, Watchlist(batch, watch), ExactTest(wafers.size))[0]
+  shortlists(batch, [copy family], top, Watchlist(batch, watch), ExactTest(wafers.size))[0]
 }
 
 fn rows_of(wafers: [Wafer], family: [Size]) -> List<Listed> {

@@ -89,11 +89,10 @@ spec fn are_rows_of(
 spec fn are_all_lot_counts(
   lot_counts: [LotCounts],
   batch: Batch,
-  lots: [Lot]?,
   family: [Size],
   cut: Cut,
 ) -> Bool {
-  all = lots else return lot_counts.is_empty()
+  all = batch.lots else return lot_counts.is_empty()
   lot_counts.size == batch.machine_names.size and every machine: Machine {
     if machine < lot_counts.size {
       lot_counts[machine].are_true(
@@ -131,15 +130,13 @@ proof fn counts_agree(batch: Batch, family: [Size], routes: [Size], machine: Mac
 proof fn lot_counts_agree(
   lot_counts: [LotCounts],
   batch: Batch,
-  lots: [Lot]?,
   family: [Size],
   cut: Cut,
   machine: Machine,
 ) {
-  require are_all_lot_counts(lot_counts, batch, lots, family, cut),
-    machine < batch.machine_names.size
+  require are_all_lot_counts(lot_counts, batch, family, cut), machine < batch.machine_names.size
   claim every counts: LotCounts? {
-    are_lot_counts_of(batch.machine_names[machine], counts, batch.wafers, lots, family, cut)
+    are_lot_counts_of(batch.machine_names[machine], counts, batch.wafers, batch.lots, family, cut)
       == (counts == lot_counts.get(machine))
   }
 
@@ -147,14 +144,8 @@ proof fn lot_counts_agree(
   prove saw_of(batch, machine) == batch.wafers.map(wafer => wafer.visited.has(name))
 }
 
-proof fn twins_have_one_count(
-  lot_counts: [LotCounts],
-  batch: Batch,
-  lots: [Lot]?,
-  family: [Size],
-  cut: Cut,
-) {
-  require are_all_lot_counts(lot_counts, batch, lots, family, cut)
+proof fn twins_have_one_count(lot_counts: [LotCounts], batch: Batch, family: [Size], cut: Cut) {
+  require are_all_lot_counts(lot_counts, batch, family, cut)
   claim treats_twins_alike(lot_counts, batch.routes)
 
   prove every a: Machine, b: Machine {
@@ -175,7 +166,6 @@ proof fn twins_agree(batch: Batch, a: Machine, b: Machine) {
 
 proof fn row_is_right(
   batch: Batch,
-  lots: [Lot]?,
   family: [Size],
   cut: Cut,
   routes: [Size],
@@ -184,7 +174,7 @@ proof fn row_is_right(
   row: Listed,
   exact_test: ExactTest,
 ) {
-  require are_all_lot_counts(lot_counts, batch, lots, family, cut)
+  require are_all_lot_counts(lot_counts, batch, family, cut)
   require are_routes_of(routes, batch, family),
     are_names_of(row.names, machines, batch.machine_names)
   require machines.size > 0, row.overlap.second < row.overlap.total
@@ -196,7 +186,7 @@ proof fn row_is_right(
       and every b: Machine { machines.has(b) == saw_the_same(batch.routes, a, b) }
   }
 
-  claim row.is_true(batch.wafers, lots, family, cut, exact_test)
+  claim row.is_true(batch.wafers, batch.lots, family, cut, exact_test)
   claim row.names_no_universal_machine(batch.wafers)
   claim row.keeps_twins_together(batch.wafers)
 
@@ -206,9 +196,9 @@ proof fn row_is_right(
   }
 
   prove every at, name in row.names {
-    are_lot_counts_of(name, row.lot_counts, batch.wafers, lots, family, cut)
+    are_lot_counts_of(name, row.lot_counts, batch.wafers, batch.lots, family, cut)
   } by {
-    lot_counts_agree(lot_counts, batch, lots, family, cut, machines[at])
+    lot_counts_agree(lot_counts, batch, family, cut, machines[at])
   }
 
   prove every name in row.names {
@@ -232,7 +222,6 @@ proof fn row_is_right(
 
 proof fn watched_rows_are_right(
   batch: Batch,
-  lots: [Lot]?,
   family: [Size],
   cut: Cut,
   routes: [Size],
@@ -242,7 +231,7 @@ proof fn watched_rows_are_right(
   rows: [Listed],
   exact_test: ExactTest,
 ) {
-  require are_all_lot_counts(lot_counts, batch, lots, family, cut),
+  require are_all_lot_counts(lot_counts, batch, family, cut),
     treats_twins_alike(lot_counts, batch.routes)
   require are_routes_of(routes, batch, family),
     is_ranking(ranking, batch.routes, routes, lot_counts, exact_test)
@@ -252,25 +241,15 @@ proof fn watched_rows_are_right(
 
   require are_rows_of(rows, histories, batch, routes, lot_counts, ranking, exact_test)
   claim every row in rows {
-    row.is_right_for(batch.wafers, lots, family, cut, exact_test)
+    row.is_right_for(batch.wafers, batch.lots, family, cut, exact_test)
   }
 
   prove every at, row in rows {
-    row.is_right_for(batch.wafers, lots, family, cut, exact_test)
+    row.is_right_for(batch.wafers, batch.lots, family, cut, exact_test)
   } by {
     first = histories[at].machines[0]
     counts_agree(batch, family, routes, first)
-    row_is_right(
-      batch,
-      lots,
-      family,
-      cut,
-      routes,
-      lot_counts,
-      histories[at].machines,
-      row,
-      exact_test,
-    )
+    row_is_right(batch, family, cut, routes, lot_counts, histories[at].machines, row, exact_test)
   }
 }
 
@@ -372,7 +351,6 @@ proof fn suspects_are_unchanged(
 
 proof fn is_ranked(
   batch: Batch,
-  lots: [Lot]?,
   family: [Size],
   cut: Cut,
   routes: [Size],
@@ -383,12 +361,13 @@ proof fn is_ranked(
   overlap: Overlap,
   own_counts: LotCounts?,
 ) {
-  require are_all_lot_counts(lot_counts, batch, lots, family, cut)
+  require are_all_lot_counts(lot_counts, batch, family, cut)
   require are_routes_of(routes, batch, family),
     is_ranking(ranking, batch.routes, routes, lot_counts, exact_test)
   require are_counts_of(name, overlap, batch.wafers, family),
     earns_a_place(overlap, own_counts, exact_test)
-  require overlap.second > 0, are_lot_counts_of(name, own_counts, batch.wafers, lots, family, cut)
+  require overlap.second > 0,
+    are_lot_counts_of(name, own_counts, batch.wafers, batch.lots, family, cut)
   claim any suspect in ranking {
     suspect.overlap == overlap
       and suspect.lot_counts == own_counts
@@ -401,7 +380,7 @@ proof fn is_ranked(
     if batch.routes[wafer.route].machines.first_where(one => batch.machine_names[one] == name)
         is some(machine) {
       counts_agree(batch, family, routes, machine)
-      lot_counts_agree(lot_counts, batch, lots, family, cut, machine)
+      lot_counts_agree(lot_counts, batch, family, cut, machine)
       prove is_visited(batch.routes, machine) and has_counts(overlap, batch.routes, routes, machine)
     }
   }
@@ -409,7 +388,6 @@ proof fn is_ranked(
 
 proof fn names_keep_the_ranking(
   batch: Batch,
-  lots: [Lot]?,
   family: [Size],
   routes: [Size],
   lot_counts: [LotCounts],
@@ -419,33 +397,23 @@ proof fn names_keep_the_ranking(
   top: Top,
   exact_test: ExactTest,
 ) {
-  require are_all_lot_counts(lot_counts, batch, lots, family, list.cut)
+  require are_all_lot_counts(lot_counts, batch, family, list.cut)
   require are_routes_of(routes, batch, family),
     is_ranking(ranking, batch.routes, routes, lot_counts, exact_test)
   require is_head_of(list.rows, ranking, batch.machine_names, top)
   require every history in unlisted { history.is_right_for(batch.routes) }
   require are_rows_of(list.watched, unlisted, batch, routes, lot_counts, ranking, exact_test)
   require every row in list.watched {
-    row.is_right_for(batch.wafers, lots, family, list.cut, exact_test)
+    row.is_right_for(batch.wafers, batch.lots, family, list.cut, exact_test)
   }
 
   require is_omitted_count(list.omitted_count, ranking, top, unlisted)
-  claim list.is_right_for(batch.wafers, lots, family, top, exact_test)
+  claim list.is_right_for(batch.wafers, batch.lots, family, top, exact_test)
 
   prove every at, row in list.rows {
-    row.is_right_for(batch.wafers, lots, family, list.cut, exact_test)
+    row.is_right_for(batch.wafers, batch.lots, family, list.cut, exact_test)
   } by {
-    row_is_right(
-      batch,
-      lots,
-      family,
-      list.cut,
-      routes,
-      lot_counts,
-      ranking[at].machines,
-      row,
-      exact_test,
-    )
+    row_is_right(batch, family, list.cut, routes, lot_counts, ranking[at].machines, row, exact_test)
   }
 
   // A suspect that's cut off is either counted or watched.
@@ -464,7 +432,7 @@ proof fn names_keep_the_ranking(
   prove every name: Text, overlap: Overlap, own_counts: LotCounts? {
     if overlap.second > 0
         and are_counts_of(name, overlap, batch.wafers, family)
-        and are_lot_counts_of(name, own_counts, batch.wafers, lots, family, list.cut)
+        and are_lot_counts_of(name, own_counts, batch.wafers, batch.lots, family, list.cut)
         and earns_a_place(overlap, own_counts, exact_test) {
       (any row in list.rows { row.names.has(name) })
         or (list.rows.size == top
@@ -473,14 +441,13 @@ proof fn names_keep_the_ranking(
             may_precede(
               row.ln_chance,
               ln_chance_of(overlap, own_counts, exact_test),
-              lots is not none,
+              batch.lots is not none,
             )
           })
     }
   } by {
     is_ranked(
-      batch, lots, family, list.cut, routes, lot_counts, ranking, exact_test, name, overlap,
-      own_counts,
+      batch, family, list.cut, routes, lot_counts, ranking, exact_test, name, overlap, own_counts,
     )
   }
 }
