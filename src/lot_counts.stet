@@ -2,7 +2,7 @@
 part proofs/lot_counts
 
 import ./batch { Batch }
-import ./lots { Cut, Lot, Share, Spread }
+import ./lots { Lot, Share, Spread }
 import ./overlap { ExactTest, Overlap }
 import ./routes { Machine, is_route }
 import ./within { Draw, ln_chance_within }
@@ -88,19 +88,13 @@ pub fn LotIndex.new(batch: Batch, take lots: List<Lot>) -> LotIndex {
 }
 
 // Returns the counts of each machine.
-pub fn LotIndex.count(self, batch: Batch, family: [Size], cut: Cut) -> List<LotCounts> {
-  proved require @is_for(batch)
+pub fn LotIndex.count(self, batch: Batch, family: [Size], spread: Spread) -> List<LotCounts> {
+  proved require @is_for(batch) and spread.is_of(@lots, family)
   claim result.size == batch.machine_names.size
   claim every machine in 0..result.size {
-    result[machine].are_true(
-      @lots,
-      Spread(@lots, batch.wafers.size, family, cut).is_hit,
-      family,
-      saw_of(batch, machine),
-    )
+    result[machine].are_true(@lots, spread.is_hit, family, saw_of(batch, machine))
   }
 
-  spread = Spread(@lots, batch.wafers.size, family, cut)
   hit_members = List.filled_by(@lots.size, at => {
     @lots[at].wafers.filter(wafer => spread.is_hit[at] and spread.is_member[wafer])
   })

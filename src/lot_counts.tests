@@ -1,6 +1,6 @@
 import random
 import ./helpers { batch_with, wafers_in_lots }
-import ./lots { Cut }
+import ./hit_lots { Cut, spread_at }
 import ./plain_lots { plain_counts, plain_hits_at }
 import ./wafer { Grid }
 
@@ -12,7 +12,11 @@ test "each machine's counts and chances are those of the plain version" (seed: u
   exact_test = ExactTest(wafers.size)
   cut = each(Cut.all)
   is_hit = plain_hits_at(wafers, family, cut)
-  for machine, counts in index.count(batch, family, cut) {
+  for machine, counts in index.count(
+    batch,
+    family,
+    spread_at(index.lots, wafers.size, family, cut),
+  ) {
     plain = plain_counts(wafers, family, is_hit, batch.machine_names[machine])
     expect counts.across == plain.lots
     expect (counts.ln_across(exact_test) - plain.across.ln()).abs() < 1e-10

@@ -1,7 +1,7 @@
 // The plain version of judging by lots. It follows the rules word for word, in whole numbers.
 import big { Integer }
 import ./helpers { choose }
-import ./lots { Cut }
+import ./hit_lots { Cut }
 import ./overlap { Overlap }
 import ./wafer { Wafer }
 

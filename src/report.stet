@@ -5,7 +5,7 @@ import unicode
 import unicode/wrapping
 import ./composite
 import ./families { Family, find_families }
-import ./lots { Cut, Lot, Spread }
+import ./hit_lots { HitLot }
 import ./match_rule { MinScore }
 import ./matching { Match, Matcher }
 import ./overlap { ExactTest, Overlap }
@@ -47,11 +47,7 @@ pub fn report(batch: Batch, options: Options) -> Text {
     }),
   )
 
-  hit_lists = parallel.filled_by(found.size, at => {
-    batch.lots.map(
-      all => indented(hit_list(all, batch.wafers.size, memberships[at], suspects[at].cut))
-    )
-  })
+  hit_lists = parallel.map(suspects, list => list.hit_lots.map(hits => indented(hit_list(hits))))
 
   var paragraphs: List<Text> = [summary(batch, options, memberships)]
   if not batch.untested.is_empty() {
@@ -61,7 +57,7 @@ pub fn report(batch: Batch, options: Options) -> Text {
   for index, family in found {
     paragraphs.push(heading(index + 1, family))
     paragraphs.push(sections[index].picture)
-    paragraphs.push(indented(suspect_section(suspects[index], batch.lots is not none, exact_test)))
+    paragraphs.push(indented(suspect_section(suspects[index], exact_test)))
     if hit_lists[index] is some(list) { paragraphs.push(list) }
     paragraphs.push(sections[index].members)
   }
@@ -88,14 +84,17 @@ fn heading(number: Size, family: Family) -> Text {
   "Family {number}: {count_wafers(family.members.size)}, mean score {mean_score.to_fixed(2)}\n"
 }
 
-fn suspect_section(list: Shortlist, has_lots: Bool, exact_test: ExactTest) -> Text {
+fn suspect_section(list: Shortlist, exact_test: ExactTest) -> Text {
   var text = ""
   if list.rows.is_empty() {
     text.add("No machine is unusually common in this family's history.\n")
   }
 
   shown = list.rows + list.watched
-  if not shown.is_empty() { text.add(suspect_table(shown, has_lots, exact_test)) }
+  if not shown.is_empty() {
+    text.add(suspect_table(shown, list.hit_lots is not none, exact_test))
+  }
+
   if list.omitted_count > 0 {
     text.add("and {list.omitted_count} more, past --top {list.rows.size}")
   }
@@ -140,15 +139,8 @@ fn chance_cells(suspect: Listed, exact_test: ExactTest) -> List<Text> {
   ]
 }
 
-fn hit_list(lots: [Lot], wafer_count: Size, family: [Size], cut: Cut) -> Text {
-  spread = Spread(lots, wafer_count, family, cut)
-  var hits = List<Text>()
-  for at, share in spread.shares {
-    if spread.is_hit[at] {
-      hits.push("{lots[at].name}({share.member_count}/{share.size})")
-    }
-  }
-
+fn hit_list(hit_lots: [HitLot]) -> Text {
+  hits = hit_lots.map(hit => "{hit.name}({hit.share.member_count}/{hit.share.size})")
   if hits.is_empty() { "Hit lots: none" } else { name_list("Hit lots", hits) }
 }
 

@@ -7,13 +7,14 @@ part proofs/shortlist
 import parallel
 import ./batch { Batch, Entry, count_by_route }
 import ./histories { History, find_histories, is_visited, saw_the_same, visitor_count }
+import ./hit_lots { HitLot, Hits, are_hit_lots, choose_hits, hit_flags }
 import ./lot_counts { LotCounts, LotIndex, saw_of }
-import ./lots { Cut, Lot, Spread }
+import ./lots { Lot }
 import ./overlap { ExactTest, Overlap }
 import ./routes { Machine }
 import ./suspects {
   Evidence, Suspect, count_overlaps, earns_a_place, has_counts, is_ranking, ln_chance_of,
-  may_precede, member_count, points_more_clearly, rank_suspects, treats_twins_alike,
+  may_precede, member_count, rank_suspects, treats_twins_alike,
 }
 import ./watchlist { Watchlist, has_name }
 
@@ -30,9 +31,9 @@ pub data Listed {
 
 pub data Shortlist {
   rows: List<Listed>,
-  watched: List<Listed>,  // The watched machines that aren't in `rows`.
-  omitted_count: Size,    // The suspects that are in neither.
-  cut: Cut,               // Which lots are hit in all the rows, if there are lots.
+  watched: List<Listed>,    // The watched machines that aren't in `rows`.
+  omitted_count: Size,      // The suspects that are in neither.
+  hit_lots: List<HitLot>?,  // If there are lots, every row counts these as the hit ones.
 }
 
 // A machine's counts, wafer by wafer. A family lists indexes into `wafers`.
@@ -43,6 +44,17 @@ pub spec fn are_counts_of(name: Text, overlap: Overlap, wafers: [Entry], family:
     and overlap.shared == family.count(at => at < wafers.size and wafers[at].visited.has(name))
 }
 
+// A family has hit lots just if there are lots.
+pub spec fn has_true_hits(
+  hit_lots: [HitLot]?,
+  lots: [Lot]?,
+  wafer_count: Size,
+  family: [Size],
+) -> Bool {
+  all = lots else return hit_lots is none
+  hit_lots is some(hits) and are_hit_lots(hits, all, wafer_count, family)
+}
+
 // A machine has its true counts of lots if there are lots, and otherwise has none.
 pub spec fn are_lot_counts_of(
   name: Text,
@@ -50,11 +62,12 @@ pub spec fn are_lot_counts_of(
   wafers: [Entry],
   lots: [Lot]?,
   family: [Size],
-  cut: Cut,
+  hit_lots: [HitLot]?,
 ) -> Bool {
   all = lots else return lot_counts is none
   counts = lot_counts else return false
-  is_hit = Spread(all, wafers.size, family, cut).is_hit
+  hits = hit_lots else return false
+  is_hit = hit_flags(hits, all)
   counts.are_true(all, is_hit, family, wafers.map(wafer => wafer.visited.has(name)))
 }
 
@@ -78,13 +91,13 @@ pub spec fn Listed.is_true(
   wafers: [Entry],
   lots: [Lot]?,
   family: [Size],
-  cut: Cut,
+  hit_lots: [HitLot]?,
   exact_test: ExactTest,
 ) -> Bool {
   @names.size > 0
     and (every name in @names { are_counts_of(name, @overlap, wafers, family) })
     and (every name in @names {
-      are_lot_counts_of(name, @lot_counts, wafers, lots, family, cut)
+      are_lot_counts_of(name, @lot_counts, wafers, lots, family, hit_lots)
     })
     and (@evidence is not none) == earns_a_place(@overlap, @lot_counts, exact_test)
     and identical(@ln_chance, ln_chance_of(@overlap, @lot_counts, exact_test))
@@ -95,12 +108,12 @@ pub spec fn Listed.is_right_for(
   wafers: [Entry],
   lots: [Lot]?,
   family: [Size],
-  cut: Cut,
+  hit_lots: [HitLot]?,
   exact_test: ExactTest,
 ) -> Bool {
   @names_no_universal_machine(wafers)
     and @keeps_twins_together(wafers)
-    and @is_true(wafers, lots, family, cut, exact_test)
+    and @is_true(wafers, lots, family, hit_lots, exact_test)
 }
 
 // A machine that earns a place is only left out if the list is full of ones that are no likelier to
@@ -116,7 +129,7 @@ pub spec fn Shortlist.misses_no_one(
   every name: Text, overlap: Overlap, lot_counts: LotCounts? {
     if overlap.second > 0
         and are_counts_of(name, overlap, wafers, family)
-        and are_lot_counts_of(name, lot_counts, wafers, lots, family, @cut)
+        and are_lot_counts_of(name, lot_counts, wafers, lots, family, @hit_lots)
         and earns_a_place(overlap, lot_counts, exact_test) {
       (any row in @rows { row.names.has(name) })
         or (@rows.size == top
@@ -158,10 +171,13 @@ pub spec fn Shortlist.is_right_for(
   top: Int,
   exact_test: ExactTest,
 ) -> Bool {
-  (every row in @rows {
-    row.is_right_for(wafers, lots, family, @cut, exact_test) and row.evidence is not none
-  })
-    and (every row in @watched { row.is_right_for(wafers, lots, family, @cut, exact_test) })
+  has_true_hits(@hit_lots, lots, wafers.size, family)
+    and (every row in @rows {
+      row.is_right_for(wafers, lots, family, @hit_lots, exact_test) and row.evidence is not none
+    })
+    and (every row in @watched {
+      row.is_right_for(wafers, lots, family, @hit_lots, exact_test)
+    })
     and @misses_no_one(wafers, lots, family, top, exact_test)
     and @rows.size <= top
     and repeats_no_name(@rows)
@@ -173,12 +189,13 @@ pub spec fn Shortlist.is_right_for(
 // A family's suspects, which don't depend on what's watched.
 spec fn ranking_of(batch: Batch, family: [Size], exact_test: ExactTest) -> [Suspect] {
   histories = find_histories(batch.routes, batch.machine_names)
+  lot_index = batch.lots.map(all => LotIndex(batch, all))
   rank_suspects(
     batch.routes,
     batch.machine_names.size,
     histories,
     routes_of(batch, family),
-    choose_cut(batch, batch.lots.map(all => LotIndex(batch, all)), histories, family, exact_test).1,
+    hits_of(batch, lot_index, histories, family, exact_test)?.counts,
     exact_test,
   )
 }
@@ -229,7 +246,8 @@ pub fn shortlists(
   lot_index = batch.lots.map(all => LotIndex(batch, all))
   parallel.map(families, family => {
     routes = routes_of(batch, family)
-    (cut, lot_counts) = choose_cut(batch, lot_index, all_histories, family, exact_test)
+    hits = hits_of(batch, lot_index, all_histories, family, exact_test)
+    lot_counts = hits?.counts[..]
     ranking = rank_suspects(
       batch.routes, batch.machine_names.size, all_histories, routes, lot_counts, exact_test,
     )
@@ -238,11 +256,11 @@ pub fn shortlists(
       rows: usual_rows(ranking, batch.machine_names, top),
       watched: watched_rows(batch, routes, lot_counts, ranking, unlisted, exact_test),
       omitted_count: count_omitted(ranking, top, unlisted),
-      cut,
+      hit_lots: hits?.lots,
     }
 
     proof watched_rows_are_right(
-      batch, family, cut, routes, lot_counts, ranking, unlisted, list.watched, exact_test,
+      batch, family, list.hit_lots, routes, lot_counts, ranking, unlisted, list.watched, exact_test,
     )
     proof watched_names_are_shown(
       batch, routes, lot_counts, ranking, watchlist, unlisted, list, top, exact_test,
@@ -257,38 +275,21 @@ pub fn shortlists(
   })
 }
 
-// Returns which lots are hit, and each machine's counts of them. One very bad lot can pull the best
-// split above the others that a machine scarred, so hitting them all is tried too.
-fn choose_cut(
+fn hits_of(
   batch: Batch,
   lot_index: LotIndex?,
   all_histories: [History],
   family: [Size],
   exact_test: ExactTest,
-) -> (Cut, List<LotCounts>) {
+) -> Hits? {
   proved require lot_index?.lots == batch.lots
   proved require if lot_index is some(index) { index.is_for(batch) }
-  claim are_all_lot_counts(result.1, batch, family, result.0)
-  claim treats_twins_alike(result.1, batch.routes)
+  claim are_all_lot_counts(result?.counts, batch, family, result?.lots)
+  claim treats_twins_alike(result?.counts, batch.routes)
 
-  usual = count_lots(batch, lot_index, family, :best_split)
-  wider = count_lots(batch, lot_index, family, :any_member)
-  if points_more_clearly(wider, usual, all_histories, exact_test) {
-    (:any_member, wider)
-  } else {
-    (:best_split, usual)
-  }
-}
-
-fn count_lots(batch: Batch, lot_index: LotIndex?, family: [Size], cut: Cut) -> List<LotCounts> {
-  proved require lot_index?.lots == batch.lots
-  proved require if lot_index is some(index) { index.is_for(batch) }
-  claim are_all_lot_counts(result, batch, family, cut)
-  claim treats_twins_alike(result, batch.routes)
-
-  lot_counts = lot_index?.count(batch, family, cut) else []
-  proof twins_have_one_count(lot_counts, batch, family, cut)
-  lot_counts
+  hits = lot_index.map(index => choose_hits(batch, index, all_histories, family, exact_test))
+  proof twins_have_one_count(hits?.counts, batch, family, hits?.lots)
+  hits
 }
 
 fn routes_of(batch: Batch, family: [Size]) -> List<Size> {
@@ -315,7 +316,7 @@ fn find_unlisted(watched: [History], ranking: [Suspect], top: Top) -> List<Histo
 fn watched_rows(
   batch: Batch,
   routes: [Size],
-  lot_counts: [LotCounts],
+  lot_counts: [LotCounts]?,
   ranking: [Suspect],
   histories: [History],
   exact_test: ExactTest,
@@ -328,7 +329,7 @@ fn watched_rows(
   overlaps = count_overlaps(batch.routes, batch.machine_names.size, histories, routes)
   List.filled_by(histories.size, at => {
     history = histories[at]
-    own_counts = copy lot_counts.get(history.machines[0])
+    own_counts = copy lot_counts?.get(history.machines[0])
     Listed {
       names: history.machines.map(machine => batch.machine_names[machine]),
       overlap: overlaps[at],

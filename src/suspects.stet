@@ -54,7 +54,7 @@ pub spec fn Suspect.is_right_for(
   self,
   routes: [Route],
   family: [Size],
-  lot_counts: [LotCounts],
+  lot_counts: [LotCounts]?,
   exact_test: ExactTest,
 ) -> Bool {
   earns_a_place(@overlap, @lot_counts, exact_test)
@@ -63,7 +63,7 @@ pub spec fn Suspect.is_right_for(
     and every a in @machines {
       is_visited(routes, a)
         and has_counts(@overlap, routes, family, a)
-        and @lot_counts == lot_counts.get(a)
+        and @lot_counts == lot_counts?.get(a)
         and every b: Machine { @machines.has(b) == saw_the_same(routes, a, b) }
     }
 }
@@ -84,7 +84,7 @@ pub spec fn is_ranking(
   ranking: [Suspect],
   routes: [Route],
   family: [Size],
-  lot_counts: [LotCounts],
+  lot_counts: [LotCounts]?,
   exact_test: ExactTest,
 ) -> Bool {
   (every suspect in ranking { suspect.is_right_for(routes, family, lot_counts, exact_test) })
@@ -92,32 +92,32 @@ pub spec fn is_ranking(
     and (every machine: Machine, overlap: Overlap {
       if is_visited(routes, machine)
           and has_counts(overlap, routes, family, machine)
-          and earns_a_place(overlap, lot_counts.get(machine), exact_test) {
+          and earns_a_place(overlap, lot_counts?.get(machine), exact_test) {
         any suspect in ranking { suspect.machines.has(machine) }
       }
     })
     and every later in 0..ranking.size, earlier in 0..later {
-      may_precede(ranking[earlier].ln_chance, ranking[later].ln_chance, lot_counts.size > 0)
+      may_precede(ranking[earlier].ln_chance, ranking[later].ln_chance, lot_counts is not none)
     }
 }
 
-pub spec fn treats_twins_alike(lot_counts: [LotCounts], routes: [Route]) -> Bool {
+pub spec fn treats_twins_alike(lot_counts: [LotCounts]?, routes: [Route]) -> Bool {
   every a: Machine, b: Machine {
     if is_visited(routes, a) and saw_the_same(routes, a, b) {
-      lot_counts.get(a) == lot_counts.get(b)
+      lot_counts?.get(a) == lot_counts?.get(b)
     }
   }
 }
 
 // Returns a family's suspects. The family lists the route of each of its wafers, as an index into
-// `routes`. `lot_counts` has each machine's, or is empty if the batch has no lots. The last ties
+// `routes`. `lot_counts` has each machine's, if the batch has lots. The last ties
 // stay in the order of the histories, which is that of their names.
 pub fn rank_suspects(
   routes: [Route],
   machine_count: Size,
   all_histories: [History],
   family: [Size],
-  lot_counts: [LotCounts],
+  lot_counts: [LotCounts]?,
   exact_test: ExactTest,
 ) -> List<Suspect> {
   proved require every route in routes { is_route(route.machines, machine_count) }
@@ -150,13 +150,13 @@ pub fn rank_suspects(
 
     invariant every earlier in all_histories[..done], overlap: Overlap {
       if has_counts(overlap, routes, family, earlier.machines[0])
-          and earns_a_place(overlap, lot_counts.get(earlier.machines[0]), exact_test) {
+          and earns_a_place(overlap, lot_counts?.get(earlier.machines[0]), exact_test) {
         any suspect in ranking { suspect.machines == earlier.machines }
       }
     }
 
     overlap = overlaps[done]
-    own_counts = lot_counts.get(history.machines[0])
+    own_counts = lot_counts?.get(history.machines[0])
     if judge(history, overlap, own_counts, try_count, exact_test) is some(suspect) {
       ranking.push(suspect)
     }
@@ -165,12 +165,12 @@ pub fn rank_suspects(
   prove every machine: Machine, overlap: Overlap {
     if is_visited(routes, machine)
         and has_counts(overlap, routes, family, machine)
-        and earns_a_place(overlap, lot_counts.get(machine), exact_test) {
+        and earns_a_place(overlap, lot_counts?.get(machine), exact_test) {
       any suspect in ranking { suspect.machines.has(machine) }
     }
   }
 
-  if lot_counts.is_empty() {
+  if lot_counts is none {
     ranking.sort_by(suspect => suspect.ln_chance)
   } else {
     sort_with_ties(edit ranking)
@@ -180,26 +180,13 @@ pub fn rank_suspects(
 }
 
 // A history that splits a lot has two chances to look unusual.
-fn count_tries(histories: [History], lot_counts: [LotCounts]) -> Size {
+pub fn count_tries(histories: [History], lot_counts: [LotCounts]?) -> Size {
   histories.size
-    + histories.count(history => lot_counts.get(history.machines[0])?.draws is not none)
+    + histories.count(history => lot_counts?.get(history.machines[0])?.draws is not none)
 }
 
-fn is_strong(ln_chance: F64, try_count: Size) -> Bool {
+pub fn is_strong(ln_chance: F64, try_count: Size) -> Bool {
   ln_chance <= ln_limit(max_chance / F64(try_count))
-}
-
-// Whether the first counts give some machine a chance across lots that's strong, and lower than any
-// that the usual ones give. Both lists have each machine's counts, for different hit lots.
-pub fn points_more_clearly(
-  lot_counts: [LotCounts],
-  usual: [LotCounts],
-  all_histories: [History],
-  exact_test: ExactTest,
-) -> Bool {
-  lowest = lot_counts.map(counts => counts.ln_across(exact_test)).min() else return false
-  is_strong(lowest, count_tries(all_histories, lot_counts))
-    and usual.all(counts => lowest + rounding < counts.ln_across(exact_test))
 }
 
 // Different counts can give one chance, whose logarithms then round differently. So a suspect's

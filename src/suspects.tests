@@ -9,7 +9,7 @@ fn rank_named(routes: [Text], family: [Size]) -> List<Named> {
   family_routes = family.map(wafer => Size(batch.wafers[wafer].route))
   (names, exact_test) = (batch.machine_names, ExactTest(routes.size))
   all_histories = find_histories(batch.routes, names)
-  rank_suspects(batch.routes, names.size, all_histories, family_routes, [], exact_test)
+  rank_suspects(batch.routes, names.size, all_histories, family_routes, none, exact_test)
     .map(suspect => {
       Suspect { machines, overlap, ln_chance, evidence, .. } = suspect
       Named { machines: names_of(batch, machines), overlap, ln_chance, evidence }

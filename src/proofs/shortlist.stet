@@ -64,7 +64,7 @@ spec fn are_rows_of(
   histories: [History],
   batch: Batch,
   routes: [Size],
-  lot_counts: [LotCounts],
+  lot_counts: [LotCounts]?,
   ranking: [Suspect],
   exact_test: ExactTest,
 ) -> Bool {
@@ -74,7 +74,7 @@ spec fn are_rows_of(
         has_counts(rows[at].overlap, batch.routes, routes, machine)
       })
       and history.machines.size > 0
-      and rows[at].lot_counts == lot_counts.get(history.machines[0])
+      and rows[at].lot_counts == lot_counts?.get(history.machines[0])
       and rows[at].has_its_chance(exact_test)
       and if rows[at].evidence is some(evidence) {
         any suspect in ranking {
@@ -87,20 +87,18 @@ spec fn are_rows_of(
 }
 
 spec fn are_all_lot_counts(
-  lot_counts: [LotCounts],
+  lot_counts: [LotCounts]?,
   batch: Batch,
   family: [Size],
-  cut: Cut,
+  hit_lots: [HitLot]?,
 ) -> Bool {
-  all = batch.lots else return lot_counts.is_empty()
-  lot_counts.size == batch.machine_names.size and every machine: Machine {
-    if machine < lot_counts.size {
-      lot_counts[machine].are_true(
-        all,
-        Spread(all, batch.wafers.size, family, cut).is_hit,
-        family,
-        saw_of(batch, machine),
-      )
+  if not has_true_hits(hit_lots, batch.lots, batch.wafers.size, family) { return false }
+  all = batch.lots else return lot_counts is none
+  hits = hit_lots else return false
+  counts = lot_counts else return false
+  counts.size == batch.machine_names.size and every machine: Machine {
+    if machine < counts.size {
+      counts[machine].are_true(all, hit_flags(hits, all), family, saw_of(batch, machine))
     }
   }
 }
@@ -128,29 +126,41 @@ proof fn counts_agree(batch: Batch, family: [Size], routes: [Size], machine: Mac
 }
 
 proof fn lot_counts_agree(
-  lot_counts: [LotCounts],
+  lot_counts: [LotCounts]?,
   batch: Batch,
   family: [Size],
-  cut: Cut,
+  hit_lots: [HitLot]?,
   machine: Machine,
 ) {
-  require are_all_lot_counts(lot_counts, batch, family, cut), machine < batch.machine_names.size
+  require are_all_lot_counts(lot_counts, batch, family, hit_lots),
+    machine < batch.machine_names.size
   claim every counts: LotCounts? {
-    are_lot_counts_of(batch.machine_names[machine], counts, batch.wafers, batch.lots, family, cut)
-      == (counts == lot_counts.get(machine))
+    are_lot_counts_of(
+      batch.machine_names[machine],
+      counts,
+      batch.wafers,
+      batch.lots,
+      family,
+      hit_lots,
+    ) == (counts == lot_counts?.get(machine))
   }
 
   name = batch.machine_names[machine]
   prove saw_of(batch, machine) == batch.wafers.map(wafer => wafer.visited.has(name))
 }
 
-proof fn twins_have_one_count(lot_counts: [LotCounts], batch: Batch, family: [Size], cut: Cut) {
-  require are_all_lot_counts(lot_counts, batch, family, cut)
+proof fn twins_have_one_count(
+  lot_counts: [LotCounts]?,
+  batch: Batch,
+  family: [Size],
+  hit_lots: [HitLot]?,
+) {
+  require are_all_lot_counts(lot_counts, batch, family, hit_lots)
   claim treats_twins_alike(lot_counts, batch.routes)
 
   prove every a: Machine, b: Machine {
     if is_visited(batch.routes, a) and saw_the_same(batch.routes, a, b) {
-      lot_counts.get(a) == lot_counts.get(b)
+      lot_counts?.get(a) == lot_counts?.get(b)
     }
   } by {
     prove saw_of(batch, a) == saw_of(batch, b)
@@ -167,14 +177,14 @@ proof fn twins_agree(batch: Batch, a: Machine, b: Machine) {
 proof fn row_is_right(
   batch: Batch,
   family: [Size],
-  cut: Cut,
+  hit_lots: [HitLot]?,
   routes: [Size],
-  lot_counts: [LotCounts],
+  lot_counts: [LotCounts]?,
   machines: [Machine],
   row: Listed,
   exact_test: ExactTest,
 ) {
-  require are_all_lot_counts(lot_counts, batch, family, cut)
+  require are_all_lot_counts(lot_counts, batch, family, hit_lots)
   require are_routes_of(routes, batch, family),
     are_names_of(row.names, machines, batch.machine_names)
   require machines.size > 0, row.overlap.second < row.overlap.total
@@ -182,11 +192,11 @@ proof fn row_is_right(
   require every a in machines {
     is_visited(batch.routes, a)
       and has_counts(row.overlap, batch.routes, routes, a)
-      and row.lot_counts == lot_counts.get(a)
+      and row.lot_counts == lot_counts?.get(a)
       and every b: Machine { machines.has(b) == saw_the_same(batch.routes, a, b) }
   }
 
-  claim row.is_true(batch.wafers, batch.lots, family, cut, exact_test)
+  claim row.is_true(batch.wafers, batch.lots, family, hit_lots, exact_test)
   claim row.names_no_universal_machine(batch.wafers)
   claim row.keeps_twins_together(batch.wafers)
 
@@ -196,9 +206,9 @@ proof fn row_is_right(
   }
 
   prove every at, name in row.names {
-    are_lot_counts_of(name, row.lot_counts, batch.wafers, batch.lots, family, cut)
+    are_lot_counts_of(name, row.lot_counts, batch.wafers, batch.lots, family, hit_lots)
   } by {
-    lot_counts_agree(lot_counts, batch, family, cut, machines[at])
+    lot_counts_agree(lot_counts, batch, family, hit_lots, machines[at])
   }
 
   prove every name in row.names {
@@ -223,15 +233,15 @@ proof fn row_is_right(
 proof fn watched_rows_are_right(
   batch: Batch,
   family: [Size],
-  cut: Cut,
+  hit_lots: [HitLot]?,
   routes: [Size],
-  lot_counts: [LotCounts],
+  lot_counts: [LotCounts]?,
   ranking: [Suspect],
   histories: [History],
   rows: [Listed],
   exact_test: ExactTest,
 ) {
-  require are_all_lot_counts(lot_counts, batch, family, cut),
+  require are_all_lot_counts(lot_counts, batch, family, hit_lots),
     treats_twins_alike(lot_counts, batch.routes)
   require are_routes_of(routes, batch, family),
     is_ranking(ranking, batch.routes, routes, lot_counts, exact_test)
@@ -241,22 +251,31 @@ proof fn watched_rows_are_right(
 
   require are_rows_of(rows, histories, batch, routes, lot_counts, ranking, exact_test)
   claim every row in rows {
-    row.is_right_for(batch.wafers, batch.lots, family, cut, exact_test)
+    row.is_right_for(batch.wafers, batch.lots, family, hit_lots, exact_test)
   }
 
   prove every at, row in rows {
-    row.is_right_for(batch.wafers, batch.lots, family, cut, exact_test)
+    row.is_right_for(batch.wafers, batch.lots, family, hit_lots, exact_test)
   } by {
     first = histories[at].machines[0]
     counts_agree(batch, family, routes, first)
-    row_is_right(batch, family, cut, routes, lot_counts, histories[at].machines, row, exact_test)
+    row_is_right(
+      batch,
+      family,
+      hit_lots,
+      routes,
+      lot_counts,
+      histories[at].machines,
+      row,
+      exact_test,
+    )
   }
 }
 
 proof fn watched_names_are_shown(
   batch: Batch,
   routes: [Size],
-  lot_counts: [LotCounts],
+  lot_counts: [LotCounts]?,
   ranking: [Suspect],
   watchlist: Watchlist,
   unlisted: [History],
@@ -312,7 +331,7 @@ proof fn watched_names_are_shown(
 proof fn suspects_are_unchanged(
   batch: Batch,
   routes: [Size],
-  lot_counts: [LotCounts],
+  lot_counts: [LotCounts]?,
   ranking: [Suspect],
   unlisted: [History],
   list: Shortlist,
@@ -352,22 +371,22 @@ proof fn suspects_are_unchanged(
 proof fn is_ranked(
   batch: Batch,
   family: [Size],
-  cut: Cut,
+  hit_lots: [HitLot]?,
   routes: [Size],
-  lot_counts: [LotCounts],
+  lot_counts: [LotCounts]?,
   ranking: [Suspect],
   exact_test: ExactTest,
   name: Text,
   overlap: Overlap,
   own_counts: LotCounts?,
 ) {
-  require are_all_lot_counts(lot_counts, batch, family, cut)
+  require are_all_lot_counts(lot_counts, batch, family, hit_lots)
   require are_routes_of(routes, batch, family),
     is_ranking(ranking, batch.routes, routes, lot_counts, exact_test)
   require are_counts_of(name, overlap, batch.wafers, family),
     earns_a_place(overlap, own_counts, exact_test)
   require overlap.second > 0,
-    are_lot_counts_of(name, own_counts, batch.wafers, batch.lots, family, cut)
+    are_lot_counts_of(name, own_counts, batch.wafers, batch.lots, family, hit_lots)
   claim any suspect in ranking {
     suspect.overlap == overlap
       and suspect.lot_counts == own_counts
@@ -380,7 +399,7 @@ proof fn is_ranked(
     if batch.routes[wafer.route].machines.first_where(one => batch.machine_names[one] == name)
         is some(machine) {
       counts_agree(batch, family, routes, machine)
-      lot_counts_agree(lot_counts, batch, family, cut, machine)
+      lot_counts_agree(lot_counts, batch, family, hit_lots, machine)
       prove is_visited(batch.routes, machine) and has_counts(overlap, batch.routes, routes, machine)
     }
   }
@@ -390,30 +409,39 @@ proof fn names_keep_the_ranking(
   batch: Batch,
   family: [Size],
   routes: [Size],
-  lot_counts: [LotCounts],
+  lot_counts: [LotCounts]?,
   ranking: [Suspect],
   unlisted: [History],
   list: Shortlist,
   top: Top,
   exact_test: ExactTest,
 ) {
-  require are_all_lot_counts(lot_counts, batch, family, list.cut)
+  require are_all_lot_counts(lot_counts, batch, family, list.hit_lots)
   require are_routes_of(routes, batch, family),
     is_ranking(ranking, batch.routes, routes, lot_counts, exact_test)
   require is_head_of(list.rows, ranking, batch.machine_names, top)
   require every history in unlisted { history.is_right_for(batch.routes) }
   require are_rows_of(list.watched, unlisted, batch, routes, lot_counts, ranking, exact_test)
   require every row in list.watched {
-    row.is_right_for(batch.wafers, batch.lots, family, list.cut, exact_test)
+    row.is_right_for(batch.wafers, batch.lots, family, list.hit_lots, exact_test)
   }
 
   require is_omitted_count(list.omitted_count, ranking, top, unlisted)
   claim list.is_right_for(batch.wafers, batch.lots, family, top, exact_test)
 
   prove every at, row in list.rows {
-    row.is_right_for(batch.wafers, batch.lots, family, list.cut, exact_test)
+    row.is_right_for(batch.wafers, batch.lots, family, list.hit_lots, exact_test)
   } by {
-    row_is_right(batch, family, list.cut, routes, lot_counts, ranking[at].machines, row, exact_test)
+    row_is_right(
+      batch,
+      family,
+      list.hit_lots,
+      routes,
+      lot_counts,
+      ranking[at].machines,
+      row,
+      exact_test,
+    )
   }
 
   // A suspect that's cut off is either counted or watched.
@@ -432,7 +460,7 @@ proof fn names_keep_the_ranking(
   prove every name: Text, overlap: Overlap, own_counts: LotCounts? {
     if overlap.second > 0
         and are_counts_of(name, overlap, batch.wafers, family)
-        and are_lot_counts_of(name, own_counts, batch.wafers, batch.lots, family, list.cut)
+        and are_lot_counts_of(name, own_counts, batch.wafers, batch.lots, family, list.hit_lots)
         and earns_a_place(overlap, own_counts, exact_test) {
       (any row in list.rows { row.names.has(name) })
         or (list.rows.size == top
@@ -447,7 +475,8 @@ proof fn names_keep_the_ranking(
     }
   } by {
     is_ranked(
-      batch, family, list.cut, routes, lot_counts, ranking, exact_test, name, overlap, own_counts,
+      batch, family, list.hit_lots, routes, lot_counts, ranking, exact_test, name, overlap,
+      own_counts,
     )
   }
 }

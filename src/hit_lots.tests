@@ -3,7 +3,7 @@ import ./plain_lots { plain_cut }
 
 // Each lot is given by its members and its size.
 fn hits(lots: [(Int, Int)]) -> List<Bool> {
-  find_hits(lots.map(((member_count, size)) => Share { member_count, size }))
+  above_best_split(lots.map(((member_count, size)) => Share { member_count, size }))
 }
 
 test "a stray member doesn't make its lot hit" {
