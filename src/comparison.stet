@@ -109,6 +109,13 @@ pub inline fn Comparison.screen(
   masks.bitmask_x16(k => below[k] != 0xffff_ffff) != 0
 }
 
+// Does nothing if the panel has columns of its own, or they've been made already.
+inline fn Comparison.make_hole_columns(edit self, panel: Panel) {
+  if @hole_columns.is_empty() and panel.holes is :listed(slots) {
+    @hole_columns = panel.hole_columns(slots)
+  }
+}
+
 // Follows `screen`. Also passes the lanes whose holes hide more of the probe's failures than
 // `max_hidden`, and returns whether there are any.
 pub simd fn Comparison.pass_hiders(
@@ -119,11 +126,8 @@ pub simd fn Comparison.pass_hiders(
   max_hidden: Counter,
   max_count: u32,
 ) -> Bool {
-  if @hole_columns.is_empty() and panel.holes is :listed(slots) {
-    @hole_columns = panel.hole_columns(slots)
-  }
-
-  holes = if panel.holes is :columns(columns) { columns[..] } else { @hole_columns[..] }
+  @make_hole_columns(panel)
+  holes = panel.holes.columns_or(@hole_columns)
   set = probes.sets[probe / group_size]
   @hidden.count(holes, probes.slots, probe % group_size, set.start, set.middle, max_count)
   hiders = max_hidden.below(@hidden)
@@ -167,11 +171,8 @@ pub simd fn Comparison.count_the_rest(edit self, panel: Panel, probes: Probes, p
   set = probes.sets[probe / group_size]
   k = probe % group_size
   (@probe_failures, @probe_holes) = (set.failure_counts[k], set.hole_counts[k])
-  if @hole_columns.is_empty() and panel.holes is :listed(slots) {
-    @hole_columns = panel.hole_columns(slots)
-  }
-
-  holes = if panel.holes is :columns(columns) { columns[..] } else { @hole_columns[..] }
+  @make_hole_columns(panel)
+  holes = panel.holes.columns_or(@hole_columns)
   @shared.read_from(@counter)
   @counter.count(holes, probes.slots, k, set.start, set.middle, panel.max_holes)
   @under_lane_holes.read_from(@counter)

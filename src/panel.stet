@@ -15,6 +15,11 @@ import ./wafer { Die }
 // their slots, lane by lane, saves most of their columns' memory.
 pub type Holes = columns(List<Column>) | listed(List<u32>)
 
+// `made` has the columns of holes that are only listed.
+pub inline fn Holes.columns_or(self, made: [Column]) -> [Column] {
+  if self is :columns(columns) { columns[..] } else { made }
+}
+
 // A column takes as much memory as this many slots.
 const slots_per_column = 16
 
