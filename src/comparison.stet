@@ -210,7 +210,7 @@ pub inline fn Comparison.overlaps(self, panel: Panel, group: Group) -> Overlaps 
     if @has_counted(panel, dies) { are_plain(result.at(k), dies, panel, group * group_size + k) }
   } by {
     if group * group_size + k < panel.maps.size {
-      all_pairs_add_up(dies, panel.maps[group * group_size + k])
+      pairs_add_up(dies, panel.maps[group * group_size + k])
     }
   }
 

@@ -19,17 +19,24 @@ pub spec fn pair_count(a: [Die], b: [Die], on_a: Die, on_b: Die) -> Int {
   range_list(0, min(a.size, b.size)).count(at => a[at] == on_a and b[at] == on_b)
 }
 
-// Each die of one map lies opposite one of the three kinds.
-pub proof fn pairs_add_up(a: [Die], b: [Die], kind: Die) {
+// Each die of one map is one of the three kinds, and lies opposite one of them.
+pub proof fn pairs_add_up(a: [Die], b: [Die]) {
   require a.size == b.size
-  claim a.count(die => die == kind)
-    == pair_count(a, b, kind, :failed)
-      + pair_count(a, b, kind, :passed)
-      + pair_count(a, b, kind, :untested)
-  claim b.count(die => die == kind)
-    == pair_count(a, b, :failed, kind)
-      + pair_count(a, b, :passed, kind)
-      + pair_count(a, b, :untested, kind)
+  claim every kind: Die {
+    a.count(die => die == kind)
+        == pair_count(a, b, kind, :failed)
+          + pair_count(a, b, kind, :passed)
+          + pair_count(a, b, kind, :untested)
+      and b.count(die => die == kind)
+        == pair_count(a, b, :failed, kind)
+          + pair_count(a, b, :passed, kind)
+          + pair_count(a, b, :untested, kind)
+  }
+
+  claim a.size
+    == a.count(die => die == :failed)
+      + a.count(die => die == :passed)
+      + a.count(die => die == :untested)
 }
 
 pub fn Overlap.swapped(self) -> Overlap { Overlap { ..self, first: @second, second: @first } }

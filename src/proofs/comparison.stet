@@ -92,22 +92,3 @@ proof fn counts_pairs(
         or lane_pairs(panel, group * group_size + k, dies, on_probe, on_lane) <= panel.max_holes)
   }
 }
-
-proof fn all_pairs_add_up(a: [Die], b: [Die]) {
-  require a.size == b.size
-  claim every kind: Die {
-    a.count(die => die == kind)
-        == pair_count(a, b, kind, :failed)
-          + pair_count(a, b, kind, :passed)
-          + pair_count(a, b, kind, :untested)
-      and b.count(die => die == kind)
-        == pair_count(a, b, :failed, kind)
-          + pair_count(a, b, :passed, kind)
-          + pair_count(a, b, :untested, kind)
-  }
-
-  claim a.size
-    == a.count(die => die == :failed)
-      + a.count(die => die == :passed)
-      + a.count(die => die == :untested)
-}

@@ -301,13 +301,7 @@ proof fn is_in_range(
   claim ranges_at(panel, limits, group, k).admit(overlap, 1.0 / F32(panel.die_count))
 
   map = panel.maps[group * group_size + k]
-  pairs_add_up(dies, map, :failed)
-  pairs_add_up(dies, map, :passed)
-  pairs_add_up(dies, map, :untested)
-  prove dies.size
-    == dies.count(die => die == :failed)
-      + dies.count(die => die == :passed)
-      + dies.count(die => die == :untested)
+  pairs_add_up(dies, map)
   prove inner_count(map, panel.fringe_start, :failed)
       <= overlap.second + inner_count(dies, panel.fringe_start, :untested) by {
     inner_failures_count(dies, map, panel.fringe_start)
