@@ -1,4 +1,4 @@
-// Prints the wafers that the tuning ticket times `find` on: `load 50000 > wafers.txt`.
+// Prints the wafers that README.md times `find` on: `load 50000 > wafers.txt`.
 // With `load 50000 90`, 90% of them also have an edge ring, which hides the other scars.
 // With `load 50000 0 lots`, each names its lot, and a tenth of the steps split lots among chambers.
 import io

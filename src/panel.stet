@@ -23,6 +23,10 @@ pub inline fn Holes.columns_or(self, made: [Column]) -> [Column] {
 // A column takes as much memory as this many slots.
 const slots_per_column = 16
 
+// Columns that are made on demand cost time, again for each comparison that needs them. So holes
+// are only listed if that takes this many times less memory. It changes no answer.
+const min_list_saving = 4
+
 // Lanes past the last wafer have no failures, so they match nothing.
 pub type Panel {
   pub readonly failed: List<Column>,
@@ -113,7 +117,7 @@ pub fn Panel.new(layout: Layout, wafers: [Entry], members: [u32], is_busy: Bool 
   } = take lanes
 
   die_count = layout.die_count()
-  holes: Holes = if is_busy or 4 * hole_slots.size > slots_per_column * die_count {
+  holes: Holes = if is_busy or min_list_saving * hole_slots.size > slots_per_column * die_count {
     :columns(columns_of(hole_slots, hole_counts, die_count, maps))
   } else {
     :listed(copy hole_slots[..])

@@ -341,7 +341,7 @@ inline fn copy_row(edit to: [u32], row: Row, spare: u32, edit counts: Row) {
 fn Draft.add_to_runs(edit self, index: Size, zone: Zone, limits: Limits) {
   if edit @runs.last() is some(run) and run.zone == zone {
     both = run.limits.with_those(limits)
-    if both.max_failures - both.min_failures <= both.min_failures / 6 + 2 {
+    if both.max_failures - both.min_failures <= max_run_width(both.min_failures) {
       (run.end, run.limits) = (index + 1, both)
       return
     }
@@ -349,3 +349,8 @@ fn Draft.add_to_runs(edit self, index: Size, zone: Zone, limits: Limits) {
 
   @runs.push(Run { start: index, end: index + 1, limits, zone })
 }
+
+// How far a run's counts of failures may range above its fewest. Longer runs set fewer screens, but
+// one screen has to allow for the whole range, and so lets more pairs through. A sixth keeps it
+// tight, and 2 more lets nearly clean maps share a run too. Neither number changes an answer.
+fn max_run_width(min_failures: u32) -> u32 { min_failures / 6 + 2 }
