@@ -14,7 +14,7 @@ import ./composite { Composite }
 import ./matching { Match, Matcher }
 import ./overlap { pair_count }
 import ./remainder { Scar, is_near, remainder }
-import ./roster { Cluster, Roster, starts_alike }
+import ./roster { Cluster, Roster }
 import ./rotation { Rotation }
 import ./separation { separate_scars }
 import ./starting { add_candidates }
@@ -213,7 +213,11 @@ fn look(batch: Batch, matcher: Matcher, earlier: [Cluster], quorum: Quorum) -> L
   // The wafers of a new cluster that ends up too small go back to the others that they match.
   while roster.clusters[earlier.size..].find_last_where(one => one.members.size < quorum)
       is some(at) {
-    invariant roster.is_right(matcher) and starts_alike(roster.clusters, earlier, earlier.size)
+    invariant roster.is_right(matcher) and roster.clusters.size >= earlier.size
+    invariant every index, family in earlier {
+      roster.clusters[index].candidate.pattern == family.candidate.pattern
+    }
+
     decreases roster.clusters.size
 
     roster.remove(batch, matcher, earlier.size + at)

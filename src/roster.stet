@@ -13,11 +13,11 @@ pub spec fn Cluster.is_right(self, matcher: Matcher) -> Bool {
   @candidate.is_right(matcher) and every member in @members { @candidate.matches.has(member) }
 }
 
-// Both lists begin with the same `count` patterns.
+// Both lists begin with the same `count` candidates.
 pub spec fn starts_alike(a: [Cluster], b: [Cluster], count: Int) -> Bool {
   count <= a.size
     and count <= b.size
-    and every at in 0..count { a[at].candidate.pattern == b[at].candidate.pattern }
+    and every at in 0..count { a[at].candidate == b[at].candidate }
 }
 
 // All the clusters of one look. A change to one pattern can move wafers between any of them, so
